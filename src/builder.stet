@@ -1,0 +1,156 @@
+// Builds a compact suffix automaton a word at a time, in linear time. Chains are packed from the
+// start, so memory goes only to the places where documents differ.
+//
+// The method is from Inenaga and others, "On-line construction of compact directed acyclic word
+// graphs" (2005).
+import ./automaton { Automaton, NodeId, root, sink }
+import ./edge_pool { Block, Edge, EdgePool }
+import ./library { WordId }
+
+// Like an automaton's Node, but its edges are in the pool.
+data Node { length: u32, end: u32, link: NodeId, edges: Block }
+
+// The active run is the longest suffix of the words so far that also ends earlier in the text. It's
+// one of `node`'s runs, followed by the words from position `pending` on. If there are any of
+// those, they stop partway along the edge in `slot`.
+type Builder {
+  text: [WordId],
+  nodes: List<Node>,
+  pool: EdgePool,
+  node: NodeId = root,
+  pending: Int = 0,
+  slot: Int = 0,
+}
+
+pub fn build(text: [WordId]) -> Automaton {
+  require text.size <= library.max_text_size, not text.has(library.unknown)
+
+  var builder = Builder { text, nodes: [], pool: EdgePool.new() }
+  for end in [0, automaton.open_end] {  // These are the root and the sink.
+    builder.nodes.push(Node { length: 0, end, link: root, edges: Block.empty() })
+  }
+
+  for at in 0..text.size {
+    if builder.branch_off(at) { builder.advance(at) }
+  }
+
+  builder.finish()
+}
+
+// Gives the word at `at` an edge from each suffix that it has never followed, longest first.
+// Returns true if that leaves an active run which it has followed.
+inline fn Builder.branch_off(edit self, at: Int) -> Bool {
+  var last_branch: NodeId? = none, last_split_target: NodeId? = none
+  while @pending <= at and not @select_edge(at) {
+    var branch = @node
+    if @pending < at {
+      target = @pool.edge(@slot).target
+      if last_split_target == target and last_branch is some(shared) {
+        // This suffix ends at the same places as the longer one, so they share a node.
+        @pool.redirect(@slot, shared)
+        @shorten(at)
+        continue
+      }
+
+      last_split_target = target
+      branch = @split_edge(at)
+    }
+
+    @add_edge(branch, at, sink)
+    if last_branch is some(longer) { @nodes[longer].link = branch }
+    last_branch = branch
+    @shorten(at)
+  }
+
+  if last_branch is some(longer) { @nodes[longer].link = @node }
+  @pending <= at
+}
+
+// Returns true if the active run can go on with the word at `at`, along the edge in `slot`.
+inline fn Builder.select_edge(edit self, at: Int) -> Bool {
+  if @pending < at { return @text[@place_on_edge(at)] == @text[at] }
+  @slot = @pool.find(@nodes[@node].edges, @text[at]) else return false
+  true
+}
+
+// Returns the position in the text that the active edge has reached after the words before `at`.
+inline fn Builder.place_on_edge(self, at: Int) -> Int { @pool.edge(@slot).start + (at - @pending) }
+
+// Puts a new node where the active run stops on its edge.
+fn Builder.split_edge(edit self, at: Int) -> NodeId {
+  end = @place_on_edge(at)
+  length = u32(@nodes[@node].length + (at - @pending))
+  middle = @add_node(Node { length, end: u32(end), link: root, edges: Block.empty() })
+  @add_edge(middle, end, @pool.edge(@slot).target)
+  @pool.redirect(@slot, middle)
+  middle
+}
+
+// Moves to the active run's next shorter suffix that takes another path. After the empty run,
+// `pending` is past `at`.
+inline fn Builder.shorten(edit self, at: Int) {
+  if @node == root { @pending += 1 } else { @node = @nodes[@node].link }
+  while @pending < at {
+    @slot = @pool.find(@nodes[@node].edges, @text[@pending]) else panic("a suffix has no path")
+    edge = @pool.edge(@slot)
+    size = Int(@nodes[edge.target].end - edge.start)
+    if size > at - @pending { return }
+    @pending += size
+    @node = edge.target
+  }
+}
+
+// Adds the word at `at` to the active run.
+inline fn Builder.advance(edit self, at: Int) {
+  target = @pool.edge(@slot).target
+  if @place_on_edge(at + 1) < @nodes[target].end { return }
+
+  length = u32(@nodes[@node].length + (at + 1 - @pending))
+  @node = if @nodes[target].length == length { target } else { @separate(target, length, at) }
+  @pending = at + 1
+}
+
+// The target's runs of up to `length` words have just ended at a place where its longer ones don't.
+// This gives them a node of their own.
+fn Builder.separate(edit self, target: NodeId, length: u32, at: Int) -> NodeId {
+  original = @nodes[target]
+  edges = @pool.duplicate(original.edges)
+  twin = @add_node(Node { ..original, length, edges })
+  @nodes[target].link = twin
+  loop {
+    @pool.redirect(@slot, twin)
+    @shorten(at)
+    if @pending > at { return twin }
+    if not @select_edge(at) { panic("a suffix has no path") }
+    if @pool.edge(@slot).target != target or @place_on_edge(at + 1) != original.end { return twin }
+  }
+}
+
+inline fn Builder.add_node(edit self, node: Node) -> NodeId {
+  @nodes.push(node)
+  u32(@nodes.size - 1)
+}
+
+inline fn Builder.add_edge(edit self, node: NodeId, start: Int, target: NodeId) {
+  edge = Edge { word: @text[start], start: u32(start), target }
+  @nodes[node].edges = @pool.add(@nodes[node].edges, edge)
+}
+
+// Packs the edges side by side, without their first words, which the text has.
+fn Builder.finish(self) -> Automaton {
+  var packed = Automaton { nodes: [], edges: [] }, sorted = List<Edge>()
+  packed.nodes.reserve(@nodes.size)
+  packed.edges.reserve(@nodes.sum(node => Int(node.edges.count)))
+  for node in @nodes {
+    Node { length, end, link, edges } = node
+    packed.nodes.push(automaton.Node { length, end, link, first_edge: u32(packed.edges.size) })
+    sorted.clear()
+    @pool.for_each(edges, edge => sorted.push(edge))
+    sorted.sort_by_int(edge => edge.word)
+    for edge in sorted {
+      packed.edges.push(automaton.Edge { start: edge.start, target: edge.target })
+    }
+  }
+
+  packed
+}

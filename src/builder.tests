@@ -1,0 +1,74 @@
+import random
+
+// Returns every run that a path from this node spells, each after `prefix`.
+fn runs_from(
+  graph: Automaton,
+  text: [WordId],
+  node: NodeId,
+  prefix: [WordId],
+) -> List<List<WordId>> {
+  var runs = List<List<WordId>>()
+  for edge in graph.edges_of(node) {
+    expect graph.find_edge(text, node, text[edge.start]) == edge
+    var run = copy prefix
+    for word in text[edge.start..min(Int(graph.nodes[edge.target].end), text.size)] {
+      run.push(word)
+      runs.push(run)
+    }
+
+    runs.append(runs_from(graph, text, edge.target, run))
+  }
+
+  runs
+}
+
+// Returns each run of the text, with all the places where it ends.
+fn plain_runs(text: [WordId]) -> Map<List<WordId>, List<Int>> {
+  var ends = Map<List<WordId>, List<Int>>()
+  for end in 1..=text.size {
+    for start in 0..end { ends.get_or_insert(copy text[start..end], []).push(end) }
+  }
+
+  ends
+}
+
+fn check_automaton(text: [WordId]) {
+  graph = build(text)
+  expected = plain_runs(text)
+  expect runs_from(graph, text, root, []).sorted() == expected.keys().sorted()
+
+  // Beside the root and the sink, there's one node for each set of places where runs branch.
+  var branchings = Set<List<Int>>()
+  for _, ends in expected {
+    followers = ends.filter(end => end < text.size).map(end => text[end])
+    if Set.of(followers).size > 1 { branchings.add(ends) }
+  }
+
+  expect graph.nodes.size == 2 + branchings.size
+  expect graph.edges.size <= 2 * text.size
+}
+
+test "every short text gets the smallest graph that spells exactly its runs" {
+  for size in 0..=7 {
+    for digits in 0..3.pow(size) {
+      check_automaton(List.filled_by(size, i => u32(digits / 3.pow(i) % 3)))
+    }
+  }
+}
+
+test "so do longer texts that repeat themselves" (seed: u64) {
+  var rng = random.new(seed), text: List<WordId> = [0]
+  kinds = [2, 3, 20][rng.below(3)]
+  while text.size < 50 {
+    start = rng.below(text.size)
+    for i in 0..rng.below(8) { text.push(text[start + i]) }
+    text.push(u32(rng.below(kinds)))
+  }
+
+  check_automaton(text)
+}
+
+test "a chain without branches is one edge, however often it's repeated" {
+  graph = build(List.filled_by(1000, i => u32(i % 10)))
+  expect graph.nodes.size == 2 and graph.edges.size == 10
+}
