@@ -1,0 +1,52 @@
+import random
+import ./builder
+
+// Tries every place in the text, for every word of the draft.
+fn plain_longest(text: [WordId], draft: [WordId]) -> List<Run> {
+  List.filled_by(draft.size, at => {
+    var best = Run { length: 0, source_end: 0 }
+    for last in 0..text.size {
+      var length = 0
+      while length <= min(at, last) and draft[at - length] == text[last - length] { length += 1 }
+      if length > best.length {
+        best = Run { length: u32(length), source_end: u32(last + 1) }
+      }
+    }
+
+    best
+  })
+}
+
+fn fast_longest(text: [WordId], draft: [WordId]) -> List<Run> {
+  longest(builder.build(text), text, draft)
+}
+
+test "a run falls back to its longest familiar suffix" {
+  found = fast_longest([1, 2, 3, 0, 2, 3, 4], [1, 2, 3, 4, 4, library.unknown, 3])
+  expect found.map(run => Int(run.length)) == [1, 2, 3, 3, 1, 0, 1]
+  expect found.map(run => Int(run.source_end)) == [1, 2, 3, 7, 7, 0, 3]
+}
+
+test "every short text of two words agrees with a plain search" {
+  // This has every run of five such words.
+  draft = "000001000110010100111010110111110000".bytes.map(digit => u32(digit - '0'))
+  for size in 0..=11 {
+    for bits in 0..1 << size {
+      text = List.filled_by(size, i => u32((bits >> i) & 1))
+      expect fast_longest(text, draft + text) == plain_longest(text, draft + text)
+    }
+  }
+}
+
+test "texts and drafts that were pasted together agree with a plain search" (seed: u64) {
+  var rng = random.new(seed), pasted: List<WordId> = [0]
+  kinds = [2, 3, 5, 60][rng.below(4)]
+  longest_paste = [2, 8, 40][rng.below(3)]
+  while pasted.size < 700 {
+    start = rng.below(pasted.size)
+    for i in 0..rng.below(longest_paste) { pasted.push(pasted[start + i]) }
+    if rng.below(2) == 0 { pasted.push(u32(rng.below(kinds))) }
+  }
+
+  expect fast_longest(pasted[..400], pasted[380..]) == plain_longest(pasted[..400], pasted[380..])
+}
