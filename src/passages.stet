@@ -1,0 +1,128 @@
+// Chooses a draft's familiar passages from among its runs, which may overlap.
+import ./automaton { Automaton }
+import ./library { WordId, boundary }
+import ./runs { Run }
+
+pub type MinWords = Int where it >= 1, "has to be at least 1"
+
+// The draft's words start..end, which the library's text has from position `source` on.
+pub data Passage { start: Size, end: Size, source: Size }
+
+pub fn Passage.length(self) -> Int { @end - @start }
+
+pub fn Passage.source_end(self) -> Int { @source + @length() }
+
+// Returns the passages that leave the fewest words new, and as few of them as will do that.
+pub fn find(
+  graph: Automaton,
+  text: [WordId],
+  draft: [WordId],
+  min_words: MinWords,
+) -> List<Passage> {
+  require not draft.has(boundary)
+  claim every passage in result { is_familiar(passage, text, draft, min_words) }
+  claim every i in 1..result.size { result[i - 1].end <= result[i].start }
+
+  // With boundaries around it, a draft prefers a source that starts or ends where it does.
+  framed: List<WordId> = [boundary] + draft + [boundary]
+  found = runs.longest(graph, text, framed)
+  var chosen = choose(found[1..draft.size + 1], min_words)
+  prefer_same_ending(edit chosen, draft.size, found[draft.size + 1])
+
+  // Nothing is called familiar on the automaton's word alone.
+  if not chosen.all(passage => is_familiar(passage, text, draft, min_words)) {
+    panic("a passage doesn't match its source")
+  }
+
+  for i in 1..chosen.size {
+    if chosen[i - 1].end > chosen[i].start { panic("two passages overlap") }
+  }
+
+  chosen
+}
+
+pub fn is_familiar(passage: Passage, text: [WordId], draft: [WordId], min_words: MinWords) -> Bool {
+  claim if result { passage.end - passage.start >= min_words }
+  claim if result {
+    passage.end <= draft.size and passage.source_end() <= text.size
+  }
+
+  claim if result {
+    every at in passage.start..passage.end {
+      draft[at] == text[passage.source + at - passage.start] and draft[at] != boundary
+    }
+  }
+
+  ours = draft.slice(passage.start, passage.end) else return false
+  theirs = text.slice(passage.source, passage.source_end()) else return false
+  ours.size >= min_words and ours == theirs and not theirs.has(boundary)
+}
+
+// The best way to cover the draft up to some position. `last_length` is the length of the passage
+// that ends there, or 0 if the last word is new.
+data Cover { new_words: Size, passages: Size, last_length: u32 }
+
+fn Cover.beats(self, other: Cover) -> Bool {
+  (@new_words, @passages) < (other.new_words, other.passages)
+}
+
+// Among equally good choices, this starts each passage as late as it can. So a join falls where the
+// draft parts from the source that it was following.
+fn choose(found: [Run], min_words: MinWords) -> List<Passage> {
+  covers = best_covers(found, min_words)
+  var chosen = List<Passage>(), end: Int = found.size
+  while end > 0 {
+    length = covers[end].last_length
+    if length == 0 {
+      end -= 1
+    } else {
+      chosen.push(Passage { start: end - length, end, source: found[end - 1].source_end - length })
+      end -= length
+    }
+  }
+
+  chosen.reverse()
+  chosen
+}
+
+fn best_covers(found: [Run], min_words: MinWords) -> List<Cover> {
+  var covers: List<Cover> = [Cover { new_words: 0, passages: 0, last_length: 0 }]
+
+  // These are the places where a passage that ends here could start, best first. A run never starts
+  // before the previous one did, so each place comes and goes once.
+  var starts = Deque<Int>()
+  for at, run in found {
+    end = at + 1
+    if end >= min_words {
+      latest = end - min_words
+      while starts.last() is some(last) and not covers[last].beats(covers[latest]) {
+        starts.pop_back()
+      }
+
+      starts.push_back(latest)
+    }
+
+    while starts.first() is some(first) and first < end - run.length { starts.pop_front() }
+
+    var best = Cover { ..covers[at], new_words: covers[at].new_words + 1, last_length: 0 }
+    if starts.first() is some(start) {
+      before = covers[start]
+      familiar = Cover { ..before, passages: before.passages + 1, last_length: u32(end - start) }
+      if familiar.beats(best) { best = familiar }
+    }
+
+    covers.push(best)
+  }
+
+  covers
+}
+
+// If the draft ends with a passage that a document ends with too, this cites that document.
+// `closing` is the run that ends at the boundary after the draft.
+fn prefer_same_ending(edit chosen: List<Passage>, draft_size: Size, closing: Run) {
+  if chosen.is_empty() { return }
+  edit last = chosen[chosen.size - 1]
+  if last.end == draft_size and closing.length > last.length() {
+    last.source = closing.source_end - 1 - last.length()
+  }
+}

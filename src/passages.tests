@@ -1,0 +1,77 @@
+import random
+import ./builder
+
+// Each letter is a word, and a bar is a boundary.
+fn ids(letters: Str) -> List<WordId> {
+  letters.bytes.map(letter => if letter == '|' { boundary } else { u32(letter) })
+}
+
+// Returns each passage's letters, and their position in the text.
+fn passages_of(text: Str, draft: Str, min_words: MinWords) -> Text {
+  find(builder.build(ids(text)), ids(text), ids(draft), min_words)
+    .map(passage => "{draft[passage.start..passage.end]}@{passage.source}")
+    .join(" ")
+}
+
+test passages_of {
+  "|abcdef|", "abc", 3               => "abc@1"
+  "|abcdef|", "abc", 4               => ""
+  "|abcdef|", "abc", Int.max_value() => ""
+  "|abcdef|", "", 1                  => ""
+  "|", "abc", 1                      => ""
+
+  // A word was changed or dropped.
+  "|abcdefg|", "abcXefg", 3          => "abc@1 efg@5"
+  "|abcdefg|", "abcefg", 3           => "abc@1 efg@5"
+
+  // A passage doesn't run on from one document into the next.
+  "|abc|def|", "abcdef", 3           => "abc@1 def@5"
+  "|abc|def|", "abcdef", 4           => ""
+
+  // Overlapping runs meet as late as they can while both are long enough.
+  "|abcdef|cdefghi|", "abcdefghi", 3 => "abcdef@1 ghi@12"
+  "|abcdef|cdefg|", "abcdefg", 3     => "abcd@1 efg@10"
+
+  // A whole document is cited in preference to an earlier one that contains it.
+  "|xabcx|abcx|xabc|abc|", "abc", 3  => "abc@17"
+}
+
+test "the last check refuses a wrong passage" {
+  text = ids("|abc|def|")
+  expect is_familiar(Passage { start: 0, end: 3, source: 1 }, text, ids("abc"), 3)
+  expect not is_familiar(Passage { start: 0, end: 2, source: 1 }, text, ids("abc"), 3)
+  expect not is_familiar(Passage { start: 0, end: 3, source: 1 }, text, ids("abX"), 3)
+  expect not is_familiar(Passage { start: 0, end: 3, source: 3 }, text, ids("c|d"), 3)
+  expect not is_familiar(Passage { start: 0, end: 3, source: 8 }, text, ids("abc"), 3)
+}
+
+// Returns the fewest new words, and then the fewest passages, by trying every stretch of the draft.
+fn plain_best(text: Str, draft: Str, min_words: Int) -> (Int, Int) {
+  var best = List.filled(draft.size + 1, (0, 0))
+  for start in reverse 0..draft.size {
+    best[start] = (best[start + 1].0 + 1, best[start + 1].1)
+    for end in start + min_words..=draft.size {
+      option = (best[end].0, best[end].1 + 1)
+      if text.contains(draft[start..end]) and option < best[start] { best[start] = option }
+    }
+  }
+
+  best[0]
+}
+
+fn random_letters(edit rng: random.Rng, alphabet: Str, size: Int) -> Text {
+  var letters = ""
+  for _ in 0..size { letters.push_char(Char(alphabet[rng.below(alphabet.size)])) }
+  letters
+}
+
+test "no other choice has fewer new words, or as few in fewer passages" (seed: u64) {
+  var rng = random.new(seed)
+  for min_words in 1..=7 {
+    text = "|{random_letters(edit rng, "aaaabbbbc|", 60)}|"
+    draft = random_letters(edit rng, "aaaaaabbbbbbcd", 40)
+    chosen = find(builder.build(ids(text)), ids(text), ids(draft), min_words)
+    new_words = draft.size - chosen.sum(passage => passage.length())
+    expect (new_words, Int(chosen.size)) == plain_best(text, draft, min_words)
+  }
+}
