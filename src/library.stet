@@ -75,12 +75,16 @@ pub fn Library.word_count(self) -> Int { @text.size - @documents.size - 1 }
 
 // Says where to find the words start..end of the text, which have to be in one document.
 pub fn Library.cite(self, start: Int, end: Int) -> Citation {
-  document = @documents.partition_point(each => each.start <= start) - 1
   Citation {
-    document: @documents[document].name,
+    document: @documents[@document_at(start)].name,
     first_line: @line_at(start),
     last_line: @line_at(end - 1),
   }
+}
+
+// Returns the number of the document that has the word at this position.
+pub fn Library.document_at(self, position: Int) -> Int {
+  @documents.partition_point(document => document.start <= position) - 1
 }
 
 fn Library.line_at(self, position: Int) -> Size {
