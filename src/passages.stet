@@ -28,6 +28,7 @@ pub fn find(
   found = runs.longest(graph, text, framed)
   var chosen = choose(found[1..draft.size + 1], min_words)
   prefer_same_ending(edit chosen, draft.size, found[draft.size + 1])
+  prefer_shared_sources(edit chosen, text)
 
   // Nothing is called familiar on the automaton's word alone.
   if not chosen.all(passage => is_familiar(passage, text, draft, min_words)) {
@@ -125,4 +126,43 @@ fn prefer_same_ending(edit chosen: List<Passage>, draft_size: Size, closing: Run
   if last.end == draft_size and closing.length > last.length() {
     last.source = closing.source_end - 1 - last.length()
   }
+}
+
+// How many words of a source are searched for a neighboring passage. This only affects which source
+// is cited, and never whether a join is marked.
+const max_skipped = 64
+
+// Boilerplate is in many documents. Where a passage is also found close to its neighbor's source,
+// this cites that place, so that the reviewer can be shown the words that were between them.
+fn prefer_shared_sources(edit chosen: List<Passage>, text: [WordId]) {
+  for i in 1..chosen.size {
+    if source_after(chosen[i - 1], chosen[i], text) is some(source) { chosen[i].source = source }
+  }
+
+  for i in reverse 1..chosen.size {
+    if source_after(chosen[i - 1], chosen[i], text) == chosen[i].source { continue }
+    if source_before(chosen[i], chosen[i - 1], text) is some(source) {
+      chosen[i - 1].source = source
+    }
+  }
+}
+
+fn source_after(neighbor: Passage, passage: Passage, text: [WordId]) -> Size? {
+  wording = text[passage.source..passage.source_end()]
+  for start in neighbor.source_end()..=neighbor.source_end() + max_skipped {
+    if text[start] == boundary { break }
+    if text.slice(start, start + wording.size) == wording { return start }
+  }
+
+  none
+}
+
+fn source_before(neighbor: Passage, passage: Passage, text: [WordId]) -> Size? {
+  wording = text[passage.source..passage.source_end()]
+  for end in reverse neighbor.source - max_skipped..neighbor.source + 1 {
+    if text[end - 1] == boundary { break }
+    if text.slice(end - wording.size, end) == wording { return end - wording.size }
+  }
+
+  none
 }

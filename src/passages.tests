@@ -14,26 +14,31 @@ fn passages_of(text: Str, draft: Str, min_words: MinWords) -> Text {
 }
 
 test passages_of {
-  "|abcdef|", "abc", 3               => "abc@1"
-  "|abcdef|", "abc", 4               => ""
-  "|abcdef|", "abc", Int.max_value() => ""
-  "|abcdef|", "", 1                  => ""
-  "|", "abc", 1                      => ""
+  "|abcdef|", "abc", 3                    => "abc@1"
+  "|abcdef|", "abc", 4                    => ""
+  "|abcdef|", "abc", Int.max_value()      => ""
+  "|abcdef|", "", 1                       => ""
+  "|", "abc", 1                           => ""
 
   // A word was changed or dropped.
-  "|abcdefg|", "abcXefg", 3          => "abc@1 efg@5"
-  "|abcdefg|", "abcefg", 3           => "abc@1 efg@5"
+  "|abcdefg|", "abcXefg", 3               => "abc@1 efg@5"
+  "|abcdefg|", "abcefg", 3                => "abc@1 efg@5"
 
   // A passage doesn't run on from one document into the next.
-  "|abc|def|", "abcdef", 3           => "abc@1 def@5"
-  "|abc|def|", "abcdef", 4           => ""
+  "|abc|def|", "abcdef", 3                => "abc@1 def@5"
+  "|abc|def|", "abcdef", 4                => ""
 
   // Overlapping runs meet as late as they can while both are long enough.
-  "|abcdef|cdefghi|", "abcdefghi", 3 => "abcdef@1 ghi@12"
-  "|abcdef|cdefg|", "abcdefg", 3     => "abcd@1 efg@10"
+  "|abcdef|cdefghi|", "abcdefghi", 3      => "abcdef@1 ghi@12"
+  "|abcdef|cdefg|", "abcdefg", 3          => "abcd@1 efg@10"
 
   // A whole document is cited in preference to an earlier one that contains it.
-  "|xabcx|abcx|xabc|abc|", "abc", 3  => "abc@17"
+  "|xabcx|abcx|xabc|abc|", "abc", 3       => "abc@17"
+
+  // A document that has both neighbors is cited in preference to an earlier one that has either.
+  "|efg|abcdefg|", "abcefg", 3            => "abc@5 efg@9"
+  "|abc|abcdefg|", "abcXefg", 3           => "abc@5 efg@9"
+  "|abcdefg|abcdefghijk|", "abcefgijk", 3 => "abc@9 efg@13 ijk@17"
 }
 
 test "the last check refuses a wrong passage" {
