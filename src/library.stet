@@ -1,4 +1,5 @@
 // The approved documents, as one long text of numbered words.
+import bytes { Bytes }
 import ./words
 
 pub type WordId = u32
@@ -24,6 +25,8 @@ pub type Library {
   documents: List<Document>,
   lines: List<Line>,  // Only those that have a word.
 }
+
+pub Library is Bytes
 
 pub data Citation { document: Str, first_line: Size, last_line: Size }
 
