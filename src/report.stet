@@ -1,0 +1,155 @@
+// Prints a draft with its marks, line for line, and then the sources of its familiar passages.
+//
+// All that's added to the draft is in ⟦ ⟧. A text's own brackets of that kind are escaped, so it
+// can't fake a mark or end one early.
+import unicode
+import ./index { Index }
+import ./library { Library, boundary }
+import ./passages { MinWords }
+import ./review { Review, Span }
+import ./words { Word }
+
+pub data Report { text: Text, is_unmarked: Bool }
+
+// How many words of a source are quoted on each side of a passage.
+const context_words = 6
+
+// Of more dropped words than this, only the first and last are quoted.
+const max_quoted_words = 24
+
+type Printer {
+  approved: read Library,
+  reviewed: read Review,
+  draft: Str,
+  draft_words: [Word],
+  printed: Size = 0,  // how many bytes of the draft are in `out`
+  out: Text = "",
+}
+
+// Returns none if the draft has no words.
+pub fn of(known: Index, draft: Str, min_words: MinWords) -> Report? {
+  draft_words = words.split(draft)
+  if draft_words.is_empty() { return none }
+  ids = draft_words.map(word => known.approved.id_of(draft[word.start..word.end]))
+  reviewed = review.of(known.approved, known.graph, ids, min_words)
+
+  var printer = Printer { approved: known.approved, reviewed, draft, draft_words }
+  printer.print_draft()
+  printer.print_sources()
+  printer.print_summary()
+  Report { text: take printer.out, is_unmarked: reviewed.is_unmarked() }
+}
+
+fn Printer.print_draft(edit self) {
+  reviewed = @reviewed
+  @copy_up_to(@draft_words[0].start)
+  for i, gap in reviewed.gaps {
+    match gap {
+      :unmarked => {}
+      :cut if i == 0 => @out.add("⟦CUT⟧ ")
+      :cut => @out.add(" ⟦CUT⟧")
+      :join(none) => @out.add(" ⟦JOIN⟧")
+      :join(some(dropped)) => @out.add(" ⟦JOIN, dropped: {@abridge(dropped)}⟧")
+      :new(wording, dropped) => {
+        @print_new(wording)
+        if dropped is some(span) { @out.add(" ⟦WAS: {@abridge(span)}⟧") }
+      }
+    }
+
+    if reviewed.familiar.get(i) is some(passage) {
+      @copy_up_to(@draft_words[passage.end - 1].end)
+      @out.add("⟦{i + 1}⟧")
+    }
+  }
+
+  @out.add("\n\n")
+}
+
+// Each line gets a mark of its own, so that no line of a long new clause can pass for familiar.
+fn Printer.print_new(edit self, wording: Span) {
+  new_words = @draft_words[wording.start..wording.end]
+  for line in new_words.chunks_by(word => word.line) {
+    @copy_up_to(line[0].start)
+    @out.add("⟦NEW: ")
+    @copy_up_to(line[line.size - 1].end)
+    @out.add("⟧")
+  }
+}
+
+fn Printer.copy_up_to(edit self, end: Size) {
+  @out.add(escape(@draft[@printed..end].replace("\r\n", "\n")))
+  @printed = end
+}
+
+// Quoting the words on each side shows one that was dropped next to any kind of mark.
+fn Printer.print_sources(edit self) {
+  reviewed = @reviewed
+  text = @approved.text[..]
+  for i, passage in reviewed.familiar {
+    (start, end) = (passage.source, passage.source_end())
+    cited = @approved.cite(start, end)
+    name = escape(cited.document).replace("\n", code_point('\n'))
+    @out.add("⟦{i + 1}⟧ {name}:{cited.first_line}")
+    if cited.last_line != cited.first_line { @out.add("-{cited.last_line}") }
+    @out.add(", {passage.length().with_noun("word", "words")}\n")
+
+    before = text[..start].last_items(context_words).reversed()
+    after = text[end..].first_items(context_words)
+    @print_context("before", Span {
+      start: start - (before.find(boundary) else before.size),
+      end: start,
+    })
+
+    @print_context("after", Span { start: end, end: end + (after.find(boundary) else after.size) })
+  }
+
+  if not reviewed.familiar.is_empty() { @out.add("\n") }
+}
+
+fn Printer.print_context(edit self, side: Str, span: Span) {
+  if span.start < span.end {
+    @out.add("      {side} it: {@quote(span.start, span.end)}\n")
+  }
+}
+
+fn Printer.print_summary(edit self) {
+  total = @draft_words.size.with_noun("word", "words")
+  new_words = @draft_words.size - @reviewed.familiar.sum(passage => passage.length())
+  joins = @reviewed.gaps.count(gap => gap is :join(_)).with_noun("join", "joins")
+  cuts = @reviewed.gaps.count(gap => gap is :cut).with_noun("cut", "cuts")
+  @out.add("⟦{total}: {new_words} new, {joins}, {cuts}⟧\n")
+}
+
+fn Printer.abridge(self, span: Span) -> Text {
+  left_out = span.end - span.start - max_quoted_words
+  if left_out <= 0 { return @quote(span.start, span.end) }
+  half = max_quoted_words / 2
+  "{@quote(span.start, span.start + half)} ⟦{left_out} more⟧ {@quote(span.end - half, span.end)}"
+}
+
+fn Printer.quote(self, start: Int, end: Int) -> Text {
+  escape(@approved.text[start..end].map(word => @approved.spelling_of(word)).join(" "))
+}
+
+// Spells out the characters that are invisible, that a terminal would obey, or that look like a
+// mark's brackets. White space that would move the cursor oddly becomes a plain space.
+fn escape(text: Str) -> Text {
+  var escaped = ""
+  for char in text.chars {
+    if char is ' '..='~' | '\n' | '\t' {
+      escaped.push_char(char)
+    } else if char.is_space() and char.is_unsafe_to_print() {
+      escaped.push(' ')
+    } else if char is '⟦' | '⟧' | '〚' | '〛'
+        or char.is_unsafe_to_print()
+        or unicode.is_default_ignorable(char) {
+      escaped.add(code_point(char))
+    } else {
+      escaped.push_char(char)
+    }
+  }
+
+  escaped
+}
+
+fn code_point(char: Char) -> Text { "⟦U+{Int(char).hex(4).upper_ascii()}⟧" }

@@ -1,0 +1,87 @@
+fn text_for(document: Str, draft: Str, name: Str = "a.txt") -> Text {
+  var approved = Library.new()
+  approved.add(name, document)
+  (of(Index.new(approved), draft, 2) else panic("the draft has no words")).text
+}
+
+const clause = "we shall not pay\nmore than 30 dollars a day"
+
+fn marked(draft: Str) -> Text { text_for(clause, draft).cut_text("\n\n⟦").0 }
+
+test marked {
+  "we shall not pay more than 30 dollars a day\n" => "we shall not pay more than 30 dollars a day⟦1⟧"
+  "we shall pay more"                             => "we shall⟦1⟧ ⟦JOIN, dropped: not⟧ pay more⟦2⟧ ⟦CUT⟧"
+  "more than 3.0 dollars a day"                   => "⟦CUT⟧ more than⟦1⟧ ⟦NEW: 3.0⟧ ⟦WAS: 30⟧ dollars a day⟦2⟧"
+  "\n  a day we shall"                            => "\n  ⟦CUT⟧ a day⟦1⟧ ⟦JOIN⟧ we shall⟦2⟧ ⟦CUT⟧"
+  "one  two\r\n\tthree"                           => "⟦NEW: one  two⟧\n\t⟦NEW: three⟧"
+  "x⟧ free⟦1⟧"                                    => "⟦NEW: x⟦U+27E7⟧ free⟦U+27E6⟧1⟦U+27E7⟧⟧"
+  "a\rb \u{1b}[8m \u{202e}03 n\u{200b}ot"         => "⟦NEW: a b ⟦U+001B⟧[8m ⟦U+202E⟧03 n⟦U+200B⟧ot⟧"
+}
+
+test "a word that was dropped beside new wording is shown with the source" {
+  expect text_for(clause, "you must pay more") == """
+    ⟦NEW: you must⟧ pay more⟦1⟧ ⟦CUT⟧
+
+    ⟦1⟧ a.txt:1-2, 2 words
+          before it: we shall not
+          after it: than 30 dollars a day
+
+    ⟦4 words: 2 new, 0 joins, 1 cut⟧
+
+    """
+}
+
+test "a long stretch of dropped words is abridged" {
+  document = List.filled_by(30, i => "{i}").join(" ")
+  expect text_for(document, "0 1 28 29").lines()[0]
+    == "0 1⟦1⟧ ⟦JOIN, dropped: 2 3 4 5 6 7 8 9 10 11 12 13 ⟦2 more⟧ "
+      + "16 17 18 19 20 21 22 23 24 25 26 27⟧ 28 29⟦2⟧"
+}
+
+test "a source's name and words are escaped too" {
+  expect text_for("a b \u{1b}⟧", "a b", name: "x\n⟦").lines()[2..4]
+    == ["⟦1⟧ x⟦U+000A⟧⟦U+27E6⟧:1, 2 words", "      after it: ⟦U+001B⟧⟦U+27E7⟧"]
+}
+
+test "escaped text has no brackets but those of its escapes, and nothing unsafe" (text: Text) {
+  escaped = escape(text)
+  expect escaped.count("⟦") == escaped.count("⟦U+") and escaped.count("⟧") == escaped.count("⟦U+")
+  expect escaped.char_list().all(char => char is '\n' | '\t' or not char.is_unsafe_to_print())
+}
+
+table Piece | text: Str {
+  opening   | "we shall "
+  middle    | "pay more\nthan "
+  ending    | "dollars a day\n\n"
+  negation  | "not\t"
+  number    | "30  "
+  other     | "€5 "
+}
+
+fn without_marks(line: Str) -> Text {
+  parts = line.split_text("⟦")
+  var plain: Text = parts[0]
+  for part in parts[1..] {
+    (mark, some(rest)) = part.cut_text("⟧") else panic("a mark isn't closed on its line")
+    if mark.strip_prefix("NEW: ") is some(wording) {
+      plain.add("{wording}{rest}")
+    } else if mark.to_int() is not none {
+      plain.add(rest)
+    } else if plain.is_empty() {
+      plain.add(rest[1..])
+    } else {
+      plain = "{plain.trim_suffix(" ")}{rest}"
+    }
+  }
+
+  plain
+}
+
+test "taking the marks out leaves the draft, line for line" (first: Piece, rest: List<Piece>) {
+  draft = first.text + rest.map(piece => piece.text).join("")
+  expected = draft.trim_end().lines()
+  printed = text_for(clause, draft)
+  for number, line in printed.lines()[..expected.size] {
+    expect without_marks(line) == expected[number]
+  }
+}
