@@ -5,10 +5,13 @@ import system
 import ./documents
 import ./index { Index }
 import ./library { Library }
+import ./passages { MinWords }
+import ./report
 
 // Marks the wording in a draft contract that no approved agreement has.
 type Command =
   | index(approved: Sources, IndexOptions)  // index approved text files, or folders of them
+  | check(index: cli.File, draft: cli.FileOrDash, CheckOptions)  // mark up a draft
 
 type Sources = List<cli.File> where it.size > 0
 
@@ -16,13 +19,20 @@ data IndexOptions {
   out: cli.File,  // where to save the index
 }
 
+data CheckOptions {
+  min_words: MinWords = 8,  // the fewest words that count as a familiar passage
+}
+
 Command is cli.Cli
 IndexOptions is cli.Cli { out as "-o --out INDEX" }
+CheckOptions is cli.Cli { min_words as "-m --min-words N" }
 
 // The command can't do what it was asked to with this file.
 data Refused { name: Text, reason: Text }
 
+const exit_marked: u8 = 1
 const exit_trouble: u8 = 2
+const exit_closed_pipe: u8 = 141  // A shell gives this code to a program that SIGPIPE ends.
 
 fn make_index(sources: [cli.File], out: cli.File) -> u8 {
   // Nothing is saved unless the place for it was checked.
@@ -65,9 +75,25 @@ fn describe(built: Index) -> Text {
   "{words} in {files}, as {built.graph.nodes.size} nodes and {built.graph.edges.size} edges"
 }
 
+fn check(index_file: cli.File, draft_file: cli.FileOrDash, options: CheckOptions) -> u8 {
+  claim never uses files except [files.read]
+
+  contents = io.reader_or_stdin(draft_file.path()).read_all()
+  draft = documents.text_of(contents, draft_file.text())
+  known = index.decode(io.read(index_file.path())) catch index.Unreadable(e) {
+    fail Refused { name: index_file.text(), reason: e.message }
+  }
+
+  marked = report.of(known, draft, options.min_words)
+    else fail Refused { name: draft_file.text(), reason: "the draft has no words" }
+  io.write_stdout(marked.text)
+  if marked.is_unmarked { 0 } else { exit_marked }
+}
+
 fn run(command: Command) -> u8 {
   match command {
     :index(sources, options) => make_index(sources, options.out)
+    :check(index_file, draft_file, options) => check(index_file, draft_file, options)
   }
 }
 
@@ -75,6 +101,7 @@ fn main() -> u8 {
   command = cli.read<Command>("unfamiliar") catch e { return cli.report(e) }
   run(command) catch failure {
     message: Text = match failure {
+      io.Error(e) if e.reason is :closed => return exit_closed_pipe
       io.Error(e) => e.unquoted()
       Refused(e) => "{e.name}: {e.reason}"
       library.TooLarge(_) => "an index holds at most {library.max_text_size.with_commas()} words"

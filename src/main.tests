@@ -1,6 +1,7 @@
 // These tests run the real main on a simulated machine.
 import server/scenarios { CommandResult, check_all_or_nothing, read_file, read_file_bytes }
-import server/scenarios { run_command, write_file }
+import server/scenarios { check_concurrent, run_command, start_command, write_file }
+import ./words
 
 const supply = "Under this Agreement the Supplier of the Goods shall\nnot be liable for any delay of under 30 days.\n"
 const law = "This Agreement is governed by the laws of England.\n"
@@ -61,5 +62,79 @@ test "whatever fails, the index is the old one or the new one" with scenarios {
   with_tool(() => {
     expect run_command("index draft.txt -o all.idx").exit_code == 0
     check_all_or_nothing("index approved -o all.idx")
+  })
+}
+
+fn with_index(scene: fn()) {
+  with_tool(() => {
+    expect run_command("index approved -o all.idx").exit_code == 0
+    scene()
+  })
+}
+
+test "an approved document passes, even with a byte-order mark and other line ends" with scenarios {
+  with_index(() => {
+    write_file("same.txt", "\u{feff}This Agreement is governed\r\nby the laws of England.")
+    expect run_command("check all.idx same.txt") == CommandResult {
+      stdout: """
+        This Agreement is governed
+        by the laws of England.⟦1⟧
+
+        ⟦1⟧ approved/general/law.txt:1, 9 words
+
+        ⟦9 words: 0 new, 0 joins, 0 cuts⟧
+
+        """,
+    }
+  })
+}
+
+test "a dropped not is marked, and so is any other word that's dropped or changed" with scenarios {
+  with_index(() => {
+    expect run_command("check all.idx -", input: supply.replace("not ", "")).stdout
+      .contains("shall⟦1⟧ ⟦JOIN, dropped: not⟧\nbe liable")
+    for word in words.split(supply) {
+      for replacement in ["", "60"] {
+        draft = "{supply[..word.start]}{replacement}{supply[word.end..]}"
+        expect run_command("check all.idx -", input: draft).exit_code == 1
+      }
+    }
+  })
+}
+
+test "a passage needs eight words, or as many as were asked for" with scenarios {
+  with_index(() => {
+    seven = "This Agreement is governed by the laws"
+    expect run_command("check all.idx -", input: seven).stdout.starts_with("⟦NEW: {seven}⟧\n")
+    expect run_command("check all.idx -", input: "{seven} of").stdout.starts_with("{seven} of⟦1⟧")
+    expect run_command("check all.idx - -m 7", input: seven).stdout.starts_with("{seven}⟦1⟧")
+    expect run_command("check all.idx - -m 0", input: seven).exit_code == 2
+  })
+}
+
+test "an unreadable draft or index is refused" with scenarios {
+  with_index(() => {
+    expect run_command("check all.idx -", input: " \n") == refusal("-: the draft has no words")
+    expect run_command("check all.idx -", input: [0xff]) == refusal("-: it isn't UTF-8 text")
+    expect run_command("check typo draft.txt") == refusal("typo: no such file or folder")
+    expect run_command("check draft.txt draft.txt")
+      == refusal("draft.txt: not an index, which `unfamiliar index` makes")
+    write_file("all.idx", index.signature)
+    expect run_command("check all.idx draft.txt")
+      == refusal("all.idx: the index is damaged, so make it again")
+  })
+}
+
+test "a check during indexing sees the old index or the new one" with scenarios {
+  with_index(() => {
+    check_concurrent("index draft.txt -o all.idx", "check all.idx draft.txt")
+  })
+}
+
+test "a reader that goes away ends the tool quietly" with scenarios {
+  with_index(() => {
+    process = start_command("check all.idx draft.txt")
+    process.close_output()
+    expect process.wait_for_exit(1m) == 141 and process.stderr() == ""
   })
 }

@@ -1,0 +1,24 @@
+#!/bin/sh
+# Runs the built program on real files, links and pipes.
+set -eu
+
+mkdir approved
+echo 'The Supplier shall not be liable for the first 30 days of any delay.' > approved/supply.txt
+echo 'The Supplier shall be liable for the first 60 days of any delay.' > draft.txt
+ln -s ../draft.txt approved/link.txt
+
+"$PROGRAM" index approved -o all.idx 2> err
+grep -qF 'skipped approved/link.txt' err
+cat approved/supply.txt | "$PROGRAM" check all.idx - > out
+
+code=0
+"$PROGRAM" check all.idx draft.txt --min-words 3 > out || code=$?
+test "$code" = 1
+grep -qF 'shall⟦1⟧ ⟦JOIN, dropped: not⟧ be liable for the first⟦2⟧ ⟦NEW: 60⟧ ⟦WAS: 30⟧ days' out
+
+# A report that was lost mustn't look like one that had no marks.
+if [ -w /dev/full ]; then
+  code=0
+  "$PROGRAM" check all.idx approved/supply.txt > /dev/full 2> err || code=$?
+  test "$code" = 2
+fi
