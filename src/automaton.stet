@@ -37,6 +37,9 @@ pub fn Automaton.edges_of(self, node: NodeId) -> [Edge] {
 // Returns the node's edge that begins with this word.
 pub fn Automaton.find_edge(self, text: [WordId], node: NodeId, word: WordId) -> Edge? {
   edges = @edges_of(node)
+
+  // Words are numbered without gaps and the root has an edge for each, so it needs no search.
+  if edges.get(word) is some(direct) and text[direct.start] == word { return direct }
   edge = try edges.get(edges.partition_point(each => text[each.start] < word))
   if text[edge.start] == word { edge } else { none }
 }

@@ -31,10 +31,24 @@ pub fn build(text: [WordId]) -> Automaton {
   }
 
   for at in 0..text.size {
+    builder.prefetch(at)
     if builder.branch_off(at) { builder.advance(at) }
   }
 
   builder.finish()
+}
+
+// In wording that the library hasn't had before, most of the time goes to cache misses on the path
+// from the root through a pair of words. This loads that path ahead, in three stages.
+inline fn Builder.prefetch(self, at: Int) {
+  if @nodes[@node].length + (at - @pending) > 3 { return }
+  ahead = @text.slice(at, at + 7) else return
+  from_root = @nodes[root].edges
+  @pool.prefetch(from_root, ahead[6])
+  if @pool.find(from_root, ahead[4]) is some(slot) { @nodes.prefetch(@pool.edge(slot).target) }
+  if @pool.find(from_root, ahead[2]) is some(slot) {
+    @pool.prefetch(@nodes[@pool.edge(slot).target].edges, ahead[3])
+  }
 }
 
 // Gives the word at `at` an edge from each suffix that it has never followed, longest first.

@@ -42,6 +42,12 @@ pub inline fn EdgePool.find(self, block: Block, word: WordId) -> Int? {
   none
 }
 
+// Starts to load the slot that `find` would read first.
+pub inline fn EdgePool.prefetch(self, block: Block, word: WordId) {
+  offset = if block.count > max_unhashed { home(capacity(block.count), word) } else { 0 }
+  @slots.prefetch(block.first_slot + offset)
+}
+
 // The block mustn't have an edge for this word yet.
 pub fn EdgePool.add(edit self, block: Block, edge: Edge) -> Block {
   room = capacity(block.count + 1)
@@ -70,9 +76,14 @@ inline fn capacity(count: u32) -> Size {
   if count > max_unhashed { 2 * rounded } else { rounded }
 }
 
+// Returns the offset in a hash table where the search for a word begins, by Fibonacci hashing.
+inline fn home(room: Size, word: WordId) -> Int {
+  Int((u64(word) *% 0x9e37_79b9_7f4a_7c15) >> (64 - u64(room).trailing_zeros()))
+}
+
 // Returns the slot of a hash table that has this word, or else the vacant one where it belongs.
 fn EdgePool.probe(self, first_slot: Size, room: Size, word: WordId) -> Int {
-  var offset = Int((u64(word) *% 0x9e37_79b9_7f4a_7c15) >> (64 - u64(room).trailing_zeros()))
+  var offset = home(room, word)
   loop {
     found = @slots[first_slot + offset].word
     if found == word or found == vacant.word { return first_slot + offset }
