@@ -1,0 +1,78 @@
+#!/usr/bin/env python3
+"""Runs the built program on large libraries, checks its reports, and prints how long it took."""
+import itertools
+import os
+import random
+import re
+import subprocess
+import time
+from pathlib import Path
+
+rng = random.Random(1)
+
+
+def run(*arguments, exit_code):
+    start = time.monotonic()
+    done = subprocess.run([os.environ["PROGRAM"], *arguments], capture_output=True, timeout=120)
+    print(f"{time.monotonic() - start:.2f} s:", *arguments)
+    assert done.returncode == exit_code, (done.returncode, done.stderr)
+    return done.stdout.decode()
+
+
+def check_citations(report):
+    """Looks for each familiar passage of a one-line draft on the lines that are cited for it."""
+    body = re.sub("⟦[A-Z].*?⟧", "", report.splitlines()[0])
+    passages = re.split(r"⟦\d+⟧", body)[:-1]
+    citations = re.findall(r"^⟦\d+⟧ (.*):(\d+)-?(\d*),", report, re.MULTILINE)
+    assert len(passages) == len(citations) > 0
+    for passage, (name, first, last) in zip(passages, citations):
+        lines = Path(name).read_text().splitlines()[int(first) - 1 : int(last or first)]
+        assert len(passage.split()) >= 8
+        assert f" {passage.strip()} " in f" {' '.join(lines)} ", (name, first)
+
+
+def test_contracts():
+    """Indexes 1,000 contracts of 10,000 words, which are made of shared clauses with small edits."""
+    vocabulary = [f"w{rank}" for rank in range(100_000)]
+    weights = list(itertools.accumulate(1 / (rank + 1) for rank in range(len(vocabulary))))
+    clauses = [rng.choices(vocabulary, cum_weights=weights, k=100) for _ in range(5_000)]
+    os.mkdir("approved")
+    for number in range(1_000):
+        contract = [list(clause) for clause in rng.sample(clauses, 100)]
+        for clause in rng.sample(contract, 50):
+            clause[rng.randrange(100)] = str(rng.randrange(1_000))
+        Path(f"approved/{number}.txt").write_text("\n".join(map(" ".join, contract)))
+
+    run("index", "approved", "-o", "all.idx", exit_code=0)
+    check = run("check", "all.idx", "approved/777.txt", exit_code=0)
+    assert "⟦1⟧ approved/777.txt:1-100, 10,000 words" in check
+
+    draft = Path("approved/777.txt").read_text().split()
+    changed, draft[7_050] = draft[7_050], "$1,000,000"
+    dropped = draft.pop(3_050)
+    Path("draft.txt").write_text(" ".join(draft))
+    report = run("check", "all.idx", "draft.txt", exit_code=1)
+    assert f"⟦JOIN, dropped: {dropped}⟧" in report and f"⟦NEW: $1,000,000⟧ ⟦WAS: {changed}⟧" in report
+    assert report.endswith("⟦9,999 words: 1 new, 1 join, 0 cuts⟧\n")
+    check_citations(report)
+
+    Path("pasted.txt").write_text(" ".join(" ".join(c[20:60]) for c in rng.sample(clauses, 2_000)))
+    check_citations(re.sub(r"⟦\d+ more⟧", "", run("check", "all.idx", "pasted.txt", exit_code=1)))
+
+
+def test_repetition():
+    """A step that took quadratic time on these would run into the time limit."""
+    shorter, fibonacci = "a ", "a b "
+    while len(fibonacci) < 2_000_000:
+        shorter, fibonacci = fibonacci, fibonacci + shorter
+
+    for half in ["a " * 1_000_000, fibonacci]:
+        Path("repeats.txt").write_text(f"{half}x {half}")
+        Path("draft.txt").write_text(f"{half}y {half}")
+        run("index", "repeats.txt", "-o", "repeats.idx", exit_code=0)
+        report = run("check", "repeats.idx", "draft.txt", exit_code=1)
+        assert "⟦NEW: y⟧ ⟦WAS: x⟧" in report and report.endswith(" 1 new, 0 joins, 0 cuts⟧\n")
+
+
+test_contracts()
+test_repetition()
