@@ -14,8 +14,10 @@ pub data Report { text: Text, is_unmarked: Bool }
 // How many words of a source are quoted on each side of a passage.
 const context_words = 6
 
-// Of more dropped words than this, only the first and last are quoted.
-const max_quoted_words = 24
+// Dropped words are quoted in full up to the length of a long clause. Of any more than that, only
+// some at each end are quoted, and the rest are counted.
+const max_quoted_words = 100
+const abridged_words = 12
 
 type Printer {
   approved: read Library,
@@ -121,10 +123,9 @@ fn Printer.print_summary(edit self) {
 }
 
 fn Printer.abridge(self, span: Span) -> Text {
-  left_out = span.end - span.start - max_quoted_words
-  if left_out <= 0 { return @quote(span.start, span.end) }
-  half = max_quoted_words / 2
-  "{@quote(span.start, span.start + half)} ⟦{left_out} more⟧ {@quote(span.end - half, span.end)}"
+  if span.end - span.start <= max_quoted_words { return @quote(span.start, span.end) }
+  (start, end) = (span.start + abridged_words, span.end - abridged_words)
+  "{@quote(span.start, start)} ⟦{end - start} more⟧ {@quote(end, span.end)}"
 }
 
 fn Printer.quote(self, start: Int, end: Int) -> Text {

@@ -31,11 +31,13 @@ test "a word that was dropped beside new wording is shown with the source" {
     """
 }
 
-test "a long stretch of dropped words is abridged" {
-  document = List.filled_by(30, i => "{i}").join(" ")
-  expect text_for(document, "0 1 28 29").lines()[0]
-    == "0 1⟦1⟧ ⟦JOIN, dropped: 2 3 4 5 6 7 8 9 10 11 12 13 ⟦2 more⟧ "
-      + "16 17 18 19 20 21 22 23 24 25 26 27⟧ 28 29⟦2⟧"
+test "dropped words are quoted in full, unless there are over a hundred" {
+  numbers = List.filled_by(105, i => "{i}")
+  expect text_for(numbers.join(" "), "0 1 102 103 104").lines()[0]
+    == "0 1⟦1⟧ ⟦JOIN, dropped: {numbers[2..102].join(" ")}⟧ 102 103 104⟦2⟧"
+  expect text_for(numbers.join(" "), "0 1 103 104").lines()[0]
+    == "0 1⟦1⟧ ⟦JOIN, dropped: 2 3 4 5 6 7 8 9 10 11 12 13 ⟦77 more⟧ "
+      + "91 92 93 94 95 96 97 98 99 100 101 102⟧ 103 104⟦2⟧"
 }
 
 test "a source's name and words are escaped too" {
