@@ -21,11 +21,14 @@ data IndexOptions {
 
 data CheckOptions {
   min_words: MinWords = 8,  // the fewest words that count as a familiar passage
+  color: Color = :auto,     // whether to color the marks
 }
+
+type Color = auto | on | off
 
 Command is cli.Cli
 IndexOptions is cli.Cli { out as "-o --out INDEX" }
-CheckOptions is cli.Cli { min_words as "-m --min-words N" }
+CheckOptions is cli.Cli { min_words as "-m --min-words N", color as "--color" }
 
 // The command can't do what it was asked to with this file.
 data Refused { name: Text, reason: Text }
@@ -84,10 +87,18 @@ fn check(index_file: cli.File, draft_file: cli.FileOrDash, options: CheckOptions
     fail Refused { name: index_file.text(), reason: e.message }
   }
 
-  marked = report.of(known, draft, options.min_words)
+  marked = report.of(known, draft, options.min_words, wants_color(options.color))
     else fail Refused { name: draft_file.text(), reason: "the draft has no words" }
   io.write_stdout(marked.text)
   if marked.is_unmarked { 0 } else { exit_marked }
+}
+
+fn wants_color(choice: Color) -> Bool {
+  match choice {
+    :on => true
+    :off => false
+    :auto => Terminal.is_terminal(:output) and Env.get("NO_COLOR") is none
+  }
 }
 
 fn run(command: Command) -> u8 {

@@ -138,3 +138,15 @@ test "a reader that goes away ends the tool quietly" with scenarios {
     expect process.wait_for_exit(1m) == 141 and process.stderr() == ""
   })
 }
+
+test "marks are colored on a terminal, or when that's asked for" with scenarios {
+  with_index(() => {
+    colored = "\u{1b}[1;33m⟦NEW: A draft that took a week to write.⟧\u{1b}[0m"
+    expect run_command("check all.idx draft.txt --color on").stdout.starts_with(colored)
+    for (option, has_color) in [("", true), ("--color off", false)] {
+      process = start_command("check all.idx draft.txt {option}", has_terminal: true)
+      expect process.wait_for_exit(1m) == 1
+      expect process.terminal_output().starts_with(colored) == has_color
+    }
+  })
+}

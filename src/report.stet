@@ -19,23 +19,31 @@ const context_words = 6
 const max_quoted_words = 100
 const abridged_words = 12
 
+// Each kind of mark has a terminal's code for its color.
+table Style | code: Str {
+  new       | "1;33"
+  warning   | "1;31"
+  citation  | "36"
+}
+
 type Printer {
   approved: read Library,
   reviewed: read Review,
   draft: Str,
   draft_words: [Word],
+  has_color: Bool,
   printed: Size = 0,  // how many bytes of the draft are in `out`
   out: Text = "",
 }
 
 // Returns none if the draft has no words.
-pub fn of(known: Index, draft: Str, min_words: MinWords) -> Report? {
+pub fn of(known: Index, draft: Str, min_words: MinWords, has_color: Bool = false) -> Report? {
   draft_words = words.split(draft)
   if draft_words.is_empty() { return none }
   ids = draft_words.map(word => known.approved.id_of(draft[word.start..word.end]))
   reviewed = review.of(known.approved, known.graph, ids, min_words)
 
-  var printer = Printer { approved: known.approved, reviewed, draft, draft_words }
+  var printer = Printer { approved: known.approved, reviewed, draft, draft_words, has_color }
   printer.print_draft()
   printer.print_sources()
   printer.print_summary()
@@ -48,19 +56,19 @@ fn Printer.print_draft(edit self) {
   for i, gap in reviewed.gaps {
     match gap {
       :unmarked => {}
-      :cut if i == 0 => @out.add("⟦CUT⟧ ")
-      :cut => @out.add(" ⟦CUT⟧")
-      :join(none) => @out.add(" ⟦JOIN⟧")
-      :join(some(dropped)) => @out.add(" ⟦JOIN, dropped: {@abridge(dropped)}⟧")
+      :cut if i == 0 => @out.add("{@mark(:warning, "CUT")} ")
+      :cut => @out.add(" {@mark(:warning, "CUT")}")
+      :join(none) => @out.add(" {@mark(:warning, "JOIN")}")
+      :join(some(dropped)) => @out.add(" {@mark(:warning, "JOIN, dropped: {@abridge(dropped)}")}")
       :new(wording, dropped) => {
         @print_new(wording)
-        if dropped is some(span) { @out.add(" ⟦WAS: {@abridge(span)}⟧") }
+        if dropped is some(span) { @out.add(" {@mark(:warning, "WAS: {@abridge(span)}")}") }
       }
     }
 
     if reviewed.familiar.get(i) is some(passage) {
       @copy_up_to(@draft_words[passage.end - 1].end)
-      @out.add("⟦{i + 1}⟧")
+      @out.add(@mark(:citation, "{i + 1}"))
     }
   }
 
@@ -72,15 +80,24 @@ fn Printer.print_new(edit self, wording: Span) {
   new_words = @draft_words[wording.start..wording.end]
   for line in new_words.chunks_by(word => word.line) {
     @copy_up_to(line[0].start)
-    @out.add("⟦NEW: ")
-    @copy_up_to(line[line.size - 1].end)
-    @out.add("⟧")
+    shown = @take_up_to(line[line.size - 1].end)
+    @out.add(@mark(:new, "NEW: {shown}"))
   }
 }
 
+fn Printer.mark(self, style: Style, label: Str) -> Text {
+  if @has_color { "\u{1b}[{style.code}m⟦{label}⟧\u{1b}[0m" } else { "⟦{label}⟧" }
+}
+
 fn Printer.copy_up_to(edit self, end: Size) {
-  @out.add(escape(@draft[@printed..end].replace("\r\n", "\n")))
-  @printed = end
+  shown = @take_up_to(end)
+  @out.add(shown)
+}
+
+// Returns the next part of the draft, ready to print.
+fn Printer.take_up_to(edit self, end: Size) -> Text {
+  start = replace(edit @printed, end)
+  escape(@draft[start..end].replace("\r\n", "\n"))
 }
 
 // Quoting the words on each side shows one that was dropped next to any kind of mark.
