@@ -150,3 +150,18 @@ test "marks are colored on a terminal, or when that's asked for" with scenarios 
     }
   })
 }
+
+const demo_supply: [u8] = embed "../demo/approved/supply.txt"
+const demo_trial: [u8] = embed "../demo/approved/trial.txt"
+const demo_draft: [u8] = embed "../demo/draft.txt"
+const demo_report: [u8] = embed "../demo/report.txt"
+
+test "the demo prints its report" with scenarios {
+  with_tool(() => {
+    write_file("demo/approved/supply.txt", demo_supply)
+    write_file("demo/approved/trial.txt", demo_trial)
+    expect run_command("index demo/approved -o demo.idx").exit_code == 0
+    expect run_command("check demo.idx -", input: demo_draft)
+      == CommandResult { exit_code: 1, stdout: demo_report.utf8_lossy() }
+  })
+}
