@@ -19,7 +19,7 @@ pub fn find(
   draft: [WordId],
   min_words: MinWords,
 ) -> List<Passage> {
-  require not draft.has(boundary)
+  require text.first() == boundary, text.last() == boundary, not draft.has(boundary)
   claim every passage in result { is_familiar(passage, text, draft, min_words) }
   claim every i in 1..result.size { result[i - 1].end <= result[i].start }
 
