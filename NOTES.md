@@ -19,3 +19,16 @@
 4. My time isn't wasted: as few words as rule 1 allows are called new, in the fewest passages.
 5. I'm shown every word of the draft, in order, and nothing in a draft can fake or hide a mark.
 6. Indexing never harms a contract, and a damaged index is never believed.
+
+## Other rules that a user would notice
+- Passages don't overlap. If two overlapping runs can't both be long enough, the rest of one is new.
+- Where runs overlap, the join falls as late as it can, which is where the draft leaves its source.
+- Of several sources, the citation prefers one within 64 words of a neighboring passage's, then one
+  that starts or ends where the draft does, and then the first indexed of those that match longest.
+- Of more than 100 dropped words, the first and last 12 are quoted, and the rest are counted.
+- A draft or a library with no words is refused, so that a failed conversion can't pass as approved.
+- A file that isn't UTF-8 stops the command. A byte-order mark at the start of a file is ignored.
+- Lines end at LF or CR LF. A form feed, a lone CR or the like is printed as a space.
+- In a folder, hidden files are left out silently, and links and special files with a message.
+- The index can't be saved inside the library, or over a file that has anything but an index in it.
+- An index holds at most 2,147,483,647 words, less one for each document and one more.
