@@ -1,0 +1,27 @@
+import random
+
+test "words of every width read back, between edges" (seed: u64) {
+  var rng = random.new(seed)
+  for width in 1..=32 {
+    kinds = (1 << width) - 1
+    words = List.filled_by(rng.below(20), _ => u32(rng.below(kinds)))
+    text = PackedText.of(words, u32(kinds))
+    expect text.width == width and text.words() == words
+    expect text.word_at(-1) == kinds and text.word_at(words.size) == kinds
+  }
+}
+
+test "common lengths agree with a plain count" (seed: u64) {
+  var rng = random.new(seed)
+  kinds = (4 << rng.below(31)) - 1
+  words = List.filled_by(40, _ => u32(if rng.below(12) == 0 { rng.below(kinds) } else { 0 }))
+  text = PackedText.of(words, u32(kinds))
+  for other in 1..=words.size {
+    for one in 0..other {
+      expected = words[one..].common_prefix(words[other..]).size
+      enough = rng.below(40)
+      found = text.common_length(u32(one), u32(other), u32(enough))
+      expect if expected <= enough { found == expected } else { enough < found <= expected }
+    }
+  }
+}
