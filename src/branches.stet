@@ -139,3 +139,6 @@ pub fn counts_to_starts(edit counts: [u32]) -> Int {
   for edit count in counts { total += replace(edit count, total) }
   total
 }
+
+// An automaton that has been built, and how many nodes and edges its branches stand for.
+pub data Graph { batches: List<Batch> = [], node_count: Int = 0, edge_count: Int = 0 }

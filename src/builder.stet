@@ -4,8 +4,12 @@
 // The method is from Inenaga and others, "On-line construction of compact directed acyclic word
 // graphs" (2005).
 import ./automaton { Automaton, NodeId, root, sink }
+import ./branches { Batch, Branch, Graph, Shape }
 import ./edge_pool { Block, Edge, EdgePool }
 import ./library { WordId }
+import ./packed_text { PackedText }
+
+const batch_size = 1 << 18
 
 // Like an automaton's Node, but its edges are in the pool.
 data Node { length: u32, end: u32, link: NodeId, edges: Block }
@@ -20,22 +24,49 @@ type Builder {
   node: NodeId = root,
   pending: Int = 0,
   slot: Int = 0,
+  found: List<Branch> = [],
 }
 
 pub fn build(text: [WordId]) -> Automaton {
   require text.size <= library.max_text_size, not text.has(library.unknown)
 
+  var builder = Builder.new(text)
+  for at in 0..text.size { builder.add_word(at) }
+  builder.finish()
+}
+
+pub fn graph_of(text: PackedText) -> Graph {
+  words = List.filled_by(text.size + 1, at => text.word_at(at))
+  shape = Shape.new(u32(text.size))
+  var builder = Builder.new(words), graph = Graph {}
+  for at in 0..text.size {
+    builder.add_word(at)
+    if builder.found.size >= batch_size {
+      graph.batches.push(Batch.of(builder.found.take(), shape))
+    }
+  }
+
+  graph.node_count = builder.nodes.size
+  graph.edge_count = builder.nodes.sum(node => Int(node.edges.count))
+
+  // No draft can take a branch to the text's edge, but the last words need their suffix links.
+  builder.add_word(text.size)
+  graph.batches.push(Batch.of(builder.found, shape))
+  graph
+}
+
+fn Builder.new(text: [WordId]) -> Builder {
   var builder = Builder { text, nodes: [], pool: EdgePool.new() }
   for end in [0, automaton.open_end] {  // These are the root and the sink.
     builder.nodes.push(Node { length: 0, end, link: root, edges: Block.empty() })
   }
 
-  for at in 0..text.size {
-    builder.prefetch(at)
-    if builder.branch_off(at) { builder.advance(at) }
-  }
+  builder
+}
 
-  builder.finish()
+inline fn Builder.add_word(edit self, at: Int) {
+  @prefetch(at)
+  if @branch_off(at) { @advance(at) }
 }
 
 // In wording that the library hasn't had before, most of the time goes to cache misses on the path
@@ -71,6 +102,7 @@ inline fn Builder.branch_off(edit self, at: Int) -> Bool {
     }
 
     @add_edge(branch, at, sink)
+    @record_branch(@nodes[branch], at)
     if last_branch is some(longer) { @nodes[longer].link = branch }
     last_branch = branch
     @shorten(at)
@@ -78,6 +110,13 @@ inline fn Builder.branch_off(edit self, at: Int) -> Bool {
 
   if last_branch is some(longer) { @nodes[longer].link = @node }
   @pending <= at
+}
+
+// A node shares the branch of a longer one that has the same end. The root's edges aren't branches.
+inline fn Builder.record_branch(edit self, node: Node, at: Int) {
+  if node.length == 0 { return }
+  if @found.last() is some(last) and last.start == at and last.end == node.end { return }
+  @found.push(Branch { end: node.end, length: node.length, word: @text[at], start: u32(at) })
 }
 
 // Returns true if the active run can go on with the word at `at`, along the edge in `slot`.

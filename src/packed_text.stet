@@ -58,3 +58,12 @@ pub inline fn PackedText.common_length(self, one: u32, other: u32, enough: u32) 
     if same >= (Int(enough) + 1) * @width { return Int(enough) + 1 }
   }
 }
+
+// Returns two words as one number, with the first in its low bits.
+pub inline fn PackedText.pair_at(self, position: Int) -> u64 {
+  if 2 * @width <= 56 {
+    return bits_from(@bytes, first_bit(position, @width)) & mask(2 * @width)
+  }
+
+  u64(@word_at(position)) | (u64(@word_at(position + 1)) << @width)
+}

@@ -8,6 +8,9 @@ test "words of every width read back, between edges" (seed: u64) {
     text = PackedText.of(words, u32(kinds))
     expect text.width == width and text.words() == words
     expect text.word_at(-1) == kinds and text.word_at(words.size) == kinds
+    for at in 1..words.size {
+      expect text.pair_at(at - 1) == u64(words[at - 1]) + (u64(words[at]) << width)
+    }
   }
 }
 

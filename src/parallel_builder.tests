@@ -1,0 +1,70 @@
+import random
+import ./branches { Part }
+
+// Compares each place with every earlier one.
+fn plain_branches(text: PackedText) -> List<Branch> {
+  words = text.words()
+  var all = List<Branch>()
+  for place in 0..words.size {
+    var source = 0, length = 0
+    for earlier in 0..place {
+      shared = words[earlier..].common_prefix(words[place..]).size
+      if shared > length { (source, length) = (earlier, shared) }
+    }
+
+    if length > 0 and text.word_at(source - 1) != text.word_at(place - 1) {
+      (end, start) = (u32(source + length), u32(place + length))
+      all.push(Branch { end, length: u32(length), word: text.word_at(start), start })
+    }
+  }
+
+  all
+}
+
+// Returns a small table's entries and long branches, in a fixed order.
+fn contents(batches: [Batch], shape: Shape) -> (List<List<u8>>, List<Branch>) {
+  entries = Part.of(batches, 0, shape).entries.chunks(shape.entry_size).map(entry => copy entry)
+  long = batches.flat_map(batch => batch.long)
+  (entries.sorted(), long.sorted_by(branch => (branch.start, branch.length)))
+}
+
+fn check_builders(symbols: [Int], bucket_bits: Int) {
+  kinds = Set.of(symbols).keys()
+  words = symbols.map(symbol => u32(kinds.find(symbol) else panic("it's there")))
+  first_places = kinds.map(kind => u32(symbols.find(kind) else panic("it's there")))
+  text = PackedText.of(words, u32(kinds.size))
+  shape = Shape.new(u32(text.size))
+  expected = contents([Batch.of(plain_branches(text), shape)], shape)
+  plain = builder.build(words)
+  for graph in [builder.graph_of(text), build_within(text, first_places, bucket_bits, 1 << 20)] {
+    expect contents(graph.batches, shape) == expected
+    expect graph.node_count == plain.nodes.size and graph.edge_count == plain.edges.size
+  }
+}
+
+test "both builders find every short text's branches, nodes and edges" {
+  for size in 1..=6 {
+    for digits in 0..3.pow(size - 1) {
+      check_builders(List.filled_by(size, i => digits * 3 / 3.pow(i) % 3), 0)
+    }
+  }
+}
+
+test "and those of longer texts that repeat themselves, in any number of jobs" (seed: u64) {
+  var rng = random.new(seed), text: List<Int> = [0]
+  kinds = [2, 3, 20][rng.below(3)]
+  longest_paste = [2, 8, 120][rng.below(3)]
+  while text.size < 200 {
+    text.push(rng.below(kinds))
+    start = rng.below(text.size)
+    for i in 0..rng.below(longest_paste) { text.push(text[start + i]) }
+  }
+
+  check_builders(text, rng.below(7))
+}
+
+test "a text that would take too long is built a word at a time" {
+  text = PackedText.of(List.filled(3000, u32(0)) + [1], 2)
+  expect build_within(text, [0, 3000], 0, budget_per_word) fails OverBudget {}
+  expect build(text, [0, 3000]) == builder.graph_of(text)
+}
