@@ -39,16 +39,19 @@ pub fn Library.new() -> Library {
 // After a failure the library holds part of the document, and has to be thrown away.
 pub fn Library.add(edit self, name: Str, contents: Str, max_size: Int = max_text_size) {
   @documents.push(Document { name, start: u32(@text.size) })
-  var line = 0
-  words.for_each(contents, word => {
-    if word.line != line {
-      line = word.line
-      @lines.push(Line { number: word.line, start: u32(@text.size) })
-    }
+  start = @text.size
+  var lines = List<Line>()
+  words.scan(
+    contents,
+    bounds => {
+      for i in 0..bounds.size by 2 {
+        @append(@intern(contents[bounds[i]..bounds[i + 1]]), max_size)
+      }
+    },
+    (number, before) => lines.push(Line { number, start: u32(start + before) }),
+  )
 
-    @append(@intern(contents[word.start..word.end]), max_size)
-  })
-
+  @lines.append(lines)
   @append(boundary, max_size)
 }
 

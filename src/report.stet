@@ -78,10 +78,16 @@ fn Printer.print_draft(edit self) {
 // Each line gets a mark of its own, so that no line of a long new clause can pass for familiar.
 fn Printer.print_new(edit self, wording: Span) {
   new_words = @draft_words[wording.start..wording.end]
-  for line in new_words.chunks_by(word => word.line) {
-    @copy_up_to(line[0].start)
-    shown = @take_up_to(line[line.size - 1].end)
+  var first = 0
+  for i, word in new_words {
+    if new_words.get(i + 1) is some(next) and not @draft[word.end..next.start].has('\n') {
+      continue
+    }
+
+    @copy_up_to(new_words[first].start)
+    shown = @take_up_to(word.end)
     @out.add(@mark(:new, "NEW: {shown}"))
+    first = i + 1
   }
 }
 

@@ -1,43 +1,84 @@
 // Splits text into words. A word is whatever stands between white space, with its case and its
 // punctuation, so that no sign, digit or decimal point can change unnoticed.
+import masks
 
-// The bytes start..end of a text, and the line that they're on, counting from 1.
-pub data Word { start: Size, end: Size, line: Size }
+// The bytes start..end of a text.
+pub data Word { start: Size, end: Size }
 
-const visible_ascii = ascii_set_where(c => c is '!'..='~')
+const batch_bounds = 512
 
-pub inline fn for_each<E>(text: Str, visit: fn(Word) fails E) {
-  var at = 0, line = 1
-  while at < text.size {
-    space = space_size(text.bytes, at)
-    if space > 0 {
-      line += Int(text[at] == '\n')
-      at += space
-    } else {
-      end = word_end(text.bytes, at)
-      visit(Word { start: at, end, line })
-      at = end
+// Passes the words to `visit` a batch at a time, as each one's start and then its end. For each
+// line that has a word, `visit_line` gets its number from 1, and how many words are before it.
+pub inline fn scan<E>(text: Str, visit: fn([Size]) fails E, visit_line: fn(Size, Size) fails E) {
+  var bounds: [Size; batch_bounds + 80] = [0; batch_bounds + 80]
+  var count = 0, visited = 0, line = 1, line_start = 0
+  var last_space: u64 = 1, spilled_spaces: u64 = 0, padded = [u8(' '); 64]
+  for at in 0..text.size + 1 by 64 {
+    if at + 64 > text.size { padded[..text.size - at].copy_from(text.bytes[at..]) }
+    block = if at + 64 > text.size { padded[..] } else { text.bytes[at..at + 64] }
+    var spaces = masks.bitmask_x64(k => (block[k] == ' ') | (block[k] -% 9 < 5))
+    spaces |= replace(edit spilled_spaces, 0)
+    var leads = masks.bitmask_x64(k => (block[k] == 0xc2) | (block[k] -% 0xe1 < 3))
+    while leads != 0 {
+      k = leads.trailing_zeros()
+      wide = wide_space_bits(text.bytes, at + k)
+      spaces |= wide <<% k
+      spilled_spaces = (wide >> 1) >> (63 - k)
+      leads &= leads - 1
+    }
+
+    var changes = spaces ^ ((spaces <<% 1) | last_space)
+    last_space = spaces >> 63
+    var line_ends = masks.bitmask_x64(k => block[k] == '\n')
+    while line_ends != 0 {
+      ended = visited + (count + (changes & (line_ends ^ (line_ends - 1))).count_ones()) / 2
+      if ended > line_start { visit_line(line, line_start) }
+      (line, line_start) = (line + 1, ended)
+      line_ends &= line_ends - 1
+    }
+
+    // Most blocks have under 24 bounds, and writing that many anyway saves a branch.
+    edit unwritten = bounds[count..count + 64]
+    count += changes.count_ones()
+    for k in 0..24 {
+      unwritten[k] = at + changes.trailing_zeros()
+      changes &= changes -% 1
+    }
+
+    for k in 24..24 + changes.count_ones() {
+      unwritten[k] = at + changes.trailing_zeros()
+      changes &= changes -% 1
+    }
+
+    if count >= batch_bounds or at + 64 > text.size {
+      visit(bounds[..count - count % 2])
+      visited += count / 2
+      bounds[0] = bounds[count - count % 2]
+      count %= 2
     }
   }
+
+  if visited > line_start { visit_line(line, line_start) }
 }
 
-pub fn split(text: Str) -> List<Word> {
+pub simd fn split(text: Str) -> List<Word> {
   var found = List<Word>()
-  for_each(text, word => found.push(word))
+  scan(
+    text,
+    bounds => {
+      for i in 0..bounds.size by 2 { found.push(Word { start: bounds[i], end: bounds[i + 1] }) }
+    },
+    (_, _) => {},
+  )
+
   found
 }
 
-fn word_end(bytes: [u8], start: Size) -> Size {
-  var end = bytes.skip(start, visible_ascii)
-  while end < bytes.size and space_size(bytes, end) == 0 {
-    end = bytes.skip(end + 1, visible_ascii)
+// Returns a bit for each byte of the white space character that starts here, if one does.
+fn wide_space_bits(bytes: [u8], at: Size) -> u64 {
+  if bytes.decode_char(at) is some((char, size)) and char.is_space() {
+    (u64(1) << size) - 1
+  } else {
+    0
   }
-
-  end
-}
-
-// Returns the size of the white space character that starts at this byte, or 0 if none does.
-inline fn space_size(bytes: [u8], at: Size) -> Size {
-  if bytes[at] < 0x80 { return Int(bytes[at] is ' ' | '\t'..='\r') }
-  if bytes.decode_char(at) is some((char, size)) and char.is_space() { size } else { 0 }
 }

@@ -1,3 +1,4 @@
+import random
 import unicode
 
 fn spellings(text: Str) -> List<Str> { split(text).map(word => text[word.start..word.end]) }
@@ -7,8 +8,41 @@ test "signs and punctuation stay with their word" {
   expect spellings(" \t\n").is_empty()
 }
 
-test "each word knows its line" {
-  expect split("a b\r\n\nc\n").map(word => Int(word.line)) == [1, 1, 3]
+fn lines_of(text: Str) -> List<(Int, Int)> {
+  var found = List<(Int, Int)>()
+  scan(text, _ => {}, (number, words_before) => found.push((number, words_before)))
+  found
+}
+
+test "each word's line is known" { expect lines_of("a b\r\n\nc\n") == [(1, 0), (3, 2)] }
+
+test "long texts have the words and lines that a plain split finds" (seed: u64) {
+  var rng = random.new(seed), text = ""
+  pieces = [
+    "a",
+    "b",
+    " ",
+    "\n",
+    "\u{a0}",
+    "\u{2003}",
+    "\u{3000}",
+    "“",
+    "£",
+    "\u{0}",
+    "indemnification",
+  ]
+  kinds = 3 + rng.below(pieces.size - 2)
+  for _ in 0..rng.below(2000) { text.add(pieces[rng.below(kinds)]) }
+  expect spellings(text) == unicode.words(text)
+
+  var expected = List<(Int, Int)>(), words_before = 0
+  for i, line in text.lines() {
+    count = unicode.words(line).size
+    if count > 0 { expected.push((i + 1, words_before)) }
+    words_before += count
+  }
+
+  expect lines_of(text) == expected
 }
 
 test "words are split where Unicode has white space" (text: Text) {
