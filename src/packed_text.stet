@@ -7,6 +7,8 @@ pub type Width = Int where 1 <= it <= 32
 // The bytes go on this far past the last word, so that reading or comparing needs no special case.
 const padding = 16
 
+const chunk_words = 4096
+
 // `edge` stands at positions -1 and `size`. It has every bit set, and no word has its number.
 pub type PackedText {
   pub readonly bytes: List<u8>,
@@ -16,17 +18,61 @@ pub type PackedText {
 }
 
 // Every word has to be below `vocabulary_size`.
-pub fn PackedText.of(words: [WordId], vocabulary_size: u32) -> PackedText {
-  width = max(vocabulary_size.bit_width(), 1)
-  edge = u32(mask(width))
-  var bytes = List.filled(first_bit(words.size + 1, width).ceil_div(8) + padding, u8(0))
-  for at in -1..=words.size {
-    bit = first_bit(at, width)
-    word = u64(words.get(at) else edge)
-    bytes.store_le64(bit >> 3, bytes.load_le64(bit >> 3) | (word << (bit & 7)))
-  }
+pub simd fn PackedText.of(words: [WordId], vocabulary_size: u32) -> PackedText {
+  var text = PackedText.blank(words.size, vocabulary_size)
+  edge = text.edge
+  pack(edit text.bytes, words.size + 2, text.width, slot => u64(words.get(slot - 1) else edge))
+  text
+}
 
-  PackedText { bytes, size: words.size, width, edge }
+// Packs a text on all cores. `fill(start, edit words)` has to give the words from `start` on.
+pub inline fn PackedText.filled_by(
+  size: Size,
+  vocabulary_size: u32,
+  fill: pure fn(Int, edit [WordId]),
+) -> PackedText {
+  var text = PackedText.blank(size, vocabulary_size)
+  (width, edge) = (text.width, text.edge)
+  used = text.bytes.size - padding
+  text.bytes[..used].parallel_chunks(chunk_words / 8 * width, (offset, edit chunk) => {
+    first = offset / width * 8 - 1
+    var words = List.filled(min(chunk_words, size + 1 - first), edge)
+    start = max(first, 0)
+    fill(start, edit words[start - first..min(words.size, size - first)])
+    pack_words(edit chunk, words, width)
+  })
+
+  text
+}
+
+fn PackedText.blank(size: Size, vocabulary_size: u32) -> PackedText {
+  width = max(vocabulary_size.bit_width(), 1)
+  bytes = List.filled(first_bit(size + 1, width).ceil_div(8) + padding, u8(0))
+  PackedText { bytes, size, width, edge: u32(mask(width)) }
+}
+
+simd fn pack_words(edit bytes: [u8], words: [WordId], width: Width) {
+  pack(edit bytes, words.size, width, i => u64(words[i]))
+}
+
+// Writes `count` values of `width` bits each.
+pub inline fn pack(edit bytes: [u8], count: Int, width: Int, value: fn(Int) -> u64) {
+  require 0 <= width <= 56
+
+  var at = 0, pending: u64 = 0, pending_bits = 0
+  for i in 0..count {
+    pending |= value(i) << pending_bits
+    if at + 8 <= bytes.size {
+      bytes.store_le64(at, pending)
+    } else {
+      for k in 0..bytes.size - at { bytes[at + k] = u8.wrap(pending >> (8 * k)) }
+    }
+
+    whole_bytes = (pending_bits + width) >> 3
+    pending >>= 8 * whole_bytes
+    pending_bits = (pending_bits + width) & 7
+    at += whole_bytes
+  }
 }
 
 pub inline fn first_bit(position: Int, width: Width) -> Int { (position + 1) * width }

@@ -28,3 +28,15 @@ test "common lengths agree with a plain count" (seed: u64) {
     }
   }
 }
+
+test "a text that's packed in chunks is the same" {
+  for size in [0, 5, chunk_words - 2, chunk_words - 1, chunk_words, 2 * chunk_words + 9] {
+    for kinds in [1, 5, 100_003] {
+      words = List.filled_by(size, i => u32(i * i % kinds))
+      expect PackedText.of(words, u32(kinds))
+        == PackedText.filled_by(size, u32(kinds), (start, edit part) => {
+          part.copy_from(words[start..start + part.size])
+        })
+    }
+  }
+}

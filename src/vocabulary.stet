@@ -1,0 +1,154 @@
+// Gives each spelling a number, in the order that they first appear.
+import xxh
+import ./library { WordId, unknown }
+import ./numbers { Numbers }
+
+// A word of up to 11 bytes is its own key, with its size in the top byte. A longer one's key is a
+// hash, with `long_mark` in place of the size.
+data Key { low: u64, high: u32 }
+
+const max_short = 11
+const long_mark: u32 = 0xff00_0000
+
+const key_masks = List.filled_by(max_short + 1, size => {
+  ones = List.filled_by(12, i => if i < size { u8(0xff) } else { 0 })
+  Key { low: ones.load_le64(0), high: ones.load_le32(8) }
+})
+
+inline fn key_of(bytes: [u8], start: Size, end: Size) -> Key {
+  size = end - start
+  if size > max_short or start + 12 > bytes.size { return slow_key_of(bytes[start..end]) }
+  Key {
+    low: bytes.load_le64(start) & key_masks[size].low,
+    high: (bytes.load_le32(start + 8) & key_masks[size].high) | (u32(size) << 24),
+  }
+}
+
+fn slow_key_of(spelling: [u8]) -> Key {
+  if spelling.size > max_short { return Key { low: xxh.xxh64(spelling), high: long_mark } }
+  rest = u32(spelling[min(spelling.size, 8)..].load_le64_padded())
+  Key { low: spelling.load_le64_padded(), high: rest | (u32(spelling.size) << 24) }
+}
+
+// Returns the slot where the search for this key begins.
+inline fn Key.home(self, slot_count: Size) -> Int {
+  mixed = (@low ^ u64(@high).rotate_left(37)) *% 0x9e37_79b9_7f4a_7c15
+  Int(((mixed ^ (mixed >> 32)) *% 0xd6e8_feb8_6659_fd93).mul_high(u64(slot_count)))
+}
+
+data Slot { low: u64 = 0, high: u32 = 0, word: WordId = unknown }
+
+// A vocabulary that's still growing. Finding a short word reads only its slot.
+pub type Interner {
+  slots: List<Slot>,
+  spellings: List<u8> = [],
+  starts: List<Int> = [0],  // where each word starts in `spellings`, and where the last one ends
+}
+
+// No word is empty, so the empty spelling has the boundary's number.
+pub fn Interner.new() -> Interner {
+  var interner = Interner { slots: List.filled(64, Slot {}) }
+  _ = interner.intern([])
+  interner
+}
+
+pub fn Interner.count(self) -> u32 { u32(@starts.size - 1) }
+
+pub fn Interner.spelling_of(self, word: WordId) -> [u8] {
+  @spellings[@starts[word]..@starts[word + 1]]
+}
+
+pub fn Interner.intern(edit self, spelling: [u8]) -> WordId {
+  @find_or_add(slow_key_of(spelling), spelling)
+}
+
+// Numbers the words whose starts and ends are in `bounds`.
+pub simd fn Interner.intern_all(edit self, bytes: [u8], bounds: [Size], edit words: [WordId]) {
+  require bounds.size == 2 * words.size
+
+  // The first pass has no branch on what it loads, so that many loads are under way at once.
+  slots = @slots[..]
+  for i, edit word in words {
+    key = key_of(bytes, bounds[2 * i], bounds[2 * i + 1])
+    slot = slots[key.home(slots.size)]
+    is_found = (slot.low == key.low) & (slot.high == key.high) & (key.high != long_mark)
+    word = slot.word | (0 -% u32(not is_found))
+  }
+
+  for i, edit word in words {
+    if word != unknown { continue }
+    (start, end) = (bounds[2 * i], bounds[2 * i + 1])
+    word = @find_or_add(key_of(bytes, start, end), bytes[start..end])
+  }
+}
+
+inline fn Interner.find_or_add(edit self, key: Key, spelling: [u8]) -> WordId {
+  var at = key.home(@slots.size)
+  loop {
+    slot = @slots[at]
+    if slot.word == unknown { return @add(at, key, spelling) }
+    if slot.low == key.low and slot.high == key.high {
+      if key.high != long_mark or @spelling_of(slot.word) == spelling { return slot.word }
+    }
+
+    at = (at + 1) & (@slots.size - 1)
+  }
+}
+
+fn Interner.add(edit self, at: Int, key: Key, spelling: [u8]) -> WordId {
+  word = @count()
+  @slots[at] = Slot { low: key.low, high: key.high, word }
+  @spellings.extend(spelling)
+  @starts.push(@spellings.size)
+  if 2 * @starts.size > @slots.size { @grow() }
+  word
+}
+
+// The words go back in order, so that the common ones, which appear early, are in their home slots.
+fn Interner.grow(edit self) {
+  @slots = List.filled(2 * @slots.size, Slot {})
+  for word in 0..@count() {
+    key = key_of(@spellings, @starts[word], @starts[word + 1])
+    var at = key.home(@slots.size)
+    while @slots[at].word != unknown { at = (at + 1) & (@slots.size - 1) }
+    @slots[at] = Slot { low: key.low, high: key.high, word }
+  }
+}
+
+// A vocabulary as it's saved, which is a few times smaller. A slot has a word's number, or 0.
+pub data Vocabulary { spellings: List<u8>, starts: Numbers, slots: Numbers }
+
+pub fn Interner.finish(take self) -> Vocabulary {
+  var slots = List.filled(@starts.size * 3 / 2, u32(0))
+  for word in 1..@count() {
+    var at = key_of(@spellings, @starts[word], @starts[word + 1]).home(slots.size)
+    while slots[at] != 0 {
+      at = if at + 1 == slots.size { 0 } else { at + 1 }
+    }
+
+    slots[at] = word
+  }
+
+  Vocabulary {
+    starts: Numbers.of(@starts),
+    slots: Numbers.filled_by(slots.size, @count(), i => slots[i]),
+    spellings: take @spellings,
+  }
+}
+
+pub inline fn Vocabulary.spelling_of(self, word: WordId) -> [u8] {
+  @spellings[@starts.at(word)..@starts.at(word + 1)]
+}
+
+pub fn Vocabulary.id_of(self, spelling: [u8]) -> WordId {
+  // A word is never taken for one that's spelled differently.
+  claim result == unknown or @spelling_of(result) == spelling
+
+  var at = slow_key_of(spelling).home(@slots.size)
+  loop {
+    word = u32(@slots.at(at))
+    if word == 0 { return unknown }
+    if @spelling_of(word) == spelling { return word }
+    at = if at + 1 == @slots.size { 0 } else { at + 1 }
+  }
+}
