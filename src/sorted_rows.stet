@@ -1,0 +1,95 @@
+// A saved table of numbers that can be searched with one small read.
+//
+// Its rows are in groups. A group's first row is its fence, which is kept in memory along with
+// where the group's other rows are. Those are saved as differences, each from the row before.
+import leb128
+import ./numbers { Numbers }
+import ./storage { Section, Storage }
+
+const group_rows = 64
+
+pub type RowWriter<n> {
+  pub readonly differences: List<u8>,
+  fences: List<(Int, [Int; n])>,
+  last: [Int; n],
+  room: Size,  // how many more rows fit in the last group
+}
+
+pub fn RowWriter.new<n>() -> RowWriter<n> {
+  RowWriter { differences: [], fences: [], last: [0; n], room: 0 }
+}
+
+pub inline fn RowWriter.push<n>(edit self, row: [Int; n]) {
+  if @room == 0 {
+    @fences.push((@differences.size, row))
+    @room = group_rows
+  } else {
+    for k in 0..n { leb128.put_zigzag(edit @differences, row[k] - @last[k]) }
+  }
+
+  @last = row
+  @room -= 1
+}
+
+// Adds another table's rows, with `shift` added to their first column.
+pub fn RowWriter.append<n>(edit self, later: RowWriter<n>, shift: Int = 0) {
+  for (offset, row) in later.fences {
+    var shifted = row
+    shifted[0] += shift
+    @fences.push((@differences.size + offset, shifted))
+  }
+
+  @differences.extend(later.differences)
+  @room = 0
+}
+
+// Lists each group's offset and then its fence, and last the offset of the end.
+pub fn RowWriter.packed_fences<n>(self) -> Numbers {
+  var flat = List<Int>()
+  for (offset, row) in @fences {
+    flat.push(offset)
+    flat.extend(row)
+  }
+
+  flat.push(@differences.size)
+  Numbers.of(flat)
+}
+
+pub data SortedRows<n> { fences: Numbers, differences: Section }
+
+// Returns the last row that `is_before` is true of, and the first that it isn't.
+pub inline fn SortedRows.around<n>(
+  self,
+  saved: Storage,
+  is_before: fn([Int; n]) -> Bool,
+) -> ([Int; n]?, [Int; n]?) {
+  groups = @fences.size / (n + 1)
+  var low = 0, high = groups
+  while low < high {
+    middle = (low + high) / 2
+    if is_before(@fence(middle)) { low = middle + 1 } else { high = middle }
+  }
+
+  next_fence: [Int; n]? = if low < groups { @fence(low) } else { none }
+  if low == 0 { return (none, next_fence) }
+
+  (start, end) = (@fences.at((low - 1) * (n + 1)), @fences.at(low * (n + 1)))
+  bytes = saved.read_padded(@differences, start, end)
+  var row = @fence(low - 1), at = 0
+  while at < end - start {
+    last = row
+    for k in 0..n {
+      row[k] += leb128.from_zigzag(leb128.read(bytes, edit at) else panic("a row is cut short"))
+    }
+
+    if not is_before(row) { return (last, row) }
+  }
+
+  (row, next_fence)
+}
+
+inline fn SortedRows.fence<n>(self, group: Int) -> [Int; n] {
+  var row = [0; n]
+  for k in 0..n { row[k] = @fences.at(group * (n + 1) + 1 + k) }
+  row
+}

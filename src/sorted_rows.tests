@@ -1,0 +1,30 @@
+import random
+
+test "a search agrees with one of a plain list" (seed: u64) {
+  var rng = random.new(seed), plain = List<[Int; 2]>(), whole = RowWriter.new<2>(), key = 0
+  for _ in 0..rng.below(4) {
+    var part = RowWriter.new<2>()
+    shift = key
+    for _ in 0..[0, 1, group_rows, group_rows + 1][rng.below(4)] {
+      key += rng.below(3)
+      value = rng.below(1 << rng.below(50))
+      plain.push([key, value])
+      part.push([key - shift, value])
+    }
+
+    whole.append(part, shift)
+  }
+
+  var bytes = List<u8>(), writer = storage.Writer.new()
+  for section in Section.all {
+    writer.put(section, whole.differences, more => bytes.extend(more))
+  }
+
+  writer.finish(more => bytes.extend(more))
+  saved = storage.open(:memory(bytes)) else panic("not opened")
+  rows = SortedRows<2> { fences: whole.packed_fences(), differences: :lines }
+  for wanted in 0..=key + 1 {
+    at = plain.partition_point(row => row[0] < wanted)
+    expect rows.around(saved, row => row[0] < wanted) == (plain.get(at - 1), plain.get(at))
+  }
+}

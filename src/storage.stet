@@ -1,0 +1,173 @@
+// The file that an index is saved in. It has the signature and the format's name, each section in
+// order, where each section ends, and last a CRC-64 of all that's before it.
+//
+// Opening checks every byte, on all cores, but keeps only the small sections. The large ones are
+// read again a few bytes at a time, as they're needed.
+import cores
+import crc
+import io
+
+pub const signature = "unfamiliar index\n"
+const header = "unfamiliar index\nformat 2\n"
+
+pub table Section | is_kept: Bool {
+  text            | false
+  spellings       | true
+  spelling_starts | true
+  word_slots      | true
+  names           | true
+  name_starts     | true
+  document_starts | true
+  lines           | false
+  line_fences     | true
+  first_places    | true
+  first_followers | true
+  links           | false
+  link_fences     | true
+  branches        | false
+  row_starts      | true
+}
+
+const footer_size = 8 * Section.all.size + 8
+
+pub table Unreadable | message: Str {
+  not_an_index       | "not an index, which `unfamiliar index` makes"
+  damaged            | "the index is damaged, so make it again"
+  other_version      | "the index is from another version, so make it again"
+}
+
+pub type Writer { size: Size = 0, checksum: u64 = 0, ends: List<Int> = [] }
+
+pub fn Writer.new() -> Writer { Writer {} }
+
+// Begins the next section, or goes on with the last.
+pub fn Writer.put<E>(edit self, section: Section, bytes: [u8], add: fn([u8]) fails E) {
+  require 0 <= @ends.size - Int(section) <= 1
+
+  if @size == 0 { @write(header, add) }
+  @write(bytes, add)
+  @ends.truncate(Int(section))
+  @ends.push(@size)
+}
+
+pub fn Writer.finish<E>(take self, add: fn([u8]) fails E) {
+  require @ends.size == Section.all.size
+
+  for end in @ends.take() { @write(u64(end).le_bytes(), add) }
+  add(@checksum.le_bytes())
+}
+
+fn Writer.write<E>(edit self, bytes: [u8], add: fn([u8]) fails E) {
+  for chunk in bytes.chunks(buffer_size) {
+    @checksum = crc.crc64(@checksum, chunk)
+    add(chunk)
+  }
+
+  @size += bytes.size
+}
+
+pub type Source = memory(List<u8>) | disk(io.File)
+
+pub type Storage { source: Source, starts: List<Int>, kept: List<List<u8>> }
+
+// A core checks this much at a time, through a buffer that stays in its cache.
+const piece_size = 2 << 20
+const buffer_size = 256 << 10
+const crc64 = crc.Crc64.of(0xc96c_5795_d787_0f42)
+
+data Piece { start: Int, end: Int, kept_as: Section? = none }
+
+// Returns none if the source doesn't begin as this format does.
+pub fn open(take source: Source) -> Storage? {
+  size = source.size()
+  if size < header.size or source.read(0, header.size) != header.bytes { return none }
+  if size < header.size + footer_size { fail Unreadable.damaged }
+  footer = source.read(size - footer_size, size)
+  starts: List<Int> = [header.size] + footer[..footer_size - 8].load_le64s(end => Int.wrap(end))
+  if not starts.is_sorted() or starts.last() != size - footer_size { fail Unreadable.damaged }
+
+  pieces = pieces_of(starts, size - 8)
+  results = if size <= piece_size {
+    pieces.map(piece => source.check(piece))
+  } else {
+    cores.map(pieces, piece => source.check(piece))
+  }
+
+  var checksum: u64 = 0, kept = Section.all.map(_ => List<u8>())
+  for i, (piece_checksum, bytes) in take results {
+    checksum = crc64.combine(checksum, piece_checksum, pieces[i].end - pieces[i].start)
+    if pieces[i].kept_as is some(section) { kept[Int(section)] = bytes }
+  }
+
+  if checksum != footer.load_le64(footer_size - 8) { fail Unreadable.damaged }
+  Storage { source, starts, kept }
+}
+
+// Divides all the bytes before `end` among pieces.
+fn pieces_of(starts: [Int], end: Int) -> List<Piece> {
+  var pieces: List<Piece> = [Piece { start: 0, end: starts[0] }]
+  for i, section in Section.all {
+    if section.is_kept {
+      pieces.push(Piece { start: starts[i], end: starts[i + 1], kept_as: section })
+    } else {
+      for start in starts[i]..starts[i + 1] by piece_size {
+        pieces.push(Piece { start, end: min(start + piece_size, starts[i + 1]) })
+      }
+    }
+  }
+
+  pieces.push(Piece { start: starts[Section.all.size], end })
+  pieces
+}
+
+// Returns the piece's checksum, and its bytes if they're to be kept.
+fn Source.check(self, piece: Piece) -> (u64, List<u8>) {
+  if piece.kept_as is not none {
+    bytes = @read(piece.start, piece.end)
+    return (crc.crc64(0, bytes), bytes)
+  }
+
+  var checksum: u64 = 0, buffer = List.filled(min(buffer_size, piece.end - piece.start), u8(0))
+  for at in piece.start..piece.end by buffer_size {
+    edit chunk = buffer.first_items(piece.end - at)
+    @read_into(at, edit chunk)
+    checksum = crc.crc64(checksum, chunk)
+  }
+
+  (checksum, [])
+}
+
+fn Source.size(self) -> Int {
+  match self {
+    :memory(bytes) => bytes.size
+    :disk(file) => file.size()
+  }
+}
+
+fn Source.read(self, start: Int, end: Int) -> List<u8> {
+  var bytes = List.filled(end - start, u8(0))
+  @read_into(start, edit bytes)
+  bytes
+}
+
+inline fn Source.read_into(self, at: Int, edit into: [u8]) {
+  match self {
+    :memory(bytes) => into.copy_from(bytes[at..at + into.size])
+    :disk(file) => if file.read_at(at, edit into) < into.size { fail Unreadable.damaged }
+  }
+}
+
+// Moves a kept section out.
+pub fn Storage.take_section(edit self, section: Section) -> List<u8> {
+  require section.is_kept
+
+  @kept[Int(section)].take()
+}
+
+// Returns the bytes start..end of a section, and then eight more, so that a number can be loaded
+// from any of them.
+pub fn Storage.read_padded(self, section: Section, start: Int, end: Int) -> List<u8> {
+  require 0 <= start <= end <= @starts[Int(section) + 1] - @starts[Int(section)]
+
+  @source.read(@starts[Int(section)] + start, @starts[Int(section)] + end + 8)
+}

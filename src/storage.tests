@@ -1,0 +1,41 @@
+import system { FakeDisk }
+
+with Fs, Disk, FileInfo, FileControl = FakeDisk.new()
+
+// Each section has `filling`, and then its own name.
+fn sample(filling: fn(Section) -> List<u8>) -> List<u8> {
+  var saved = List<u8>(), writer = Writer.new()
+  for section in Section.all {
+    writer.put(section, filling(section), bytes => saved.extend(bytes))
+    writer.put(section, section.name, bytes => saved.extend(bytes))
+  }
+
+  writer.finish(bytes => saved.extend(bytes))
+  saved
+}
+
+fn on_disk(saved: [u8]) -> Source {
+  io.save("all.idx", saved)
+  :disk(io.open("all.idx"))
+}
+
+test "sections read back, from memory or from a file" {
+  saved = sample(_ => [7])
+  var opened =
+    open(if each(true, false) { on_disk(saved) } else { :memory(saved) }) else panic("not opened")
+  for section in Section.all {
+    size = section.name.size
+    expect opened.read_padded(section, 1, 1 + size)[..size] == section.name.bytes
+    if section.is_kept {
+      expect opened.take_section(section) == concat([[7], section.name])
+    }
+  }
+}
+
+test "damage is found in any piece of a large section" {
+  var saved =
+    sample(section => List.filled(if section is :text { piece_size + 99 } else { 0 }, u8(1)))
+  expect open(on_disk(saved)) is not none
+  saved[header.size + each(0, buffer_size, piece_size - 1, piece_size + 98)] ^= 4
+  expect open(on_disk(saved)) fails Unreadable.damaged
+}
