@@ -42,7 +42,7 @@ data Slot { low: u64 = 0, high: u32 = 0, word: WordId = unknown }
 pub type Interner {
   slots: List<Slot>,
   spellings: List<u8> = [],
-  starts: List<Int> = [0],  // where each word starts in `spellings`, and where the last one ends
+  starts: List<Size> = [0],  // where each word starts in `spellings`, and where the last one ends
 }
 
 // No word is empty, so the empty spelling has the boundary's number.
@@ -80,6 +80,18 @@ pub simd fn Interner.intern_all(edit self, bytes: [u8], bounds: [Size], edit wor
     (start, end) = (bounds[2 * i], bounds[2 * i + 1])
     word = @find_or_add(key_of(bytes, start, end), bytes[start..end])
   }
+}
+
+// Adds another vocabulary's words, and returns the number that each has here.
+pub fn Interner.merge(edit self, other: Interner) -> List<WordId> {
+  var words = List.filled(other.count(), unknown)
+  for first in 0..words.size by 256 {
+    edit batch = words[first..].first_items(256)
+    bounds = List.filled_by(2 * batch.size, i => other.starts[first + (i + 1) / 2])
+    @intern_all(other.spellings, bounds, edit batch)
+  }
+
+  words
 }
 
 inline fn Interner.find_or_add(edit self, key: Key, spelling: [u8]) -> WordId {
@@ -130,7 +142,7 @@ pub fn Interner.finish(take self) -> Vocabulary {
   }
 
   Vocabulary {
-    starts: Numbers.of(@starts),
+    starts: Numbers.filled_by(@starts.size, @spellings.size, i => @starts[i]),
     slots: Numbers.filled_by(slots.size, @count(), i => slots[i]),
     spellings: take @spellings,
   }
