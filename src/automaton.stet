@@ -2,44 +2,89 @@
 // words in a text. It has a node only where paths branch, and a chain between two nodes is one edge
 // that refers to the text.
 //
-// A node stands for runs that all end at the same places in the text, so each is a suffix of the
-// longest of them.
+// A node stands for runs that all end at the same places, so it's named by the first of those
+// places and a length, and takes no room. Neither does its edge that goes straight on in the text
+// from there. Its other edges are branches, and the root's are the words' first places.
+import ./branches { Branch, Graph, Shape, long_length }
 import ./library { WordId }
+import ./numbers { Numbers }
+import ./sorted_rows { RowWriter, SortedRows }
+import ./storage { Storage }
 
-pub type NodeId = u32
-
-pub const root: NodeId = 0
-
-// Edges that run to the end of the text lead here.
-pub const sink: NodeId = 1
-
-// The sink's `end`. It's past any position, so that edges to the sink grow with the text.
-pub const open_end: u32 = 0xffff_ffff
-
-pub data Node {
-  length: u32,      // the number of words in its longest run
-  end: u32,         // where its runs first end in the text
-  link: NodeId,     // the node of their longest suffix that also ends somewhere else
-  first_edge: u32,  // its edges go on up to the next node's first
+pub type Automaton {
+  first_places: Numbers,
+  first_followers: Numbers,  // the word after each first place, which saves reading it
+  shape: Shape,
+  row_starts: Numbers,
+  links: SortedRows<3>,
 }
 
-// An edge spells the text from `start` to its target's `end`.
-pub data Edge { start: u32, target: NodeId }
-
-// Each node's edges are sorted by their first words.
-pub data Automaton { nodes: List<Node>, edges: List<Edge> }
-
-pub fn Automaton.edges_of(self, node: NodeId) -> [Edge] {
-  end: Int = if node + 1 < @nodes.size { @nodes[node + 1].first_edge } else { @edges.size }
-  @edges[@nodes[node].first_edge..end]
+pub fn Automaton.take_from(edit saved: Storage, text_size: Size) -> Automaton {
+  Automaton {
+    first_places: saved.take_numbers(:first_places),
+    first_followers: saved.take_numbers(:first_followers),
+    shape: Shape.new(u32(text_size)),
+    row_starts: saved.take_numbers(:row_starts),
+    links: SortedRows<3> { fences: saved.take_numbers(:link_fences), differences: :links },
+  }
 }
 
-// Returns the node's edge that begins with this word.
-pub fn Automaton.find_edge(self, text: [WordId], node: NodeId, word: WordId) -> Edge? {
-  edges = @edges_of(node)
+// A node, or a place partway along an edge: the run of `length` words that first ends at `end`.
+pub data State { end: Int, length: Int }
 
-  // Words are numbered without gaps and the root has an edge for each, so it needs no search.
-  if edges.get(word) is some(direct) and text[direct.start] == word { return direct }
-  edge = try edges.get(edges.partition_point(each => text[each.start] < word))
-  if text[edge.start] == word { edge } else { none }
+// Takes the root's edge for this word. Also returns the word that goes straight on from there.
+pub inline fn Automaton.from_root(self, word: WordId) -> (State, WordId) {
+  (State { end: @first_places.at(word) + 1, length: 1 }, u32(@first_followers.at(word)))
+}
+
+// Lists the branches for this word from the run and its suffixes that have the same end. Those that
+// keep the most of the run come first, and of those the earliest. Any whose start doesn't have the
+// word belongs to another node, and has to be passed over.
+pub fn Automaton.branches_for(self, saved: Storage, state: State, word: WordId) -> List<Branch> {
+  row = @shape.row_of(u32(state.end), word)
+  start = @row_starts.at(row) * @shape.entry_size
+  end = @row_starts.at(row + 1) * @shape.entry_size
+  bytes = saved.read_padded(:branches, start, end)
+  var found = List<Branch>()
+  @shape.search(bytes[..end - start], u32(state.end), word, branch => found.push(branch))
+  found.sort_by(branch => (-min(Int(branch.length), state.length), branch.start))
+  found
+}
+
+// The text's words start..end first appear at `source`, and with one more word they'd be new.
+data Repeat { start: Int, end: Int, source: Int }
+
+inline fn Repeat.of(row: [Int; 3]) -> Repeat {
+  Repeat { start: row[0], end: row[1], source: row[2] }
+}
+
+// Suffix links are saved as a Repeat for each long branch. In order of their starts, their ends are
+// in order too.
+pub fn links_of(graph: Graph) -> RowWriter<3> {
+  var long = List<Branch>(), links = RowWriter.new<3>()
+  for batch in graph.batches { long.extend(batch.long) }
+  long.sort_by_int(branch => branch.start - branch.length)
+  for branch in long {
+    links.push([branch.start - branch.length, branch.start, branch.end - branch.length])
+  }
+
+  links
+}
+
+// Returns the longest run that ends at `end` and also ends earlier, unless it's a short one.
+pub fn Automaton.long_link(self, saved: Storage, end: Int) -> State? {
+  repeat = Repeat.of(try @links.around(saved, row => Repeat.of(row).end < end).1)
+  length = end - repeat.start
+  if length < long_length { return none }
+
+  // The run is only the front of that repeat, so it may have appeared earlier still.
+  var source = repeat.source
+  while end < repeat.end
+      and @links.around(saved, row => Repeat.of(row).start <= source).0.map(Repeat.of)
+        is some(outer)
+      and outer.end >= source + length {
+    source -= outer.start - outer.source
+  }
+
+  State { end: source + length, length }
 }

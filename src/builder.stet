@@ -3,7 +3,6 @@
 //
 // The method is from Inenaga and others, "On-line construction of compact directed acyclic word
 // graphs" (2005).
-import ./automaton { Automaton, NodeId, root, sink }
 import ./branches { Batch, Branch, Graph, Shape }
 import ./edge_pool { Block, Edge, EdgePool }
 import ./library { WordId }
@@ -11,8 +10,23 @@ import ./packed_text { PackedText }
 
 const batch_size = 1 << 18
 
-// Like an automaton's Node, but its edges are in the pool.
-data Node { length: u32, end: u32, link: NodeId, edges: Block }
+type NodeId = u32
+
+const root: NodeId = 0
+
+// Edges that run to the end of the text lead here.
+const sink: NodeId = 1
+
+// The sink's `end`. It's past any position, so that edges to the sink grow with the text.
+const open_end: u32 = 0xffff_ffff
+
+// An edge spells the text from its `start` to its target's `end`.
+data Node {
+  length: u32,   // the number of words in its longest run
+  end: u32,      // where its runs first end in the text
+  link: NodeId,  // the node of their longest suffix that also ends somewhere else
+  edges: Block,
+}
 
 // The active run is the longest suffix of the words so far that also ends earlier in the text. It's
 // one of `node`'s runs, followed by the words from position `pending` on. If there are any of
@@ -25,14 +39,6 @@ type Builder {
   pending: Int = 0,
   slot: Int = 0,
   found: List<Branch> = [],
-}
-
-pub fn build(text: [WordId]) -> Automaton {
-  require text.size <= library.max_text_size, not text.has(library.unknown)
-
-  var builder = Builder.new(text)
-  for at in 0..text.size { builder.add_word(at) }
-  builder.finish()
 }
 
 pub fn graph_of(text: PackedText) -> Graph {
@@ -57,7 +63,7 @@ pub fn graph_of(text: PackedText) -> Graph {
 
 fn Builder.new(text: [WordId]) -> Builder {
   var builder = Builder { text, nodes: [], pool: EdgePool.new() }
-  for end in [0, automaton.open_end] {  // These are the root and the sink.
+  for end in [0, open_end] {  // These are the root and the sink.
     builder.nodes.push(Node { length: 0, end, link: root, edges: Block.empty() })
   }
 
@@ -187,23 +193,4 @@ inline fn Builder.add_node(edit self, node: Node) -> NodeId {
 inline fn Builder.add_edge(edit self, node: NodeId, start: Int, target: NodeId) {
   edge = Edge { word: @text[start], start: u32(start), target }
   @nodes[node].edges = @pool.add(@nodes[node].edges, edge)
-}
-
-// Packs the edges side by side, without their first words, which the text has.
-fn Builder.finish(self) -> Automaton {
-  var packed = Automaton { nodes: [], edges: [] }, sorted = List<Edge>()
-  packed.nodes.reserve(@nodes.size)
-  packed.edges.reserve(@nodes.sum(node => Int(node.edges.count)))
-  for node in @nodes {
-    Node { length, end, link, edges } = node
-    packed.nodes.push(automaton.Node { length, end, link, first_edge: u32(packed.edges.size) })
-    sorted.clear()
-    @pool.for_each(edges, edge => sorted.push(edge))
-    sorted.sort_by_int(edge => edge.word)
-    for edge in sorted {
-      packed.edges.push(automaton.Edge { start: edge.start, target: edge.target })
-    }
-  }
-
-  packed
 }

@@ -1,22 +1,20 @@
 import random
 
 // Returns every run that a path from this node spells, each after `prefix`.
-fn runs_from(
-  graph: Automaton,
-  text: [WordId],
-  node: NodeId,
-  prefix: [WordId],
-) -> List<List<WordId>> {
-  var runs = List<List<WordId>>()
-  for edge in graph.edges_of(node) {
-    expect graph.find_edge(text, node, text[edge.start]) == edge
+fn runs_from(built: Builder, node: NodeId, prefix: [WordId]) -> List<List<WordId>> {
+  text = built.text
+  var runs = List<List<WordId>>(), edges = List<Edge>()
+  built.pool.for_each(built.nodes[node].edges, edge => edges.push(edge))
+  for edge in edges {
+    slot = built.pool.find(built.nodes[node].edges, text[edge.start])
+    expect slot.map(found => built.pool.edge(found)) == edge
     var run = copy prefix
-    for word in text[edge.start..min(Int(graph.nodes[edge.target].end), text.size)] {
+    for word in text[edge.start..min(Int(built.nodes[edge.target].end), text.size)] {
       run.push(word)
       runs.push(run)
     }
 
-    runs.append(runs_from(graph, text, edge.target, run))
+    runs.append(runs_from(built, edge.target, run))
   }
 
   runs
@@ -33,9 +31,11 @@ fn plain_runs(text: [WordId]) -> Map<List<WordId>, List<Int>> {
 }
 
 fn check_automaton(text: [WordId]) {
-  graph = build(text)
+  graph = graph_of(PackedText.of(text, 20))
+  var built = Builder.new(text)
+  for at in 0..text.size { built.add_word(at) }
   expected = plain_runs(text)
-  expect runs_from(graph, text, root, []).sorted() == expected.keys().sorted()
+  expect runs_from(built, root, []).sorted() == expected.keys().sorted()
 
   // Beside the root and the sink, there's one node for each set of places where runs branch.
   var branchings = Set<List<Int>>()
@@ -44,8 +44,8 @@ fn check_automaton(text: [WordId]) {
     if Set.of(followers).size > 1 { branchings.add(ends) }
   }
 
-  expect graph.nodes.size == 2 + branchings.size
-  expect graph.edges.size <= 2 * text.size
+  expect graph.node_count == 2 + branchings.size
+  expect graph.edge_count <= 2 * text.size
 }
 
 test "every short text gets the smallest graph that spells exactly its runs" {
@@ -69,6 +69,6 @@ test "so do longer texts that repeat themselves" (seed: u64) {
 }
 
 test "a chain without branches is one edge, however often it's repeated" {
-  graph = build(List.filled_by(1000, i => u32(i % 10)))
-  expect graph.nodes.size == 2 and graph.edges.size == 10
+  graph = graph_of(PackedText.of(List.filled_by(1000, i => u32(i % 10)), 10))
+  expect graph.node_count == 2 and graph.edge_count == 10
 }

@@ -1,16 +1,23 @@
-fn index_of(documents: [Text]) -> Index {
-  var approved = Library.new()
-  for number, document in documents { approved.add("{number}.txt", document) }
-  Index.new(approved)
-}
+import xxh
+import ./helpers
+import ./storage { signature }
 
-test "an index reads back the same" (documents: List<Text>) {
-  original = index_of(documents)
-  expect decode(original.encode()) == original
+test "an index reads back the same" (documents: List<(Text, Text)>) {
+  original = helpers.numbered(documents.map(document => (document.0[..], document.1[..])))
+  known = decode(encode(original))
+  expect known.approved.excerpt(0, original.text.size).words == original.text.words()
+  for word in 0..original.interner.count() {
+    expect known.approved.spelling_of(word).bytes == original.interner.spelling_of(word)
+  }
+
+  for document in original.documents {
+    if original.text.word_at(document.start) == library.boundary { continue }
+    expect known.approved.cite(document.start, document.start + 1).document == document.name
+  }
 }
 
 test "an index with any bit flipped, or cut short anywhere, is refused" {
-  saved = index_of(["pay in 30 days", "pay in 60 days"]).encode()
+  saved = encode(helpers.numbered([("0.txt", "pay in 30 days"), ("1.txt", "pay in 60 days")]))
   for at in 0..saved.size {
     var copies: List<List<u8>> = [copy saved[..at]]
     for bit in 0..8 {
@@ -20,9 +27,9 @@ test "an index with any bit flipped, or cut short anywhere, is refused" {
 
     for damaged in copies {
       if at < signature.size {
-        expect decode(damaged) fails :not_an_index
+        expect decode(damaged) fails storage.Unreadable.not_an_index
       } else {
-        expect decode(damaged) fails :damaged
+        expect decode(damaged) fails storage.Unreadable.damaged
       }
     }
   }
@@ -31,5 +38,5 @@ test "an index with any bit flipped, or cut short anywhere, is refused" {
 test "an intact file with other contents is refused" {
   var saved = concat([signature, "something else"])
   saved.put_le64(xxh.xxh64(saved))
-  expect decode(saved) fails :other_version
+  expect decode(saved) fails storage.Unreadable.other_version
 }

@@ -1,6 +1,9 @@
-// The approved documents, as one long text of numbered words.
-import bytes { Bytes }
-import ./words
+// The approved documents in a saved index, as one long text of numbered words.
+import ./numbers { Numbers }
+import ./packed_text { Width }
+import ./sorted_rows { SortedRows }
+import ./storage { Storage }
+import ./vocabulary { Vocabulary }
 
 pub type WordId = u32
 
@@ -10,89 +13,90 @@ pub const boundary: WordId = 0
 // This stands for any word of a draft that the library doesn't have.
 pub const unknown: WordId = 0xffff_ffff
 
-// An automaton has at most two edges for each word, and numbers them in 32 bits.
+// An automaton saves at most two entries for each word, and numbers them in 32 bits.
 pub const max_text_size = (1 << 31) - 1
 
 pub data TooLarge {}
 
-// `start` is a position in the library's text.
-data Document { name: Text, start: u32 }
-data Line { number: Size, start: u32 }
-
 pub type Library {
-  pub readonly text: List<WordId>,
-  vocabulary: Set<Text>,  // A word's number is its position here.
-  documents: List<Document>,
-  lines: List<Line>,  // Only those that have a word.
+  pub readonly saved: Storage,
+  pub readonly vocabulary: Vocabulary,
+  pub readonly text_size: Size,
+  width: Width,
+  names: List<u8>,
+  name_starts: Numbers,
+  document_starts: Numbers,  // The last is the end of the text.
+  lines: SortedRows<2>,
 }
-
-pub Library is Bytes
 
 pub data Citation { document: Str, first_line: Size, last_line: Size }
 
-pub fn Library.new() -> Library {
-  var vocabulary = Set<Text>()
-  vocabulary.add("")  // No word is empty, so this reserves the boundary's number.
-  Library { text: [boundary], vocabulary, documents: [], lines: [] }
+pub fn Library.of(take saved: Storage, take document_starts: Numbers) -> Library {
+  vocabulary = Vocabulary {
+    spellings: saved.take_section(:spellings),
+    starts: saved.take_numbers(:spelling_starts),
+    slots: saved.take_numbers(:word_slots),
+  }
+
+  Library {
+    text_size: document_starts.at(document_starts.size - 1),
+    width: packed_text.width_for(u32(vocabulary.starts.size - 1)),
+    names: saved.take_section(:names),
+    name_starts: saved.take_numbers(:name_starts),
+    lines: SortedRows<2> { fences: saved.take_numbers(:line_fences), differences: :lines },
+    document_starts,
+    vocabulary,
+    saved,
+  }
 }
 
-// After a failure the library holds part of the document, and has to be thrown away.
-pub fn Library.add(edit self, name: Str, contents: Str, max_size: Int = max_text_size) {
-  @documents.push(Document { name, start: u32(@text.size) })
-  start = @text.size
-  var lines = List<Line>()
-  words.scan(
-    contents,
-    bounds => {
-      for i in 0..bounds.size by 2 {
-        @append(@intern(contents[bounds[i]..bounds[i + 1]]), max_size)
-      }
-    },
-    (number, before) => lines.push(Line { number, start: u32(start + before) }),
-  )
+// The words of the text from position `start` on, for some way.
+pub data Excerpt { start: Size = 0, words: List<WordId> = [] }
 
-  @lines.append(lines)
-  @append(boundary, max_size)
+pub inline fn Excerpt.end(self) -> Int { @start + @words.size }
+
+pub inline fn Excerpt.word_at(self, position: Int) -> WordId { @words[position - @start] }
+
+pub inline fn Excerpt.slice(self, start: Int, end: Int) -> [WordId]? {
+  @words.slice(start - @start, end - @start)
 }
 
-fn Library.append(edit self, word: WordId, max_size: Int) {
-  if @text.size >= max_size { fail TooLarge {} }
-  @text.push(word)
+// Reads as many of the words from..to as the text has.
+pub fn Library.excerpt(self, from: Int, to: Int) -> Excerpt {
+  (start, end) = (max(from, 0), min(to, @text_size))
+  bit = packed_text.first_bit(start, @width)
+  bytes = @saved.read_padded(:text, bit / 8, packed_text.first_bit(end, @width) / 8)
+  words = List.filled_by(end - start, i => {
+    u32(packed_text.bits_from(bytes, bit % 8 + i * @width) & packed_text.mask(@width))
+  })
+
+  Excerpt { start, words }
 }
 
-fn Library.intern(edit self, spelling: Str) -> WordId {
-  if @vocabulary.position(spelling) is some(position) { return u32(position) }
-  @vocabulary.add(spelling)
-  u32(@vocabulary.size - 1)
+pub fn Library.spelling_of(self, word: WordId) -> Str {
+  @vocabulary.spelling_of(word).utf8() else panic("a saved word isn't UTF-8")
 }
-
-pub fn Library.id_of(self, spelling: Str) -> WordId {
-  // A word is never taken for one that's spelled differently.
-  claim result == unknown or @spelling_of(result) == spelling
-
-  if @vocabulary.position(spelling) is some(position) { u32(position) } else { unknown }
-}
-
-pub fn Library.spelling_of(self, word: WordId) -> Str { @vocabulary.key_at(word) }
-
-pub fn Library.document_count(self) -> Int { @documents.size }
-
-pub fn Library.word_count(self) -> Int { @text.size - @documents.size - 1 }
 
 // Says where to find the words start..end of the text, which have to be in one document.
 pub fn Library.cite(self, start: Int, end: Int) -> Citation {
+  document = @document_at(start)
+  name = @names[@name_starts.at(document)..@name_starts.at(document + 1)]
+  (first_line, line_end) = @line_at(start)
   Citation {
-    document: @documents[@document_at(start)].name,
-    first_line: @line_at(start),
-    last_line: @line_at(end - 1),
+    document: name.utf8() else panic("a saved name isn't UTF-8"),
+    first_line,
+    last_line: if end <= line_end { first_line } else { @line_at(end - 1).0 },
   }
 }
 
 // Returns the number of the document that has the word at this position.
 pub fn Library.document_at(self, position: Int) -> Int {
-  @documents.partition_point(document => document.start <= position) - 1
+  numbers.partition_point(@document_starts.size, i => @document_starts.at(i) <= position) - 1
 }
 
-fn Library.line_at(self, position: Int) -> Size {
-  @lines[@lines.partition_point(line => line.start <= position) - 1].number
+// Returns the number of the line that has this position, and where the next line's words start.
+fn Library.line_at(self, position: Int) -> (Size, Int) {
+  (some(line), next) =
+    @lines.around(@saved, row => row[0] <= position) else panic("a word has no line")
+  (line[1], next.map(row => row[0]) else @text_size)
 }

@@ -3,10 +3,12 @@ import cli
 import io
 import system
 import ./documents
-import ./index { Index }
-import ./library { Library }
+import ./index
+import ./library
+import ./parallel_builder
 import ./passages { MinWords }
-import ./report
+import ./report { Report }
+import ./storage
 
 // Marks the wording in a draft contract that no approved agreement has.
 type Command =
@@ -39,23 +41,24 @@ const exit_closed_pipe: u8 = 141  // A shell gives this code to a program that S
 
 fn make_index(sources: [cli.File], out: cli.File) -> u8 {
   // Nothing is saved unless the place for it was checked.
-  claim before io.save(_, _, _) { check_destination returned _ }
+  claim before io.save_with(_, _, _) { check_destination returned _ }
 
   check_destination(sources, out)
-  var approved = Library.new()
-  for source in sources {
-    for name in documents.add_all(edit approved, source.path(), source.text()) {
-      Log.line("unfamiliar: skipped {system.unquoted_line(name)}: a link or a special file")
-    }
-  }
+  entries = sources.flat_map(source => documents.list(source.path(), source.text()))
+  approved = documents.read_all(entries, on_skip: name => {
+    Log.line("unfamiliar: skipped {system.unquoted_line(name)}: a link or a special file")
+  })
 
   if approved.word_count() == 0 {
     fail Refused { name: out.text(), reason: "not saved, since the library has no words" }
   }
 
-  built = Index.new(approved)
-  io.save(out.path(), built.encode())
-  Log.line("unfamiliar: indexed {system.unquoted_line(describe(built))}")
+  words = approved.word_count().with_noun("word", "words")
+  files = approved.documents.size.with_noun("document", "documents")
+  graph = parallel_builder.build(approved.text, approved.first_places)
+  io.save_with(out.path(), fill: add => index.write(approved, graph, add))
+  summary = "{words} in {files}, as {graph.node_count} nodes and {graph.edge_count} edges"
+  Log.line("unfamiliar: indexed {system.unquoted_line(summary)}")
   0
 }
 
@@ -66,16 +69,10 @@ fn check_destination(sources: [cli.File], out: cli.File) {
 
   stat = io.stat(out.path()) else return
   if stat.kind is not :file or stat.size == 0 { return }
-  start = io.open(out.path()).read_exact(0, index.signature.size)
-  if start != index.signature.bytes {
+  start = io.open(out.path()).read_exact(0, storage.signature.size)
+  if start != storage.signature.bytes {
     fail Refused { name: out.text(), reason: "not an index, so it won't be replaced" }
   }
-}
-
-fn describe(built: Index) -> Text {
-  words = built.approved.word_count().with_noun("word", "words")
-  files = built.approved.document_count().with_noun("document", "documents")
-  "{words} in {files}, as {built.graph.nodes.size} nodes and {built.graph.edges.size} edges"
 }
 
 fn check(index_file: cli.File, draft_file: cli.FileOrDash, options: CheckOptions) -> u8 {
@@ -83,14 +80,23 @@ fn check(index_file: cli.File, draft_file: cli.FileOrDash, options: CheckOptions
 
   contents = io.reader_or_stdin(draft_file.path()).read_all()
   draft = documents.text_of(contents, draft_file.text())
-  known = index.decode(io.read(index_file.path())) catch index.Unreadable(e) {
+  reported = mark_up(index_file.path(), draft, options) catch storage.Unreadable(e) {
     fail Refused { name: index_file.text(), reason: e.message }
   }
 
-  marked = report.of(known, draft, options.min_words, wants_color(options.color))
-    else fail Refused { name: draft_file.text(), reason: "the draft has no words" }
+  marked = reported else fail Refused { name: draft_file.text(), reason: "the draft has no words" }
   io.write_stdout(marked.text)
   if marked.is_unmarked { 0 } else { exit_marked }
+}
+
+// Loading this many bytes of an index takes as long as the small reads for a byte of a draft.
+const loaded_per_draft_byte = 64
+
+fn mark_up(index_path: Path, draft: Str, options: CheckOptions) -> Report? {
+  known = index.open(index_path, max_loaded: draft.size * loaded_per_draft_byte)
+  marked = report.of(known, draft, options.min_words, wants_color(options.color))
+  known.approved.saved.fail_if_changed()
+  marked
 }
 
 fn wants_color(choice: Color) -> Bool {

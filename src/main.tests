@@ -119,7 +119,7 @@ test "an unreadable draft or index is refused" with scenarios {
     expect run_command("check typo draft.txt") == refusal("typo: no such file or folder")
     expect run_command("check draft.txt draft.txt")
       == refusal("draft.txt: not an index, which `unfamiliar index` makes")
-    write_file("all.idx", index.signature)
+    write_file("all.idx", storage.signature)
     expect run_command("check all.idx draft.txt")
       == refusal("all.idx: the index is damaged, so make it again")
   })
@@ -163,5 +163,22 @@ test "the demo prints its report" with scenarios {
     expect run_command("index demo/approved -o demo.idx").exit_code == 0
     expect run_command("check demo.idx -", input: demo_draft)
       == CommandResult { exit_code: 1, stdout: demo_report.utf8_lossy() }
+  })
+}
+
+const first_format_index: [u8] = embed "../test/first_format.idx"
+
+test "so does the index that the first version made of it" with scenarios {
+  with_tool(() => {
+    write_file("demo.idx", first_format_index)
+    expect run_command("check demo.idx -", input: demo_draft)
+      == CommandResult { exit_code: 1, stdout: demo_report.utf8_lossy() }
+
+    var damaged = copy first_format_index
+    damaged[damaged.size - 20] ^= 1
+    write_file("demo.idx", damaged)
+    expect run_command("check demo.idx draft.txt")
+      == refusal("demo.idx: the index is damaged, so make it again")
+    expect run_command("index approved -o demo.idx").exit_code == 0
   })
 }

@@ -30,3 +30,14 @@ pub inline fn Numbers.at(self, i: Int) -> Int {
 
   Int(bits_from(@bytes, header_bits + i * @width) & mask(@width))
 }
+
+// Returns the first of 0..count that `is_before` is false of, or `count`.
+pub inline fn partition_point(count: Int, is_before: fn(Int) -> Bool) -> Int {
+  var low = 0, high = count
+  while low < high {
+    middle = (low + high) / 2
+    if is_before(middle) { low = middle + 1 } else { high = middle }
+  }
+
+  low
+}

@@ -46,7 +46,7 @@ pub inline fn PackedText.filled_by(
 }
 
 fn PackedText.blank(size: Size, vocabulary_size: u32) -> PackedText {
-  width = max(vocabulary_size.bit_width(), 1)
+  width = width_for(vocabulary_size)
   bytes = List.filled(first_bit(size + 1, width).ceil_div(8) + padding, u8(0))
   PackedText { bytes, size, width, edge: u32(mask(width)) }
 }
@@ -74,6 +74,8 @@ pub inline fn pack(edit bytes: [u8], count: Int, width: Int, value: fn(Int) -> u
     at += whole_bytes
   }
 }
+
+pub fn width_for(vocabulary_size: u32) -> Width { max(vocabulary_size.bit_width(), 1) }
 
 pub inline fn first_bit(position: Int, width: Width) -> Int { (position + 1) * width }
 

@@ -35,10 +35,10 @@ fn check_builders(symbols: [Int], bucket_bits: Int) {
   text = PackedText.of(words, u32(kinds.size))
   shape = Shape.new(u32(text.size))
   expected = contents([Batch.of(plain_branches(text), shape)], shape)
-  plain = builder.build(words)
-  for graph in [builder.graph_of(text), build_within(text, first_places, bucket_bits, 1 << 20)] {
+  plain = builder.graph_of(text)
+  for graph in [plain, build_within(text, first_places, bucket_bits, 1 << 20)] {
     expect contents(graph.batches, shape) == expected
-    expect graph.node_count == plain.nodes.size and graph.edge_count == plain.edges.size
+    expect graph.node_count == plain.node_count and graph.edge_count == plain.edge_count
   }
 }
 

@@ -1,12 +1,16 @@
 // Chooses a draft's familiar passages from among its runs, which may overlap.
 import ./automaton { Automaton }
-import ./library { WordId, boundary }
+import ./library { Excerpt, Library, WordId, boundary }
 import ./runs { Run }
 
 pub type MinWords = Int where it >= 1, "has to be at least 1"
 
-// The draft's words start..end, which the library's text has from position `source` on.
-pub data Passage { start: Size, end: Size, source: Size }
+// How many words of a source are kept on each side of a passage.
+const context_words = 6
+
+// The draft's words start..end, which the library's text has from position `source` on. Once that's
+// settled, `excerpt` is read from there.
+pub data Passage { start: Size, end: Size, source: Size, excerpt: Excerpt = Excerpt {} }
 
 pub fn Passage.length(self) -> Int { @end - @start }
 
@@ -14,24 +18,33 @@ pub fn Passage.source_end(self) -> Int { @source + @length() }
 
 // Returns the passages that leave the fewest words new, and as few of them as will do that.
 pub fn find(
+  approved: Library,
   graph: Automaton,
-  text: [WordId],
   draft: [WordId],
   min_words: MinWords,
 ) -> List<Passage> {
-  require text.first() == boundary, text.last() == boundary, not draft.has(boundary)
-  claim every passage in result { is_familiar(passage, text, draft, min_words) }
-  claim every i in 1..result.size { result[i - 1].end <= result[i].start }
+  require not draft.has(boundary)
+  tested claim if succeeds {
+    every passage in result { is_familiar(passage, draft, min_words) }
+  }
+
+  tested claim if succeeds {
+    every i in 1..result.size { result[i - 1].end <= result[i].start }
+  }
 
   // With boundaries around it, a draft prefers a source that starts or ends where it does.
   framed: List<WordId> = [boundary] + draft + [boundary]
-  found = runs.longest(graph, text, framed)
+  found = runs.longest(approved, graph, framed, min_words)
   var chosen = choose(found[1..draft.size + 1], min_words)
   prefer_same_ending(edit chosen, draft.size, found[draft.size + 1])
-  prefer_shared_sources(edit chosen, text)
+  prefer_shared_sources(edit chosen, approved, draft)
+  for edit passage in chosen {
+    passage.excerpt =
+      approved.excerpt(passage.source - context_words, passage.source_end() + context_words)
+  }
 
   // Nothing is called familiar on the automaton's word alone.
-  if not chosen.all(passage => is_familiar(passage, text, draft, min_words)) {
+  if not chosen.all(passage => is_familiar(passage, draft, min_words)) {
     panic("a passage doesn't match its source")
   }
 
@@ -42,20 +55,23 @@ pub fn find(
   chosen
 }
 
-pub fn is_familiar(passage: Passage, text: [WordId], draft: [WordId], min_words: MinWords) -> Bool {
-  claim if result { passage.end - passage.start >= min_words }
-  claim if result {
-    passage.end <= draft.size and passage.source_end() <= text.size
+pub fn is_familiar(passage: Passage, draft: [WordId], min_words: MinWords) -> Bool {
+  tested claim if result { passage.end - passage.start >= min_words }
+  tested claim if result {
+    passage.end <= draft.size
+      and passage.excerpt.start <= passage.source
+      and passage.source_end() <= passage.excerpt.end()
   }
 
-  claim if result {
+  tested claim if result {
     every at in passage.start..passage.end {
-      draft[at] == text[passage.source + at - passage.start] and draft[at] != boundary
+      draft[at] == passage.excerpt.word_at(passage.source + at - passage.start)
+        and draft[at] != boundary
     }
   }
 
   ours = draft.slice(passage.start, passage.end) else return false
-  theirs = text.slice(passage.source, passage.source_end()) else return false
+  theirs = passage.excerpt.slice(passage.source, passage.source_end()) else return false
   ours.size >= min_words and ours == theirs and not theirs.has(boundary)
 }
 
@@ -134,33 +150,37 @@ const max_skipped = 64
 
 // Boilerplate is in many documents. Where a passage is also found close to its neighbor's source,
 // this cites that place, so that the reviewer can be shown the words that were between them.
-fn prefer_shared_sources(edit chosen: List<Passage>, text: [WordId]) {
+fn prefer_shared_sources(edit chosen: List<Passage>, approved: Library, draft: [WordId]) {
   for i in 1..chosen.size {
-    if source_after(chosen[i - 1], chosen[i], text) is some(source) { chosen[i].source = source }
+    if source_after(chosen[i - 1], chosen[i], approved, draft) is some(source) {
+      chosen[i].source = source
+    }
   }
 
   for i in reverse 1..chosen.size {
-    if source_after(chosen[i - 1], chosen[i], text) == chosen[i].source { continue }
-    if source_before(chosen[i], chosen[i - 1], text) is some(source) {
+    if source_after(chosen[i - 1], chosen[i], approved, draft) == chosen[i].source { continue }
+    if source_before(chosen[i], chosen[i - 1], approved, draft) is some(source) {
       chosen[i - 1].source = source
     }
   }
 }
 
-fn source_after(neighbor: Passage, passage: Passage, text: [WordId]) -> Size? {
-  wording = text[passage.source..passage.source_end()]
+fn source_after(neighbor: Passage, passage: Passage, approved: Library, draft: [WordId]) -> Size? {
+  wording = draft[passage.start..passage.end]
+  text = approved.excerpt(neighbor.source_end(), neighbor.source_end() + max_skipped + wording.size)
   for start in neighbor.source_end()..=neighbor.source_end() + max_skipped {
-    if text[start] == boundary { break }
+    if text.word_at(start) == boundary { break }
     if text.slice(start, start + wording.size) == wording { return start }
   }
 
   none
 }
 
-fn source_before(neighbor: Passage, passage: Passage, text: [WordId]) -> Size? {
-  wording = text[passage.source..passage.source_end()]
+fn source_before(neighbor: Passage, passage: Passage, approved: Library, draft: [WordId]) -> Size? {
+  wording = draft[passage.start..passage.end]
+  text = approved.excerpt(neighbor.source - max_skipped - wording.size, neighbor.source)
   for end in reverse neighbor.source - max_skipped..neighbor.source + 1 {
-    if text[end - 1] == boundary { break }
+    if text.word_at(end - 1) == boundary { break }
     if text.slice(end - wording.size, end) == wording { return end - wording.size }
   }
 

@@ -1,14 +1,21 @@
 import random
-import ./builder
+import ./helpers
 
 // Each letter is a word, and a bar is a boundary.
 fn ids(letters: Str) -> List<WordId> {
   letters.bytes.map(letter => if letter == '|' { boundary } else { u32(letter) })
 }
 
+fn find_in(text: Str, draft: Str, min_words: MinWords) -> List<Passage> {
+  parts = text.split('|').map(letters => letters.char_list().map(letter => "{letter}").join(" "))
+  known = helpers.index_of(parts[1..parts.size - 1])
+  numbered = draft.bytes.map(letter => known.approved.vocabulary.id_of([letter]))
+  find(known.approved, known.graph, numbered, min_words)
+}
+
 // Returns each passage's letters, and their position in the text.
 fn passages_of(text: Str, draft: Str, min_words: MinWords) -> Text {
-  find(builder.build(ids(text)), ids(text), ids(draft), min_words)
+  find_in(text, draft, min_words)
     .map(passage => "{draft[passage.start..passage.end]}@{passage.source}")
     .join(" ")
 }
@@ -42,12 +49,12 @@ test passages_of {
 }
 
 test "the last check refuses a wrong passage" {
-  text = ids("|abc|def|")
-  expect is_familiar(Passage { start: 0, end: 3, source: 1 }, text, ids("abc"), 3)
-  expect not is_familiar(Passage { start: 0, end: 2, source: 1 }, text, ids("abc"), 3)
-  expect not is_familiar(Passage { start: 0, end: 3, source: 1 }, text, ids("abX"), 3)
-  expect not is_familiar(Passage { start: 0, end: 3, source: 3 }, text, ids("c|d"), 3)
-  expect not is_familiar(Passage { start: 0, end: 3, source: 8 }, text, ids("abc"), 3)
+  excerpt = Excerpt { start: 0, words: ids("|abc|def|") }
+  expect is_familiar(Passage { start: 0, end: 3, source: 1, excerpt }, ids("abc"), 3)
+  expect not is_familiar(Passage { start: 0, end: 2, source: 1, excerpt }, ids("abc"), 3)
+  expect not is_familiar(Passage { start: 0, end: 3, source: 1, excerpt }, ids("abX"), 3)
+  expect not is_familiar(Passage { start: 0, end: 3, source: 3, excerpt }, ids("c|d"), 3)
+  expect not is_familiar(Passage { start: 0, end: 3, source: 8, excerpt }, ids("abc"), 3)
 }
 
 // Returns the fewest new words, and then the fewest passages, by trying every stretch of the draft.
@@ -75,7 +82,7 @@ test "no other choice has fewer new words, or as few in fewer passages" (seed: u
   for min_words in 1..=7 {
     text = "|{random_letters(edit rng, "aaaabbbbc|", 60)}|"
     draft = random_letters(edit rng, "aaaaaabbbbbbcd", 40)
-    chosen = find(builder.build(ids(text)), ids(text), ids(draft), min_words)
+    chosen = find_in(text, draft, min_words)
     new_words = draft.size - chosen.sum(passage => passage.length())
     expect (new_words, Int(chosen.size)) == plain_best(text, draft, min_words)
   }

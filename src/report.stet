@@ -4,15 +4,12 @@
 // can't fake a mark or end one early.
 import unicode
 import ./index { Index }
-import ./library { Library, boundary }
+import ./library { Library, WordId, boundary }
 import ./passages { MinWords }
 import ./review { Review, Span }
 import ./words { Word }
 
 pub data Report { text: Text, is_unmarked: Bool }
-
-// How many words of a source are quoted on each side of a passage.
-const context_words = 6
 
 // Dropped words are quoted in full up to the length of a long clause. Of any more than that, only
 // some at each end are quoted, and the rest are counted.
@@ -40,7 +37,7 @@ type Printer {
 pub fn of(known: Index, draft: Str, min_words: MinWords, has_color: Bool = false) -> Report? {
   draft_words = words.split(draft)
   if draft_words.is_empty() { return none }
-  ids = draft_words.map(word => known.approved.id_of(draft[word.start..word.end]))
+  ids = draft_words.map(word => known.approved.vocabulary.id_of(draft[word.start..word.end]))
   reviewed = review.of(known.approved, known.graph, ids, min_words)
 
   var printer = Printer { approved: known.approved, reviewed, draft, draft_words, has_color }
@@ -109,7 +106,6 @@ fn Printer.take_up_to(edit self, end: Size) -> Text {
 // Quoting the words on each side shows one that was dropped next to any kind of mark.
 fn Printer.print_sources(edit self) {
   reviewed = @reviewed
-  text = @approved.text[..]
   for i, passage in reviewed.familiar {
     (start, end) = (passage.source, passage.source_end())
     cited = @approved.cite(start, end)
@@ -118,23 +114,17 @@ fn Printer.print_sources(edit self) {
     if cited.last_line != cited.first_line { @out.add("-{cited.last_line}") }
     @out.add(", {passage.length().with_noun("word", "words")}\n")
 
-    before = text[..start].last_items(context_words).reversed()
-    after = text[end..].first_items(context_words)
-    @print_context("before", Span {
-      start: start - (before.find(boundary) else before.size),
-      end: start,
-    })
-
-    @print_context("after", Span { start: end, end: end + (after.find(boundary) else after.size) })
+    before = passage.excerpt.words[..start - passage.excerpt.start]
+    after = passage.excerpt.words[end - passage.excerpt.start..]
+    @print_context("before", before[(before.find_last(boundary) else -1) + 1..])
+    @print_context("after", after[..after.find(boundary) else after.size])
   }
 
   if not reviewed.familiar.is_empty() { @out.add("\n") }
 }
 
-fn Printer.print_context(edit self, side: Str, span: Span) {
-  if span.start < span.end {
-    @out.add("      {side} it: {@quote(span.start, span.end)}\n")
-  }
+fn Printer.print_context(edit self, side: Str, context: [WordId]) {
+  if not context.is_empty() { @out.add("      {side} it: {@spell(context)}\n") }
 }
 
 fn Printer.print_summary(edit self) {
@@ -151,8 +141,10 @@ fn Printer.abridge(self, span: Span) -> Text {
   "{@quote(span.start, start)} ⟦{end - start} more⟧ {@quote(end, span.end)}"
 }
 
-fn Printer.quote(self, start: Int, end: Int) -> Text {
-  escape(@approved.text[start..end].map(word => @approved.spelling_of(word)).join(" "))
+fn Printer.quote(self, start: Int, end: Int) -> Text { @spell(@approved.excerpt(start, end).words) }
+
+fn Printer.spell(self, wording: [WordId]) -> Text {
+  escape(wording.map(word => @approved.spelling_of(word)).join(" "))
 }
 
 // Spells out the characters that are invisible, that a terminal would obey, or that look like a

@@ -1,6 +1,7 @@
+import ./helpers
+
 fn text_for(document: Str, draft: Str, name: Str = "a.txt") -> Text {
-  var approved = Library.new()
-  approved.add(name, document)
+  approved = helpers.numbered([(name, document)])
   (of(Index.new(approved), draft, 2) else panic("the draft has no words")).text
 }
 

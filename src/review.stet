@@ -1,6 +1,6 @@
 // Decides what a reviewer has to look at: everything but the insides of familiar passages.
 import ./automaton { Automaton }
-import ./library { Library, WordId, boundary }
+import ./library { Excerpt, Library, WordId, boundary }
 import ./passages { MinWords, Passage }
 
 // The words start..end of a draft, or of the library's text.
@@ -19,43 +19,52 @@ pub data Review { familiar: List<Passage>, gaps: List<Gap> }
 
 pub fn Review.is_unmarked(self) -> Bool { @gaps.all(gap => gap is :unmarked) }
 
-spec fn is_document_at(text: [WordId], source: Int, draft: [WordId]) -> Bool {
-  0 < source
-    and source + draft.size < text.size
-    and text[source - 1] == boundary
-    and text[source + draft.size] == boundary
-    and every at in 0..draft.size { text[source + at] == draft[at] and draft[at] != boundary }
+spec fn is_document_at(text: Excerpt, source: Int, draft: [WordId]) -> Bool {
+  text.start < source
+    and source + draft.size < text.end()
+    and text.word_at(source - 1) == boundary
+    and text.word_at(source + draft.size) == boundary
+    and every at in 0..draft.size {
+      text.word_at(source + at) == draft[at] and draft[at] != boundary
+    }
 }
 
 pub fn of(approved: Library, graph: Automaton, draft: [WordId], min_words: MinWords) -> Review {
   require not draft.is_empty(), not draft.has(boundary)
-  claim result.gaps.size == result.familiar.size + 1
+  tested claim if succeeds { result.gaps.size == result.familiar.size + 1 }
 
   // Each passage is long enough, and stands word for word in one document.
-  claim every passage in result.familiar {
-    passages.is_familiar(passage, approved.text, draft, min_words)
+  tested claim if succeeds {
+    every passage in result.familiar { passages.is_familiar(passage, draft, min_words) }
   }
 
   // Wherever two passages meet, the join is marked.
-  claim every i in 1..result.familiar.size {
-    if result.familiar[i - 1].end == result.familiar[i].start { result.gaps[i] is :join(_) }
+  tested claim if succeeds {
+    every i in 1..result.familiar.size {
+      if result.familiar[i - 1].end == result.familiar[i].start { result.gaps[i] is :join(_) }
+    }
   }
 
   // Any words before, between or after the passages are marked as new.
-  claim every i in 0..result.gaps.size {
-    start = if i == 0 { 0 } else { result.familiar[i - 1].end }
-    end = if i == result.familiar.size { draft.size } else { result.familiar[i].start }
-    if start != end {
-      result.gaps[i] is :new(wording, _) and wording.start == start < end == wording.end
+  tested claim if succeeds {
+    every i in 0..result.gaps.size {
+      start = if i == 0 { 0 } else { result.familiar[i - 1].end }
+      end = if i == result.familiar.size { draft.size } else { result.familiar[i].start }
+      if start != end {
+        result.gaps[i] is :new(wording, _) and wording.start == start < end == wording.end
+      }
     }
   }
 
   // No change is ignored: a draft without a mark is a whole approved document.
-  claim if result.is_unmarked() {
-    result.familiar.size == 1 and is_document_at(approved.text, result.familiar[0].source, draft)
+  tested claim if succeeds {
+    if result.is_unmarked() {
+      result.familiar.size == 1
+        and is_document_at(result.familiar[0].excerpt, result.familiar[0].source, draft)
+    }
   }
 
-  familiar = passages.find(graph, approved.text, draft, min_words)
+  familiar = passages.find(approved, graph, draft, min_words)
   gaps = List.filled_by(familiar.size + 1, i => {
     gap_between(approved, familiar.get(i - 1), familiar.get(i), draft.size)
   })
@@ -63,23 +72,28 @@ pub fn of(approved: Library, graph: Automaton, draft: [WordId], min_words: MinWo
   Review { familiar, gaps }
 }
 
-fn gap_between(approved: Library, before: Passage?, after: Passage?, draft_size: Size) -> Gap {
+fn gap_between(
+  approved: Library,
+  before: read Passage?,
+  after: read Passage?,
+  draft_size: Size,
+) -> Gap {
   wording = Span { start: before?.end else 0, end: after?.start else draft_size }
   dropped = dropped_between(approved, before, after)
   if wording.start < wording.end { return :new(wording, dropped) }
 
-  // This is the position of the source's next word beyond the edge of the draft.
+  // This is the source's next word beyond the edge of the draft.
   beyond = match (before, after) {
     (some(_), some(_)) => return :join(dropped)
-    (none, some(first)) => first.source - 1
-    (some(last), none) => last.source_end()
+    (none, some(first)) => first.excerpt.word_at(first.source - 1)
+    (some(last), none) => last.excerpt.word_at(last.source_end())
     (none, none) => panic("the draft has no words")
   }
 
-  if approved.text[beyond] == boundary { :unmarked } else { :cut }
+  if beyond == boundary { :unmarked } else { :cut }
 }
 
-fn dropped_between(approved: Library, before: Passage?, after: Passage?) -> Span? {
+fn dropped_between(approved: Library, before: read Passage?, after: read Passage?) -> Span? {
   start = (try before).source_end()
   end = (try after).source
   is_shared = approved.document_at(start - 1) == approved.document_at(end)

@@ -1,11 +1,10 @@
 import random
-import ./builder
+import ./helpers
 
 fn review_of(documents: [Text], draft: Str, min_words: MinWords = 3) -> Review {
-  var approved = Library.new()
-  for document in documents { approved.add("approved.txt", document) }
-  ids = draft.words().map(word => approved.id_of(word))
-  of(approved, builder.build(approved.text), ids, min_words)
+  known = helpers.index_of(documents)
+  ids = draft.words().map(word => known.approved.vocabulary.id_of(word))
+  of(known.approved, known.graph, ids, min_words)
 }
 
 fn gaps_of(draft: Str) -> List<Gap> {

@@ -1,64 +1,156 @@
-// Finds the longest run of a library's words that ends at each word of a draft, in one pass.
-import ./automaton { Automaton, Edge, NodeId, root }
-import ./library { WordId }
+// Finds the longest familiar run that ends at each word of a draft, in one pass.
+import cores
+import ./automaton { Automaton, State }
+import ./branches { long_length }
+import ./library { Excerpt, Library, WordId, unknown }
 
-// `source_end` is where the run first ends in the library's text, or 0 if it has no words.
+// `source_end` is where the run first ends in the library's text. If no run that ends at a word is
+// long enough, both numbers are 0.
 pub data Run { length: u32, source_end: u32 }
 
-// The run so far is one of `node`'s runs, followed by the draft's words from `pending` on. If there
-// are any of those, they stop partway along `edge`.
-type Cursor {
-  graph: read Automaton,
-  text: [WordId],
-  draft: [WordId],
-  run_start: Int = 0,
-  node: NodeId = root,
-  pending: Int = 0,
-  edge: Edge = Edge { start: 0, target: root },
-}
+// A long draft is divided among the cores.
+const min_part_words = 500
+const max_parts = 8
 
-pub fn longest(graph: Automaton, text: [WordId], draft: [WordId]) -> List<Run> {
-  var cursor = Cursor { graph, text, draft }, found = List<Run>()
-  found.reserve(draft.size)
-  for at in 0..draft.size { found.push(cursor.read_word(at)) }
+// A few words from near the end of the shortest run that could start here are tried first. In new
+// wording they're seldom in the library, which rules out several starts at once.
+const probe_words = 3
+
+// How many words of the text are read at first. On a long chain, each later read is larger.
+const first_read = 16
+
+// The draft's words start..end first appear at `source`.
+data Match { start: Int, end: Int, source: Int }
+
+pub fn longest(
+  approved: Library,
+  graph: Automaton,
+  draft: [WordId],
+  min_words: Int,
+  part_words: Int = min_part_words,
+) -> List<Run> {
+  count = (draft.size / part_words).clamp(1, max_parts)
+  parts = List.filled_by(count, i => (draft.size * i / count, draft.size * (i + 1) / count))
+  matches = cores.map(parts, ((from, to)) => {
+    var cursor = Cursor { approved, graph, draft, min_words }
+    cursor.find_matches(from, to)
+    take cursor.matches
+  })
+
+  var found = List.filled(draft.size, Run { length: 0, source_end: 0 }), done = 0
+  for Match { start, end, source } in matches.flatten() {
+    for last in max(done, start + min_words - 1)..end {
+      found[last] = Run {
+        length: u32(last + 1 - start),
+        source_end: u32(source + last + 1 - start),
+      }
+    }
+
+    done = max(done, end)
+  }
+
   found
 }
 
-inline fn Cursor.read_word(edit self, at: Int) -> Run {
-  while not @select_edge(at) {
-    @shorten(at)
-    if @pending > at { return Run { length: 0, source_end: 0 } }
-  }
-
-  source_end = u32(@edge.start + (at + 1 - @pending))
-  if source_end == @graph.nodes[@edge.target].end {
-    @node = @edge.target
-    @pending = at + 1
-  }
-
-  Run { length: u32(at + 1 - @run_start), source_end }
+// The run so far ends before the draft's word `at`. `ahead` has the text that follows it.
+type Cursor {
+  approved: read Library,
+  graph: read Automaton,
+  draft: [WordId],
+  min_words: Int,
+  at: Int = 0,
+  run: State = State { end: 0, length: 0 },
+  ahead: Excerpt = Excerpt {},
+  matches: List<Match> = [],
 }
 
-// Returns true if the run can go on with the word at `at`, along `edge`.
-inline fn Cursor.select_edge(edit self, at: Int) -> Bool {
-  if @pending < at {
-    return @text.get(@edge.start + (at - @pending)) == @draft[at]
+inline fn Cursor.run_start(self) -> Int { @at - @run.length }
+
+// Finds the runs that start at from..to and are long enough, in order of their starts.
+fn Cursor.find_matches(edit self, from: Int, to: Int) {
+  var start = from, probed = -1
+  while start < to and @min_words <= @draft.size - start {
+    probe = start + @min_words - probe_words
+    if @draft[start] == unknown {
+      start += 1
+    } else if probed < start < probe {
+      if @has_run(probe, probe + probe_words) { probed = probe } else { start = probe + 1 }
+    } else {
+      start = @follow(start, to)
+    }
+  }
+}
+
+fn Cursor.has_run(edit self, start: Int, end: Int) -> Bool {
+  if @draft[start..end].has(unknown) { return false }
+  @begin(start)
+  loop {
+    @go_straight(end)
+    if @at == end { return true }
+    if not @take_branch() or @run_start() > start { return false }
+  }
+}
+
+// Follows the draft for as long as it can, and returns the next place where a run may start.
+fn Cursor.follow(edit self, start: Int, to: Int) -> Int {
+  @begin(start)
+  while @run_start() < to {
+    @go_straight(@draft.size)
+    if @run.length >= @min_words {
+      @matches.push(Match { start: @run_start(), end: @at, source: @run.end - @run.length })
+    }
+
+    if @at == @draft.size or @draft[@at] == unknown { return @at + 1 }
+
+    // A short suffix has no link, and is found again from the root.
+    if not @take_branch() and not @take_link() { return max(@run_start(), @at - long_length) + 1 }
   }
 
-  @edge = @graph.find_edge(@text, @node, @draft[at]) else return false
+  to
+}
+
+inline fn Cursor.begin(edit self, start: Int) {
+  (run, follower) = @graph.from_root(@draft[start])
+  (@run, @at) = (run, start + 1)
+  @ahead.start = run.end
+  @ahead.words.clear()
+  @ahead.words.push(follower)
+  if run.end == @approved.text_size { @ahead.words.clear() }
+}
+
+// Goes along the text for as long as the draft does, up to the draft's word `limit`.
+fn Cursor.go_straight(edit self, limit: Int) {
+  var read_size = first_read
+  loop {
+    same = @ahead.words[@run.end - @ahead.start..].common_prefix(@draft[@at..limit]).size
+    @at += same
+    @run = State { end: @run.end + same, length: @run.length + same }
+    if @at == limit or @run.end < @ahead.end() or @run.end == @approved.text_size { return }
+    read_size = min(8 * read_size, limit - @at)
+    @ahead = @approved.excerpt(@run.end, @run.end + read_size)
+  }
+}
+
+// Adds the next word by a branch, which may drop some from the front of the run.
+fn Cursor.take_branch(edit self) -> Bool {
+  word = @draft[@at]
+  for branch in @graph.branches_for(@approved.saved, @run, word) {
+    ahead = @approved.excerpt(branch.start, Int(branch.start) + first_read)
+    if ahead.words.first() == word {
+      @run = State { end: branch.start + 1, length: min(Int(branch.length), @run.length) + 1 }
+      @at += 1
+      @ahead = ahead
+      return true
+    }
+  }
+
+  false
+}
+
+// Moves to the run's longest suffix that first ends somewhere else, if that's a long one.
+fn Cursor.take_link(edit self) -> Bool {
+  if @run.length <= long_length { return false }
+  @run = @graph.long_link(@approved.saved, @run.end) else return false
+  @ahead = @approved.excerpt(@run.end, @run.end + first_read)
   true
-}
-
-// Moves to the run's next shorter suffix that takes another path. Its words are known to match, so
-// this passes over whole edges. After the empty run, `pending` is past `at`.
-fn Cursor.shorten(edit self, at: Int) {
-  if @node == root { @pending += 1 } else { @node = @graph.nodes[@node].link }
-  @run_start = @pending - @graph.nodes[@node].length
-  while @pending < at {
-    @edge = @graph.find_edge(@text, @node, @draft[@pending]) else panic("a suffix has no path")
-    size = Int(@graph.nodes[@edge.target].end - @edge.start)
-    if size > at - @pending { return }
-    @pending += size
-    @node = @edge.target
-  }
 }

@@ -1,5 +1,9 @@
 import random
-import ./builder
+import ./helpers
+import ./index { Index }
+import ./numbering { Numbered }
+import ./packed_text { PackedText }
+import ./vocabulary { Interner }
 
 // Tries every place in the text, for every word of the draft.
 fn plain_longest(text: [WordId], draft: [WordId]) -> List<Run> {
@@ -17,8 +21,32 @@ fn plain_longest(text: [WordId], draft: [WordId]) -> List<Run> {
   })
 }
 
-fn fast_longest(text: [WordId], draft: [WordId]) -> List<Run> {
-  longest(builder.build(text), text, draft)
+// This takes any numbers as words, and the text needs no boundaries.
+fn fast_longest(
+  text: [WordId],
+  draft: [WordId],
+  min_words: Int = 1,
+  part_words: Int = 500,
+) -> List<Run> {
+  kinds = Set.of(text).keys()
+  known = Index.new(Numbered {
+    ..helpers.numbered([]),
+    text: PackedText.of(renumber(text, kinds), u32(kinds.size)),
+    first_places: kinds.filter_map(kind => text.find(kind)).map(place => u32(place)),
+    interner: interner_of_size(kinds.size),
+  })
+
+  longest(known.approved, known.graph, renumber(draft, kinds), min_words, part_words)
+}
+
+fn renumber(words: [WordId], kinds: [WordId]) -> List<WordId> {
+  words.map(word => kinds.find(word).map(number => u32(number)) else unknown)
+}
+
+fn interner_of_size(size: Int) -> Interner {
+  var interner = Interner.new()
+  for number in 1..size { _ = interner.intern("{number}") }
+  interner
 }
 
 test "a run falls back to its longest familiar suffix" {
@@ -48,5 +76,15 @@ test "texts and drafts that were pasted together agree with a plain search" (see
     if rng.below(2) == 0 { pasted.push(u32(rng.below(kinds))) }
   }
 
-  expect fast_longest(pasted[..400], pasted[380..]) == plain_longest(pasted[..400], pasted[380..])
+  expected = plain_longest(pasted[..400], pasted[380..])
+  expect fast_longest(pasted[..400], pasted[380..]) == expected
+
+  // Runs that are too short are left out, and dividing the draft changes nothing.
+  min_words = 1 + rng.below(14)
+  expect fast_longest(pasted[..400], pasted[380..], min_words, 1 + rng.below(200))
+    == expected.map(run => if run.length < min_words {
+      Run { length: 0, source_end: 0 }
+    } else {
+      run
+    })
 }

@@ -64,12 +64,7 @@ pub inline fn SortedRows.around<n>(
   is_before: fn([Int; n]) -> Bool,
 ) -> ([Int; n]?, [Int; n]?) {
   groups = @fences.size / (n + 1)
-  var low = 0, high = groups
-  while low < high {
-    middle = (low + high) / 2
-    if is_before(@fence(middle)) { low = middle + 1 } else { high = middle }
-  }
-
+  low = numbers.partition_point(groups, group => is_before(@fence(group)))
   next_fence: [Int; n]? = if low < groups { @fence(low) } else { none }
   if low == 0 { return (none, next_fence) }
 

@@ -6,9 +6,10 @@
 import cores
 import crc
 import io
+import ./numbers { Numbers }
 
 pub const signature = "unfamiliar index\n"
-const header = "unfamiliar index\nformat 2\n"
+pub const header = "unfamiliar index\nformat 2\n"
 
 pub table Section | is_kept: Bool {
   text            | false
@@ -66,7 +67,8 @@ fn Writer.write<E>(edit self, bytes: [u8], add: fn([u8]) fails E) {
   @size += bytes.size
 }
 
-pub type Source = memory(List<u8>) | disk(io.File)
+// A file's Stat is from before any of it was read.
+pub type Source = memory(List<u8>) | disk(io.File, io.Stat)
 
 pub type Storage { source: Source, starts: List<Int>, kept: List<List<u8>> }
 
@@ -77,10 +79,9 @@ const crc64 = crc.Crc64.of(0xc96c_5795_d787_0f42)
 
 data Piece { start: Int, end: Int, kept_as: Section? = none }
 
-// Returns none if the source doesn't begin as this format does.
-pub fn open(take source: Source) -> Storage? {
+// The source has to begin with the header.
+pub fn open(take source: Source) -> Storage {
   size = source.size()
-  if size < header.size or source.read(0, header.size) != header.bytes { return none }
   if size < header.size + footer_size { fail Unreadable.damaged }
   footer = source.read(size - footer_size, size)
   starts: List<Int> = [header.size] + footer[..footer_size - 8].load_le64s(end => Int.wrap(end))
@@ -140,7 +141,7 @@ fn Source.check(self, piece: Piece) -> (u64, List<u8>) {
 fn Source.size(self) -> Int {
   match self {
     :memory(bytes) => bytes.size
-    :disk(file) => file.size()
+    :disk(_, stat) => stat.size
   }
 }
 
@@ -153,7 +154,7 @@ fn Source.read(self, start: Int, end: Int) -> List<u8> {
 inline fn Source.read_into(self, at: Int, edit into: [u8]) {
   match self {
     :memory(bytes) => into.copy_from(bytes[at..at + into.size])
-    :disk(file) => if file.read_at(at, edit into) < into.size { fail Unreadable.damaged }
+    :disk(file, _) => if file.read_at(at, edit into) < into.size { fail Unreadable.damaged }
   }
 }
 
@@ -162,6 +163,15 @@ pub fn Storage.take_section(edit self, section: Section) -> List<u8> {
   require section.is_kept
 
   @kept[Int(section)].take()
+}
+
+pub fn Storage.take_numbers(edit self, section: Section) -> Numbers {
+  Numbers.from_bytes(@take_section(section))
+}
+
+// Call this after the last read, since a file that's overwritten isn't the one that was checked.
+pub fn Storage.fail_if_changed(self) {
+  if @source is :disk(file, stat) and file.stat() != stat { fail file.error(:changed) }
 }
 
 // Returns the bytes start..end of a section, and then eight more, so that a number can be loaded

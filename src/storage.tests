@@ -16,13 +16,14 @@ fn sample(filling: fn(Section) -> List<u8>) -> List<u8> {
 
 fn on_disk(saved: [u8]) -> Source {
   io.save("all.idx", saved)
-  :disk(io.open("all.idx"))
+  file = io.open("all.idx")
+  stat = file.stat()
+  :disk(file, stat)
 }
 
 test "sections read back, from memory or from a file" {
   saved = sample(_ => [7])
-  var opened =
-    open(if each(true, false) { on_disk(saved) } else { :memory(saved) }) else panic("not opened")
+  var opened = open(if each(true, false) { on_disk(saved) } else { :memory(saved) })
   for section in Section.all {
     size = section.name.size
     expect opened.read_padded(section, 1, 1 + size)[..size] == section.name.bytes
@@ -35,7 +36,15 @@ test "sections read back, from memory or from a file" {
 test "damage is found in any piece of a large section" {
   var saved =
     sample(section => List.filled(if section is :text { piece_size + 99 } else { 0 }, u8(1)))
-  expect open(on_disk(saved)) is not none
+  expect open(on_disk(saved)) succeeds
   saved[header.size + each(0, buffer_size, piece_size - 1, piece_size + 98)] ^= 4
   expect open(on_disk(saved)) fails Unreadable.damaged
+}
+
+test "a file that's overwritten after it was checked isn't believed" {
+  opened = open(on_disk(sample(_ => [])))
+  expect opened.fail_if_changed() succeeds
+  io.open_to_write("all.idx").resize(header.size)
+  expect opened.fail_if_changed() fails io.Error { reason: :changed, .. }
+  expect opened.read_padded(:branches, 0, 1) fails Unreadable.damaged
 }

@@ -130,7 +130,7 @@ fn Interner.grow(edit self) {
 // A vocabulary as it's saved, which is a few times smaller. A slot has a word's number, or 0.
 pub data Vocabulary { spellings: List<u8>, starts: Numbers, slots: Numbers }
 
-pub fn Interner.finish(take self) -> Vocabulary {
+pub fn Interner.finish(self) -> Vocabulary {
   var slots = List.filled(@starts.size * 3 / 2, u32(0))
   for word in 1..@count() {
     var at = key_of(@spellings, @starts[word], @starts[word + 1]).home(slots.size)
@@ -144,7 +144,7 @@ pub fn Interner.finish(take self) -> Vocabulary {
   Vocabulary {
     starts: Numbers.filled_by(@starts.size, @spellings.size, i => @starts[i]),
     slots: Numbers.filled_by(slots.size, @count(), i => slots[i]),
-    spellings: take @spellings,
+    spellings: @spellings,
   }
 }
 
@@ -154,7 +154,7 @@ pub inline fn Vocabulary.spelling_of(self, word: WordId) -> [u8] {
 
 pub fn Vocabulary.id_of(self, spelling: [u8]) -> WordId {
   // A word is never taken for one that's spelled differently.
-  claim result == unknown or @spelling_of(result) == spelling
+  tested claim result == unknown or @spelling_of(result) == spelling
 
   var at = slow_key_of(spelling).home(@slots.size)
   loop {
