@@ -2,6 +2,7 @@
 // binary format, and last an XXH64 checksum of all that's before it.
 import bytes { Bytes }
 import xxh
+import ./copies
 import ./library { WordId }
 import ./numbering { Document, Numbered }
 import ./packed_text { PackedText }
@@ -45,5 +46,12 @@ pub fn decode(saved: [u8]) -> Numbered {
   }
 
   text = PackedText.of(approved.text, interner.count())
-  Numbered { text, interner, first_places, documents: approved.documents, lines }
+  Numbered {
+    copied: copies.find(text),
+    text,
+    interner,
+    first_places,
+    documents: approved.documents,
+    lines,
+  }
 }

@@ -17,7 +17,7 @@ const parts_at_once = 32
 
 // Passes the bytes of the index to `add`, a piece at a time.
 pub fn write<E>(numbered: Numbered, graph: Graph, add: fn([u8]) fails E) {
-  Numbered { text, interner, first_places, documents, lines } = numbered
+  Numbered { text, copied: _, interner, first_places, documents, lines } = numbered
   var writer = Writer.new()
   writer.put(:text, text.bytes, add)
 
@@ -72,7 +72,7 @@ pub fn Index.new(numbered: Numbered) -> Index { Index.of(storage.open(:memory(en
 
 fn encode(numbered: Numbered) -> List<u8> {
   var saved = List<u8>()
-  graph = parallel_builder.build(numbered.text, numbered.first_places)
+  graph = parallel_builder.build(numbered.text, numbered.first_places, numbered.copied)
   write(numbered, graph, bytes => saved.extend(bytes))
   saved
 }

@@ -55,7 +55,7 @@ fn make_index(sources: [cli.File], out: cli.File) -> u8 {
 
   words = approved.word_count().with_noun("word", "words")
   files = approved.documents.size.with_noun("document", "documents")
-  graph = parallel_builder.build(approved.text, approved.first_places)
+  graph = parallel_builder.build(approved.text, approved.first_places, approved.copied)
   io.save_with(out.path(), fill: add => index.write(approved, graph, add))
   summary = "{words} in {files}, as {graph.node_count} nodes and {graph.edge_count} edges"
   Log.line("unfamiliar: indexed {system.unquoted_line(summary)}")

@@ -1,5 +1,6 @@
 // Turns documents into one text of numbered words. Each core numbers a shard of them with a
 // vocabulary of its own, and joining the shards gives the numbers that one core would have.
+import ./copies { Copied }
 import ./library { TooLarge, WordId, boundary, max_text_size }
 import ./packed_text { PackedText }
 import ./sorted_rows { RowWriter }
@@ -9,6 +10,7 @@ import ./words
 // A library that hasn't been saved yet.
 pub data Numbered {
   text: PackedText,
+  copied: List<Copied>,
   interner: Interner,
   first_places: List<u32>,  // where each word first appears
   documents: List<Document>,
@@ -113,7 +115,8 @@ pub fn join(take shards: List<Shard>, max_size: Int = max_text_size) -> Numbered
     renumber(pieces, renumberings, start, edit part)
   })
 
-  Numbered { text, interner, first_places, documents, lines }
+  pieces = []
+  Numbered { copied: copies.find(text), text, interner, first_places, documents, lines }
 }
 
 // Fills `part` with the joined text from `start` on.

@@ -115,3 +115,8 @@ pub inline fn PackedText.pair_at(self, position: Int) -> u64 {
 
   u64(@word_at(position)) | (u64(@word_at(position + 1)) << @width)
 }
+
+// Hashes the few words from this position on.
+pub inline fn PackedText.hash_at(self, position: Int) -> u64 {
+  (bits_from(@bytes, first_bit(position, @width)) <<% 8) *% 0x9e37_79b9_7f4a_7c15
+}

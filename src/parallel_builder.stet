@@ -2,48 +2,55 @@
 //
 // It takes all the places where a run starts, and splits them into groups by how the run goes on.
 // A group whose places all come after the same word is dropped, since it has the same nodes as the
-// longer run that begins with that word. So each node is visited once, and the copies of a clause
-// are only compared from where one of them differs.
+// longer run that begins with that word. So each node is visited once.
+//
+// A place inside a copy goes wherever its source does until the copy ends. So it's left out until
+// its source's group gets that far.
 //
 // That takes quadratic time on a text such as "a a a …". So the work has a budget, and past that
 // the automaton is built a word at a time.
 import cores
-import parallel
-import ./branches { Batch, Branch, Graph, Shape, counts_to_starts }
+import ./branches { Batch, Branch, Graph, Shape }
 import ./builder
+import ./copies { Copied }
 import ./library { WordId }
 import ./packed_text { PackedText }
+import ./places { Member, Places }
 
-// Places are dealt into buckets by their first two words, so that a bucket's work fits in a core's
-// cache. That's done a block of the text at a time, so that a place takes two bytes.
-const block_size = 1 << 16
-const max_bucket_bits = 11
+const max_bucket_bits = 10
 const places_per_bucket = 4096
-const buckets_per_job = 16
+const buckets_per_job = 8
 
 // Work is counted in words that are compared. This much takes about as long as the other builder.
 const budget_per_word = 500
 const member_cost = 30
+const copy_cost = 10
 
 data OverBudget {}
 
 // `first_places` says where each word first appears.
-pub fn build(text: PackedText, first_places: [u32]) -> Graph {
+pub fn build(text: PackedText, first_places: [u32], copied: [Copied]) -> Graph {
   bucket_bits = min(u32(text.size / places_per_bucket).bit_width(), max_bucket_bits)
-  build_within(text, first_places, bucket_bits, budget_per_word) catch OverBudget(_) {
+  build_within(text, first_places, copied, bucket_bits, budget_per_word) catch OverBudget(_) {
     builder.graph_of(text)
   }
 }
 
-fn build_within(text: PackedText, first_places: [u32], bucket_bits: Int, budget: Int) -> Graph {
-  firsts = first_places.map(place => Member { place, before: text.word_at(Int(place) - 1) })
-  blocks = parallel.filled_by(text.size.ceil_div(block_size), i => Block.of(text, i, bucket_bits))
+fn build_within(
+  text: PackedText,
+  first_places: [u32],
+  copied: [Copied],
+  bucket_bits: Int,
+  budget: Int,
+) -> Graph {
+  firsts = first_places.map(place => Start { place, before: text.word_at(Int(place) - 1) })
+  dealt = Places.of(text, copied, bucket_bits)
   buckets = List.filled_by(1 << bucket_bits, bucket => bucket)
   jobs = buckets.chunks(buckets_per_job).list()
   total = cores.fold(jobs, :in_order, Total.new(firsts.size), job => {
-    var splitter = Splitter { text, firsts, budget: budget * text.size / jobs.size }
+    var splitter = Splitter { text, dealt, firsts, budget: budget * text.size / jobs.size }
     for bucket in job {
-      splitter.gather(blocks, bucket)
+      dealt.gather(bucket, edit splitter.members)
       splitter.budget += budget * splitter.members.size
       splitter.split_bucket()
     }
@@ -54,37 +61,14 @@ fn build_within(text: PackedText, first_places: [u32], bucket_bits: Int, budget:
   total.finish()
 }
 
-// A block's places, sorted by bucket, as offsets from its start.
-data Block { offsets: List<u16>, bucket_starts: List<u32> }
-
-simd fn Block.of(text: PackedText, number: Int, bucket_bits: Int) -> Block {
-  start = number * block_size
-  var next = List.filled((1 << bucket_bits) + 1, u32(0))
-  var buckets = List.filled(min(block_size, text.size - start), u16(0))
-  for offset, edit bucket in buckets {
-    bucket =
-      u16(((text.pair_at(start + offset) *% 0xd6e8_feb8_6659_fd93) >> 48) >> (16 - bucket_bits))
-    next[bucket] += 1
-  }
-
-  var offsets = List.filled(counts_to_starts(edit next), u16(0))
-  bucket_starts = copy next
-  for offset, bucket in buckets {
-    offsets[next[bucket]] = u16(offset)
-    next[bucket] += 1
-  }
-
-  Block { offsets, bucket_starts }
-}
-
 // A place where a run starts, and the word before it.
-data Member { place: u32, before: WordId }
+data Start { place: u32, before: WordId }
 
 // The members that have one key. `mixed` isn't 0 if they come after different words.
-data Group { key: u64, first: Member, count: u32, mixed: u32 }
+data Group { key: u64, first: Start, count: u32, mixed: u32 }
 
-// The members start..end, which are in the text's order, all begin with the same `depth` words.
-data Task { start: u32, end: u32, depth: u32 }
+// The members from `start` to the last all begin with the same `depth` words.
+data Task { start: u32, depth: u32, first: Start }
 
 // A word's places are in many buckets, so what's found of its own node is added up afterward.
 // `forks` is the number of its edges, less the one that goes on from its first place.
@@ -93,7 +77,8 @@ data Sighting { word: WordId, is_fork: Bool, is_mixed: Bool }
 
 type Splitter {
   text: read PackedText,
-  firsts: [Member],  // each word's first place
+  dealt: read Places,
+  firsts: [Start],  // each word's first place
   budget: Int,
   members: List<Member> = [],
   tasks: List<Task> = [],
@@ -116,18 +101,8 @@ data Keyed { key: u64, member: Member }
 
 const lookahead = 24
 
-fn Splitter.gather(edit self, blocks: [Block], bucket: Int) {
-  @members.clear()
-  for number, block in blocks {
-    if blocks.get(number + 8) is some(later) {
-      later.offsets.prefetch(later.bucket_starts[bucket + 1])
-    }
-
-    for offset in block.offsets[block.bucket_starts[bucket]..block.bucket_starts[bucket + 1]] {
-      @members.push(Member { place: u32(number * block_size) | u32(offset), before: 0 })
-    }
-  }
-}
+// This many words from each of a bucket's places are loaded as it's gathered.
+const cached_words = 4
 
 simd fn Splitter.split_bucket(edit self) {
   text = @text
@@ -135,7 +110,7 @@ simd fn Splitter.split_bucket(edit self) {
   for i, member in @members {
     if @members.get(i + lookahead) is some(later) {
       text.prefetch(Int(later.place) - 1)
-      text.prefetch(Int(later.place) + 5)
+      text.prefetch(Int(later.place) + cached_words)
     }
 
     before = text.word_at(Int(member.place) - 1)
@@ -143,6 +118,7 @@ simd fn Splitter.split_bucket(edit self) {
   }
 
   @group_by_key()
+  for group in @groups { @firsts.prefetch(Int(group.key & u64(text.edge))) }
   for group in @groups {
     (word, next) = (u32(group.key & u64(text.edge)), u32(group.key >> text.width))
     first = @firsts[word]
@@ -160,14 +136,15 @@ simd fn Splitter.split_bucket(edit self) {
     @sightings.push(Sighting { word, is_fork, is_mixed: is_apart or group.mixed != 0 })
   }
 
-  @queue_mixed_groups(0, _ => 2)
+  @members.clear()
+  @queue_mixed_groups(_ => 2)
   while @tasks.pop() is some(task) { @split(task) }
 }
 
 // Follows the text from the task's first member, and finds where each of the others branches off.
 inline fn Splitter.split(edit self, task: Task) {
-  first = @members[task.start]
-  @key_by_parting(first, task)
+  first = task.first
+  @key_by_parting(task)
   @group_by_key()
   @depths.clear()
   var near_depths: u64 = 0
@@ -197,59 +174,88 @@ inline fn Splitter.split(edit self, task: Task) {
   nodes = near_depths.count_ones() + @depths.size
   @node_count += nodes
   @edge_count += nodes
-  if @groups.size < @keyed.size { @queue_mixed_groups(task.start, key => u32(key >> 32) + 1) }
+  @members.truncate(task.start)
+  if @groups.size < @keyed.size { @queue_mixed_groups(key => u32(key >> 32) + 1) }
 }
 
 // Keys each later member by how many words it shares with the first, and the word that comes next.
 // Those that outlast all that came after another word are left out.
-inline fn Splitter.key_by_parting(edit self, first: Member, task: Task) {
-  text = @text
-  others = @members[task.start + 1..task.end]
-  @budget -= member_cost * others.size
+inline fn Splitter.key_by_parting(edit self, task: Task) {
+  var parting = Parting {
+    text: @text,
+    dealt: @dealt,
+    first: task.first.place,
+    depth: task.depth,
+    budget: @budget,
+  }
+
+  members = @members[task.start..]
+  if task.depth > cached_words {
+    for member in members {
+      for ahead in [0, 24, 48] { @text.prefetch(Int(member.place) + task.depth + ahead) }
+    }
+  }
+
   @keyed.clear()
+  for member in members {
+    if member.before != task.first.before { parting.add(member, u32(@text.size), edit @keyed) }
+  }
+
   var longest: u32 = 0
-  for member in others {
-    var shared: u32 = 0
-    if member.before != first.before {
-      shared =
-        u32(text.common_length(first.place + task.depth, member.place + task.depth, u32(text.size)))
-      longest = max(longest, shared)
-      spend(edit @budget, shared)
-    }
-
-    @keyed.push(Keyed { key: shared, member })
+  for keyed in @keyed { longest = max(longest, u32(keyed.key >> 32)) }
+  for member in members {
+    if member.before == task.first.before { parting.add(member, longest, edit @keyed) }
   }
 
-  if longest > 8 {
-    for member in others {
-      text.prefetch(Int(member.place) + task.depth + min(longest, 28))
-      text.prefetch(Int(member.place) + task.depth + min(longest, 56))
-    }
-  }
-
-  var kept = 0
-  for i, member in others {
-    var shared = u32(@keyed[i].key)
-    if member.before == first.before {
-      shared = u32(text.common_length(first.place + task.depth, member.place + task.depth, longest))
-      spend(edit @budget, shared)
-    }
-
-    length = task.depth + shared
-    @keyed[kept] = Keyed {
-      key: (u64(length) << 32) | u64(text.word_at(member.place + length)),
-      member,
-    }
-
-    kept += Int(shared <= longest)
-  }
-
-  @keyed.truncate(kept)
+  @budget = parting.budget
 }
 
-inline fn spend(edit budget: Int, cost: u32) {
-  budget -= cost
-  if budget < 0 { fail OverBudget {} }
+// Compares places with `first`, whose first `depth` words they share.
+type Parting { text: read PackedText, dealt: read Places, first: u32, depth: u32, budget: Int }
+
+// Keys a member, and its copies that end before it parts, unless they share over `limit` words.
+inline fn Parting.add(edit self, member: Member, limit: u32, edit keyed: List<Keyed>) {
+  length = if member.place == @first { limit } else { @add_one(member, @depth, limit, edit keyed) }
+  if length < member.copies_from { return }
+  @dealt.endings_in(member.place + @depth, member.place + min(length, limit), endings => {
+    @spend(endings.size * copy_cost)
+    for ending in endings {
+      if ending.source >= member.place { continue }
+      known = ending.source_end - member.place
+      twin = Member { place: ending.end - known, before: member.before }
+      if ending.next == @text.word_at(@first + known) {
+        _ = @add_one(twin, known, limit, edit keyed)
+      } else {
+        keyed.push(Keyed { key: (u64(known) << 32) | u64(ending.next), member: twin })
+      }
+    }
+  })
+}
+
+// Returns how many words the member shares, which is at least `known`.
+inline fn Parting.add_one(
+  edit self,
+  member: Member,
+  known: u32,
+  limit: u32,
+  edit keyed: List<Keyed>,
+) -> u32 {
+  more = @text.common_length(@first + known, member.place + known, limit - known)
+  @spend(member_cost + more)
+  length = known + u32(more)
+  if length <= limit {
+    keyed.push(Keyed {
+      key: (u64(length) << 32) | u64(@text.word_at(member.place + length)),
+      member,
+    })
+  }
+
+  length
+}
+
+inline fn Parting.spend(edit self, cost: Int) {
+  @budget -= cost
+  if @budget < 0 { fail OverBudget {} }
 }
 
 inline fn Splitter.group_by_key(edit self) {
@@ -263,34 +269,37 @@ inline fn Splitter.group_by_key(edit self) {
       at = (at + 1) & (@slots.size - 1)
     }
 
+    start = Start { place: keyed.member.place, before: keyed.member.before }
     if @slots[at] == 0 {
-      @groups.push(Group { key: keyed.key, first: keyed.member, count: 1, mixed: 0 })
+      @groups.push(Group { key: keyed.key, first: start, count: 1, mixed: 0 })
       @slots[at] = u32(@groups.size)
     } else {
       edit group = @groups[@slots[at] - 1]
       group.count += 1
-      group.mixed |= group.first.before ^ keyed.member.before
+      group.mixed |= group.first.before ^ start.before
+      if start.place < group.first.place { group.first = start }
     }
 
     keyed.key = @slots[at] - 1
   }
 }
 
-// Puts each mixed group's members side by side from `start` on, as a task.
-inline fn Splitter.queue_mixed_groups(edit self, start: u32, depth_of: fn(u64) -> u32) {
-  // Without a branch, which would be hard to predict, the rest are all written to one spare place.
-  spare = u32(@members.size)
-  var end = start
+// Adds each mixed group's members side by side, as a task.
+inline fn Splitter.queue_mixed_groups(edit self, depth_of: fn(u64) -> u32) {
+  spare = u32(@members.size + @groups.sum(group => Int(group.count) * Int(group.mixed != 0)))
+  if spare == @members.size { return }
+
+  // A branch would be hard to predict, so the other groups' members all go to one spare place.
+  var start = u32(@members.size)
   for edit group in @groups {
-    count = replace(edit group.count, if group.mixed == 0 { spare } else { end })
+    count = replace(edit group.count, if group.mixed == 0 { spare } else { start })
     if group.mixed != 0 {
-      @tasks.push(Task { start: end, end: end + count, depth: depth_of(group.key) })
-      end += count
+      @tasks.push(Task { start, depth: depth_of(group.key), first: group.first })
+      start += count
     }
   }
 
-  if end == start { return }
-  @members.push(Member { place: 0, before: 0 })
+  @members.grow_to(spare + 1, Member { place: 0 })
   for keyed in @keyed {
     edit group = @groups[Int(keyed.key)]
     @members[group.count] = keyed.member

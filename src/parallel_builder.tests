@@ -1,5 +1,6 @@
 import random
 import ./branches { Part }
+import ./helpers
 
 // Compares each place with every earlier one.
 fn plain_branches(text: PackedText) -> List<Branch> {
@@ -28,7 +29,7 @@ fn contents(batches: [Batch], shape: Shape) -> (List<List<u8>>, List<Branch>) {
   (entries.sorted(), long.sorted_by(branch => (branch.start, branch.length)))
 }
 
-fn check_builders(symbols: [Int], bucket_bits: Int) {
+fn check_builders(symbols: [Int], bucket_bits: Int, copy_block: Int = 20) {
   kinds = Set.of(symbols).keys()
   words = symbols.map(symbol => u32(kinds.find(symbol) else panic("it's there")))
   first_places = kinds.map(kind => u32(symbols.find(kind) else panic("it's there")))
@@ -36,7 +37,9 @@ fn check_builders(symbols: [Int], bucket_bits: Int) {
   shape = Shape.new(u32(text.size))
   expected = contents([Batch.of(plain_branches(text), shape)], shape)
   plain = builder.graph_of(text)
-  for graph in [plain, build_within(text, first_places, bucket_bits, 1 << 20)] {
+  with_copies =
+    build_within(text, first_places, copies.find(text, copy_block, 1), bucket_bits, 1 << 20)
+  for graph in [plain, build_within(text, first_places, [], bucket_bits, 1 << 20), with_copies] {
     expect contents(graph.batches, shape) == expected
     expect graph.node_count == plain.node_count and graph.edge_count == plain.edge_count
   }
@@ -63,8 +66,18 @@ test "and those of longer texts that repeat themselves, in any number of jobs" (
   check_builders(text, rng.below(7))
 }
 
+test "and those of texts with edited copies" (seed: u64) {
+  var rng = random.new(seed)
+  text = helpers.pasted_text(edit rng, 200).map(word => Int(word))
+  check_builders(text, rng.below(3), 10 + rng.below(50))
+}
+
 test "a text that would take too long is built a word at a time" {
   text = PackedText.of(List.filled(3000, u32(0)) + [1], 2)
-  expect build_within(text, [0, 3000], 0, budget_per_word) fails OverBudget {}
-  expect build(text, [0, 3000]) == builder.graph_of(text)
+  expect build_within(text, [0, 3000], [], 0, budget_per_word) fails OverBudget {}
+  expect build(text, [0, 3000], []) == builder.graph_of(text)
+}
+
+test "a repeat can run to the end of the text, just before a stretch of it would" {
+  check_builders(List.filled(each(62..=65), 0), 0)
 }

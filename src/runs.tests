@@ -1,4 +1,5 @@
 import random
+import ./copies
 import ./helpers
 import ./index { Index }
 import ./numbering { Numbered }
@@ -29,9 +30,11 @@ fn fast_longest(
   part_words: Int = 500,
 ) -> List<Run> {
   kinds = Set.of(text).keys()
+  packed = PackedText.of(renumber(text, kinds), u32(kinds.size))
   known = Index.new(Numbered {
     ..helpers.numbered([]),
-    text: PackedText.of(renumber(text, kinds), u32(kinds.size)),
+    copied: copies.find(packed, block_size: 50, spacing: 2),
+    text: packed,
     first_places: kinds.filter_map(kind => text.find(kind)).map(place => u32(place)),
     interner: interner_of_size(kinds.size),
   })

@@ -1,0 +1,147 @@
+// Finds stretches of a text that repeat earlier ones, so that neither the builder nor the saved
+// text has to go through a stock clause again. It's quick and may miss some, which only costs time
+// and room.
+//
+// The words outside every copy are originals, and a copy's source is always among those.
+import parallel
+import ./packed_text { PackedText }
+
+// The words start..end are the same as those from `source` on.
+pub data Copied { start: u32, end: u32, source: u32 }
+
+pub inline fn Copied.source_end(self) -> u32 { @source + (@end - @start) }
+
+const min_length = 5
+const default_block_size = 1 << 16
+
+// About one place in this many is an anchor, as chosen by the words there.
+const anchor_spacing = 16
+
+// An anchor among originals, with how many more of them come before it and after it.
+data Anchor { place: u32 = 0, after: u16 = 0, before: u8 = 0, tag: u8 = 0 }
+data Probe { slot: u32, anchor: Anchor }
+
+// Returns copies in the text's order. The blocks of a round are searched at once, for the anchors
+// of earlier rounds.
+pub fn find(
+  text: PackedText,
+  block_size: Int = default_block_size,
+  spacing: u64 = anchor_spacing,
+) -> List<Copied> {
+  var anchors = List.filled(text.size / Int(2 * spacing) + 1, Anchor {})
+  var found = List<Copied>(), done = 0
+  while done * block_size < text.size {
+    count = min(max(min(done + 1, 4), done / 16 * 4), text.size.ceil_div(block_size) - done)
+    results = parallel.filled_by(count, i => {
+      start = (done + i) * block_size
+      search_block(text, anchors, start, min(start + block_size, text.size), spacing)
+    })
+
+    for (copies, originals) in results {
+      found.extend(copies)
+      for i, probe in originals {
+        if originals.get(i + 16) is some(later) { anchors.prefetch(later.slot) }
+        if anchors[probe.slot].after == 0 { anchors[probe.slot] = probe.anchor }
+      }
+    }
+
+    done += count
+  }
+
+  found
+}
+
+// Returns a block's copies, and the anchors among its originals.
+simd fn search_block(
+  text: PackedText,
+  anchors: [Anchor],
+  start: Int,
+  end: Int,
+  spacing: u64,
+) -> (List<Copied>, List<Probe>) {
+  var probes = probes_in(text, start, end, anchors.size, spacing)
+  var found = List<Copied>()
+  var done = start
+  for i, probe in probes {
+    if probes.get(i + 24) is some(later) { anchors.prefetch(later.slot) }
+    if probes.get(i + 12) is some(soon) { text.prefetch(anchors[soon.slot].place) }
+    place = Int(probe.anchor.place)
+    known = anchors[probe.slot]
+    if place < done or known.after == 0 or known.tag != probe.anchor.tag { continue }
+    (low, high) = (max(done, place - known.before), min(end, place + known.after))
+    align(text, place, place - known.place, low, high, edit found)
+    if found.last() is some(last) { done = last.end }
+  }
+
+  var kept = 0, next = 0
+  for i in 0..probes.size {
+    var probe = probes[i]
+    place = Int(probe.anchor.place)
+    while next < found.size and found[next].end <= place { next += 1 }
+    from = if next > 0 { Int(found[next - 1].end) } else { start }
+    to = if next < found.size { Int(found[next].start) } else { end }
+    if to <= place { continue }
+    probe.anchor.before = u8(min(place - from, 0xff))
+    probe.anchor.after = u16(min(to - place, 0xffff))
+    probes[kept] = probe
+    kept += 1
+  }
+
+  probes.truncate(kept)
+  (found, probes)
+}
+
+inline fn probes_in(
+  text: PackedText,
+  start: Int,
+  end: Int,
+  slots: Int,
+  spacing: u64,
+) -> List<Probe> {
+  var probes = List<Probe>(), places = [0; 1024]
+  threshold = u64.max_value() / spacing
+  for first in start..end by places.size {
+    var count = 0
+    for place in first..min(first + places.size, end) {
+      places[count] = place
+      count += Int(text.hash_at(place) <= threshold)
+    }
+
+    for place in places[..count] {
+      hash = (text.hash_at(place).rotate_left(29) ^ text.hash_at(min(place + 2, end)))
+        *% 0xd6e8_feb8_6659_fd93
+      anchor = Anchor { place: u32(place), tag: u8.wrap(hash >> 24) }
+      probes.push(Probe { slot: u32(hash.mul_high(u64(slots))), anchor })
+    }
+  }
+
+  probes
+}
+
+// Compares the words around `place`, within low..high, with those `shift` before them. It goes on
+// past a changed name or number.
+inline fn align(
+  text: PackedText,
+  place: Int,
+  shift: Int,
+  low: Int,
+  high: Int,
+  edit found: List<Copied>,
+) {
+  var start = place, at = place
+  while at > max(low, start - 2) {
+    at -= 1
+    if text.word_at(at) == text.word_at(at - shift) { start = at }
+  }
+
+  var reached = place
+  while start < min(high, reached + 4) {
+    same = min(text.common_length(u32(start - shift), u32(start), u32(high - start)), high - start)
+    if same >= min_length {
+      found.push(Copied { start: u32(start), end: u32(start + same), source: u32(start - shift) })
+      reached = max(reached, start + same)
+    }
+
+    start += same + 1
+  }
+}
