@@ -67,8 +67,8 @@ data Start { place: u32, before: WordId }
 // The members that have one key. `mixed` isn't 0 if they come after different words.
 data Group { key: u64, first: Start, count: u32, mixed: u32 }
 
-// The members from `start` to the last all begin with the same `depth` words.
-data Task { start: u32, depth: u32, first: Start }
+// The members start..end all begin with the same `depth` words.
+data Task { start: u32, end: u32, depth: u32, first: Start }
 
 // A word's places are in many buckets, so what's found of its own node is added up afterward.
 // `forks` is the number of its edges, less the one that goes on from its first place.
@@ -90,6 +90,7 @@ type Splitter {
   edge_count: Int = 0,
 
   // These are for one split, and are kept to reuse their memory.
+  spare_members: List<Member> = [],
   keyed: List<Keyed> = [],
   groups: List<Group> = [],
   slots: List<u32> = [],
@@ -138,13 +139,23 @@ simd fn Splitter.split_bucket(edit self) {
 
   @members.clear()
   @queue_mixed_groups(_ => 2)
-  while @tasks.pop() is some(task) { @split(task) }
+  while not @tasks.is_empty() {
+    var members = replace(edit @members, @spare_members.take())
+    tasks = @tasks.take()
+    for i in 0..tasks.size + 2 {
+      if tasks.get(i) is some(task) { @prefetch(members[task.start..task.end], task.depth) }
+      if tasks.get(i - 2) is some(task) { @split(members[task.start..task.end], task) }
+    }
+
+    members.clear()
+    @spare_members = members
+  }
 }
 
 // Follows the text from the task's first member, and finds where each of the others branches off.
-inline fn Splitter.split(edit self, task: Task) {
+inline fn Splitter.split(edit self, members: [Member], task: Task) {
   first = task.first
-  @key_by_parting(task)
+  @key_by_parting(members, task)
   @group_by_key()
   @depths.clear()
   var near_depths: u64 = 0
@@ -174,26 +185,28 @@ inline fn Splitter.split(edit self, task: Task) {
   nodes = near_depths.count_ones() + @depths.size
   @node_count += nodes
   @edge_count += nodes
-  @members.truncate(task.start)
   if @groups.size < @keyed.size { @queue_mixed_groups(key => u32(key >> 32) + 1) }
+}
+
+// Starts to load what a task will read.
+inline fn Splitter.prefetch(self, members: [Member], depth: Int) {
+  for member in members {
+    @text.prefetch(member.place + depth + 2)
+    if not member.hints.is_repeated { continue }
+    for ahead in [26, 52, 78] { @text.prefetch(member.place + depth + ahead) }
+    if 0 < member.hints.copies_from < 0xff { @dealt.prefetch_endings(member.place + depth) }
+  }
 }
 
 // Keys each later member by how many words it shares with the first, and the word that comes next.
 // Those that outlast all that came after another word are left out.
-inline fn Splitter.key_by_parting(edit self, task: Task) {
+inline fn Splitter.key_by_parting(edit self, members: [Member], task: Task) {
   var parting = Parting {
     text: @text,
     dealt: @dealt,
     first: task.first.place,
     depth: task.depth,
     budget: @budget,
-  }
-
-  members = @members[task.start..]
-  if task.depth > cached_words {
-    for member in members {
-      for ahead in [0, 24, 48] { @text.prefetch(Int(member.place) + task.depth + ahead) }
-    }
   }
 
   @keyed.clear()
@@ -216,11 +229,11 @@ type Parting { text: read PackedText, dealt: read Places, first: u32, depth: u32
 // Keys a member, and its copies that end before it parts, unless they share over `limit` words.
 inline fn Parting.add(edit self, member: Member, limit: u32, edit keyed: List<Keyed>) {
   length = if member.place == @first { limit } else { @add_one(member, @depth, limit, edit keyed) }
-  if length < member.copies_from { return }
-  @dealt.endings_in(member.place + @depth, member.place + min(length, limit), endings => {
-    @spend(endings.size * copy_cost)
-    for ending in endings {
-      if ending.source >= member.place { continue }
+  if not (0 < member.hints.copies_from <= length) { return }
+  low = member.place + @depth
+  @dealt.each_ending(low, member.place + min(length, limit), ending => {
+    @spend(copy_cost)
+    if ending.source < member.place and ending.source_end >= low {
       known = ending.source_end - member.place
       twin = Member { place: ending.end - known, before: member.before }
       if ending.next == @text.word_at(@first + known) {
@@ -294,7 +307,13 @@ inline fn Splitter.queue_mixed_groups(edit self, depth_of: fn(u64) -> u32) {
   for edit group in @groups {
     count = replace(edit group.count, if group.mixed == 0 { spare } else { start })
     if group.mixed != 0 {
-      @tasks.push(Task { start, depth: depth_of(group.key), first: group.first })
+      @tasks.push(Task {
+        start,
+        end: start + count,
+        depth: depth_of(group.key),
+        first: group.first,
+      })
+
       start += count
     }
   }

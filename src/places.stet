@@ -8,35 +8,41 @@ import ./copies { Copied }
 import ./library { WordId }
 import ./packed_text { PackedText }
 
-// A place where a run starts, and the word before it. No copy of the run ends until it has
-// `copies_from` words.
-pub data Member { place: u32, before: WordId = 0, copies_from: u32 = 0xffff_ffff }
+// A place where a run starts, and the word before it.
+pub data Member { place: u32, before: WordId = 0, hints: Hints = Hints {} }
+
+pub data Hints {
+  copies_from: u8 = 0,       // No copy of the run ends in fewer words. It's 0 if there's no copy.
+  is_repeated: Bool = true,  // It's likely to be compared for a long way.
+}
 
 // A copy of the words source..source_end ends at `end`, where the word is `next`.
 pub data Ending { source: u32, source_end: u32, end: u32, next: WordId }
 
 // Places are dealt a block at a time, so that they take less room.
-const block_size = 1 << 16
-const stretch_size = 64
+const block_bits = 16
+const block_size = 1 << block_bits
 
-data Dealt { offset: u16, copies_from: u8 }
+data Dealt { offset: u16, hints: Hints = Hints {} }
 
-data Block {
-  dealt: List<Dealt>,  // sorted by bucket
-  bucket_starts: List<u32>,
-  endings: List<Ending>,      // those whose source ends in this block, sorted by that
-  stretch_starts: List<u32>,  // how many of those end before each stretch of the block
-}
+// `dealt` is sorted by bucket. `endings` has the copies whose sources end in the block.
+data Block { dealt: List<Dealt>, bucket_starts: List<u32>, endings: Endings }
 
 pub type Places { blocks: List<Block> }
 
 pub fn Places.of(text: PackedText, copied: [Copied], bucket_bits: Int) -> Places {
-  var by_block = List.filled(text.size.ceil_div(block_size), List<u32>())
+  var by_block = List.filled(text.size / block_size + 1, List<u32>())
   for i, one in copied { by_block[one.source_end() / block_size].push(u32(i)) }
   Places {
     blocks: parallel.filled_by(
       by_block.size,
-      i => Block.of(text, copied, by_block[i], i * block_size, bucket_bits),
+      i => Block.of(
+        text,
+        copied,
+        Endings.of(text, copied, by_block[i]),
+        i * block_size,
+        bucket_bits,
+      ),
     ),
   }
 }
@@ -44,57 +50,41 @@ pub fn Places.of(text: PackedText, copied: [Copied], bucket_bits: Int) -> Places
 simd fn Block.of(
   text: PackedText,
   copied: [Copied],
-  ending_here: [u32],
+  take endings: Endings,
   start: Int,
   bucket_bits: Int,
 ) -> Block {
   end = min(start + block_size, text.size)
-  var endings = ending_here.map(i => {
-    one = copied[i]
-    Ending {
-      source: one.source,
-      source_end: one.source_end(),
-      end: one.end,
-      next: text.word_at(one.end),
-    }
-  })
-
-  endings.sort_by_int(ending => ending.source_end)
-  var stretch_starts = List.filled((end + 1 - start) / stretch_size + 2, u32(0))
-  for ending in endings {
-    stretch_starts[(ending.source_end - start) / stretch_size] += 1
-  }
-
-  _ = counts_to_starts(edit stretch_starts)
-
-  var next = List.filled((1 << bucket_bits) + 1, u32(0))
-  var unsorted = List<(u16, Dealt)>()
-  var passed = 0
-  each_start(copied, start, end, place => {
+  var next = List.filled((1 << bucket_bits) + 1, u32(0)), unsorted = List<(u16, Dealt)>()
+  var coming = endings.sorted[..]
+  each_start(copied, start, end, (place, starts_copy) => {
     bucket = u16(((text.pair_at(place) *% 0xd6e8_feb8_6659_fd93) >> 48) >> (16 - bucket_bits))
     next[bucket] += 1
-    while passed < endings.size and endings[passed].source_end <= place { passed += 1 }
-    clear_until = if passed < endings.size { Int(endings[passed].source_end) } else { end }
-    unsorted.push(
-      (
-        bucket,
-        Dealt { offset: u16(place - start), copies_from: u8(min(clear_until - place, 0xff)) },
-      )
-    )
+    while coming.first() is some(ending) and ending.source_end <= place { coming = coming[1..] }
+    hints = if coming.first() is some(ending) {
+      Hints {
+        copies_from: u8(min(ending.source_end - place, 0xff)),
+        is_repeated: starts_copy or ending.source <= place,
+      }
+    } else {
+      Hints { copies_from: u8(min(end - place, 0xff)), is_repeated: starts_copy }
+    }
+
+    unsorted.push((bucket, Dealt { offset: u16(place - start), hints }))
   })
 
-  var dealt = List.filled(counts_to_starts(edit next), Dealt { offset: 0, copies_from: 0 })
+  var dealt = List.filled(counts_to_starts(edit next), Dealt { offset: 0 })
   bucket_starts = copy next
   for (bucket, one) in unsorted {
     dealt[next[bucket]] = one
     next[bucket] += 1
   }
 
-  Block { dealt, bucket_starts, endings, stretch_starts }
+  Block { dealt, bucket_starts, endings }
 }
 
-// Visits the places start..end that aren't left out.
-inline fn each_start(copied: [Copied], start: Int, end: Int, visit: fn(Int)) {
+// Visits the places start..end that aren't left out, and says which of them start a copy.
+inline fn each_start(copied: [Copied], start: Int, end: Int, visit: fn(Int, Bool)) {
   var from = start, next = copied.partition_point(one => one.end <= start)
   while from < end {
     (last, resume) = if copied.get(next) is some(one) {
@@ -103,7 +93,7 @@ inline fn each_start(copied: [Copied], start: Int, end: Int, visit: fn(Int)) {
       (end, end)
     }
 
-    for place in from..min(last + 1, end) { visit(place) }
+    for place in from..min(last + 1, end) { visit(place, place == last) }
     (from, next) = (resume, next + 1)
   }
 }
@@ -111,37 +101,61 @@ inline fn each_start(copied: [Copied], start: Int, end: Int, visit: fn(Int)) {
 // Lists a bucket's places, without the words before them.
 pub fn Places.gather(self, bucket: Int, edit members: List<Member>) {
   members.clear()
+  for block in @blocks { block.bucket_starts.prefetch(bucket) }
   for number, block in @blocks {
     if @blocks.get(number + 8) is some(later) {
+      later.dealt.prefetch(later.bucket_starts[bucket])
       later.dealt.prefetch(later.bucket_starts[bucket + 1])
     }
 
     for one in block.dealt[block.bucket_starts[bucket]..block.bucket_starts[bucket + 1]] {
-      members.push(Member {
-        place: u32(number * block_size + one.offset),
-        copies_from: one.copies_from,
-      })
+      members.push(Member { place: u32(number * block_size + one.offset), hints: one.hints })
     }
   }
 }
 
-// Visits the copies whose sources end from `low` to `high`, some at a time.
-pub inline fn Places.endings_in<E>(self, low: Int, high: Int, visit: fn([Ending]) fails E) {
+// Visits the copies whose sources end from `low` to `high`, and perhaps a few before them.
+pub inline fn Places.each_ending<E>(self, low: Int, high: Int, visit: fn(Ending) fails E) {
   for number in low / block_size..=high / block_size {
-    block = @blocks[number]
-    start = if low > number * block_size { block.endings_before(low) } else { 0 }
-    end = if high + 1 < (number + 1) * block_size {
-      block.endings_before(high + 1)
-    } else {
-      block.endings.size
+    for ending in @blocks[number].endings.from(max(low, number * block_size)) {
+      if ending.source_end > high { break }
+      visit(ending)
     }
-
-    visit(block.endings[start..end])
   }
 }
 
-fn Block.endings_before(self, position: Int) -> Int {
-  stretch = position % block_size / stretch_size
-  (start, end) = (@stretch_starts[stretch], @stretch_starts[stretch + 1])
-  start + @endings[start..end].partition_point(ending => ending.source_end < position)
+// Loads what `each_ending` will read first.
+pub inline fn Places.prefetch_endings(self, low: Int) {
+  endings = @blocks[low / block_size].endings.from(low)
+  for i in [0, 4, 8, 12] { endings.prefetch(i) }
+}
+
+// A block is divided into stretches that have a few endings each.
+data Endings { sorted: List<Ending>, stretch_bits: Int, stretch_starts: List<u32> }
+
+fn Endings.of(text: PackedText, copied: [Copied], chosen: [u32]) -> Endings {
+  var sorted = chosen.map(i => {
+    Ending {
+      source: copied[i].source,
+      source_end: copied[i].source_end(),
+      end: copied[i].end,
+      next: 0,
+    }
+  })
+
+  for edit ending in sorted { ending.next = text.word_at(ending.end) }
+  sorted.sort_by_int(ending => ending.source_end)
+  stretch_bits = block_bits - min(u32(sorted.size / 4).bit_width(), block_bits)
+  var stretch_starts = List.filled(block_size >> stretch_bits, u32(0))
+  for ending in sorted {
+    stretch_starts[(ending.source_end % block_size) >> stretch_bits] += 1
+  }
+
+  _ = counts_to_starts(edit stretch_starts)
+  Endings { sorted, stretch_bits, stretch_starts }
+}
+
+// Returns the endings from this position's stretch on.
+inline fn Endings.from(self, position: Int) -> [Ending] {
+  @sorted[@stretch_starts[(position % block_size) >> @stretch_bits]..]
 }

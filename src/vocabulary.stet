@@ -37,12 +37,14 @@ inline fn Key.home(self, slot_count: Size) -> Int {
 }
 
 data Slot { low: u64 = 0, high: u32 = 0, word: WordId = unknown }
+data Sought { key: Key, home: Int }
 
 // A vocabulary that's still growing. Finding a short word reads only its slot.
 pub type Interner {
   slots: List<Slot>,
   spellings: List<u8> = [],
   starts: List<Size> = [0],  // where each word starts in `spellings`, and where the last one ends
+  sought: List<Sought> = [],
 }
 
 // No word is empty, so the empty spelling has the boundary's number.
@@ -66,19 +68,25 @@ pub fn Interner.intern(edit self, spelling: [u8]) -> WordId {
 pub simd fn Interner.intern_all(edit self, bytes: [u8], bounds: [Size], edit words: [WordId]) {
   require bounds.size == 2 * words.size
 
-  // The first pass has no branch on what it loads, so that many loads are under way at once.
+  // Each slot is loaded well before it's needed, and then tested without a branch.
   slots = @slots[..]
-  for i, edit word in words {
+  @sought.grow_to(words.size, Sought { key: Key { low: 0, high: 0 }, home: 0 })
+  edit sought = @sought[..words.size]
+  for i, edit one in sought {
     key = key_of(bytes, bounds[2 * i], bounds[2 * i + 1])
-    slot = slots[key.home(slots.size)]
+    one = Sought { key, home: key.home(slots.size) }
+    slots.prefetch(one.home)
+  }
+
+  for i, edit word in words {
+    (key, slot) = (sought[i].key, slots[sought[i].home])
     is_found = (slot.low == key.low) & (slot.high == key.high) & (key.high != long_mark)
     word = slot.word | (0 -% u32(not is_found))
   }
 
   for i, edit word in words {
     if word != unknown { continue }
-    (start, end) = (bounds[2 * i], bounds[2 * i + 1])
-    word = @find_or_add(key_of(bytes, start, end), bytes[start..end])
+    word = @find_or_add(@sought[i].key, bytes[bounds[2 * i]..bounds[2 * i + 1]])
   }
 }
 
