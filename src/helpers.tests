@@ -1,6 +1,10 @@
 import random
+import ./copies
 import ./index { Index }
+import ./library { WordId }
 import ./numbering { Numbered, Shard }
+import ./packed_text { PackedText }
+import ./vocabulary { Interner }
 
 // Numbers documents, each of which is a name and its contents.
 pub fn numbered(documents: [(Str, Str)]) -> Numbered {
@@ -11,6 +15,23 @@ pub fn numbered(documents: [(Str, Str)]) -> Numbered {
 
 pub fn index_of(documents: [Text]) -> Index {
   Index.new(numbered(documents.map(document => ("approved.txt", document[..]))))
+}
+
+// Numbers words as an index of `text` does, in the order that they first appear there.
+pub fn renumber(words: [WordId], text: [WordId]) -> List<WordId> {
+  kinds = Set.of(text)
+  words.map(word => kinds.position(word).map(number => u32(number)) else library.unknown)
+}
+
+// This text needs no boundaries, and its copies are found though it's short.
+pub fn index_of_numbers(words: [WordId]) -> Index {
+  kinds = Set.of(words).keys()
+  var interner = Interner.new()
+  for number in 1..kinds.size { _ = interner.intern("{number}") }
+  text = PackedText.of(renumber(words, words), u32(kinds.size))
+  copied = copies.find(text, block_size: 50, spacing: 2)
+  first_places = kinds.filter_map(kind => words.find(kind)).map(place => u32(place))
+  Index.new(Numbered { ..numbered([]), text, copied, first_places, interner })
 }
 
 // Returns at least `size` words below 60, which repeat earlier stretches with a change or two.

@@ -8,6 +8,7 @@ import ./library { Library }
 import ./numbering { Numbered }
 import ./numbers { Numbers }
 import ./parallel_builder
+import ./saved_text
 import ./storage { Storage, Writer }
 
 pub type Index { pub readonly approved: Library, pub readonly graph: Automaton }
@@ -17,9 +18,9 @@ const parts_at_once = 32
 
 // Passes the bytes of the index to `add`, a piece at a time.
 pub fn write<E>(numbered: Numbered, graph: Graph, add: fn([u8]) fails E) {
-  Numbered { text, copied: _, interner, first_places, documents, lines } = numbered
+  Numbered { text, copied, interner, first_places, documents, lines } = numbered
   var writer = Writer.new()
-  writer.put(:text, text.bytes, add)
+  saved_text.write(text, copied, edit writer, add)
 
   vocabulary = interner.finish()
   writer.put(:spellings, vocabulary.spellings, add)

@@ -1,6 +1,7 @@
 // The approved documents in a saved index, as one long text of numbered words.
 import ./numbers { Numbers }
-import ./packed_text { Width }
+import ./packed_text
+import ./saved_text { SavedText }
 import ./sorted_rows { SortedRows }
 import ./storage { Storage }
 import ./vocabulary { Vocabulary }
@@ -22,7 +23,7 @@ pub type Library {
   pub readonly saved: Storage,
   pub readonly vocabulary: Vocabulary,
   pub readonly text_size: Size,
-  width: Width,
+  text: SavedText,
   names: List<u8>,
   name_starts: Numbers,
   document_starts: Numbers,  // The last is the end of the text.
@@ -38,9 +39,10 @@ pub fn Library.of(take saved: Storage, take document_starts: Numbers) -> Library
     slots: saved.take_numbers(:word_slots),
   }
 
+  width = packed_text.width_for(u32(vocabulary.starts.size - 1))
   Library {
     text_size: document_starts.at(document_starts.size - 1),
-    width: packed_text.width_for(u32(vocabulary.starts.size - 1)),
+    text: SavedText { row_starts: saved.take_numbers(:text_starts), width },
     names: saved.take_section(:names),
     name_starts: saved.take_numbers(:name_starts),
     lines: SortedRows<2> { fences: saved.take_numbers(:line_fences), differences: :lines },
@@ -61,16 +63,21 @@ pub inline fn Excerpt.slice(self, start: Int, end: Int) -> [WordId]? {
   @words.slice(start - @start, end - @start)
 }
 
-// Reads as many of the words from..to as the text has.
-pub fn Library.excerpt(self, from: Int, to: Int) -> Excerpt {
-  (start, end) = (max(from, 0), min(to, @text_size))
-  bit = packed_text.first_bit(start, @width)
-  bytes = @saved.read_padded(:text, bit / 8, packed_text.first_bit(end, @width) / 8)
-  words = List.filled_by(end - start, i => {
-    u32(packed_text.bits_from(bytes, bit % 8 + i * @width) & packed_text.mask(@width))
-  })
+// Reads as many of the words from..to as the text has, and up to `spare` more if they're at hand.
+pub fn Library.excerpt(self, from: Int, to: Int, spare: Int = 0) -> Excerpt {
+  start = max(from, 0)
+  Excerpt { start, words: @text.read(@saved, start, to, min(to + spare, @text_size)) }
+}
 
-  Excerpt { start, words }
+// Returns true if the text has this wording from `start` on.
+pub fn Library.has_at(self, start: Int, wording: [WordId]) -> Bool {
+  var at = start
+  for chunk in wording.chunks(256) {
+    if @excerpt(at, at + chunk.size).words != chunk { return false }
+    at += chunk.size
+  }
+
+  true
 }
 
 pub fn Library.spelling_of(self, word: WordId) -> Str {

@@ -1,5 +1,4 @@
-// A text of numbered words, each in as few bits as its vocabulary needs. An index saves these same
-// bytes.
+// A text of numbered words, each in as few bits as its vocabulary needs.
 import ./library { WordId }
 
 pub type Width = Int where 1 <= it <= 32
@@ -51,7 +50,7 @@ fn PackedText.blank(size: Size, vocabulary_size: u32) -> PackedText {
   PackedText { bytes, size, width, edge: u32(mask(width)) }
 }
 
-simd fn pack_words(edit bytes: [u8], words: [WordId], width: Width) {
+pub simd fn pack_words(edit bytes: [u8], words: [WordId], width: Width) {
   pack(edit bytes, words.size, width, i => u64(words[i]))
 }
 
@@ -77,7 +76,7 @@ pub inline fn pack(edit bytes: [u8], count: Int, width: Int, value: fn(Int) -> u
 
 pub fn width_for(vocabulary_size: u32) -> Width { max(vocabulary_size.bit_width(), 1) }
 
-pub inline fn first_bit(position: Int, width: Width) -> Int { (position + 1) * width }
+inline fn first_bit(position: Int, width: Width) -> Int { (position + 1) * width }
 
 // Returns the 57 or more bits from this one on, lowest first.
 pub inline fn bits_from(bytes: [u8], bit: Int) -> u64 { bytes.load_le64(bit >> 3) >> (bit & 7) }

@@ -151,26 +151,34 @@ const max_skipped = 64
 // Boilerplate is in many documents. Where a passage is also found close to its neighbor's source,
 // this cites that place, so that the reviewer can be shown the words that were between them.
 fn prefer_shared_sources(edit chosen: List<Passage>, approved: Library, draft: [WordId]) {
+  var found_after = List<Size?>.filled(chosen.size, none)
   for i in 1..chosen.size {
     if source_after(chosen[i - 1], chosen[i], approved, draft) is some(source) {
       chosen[i].source = source
+      found_after[i] = source
     }
   }
 
   for i in reverse 1..chosen.size {
-    if source_after(chosen[i - 1], chosen[i], approved, draft) == chosen[i].source { continue }
+    if found_after[i] == chosen[i].source { continue }
     if source_before(chosen[i], chosen[i - 1], approved, draft) is some(source) {
       chosen[i - 1].source = source
     }
   }
 }
 
+// Only this many words of a passage are compared with those near its neighbor's source, at first.
+const sample_words = 4
+
 fn source_after(neighbor: Passage, passage: Passage, approved: Library, draft: [WordId]) -> Size? {
   wording = draft[passage.start..passage.end]
-  text = approved.excerpt(neighbor.source_end(), neighbor.source_end() + max_skipped + wording.size)
-  for start in neighbor.source_end()..=neighbor.source_end() + max_skipped {
-    if text.word_at(start) == boundary { break }
-    if text.slice(start, start + wording.size) == wording { return start }
+  sample = wording.first_items(sample_words)
+  nearest = neighbor.source_end()
+  nearby = approved.excerpt(nearest, nearest + max_skipped + sample.size)
+  for start in nearest..=nearest + max_skipped {
+    if nearby.word_at(start) == boundary { break }
+    if nearby.slice(start, start + sample.size) != sample { continue }
+    if start == passage.source or approved.has_at(start, wording) { return start }
   }
 
   none
@@ -178,10 +186,13 @@ fn source_after(neighbor: Passage, passage: Passage, approved: Library, draft: [
 
 fn source_before(neighbor: Passage, passage: Passage, approved: Library, draft: [WordId]) -> Size? {
   wording = draft[passage.start..passage.end]
-  text = approved.excerpt(neighbor.source - max_skipped - wording.size, neighbor.source)
-  for end in reverse neighbor.source - max_skipped..neighbor.source + 1 {
-    if text.word_at(end - 1) == boundary { break }
-    if text.slice(end - wording.size, end) == wording { return end - wording.size }
+  sample = wording.last_items(sample_words)
+  nearest = neighbor.source
+  nearby = approved.excerpt(nearest - max_skipped - sample.size, nearest)
+  for end in reverse max(nearest - max_skipped, wording.size)..nearest + 1 {
+    if nearby.word_at(end - 1) == boundary { break }
+    if nearby.slice(end - sample.size, end) != sample { continue }
+    if approved.has_at(end - wording.size, wording) { return end - wording.size }
   }
 
   none

@@ -16,8 +16,10 @@ const max_parts = 8
 // wording they're seldom in the library, which rules out several starts at once.
 const probe_words = 3
 
-// How many words of the text are read at first. On a long chain, each later read is larger.
-const first_read = 16
+// A read of the text gets at least a few words, and more on a chain than just after a branch.
+const min_read = 3
+const branch_read = 24
+const chain_read = 128
 
 // The draft's words start..end first appear at `source`.
 data Match { start: Int, end: Int, source: Int }
@@ -120,14 +122,12 @@ inline fn Cursor.begin(edit self, start: Int) {
 
 // Goes along the text for as long as the draft does, up to the draft's word `limit`.
 fn Cursor.go_straight(edit self, limit: Int) {
-  var read_size = first_read
   loop {
     same = @ahead.words[@run.end - @ahead.start..].common_prefix(@draft[@at..limit]).size
     @at += same
     @run = State { end: @run.end + same, length: @run.length + same }
     if @at == limit or @run.end < @ahead.end() or @run.end == @approved.text_size { return }
-    read_size = min(8 * read_size, limit - @at)
-    @ahead = @approved.excerpt(@run.end, @run.end + read_size)
+    @ahead = @approved.excerpt(@run.end, @run.end + min_read, chain_read)
   }
 }
 
@@ -135,7 +135,7 @@ fn Cursor.go_straight(edit self, limit: Int) {
 fn Cursor.take_branch(edit self) -> Bool {
   word = @draft[@at]
   for branch in @graph.branches_for(@approved.saved, @run, word) {
-    ahead = @approved.excerpt(branch.start, Int(branch.start) + first_read)
+    ahead = @approved.excerpt(branch.start, Int(branch.start) + min_read, branch_read)
     if ahead.words.first() == word {
       @run = State { end: branch.start + 1, length: min(Int(branch.length), @run.length) + 1 }
       @at += 1
@@ -151,6 +151,6 @@ fn Cursor.take_branch(edit self) -> Bool {
 fn Cursor.take_link(edit self) -> Bool {
   if @run.length <= long_length { return false }
   @run = @graph.long_link(@approved.saved, @run.end) else return false
-  @ahead = @approved.excerpt(@run.end, @run.end + first_read)
+  @ahead = @approved.excerpt(@run.end, @run.end + min_read, branch_read)
   true
 }

@@ -1,10 +1,5 @@
 import random
-import ./copies
 import ./helpers
-import ./index { Index }
-import ./numbering { Numbered }
-import ./packed_text { PackedText }
-import ./vocabulary { Interner }
 
 // Tries every place in the text, for every word of the draft.
 fn plain_longest(text: [WordId], draft: [WordId]) -> List<Run> {
@@ -22,34 +17,14 @@ fn plain_longest(text: [WordId], draft: [WordId]) -> List<Run> {
   })
 }
 
-// This takes any numbers as words, and the text needs no boundaries.
 fn fast_longest(
   text: [WordId],
   draft: [WordId],
   min_words: Int = 1,
   part_words: Int = 500,
 ) -> List<Run> {
-  kinds = Set.of(text).keys()
-  packed = PackedText.of(renumber(text, kinds), u32(kinds.size))
-  known = Index.new(Numbered {
-    ..helpers.numbered([]),
-    copied: copies.find(packed, block_size: 50, spacing: 2),
-    text: packed,
-    first_places: kinds.filter_map(kind => text.find(kind)).map(place => u32(place)),
-    interner: interner_of_size(kinds.size),
-  })
-
-  longest(known.approved, known.graph, renumber(draft, kinds), min_words, part_words)
-}
-
-fn renumber(words: [WordId], kinds: [WordId]) -> List<WordId> {
-  words.map(word => kinds.find(word).map(number => u32(number)) else unknown)
-}
-
-fn interner_of_size(size: Int) -> Interner {
-  var interner = Interner.new()
-  for number in 1..size { _ = interner.intern("{number}") }
-  interner
+  known = helpers.index_of_numbers(text)
+  longest(known.approved, known.graph, helpers.renumber(draft, text), min_words, part_words)
 }
 
 test "a run falls back to its longest familiar suffix" {

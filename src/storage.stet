@@ -13,6 +13,7 @@ pub const header = "unfamiliar index\nformat 2\n"
 
 pub table Section | is_kept: Bool {
   text            | false
+  text_starts     | true
   spellings       | true
   spelling_starts | true
   word_slots      | true

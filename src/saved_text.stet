@@ -1,0 +1,129 @@
+// The library's text as it's saved, with each copy replaced by a reference to its source.
+//
+// It's in rows of 256 words. A row has the number of its copies, then each one's first and last
+// offsets and how far back its source is, and then the row's other words, packed.
+import parallel
+import ./copies { Copied }
+import ./library { WordId }
+import ./numbers { Numbers }
+import ./packed_text { PackedText, Width }
+import ./storage { Storage, Writer }
+
+const row_words = 256
+const copy_bytes = 6
+
+// One core encodes this many rows at a time.
+const batch_words = 1024 * row_words
+
+data Batch { bytes: List<u8> = [], row_starts: List<Int> = [] }
+
+pub fn write<E>(text: PackedText, copied: [Copied], edit writer: Writer, add: fn([u8]) fails E) {
+  var row_starts = List<Int>(), written = 0
+  batches =
+    parallel.filled_by(text.size.ceil_div(batch_words), i => encode(text, copied, i * batch_words))
+  writer.put(:text, [], add)
+  for batch in batches {
+    for start in batch.row_starts { row_starts.push(written + start) }
+    writer.put(:text, batch.bytes, add)
+    written += batch.bytes.size
+  }
+
+  row_starts.push(written)
+  writer.put(:text_starts, Numbers.of(row_starts).bytes, add)
+}
+
+simd fn encode(text: PackedText, copied: [Copied], first: Int) -> Batch {
+  var batch = Batch {}, originals = List<WordId>()
+  var next = copied.partition_point(one => one.end <= first)
+  for start in first..min(first + batch_words, text.size) by row_words {
+    end = min(start + row_words, text.size)
+    count_at = batch.bytes.size
+    batch.row_starts.push(count_at)
+    batch.bytes.push(0)
+    originals.clear()
+    var at = start
+    while at < end and copied.get(next) is some(one) and one.start < end {
+      for place in at..one.start { originals.push(text.word_at(place)) }
+      at = min(Int(one.end), end)
+      batch.bytes[count_at] += 1
+      batch.bytes.extend([u8(max(one.start - start, 0)), u8(at - 1 - start)])
+      batch.bytes.put_le32(one.start - one.source)
+      if at == one.end { next += 1 }
+    }
+
+    for place in at..end { originals.push(text.word_at(place)) }
+    packed_at = batch.bytes.size
+    batch.bytes.grow_by((originals.size * text.width).ceil_div(8), 0)
+    packed_text.pack_words(edit batch.bytes[packed_at..], originals, text.width)
+  }
+
+  batch
+}
+
+pub data SavedText { row_starts: Numbers, width: Width }
+
+// Reads the words start..end. To save a read, it may stop anywhere from position `needed` on.
+pub fn SavedText.read(self, saved: Storage, start: Int, needed: Int, end: Int) -> List<WordId> {
+  var words = List.filled(end - start, WordId(0))
+  if start == end { return words }
+  copied = @read_originals(saved, start, edit words)
+
+  // The parts of a clause on each side of a changed word are read together.
+  for parts in copied.chunks_by(part => part.start - part.source) {
+    first = parts[0]
+    if first.start >= needed {
+      words.truncate(first.start - start)
+      break
+    }
+
+    var source = List.filled(parts[parts.size - 1].end - first.start, WordId(0))
+    _ = @read_originals(saved, first.source, edit source)
+    for part in parts {
+      words[part.start - start..part.end - start].copy_from(
+        source[part.start - first.start..part.end - first.start]
+      )
+    }
+  }
+
+  words
+}
+
+// Fills in those of the words from `start` on that aren't in copies, and returns the rest's copies.
+simd fn SavedText.read_originals(
+  self,
+  saved: Storage,
+  start: Int,
+  edit words: [WordId],
+) -> List<Copied> {
+  end = start + words.size
+  (first_row, end_row) = (start / row_words, end.ceil_div(row_words))
+  base = @row_starts.at(first_row)
+  bytes = saved.read_padded(:text, base, @row_starts.at(end_row))
+  var copied = List<Copied>()
+  for number in first_row..end_row {
+    row = bytes[@row_starts.at(number) - base..]
+    (row_start, count) = (number * row_words, Int(row[0]))
+    var at = row_start, bit = 8 * (1 + count * copy_bytes)
+    for reference in row[1..1 + count * copy_bytes].chunks(copy_bytes) {
+      (copy_start, copy_end) = (row_start + reference[0], row_start + reference[1] + 1)
+      unpack(row, bit, @width, at - start, copy_start - start, edit words)
+      bit += (copy_start - at) * @width
+      at = copy_end
+      (from, to) = (u32(max(copy_start, start)), u32(min(copy_end, end)))
+      if from < to {
+        copied.push(Copied { start: from, end: to, source: from - reference.load_le32(2) })
+      }
+    }
+
+    unpack(row, bit, @width, at - start, row_start + row_words - start, edit words)
+  }
+
+  copied
+}
+
+// The words from..to are packed from `bit` on. This unpacks those that `words` has a place for.
+inline fn unpack(row: [u8], bit: Int, width: Width, from: Int, to: Int, edit words: [WordId]) {
+  for i in max(from, 0)..min(to, words.size) {
+    words[i] = u32(packed_text.bits_from(row, bit + (i - from) * width) & packed_text.mask(width))
+  }
+}
