@@ -46,7 +46,7 @@ pub fn Automaton.branches_for(self, saved: Storage, state: State, word: WordId) 
   end = @row_starts.at(row + 1) * @shape.entry_size
   bytes = saved.read_padded(:branches, start, end)
   var found = List<Branch>()
-  @shape.search(bytes[..end - start], u32(state.end), word, branch => found.push(branch))
+  @shape.search(bytes, u32(state.end), word, branch => found.push(branch))
   found.sort_by(branch => (-min(Int(branch.length), state.length), branch.start))
   found
 }

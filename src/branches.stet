@@ -17,7 +17,7 @@ pub const part_rows = 256
 
 // How the table is laid out for a text of some size. A branch's end and word choose its row and its
 // tag. From its lowest bit, an entry has the tag, the length and the start. A long length doesn't
-// fit, and is the whole of the next entry.
+// fit, and is in place of the start in the next entry, whose own length is 0.
 pub type Shape { row_bits: Bits, tag_bits: Bits, pub readonly entry_size: Bits }
 
 type Bits = Int where 0 <= it < 32
@@ -44,28 +44,23 @@ inline fn Shape.key(self, end: u32, word: WordId) -> u64 {
 }
 
 // Visits every branch of the row that has this end and word. It may visit others too, but the text
-// doesn't have the word at their starts.
+// doesn't have the word at their starts. The row has to have eight bytes of padding.
 pub inline fn Shape.search<E>(self, row: [u8], end: u32, word: WordId, visit: fn(Branch) fails E) {
   tag = @key(end, word) & mask(@tag_bits)
-  var at = 0
-  while at < row.size {
-    entry = @entry_at(row, at)
-    var length = (entry >> @tag_bits) & mask(length_bits)
-    at += @entry_size
+  for at in 0..row.size - 8 by @entry_size {
+    if row.load_le64(at) & mask(@tag_bits) != tag { continue }
+    (length, start) = @fields_at(row, at)
     if length == long_length {
-      length = @entry_at(row, at)
-      at += @entry_size
-    }
-
-    if entry & mask(@tag_bits) == tag {
-      start = u32(entry >> (@tag_bits + length_bits))
-      visit(Branch { end, length: u32(length), word, start })
+      visit(Branch { end, length: @fields_at(row, at + @entry_size).1, word, start })
+    } else if length > 0 {
+      visit(Branch { end, length, word, start })
     }
   }
 }
 
-inline fn Shape.entry_at(self, row: [u8], at: Int) -> u64 {
-  row[at..].load_le64_padded() & mask(8 * @entry_size)
+inline fn Shape.fields_at(self, row: [u8], at: Int) -> (u32, u32) {
+  fields = (row.load_le64(at) & mask(8 * @entry_size)) >> @tag_bits
+  (u32(fields & mask(length_bits)), u32(fields >> length_bits))
 }
 
 // Some of a table's entries, sorted by part. Each follows a byte that has its row in the part.
@@ -91,7 +86,7 @@ pub simd fn Batch.of(branches: [Branch], shape: Shape) -> Batch {
     sorted[slot] = (entry << 8) | (row % part_rows)
     slot += 1
     if branch.length >= long_length {
-      sorted[slot] = (u64(branch.length) << 8) | (row % part_rows)
+      sorted[slot] = (u64(branch.length) << (8 + shape.tag_bits + length_bits)) | (row % part_rows)
       slot += 1
       long.push(branch)
     }

@@ -69,7 +69,9 @@ fn write_branches<E>(edit writer: Writer, graph: Graph, shape: Shape, add: fn([u
 }
 
 // Makes an index in memory.
-pub fn Index.new(numbered: Numbered) -> Index { Index.of(storage.open(:memory(encode(numbered)))) }
+pub fn Index.new(numbered: Numbered) -> Index {
+  Index.of(storage.open(:memory(Frozen.of(encode(numbered)))))
+}
 
 fn encode(numbered: Numbered) -> List<u8> {
   var saved = List<u8>()
@@ -84,7 +86,7 @@ pub fn open(path: Path, max_loaded: Int) -> Index {
   stat = file.stat()
   if stat.kind is :file and stat.size > max_loaded {
     if file.read_exact(0, storage.header.size) == storage.header.bytes {
-      return Index.of(storage.open(:disk(file, stat)))
+      return Index.of(storage.open(:disk(file, stat, path)))
     }
   }
 
@@ -92,7 +94,7 @@ pub fn open(path: Path, max_loaded: Int) -> Index {
 }
 
 pub fn decode(take saved: List<u8>) -> Index {
-  if saved.starts_with(storage.header) { return Index.of(storage.open(:memory(saved))) }
+  if saved.starts_with(storage.header) { return Index.of(storage.open(:memory(Frozen.of(saved)))) }
   numbered = first_format.decode(saved.take())
   Index.new(numbered)
 }

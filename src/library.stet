@@ -1,4 +1,5 @@
 // The approved documents in a saved index, as one long text of numbered words.
+import cores
 import ./numbers { Numbers }
 import ./packed_text
 import ./saved_text { SavedText }
@@ -19,16 +20,17 @@ pub const max_text_size = (1 << 31) - 1
 
 pub data TooLarge {}
 
+// The parts that are in memory are shared by the Library that each core gets.
 pub type Library {
   pub readonly saved: Storage,
-  pub readonly vocabulary: Vocabulary,
+  pub readonly vocabulary: Frozen<Vocabulary>,
   pub readonly text_size: Size,
-  text: SavedText,
-  names: List<u8>,
-  name_starts: Numbers,
-  document_starts: Numbers,  // The last is the end of the text.
-  lines: SortedRows<2>,
+  text: Frozen<SavedText>,
+  documents: Frozen<Documents>,
 }
+
+// The last of `starts` is the end of the text.
+data Documents { names: List<u8>, name_starts: Numbers, starts: Numbers, lines: SortedRows<2> }
 
 pub data Citation { document: Str, first_line: Size, last_line: Size }
 
@@ -40,15 +42,59 @@ pub fn Library.of(take saved: Storage, take document_starts: Numbers) -> Library
   }
 
   width = packed_text.width_for(u32(vocabulary.starts.size - 1))
-  Library {
-    text_size: document_starts.at(document_starts.size - 1),
-    text: SavedText { row_starts: saved.take_numbers(:text_starts), width },
+  text = SavedText { row_starts: saved.take_numbers(:text_starts), width }
+  documents = Documents {
     names: saved.take_section(:names),
     name_starts: saved.take_numbers(:name_starts),
+    starts: document_starts,
     lines: SortedRows<2> { fences: saved.take_numbers(:line_fences), differences: :lines },
-    document_starts,
-    vocabulary,
+  }
+
+  Library {
     saved,
+    vocabulary: Frozen.of(vocabulary),
+    text_size: documents.starts.at(documents.starts.size - 1),
+    text: Frozen.of(text),
+    documents: Frozen.of(documents),
+  }
+}
+
+const max_parts = 16
+
+// Divides 0..count into parts of at least `part_size`, and calls `work` with each one's bounds, on
+// several cores. Returns all their results, in order.
+pub inline fn Library.map_parts<T: Copy + Owned, E: Copy>(
+  self,
+  count: Int,
+  part_size: Int,
+  work: concurrent fn(Library, Int, Int) -> List<T> fails E,
+) -> List<T> {
+  parts = min(count / part_size, max_parts)
+  if parts <= 1 { return work(self, 0, count) }
+  cores
+    .map(List.filled_by(parts, i => i), i => {
+      (start, end) = (count * i / parts, count * (i + 1) / parts)
+      if @reopened() is some(own) { work(own, start, end) } else { work(self, start, end) }
+    })
+    .flatten()
+}
+
+// Like `map_parts`, for items that take a read or two each.
+pub inline fn Library.map_each<T: Copy + Owned, E: Copy>(
+  self,
+  count: Int,
+  work: concurrent fn(Library, Int) -> T fails E,
+) -> List<T> {
+  @map_parts(count, 16, (own, start, end) => List.filled_by(end - start, i => work(own, start + i)))
+}
+
+fn Library.reopened(self) -> Library? {
+  Library {
+    saved: try @saved.reopened(),
+    vocabulary: @vocabulary,
+    text_size: @text_size,
+    text: @text,
+    documents: @documents,
   }
 }
 
@@ -66,7 +112,7 @@ pub inline fn Excerpt.slice(self, start: Int, end: Int) -> [WordId]? {
 // Reads as many of the words from..to as the text has, and up to `spare` more if they're at hand.
 pub fn Library.excerpt(self, from: Int, to: Int, spare: Int = 0) -> Excerpt {
   start = max(from, 0)
-  Excerpt { start, words: @text.read(@saved, start, to, min(to + spare, @text_size)) }
+  Excerpt { start, words: @text.words(@saved, start, to, min(to + spare, @text_size)) }
 }
 
 // Returns true if the text has this wording from `start` on.
@@ -87,7 +133,8 @@ pub fn Library.spelling_of(self, word: WordId) -> Str {
 // Says where to find the words start..end of the text, which have to be in one document.
 pub fn Library.cite(self, start: Int, end: Int) -> Citation {
   document = @document_at(start)
-  name = @names[@name_starts.at(document)..@name_starts.at(document + 1)]
+  name_starts = @documents.name_starts
+  name = @documents.names[name_starts.at(document)..name_starts.at(document + 1)]
   (first_line, line_end) = @line_at(start)
   Citation {
     document: name.utf8() else panic("a saved name isn't UTF-8"),
@@ -98,12 +145,12 @@ pub fn Library.cite(self, start: Int, end: Int) -> Citation {
 
 // Returns the number of the document that has the word at this position.
 pub fn Library.document_at(self, position: Int) -> Int {
-  numbers.partition_point(@document_starts.size, i => @document_starts.at(i) <= position) - 1
+  numbers.partition_point(@documents.starts.size, i => @documents.starts.at(i) <= position) - 1
 }
 
 // Returns the number of the line that has this position, and where the next line's words start.
 fn Library.line_at(self, position: Int) -> (Size, Int) {
   (some(line), next) =
-    @lines.around(@saved, row => row[0] <= position) else panic("a word has no line")
+    @documents.lines.around(@saved, row => row[0] <= position) else panic("a word has no line")
   (line[1], next.map(row => row[0]) else @text_size)
 }

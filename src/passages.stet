@@ -38,10 +38,11 @@ pub fn find(
   var chosen = choose(found[1..draft.size + 1], min_words)
   prefer_same_ending(edit chosen, draft.size, found[draft.size + 1])
   prefer_shared_sources(edit chosen, approved, draft)
-  for edit passage in chosen {
-    passage.excerpt =
-      approved.excerpt(passage.source - context_words, passage.source_end() + context_words)
-  }
+  excerpts = approved.map_each(chosen.size, (own, i) => {
+    own.excerpt(chosen[i].source - context_words, chosen[i].source_end() + context_words)
+  })
+
+  for i, excerpt in take excerpts { chosen[i].excerpt = excerpt }
 
   // Nothing is called familiar on the automaton's word alone.
   if not chosen.all(passage => is_familiar(passage, draft, min_words)) {
@@ -104,6 +105,7 @@ fn choose(found: [Run], min_words: MinWords) -> List<Passage> {
 
 fn best_covers(found: [Run], min_words: MinWords) -> List<Cover> {
   var covers: List<Cover> = [Cover { new_words: 0, passages: 0, last_length: 0 }]
+  covers.reserve(found.size)
 
   // These are the places where a passage that ends here could start, best first. A run never starts
   // before the previous one did, so each place comes and goes once.
@@ -151,20 +153,44 @@ const max_skipped = 64
 // Boilerplate is in many documents. Where a passage is also found close to its neighbor's source,
 // this cites that place, so that the reviewer can be shown the words that were between them.
 fn prefer_shared_sources(edit chosen: List<Passage>, approved: Library, draft: [WordId]) {
-  var found_after = List<Size?>.filled(chosen.size, none)
-  for i in 1..chosen.size {
-    if source_after(chosen[i - 1], chosen[i], approved, draft) is some(source) {
-      chosen[i].source = source
-      found_after[i] = source
+  if chosen.size < 2 { return }
+
+  // Each pair is searched ahead of its turn, on any core, and again if its neighbor has moved.
+  var after = approved.map_each(
+    chosen.size - 1,
+    (own, i) => source_after(chosen[i], chosen[i + 1], own, draft),
+  )
+  var has_moved = false
+  for i in 0..after.size {
+    if has_moved {
+      after[i] = source_after(chosen[i], chosen[i + 1], approved, draft)
     }
+
+    has_moved = chosen[i + 1].move_to(after[i])
   }
 
-  for i in reverse 1..chosen.size {
-    if found_after[i] == chosen[i].source { continue }
-    if source_before(chosen[i], chosen[i - 1], approved, draft) is some(source) {
-      chosen[i - 1].source = source
+  var before = approved.map_each(after.size, (own, i) => {
+    if after[i] == chosen[i + 1].source {
+      none
+    } else {
+      source_before(chosen[i + 1], chosen[i], own, draft)
     }
+  })
+
+  has_moved = false
+  for i in reverse 0..before.size {
+    if has_moved {
+      before[i] = source_before(chosen[i + 1], chosen[i], approved, draft)
+    }
+
+    has_moved = chosen[i].move_to(before[i])
   }
+}
+
+// Returns true if that's a change.
+fn Passage.move_to(edit self, source: Size?) -> Bool {
+  wanted = source else return false
+  replace(edit @source, wanted) != wanted
 }
 
 // Only this many words of a passage are compared with those near its neighbor's source, at first.

@@ -5,7 +5,7 @@
 import unicode
 import ./index { Index }
 import ./library { Library, WordId, boundary }
-import ./passages { MinWords }
+import ./passages { MinWords, Passage }
 import ./review { Review, Span }
 import ./words { Word }
 
@@ -37,10 +37,14 @@ type Printer {
 pub fn of(known: Index, draft: Str, min_words: MinWords, has_color: Bool = false) -> Report? {
   draft_words = words.split(draft)
   if draft_words.is_empty() { return none }
-  ids = draft_words.map(word => known.approved.vocabulary.id_of(draft[word.start..word.end]))
+  ids = known.approved.map_parts(draft_words.size, 1000, (own, start, end) => {
+    own.vocabulary.ids_of(draft, draft_words[start..end])
+  })
+
   reviewed = review.of(known.approved, known.graph, ids, min_words)
 
   var printer = Printer { approved: known.approved, reviewed, draft, draft_words, has_color }
+  printer.out.reserve(2 * draft.size)
   printer.print_draft()
   printer.print_sources()
   printer.print_summary()
@@ -103,28 +107,28 @@ fn Printer.take_up_to(edit self, end: Size) -> Text {
   escape(@draft[start..end].replace("\r\n", "\n"))
 }
 
-// Quoting the words on each side shows one that was dropped next to any kind of mark.
 fn Printer.print_sources(edit self) {
-  reviewed = @reviewed
-  for i, passage in reviewed.familiar {
-    (start, end) = (passage.source, passage.source_end())
-    cited = @approved.cite(start, end)
-    name = escape(cited.document).replace("\n", code_point('\n'))
-    @out.add("⟦{i + 1}⟧ {name}:{cited.first_line}")
-    if cited.last_line != cited.first_line { @out.add("-{cited.last_line}") }
-    @out.add(", {passage.length().with_noun("word", "words")}\n")
-
-    before = passage.excerpt.words[..start - passage.excerpt.start]
-    after = passage.excerpt.words[end - passage.excerpt.start..]
-    @print_context("before", before[(before.find_last(boundary) else -1) + 1..])
-    @print_context("after", after[..after.find(boundary) else after.size])
-  }
-
-  if not reviewed.familiar.is_empty() { @out.add("\n") }
+  familiar = @reviewed.familiar
+  sources = @approved.map_each(familiar.size, (own, i) => describe_source(own, familiar[i]))
+  for i, source in sources { @out.add("⟦{i + 1}⟧ {source}") }
+  if not sources.is_empty() { @out.add("\n") }
 }
 
-fn Printer.print_context(edit self, side: Str, context: [WordId]) {
-  if not context.is_empty() { @out.add("      {side} it: {@spell(context)}\n") }
+// Quoting the words on each side shows one that was dropped next to any kind of mark.
+fn describe_source(approved: Library, passage: Passage) -> Text {
+  cited = approved.cite(passage.source, passage.source_end())
+  var out = escape(cited.document).replace("\n", code_point('\n'))
+  out.add(":{cited.first_line}")
+  if cited.last_line != cited.first_line { out.add("-{cited.last_line}") }
+  out.add(", {passage.length().with_noun("word", "words")}\n")
+
+  earlier = passage.excerpt.words[..passage.source - passage.excerpt.start]
+  later = passage.excerpt.words[earlier.size + passage.length()..]
+  before = earlier[(earlier.find_last(boundary) else -1) + 1..]
+  after = later[..later.find(boundary) else later.size]
+  if not before.is_empty() { out.add("      before it: {spell(approved, before)}\n") }
+  if not after.is_empty() { out.add("      after it: {spell(approved, after)}\n") }
+  out
 }
 
 fn Printer.print_summary(edit self) {
@@ -141,20 +145,26 @@ fn Printer.abridge(self, span: Span) -> Text {
   "{@quote(span.start, start)} ⟦{end - start} more⟧ {@quote(end, span.end)}"
 }
 
-fn Printer.quote(self, start: Int, end: Int) -> Text { @spell(@approved.excerpt(start, end).words) }
-
-fn Printer.spell(self, wording: [WordId]) -> Text {
-  escape(wording.map(word => @approved.spelling_of(word)).join(" "))
+fn Printer.quote(self, start: Int, end: Int) -> Text {
+  spell(@approved, @approved.excerpt(start, end).words)
 }
+
+fn spell(approved: Library, wording: [WordId]) -> Text {
+  escape(wording.map(word => approved.spelling_of(word)).join(" "))
+}
+
+const plain_ascii = ascii_set_where(c => c is ' '..='~' | '\n' | '\t')
 
 // Spells out the characters that are invisible, that a terminal would obey, or that look like a
 // mark's brackets. White space that would move the cursor oddly becomes a plain space.
 fn escape(text: Str) -> Text {
-  var escaped = ""
-  for char in text.chars {
-    if char is ' '..='~' | '\n' | '\t' {
-      escaped.push_char(char)
-    } else if char.is_space() and char.is_unsafe_to_print() {
+  var escaped = "", at = 0
+  loop {
+    end = text.bytes.skip(at, plain_ascii)
+    escaped.add(text[at..end])
+    (char, size) = text.bytes.decode_char(end) else return escaped
+    at = end + size
+    if char.is_space() and char.is_unsafe_to_print() {
       escaped.push(' ')
     } else if char is '⟦' | '⟧' | '〚' | '〛'
         or char.is_unsafe_to_print()
@@ -164,8 +174,6 @@ fn escape(text: Str) -> Text {
       escaped.push_char(char)
     }
   }
-
-  escaped
 }
 
 fn code_point(char: Char) -> Text { "⟦U+{Int(char).hex(4).upper_ascii()}⟧" }

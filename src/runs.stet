@@ -1,5 +1,4 @@
 // Finds the longest familiar run that ends at each word of a draft, in one pass.
-import cores
 import ./automaton { Automaton, State }
 import ./branches { long_length }
 import ./library { Excerpt, Library, WordId, unknown }
@@ -9,8 +8,7 @@ import ./library { Excerpt, Library, WordId, unknown }
 pub data Run { length: u32, source_end: u32 }
 
 // A long draft is divided among the cores.
-const min_part_words = 500
-const max_parts = 8
+const min_part_words = 400
 
 // A few words from near the end of the shortest run that could start here are tried first. In new
 // wording they're seldom in the library, which rules out several starts at once.
@@ -31,16 +29,14 @@ pub fn longest(
   min_words: Int,
   part_words: Int = min_part_words,
 ) -> List<Run> {
-  count = (draft.size / part_words).clamp(1, max_parts)
-  parts = List.filled_by(count, i => (draft.size * i / count, draft.size * (i + 1) / count))
-  matches = cores.map(parts, ((from, to)) => {
-    var cursor = Cursor { approved, graph, draft, min_words }
+  matches = approved.map_parts(draft.size, part_words, (own, from, to) => {
+    var cursor = Cursor { approved: own, graph, draft, min_words }
     cursor.find_matches(from, to)
     take cursor.matches
   })
 
   var found = List.filled(draft.size, Run { length: 0, source_end: 0 }), done = 0
-  for Match { start, end, source } in matches.flatten() {
+  for Match { start, end, source } in matches {
     for last in max(done, start + min_words - 1)..end {
       found[last] = Run {
         length: u32(last + 1 - start),
@@ -75,12 +71,17 @@ fn Cursor.find_matches(edit self, from: Int, to: Int) {
     probe = start + @min_words - probe_words
     if @draft[start] == unknown {
       start += 1
-    } else if probed < start < probe {
+    } else if probed < start < probe and not @is_just_after_match(start) {
       if @has_run(probe, probe + probe_words) { probed = probe } else { start = probe + 1 }
     } else {
       start = @follow(start, to)
     }
   }
+}
+
+// A run is likely to start at the next clause, or after a changed word, so a probe isn't worth it.
+fn Cursor.is_just_after_match(self, start: Int) -> Bool {
+  @matches.last() is some(last) and last.end <= start <= last.end + 1
 }
 
 fn Cursor.has_run(edit self, start: Int, end: Int) -> Bool {

@@ -63,7 +63,7 @@ simd fn encode(text: PackedText, copied: [Copied], first: Int) -> Batch {
 pub data SavedText { row_starts: Numbers, width: Width }
 
 // Reads the words start..end. To save a read, it may stop anywhere from position `needed` on.
-pub fn SavedText.read(self, saved: Storage, start: Int, needed: Int, end: Int) -> List<WordId> {
+pub fn SavedText.words(self, saved: Storage, start: Int, needed: Int, end: Int) -> List<WordId> {
   var words = List.filled(end - start, WordId(0))
   if start == end { return words }
   copied = @read_originals(saved, start, edit words)

@@ -21,7 +21,7 @@ test "a search agrees with one of a plain list" (seed: u64) {
   }
 
   writer.finish(more => bytes.extend(more))
-  saved = storage.open(:memory(bytes))
+  saved = storage.open(:memory(Frozen.of(bytes)))
   rows = SortedRows<2> { fences: whole.packed_fences(), differences: :lines }
   for wanted in 0..=key + 1 {
     at = plain.partition_point(row => row[0] < wanted)

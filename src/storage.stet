@@ -69,7 +69,7 @@ fn Writer.write<E>(edit self, bytes: [u8], add: fn([u8]) fails E) {
 }
 
 // A file's Stat is from before any of it was read.
-pub type Source = memory(List<u8>) | disk(io.File, io.Stat)
+pub type Source = memory(Frozen<List<u8>>) | disk(io.File, io.Stat, Path)
 
 pub type Storage { source: Source, starts: List<Int>, kept: List<List<u8>> }
 
@@ -142,21 +142,39 @@ fn Source.check(self, piece: Piece) -> (u64, List<u8>) {
 fn Source.size(self) -> Int {
   match self {
     :memory(bytes) => bytes.size
-    :disk(_, stat) => stat.size
+    :disk(_, stat, _) => stat.size
   }
 }
 
 fn Source.read(self, start: Int, end: Int) -> List<u8> {
   var bytes = List.filled(end - start, u8(0))
-  @read_into(start, edit bytes)
+  for at in 0..bytes.size by buffer_size {
+    @read_into(start + at, edit bytes[at..].first_items(buffer_size))
+  }
+
   bytes
 }
 
 inline fn Source.read_into(self, at: Int, edit into: [u8]) {
   match self {
     :memory(bytes) => into.copy_from(bytes[at..at + into.size])
-    :disk(file, _) => if file.read_at(at, edit into) < into.size { fail Unreadable.damaged }
+    :disk(file, _, _) => if file.read_at(at, edit into) < into.size { fail Unreadable.damaged }
   }
+}
+
+// Cores that read through one handle slow each other down, so this opens another. It returns none
+// if that fails, or if the file has been replaced, and the caller can then go on with this one.
+pub fn Storage.reopened(self) -> Storage? {
+  source: Source = match @source {
+    :memory(bytes) => :memory(bytes)
+    :disk(_, stat, path) => {
+      file = io.open(path) catch _ { return none }
+      if file.stat() != stat { return none }
+      :disk(file, stat, path)
+    }
+  }
+
+  Storage { source, starts: @starts, kept: [] }
 }
 
 // Moves a kept section out.
@@ -172,7 +190,7 @@ pub fn Storage.take_numbers(edit self, section: Section) -> Numbers {
 
 // Call this after the last read, since a file that's overwritten isn't the one that was checked.
 pub fn Storage.fail_if_changed(self) {
-  if @source is :disk(file, stat) and file.stat() != stat { fail file.error(:changed) }
+  if @source is :disk(file, stat, _) and file.stat() != stat { fail file.error(:changed) }
 }
 
 // Returns the bytes start..end of a section, and then eight more, so that a number can be loaded

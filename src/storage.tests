@@ -18,12 +18,12 @@ fn on_disk(saved: [u8]) -> Source {
   io.save("all.idx", saved)
   file = io.open("all.idx")
   stat = file.stat()
-  :disk(file, stat)
+  :disk(file, stat, "all.idx")
 }
 
 test "sections read back, from memory or from a file" {
   saved = sample(_ => [7])
-  var opened = open(if each(true, false) { on_disk(saved) } else { :memory(saved) })
+  var opened = open(if each(true, false) { on_disk(saved) } else { :memory(Frozen.of(saved)) })
   for section in Section.all {
     size = section.name.size
     expect opened.read_padded(section, 1, 1 + size)[..size] == section.name.bytes
@@ -47,4 +47,12 @@ test "a file that's overwritten after it was checked isn't believed" {
   io.open_to_write("all.idx").resize(header.size)
   expect opened.fail_if_changed() fails io.Error { reason: :changed, .. }
   expect opened.read_padded(:branches, 0, 1) fails Unreadable.damaged
+}
+
+test "a file that has been replaced isn't opened again, and the old one still reads" {
+  opened = open(on_disk(sample(_ => [1])))
+  expect (opened.reopened() else panic("not opened")).read_padded(:text, 0, 1)[0] == 1
+  io.save("all.idx", sample(_ => [2]))
+  expect opened.reopened() is none and opened.read_padded(:text, 0, 1)[0] == 1
+  expect opened.fail_if_changed() succeeds
 }

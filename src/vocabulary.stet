@@ -2,6 +2,7 @@
 import xxh
 import ./library { WordId, unknown }
 import ./numbers { Numbers }
+import ./words { Word }
 
 // A word of up to 11 bytes is its own key, with its size in the top byte. A longer one's key is a
 // hash, with `long_mark` in place of the size.
@@ -158,6 +159,19 @@ pub fn Interner.finish(self) -> Vocabulary {
 
 pub inline fn Vocabulary.spelling_of(self, word: WordId) -> [u8] {
   @spellings[@starts.at(word)..@starts.at(word + 1)]
+}
+
+// Looks up the words of a text. What each lookup will read is loaded first, a batch at a time.
+pub simd fn Vocabulary.ids_of(self, text: [u8], all: [Word]) -> List<WordId> {
+  var ids = List<WordId>()
+  for batch in all.chunks(64) {
+    homes = batch.map(word => key_of(text, word.start, word.end).home(@slots.size))
+    guesses = homes.map(home => @slots.at(home))
+    for guess in guesses { @spellings.prefetch(@starts.at(guess)) }
+    for word in batch { ids.push(@id_of(text[word.start..word.end])) }
+  }
+
+  ids
 }
 
 pub fn Vocabulary.id_of(self, spelling: [u8]) -> WordId {

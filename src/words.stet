@@ -63,6 +63,7 @@ pub inline fn scan<E>(text: Str, visit: fn([Size]) fails E, visit_line: fn(Size,
 
 pub simd fn split(text: Str) -> List<Word> {
   var found = List<Word>()
+  found.reserve(text.size / 5)
   scan(
     text,
     bounds => {
