@@ -5,6 +5,7 @@
 // A node stands for runs that all end at the same places, so it's named by the first of those
 // places and a length, and takes no room. Neither does its edge that goes straight on in the text
 // from there. Its other edges are branches, and the root's are the words' first places.
+import parallel
 import ./branches { Branch, Graph, Shape, long_length }
 import ./library { WordId }
 import ./numbers { Numbers }
@@ -24,7 +25,7 @@ pub fn Automaton.take_from(edit saved: Storage, text_size: Size) -> Automaton {
     first_places: saved.take_numbers(:first_places),
     first_followers: saved.take_numbers(:first_followers),
     shape: Shape.new(u32(text_size)),
-    row_starts: saved.take_numbers(:row_starts),
+    row_starts: saved.take_numbers(:branch_starts),
     links: SortedRows<3> { fences: saved.take_numbers(:link_fences), differences: :links },
   }
 }
@@ -42,8 +43,8 @@ pub inline fn Automaton.from_root(self, word: WordId) -> (State, WordId) {
 // word belongs to another node, and has to be passed over.
 pub fn Automaton.branches_for(self, saved: Storage, state: State, word: WordId) -> List<Branch> {
   row = @shape.row_of(u32(state.end), word)
-  start = @row_starts.at(row) * @shape.entry_size
-  end = @row_starts.at(row + 1) * @shape.entry_size
+  start = @row_starts.at(row)
+  end = @row_starts.at(row + 1)
   bytes = saved.read_padded(:branches, start, end)
   var found = List<Branch>()
   @shape.search(bytes, u32(state.end), word, branch => found.push(branch))
@@ -60,9 +61,28 @@ inline fn Repeat.of(row: [Int; 3]) -> Repeat {
 
 // Suffix links are saved as a Repeat for each long branch. In order of their starts, their ends are
 // in order too.
-pub fn links_of(graph: Graph) -> RowWriter<3> {
+pub fn links_of(graph: Graph, text_size: Size) -> RowWriter<3> {
+  share = max(text_size.ceil_div(8), 1 << 20)
+  var links = RowWriter.new<3>()
+  for part in parallel.filled_by(
+    text_size.ceil_div(share),
+    i => links_in(graph, i * share, (i + 1) * share),
+  ) {
+    links.append(part)
+  }
+
+  links
+}
+
+fn links_in(graph: Graph, from: Int, to: Int) -> RowWriter<3> {
   var long = List<Branch>(), links = RowWriter.new<3>()
-  for batch in graph.batches { long.extend(batch.long) }
+  for batch in graph.batches {
+    for branch in batch.long {
+      start = branch.start - branch.length
+      if (from <= start) & (start < to) { long.push(branch) }
+    }
+  }
+
   long.sort_by_int(branch => branch.start - branch.length)
   for branch in long {
     links.push([branch.start - branch.length, branch.start, branch.end - branch.length])

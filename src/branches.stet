@@ -1,6 +1,7 @@
 // The edges that an automaton has to store, and the hash table that they're saved in.
 import ./library { WordId }
 import ./packed_text { mask }
+import ./storage { Rows }
 
 // The `length` words before `end`, where they first appear, are first followed by `word` at
 // `start`. So are their suffixes that first appear there, unless a shorter branch has this end and
@@ -98,14 +99,11 @@ pub simd fn Batch.of(branches: [Branch], shape: Shape) -> Batch {
   Batch { entries, part_starts, long }
 }
 
-// `row_starts` counts entries from the start of the part.
-pub data Part { entries: List<u8>, row_starts: [u32; part_rows] }
-
-pub simd fn Part.of(batches: [Batch], part: Int, shape: Shape) -> Part {
+pub simd fn encode_part(batches: [Batch], part: Int, shape: Shape) -> Rows {
   var next = [u32(0); part_rows]
   each_entry(batches, part, shape, (row, _) => { next[row] += 1 })
   total = counts_to_starts(edit next)
-  row_starts = next
+  starts = next.map(start => start * shape.entry_size)
   var sorted = List.filled(total, u64(0))
   each_entry(batches, part, shape, (row, entry) => {
     sorted[next[row]] = entry
@@ -116,11 +114,16 @@ pub simd fn Part.of(batches: [Batch], part: Int, shape: Shape) -> Part {
   var entries = List.filled(total * shape.entry_size + 8, u8(0))
   for i, entry in sorted { entries.store_le64(i * shape.entry_size, entry) }
   entries.truncate(total * shape.entry_size)
-  Part { entries, row_starts }
+  Rows { bytes: entries, starts }
 }
 
 inline fn each_entry(batches: [Batch], part: Int, shape: Shape, visit: fn(u8, u64)) {
-  for batch in batches {
+  for number, batch in batches {
+    if batches.get(number + 2) is some(later) {
+      start = later.part_starts[part] * (shape.entry_size + 1)
+      for line in 0..8 { later.entries.prefetch(start + 64 * line) }
+    }
+
     for i in Int(batch.part_starts[part])..batch.part_starts[part + 1] {
       bits = batch.entries.load_le64(i * (shape.entry_size + 1))
       visit(u8.wrap(bits), bits >> 8)

@@ -1,9 +1,9 @@
 import random
 
 fn row_in(batches: [Batch], shape: Shape, row: Int) -> List<u8> {
-  part = Part.of(batches, row / part_rows, shape)
-  starts = part.row_starts.map(start => start * shape.entry_size) + [part.entries.size]
-  part.entries[starts[row % part_rows]..starts[row % part_rows + 1]] + [u8(0); 8]
+  part = encode_part(batches, row / part_rows, shape)
+  starts = part.starts + [part.bytes.size]
+  part.bytes[starts[row % part_rows]..starts[row % part_rows + 1]] + [u8(0); 8]
 }
 
 test "a search finds just the branches with its end, among those with its word" (seed: u64) {

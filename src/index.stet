@@ -1,83 +1,118 @@
 // A library with its automaton, and how they're saved and opened.
+import cores
+import file_changes
 import io
-import parallel
 import ./automaton { Automaton }
-import ./branches { Graph, Part, Shape }
+import ./branches { Graph, Shape }
 import ./first_format
 import ./library { Library }
 import ./numbering { Numbered }
 import ./numbers { Numbers }
 import ./parallel_builder
 import ./saved_text
-import ./storage { Storage, Writer }
+import ./sorted_rows { RowWriter }
+import ./storage { Chunk, InMemory, OnDisk, Sink, Storage, Writer }
 
 pub type Index { pub readonly approved: Library, pub readonly graph: Automaton }
 
-// How many parts of the table of branches are put together at once.
-const parts_at_once = 32
+pub fn build_graph(numbered: Numbered) -> Graph {
+  parallel_builder.build(numbered.text, numbered.first_places, numbered.copied)
+}
 
-// Passes the bytes of the index to `add`, a piece at a time.
-pub fn write<E>(numbered: Numbered, graph: Graph, add: fn([u8]) fails E) {
-  Numbered { text, copied, interner, first_places, documents, lines } = numbered
-  var writer = Writer.new()
-  saved_text.write(text, copied, edit writer, add)
+pub fn save(numbered: Numbered, graph: Graph, path: Path) {
+  if io.stat(path) is some(stat) and stat.kind is not :file {
+    // A device such as /dev/null can only be given the whole index at once.
+    io.save(path, encode(numbered, graph))
+    return
+  }
 
-  vocabulary = interner.finish()
-  writer.put(:spellings, vocabulary.spellings, add)
-  writer.put(:spelling_starts, vocabulary.starts.bytes, add)
-  writer.put(:word_slots, vocabulary.slots.bytes, add)
+  file_changes.save_by_writer(path, f: (edit out) => {
+    out = write(numbered, graph, OnDisk { out: out.take() }).out
+  })
+}
 
-  var names = "", name_starts: List<Int> = [0]
-  for document in documents {
-    names.add(document.name)
+fn encode(numbered: Numbered, graph: Graph) -> List<u8> {
+  write(numbered, graph, InMemory {}).saved
+}
+
+// Any core may encode one of these, while another writes those before it.
+type Job = text(Int) | vocabulary | documents | root_and_links | branches(Int)
+
+const parts_per_job = 4
+
+fn write<S: Sink + Owned>(numbered: Numbered, graph: Graph, take sink: S) -> S {
+  text = numbered.text
+  shape = Shape.new(u32(text.size))
+  links = automaton.links_of(graph, text.size)
+  var jobs = List<Job>()
+  for start in 0..text.size by saved_text.batch_words { jobs.push(:text(start)) }
+  jobs.extend([:vocabulary, :documents, :root_and_links])
+  for part in 0..shape.part_count() by parts_per_job { jobs.push(:branches(part)) }
+  var writer = cores.fold(
+    jobs,
+    :in_order,
+    Writer.new(sink),
+    job => {
+      chunks: List<Chunk> = match job {
+        :text(start) => [:rows(:text, saved_text.encode(text, numbered.copied, start))]
+        :vocabulary => [Chunk.row_starts(:text_starts)] + encode_vocabulary(numbered)
+        :documents => encode_documents(numbered)
+        :root_and_links => encode_root_and_links(numbered, links)
+        :branches(first) => List.filled_by(min(parts_per_job, shape.part_count() - first), i => {
+          Chunk.rows(:branches, branches.encode_part(graph.batches, first + i, shape))
+        })
+      }
+
+      chunks
+    },
+    (edit out, take chunks) => for chunk in chunks { out.put(chunk) },
+  )
+
+  writer.put(:row_starts(:branch_starts))
+  writer.finish()
+}
+
+fn encode_vocabulary(numbered: Numbered) -> List<Chunk> {
+  vocabulary = numbered.interner.finish()
+  [
+    :bytes(:spellings, vocabulary.spellings),
+    :bytes(:spelling_starts, vocabulary.starts.bytes),
+    :bytes(:word_slots, vocabulary.slots.bytes),
+  ]
+}
+
+fn encode_documents(numbered: Numbered) -> List<Chunk> {
+  var names = List<u8>(), name_starts: List<Int> = [0]
+  for document in numbered.documents {
+    names.extend(document.name)
     name_starts.push(names.size)
   }
 
-  writer.put(:names, names, add)
-  writer.put(:name_starts, Numbers.of(name_starts).bytes, add)
-  document_starts = documents.map(document => Int(document.start)) + [text.size]
-  writer.put(:document_starts, Numbers.of(document_starts).bytes, add)
-  writer.put(:lines, lines.differences, add)
-  writer.put(:line_fences, lines.packed_fences().bytes, add)
-
-  places = Numbers.filled_by(first_places.size, text.size, i => first_places[i])
-  followers =
-    Numbers.filled_by(first_places.size, text.edge, i => text.word_at(first_places[i] + 1))
-  writer.put(:first_places, places.bytes, add)
-  writer.put(:first_followers, followers.bytes, add)
-
-  links = automaton.links_of(graph)
-  writer.put(:links, links.differences, add)
-  writer.put(:link_fences, links.packed_fences().bytes, add)
-  write_branches(edit writer, graph, Shape.new(u32(text.size)), add)
-  writer.finish(add)
+  starts = numbered.documents.map(document => Int(document.start)) + [numbered.text.size]
+  [
+    :bytes(:names, names),
+    :bytes(:name_starts, Numbers.of(name_starts).bytes),
+    :bytes(:document_starts, Numbers.of(starts).bytes),
+    :bytes(:lines, numbered.lines.differences),
+    :bytes(:line_fences, numbered.lines.packed_fences().bytes),
+  ]
 }
 
-fn write_branches<E>(edit writer: Writer, graph: Graph, shape: Shape, add: fn([u8]) fails E) {
-  var row_starts = List<Int>(), written = 0
-  for first in 0..shape.part_count() by parts_at_once {
-    count = min(parts_at_once, shape.part_count() - first)
-    for part in parallel.filled_by(count, i => Part.of(graph.batches, first + i, shape)) {
-      for start in part.row_starts { row_starts.push(written + start) }
-      writer.put(:branches, part.entries, add)
-      written += part.entries.size / shape.entry_size
-    }
-  }
-
-  row_starts.push(written)
-  writer.put(:row_starts, Numbers.of(row_starts).bytes, add)
+fn encode_root_and_links(numbered: Numbered, links: RowWriter<3>) -> List<Chunk> {
+  text = numbered.text
+  places = numbered.first_places
+  followers = Numbers.filled_by(places.size, text.edge, i => text.word_at(places[i] + 1))
+  [
+    :bytes(:first_places, Numbers.filled_by(places.size, text.size, i => places[i]).bytes),
+    :bytes(:first_followers, followers.bytes),
+    :bytes(:links, links.differences),
+    :bytes(:link_fences, links.packed_fences().bytes),
+  ]
 }
 
 // Makes an index in memory.
 pub fn Index.new(numbered: Numbered) -> Index {
-  Index.of(storage.open(:memory(Frozen.of(encode(numbered)))))
-}
-
-fn encode(numbered: Numbered) -> List<u8> {
-  var saved = List<u8>()
-  graph = parallel_builder.build(numbered.text, numbered.first_places, numbered.copied)
-  write(numbered, graph, bytes => saved.extend(bytes))
-  saved
+  Index.of(storage.open(:memory(Frozen.of(encode(numbered, build_graph(numbered))))))
 }
 
 // A file of up to `max_loaded` bytes is kept in memory, and so is one that comes through a pipe.

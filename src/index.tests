@@ -2,9 +2,11 @@ import xxh
 import ./helpers
 import ./storage { signature }
 
+fn saved_form(numbered: Numbered) -> List<u8> { encode(numbered, build_graph(numbered)) }
+
 test "an index reads back the same" (documents: List<(Text, Text)>) {
   original = helpers.numbered(documents.map(document => (document.0[..], document.1[..])))
-  known = decode(encode(original))
+  known = decode(saved_form(original))
   expect known.approved.excerpt(0, original.text.size).words == original.text.words()
   for word in 0..original.interner.count() {
     expect known.approved.spelling_of(word).bytes == original.interner.spelling_of(word)
@@ -17,7 +19,7 @@ test "an index reads back the same" (documents: List<(Text, Text)>) {
 }
 
 test "an index with any bit flipped, or cut short anywhere, is refused" {
-  saved = encode(helpers.numbered([("0.txt", "pay in 30 days"), ("1.txt", "pay in 60 days")]))
+  saved = saved_form(helpers.numbered([("0.txt", "pay in 30 days"), ("1.txt", "pay in 60 days")]))
   for at in 0..saved.size {
     var copies: List<List<u8>> = [copy saved[..at]]
     for bit in 0..8 {

@@ -5,7 +5,6 @@ import system
 import ./documents
 import ./index
 import ./library
-import ./parallel_builder
 import ./passages { MinWords }
 import ./report { Report }
 import ./storage
@@ -41,7 +40,7 @@ const exit_closed_pipe: u8 = 141  // A shell gives this code to a program that S
 
 fn make_index(sources: [cli.File], out: cli.File) -> u8 {
   // Nothing is saved unless the place for it was checked.
-  claim before io.save_with(_, _, _) { check_destination returned _ }
+  claim before index.save(_, _, _) { check_destination returned _ }
 
   check_destination(sources, out)
   entries = sources.flat_map(source => documents.list(source.path(), source.text()))
@@ -55,8 +54,8 @@ fn make_index(sources: [cli.File], out: cli.File) -> u8 {
 
   words = approved.word_count().with_noun("word", "words")
   files = approved.documents.size.with_noun("document", "documents")
-  graph = parallel_builder.build(approved.text, approved.first_places, approved.copied)
-  io.save_with(out.path(), fill: add => index.write(approved, graph, add))
+  graph = index.build_graph(approved)
+  index.save(approved, graph, out.path())
   summary = "{words} in {files}, as {graph.node_count} nodes and {graph.edge_count} edges"
   Log.line("unfamiliar: indexed {system.unquoted_line(summary)}")
   0

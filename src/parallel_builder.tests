@@ -1,5 +1,4 @@
 import random
-import ./branches { Part }
 import ./helpers
 
 // Compares each place with every earlier one.
@@ -24,7 +23,8 @@ fn plain_branches(text: PackedText) -> List<Branch> {
 
 // Returns a small table's entries and long branches, in a fixed order.
 fn contents(batches: [Batch], shape: Shape) -> (List<List<u8>>, List<Branch>) {
-  entries = Part.of(batches, 0, shape).entries.chunks(shape.entry_size).map(entry => copy entry)
+  entries =
+    branches.encode_part(batches, 0, shape).bytes.chunks(shape.entry_size).map(entry => copy entry)
   long = batches.flat_map(batch => batch.long)
   (entries.sorted(), long.sorted_by(branch => (branch.start, branch.length)))
 }

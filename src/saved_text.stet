@@ -2,43 +2,26 @@
 //
 // It's in rows of 256 words. A row has the number of its copies, then each one's first and last
 // offsets and how far back its source is, and then the row's other words, packed.
-import parallel
 import ./copies { Copied }
 import ./library { WordId }
 import ./numbers { Numbers }
 import ./packed_text { PackedText, Width }
-import ./storage { Storage, Writer }
+import ./storage { Rows, Storage }
 
 const row_words = 256
 const copy_bytes = 6
 
 // One core encodes this many rows at a time.
-const batch_words = 1024 * row_words
+pub const batch_words = 1024 * row_words
 
-data Batch { bytes: List<u8> = [], row_starts: List<Int> = [] }
-
-pub fn write<E>(text: PackedText, copied: [Copied], edit writer: Writer, add: fn([u8]) fails E) {
-  var row_starts = List<Int>(), written = 0
-  batches =
-    parallel.filled_by(text.size.ceil_div(batch_words), i => encode(text, copied, i * batch_words))
-  writer.put(:text, [], add)
-  for batch in batches {
-    for start in batch.row_starts { row_starts.push(written + start) }
-    writer.put(:text, batch.bytes, add)
-    written += batch.bytes.size
-  }
-
-  row_starts.push(written)
-  writer.put(:text_starts, Numbers.of(row_starts).bytes, add)
-}
-
-simd fn encode(text: PackedText, copied: [Copied], first: Int) -> Batch {
-  var batch = Batch {}, originals = List<WordId>()
+// Encodes the batch that starts at position `first`.
+pub simd fn encode(text: PackedText, copied: [Copied], first: Int) -> Rows {
+  var batch = Rows {}, originals = List<WordId>()
   var next = copied.partition_point(one => one.end <= first)
   for start in first..min(first + batch_words, text.size) by row_words {
     end = min(start + row_words, text.size)
     count_at = batch.bytes.size
-    batch.row_starts.push(count_at)
+    batch.starts.push(count_at)
     batch.bytes.push(0)
     originals.clear()
     var at = start

@@ -15,12 +15,9 @@ test "a search agrees with one of a plain list" (seed: u64) {
     whole.append(part, shift)
   }
 
-  var bytes = List<u8>(), writer = storage.Writer.new()
-  for section in Section.all {
-    writer.put(section, whole.differences, more => bytes.extend(more))
-  }
-
-  writer.finish(more => bytes.extend(more))
+  var writer = storage.Writer.new(storage.InMemory {})
+  writer.put(:bytes(:lines, whole.differences))
+  bytes = writer.finish().saved
   saved = storage.open(:memory(Frozen.of(bytes)))
   rows = SortedRows<2> { fences: whole.packed_fences(), differences: :lines }
   for wanted in 0..=key + 1 {

@@ -5,6 +5,7 @@
 // read again a few bytes at a time, as they're needed.
 import cores
 import crc
+import file_changes
 import io
 import ./numbers { Numbers }
 
@@ -27,7 +28,7 @@ pub table Section | is_kept: Bool {
   links           | false
   link_fences     | true
   branches        | false
-  row_starts      | true
+  branch_starts   | true
 }
 
 const footer_size = 8 * Section.all.size + 8
@@ -38,34 +39,79 @@ pub table Unreadable | message: Str {
   other_version      | "the index is from another version, so make it again"
 }
 
-pub type Writer { size: Size = 0, checksum: u64 = 0, ends: List<Int> = [] }
+// Some rows of a section, and where each starts in `bytes`.
+pub data Rows { bytes: List<u8> = [], starts: List<Int> = [] }
 
-pub fn Writer.new() -> Writer { Writer {} }
+// Each begins the next section, or goes on with the last.
+pub type Chunk =
+  | bytes(Section, List<u8>)
+  | rows(Section, Rows)
+  | row_starts(Section)  // where each row of the section before starts, and where the last ends
 
-// Begins the next section, or goes on with the last.
-pub fn Writer.put<E>(edit self, section: Section, bytes: [u8], add: fn([u8]) fails E) {
-  require 0 <= @ends.size - Int(section) <= 1
+pub trait Sink { add(edit self, bytes: [u8]) fails io.Error }
 
-  if @size == 0 { @write(header, add) }
-  @write(bytes, add)
-  @ends.truncate(Int(section))
-  @ends.push(@size)
+pub data InMemory { saved: List<u8> = [] }
+pub data OnDisk { out: file_changes.Writer }
+
+pub InMemory is Sink {
+  fn add(edit self, bytes: [u8]) { @saved.extend(bytes) }
 }
 
-pub fn Writer.finish<E>(take self, add: fn([u8]) fails E) {
-  require @ends.size == Section.all.size
-
-  for end in @ends.take() { @write(u64(end).le_bytes(), add) }
-  add(@checksum.le_bytes())
+pub OnDisk is Sink {
+  fn add(edit self, bytes: [u8]) { @out.add(bytes) }
 }
 
-fn Writer.write<E>(edit self, bytes: [u8], add: fn([u8]) fails E) {
-  for chunk in bytes.chunks(buffer_size) {
-    @checksum = crc.crc64(@checksum, chunk)
-    add(chunk)
+pub type Writer<S> {
+  sink: S,
+  size: Size = 0,
+  checksum: u64 = 0,
+  starts: List<Int> = [],  // of the sections so far
+  row_starts: List<Int> = [],
+}
+
+pub fn Writer.new<S: Sink>(take sink: S) -> Writer<S> {
+  var writer = Writer { sink }
+  writer.write(header)
+  writer
+}
+
+pub fn Writer.put<S: Sink>(edit self, chunk: Chunk) {
+  match chunk {
+    :bytes(section, bytes) => {
+      @enter(section)
+      @write(bytes)
+    }
+    :rows(section, rows) => {
+      @enter(section)
+      for start in rows.starts { @row_starts.push(@size - @starts[Int(section)] + start) }
+      @write(rows.bytes)
+    }
+    :row_starts(section) => {
+      @enter(section)
+      @row_starts.push(@size - @starts[Int(section) - 1])
+      @write(Numbers.of(@row_starts.take()).bytes)
+    }
   }
+}
 
+pub fn Writer.finish<S: Sink>(take self) -> S {
+  @starts.grow_to(Section.all.size + 1, @size)
+  for end in @starts.split_off(1) { @write(u64(end).le_bytes()) }
+  @write(@checksum.le_bytes())
+  take @sink
+}
+
+// Any sections that this passes over are empty.
+fn Writer.enter<S: Sink>(edit self, section: Section) {
+  require @starts.size <= Int(section) + 1
+
+  @starts.grow_to(Int(section) + 1, @size)
+}
+
+fn Writer.write<S: Sink>(edit self, bytes: [u8]) {
+  @checksum = crc.crc64(@checksum, bytes)
   @size += bytes.size
+  @sink.add(bytes)
 }
 
 // A file's Stat is from before any of it was read.

@@ -4,14 +4,13 @@ with Fs, Disk, FileInfo, FileControl = FakeDisk.new()
 
 // Each section has `filling`, and then its own name.
 fn sample(filling: fn(Section) -> List<u8>) -> List<u8> {
-  var saved = List<u8>(), writer = Writer.new()
+  var writer = Writer.new(InMemory {})
   for section in Section.all {
-    writer.put(section, filling(section), bytes => saved.extend(bytes))
-    writer.put(section, section.name, bytes => saved.extend(bytes))
+    writer.put(:bytes(section, filling(section)))
+    writer.put(:bytes(section, section.name.bytes))
   }
 
-  writer.finish(bytes => saved.extend(bytes))
-  saved
+  writer.finish().saved
 }
 
 fn on_disk(saved: [u8]) -> Source {

@@ -11,6 +11,9 @@ ln -s ../draft.txt approved/link.txt
 grep -qF 'skipped approved/link.txt' err
 cat approved/supply.txt | "$PROGRAM" check all.idx - > out
 
+cat all.idx | "$PROGRAM" check /dev/stdin approved/supply.txt > out
+"$PROGRAM" index approved -o /dev/null 2> err
+
 code=0
 "$PROGRAM" check all.idx draft.txt --min-words 3 > out || code=$?
 test "$code" = 1
