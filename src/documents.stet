@@ -34,27 +34,39 @@ fn try_list(path: Path, name: Str) -> List<Entry> {
   files + skipped
 }
 
-fn Entry.size(self) -> Int {
-  if self is :file(_, _, size) { size } else { 0 }
-}
-
 // Each shard's vocabulary has to be merged, on one core, so more shards than this don't pay.
 const max_shards = 8
-const min_shard_bytes = 256 << 10
+const default_batch_bytes = 1 << 20
 
-type Outcome = numbered(Shard) | unreadable(io.Error) | too_large
+// Each core takes the next batch as soon as it's free.
+type Counter { next: Int = 0 }
+
+fn Counter.take_number(edit self) -> Int { replace(edit @next, @next + 1) }
+
+locked port Batches = Counter { take_number }
+
+// What has to be reported of a batch, in its turn.
+type Remark = skipped(Text) | unreadable(io.Error) | too_large
 
 // Reads and numbers the files on several cores, and passes each skipped name to `on_skip`.
 pub fn read_all(
   entries: [Entry],
-  shard_bytes: Int = min_shard_bytes,
+  batch_bytes: Int = default_batch_bytes,
   on_skip: fn(Str),
 ) -> Numbered {
-  var shards = List<Shard>()
-  for (skipped, outcome) in take cores.map(divide(entries, shard_bytes), read_shard) {
-    for name in skipped { on_skip(name) }
-    match take outcome {
-      :numbered(shard) => shards.push(shard)
+  batches = divide(entries, batch_bytes)
+  workers = List.filled(min(batches.size, min(cores.count(), max_shards)), 0)
+  var shards = List<Shard>(), remarks = List<(Int, Remark)>()
+  with Batches = Counter {} {
+    for (shard, own_remarks) in take cores.map(workers, _ => read_shard(batches)) {
+      shards.push(shard)
+      remarks.append(own_remarks)
+    }
+  }
+
+  for (_, remark) in remarks.sorted_by(((number, _)) => number) {
+    match remark {
+      :skipped(name) => on_skip(name)
       :unreadable(e) => fail e
       :too_large => fail TooLarge {}
     }
@@ -63,38 +75,44 @@ pub fn read_all(
   numbering.join(shards)
 }
 
-// Divides the entries into parts of about the same number of bytes.
-fn divide(entries: [Entry], shard_bytes: Int) -> List<[Entry]> {
-  total = entries.sum(entry => entry.size())
-  share = max(total / min(cores.count(), max_shards) + 1, shard_bytes)
-  var parts = List<[Entry]>(), start = 0, bytes = 0
+fn divide(entries: [Entry], batch_bytes: Int) -> List<[Entry]> {
+  var batches = List<[Entry]>(), start = 0, bytes = 0
   for i, entry in entries {
-    bytes += entry.size()
-    if bytes >= share or i + 1 == entries.size {
-      parts.push(entries[start..i + 1])
+    if entry is :file(_, _, size) { bytes += size }
+    if bytes >= batch_bytes or i + 1 == entries.size {
+      batches.push(entries[start..i + 1])
       (start, bytes) = (i + 1, 0)
     }
   }
 
-  parts
+  batches
 }
 
-fn read_shard(entries: [Entry]) -> (List<Text>, Outcome) {
-  var shard = Shard.new(), skipped = List<Text>()
-  for entry in entries {
-    match entry {
-      :file(name, path, _) => shard.add(name, text_of(io.read(path), name)) catch failure {
-        return match failure {
-          io.Error(e) => (skipped, :unreadable(e))
-          TooLarge(_) => (skipped, :too_large)
-        }
-      }
-      :skipped(name) => skipped.push(name)
-      :unlisted(e) => return (skipped, :unreadable(e))
+// Takes batches until there are none left, or one fails.
+fn read_shard(batches: [[Entry]]) -> (Shard, List<(Int, Remark)>) {
+  var shard = Shard.new(), remarks = List<(Int, Remark)>()
+  loop {
+    number = Batches.take_number()
+    batch = batches.get(number) else break
+    read_batch(batch, edit shard, name => remarks.push((number, :skipped(name)))) catch failure {
+      remarks.push((number, if failure is io.Error(e) { :unreadable(e) } else { :too_large }))
+      break
     }
+
+    shard.end_batch(number)
   }
 
-  (skipped, :numbered(shard))
+  (shard, remarks)
+}
+
+fn read_batch(entries: [Entry], edit shard: Shard, on_skip: fn(Str)) {
+  for entry in entries {
+    match entry {
+      :file(name, path, _) => shard.add(name, text_of(io.read(path), name))
+      :skipped(name) => on_skip(name)
+      :unlisted(e) => fail e
+    }
+  }
 }
 
 // Bytes that aren't UTF-8 are refused, since replacing them could make two words look the same.

@@ -49,7 +49,7 @@ pub fn decode(saved: [u8]) -> Numbered {
   Numbered {
     copied: copies.find(text),
     text,
-    interner,
+    spellings: interner.spellings,
     first_places,
     documents: approved.documents,
     lines,

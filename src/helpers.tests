@@ -10,6 +10,7 @@ import ./vocabulary { Interner }
 pub fn numbered(documents: [(Str, Str)]) -> Numbered {
   var shard = Shard.new()
   for (name, contents) in documents { shard.add(name, contents) }
+  shard.end_batch(0)
   numbering.join([shard])
 }
 
@@ -31,7 +32,7 @@ pub fn index_of_numbers(words: [WordId]) -> Index {
   text = PackedText.of(renumber(words, words), u32(kinds.size))
   copied = copies.find(text, block_size: 50, spacing: 2)
   first_places = kinds.filter_map(kind => words.find(kind)).map(place => u32(place))
-  Index.new(Numbered { ..numbered([]), text, copied, first_places, interner })
+  Index.new(Numbered { ..numbered([]), text, copied, first_places, spellings: interner.spellings })
 }
 
 // Returns at least `size` words below 60, which repeat earlier stretches with a change or two.

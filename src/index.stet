@@ -73,7 +73,7 @@ fn write<S: Sink + Owned>(numbered: Numbered, graph: Graph, take sink: S) -> S {
 }
 
 fn encode_vocabulary(numbered: Numbered) -> List<Chunk> {
-  vocabulary = numbered.interner.finish()
+  vocabulary = numbered.spellings.to_vocabulary()
   [
     :bytes(:spellings, vocabulary.spellings),
     :bytes(:spelling_starts, vocabulary.starts.bytes),

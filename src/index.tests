@@ -8,8 +8,8 @@ test "an index reads back the same" (documents: List<(Text, Text)>) {
   original = helpers.numbered(documents.map(document => (document.0[..], document.1[..])))
   known = decode(saved_form(original))
   expect known.approved.excerpt(0, original.text.size).words == original.text.words()
-  for word in 0..original.interner.count() {
-    expect known.approved.spelling_of(word).bytes == original.interner.spelling_of(word)
+  for word in 0..original.spellings.count() {
+    expect known.approved.spelling_of(word).bytes == original.spellings.of(word)
   }
 
   for document in original.documents {

@@ -4,14 +4,14 @@ import ./copies { Copied }
 import ./library { TooLarge, WordId, boundary, max_text_size }
 import ./packed_text { PackedText }
 import ./sorted_rows { RowWriter }
-import ./vocabulary { Interner }
+import ./vocabulary { Interner, Spellings }
 import ./words
 
 // A library that hasn't been saved yet.
 pub data Numbered {
   text: PackedText,
   copied: List<Copied>,
-  interner: Interner,
+  spellings: Spellings,
   first_places: List<u32>,  // where each word first appears
   documents: List<Document>,
   lines: RowWriter<2>,  // the start and the number of each line that has a word
@@ -24,45 +24,59 @@ pub fn Numbered.word_count(self) -> Int { @text.size - @documents.size - 1 }
 
 const piece_words = 1 << 14
 
-// Some documents in a row, each with the boundary after it. Their text is `pieces`, then `recent`.
-pub type Shard {
-  interner: Interner,
-  pieces: List<PackedText> = [],
-  recent: List<WordId> = [],
+// Some documents in a row, each with the boundary after it. Positions count from the batch's start,
+// and `first_places` has the words that were new to its shard.
+data Batch {
+  number: Int = 0,
   size: Size = 0,
-  first_places: List<u32> = [0],
+  pieces: List<PackedText> = [],
+  first_places: List<u32> = [],
   documents: List<Document> = [],
-  lines: RowWriter<2>,
+  lines: RowWriter<2> = RowWriter.new<2>(),
 }
 
-pub fn Shard.new() -> Shard {
-  Shard { interner: Interner.new(), lines: RowWriter.new<2>() }
+// The open batch's text is its pieces, and then `recent`.
+pub type Shard {
+  interner: Interner,
+  size: Size = 0,
+  batches: List<Batch> = [],
+  open: Batch = Batch {},
+  recent: List<WordId> = [],
 }
+
+pub fn Shard.new() -> Shard { Shard { interner: Interner.new() } }
 
 // After a failure the shard holds part of the document, and has to be thrown away.
 pub simd fn Shard.add(edit self, name: Str, contents: Str, max_size: Int = max_text_size) {
-  start = @size
-  @documents.push(Document { name, start: u32(start) })
-  var lines = replace(edit @lines, RowWriter.new<2>())
+  start = @open.size
+  @open.documents.push(Document { name, start: u32(start) })
+  var lines = replace(edit @open.lines, RowWriter.new<2>())
   words.scan(
     contents,
     bounds => @add_words(contents.bytes, bounds, max_size),
     (number, words_before) => lines.push([start + words_before, number]),
   )
 
-  @lines = lines
+  @open.lines = lines
   @grow_by(1, max_size)
 }
 
+// Makes a batch of the documents since the last. Batches are joined in order of their numbers.
+pub fn Shard.end_batch(edit self, number: Int) {
+  @pack_recent()
+  @open.number = number
+  @batches.push(replace(edit @open, Batch {}))
+}
+
 fn Shard.add_words(edit self, bytes: [u8], bounds: [Size], max_size: Int) {
-  start = @size
+  (start, known) = (@open.size, @interner.count())
   @grow_by(bounds.size / 2, max_size)
   edit added = @recent.last_items(bounds.size / 2)
   @interner.intern_all(bytes, bounds, edit added)
   var at = 0
-  while @first_places.size < @interner.count() {
-    at += added[at..].find(u32(@first_places.size)) else panic("a new word isn't in its batch")
-    @first_places.push(u32(start + at))
+  for word in known..@interner.count() {
+    at += added[at..].find(word) else panic("a new word wasn't added")
+    @open.first_places.push(u32(start + at))
   }
 }
 
@@ -72,10 +86,11 @@ fn Shard.grow_by(edit self, count: Size, max_size: Int) {
   if @recent.size >= piece_words { @pack_recent() }
   @recent.grow_by(count, boundary)
   @size += count
+  @open.size += count
 }
 
 fn Shard.pack_recent(edit self) {
-  @pieces.push(PackedText.of(@recent, @interner.count()))
+  @open.pieces.push(PackedText.of(@recent, @interner.count()))
   @recent.clear()
 }
 
@@ -83,40 +98,42 @@ data Piece { start: Size, shard: Size, text: PackedText }
 
 pub fn join(take shards: List<Shard>, max_size: Int = max_text_size) -> Numbered {
   if shards.sum(shard => Int(shard.size)) >= max_size { fail TooLarge {} }
-  var interner = Interner.new(), first_places: List<u32> = [0], renumberings = List<List<WordId>>()
-  var documents = List<Document>(), lines = RowWriter.new<2>(), pieces = List<Piece>(), size = 1
-  for number, edit shard in shards {
-    shard.pack_recent()
-    own = replace(edit shard.interner, Interner.new())
-    if number == 0 {
-      renumberings.push(List.filled_by(own.count(), word => u32(word)))
-      interner = own
-    } else {
-      renumberings.push(interner.merge(own))
+  var batches = List<(Size, Batch)>(), own_spellings = List<Spellings>()
+  for number, shard in take shards {
+    own_spellings.push(shard.interner.spellings)
+    for batch in take shard.batches { batches.push((number, batch)) }
+  }
+
+  batches.sort_by(((_, batch)) => batch.number)
+  var interner = Interner.new(u32(own_spellings.sum(own => Int(own.count())) / 2))
+  var renumberings = List<List<WordId>>.filled(own_spellings.size, [boundary])
+  var first_places: List<u32> = [0], documents = List<Document>(), lines = RowWriter.new<2>()
+  var pieces = List<Piece>(), size = 1
+  for (shard, batch) in take batches {
+    interner.merge(own_spellings[shard], batch.first_places.size, edit renumberings[shard])
+    for i, word in renumberings[shard].last_items(batch.first_places.size) {
+      if word == first_places.size { first_places.push(u32(size + batch.first_places[i])) }
     }
 
-    for own_word, word in renumberings[number] {
-      if word == first_places.size { first_places.push(u32(size + shard.first_places[own_word])) }
-    }
-
-    for document in shard.documents {
+    for document in batch.documents {
       documents.push(Document { ..document, start: u32(size + document.start) })
     }
 
-    lines.append(shard.lines, size)
-    for text in take shard.pieces.take() {
+    lines.append(batch.lines, size)
+    for text in take batch.pieces {
       start = size
       size += text.size
-      pieces.push(Piece { start, shard: number, text })
+      pieces.push(Piece { start, shard, text })
     }
   }
 
-  text = PackedText.filled_by(size, interner.count(), (start, edit part) => {
+  spellings = interner.into_spellings()
+  text = PackedText.filled_by(size, spellings.count(), (start, edit part) => {
     renumber(pieces, renumberings, start, edit part)
   })
 
   pieces = []
-  Numbered { copied: copies.find(text), text, interner, first_places, documents, lines }
+  Numbered { copied: copies.find(text), text, spellings, first_places, documents, lines }
 }
 
 // Fills `part` with the joined text from `start` on.

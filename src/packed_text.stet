@@ -17,10 +17,10 @@ pub type PackedText {
 }
 
 // Every word has to be below `vocabulary_size`.
-pub simd fn PackedText.of(words: [WordId], vocabulary_size: u32) -> PackedText {
+pub fn PackedText.of(words: [WordId], vocabulary_size: u32) -> PackedText {
   var text = PackedText.blank(words.size, vocabulary_size)
-  edge = text.edge
-  pack(edit text.bytes, words.size + 2, text.width, slot => u64(words.get(slot - 1) else edge))
+  edge: List<WordId> = [text.edge]
+  pack_words(edit text.bytes, edge + words + edge, text.width)
   text
 }
 
@@ -51,7 +51,18 @@ fn PackedText.blank(size: Size, vocabulary_size: u32) -> PackedText {
 }
 
 pub simd fn pack_words(edit bytes: [u8], words: [WordId], width: Width) {
-  pack(edit bytes, words.size, width, i => u64(words[i]))
+  // Narrow words go in twos, as far as a multiple of eight, which ends on a whole byte.
+  paired = if 2 * width <= 56 { words.size / 8 * 8 } else { 0 }
+  if paired > 0 {
+    pack(
+      edit bytes,
+      paired / 2,
+      2 * width,
+      i => u64(words[2 * i]) | (u64(words[2 * i + 1]) << width),
+    )
+  }
+
+  pack(edit bytes[paired / 8 * width..], words.size - paired, width, i => u64(words[paired + i]))
 }
 
 // Writes `count` values of `width` bits each.

@@ -40,26 +40,34 @@ inline fn Key.home(self, slot_count: Size) -> Int {
 data Slot { low: u64 = 0, high: u32 = 0, word: WordId = unknown }
 data Sought { key: Key, home: Int }
 
+// `starts` says where each word starts in `bytes`, and where the last one ends.
+pub type Spellings { bytes: List<u8> = [], starts: List<Size> = [0] }
+
+pub fn Spellings.count(self) -> u32 { u32(@starts.size - 1) }
+
+pub fn Spellings.of(self, word: WordId) -> [u8] { @bytes[@starts[word]..@starts[word + 1]] }
+
+inline fn Spellings.key(self, word: WordId) -> Key {
+  key_of(@bytes, @starts[word], @starts[word + 1])
+}
+
 // A vocabulary that's still growing. Finding a short word reads only its slot.
 pub type Interner {
+  pub readonly spellings: Spellings = Spellings {},
   slots: List<Slot>,
-  spellings: List<u8> = [],
-  starts: List<Size> = [0],  // where each word starts in `spellings`, and where the last one ends
   sought: List<Sought> = [],
 }
 
 // No word is empty, so the empty spelling has the boundary's number.
-pub fn Interner.new() -> Interner {
-  var interner = Interner { slots: List.filled(64, Slot {}) }
+pub fn Interner.new(expected_words: u32 = 16) -> Interner {
+  var interner = Interner { slots: List.filled(2 << expected_words.bit_width(), Slot {}) }
   _ = interner.intern([])
   interner
 }
 
-pub fn Interner.count(self) -> u32 { u32(@starts.size - 1) }
+pub fn Interner.count(self) -> u32 { @spellings.count() }
 
-pub fn Interner.spelling_of(self, word: WordId) -> [u8] {
-  @spellings[@starts[word]..@starts[word + 1]]
-}
+pub fn Interner.into_spellings(take self) -> Spellings { take @spellings }
 
 pub fn Interner.intern(edit self, spelling: [u8]) -> WordId {
   @find_or_add(slow_key_of(spelling), spelling)
@@ -91,16 +99,16 @@ pub simd fn Interner.intern_all(edit self, bytes: [u8], bounds: [Size], edit wor
   }
 }
 
-// Adds another vocabulary's words, and returns the number that each has here.
-pub fn Interner.merge(edit self, other: Interner) -> List<WordId> {
-  var words = List.filled(other.count(), unknown)
-  for first in 0..words.size by 256 {
+// Adds another vocabulary's next `count` words, and adds the numbers that they have here to
+// `words`.
+pub fn Interner.merge(edit self, other: Spellings, count: Size, edit words: List<WordId>) {
+  start = words.size
+  words.grow_by(count, unknown)
+  for first in start..words.size by 256 {
     edit batch = words[first..].first_items(256)
     bounds = List.filled_by(2 * batch.size, i => other.starts[first + (i + 1) / 2])
-    @intern_all(other.spellings, bounds, edit batch)
+    @intern_all(other.bytes, bounds, edit batch)
   }
-
-  words
 }
 
 inline fn Interner.find_or_add(edit self, key: Key, spelling: [u8]) -> WordId {
@@ -109,7 +117,7 @@ inline fn Interner.find_or_add(edit self, key: Key, spelling: [u8]) -> WordId {
     slot = @slots[at]
     if slot.word == unknown { return @add(at, key, spelling) }
     if slot.low == key.low and slot.high == key.high {
-      if key.high != long_mark or @spelling_of(slot.word) == spelling { return slot.word }
+      if key.high != long_mark or @spellings.of(slot.word) == spelling { return slot.word }
     }
 
     at = (at + 1) & (@slots.size - 1)
@@ -119,9 +127,9 @@ inline fn Interner.find_or_add(edit self, key: Key, spelling: [u8]) -> WordId {
 fn Interner.add(edit self, at: Int, key: Key, spelling: [u8]) -> WordId {
   word = @count()
   @slots[at] = Slot { low: key.low, high: key.high, word }
-  @spellings.extend(spelling)
-  @starts.push(@spellings.size)
-  if 2 * @starts.size > @slots.size { @grow() }
+  @spellings.bytes.extend(spelling)
+  @spellings.starts.push(@spellings.bytes.size)
+  if 2 * Int(@count()) > @slots.size { @grow() }
   word
 }
 
@@ -129,7 +137,7 @@ fn Interner.add(edit self, at: Int, key: Key, spelling: [u8]) -> WordId {
 fn Interner.grow(edit self) {
   @slots = List.filled(2 * @slots.size, Slot {})
   for word in 0..@count() {
-    key = key_of(@spellings, @starts[word], @starts[word + 1])
+    key = @spellings.key(word)
     var at = key.home(@slots.size)
     while @slots[at].word != unknown { at = (at + 1) & (@slots.size - 1) }
     @slots[at] = Slot { low: key.low, high: key.high, word }
@@ -139,10 +147,10 @@ fn Interner.grow(edit self) {
 // A vocabulary as it's saved, which is a few times smaller. A slot has a word's number, or 0.
 pub data Vocabulary { spellings: List<u8>, starts: Numbers, slots: Numbers }
 
-pub fn Interner.finish(self) -> Vocabulary {
+pub fn Spellings.to_vocabulary(self) -> Vocabulary {
   var slots = List.filled(@starts.size * 3 / 2, u32(0))
   for word in 1..@count() {
-    var at = key_of(@spellings, @starts[word], @starts[word + 1]).home(slots.size)
+    var at = @key(word).home(slots.size)
     while slots[at] != 0 {
       at = if at + 1 == slots.size { 0 } else { at + 1 }
     }
@@ -151,9 +159,9 @@ pub fn Interner.finish(self) -> Vocabulary {
   }
 
   Vocabulary {
-    starts: Numbers.filled_by(@starts.size, @spellings.size, i => @starts[i]),
+    starts: Numbers.filled_by(@starts.size, @bytes.size, i => @starts[i]),
     slots: Numbers.filled_by(slots.size, @count(), i => slots[i]),
-    spellings: @spellings,
+    spellings: @bytes,
   }
 }
 

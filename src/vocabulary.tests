@@ -20,7 +20,7 @@ test "words that differ in one byte, or only in size, are numbered as a plain se
     expect words == expected
   }
 
-  vocabulary = interner.finish()
+  vocabulary = interner.spellings.to_vocabulary()
   for word in 1..u32(plain.size) {
     spelling = plain.key_at(word)
     expect vocabulary.id_of(spelling) == word and vocabulary.spelling_of(word) == spelling
