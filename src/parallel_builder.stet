@@ -13,13 +13,13 @@ import cores
 import ./branches { Batch, Branch, Graph, Shape }
 import ./builder
 import ./copies { Copied }
+import ./endings { Endings }
 import ./library { WordId }
 import ./packed_text { PackedText }
-import ./places { Member, Places }
+import ./places { Member }
 
 const max_bucket_bits = 10
 const places_per_bucket = 4096
-const buckets_per_job = 8
 
 // Work is counted in words that are compared. This much takes about as long as the other builder.
 const budget_per_word = 500
@@ -44,19 +44,26 @@ fn build_within(
   budget: Int,
 ) -> Graph {
   firsts = first_places.map(place => Start { place, before: text.word_at(Int(place) - 1) })
-  dealt = Places.of(text, copied, bucket_bits)
-  buckets = List.filled_by(1 << bucket_bits, bucket => bucket)
-  jobs = buckets.chunks(buckets_per_job).list()
-  total = cores.fold(jobs, :in_order, Total.new(firsts.size), job => {
-    var splitter = Splitter { text, dealt, firsts, budget: budget * text.size / jobs.size }
-    for bucket in job {
-      dealt.gather(bucket, edit splitter.members)
-      splitter.budget += budget * splitter.members.size
-      splitter.split_bucket()
-    }
+  ends = Endings.of(text, copied)
+  jobs = places.deal(text, copied, ends, bucket_bits)
+  share = budget * text.size / jobs.size
+  (total, _) = cores.fold_stream(
+    jobs,
+    (edit left) => left.pop(),
+    :in_order,
+    Total.new(firsts.size),
+    job => {
+      var splitter = Splitter { text, ends, firsts, budget: share }
+      for bucket in 0..job.bucket_count {
+        job.gather(bucket, edit splitter.members)
+        splitter.budget += budget * splitter.members.size
+        splitter.split_bucket()
+      }
 
-    splitter.finish()
-  }, Total.add)
+      splitter.finish()
+    },
+    Total.add,
+  )
 
   total.finish()
 }
@@ -77,7 +84,7 @@ data Sighting { word: WordId, is_fork: Bool, is_mixed: Bool }
 
 type Splitter {
   text: read PackedText,
-  dealt: read Places,
+  ends: read Endings,
   firsts: [Start],  // each word's first place
   budget: Int,
   members: List<Member> = [],
@@ -192,9 +199,9 @@ inline fn Splitter.split(edit self, members: [Member], task: Task) {
 inline fn Splitter.prefetch(self, members: [Member], depth: Int) {
   for member in members {
     @text.prefetch(member.place + depth + 2)
-    if not member.hints.is_repeated { continue }
+    if not member.is_repeated { continue }
     for ahead in [26, 52, 78] { @text.prefetch(member.place + depth + ahead) }
-    if 0 < member.hints.copies_from < 0xff { @dealt.prefetch_endings(member.place + depth) }
+    if 0 < member.copies_from < places.far { @ends.prefetch(member.place + depth) }
   }
 }
 
@@ -203,7 +210,7 @@ inline fn Splitter.prefetch(self, members: [Member], depth: Int) {
 inline fn Splitter.key_by_parting(edit self, members: [Member], task: Task) {
   var parting = Parting {
     text: @text,
-    dealt: @dealt,
+    ends: @ends,
     first: task.first.place,
     depth: task.depth,
     budget: @budget,
@@ -224,14 +231,14 @@ inline fn Splitter.key_by_parting(edit self, members: [Member], task: Task) {
 }
 
 // Compares places with `first`, whose first `depth` words they share.
-type Parting { text: read PackedText, dealt: read Places, first: u32, depth: u32, budget: Int }
+type Parting { text: read PackedText, ends: read Endings, first: u32, depth: u32, budget: Int }
 
 // Keys a member, and its copies that end before it parts, unless they share over `limit` words.
 inline fn Parting.add(edit self, member: Member, limit: u32, edit keyed: List<Keyed>) {
   length = if member.place == @first { limit } else { @add_one(member, @depth, limit, edit keyed) }
-  if not (0 < member.hints.copies_from <= length) { return }
+  if not (0 < member.copies_from <= length) { return }
   low = member.place + @depth
-  @dealt.each_ending(low, member.place + min(length, limit), ending => {
+  @ends.each(low, member.place + min(length, limit), ending => {
     @spend(copy_cost)
     if ending.source < member.place and ending.source_end >= low {
       known = ending.source_end - member.place

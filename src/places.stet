@@ -1,86 +1,85 @@
-// The places of a text that the parallel builder starts from, and the copies that join them later.
+// The places of a text that the parallel builder starts from.
 //
-// Places are dealt into buckets by their first two words, so that a bucket's work fits in a core's
+// They're dealt into buckets by their first two words, so that a bucket's work fits in a core's
 // cache. A place is left out if one copy has those two words and the one before them.
 import parallel
 import ./branches { counts_to_starts }
 import ./copies { Copied }
+import ./endings { Endings }
 import ./library { WordId }
 import ./packed_text { PackedText }
 
 // A place where a run starts, and the word before it.
-pub data Member { place: u32, before: WordId = 0, hints: Hints = Hints {} }
-
-pub data Hints {
+pub data Member {
+  place: u32,
+  before: WordId = 0,
   copies_from: u8 = 0,       // No copy of the run ends in fewer words. It's 0 if there's no copy.
   is_repeated: Bool = true,  // It's likely to be compared for a long way.
 }
 
-// A copy of the words source..source_end ends at `end`, where the word is `next`.
-pub data Ending { source: u32, source_end: u32, end: u32, next: WordId }
+pub const far: u8 = 0xff
 
-// Places are dealt a block at a time, so that they take less room.
-const block_bits = 16
-const block_size = 1 << block_bits
+// One core deals this many places at a time. From its highest bit, a dealt place has its offset in
+// the span, `is_repeated` and `copies_from`.
+const span_size = 1 << 19
+const buckets_per_job = 8
 
-data Dealt { offset: u16, hints: Hints = Hints {} }
+// One span's places in one job's buckets.
+data Hand { dealt: List<u32>, bucket_starts: List<u32> }
 
-// `dealt` is sorted by bucket. `endings` has the copies whose sources end in the block.
-data Block { dealt: List<Dealt>, bucket_starts: List<u32>, endings: Endings }
+// A job owns its places, so that their memory is freed as the branches fill it.
+pub type Job { pub readonly bucket_count: Int, hands: List<Hand> = [] }
 
-pub type Places { blocks: List<Block> }
-
-pub fn Places.of(text: PackedText, copied: [Copied], bucket_bits: Int) -> Places {
-  var by_block = List.filled(text.size / block_size + 1, List<u32>())
-  for i, one in copied { by_block[one.source_end() / block_size].push(u32(i)) }
-  Places {
-    blocks: parallel.filled_by(
-      by_block.size,
-      i => Block.of(
-        text,
-        copied,
-        Endings.of(text, copied, by_block[i]),
-        i * block_size,
-        bucket_bits,
-      ),
-    ),
-  }
-}
-
-simd fn Block.of(
-  text: PackedText,
-  copied: [Copied],
-  take endings: Endings,
-  start: Int,
-  bucket_bits: Int,
-) -> Block {
-  end = min(start + block_size, text.size)
-  var next = List.filled((1 << bucket_bits) + 1, u32(0)), unsorted = List<(u16, Dealt)>()
-  var coming = endings.sorted[..]
-  each_start(copied, start, end, (place, starts_copy) => {
-    bucket = u16(((text.pair_at(place) *% 0xd6e8_feb8_6659_fd93) >> 48) >> (16 - bucket_bits))
-    next[bucket] += 1
-    while coming.first() is some(ending) and ending.source_end <= place { coming = coming[1..] }
-    hints = if coming.first() is some(ending) {
-      Hints {
-        copies_from: u8(min(ending.source_end - place, 0xff)),
-        is_repeated: starts_copy or ending.source <= place,
-      }
-    } else {
-      Hints { copies_from: u8(min(end - place, 0xff)), is_repeated: starts_copy }
-    }
-
-    unsorted.push((bucket, Dealt { offset: u16(place - start), hints }))
+pub fn deal(text: PackedText, copied: [Copied], ends: Endings, bucket_bits: Int) -> List<Job> {
+  bucket_count = min(1 << bucket_bits, buckets_per_job)
+  var jobs = List.filled((1 << bucket_bits) / bucket_count, Job { bucket_count })
+  spans = parallel.filled_by(text.size.ceil_div(span_size), i => {
+    deal_span(text, copied, ends, i * span_size, bucket_bits)
   })
 
-  var dealt = List.filled(counts_to_starts(edit next), Dealt { offset: 0 })
-  bucket_starts = copy next
-  for (bucket, one) in unsorted {
-    dealt[next[bucket]] = one
+  for hands in take spans {
+    for i, hand in take hands { jobs[i].hands.push(hand) }
+  }
+
+  jobs
+}
+
+simd fn deal_span(
+  text: PackedText,
+  copied: [Copied],
+  ends: Endings,
+  span_start: Int,
+  bucket_bits: Int,
+) -> List<Hand> {
+  var next = List.filled((1 << bucket_bits) + 1, u32(0))
+  var buckets = List<u16>()
+  var unsorted = List<u32>()
+  for start in span_start..min(span_start + span_size, text.size) by endings.block_size {
+    end = min(start + endings.block_size, text.size)
+    var coming = ends.rest_of_block(start)
+    each_start(copied, start, end, (place, starts_copy) => {
+      bucket = u16(((text.pair_at(place) *% 0xd6e8_feb8_6659_fd93) >> 48) >> (16 - bucket_bits))
+      next[bucket] += 1
+      buckets.push(bucket)
+
+      while coming.first() is some(ending) and ending.source_end <= place { coming = coming[1..] }
+      copies_from = min((coming.first()?.source_end else u32(end)) - place, far)
+      is_repeated = starts_copy or (coming.first() is some(ending) and ending.source <= place)
+      unsorted.push(u32(((place - span_start) << 9) | (Int(is_repeated) << 8) | copies_from))
+    })
+  }
+
+  var sorted = List.filled(counts_to_starts(edit next), u32(0))
+  starts = copy next
+  for i, bucket in buckets {
+    sorted[next[bucket]] = unsorted[i]
     next[bucket] += 1
   }
 
-  Block { dealt, bucket_starts, endings }
+  List.filled_by((1 << bucket_bits).ceil_div(buckets_per_job), job => {
+    own = starts[job * buckets_per_job..].first_items(buckets_per_job + 1)
+    Hand { dealt: sorted[own[0]..own[own.size - 1]], bucket_starts: own.map(at => at - own[0]) }
+  })
 }
 
 // Visits the places start..end that aren't left out, and says which of them start a copy.
@@ -99,63 +98,12 @@ inline fn each_start(copied: [Copied], start: Int, end: Int, visit: fn(Int, Bool
 }
 
 // Lists a bucket's places, without the words before them.
-pub fn Places.gather(self, bucket: Int, edit members: List<Member>) {
+pub fn Job.gather(self, bucket: Int, edit members: List<Member>) {
   members.clear()
-  for block in @blocks { block.bucket_starts.prefetch(bucket) }
-  for number, block in @blocks {
-    if @blocks.get(number + 8) is some(later) {
-      later.dealt.prefetch(later.bucket_starts[bucket])
-      later.dealt.prefetch(later.bucket_starts[bucket + 1])
-    }
-
-    for one in block.dealt[block.bucket_starts[bucket]..block.bucket_starts[bucket + 1]] {
-      members.push(Member { place: u32(number * block_size + one.offset), hints: one.hints })
+  for span, hand in @hands {
+    for dealt in hand.dealt[hand.bucket_starts[bucket]..hand.bucket_starts[bucket + 1]] {
+      place = u32(span * span_size) + (dealt >> 9)
+      members.push(Member { place, copies_from: u8.wrap(dealt), is_repeated: dealt & 0x100 != 0 })
     }
   }
-}
-
-// Visits the copies whose sources end from `low` to `high`, and perhaps a few before them.
-pub inline fn Places.each_ending<E>(self, low: Int, high: Int, visit: fn(Ending) fails E) {
-  for number in low / block_size..=high / block_size {
-    for ending in @blocks[number].endings.from(max(low, number * block_size)) {
-      if ending.source_end > high { break }
-      visit(ending)
-    }
-  }
-}
-
-// Loads what `each_ending` will read first.
-pub inline fn Places.prefetch_endings(self, low: Int) {
-  endings = @blocks[low / block_size].endings.from(low)
-  for i in [0, 4, 8, 12] { endings.prefetch(i) }
-}
-
-// A block is divided into stretches that have a few endings each.
-data Endings { sorted: List<Ending>, stretch_bits: Int, stretch_starts: List<u32> }
-
-fn Endings.of(text: PackedText, copied: [Copied], chosen: [u32]) -> Endings {
-  var sorted = chosen.map(i => {
-    Ending {
-      source: copied[i].source,
-      source_end: copied[i].source_end(),
-      end: copied[i].end,
-      next: 0,
-    }
-  })
-
-  for edit ending in sorted { ending.next = text.word_at(ending.end) }
-  sorted.sort_by_int(ending => ending.source_end)
-  stretch_bits = block_bits - min(u32(sorted.size / 4).bit_width(), block_bits)
-  var stretch_starts = List.filled(block_size >> stretch_bits, u32(0))
-  for ending in sorted {
-    stretch_starts[(ending.source_end % block_size) >> stretch_bits] += 1
-  }
-
-  _ = counts_to_starts(edit stretch_starts)
-  Endings { sorted, stretch_bits, stretch_starts }
-}
-
-// Returns the endings from this position's stretch on.
-inline fn Endings.from(self, position: Int) -> [Ending] {
-  @sorted[@stretch_starts[(position % block_size) >> @stretch_bits]..]
 }
