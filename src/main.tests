@@ -131,6 +131,16 @@ test "a check during indexing sees the old index or the new one" with scenarios 
   })
 }
 
+test "so does a check that reads the index a part at a time, on several cores" with scenarios {
+  with_tool(() => {
+    // A larger draft than this would have the index loaded whole.
+    write_file("long.txt", "{"x".repeat(8000)} a b")
+    write_file("short.txt", "a ".repeat(40))
+    expect run_command("index long.txt -o all.idx").exit_code == 0
+    check_concurrent("index draft.txt -o all.idx", "check all.idx short.txt -m 1")
+  })
+}
+
 test "a reader that goes away ends the tool quietly" with scenarios {
   with_index(() => {
     process = start_command("check all.idx draft.txt")

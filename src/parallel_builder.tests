@@ -21,10 +21,10 @@ fn plain_branches(text: PackedText) -> List<Branch> {
   all
 }
 
-// Returns a small table's entries and long branches, in a fixed order.
-fn contents(batches: [Batch], shape: Shape) -> (List<List<u8>>, List<Branch>) {
-  entries =
-    branches.encode_part(batches, 0, shape).bytes.chunks(shape.entry_size).map(entry => copy entry)
+// Returns a table's entries and long branches, in a fixed order.
+fn contents(batches: [Batch], shape: Shape) -> (List<u64>, List<Branch>) {
+  parts = List.filled_by(shape.part_count(), i => branches.encode_part(batches, i, shape).bytes)
+  entries = parts.flatten().chunks(shape.entry_size).map(entry => entry.load_le64_padded())
   long = batches.flat_map(batch => batch.long)
   (entries.sorted(), long.sorted_by(branch => (branch.start, branch.length)))
 }
@@ -80,4 +80,32 @@ test "a text that would take too long is built a word at a time" {
 
 test "a repeat can run to the end of the text, just before a stretch of it would" {
   check_builders(List.filled(each(62..=65), 0), 0)
+}
+
+test "the builders agree on stock clauses that fill many blocks, and more than one span" {
+  set_time_limit(120s)
+  var rng = random.new(1), symbols = List<u32>()
+  stock = List.filled_by(
+    1200,
+    _ => List.filled_by(30 + rng.below(170), _ => u32(rng.below(1 << rng.below(12)))),
+  )
+  while symbols.size < 540_000 {
+    symbols.extend(stock[rng.below(stock.size)])
+    for _ in 0..rng.below(3) {
+      symbols[symbols.size - 1 - rng.below(30)] = u32(rng.below(99))
+    }
+  }
+
+  words = helpers.renumber(symbols, symbols)
+  var first_places = List<u32>()
+  for place, word in words {
+    if word == first_places.size { first_places.push(u32(place)) }
+  }
+
+  text = PackedText.of(words, u32(first_places.size))
+  plain = builder.graph_of(text)
+  fast = build_within(text, first_places, copies.find(text), 7, budget_per_word)
+  expect fast.node_count == plain.node_count and fast.edge_count == plain.edge_count
+  shape = Shape.new(u32(text.size))
+  expect contents(fast.batches, shape) == contents(plain.batches, shape)
 }

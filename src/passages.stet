@@ -24,11 +24,11 @@ pub fn find(
   min_words: MinWords,
 ) -> List<Passage> {
   require not draft.has(boundary)
-  tested claim if succeeds {
+  claim if succeeds {
     every passage in result { is_familiar(passage, draft, min_words) }
   }
 
-  tested claim if succeeds {
+  claim if succeeds {
     every i in 1..result.size { result[i - 1].end <= result[i].start }
   }
 
@@ -57,14 +57,14 @@ pub fn find(
 }
 
 pub fn is_familiar(passage: Passage, draft: [WordId], min_words: MinWords) -> Bool {
-  tested claim if result { passage.end - passage.start >= min_words }
-  tested claim if result {
+  claim if result { passage.end - passage.start >= min_words }
+  claim if result {
     passage.end <= draft.size
       and passage.excerpt.start <= passage.source
       and passage.source_end() <= passage.excerpt.end()
   }
 
-  tested claim if result {
+  claim if result {
     every at in passage.start..passage.end {
       draft[at] == passage.excerpt.word_at(passage.source + at - passage.start)
         and draft[at] != boundary

@@ -87,3 +87,55 @@ test "no other choice has fewer new words, or as few in fewer passages" (seed: u
     expect (new_words, Int(chosen.size)) == plain_best(text, draft, min_words)
   }
 }
+
+fn plain_after(neighbor: Passage, passage: Passage, text: [WordId]) -> Size? {
+  wording = text[passage.source..passage.source_end()]
+  for start in neighbor.source_end()..=neighbor.source_end() + 64 {
+    if text[start] == boundary { break }
+    if text.slice(start, start + wording.size) == wording { return start }
+  }
+
+  none
+}
+
+fn plain_before(neighbor: Passage, passage: Passage, text: [WordId]) -> Size? {
+  wording = text[passage.source..passage.source_end()]
+  for end in reverse neighbor.source - 64..neighbor.source + 1 {
+    if text[end - 1] == boundary { break }
+    if text.slice(end - wording.size, end) == wording { return end - wording.size }
+  }
+
+  none
+}
+
+// Searches the whole text, for one pair after another.
+fn plain_shared_sources(edit chosen: List<Passage>, text: [WordId]) {
+  for i in 1..chosen.size {
+    if plain_after(chosen[i - 1], chosen[i], text) is some(source) { chosen[i].source = source }
+  }
+
+  for i in reverse 1..chosen.size {
+    if plain_after(chosen[i - 1], chosen[i], text) == chosen[i].source { continue }
+    if plain_before(chosen[i], chosen[i - 1], text) is some(source) {
+      chosen[i - 1].source = source
+    }
+  }
+}
+
+test "shared sources are those that a plain search finds" (seed: u64) {
+  var rng = random.new(seed), draft = List<WordId>(), chosen = List<Passage>()
+  letters = ids("|{random_letters(edit rng, "ab".repeat(40) + "|", 300)}|")
+  text = helpers.renumber(letters, letters)
+  for _ in 0..50 {
+    length = 1 + rng.below(8)
+    source = rng.below(text.size - length)
+    if text[source..source + length].has(boundary) { continue }
+    chosen.push(Passage { start: draft.size, end: draft.size + length, source })
+    draft.extend(text[source..source + length])
+  }
+
+  var expected = copy chosen
+  plain_shared_sources(edit expected, text)
+  prefer_shared_sources(edit chosen, helpers.index_of_numbers(text).approved, draft)
+  expect chosen == expected
+}

@@ -31,22 +31,22 @@ spec fn is_document_at(text: Excerpt, source: Int, draft: [WordId]) -> Bool {
 
 pub fn of(approved: Library, graph: Automaton, draft: [WordId], min_words: MinWords) -> Review {
   require not draft.is_empty(), not draft.has(boundary)
-  tested claim if succeeds { result.gaps.size == result.familiar.size + 1 }
+  claim if succeeds { result.gaps.size == result.familiar.size + 1 }
 
   // Each passage is long enough, and stands word for word in one document.
-  tested claim if succeeds {
+  claim if succeeds {
     every passage in result.familiar { passages.is_familiar(passage, draft, min_words) }
   }
 
   // Wherever two passages meet, the join is marked.
-  tested claim if succeeds {
+  claim if succeeds {
     every i in 1..result.familiar.size {
       if result.familiar[i - 1].end == result.familiar[i].start { result.gaps[i] is :join(_) }
     }
   }
 
   // Any words before, between or after the passages are marked as new.
-  tested claim if succeeds {
+  claim if succeeds {
     every i in 0..result.gaps.size {
       start = if i == 0 { 0 } else { result.familiar[i - 1].end }
       end = if i == result.familiar.size { draft.size } else { result.familiar[i].start }
@@ -57,7 +57,7 @@ pub fn of(approved: Library, graph: Automaton, draft: [WordId], min_words: MinWo
   }
 
   // No change is ignored: a draft without a mark is a whole approved document.
-  tested claim if succeeds {
+  claim if succeeds {
     if result.is_unmarked() {
       result.familiar.size == 1
         and is_document_at(result.familiar[0].excerpt, result.familiar[0].source, draft)

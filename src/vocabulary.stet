@@ -184,7 +184,7 @@ pub simd fn Vocabulary.ids_of(self, text: [u8], all: [Word]) -> List<WordId> {
 
 pub fn Vocabulary.id_of(self, spelling: [u8]) -> WordId {
   // A word is never taken for one that's spelled differently.
-  tested claim result == unknown or @spelling_of(result) == spelling
+  claim result == unknown or @spelling_of(result) == spelling
 
   var at = slow_key_of(spelling).home(@slots.size)
   loop {

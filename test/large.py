@@ -59,6 +59,13 @@ def test_contracts():
     Path("pasted.txt").write_text(" ".join(" ".join(c[20:60]) for c in rng.sample(clauses, 2_000)))
     check_citations(re.sub(r"⟦\d+ more⟧", "", run("check", "all.idx", "pasted.txt", exit_code=1)))
 
+    # Damage is found even where this draft wouldn't have led.
+    saved = Path("all.idx").read_bytes()
+    Path("short.txt").write_text("nothing familiar")
+    for at in range(100, len(saved), len(saved) // 7):
+        Path("damaged.idx").write_bytes(saved[:at] + bytes([saved[at] ^ 1]) + saved[at + 1 :])
+        assert run("check", "damaged.idx", "short.txt", exit_code=2) == ""
+
 
 def test_repetition():
     """A step that took quadratic time on these would run into the time limit."""
