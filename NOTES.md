@@ -31,4 +31,7 @@
 - Lines end at LF or CR LF. A form feed, a lone CR or the like is printed as a space.
 - In a folder, hidden files are left out silently, and links and special files with a message.
 - The index can't be saved inside the library, or over a file that has anything but an index in it.
+- Damage anywhere in an index stops a check, even where the draft wouldn't have led.
+- A check goes on with the index that it opened if `index` replaces that. If something else
+  overwrites the file in place meanwhile, the check stops without a report.
 - An index holds at most 2,147,483,647 words, less one for each document and one more.

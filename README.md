@@ -40,7 +40,8 @@ since a word such as "not" may have been dropped beside any mark.
 ## Commands
 `unfamiliar index APPROVED... -o INDEX` reads UTF-8 text files, and folders of them. The index is a
 snapshot that holds their wording, so make it again when a document is approved or withdrawn, and
-guard it as you do the contracts.
+guard it as you do the contracts. An index from the first version still opens, but each check has to
+convert it, which takes about a second for 30 million words. Making it again avoids that.
 
 `unfamiliar check INDEX DRAFT` reads the draft, or standard input for `-`. It exits with 0 if
 nothing is marked, 1 if something is, and 2 if it couldn't do the job.
@@ -52,26 +53,35 @@ A word is whatever stands between white space. Case and punctuation count, and l
 ## How it works
 | In src/ | Its job |
 |-|-|
-| words, library | Turn the documents into one text of numbered words. |
-| builder, edge_pool, automaton | Build that text's suffix automaton in linear time. Each chain without branches is one 8-byte edge that refers to the text. |
+| words, vocabulary, numbering, packed_text | Turn the documents into one text of numbered words. |
+| copies | Find stretches that repeat earlier ones, so that they're neither compared nor saved again. |
+| parallel_builder, places, endings | Build the text's compact suffix automaton from the root down, on all cores. |
+| builder, edge_pool | Build the same automaton a word at a time, in linear time, for a text that's too repetitive for that. |
+| automaton, branches | Hold it. A chain without branches refers to the text, and nodes that first end at one place share their edges. |
 | runs | Find the longest familiar run that ends at each word of a draft, in one pass. |
 | passages | Choose passages that don't overlap, with the fewest new words and then the fewest passages. |
 | review, report | Decide on the marks, and print them. |
-| index, documents, main | Handle the files and the command line. |
+| index, storage, library, saved_text, sorted_rows, numbers | Save the index, and read it. A check verifies every byte, but keeps only a few small tables in memory. |
+| first_format | Read the first version's indexes. |
+| documents, main | Handle the files and the command line. |
 
-These times are from one core of a shared machine, on generated text:
+These times are from four cores of a shared machine, on generated text, with the files in the
+system's cache. `STET_CORES` limits the cores that are used.
 
-| Library | Indexing | Its memory | The index | Checking 10,000 words |
-|-|-:|-:|-:|-:|
-| 10 million words, in 1,000 contracts that share clauses | 2 s | 140 MB | 38 MB | 0.1 s |
-| 10 million words, with no shared clauses | 5 s | 500 MB | 109 MB | 0.3 s |
-| 80 million words, with no shared clauses | 40 s | 3.9 GB | 950 MB | 1.3 s |
+| Library | Indexing | Its memory | The index | Checking 25,000 words | Its memory |
+|-|-:|-:|-:|-:|-:|
+| 30 million words, in 3,000 contracts that are four fifths stock clauses | 0.6 s | 190 MB | 70 MB | 13 ms | 12 MB |
+| 10 million words, with no shared clauses | 0.5 s | 120 MB | 73 MB | 16 ms | 10 MB |
+
+To time the first, run `bench/make_load.py tmp/load` and `bench/time_load.py tmp/load tmp/unfamiliar`.
 
 ## What's proved, checked and tested
-**Checked on every run:** each familiar passage is long enough, overlaps no other, and matches one
-document of the index word for word. It's proved that no passage escapes this check.
+**Checked on every run:** each familiar passage is long enough, overlaps no other, and matches word
+for word the stretch of one document that's read from the index for it. It's proved that no passage
+escapes this check.
 
-**Proved** of the marks that are chosen, for any library and draft once their words are numbered:
+**Proved** of the marks in any check that finishes, given the draft's numbered words and the
+stretches that were read:
 - A draft with no mark is one whole approved document. So changing or dropping a word leaves a mark,
   unless the result was approved too.
 - Wherever two familiar passages meet, there's a join.
@@ -83,6 +93,7 @@ the compiler checks that `check` changes no file.
 **Only tested:**
 - The automaton, the longest runs and the choice of passages agree with slow, plain versions. So it
   isn't proved that all familiar wording is found.
+- The words that are read from the index are the ones that were indexed there.
 - Splitting text into words, numbering the library's, the names and lines in citations, and the
   quoted words.
 - The printed report has all of the draft and its marks, and a draft can't fake one.

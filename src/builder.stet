@@ -1,6 +1,9 @@
 // Builds a compact suffix automaton a word at a time, in linear time. Chains are packed from the
 // start, so memory goes only to the places where documents differ.
 //
+// It's the fallback for texts that the parallel builder would take too long on, and what that
+// builder is tested against.
+//
 // The method is from Inenaga and others, "On-line construction of compact directed acyclic word
 // graphs" (2005).
 import ./branches { Batch, Branch, Graph, Shape }

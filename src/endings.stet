@@ -55,6 +55,7 @@ fn Block.of(text: PackedText, copied: [Copied], chosen: [u32]) -> Block {
     }
   })
 
+  // In a loop of their own, these cache misses overlap.
   for edit ending in sorted { ending.next = text.word_at(ending.end) }
   sorted.sort_by_int(ending => ending.source_end)
   stretch_bits = block_bits - min(u32(sorted.size / 4).bit_width(), block_bits)

@@ -112,6 +112,8 @@ const lookahead = 24
 // This many words from each of a bucket's places are loaded as it's gathered.
 const cached_words = 4
 
+// Groups a bucket's places by their first two words, and then splits each mixed group, level by
+// level.
 simd fn Splitter.split_bucket(edit self) {
   text = @text
   @keyed.clear()
