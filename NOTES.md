@@ -33,5 +33,5 @@
 - The index can't be saved inside the library, or over a file that has anything but an index in it.
 - Damage anywhere in an index stops a check, even where the draft wouldn't have led.
 - A check goes on with the index that it opened if `index` replaces that. If something else
-  overwrites the file in place meanwhile, the check stops without a report.
+  overwrites a part that the check has yet to read, that counts as damage.
 - An index holds at most 2,147,483,647 words, less one for each document and one more.

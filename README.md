@@ -61,7 +61,7 @@ A word is whatever stands between white space. Case and punctuation count, and l
 | runs | Find the longest familiar run that ends at each word of a draft, in one pass. |
 | passages | Choose passages that don't overlap, with the fewest new words and then the fewest passages. |
 | review, report | Decide on the marks, and print them. |
-| index, storage, library, saved_text, sorted_rows, numbers | Save the index, and read it. A check verifies every byte, but keeps only a few small tables in memory. |
+| index, storage, library, saved_text, sorted_rows, numbers | Save the index, and read it. A check verifies every byte, but keeps only a few small tables in memory. The rest is read a row at a time, and verified again. |
 | first_format | Read the first version's indexes. |
 | documents, main | Handle the files and the command line. |
 
@@ -70,8 +70,8 @@ system's cache. `STET_CORES` limits the cores that are used.
 
 | Library | Indexing | Its memory | The index | Checking 25,000 words | Its memory |
 |-|-:|-:|-:|-:|-:|
-| 30 million words, in 3,000 contracts that are four fifths stock clauses | 0.6 s | 190 MB | 70 MB | 13 ms | 12 MB |
-| 10 million words, with no shared clauses | 0.5 s | 120 MB | 73 MB | 16 ms | 10 MB |
+| 30 million words, in 3,000 contracts that are four fifths stock clauses | 0.6 s | 190 MB | 71 MB | 14 ms | 13 MB |
+| 10 million words, with no shared clauses | 0.5 s | 120 MB | 74 MB | 16 ms | 11 MB |
 
 To time the first, run `bench/make_load.py tmp/load` and `bench/time_load.py tmp/load tmp/unfamiliar`.
 
@@ -98,4 +98,4 @@ the compiler checks that `check` changes no file.
   quoted words.
 - The printed report has all of the draft and its marks, and a draft can't fake one.
 - Indexing doesn't replace a contract, a crash leaves the old index or the new one, and a damaged
-  index is refused. Its checksum catches accidents, and not forgery.
+  index is refused. Its checksums catch accidents, and not forgery.

@@ -10,13 +10,13 @@ import ./branches { Branch, Graph, Shape, long_length }
 import ./library { WordId }
 import ./numbers { Numbers }
 import ./sorted_rows { RowWriter, SortedRows }
-import ./storage { Storage }
+import ./storage { Directory, Storage }
 
 pub type Automaton {
   first_places: Numbers,
   first_followers: Numbers,  // the word after each first place, which saves reading it
   shape: Shape,
-  row_starts: Numbers,
+  rows: Directory,
   links: SortedRows<3>,
 }
 
@@ -25,8 +25,11 @@ pub fn Automaton.take_from(edit saved: Storage, text_size: Size) -> Automaton {
     first_places: saved.take_numbers(:first_places),
     first_followers: saved.take_numbers(:first_followers),
     shape: Shape.new(u32(text_size)),
-    row_starts: saved.take_numbers(:branch_starts),
-    links: SortedRows<3> { fences: saved.take_numbers(:link_fences), differences: :links },
+    rows: saved.take_directory(:branches),
+    links: SortedRows<3> {
+      fences: saved.take_numbers(:link_fences),
+      groups: saved.take_directory(:links),
+    },
   }
 }
 
@@ -43,9 +46,7 @@ pub inline fn Automaton.from_root(self, word: WordId) -> (State, WordId) {
 // word belongs to another node, and has to be passed over.
 pub fn Automaton.branches_for(self, saved: Storage, state: State, word: WordId) -> List<Branch> {
   row = @shape.row_of(u32(state.end), word)
-  start = @row_starts.at(row)
-  end = @row_starts.at(row + 1)
-  bytes = saved.read_padded(:branches, start, end)
+  bytes = saved.read_rows(@rows, row, row + 1)
   var found = List<Branch>()
   @shape.search(bytes, u32(state.end), word, branch => found.push(branch))
   found.sort_by(branch => (-min(Int(branch.length), state.length), branch.start))

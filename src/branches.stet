@@ -114,7 +114,7 @@ pub simd fn encode_part(batches: [Batch], part: Int, shape: Shape) -> Rows {
   var entries = List.filled(total * shape.entry_size + 8, u8(0))
   for i, entry in sorted { entries.store_le64(i * shape.entry_size, entry) }
   entries.truncate(total * shape.entry_size)
-  Rows { bytes: entries, starts }
+  Rows.new(entries, starts)
 }
 
 inline fn each_entry(batches: [Batch], part: Int, shape: Shape, visit: fn(u8, u64)) {

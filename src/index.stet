@@ -55,7 +55,7 @@ fn write<S: Sink + Owned>(numbered: Numbered, graph: Graph, take sink: S) -> S {
     job => {
       chunks: List<Chunk> = match job {
         :text(start) => [:rows(:text, saved_text.encode(text, numbered.copied, start))]
-        :vocabulary => [Chunk.row_starts(:text_starts)] + encode_vocabulary(numbered)
+        :vocabulary => [Chunk.directory(:text_directory)] + encode_vocabulary(numbered)
         :documents => encode_documents(numbered)
         :root_and_links => encode_root_and_links(numbered, links)
         :branches(first) => List.filled_by(min(parts_per_job, shape.part_count() - first), i => {
@@ -68,7 +68,7 @@ fn write<S: Sink + Owned>(numbered: Numbered, graph: Graph, take sink: S) -> S {
     (edit out, take chunks) => for chunk in chunks { out.put(chunk) },
   )
 
-  writer.put(:row_starts(:branch_starts))
+  writer.put(:directory(:branch_directory))
   writer.finish()
 }
 
@@ -93,7 +93,8 @@ fn encode_documents(numbered: Numbered) -> List<Chunk> {
     :bytes(:names, names),
     :bytes(:name_starts, Numbers.of(name_starts).bytes),
     :bytes(:document_starts, Numbers.of(starts).bytes),
-    :bytes(:lines, numbered.lines.differences),
+    :rows(:lines, numbered.lines.groups()),
+    :directory(:line_directory),
     :bytes(:line_fences, numbered.lines.packed_fences().bytes),
   ]
 }
@@ -105,7 +106,8 @@ fn encode_root_and_links(numbered: Numbered, links: RowWriter<3>) -> List<Chunk>
   [
     :bytes(:first_places, Numbers.filled_by(places.size, text.size, i => places[i]).bytes),
     :bytes(:first_followers, followers.bytes),
-    :bytes(:links, links.differences),
+    :rows(:links, links.groups()),
+    :directory(:link_directory),
     :bytes(:link_fences, links.packed_fences().bytes),
   ]
 }

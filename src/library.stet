@@ -42,12 +42,15 @@ pub fn Library.of(take saved: Storage, take document_starts: Numbers) -> Library
   }
 
   width = packed_text.width_for(u32(vocabulary.starts.size - 1))
-  text = SavedText { row_starts: saved.take_numbers(:text_starts), width }
+  text = SavedText { rows: saved.take_directory(:text), width }
   documents = Documents {
     names: saved.take_section(:names),
     name_starts: saved.take_numbers(:name_starts),
     starts: document_starts,
-    lines: SortedRows<2> { fences: saved.take_numbers(:line_fences), differences: :lines },
+    lines: SortedRows<2> {
+      fences: saved.take_numbers(:line_fences),
+      groups: saved.take_directory(:lines),
+    },
   }
 
   Library {

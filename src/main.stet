@@ -93,9 +93,7 @@ const loaded_per_draft_byte = 64
 
 fn mark_up(index_path: Path, draft: Str, options: CheckOptions) -> Report? {
   known = index.open(index_path, max_loaded: draft.size * loaded_per_draft_byte)
-  marked = report.of(known, draft, options.min_words, wants_color(options.color))
-  known.approved.saved.fail_if_changed()
-  marked
+  report.of(known, draft, options.min_words, wants_color(options.color))
 }
 
 fn wants_color(choice: Color) -> Bool {

@@ -4,9 +4,8 @@
 // offsets and how far back its source is, and then the row's other words, packed.
 import ./copies { Copied }
 import ./library { WordId }
-import ./numbers { Numbers }
 import ./packed_text { PackedText, Width }
-import ./storage { Rows, Storage }
+import ./storage { Directory, Rows, Storage }
 
 const row_words = 256
 const copy_bytes = 6
@@ -16,34 +15,34 @@ pub const batch_words = 1024 * row_words
 
 // Encodes the batch that starts at position `first`.
 pub simd fn encode(text: PackedText, copied: [Copied], first: Int) -> Rows {
-  var batch = Rows {}, originals = List<WordId>()
+  var bytes = List<u8>(), starts = List<Int>(), originals = List<WordId>()
   var next = copied.partition_point(one => one.end <= first)
   for start in first..min(first + batch_words, text.size) by row_words {
     end = min(start + row_words, text.size)
-    count_at = batch.bytes.size
-    batch.starts.push(count_at)
-    batch.bytes.push(0)
+    count_at = bytes.size
+    starts.push(count_at)
+    bytes.push(0)
     originals.clear()
     var at = start
     while at < end and copied.get(next) is some(one) and one.start < end {
       for place in at..one.start { originals.push(text.word_at(place)) }
       at = min(Int(one.end), end)
-      batch.bytes[count_at] += 1
-      batch.bytes.extend([u8(max(one.start - start, 0)), u8(at - 1 - start)])
-      batch.bytes.put_le32(one.start - one.source)
+      bytes[count_at] += 1
+      bytes.extend([u8(max(one.start - start, 0)), u8(at - 1 - start)])
+      bytes.put_le32(one.start - one.source)
       if at == one.end { next += 1 }
     }
 
     for place in at..end { originals.push(text.word_at(place)) }
-    packed_at = batch.bytes.size
-    batch.bytes.grow_by((originals.size * text.width).ceil_div(8), 0)
-    packed_text.pack_words(edit batch.bytes[packed_at..], originals, text.width)
+    packed_at = bytes.size
+    bytes.grow_by((originals.size * text.width).ceil_div(8), 0)
+    packed_text.pack_words(edit bytes[packed_at..], originals, text.width)
   }
 
-  batch
+  Rows.new(bytes, starts)
 }
 
-pub data SavedText { row_starts: Numbers, width: Width }
+pub data SavedText { rows: Directory, width: Width }
 
 // Reads the words start..end. To save a read, it may stop anywhere from position `needed` on.
 pub fn SavedText.words(self, saved: Storage, start: Int, needed: Int, end: Int) -> List<WordId> {
@@ -80,11 +79,11 @@ simd fn SavedText.read_originals(
 ) -> List<Copied> {
   end = start + words.size
   (first_row, end_row) = (start / row_words, end.ceil_div(row_words))
-  base = @row_starts.at(first_row)
-  bytes = saved.read_padded(:text, base, @row_starts.at(end_row))
+  base = @rows.start_of(first_row)
+  bytes = saved.read_rows(@rows, first_row, end_row)
   var copied = List<Copied>()
   for number in first_row..end_row {
-    row = bytes[@row_starts.at(number) - base..]
+    row = bytes[@rows.start_of(number) - base..]
     (row_start, count) = (number * row_words, Int(row[0]))
     var at = row_start, bit = 8 * (1 + count * copy_bytes)
     for reference in row[1..1 + count * copy_bytes].chunks(copy_bytes) {

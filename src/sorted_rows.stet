@@ -1,15 +1,15 @@
 // A saved table of numbers that can be searched with one small read.
 //
-// Its rows are in groups. A group's first row is its fence, which is kept in memory along with
-// where the group's other rows are. Those are saved as differences, each from the row before.
+// Its rows are in groups. A group's first row is its fence, which is kept in memory. Its other
+// rows are saved as differences, each from the row before.
 import leb128
 import ./numbers { Numbers }
-import ./storage { Section, Storage }
+import ./storage { Directory, Rows, Storage }
 
 const group_rows = 64
 
 pub type RowWriter<n> {
-  pub readonly differences: List<u8>,
+  differences: List<u8>,
   fences: List<(Int, [Int; n])>,
   last: [Int; n],
   room: Size,  // how many more rows fit in the last group
@@ -43,19 +43,15 @@ pub fn RowWriter.append<n>(edit self, later: RowWriter<n>, shift: Int = 0) {
   @room = 0
 }
 
-// Lists each group's offset and then its fence, and last the offset of the end.
+pub fn RowWriter.groups<n>(self) -> Rows { Rows.new(@differences, @fences.map(fence => fence.0)) }
+
 pub fn RowWriter.packed_fences<n>(self) -> Numbers {
   var flat = List<Int>()
-  for (offset, row) in @fences {
-    flat.push(offset)
-    flat.extend(row)
-  }
-
-  flat.push(@differences.size)
+  for (_, row) in @fences { flat.extend(row) }
   Numbers.of(flat)
 }
 
-pub data SortedRows<n> { fences: Numbers, differences: Section }
+pub data SortedRows<n> { fences: Numbers, groups: Directory }
 
 // Returns the last row that `is_before` is true of, and the first that it isn't.
 pub inline fn SortedRows.around<n>(
@@ -63,15 +59,14 @@ pub inline fn SortedRows.around<n>(
   saved: Storage,
   is_before: fn([Int; n]) -> Bool,
 ) -> ([Int; n]?, [Int; n]?) {
-  groups = @fences.size / (n + 1)
+  groups = @fences.size / n
   low = numbers.partition_point(groups, group => is_before(@fence(group)))
   next_fence: [Int; n]? = if low < groups { @fence(low) } else { none }
   if low == 0 { return (none, next_fence) }
 
-  (start, end) = (@fences.at((low - 1) * (n + 1)), @fences.at(low * (n + 1)))
-  bytes = saved.read_padded(@differences, start, end)
+  bytes = saved.read_rows(@groups, low - 1, low)
   var row = @fence(low - 1), at = 0
-  while at < end - start {
+  while at < bytes.size - 8 {
     last = row
     for k in 0..n {
       row[k] += leb128.from_zigzag(leb128.read(bytes, edit at) else panic("a row is cut short"))
@@ -85,6 +80,6 @@ pub inline fn SortedRows.around<n>(
 
 inline fn SortedRows.fence<n>(self, group: Int) -> [Int; n] {
   var row = [0; n]
-  for k in 0..n { row[k] = @fences.at(group * (n + 1) + 1 + k) }
+  for k in 0..n { row[k] = @fences.at(group * n + k) }
   row
 }

@@ -16,10 +16,11 @@ test "a search agrees with one of a plain list" (seed: u64) {
   }
 
   var writer = storage.Writer.new(storage.InMemory {})
-  writer.put(:bytes(:lines, whole.differences))
+  writer.put(:rows(:lines, whole.groups()))
+  writer.put(:directory(:line_directory))
   bytes = writer.finish().saved
-  saved = storage.open(:memory(Frozen.of(bytes)))
-  rows = SortedRows<2> { fences: whole.packed_fences(), differences: :lines }
+  var saved = storage.open(:memory(Frozen.of(bytes)))
+  rows = SortedRows<2> { fences: whole.packed_fences(), groups: saved.take_directory(:lines) }
   for wanted in 0..=key + 1 {
     at = plain.partition_point(row => row[0] < wanted)
     expect rows.around(saved, row => row[0] < wanted) == (plain.get(at - 1), plain.get(at))

@@ -2,7 +2,7 @@
 // order, where each section ends, and last a CRC-64 of all that's before it.
 //
 // Opening checks every byte, on all cores, but keeps only the small sections. The large ones are
-// read again a few bytes at a time, as they're needed.
+// read again a row at a time, as they're needed, and each row is checked again then.
 import cores
 import crc
 import file_changes
@@ -12,23 +12,25 @@ import ./numbers { Numbers }
 pub const signature = "unfamiliar index\n"
 pub const header = "unfamiliar index\nformat 2\n"
 
-pub table Section | is_kept: Bool {
-  text            | false
-  text_starts     | true
-  spellings       | true
-  spelling_starts | true
-  word_slots      | true
-  names           | true
-  name_starts     | true
-  document_starts | true
-  lines           | false
-  line_fences     | true
-  first_places    | true
-  first_followers | true
-  links           | false
-  link_fences     | true
-  branches        | false
-  branch_starts   | true
+pub table Section  | is_kept: Bool {
+  text             | false
+  text_directory   | true
+  spellings        | true
+  spelling_starts  | true
+  word_slots       | true
+  names            | true
+  name_starts      | true
+  document_starts  | true
+  lines            | false
+  line_directory   | true
+  line_fences      | true
+  first_places     | true
+  first_followers  | true
+  links            | false
+  link_directory   | true
+  link_fences      | true
+  branches         | false
+  branch_directory | true
 }
 
 const footer_size = 8 * Section.all.size + 8
@@ -39,14 +41,27 @@ pub table Unreadable | message: Str {
   other_version      | "the index is from another version, so make it again"
 }
 
-// Some rows of a section, and where each starts in `bytes`.
-pub data Rows { bytes: List<u8> = [], starts: List<Int> = [] }
+// Some rows of a section, with where each starts in `bytes` and its CRC-32C.
+pub type Rows { pub readonly bytes: List<u8>, pub readonly starts: List<Int>, checksums: List<u32> }
+
+pub fn Rows.new(take bytes: List<u8>, take starts: List<Int>) -> Rows {
+  checksums = List.filled_by(starts.size, i => {
+    crc.crc32c(0, bytes[starts[i]..starts.get(i + 1) else bytes.size])
+  })
+
+  Rows { bytes, starts, checksums }
+}
+
+// Has the start and then the checksum of each row of a section, and last the section's size.
+pub type Directory { rows: Section, entries: Numbers }
+
+pub inline fn Directory.start_of(self, row: Int) -> Int { @entries.at(2 * row) }
 
 // Each begins the next section, or goes on with the last.
 pub type Chunk =
   | bytes(Section, List<u8>)
   | rows(Section, Rows)
-  | row_starts(Section)  // where each row of the section before starts, and where the last ends
+  | directory(Section)  // of the section before it
 
 pub trait Sink { add(edit self, bytes: [u8]) fails io.Error }
 
@@ -66,7 +81,7 @@ pub type Writer<S> {
   size: Size = 0,
   checksum: u64 = 0,
   starts: List<Int> = [],  // of the sections so far
-  row_starts: List<Int> = [],
+  directory: List<Int> = [],
 }
 
 pub fn Writer.new<S: Sink>(take sink: S) -> Writer<S> {
@@ -83,13 +98,17 @@ pub fn Writer.put<S: Sink>(edit self, chunk: Chunk) {
     }
     :rows(section, rows) => {
       @enter(section)
-      for start in rows.starts { @row_starts.push(@size - @starts[Int(section)] + start) }
+      for i, start in rows.starts {
+        @directory.push(@size - @starts[Int(section)] + start)
+        @directory.push(rows.checksums[i])
+      }
+
       @write(rows.bytes)
     }
-    :row_starts(section) => {
+    :directory(section) => {
       @enter(section)
-      @row_starts.push(@size - @starts[Int(section) - 1])
-      @write(Numbers.of(@row_starts.take()).bytes)
+      @directory.push(@size - @starts[Int(section) - 1])
+      @write(Numbers.of(@directory.take()).bytes)
     }
   }
 }
@@ -134,7 +153,7 @@ pub fn open(take source: Source) -> Storage {
   starts: List<Int> = [header.size] + footer[..footer_size - 8].load_le64s(end => Int.wrap(end))
   if not starts.is_sorted() or starts.last() != size - footer_size { fail Unreadable.damaged }
 
-  pieces = pieces_of(starts, size - 8)
+  pieces = pieces_of(starts)
   results = if size <= piece_size {
     pieces.map(piece => source.check(piece))
   } else {
@@ -147,12 +166,13 @@ pub fn open(take source: Source) -> Storage {
     if pieces[i].kept_as is some(section) { kept[Int(section)] = bytes }
   }
 
+  checksum = crc.crc64(checksum, footer[..footer_size - 8])
   if checksum != footer.load_le64(footer_size - 8) { fail Unreadable.damaged }
   Storage { source, starts, kept }
 }
 
-// Divides all the bytes before `end` among pieces.
-fn pieces_of(starts: [Int], end: Int) -> List<Piece> {
+// Divides all the bytes before the footer among pieces.
+fn pieces_of(starts: [Int]) -> List<Piece> {
   var pieces: List<Piece> = [Piece { start: 0, end: starts[0] }]
   for i, section in Section.all {
     if section.is_kept {
@@ -164,7 +184,6 @@ fn pieces_of(starts: [Int], end: Int) -> List<Piece> {
     }
   }
 
-  pieces.push(Piece { start: starts[Section.all.size], end })
   pieces
 }
 
@@ -234,15 +253,19 @@ pub fn Storage.take_numbers(edit self, section: Section) -> Numbers {
   Numbers.from_bytes(@take_section(section))
 }
 
-// Call this after the last read, since a file that's overwritten isn't the one that was checked.
-pub fn Storage.fail_if_changed(self) {
-  if @source is :disk(file, stat, _) and file.stat() != stat { fail file.error(:changed) }
+pub fn Storage.take_directory(edit self, rows: Section) -> Directory {
+  Directory { rows, entries: @take_numbers(Section.all[Int(rows) + 1]) }
 }
 
-// Returns the bytes start..end of a section, and then eight more, so that a number can be loaded
-// from any of them.
-pub fn Storage.read_padded(self, section: Section, start: Int, end: Int) -> List<u8> {
-  require 0 <= start <= end <= @starts[Int(section) + 1] - @starts[Int(section)]
+// Returns the rows first..end, and then eight more bytes, so that a number can be loaded from
+// anywhere in them. They're checked, since the file may have changed since it was opened.
+pub fn Storage.read_rows(self, directory: Directory, first: Int, end: Int) -> List<u8> {
+  (section_start, start) = (@starts[Int(directory.rows)], directory.start_of(first))
+  bytes = @source.read(section_start + start, section_start + directory.start_of(end) + 8)
+  for number in first..end {
+    row = bytes[directory.start_of(number) - start..directory.start_of(number + 1) - start]
+    if crc.crc32c(0, row) != directory.entries.at(2 * number + 1) { fail Unreadable.damaged }
+  }
 
-  @source.read(@starts[Int(section)] + start, @starts[Int(section)] + end + 8)
+  bytes
 }
