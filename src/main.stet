@@ -1,5 +1,6 @@
 // The command line of `unfamiliar`.
 import cli
+import file_changes
 import io
 import system
 import ./documents
@@ -38,9 +39,25 @@ const exit_marked: u8 = 1
 const exit_trouble: u8 = 2
 const exit_closed_pipe: u8 = 141  // A shell gives this code to a program that SIGPIPE ends.
 
+// The only files that change are those that these two calls save, and only `make_index` saves any.
+claim never uses files except [
+  files.read,
+  io.save,
+  file_changes.save_by_writer,
+  file_changes.Writer.add,
+]
+
+claim never uses files except [files.read, make_index]
+
 fn make_index(sources: [cli.File], out: cli.File) -> u8 {
-  // Nothing is saved unless the place for it was checked.
-  claim before index.save(_, _, _) { check_destination returned _ }
+  // Nothing is saved anywhere but at `out`, and nothing until that place has been checked.
+  claim before io.save(path, _, _) {
+    path == out.path() and check_destination(sources, out) returned _
+  }
+
+  claim before file_changes.save_by_writer(path, _, _) {
+    path == out.path() and check_destination(sources, out) returned _
+  }
 
   check_destination(sources, out)
   entries = sources.flat_map(source => documents.list(source.path(), source.text()))
@@ -62,6 +79,23 @@ fn make_index(sources: [cli.File], out: cli.File) -> u8 {
 }
 
 fn check_destination(sources: [cli.File], out: cli.File) {
+  // A place passes only if it's outside all of the library.
+  claim if succeeds {
+    every source in sources { io.is_within(out.path(), source.path()) returned false }
+  }
+
+  // A file that has anything in it passes only if it begins as an index does.
+  claim if succeeds {
+    any io.stat(path) returned found {
+      path == out.path()
+        and if found is some(stat) and stat.kind is :file and stat.size > 0 {
+          any io.File.read_exact(file, at, _) returned start {
+            file.name == path.display() and at == 0 and start == storage.signature.bytes
+          }
+        }
+    }
+  }
+
   if sources.any(source => io.is_within(out.path(), source.path())) {
     fail Refused { name: out.text(), reason: "the index has to be outside the library" }
   }
