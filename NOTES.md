@@ -32,6 +32,8 @@
 - In a folder, hidden files are left out silently, and links and special files with a message.
 - The index can't be saved inside the library, or over a file that has anything but an index in it.
 - Damage anywhere in an index stops a check, even where the draft wouldn't have led.
+- An index whose checksums are right is still refused as damaged where a check finds that its parts
+  disagree. A check doesn't look for that.
 - A check goes on with the index that it opened if `index` replaces that. If something else
   overwrites a part that the check has yet to read, that counts as damage.
 - An index holds at most 2,147,483,647 words, less one for each document and one more.

@@ -10,7 +10,7 @@ import ./branches { Branch, Graph, Shape, long_length }
 import ./library { WordId }
 import ./numbers { Numbers }
 import ./sorted_rows { RowWriter, SortedRows }
-import ./storage { Directory, Storage }
+import ./storage { Directory, Storage, Unreadable }
 
 pub type Automaton {
   first_places: Numbers,
@@ -38,7 +38,8 @@ pub data State { end: Int, length: Int }
 
 // Takes the root's edge for this word. Also returns the word that goes straight on from there.
 pub inline fn Automaton.from_root(self, word: WordId) -> (State, WordId) {
-  (State { end: @first_places.at(word) + 1, length: 1 }, u32(@first_followers.at(word)))
+  follower = u32.of(@first_followers.look_up(word)) else fail Unreadable.damaged
+  (State { end: @first_places.look_up(word) + 1, length: 1 }, follower)
 }
 
 // Lists the branches for this word from the run and its suffixes that have the same end. Those that

@@ -11,7 +11,7 @@ import ./numbers { Numbers }
 import ./parallel_builder
 import ./saved_text
 import ./sorted_rows { RowWriter }
-import ./storage { Chunk, InMemory, OnDisk, Sink, Storage, Writer }
+import ./storage { Chunk, InMemory, OnDisk, Sink, Storage, Unreadable, Writer }
 
 pub type Index { pub readonly approved: Library, pub readonly graph: Automaton }
 
@@ -138,6 +138,8 @@ pub fn decode(take saved: List<u8>) -> Index {
 
 fn Index.of(take saved: Storage) -> Index {
   document_starts = saved.take_numbers(:document_starts)
-  graph = Automaton.take_from(edit saved, document_starts.at(document_starts.size - 1))
+  text_size = document_starts.look_up(document_starts.size - 1)
+  if text_size > library.max_text_size { fail Unreadable.damaged }
+  graph = Automaton.take_from(edit saved, text_size)
   Index { approved: Library.of(saved, document_starts), graph }
 }

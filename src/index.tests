@@ -1,5 +1,7 @@
+import crc
 import xxh
 import ./helpers
+import ./report
 import ./storage { signature }
 
 fn saved_form(numbered: Numbered) -> List<u8> { encode(numbered, build_graph(numbered)) }
@@ -41,4 +43,23 @@ test "an intact file with other contents is refused" {
   var saved = concat([signature, "something else"])
   saved.put_le64(xxh.xxh64(saved))
   expect decode(saved) fails storage.Unreadable.other_version
+}
+
+const demo_supply: [u8] = embed "../demo/approved/supply.txt"
+const demo_trial: [u8] = embed "../demo/approved/trial.txt"
+const demo_draft: [u8] = embed "../demo/draft.txt"
+
+test "an index with any bit flipped and its last checksum mended never panics a check" {
+  set_time_limit(120s)
+  (supply, trial) = (demo_supply.utf8_lossy(), demo_trial.utf8_lossy())
+  saved = saved_form(helpers.numbered([("supply.txt", supply), ("trial.txt", trial)]))
+  (bit, end) = (each(0..8), saved.size - 8)
+  for at in storage.header.size..end {
+    var forged = copy saved
+    forged[at] ^= u8(1) << bit
+    forged.store_le64(end, crc.crc64(0, forged[..end]))
+    _ = report.of(decode(forged), demo_draft.utf8_lossy(), 8) catch storage.Unreadable(reason) {
+      expect reason == :damaged
+    }
+  }
 }

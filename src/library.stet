@@ -4,7 +4,7 @@ import ./numbers { Numbers }
 import ./packed_text
 import ./saved_text { SavedText }
 import ./sorted_rows { SortedRows }
-import ./storage { Storage }
+import ./storage { Storage, Unreadable }
 import ./vocabulary { Vocabulary }
 
 pub type WordId = u32
@@ -41,7 +41,7 @@ pub fn Library.of(take saved: Storage, take document_starts: Numbers) -> Library
     slots: saved.take_numbers(:word_slots),
   }
 
-  width = packed_text.width_for(u32(vocabulary.starts.size - 1))
+  width = packed_text.width_for(u32.of(vocabulary.starts.size - 1) else fail Unreadable.damaged)
   text = SavedText { rows: saved.take_directory(:text), width }
   documents = Documents {
     names: saved.take_section(:names),
@@ -108,6 +108,11 @@ pub inline fn Excerpt.end(self) -> Int { @start + @words.size }
 
 pub inline fn Excerpt.word_at(self, position: Int) -> WordId { @words[position - @start] }
 
+// A search that stops at the first boundary can only leave the text if that's damaged.
+pub inline fn Excerpt.has_boundary_at(self, position: Int) -> Bool {
+  (@words.get(position - @start) else fail Unreadable.damaged) == boundary
+}
+
 pub inline fn Excerpt.slice(self, start: Int, end: Int) -> [WordId]? {
   @words.slice(start - @start, end - @start)
 }
@@ -115,6 +120,7 @@ pub inline fn Excerpt.slice(self, start: Int, end: Int) -> [WordId]? {
 // Reads as many of the words from..to as the text has, and up to `spare` more if they're at hand.
 pub fn Library.excerpt(self, from: Int, to: Int, spare: Int = 0) -> Excerpt {
   start = max(from, 0)
+  if start > @text_size { fail Unreadable.damaged }
   Excerpt { start, words: @text.words(@saved, start, to, min(to + spare, @text_size)) }
 }
 
@@ -130,17 +136,15 @@ pub fn Library.has_at(self, start: Int, wording: [WordId]) -> Bool {
 }
 
 pub fn Library.spelling_of(self, word: WordId) -> Str {
-  @vocabulary.spelling_of(word).utf8() else panic("a saved word isn't UTF-8")
+  @vocabulary.spelling_of(word).utf8() else fail Unreadable.damaged
 }
 
 // Says where to find the words start..end of the text, which have to be in one document.
 pub fn Library.cite(self, start: Int, end: Int) -> Citation {
-  document = @document_at(start)
-  name_starts = @documents.name_starts
-  name = @documents.names[name_starts.at(document)..name_starts.at(document + 1)]
+  name = numbers.part_of(@documents.names, @documents.name_starts, @document_at(start))
   (first_line, line_end) = @line_at(start)
   Citation {
-    document: name.utf8() else panic("a saved name isn't UTF-8"),
+    document: name.utf8() else fail Unreadable.damaged,
     first_line,
     last_line: if end <= line_end { first_line } else { @line_at(end - 1).0 },
   }
@@ -154,6 +158,6 @@ pub fn Library.document_at(self, position: Int) -> Int {
 // Returns the number of the line that has this position, and where the next line's words start.
 fn Library.line_at(self, position: Int) -> (Size, Int) {
   (some(line), next) =
-    @documents.lines.around(@saved, row => row[0] <= position) else panic("a word has no line")
-  (line[1], next.map(row => row[0]) else @text_size)
+    @documents.lines.around(@saved, row => row[0] <= position) else fail Unreadable.damaged
+  (Size.of(line[1]) else fail Unreadable.damaged, next.map(row => row[0]) else @text_size)
 }

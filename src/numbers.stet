@@ -1,5 +1,6 @@
 // A list of numbers that's read from its saved bytes as they are, with no decoding.
 import ./packed_text { bits_from, mask }
+import ./storage { Unreadable }
 
 // The bytes begin with the size, in seven bytes, and then the width.
 const header_bits = 64
@@ -8,10 +9,12 @@ pub type Numbers { pub readonly bytes: List<u8>, pub readonly size: Size, width:
 
 type Width = Int where 0 <= it <= 56
 
+inline fn saved_size(size: Size, width: Width) -> Int { (header_bits + size * width) / 8 + 8 }
+
 // `value(i)` has to be from 0 to `largest`.
 pub inline fn Numbers.filled_by(size: Size, largest: Int, value: fn(Int) -> Int) -> Numbers {
   width = u64(largest).bit_width()
-  var bytes = List.filled((header_bits + size * width) / 8 + 8, u8(0))
+  var bytes = List.filled(saved_size(size, width), u8(0))
   bytes.store_le64(0, u64(size) | (u64(width) << 56))
   packed_text.pack(edit bytes[8..], size, width, i => u64(value(i)))
   Numbers { bytes, size, width }
@@ -22,13 +25,29 @@ pub fn Numbers.of(values: [Int]) -> Numbers {
 }
 
 pub fn Numbers.from_bytes(take bytes: List<u8>) -> Numbers {
-  Numbers { size: Int(bytes.load_le64(0) & mask(56)), width: bytes[7], bytes }
+  header = bytes.le64(0) else fail Unreadable.damaged
+  size = Int(header & mask(56))
+  width = Width.of(bytes[7]) else fail Unreadable.damaged
+  if bytes.size != saved_size(size, width) { fail Unreadable.damaged }
+  Numbers { size, width, bytes }
 }
 
 pub inline fn Numbers.at(self, i: Int) -> Int {
   require 0 <= i < @size
 
   Int(bits_from(@bytes, header_bits + i * @width) & mask(@width))
+}
+
+// Like `at`, for an `i` that was itself read from the index.
+pub inline fn Numbers.look_up(self, i: Int) -> Int {
+  if 0 <= i < @size { @at(i) } else { fail Unreadable.damaged }
+}
+
+// Returns part `i` of some bytes, given where each part starts and where the last one ends.
+pub inline fn part_of(bytes: [u8], starts: Numbers, i: Int) -> [u8] {
+  from bytes
+
+  bytes.slice(starts.look_up(i), starts.look_up(i + 1)) else fail Unreadable.damaged
 }
 
 // Returns the first of 0..count that `is_before` is false of, or `count`.

@@ -2,6 +2,7 @@
 import ./automaton { Automaton }
 import ./library { Excerpt, Library, WordId, boundary }
 import ./runs { Run }
+import ./storage { Unreadable }
 
 pub type MinWords = Int where it >= 1, "has to be at least 1"
 
@@ -45,9 +46,7 @@ pub fn find(
   for i, excerpt in take excerpts { chosen[i].excerpt = excerpt }
 
   // Nothing is called familiar on the automaton's word alone.
-  if not chosen.all(passage => is_familiar(passage, draft, min_words)) {
-    panic("a passage doesn't match its source")
-  }
+  if not chosen.all(passage => is_familiar(passage, draft, min_words)) { fail Unreadable.damaged }
 
   for i in 1..chosen.size {
     if chosen[i - 1].end > chosen[i].start { panic("two passages overlap") }
@@ -202,7 +201,7 @@ fn source_after(neighbor: Passage, passage: Passage, approved: Library, draft: [
   nearest = neighbor.source_end()
   nearby = approved.excerpt(nearest, nearest + max_skipped + sample.size)
   for start in nearest..=nearest + max_skipped {
-    if nearby.word_at(start) == boundary { break }
+    if nearby.has_boundary_at(start) { break }
     if nearby.slice(start, start + sample.size) != sample { continue }
     if start == passage.source or approved.has_at(start, wording) { return start }
   }
@@ -216,7 +215,7 @@ fn source_before(neighbor: Passage, passage: Passage, approved: Library, draft: 
   nearest = neighbor.source
   nearby = approved.excerpt(nearest - max_skipped - sample.size, nearest)
   for end in reverse max(nearest - max_skipped, wording.size)..nearest + 1 {
-    if nearby.word_at(end - 1) == boundary { break }
+    if nearby.has_boundary_at(end - 1) { break }
     if nearby.slice(end - sample.size, end) != sample { continue }
     if approved.has_at(end - wording.size, wording) { return end - wording.size }
   }

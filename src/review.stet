@@ -82,15 +82,15 @@ fn gap_between(
   dropped = dropped_between(approved, before, after)
   if wording.start < wording.end { return :new(wording, dropped) }
 
-  // This is the source's next word beyond the edge of the draft.
-  beyond = match (before, after) {
+  // This looks at the source's next word beyond the edge of the draft.
+  is_whole = match (before, after) {
     (some(_), some(_)) => return :join(dropped)
-    (none, some(first)) => first.excerpt.word_at(first.source - 1)
-    (some(last), none) => last.excerpt.word_at(last.source_end())
+    (none, some(first)) => first.excerpt.has_boundary_at(first.source - 1)
+    (some(last), none) => last.excerpt.has_boundary_at(last.source_end())
     (none, none) => panic("the draft has no words")
   }
 
-  if beyond == boundary { :unmarked } else { :cut }
+  if is_whole { :unmarked } else { :cut }
 }
 
 fn dropped_between(approved: Library, before: read Passage?, after: read Passage?) -> Span? {

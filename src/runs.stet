@@ -2,6 +2,7 @@
 import ./automaton { Automaton, State }
 import ./branches { long_length }
 import ./library { Excerpt, Library, WordId, unknown }
+import ./storage { Unreadable }
 
 // `source_end` is where the run first ends in the library's text. If no run that ends at a word is
 // long enough, both numbers are 0.
@@ -114,6 +115,7 @@ fn Cursor.follow(edit self, start: Int, to: Int) -> Int {
 
 inline fn Cursor.begin(edit self, start: Int) {
   (run, follower) = @graph.from_root(@draft[start])
+  if run.end > @approved.text_size { fail Unreadable.damaged }
   (@run, @at) = (run, start + 1)
   @ahead.start = run.end
   @ahead.words.clear()

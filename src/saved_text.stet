@@ -5,7 +5,7 @@
 import ./copies { Copied }
 import ./library { WordId }
 import ./packed_text { PackedText, Width }
-import ./storage { Directory, Rows, Storage }
+import ./storage { Directory, Rows, Storage, Unreadable }
 
 const row_words = 256
 const copy_bytes = 6
@@ -105,7 +105,9 @@ simd fn SavedText.read_originals(
 
 // The words from..to are packed from `bit` on. This unpacks those that `words` has a place for.
 inline fn unpack(row: [u8], bit: Int, width: Width, from: Int, to: Int, edit words: [WordId]) {
-  for i in max(from, 0)..min(to, words.size) {
+  (first, end) = (max(from, 0), min(to, words.size))
+  if first < end and bit + (end - from) * width > 8 * (row.size - 8) { fail Unreadable.damaged }
+  for i in first..end {
     words[i] = u32(packed_text.bits_from(row, bit + (i - from) * width) & packed_text.mask(width))
   }
 }

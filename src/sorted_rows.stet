@@ -4,7 +4,7 @@
 // rows are saved as differences, each from the row before.
 import leb128
 import ./numbers { Numbers }
-import ./storage { Directory, Rows, Storage }
+import ./storage { Directory, Rows, Storage, Unreadable }
 
 const group_rows = 64
 
@@ -69,7 +69,7 @@ pub inline fn SortedRows.around<n>(
   while at < bytes.size - 8 {
     last = row
     for k in 0..n {
-      row[k] += leb128.from_zigzag(leb128.read(bytes, edit at) else panic("a row is cut short"))
+      row[k] += leb128.from_zigzag(leb128.read(bytes, edit at) else fail Unreadable.damaged)
     }
 
     if not is_before(row) { return (last, row) }

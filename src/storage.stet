@@ -55,7 +55,7 @@ pub fn Rows.new(take bytes: List<u8>, take starts: List<Int>) -> Rows {
 // Has the start and then the checksum of each row of a section, and last the section's size.
 pub type Directory { rows: Section, entries: Numbers }
 
-pub inline fn Directory.start_of(self, row: Int) -> Int { @entries.at(2 * row) }
+pub inline fn Directory.start_of(self, row: Int) -> Int { @entries.look_up(2 * row) }
 
 // Each begins the next section, or goes on with the last.
 pub type Chunk =
@@ -260,10 +260,13 @@ pub fn Storage.take_directory(edit self, rows: Section) -> Directory {
 // Returns the rows first..end, and then eight more bytes, so that a number can be loaded from
 // anywhere in them. They're checked, since the file may have changed since it was opened.
 pub fn Storage.read_rows(self, directory: Directory, first: Int, end: Int) -> List<u8> {
-  (section_start, start) = (@starts[Int(directory.rows)], directory.start_of(first))
-  bytes = @source.read(section_start + start, section_start + directory.start_of(end) + 8)
+  (section_start, section_end) = (@starts[Int(directory.rows)], @starts[Int(directory.rows) + 1])
+  (from, to) = (directory.start_of(first), directory.start_of(end))
+  if from > to or to > section_end - section_start { fail Unreadable.damaged }
+  bytes = @source.read(section_start + from, section_start + to + 8)
   for number in first..end {
-    row = bytes[directory.start_of(number) - start..directory.start_of(number + 1) - start]
+    (start, next) = (directory.start_of(number), directory.start_of(number + 1))
+    row = bytes[..to - from].slice(start - from, next - from) else fail Unreadable.damaged
     if crc.crc32c(0, row) != directory.entries.at(2 * number + 1) { fail Unreadable.damaged }
   }
 

@@ -2,6 +2,7 @@
 import xxh
 import ./library { WordId, unknown }
 import ./numbers { Numbers }
+import ./storage { Unreadable }
 import ./words { Word }
 
 // A word of up to 11 bytes is its own key, with its size in the top byte. A longer one's key is a
@@ -166,7 +167,7 @@ pub fn Spellings.to_vocabulary(self) -> Vocabulary {
 }
 
 pub inline fn Vocabulary.spelling_of(self, word: WordId) -> [u8] {
-  @spellings[@starts.at(word)..@starts.at(word + 1)]
+  numbers.part_of(@spellings, @starts, word)
 }
 
 // Looks up the words of a text. What each lookup will read is loaded first, a batch at a time.
@@ -174,8 +175,8 @@ pub simd fn Vocabulary.ids_of(self, text: [u8], all: [Word]) -> List<WordId> {
   var ids = List<WordId>()
   for batch in all.chunks(64) {
     homes = batch.map(word => key_of(text, word.start, word.end).home(@slots.size))
-    guesses = homes.map(home => @slots.at(home))
-    for guess in guesses { @spellings.prefetch(@starts.at(guess)) }
+    guesses = homes.map(home => @slots.look_up(home))
+    for guess in guesses { @spellings.prefetch(@starts.look_up(guess)) }
     for word in batch { ids.push(@id_of(text[word.start..word.end])) }
   }
 
@@ -184,13 +185,15 @@ pub simd fn Vocabulary.ids_of(self, text: [u8], all: [Word]) -> List<WordId> {
 
 pub fn Vocabulary.id_of(self, spelling: [u8]) -> WordId {
   // A word is never taken for one that's spelled differently.
-  claim result == unknown or @spelling_of(result) == spelling
+  claim if succeeds { result == unknown or @spelling_of(result) == spelling }
 
   var at = slow_key_of(spelling).home(@slots.size)
-  loop {
-    word = u32(@slots.at(at))
+  for _ in 0..@slots.size {
+    word = u32.of(@slots.at(at)) else fail Unreadable.damaged
     if word == 0 { return unknown }
     if @spelling_of(word) == spelling { return word }
     at = if at + 1 == @slots.size { 0 } else { at + 1 }
   }
+
+  fail Unreadable.damaged  // A vocabulary is saved with empty slots.
 }
