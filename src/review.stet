@@ -65,19 +65,40 @@ pub fn of(approved: Library, graph: Automaton, draft: [WordId], min_words: MinWo
   }
 
   familiar = passages.find(approved, graph, draft, min_words)
-  gaps = List.filled_by(familiar.size + 1, i => {
-    gap_between(approved, familiar.get(i - 1), familiar.get(i), draft.size)
-  })
+  var gaps = List<Gap>()
+  for i in 0..familiar.size + 1 {
+    invariant gaps.size == i and every k in 0..i { is_gap(gaps[k], familiar, k, draft.size) }
+
+    gaps.push(gap_before(approved, familiar, i, draft.size))
+  }
 
   Review { familiar, gaps }
 }
 
-fn gap_between(
-  approved: Library,
-  before: read Passage?,
-  after: read Passage?,
-  draft_size: Size,
-) -> Gap {
+spec fn is_gap(gap: Gap, familiar: [Passage], i: Int, draft_size: Int) -> Bool {
+  require 0 <= i <= familiar.size
+
+  start = if i == 0 { 0 } else { familiar[i - 1].end }
+  end = if i == familiar.size { draft_size } else { familiar[i].start }
+  if start < end {
+    return gap is :new(wording, _) and wording.start == start and wording.end == end
+  }
+
+  if 0 < i < familiar.size { return gap is :join(_) }
+  if familiar.size == 0 { return false }
+  passage = familiar[max(i - 1, 0)]
+  beyond = if i == 0 { passage.source - 1 } else { passage.source + passage.end - passage.start }
+  word = passage.excerpt.words.get(beyond - passage.excerpt.start) else return false
+  if word == boundary { gap is :unmarked } else { gap is :cut }
+}
+
+// Returns the gap before passage `i`, or the one at the end.
+fn gap_before(approved: Library, familiar: [Passage], i: Size, draft_size: Size) -> Gap {
+  require i <= familiar.size
+  claim if succeeds { is_gap(result, familiar, i, draft_size) }
+
+  before = familiar.get(i - 1)
+  after = familiar.get(i)
   wording = Span { start: before?.end else 0, end: after?.start else draft_size }
   dropped = dropped_between(approved, before, after)
   if wording.start < wording.end { return :new(wording, dropped) }
