@@ -128,18 +128,22 @@ pub fn join(take shards: List<Shard>, max_size: Int = max_text_size) -> Numbered
   }
 
   spellings = interner.into_spellings()
-  text = PackedText.filled_by(size, spellings.count(), (start, edit part) => {
-    renumber(pieces, renumberings, start, edit part)
+  text = PackedText.filled_by(size, spellings.count(), (start, end) => {
+    renumber(pieces, renumberings, start, end)
   })
 
   pieces = []
   Numbered { copied: copies.find(text), text, spellings, first_places, documents, lines }
 }
 
-// Fills `part` with the joined text from `start` on.
-simd fn renumber(pieces: [Piece], renumberings: [List<WordId>], start: Int, edit part: [WordId]) {
-  if start == 0 { part[0] = boundary }
-  end = start + part.size
+// Returns the words start..end of the joined text.
+simd fn renumber(
+  pieces: [Piece],
+  renumberings: [List<WordId>],
+  start: Int,
+  end: Int,
+) -> List<WordId> {
+  var part = List.filled(end - start, boundary)
   for piece in pieces[pieces.partition_point(each => each.start + each.text.size <= start)..] {
     if piece.start >= end { break }
     renumbering = renumberings[piece.shard][..]
@@ -147,4 +151,6 @@ simd fn renumber(pieces: [Piece], renumberings: [List<WordId>], start: Int, edit
       part[at - start] = renumbering[piece.text.word_at(at - piece.start)]
     }
   }
+
+  part
 }

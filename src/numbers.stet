@@ -1,5 +1,6 @@
 // A list of numbers that's read from its saved bytes as they are, with no decoding.
-import ./packed_text { bits_from, mask }
+import cursor/low_bits
+import ./packed_text { field_at, mask, unpacked }
 import ./storage { Unreadable }
 
 // The bytes begin with the size, in seven bytes, and then the width.
@@ -11,16 +12,34 @@ type Width = Int where 0 <= it <= 56
 
 inline fn saved_size(size: Size, width: Width) -> Int { (header_bits + size * width) / 8 + 8 }
 
+pub spec fn Numbers.value(self, i: Int) -> Int {
+  opaque
+
+  claim result >= 0
+
+  low_bits.number_at(@bytes, header_bits + i * @width, @width)
+}
+
 // `value(i)` has to be from 0 to `largest`.
 pub inline fn Numbers.filled_by(size: Size, largest: Int, value: fn(Int) -> Int) -> Numbers {
+  claim result.size == size and every i in 0..size { result.value(i) == value(i) }
+
   width = u64(largest).bit_width()
   var bytes = List.filled(saved_size(size, width), u8(0))
   bytes.store_le64(0, u64(size) | (u64(width) << 56))
   packed_text.pack(edit bytes[8..], size, width, i => u64(value(i)))
+  prove every i in 0..size {
+    low_bits.number_at(bytes, header_bits + i * width, width) == unpacked(bytes[8..], width, i)
+  } by {
+    low_bits.slice_has_same_number(bytes, 8, bytes.size, i * width, width)
+  }
+
   Numbers { bytes, size, width }
 }
 
 pub fn Numbers.of(values: [Int]) -> Numbers {
+  claim result.size == values.size and every i in 0..values.size { result.value(i) == values[i] }
+
   Numbers.filled_by(values.size, values.max() else 0, i => values[i])
 }
 
@@ -34,12 +53,15 @@ pub fn Numbers.from_bytes(take bytes: List<u8>) -> Numbers {
 
 pub inline fn Numbers.at(self, i: Int) -> Int {
   require 0 <= i < @size
+  claim result == @value(i)
 
-  Int(bits_from(@bytes, header_bits + i * @width) & mask(@width))
+  Int(field_at(@bytes, header_bits + i * @width, @width))
 }
 
 // Like `at`, for an `i` that was itself read from the index.
 pub inline fn Numbers.look_up(self, i: Int) -> Int {
+  claim if succeeds { 0 <= i < @size and result == @value(i) }
+
   if 0 <= i < @size { @at(i) } else { fail Unreadable.damaged }
 }
 

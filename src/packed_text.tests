@@ -34,9 +34,7 @@ test "a text that's packed in chunks is the same" {
     for kinds in [1, 5, 100_003] {
       words = List.filled_by(size, i => u32(i * i % kinds))
       expect PackedText.of(words, u32(kinds))
-        == PackedText.filled_by(size, u32(kinds), (start, edit part) => {
-          part.copy_from(words[start..start + part.size])
-        })
+        == PackedText.filled_by(size, u32(kinds), (start, end) => copy words[start..end])
     }
   }
 }
