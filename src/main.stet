@@ -49,6 +49,9 @@ claim never uses files except [
 
 claim never uses files except [files.read, make_index]
 
+// An index's bytes only come from these two calls, which check them.
+claim never uses storage.Source.read_into except [storage.open, storage.Storage.read_rows]
+
 fn make_index(sources: [cli.File], out: cli.File) -> u8 {
   // Nothing is saved anywhere but at `out`, and nothing until that place has been checked.
   claim before io.save(path, _, _) {

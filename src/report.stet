@@ -7,6 +7,7 @@ import ./index { Index }
 import ./library { Library, WordId, boundary }
 import ./passages { MinWords, Passage }
 import ./review { Review, Span }
+import ./storage
 import ./words { Word }
 
 pub data Report { text: Text, is_unmarked: Bool }
@@ -35,6 +36,8 @@ type Printer {
 
 // Returns none if the draft has no words.
 pub fn of(known: Index, draft: Str, min_words: MinWords, has_color: Bool = false) -> Report? {
+  claim never uses files except [storage.Storage.read_rows, storage.Storage.reopened]
+
   draft_words = words.split(draft)
   if draft_words.is_empty() { return none }
   ids = known.approved.map_parts(draft_words.size, 1000, (own, start, end) => {

@@ -3,6 +3,8 @@
 //
 // Opening checks every byte, on all cores, but keeps only the small sections. The large ones are
 // read again a row at a time, as they're needed, and each row is checked again then.
+part proofs/storage
+
 import cores
 import crc
 import file_changes
@@ -55,7 +57,14 @@ pub fn Rows.new(take bytes: List<u8>, take starts: List<Int>) -> Rows {
 // Has the start and then the checksum of each row of a section, and last the section's size.
 pub type Directory { rows: Section, entries: Numbers }
 
-pub inline fn Directory.start_of(self, row: Int) -> Int { @entries.look_up(2 * row) }
+pub spec fn Directory.start(self, row: Int) -> Int { @entries.value(2 * row) }
+pub spec fn Directory.checksum(self, row: Int) -> Int { @entries.value(2 * row + 1) }
+
+pub inline fn Directory.start_of(self, row: Int) -> Int {
+  claim if succeeds { result == @start(row) }
+
+  @entries.look_up(2 * row)
+}
 
 // Each begins the next section, or goes on with the last.
 pub type Chunk =
@@ -136,17 +145,92 @@ fn Writer.write<S: Sink>(edit self, bytes: [u8]) {
 // A file's Stat is from before any of it was read.
 pub type Source = memory(Frozen<List<u8>>) | disk(io.File, io.Stat, Path)
 
-pub type Storage { source: Source, starts: List<Int>, kept: List<List<u8>> }
+// Whether all that has been read of the source so far agrees with these bytes.
+pub spec fn Source.holds(self, contents: [u8]) -> Bool {
+  match self {
+    :memory(bytes) => bytes == contents
+    :disk(file, stat, _) => stat.size == contents.size and io.holds(file.name, contents)
+  }
+}
+
+// `contents` is all that was read when it was opened.
+pub type Storage {
+  pub readonly source: Source,
+  pub readonly starts: List<Int>,
+  pub readonly contents: ProofOnly<List<u8>>,
+  kept: List<List<u8>>,
+}
+
+const max_list_size = 1 << 48
+
+// Whether all that's been read again is as it was then.
+pub spec fn Storage.is_unchanged(self) -> Bool {
+  @contents.size <= max_list_size and @source.holds(@contents)
+}
+
+// The last eight bytes are the checksum of all the others.
+pub spec fn is_sealed(contents: [u8]) -> Bool {
+  end = contents.size - 8
+  end >= 0 and crc.crc64_of(0, contents[..end]) == little_endian(contents[end..])
+}
+
+// So `open` refuses an index in which any one byte has changed.
+pub proof fn a_changed_byte_breaks_the_seal(contents: [u8], at: Int, byte: u8) {
+  require is_sealed(contents), 0 <= at < contents.size, byte != contents[at]
+  claim not is_sealed(contents.with_item_at(at, byte))
+
+  (end, changed) = (contents.size - 8, contents.with_item_at(at, byte))
+  if at < end {
+    prove changed[..end] == contents[..end].with_item_at(at, byte)
+      and changed[end..] == contents[end..]
+    crc.crc64_shows_change(0, contents[..end], at, byte)
+  } else {
+    prove changed[..end] == contents[..end]
+      and changed[end..][at - end] != contents[end..][at - end]
+    little_endian_same(changed[end..], contents[end..])
+  }
+}
 
 // A core checks this much at a time, through a buffer that stays in its cache.
 const piece_size = 2 << 20
 const buffer_size = 256 << 10
 const crc64 = crc.Crc64.of(0xc96c_5795_d787_0f42)
 
+// std says this of `combine`, but doesn't prove it. So it's a condition here, and is tested.
+spec fn checksums_combine() -> Bool {
+  opaque
+
+  every parts: TwoParts {
+    if parts.second.size <= 1 << 56 {
+      crc64.combine(crc.crc64_of(0, parts.first), crc.crc64_of(0, parts.second), parts.second.size)
+        == crc.crc64_of(0, parts.first + parts.second)
+    }
+  }
+}
+
+spec data TwoParts { first: List<u8>, second: List<u8> }
+
 data Piece { start: Int, end: Int, kept_as: Section? = none }
+
+data Checked { checksum: u64, kept: List<u8>, seen: ProofOnly<List<u8>> }
 
 // The source has to begin with the header.
 pub fn open(take source: Source) -> Storage {
+  // Every byte of the source is read, and goes into the checksum.
+  claim every contents: List<u8> {
+    if succeeds and source.holds(contents) { result.contents == contents }
+  }
+
+  claim if succeeds and checksums_combine() { is_sealed(result.contents) }
+  claim if succeeds { identical(result.source, source) }
+
+  // The sections that are kept are among the bytes that were checked.
+  claim if succeeds {
+    every section in result.kept {
+      any at: Int { appears_at(result.contents, section, at) }
+    }
+  }
+
   size = source.size()
   if size < header.size + footer_size { fail Unreadable.damaged }
   footer = source.read(size - footer_size, size)
@@ -154,32 +238,73 @@ pub fn open(take source: Source) -> Storage {
   if not starts.is_sorted() or starts.last() != size - footer_size { fail Unreadable.damaged }
 
   pieces = pieces_of(starts)
-  results = if size <= piece_size {
-    pieces.map(piece => source.check(piece))
-  } else {
-    cores.map(pieces, piece => source.check(piece))
-  }
-
+  var results = source.check_all(pieces)
   var checksum: u64 = 0, kept = Section.all.map(_ => List<u8>())
-  for i, (piece_checksum, bytes) in take results {
-    checksum = crc64.combine(checksum, piece_checksum, pieces[i].end - pieces[i].start)
-    if pieces[i].kept_as is some(section) { kept[Int(section)] = bytes }
+  spec checks = results
+  spec var seen: [u8] = []
+  proof nothing_has_no_checksum()
+  for i, piece in pieces {
+    invariant seen.size == if i == 0 { 0 } else { pieces[i - 1].end }
+    invariant if checksums_combine() { checksum == crc.crc64_of(0, seen) }
+    invariant every contents: List<u8> {
+      if source.holds(contents) { agrees(contents, 0, seen) }
+    }
+
+    invariant results.size == checks.size
+      and every k in i..checks.size { identical(results[k], checks[k]) }
+    invariant every section in kept {
+      any at: Int { appears_at(seen, section, at) }
+    }
+
+    spec more = results[i].seen
+    prove is_check_of(piece, results[i]) and seen.size == piece.start
+    prove every contents: List<u8> {
+      if source.holds(contents) { agrees(contents, piece.start, more) }
+    }
+
+    checksum = crc64.combine(checksum, results[i].checksum, piece.end - piece.start)
+    prove appears_at(seen + more, results[i].kept, seen.size)
+    prove if checksums_combine() { checksum == crc.crc64_of(0, seen + more) } by {
+      these_combine(seen, more)
+    }
+
+    spec seen = seen + more
+    if piece.kept_as is some(section) { kept[Int(section)] = results[i].kept.take() }
   }
 
   checksum = crc.crc64(checksum, footer[..footer_size - 8])
   if checksum != footer.load_le64(footer_size - 8) { fail Unreadable.damaged }
-  Storage { source, starts, kept }
+  proof checksum_goes_on(seen, footer[..footer_size - 8])
+  proof loads_64(footer, footer_size - 8)
+  prove (seen + footer)[..size - 8] == seen + footer[..footer_size - 8]
+  prove (seen + footer)[size - 8..] == footer[footer_size - 8..footer_size]
+  prove every contents: List<u8> {
+    if source.holds(contents) { agrees(contents, 0, seen + footer) and contents.size == size }
+  }
+
+  Storage { source, starts, contents: proof_only(seen + footer), kept }
 }
 
 // Divides all the bytes before the footer among pieces.
 fn pieces_of(starts: [Int]) -> List<Piece> {
+  proved require starts.size == Section.all.size + 1 and starts[0] >= 0
+  proved require every i in 1..starts.size { starts[i - 1] <= starts[i] }
+  claim covers(result, starts[Section.all.size])
+
   var pieces: List<Piece> = [Piece { start: 0, end: starts[0] }]
   for i, section in Section.all {
+    invariant covers(pieces, starts[i])
+
     if section.is_kept {
       pieces.push(Piece { start: starts[i], end: starts[i + 1], kept_as: section })
     } else {
-      for start in starts[i]..starts[i + 1] by piece_size {
-        pieces.push(Piece { start, end: min(start + piece_size, starts[i + 1]) })
+      var start = starts[i]
+      while start < starts[i + 1] {
+        invariant start <= starts[i + 1] and covers(pieces, start)
+
+        end = min(start + piece_size, starts[i + 1])
+        pieces.push(Piece { start, end })
+        start = end
       }
     }
   }
@@ -187,21 +312,75 @@ fn pieces_of(starts: [Int]) -> List<Piece> {
   pieces
 }
 
-// Returns the piece's checksum, and its bytes if they're to be kept.
-fn Source.check(self, piece: Piece) -> (u64, List<u8>) {
+spec fn covers(pieces: [Piece], size: Int) -> Bool {
+  pieces.size > 0
+    and pieces[0].start == 0
+    and pieces[pieces.size - 1].end == size
+    and (every piece in pieces { 0 <= piece.start <= piece.end <= size })
+    and every i in 1..pieces.size { pieces[i - 1].end == pieces[i].start }
+}
+
+spec fn is_check_of(piece: Piece, checked: Checked) -> Bool {
+  checked.seen.size == piece.end - piece.start
+    and checked.kept.is_prefix_of(checked.seen)
+    and checked.checksum == crc.crc64_of(0, checked.seen)
+}
+
+fn Source.check_all(self, pieces: [Piece]) -> List<Checked> {
+  claim if succeeds {
+    result.size == pieces.size and every i, piece in pieces { is_check_of(piece, result[i]) }
+  }
+
+  claim every contents: List<u8> {
+    if succeeds and @holds(contents) {
+      every i, piece in pieces { agrees(contents, piece.start, result[i].seen) }
+    }
+  }
+
+  if @size() <= piece_size { return pieces.map(piece => @check(piece)) }
+  cores.map(pieces, piece => @check(piece))
+}
+
+fn Source.check(self, piece: Piece) -> Checked {
+  require piece.start <= piece.end
+  claim if succeeds { is_check_of(piece, result) }
+  claim every contents: List<u8> {
+    if succeeds and @holds(contents) { agrees(contents, piece.start, result.seen) }
+  }
+
   if piece.kept_as is not none {
     bytes = @read(piece.start, piece.end)
-    return (crc.crc64(0, bytes), bytes)
+    return Checked { checksum: crc.crc64(0, bytes), seen: proof_only(bytes), kept: bytes }
   }
 
   var checksum: u64 = 0, buffer = List.filled(min(buffer_size, piece.end - piece.start), u8(0))
-  for at in piece.start..piece.end by buffer_size {
+  var at = piece.start
+  spec var seen: [u8] = []
+  proof nothing_has_no_checksum()
+  while at < piece.end {
+    invariant at <= piece.end
+      and seen.size == at - piece.start
+      and checksum == crc.crc64_of(0, seen)
+    invariant every contents: List<u8> {
+      if @holds(contents) { agrees(contents, piece.start, seen) }
+    }
+
     edit chunk = buffer.first_items(piece.end - at)
     @read_into(at, edit chunk)
     checksum = crc.crc64(checksum, chunk)
+    proof checksum_goes_on(seen, chunk)
+    spec seen = seen + chunk
+    at += chunk.size
   }
 
-  (checksum, [])
+  Checked { checksum, kept: [], seen: proof_only(seen) }
+}
+
+// Wherever `contents` has a byte from `start` on, it's this part's.
+spec fn agrees(contents: [u8], start: Int, part: [u8]) -> Bool {
+  every at in max(start, 0)..min(start + part.size, contents.size) {
+    contents[at] == part[at - start]
+  }
 }
 
 fn Source.size(self) -> Int {
@@ -212,8 +391,18 @@ fn Source.size(self) -> Int {
 }
 
 fn Source.read(self, start: Int, end: Int) -> List<u8> {
+  claim if succeeds { result.size == end - start }
+  claim every contents: List<u8> {
+    if succeeds and @holds(contents) { agrees(contents, start, result) }
+  }
+
   var bytes = List.filled(end - start, u8(0))
   for at in 0..bytes.size by buffer_size {
+    invariant bytes.size == end - start
+    invariant every contents: List<u8> {
+      if @holds(contents) { agrees(contents, start, bytes[..at]) }
+    }
+
     @read_into(start + at, edit bytes[at..].first_items(buffer_size))
   }
 
@@ -221,6 +410,10 @@ fn Source.read(self, start: Int, end: Int) -> List<u8> {
 }
 
 inline fn Source.read_into(self, at: Int, edit into: [u8]) {
+  claim every contents: List<u8> {
+    if succeeds and @holds(contents) { agrees(contents, at, into) }
+  }
+
   match self {
     :memory(bytes) => into.copy_from(bytes[at..at + into.size])
     :disk(file, _, _) => if file.read_at(at, edit into) < into.size { fail Unreadable.damaged }
@@ -230,16 +423,27 @@ inline fn Source.read_into(self, at: Int, edit into: [u8]) {
 // Cores that read through one handle slow each other down, so this opens another. It returns none
 // if that fails, or if the file has been replaced, and the caller can then go on with this one.
 pub fn Storage.reopened(self) -> Storage? {
+  claim if succeeds and result is some(own) { own.is_same_as(self) }
+
   source: Source = match @source {
     :memory(bytes) => :memory(bytes)
-    :disk(_, stat, path) => {
+    :disk(first, stat, path) => {
       file = io.open(path) catch _ { return none }
-      if file.stat() != stat { return none }
+      if file.name != first.name or file.stat() != stat { return none }
       :disk(file, stat, path)
     }
   }
 
-  Storage { source, starts: @starts, kept: [] }
+  Storage { source, starts: @starts, contents: @contents, kept: [] }
+}
+
+pub spec fn Storage.is_same_as(self, other: Storage) -> Bool {
+  @contents == other.contents and @starts == other.starts and match (@source, other.source) {
+    (:memory(ours), :memory(theirs)) => ours == theirs
+    (:disk(ours, stat, _), :disk(theirs, their_stat, _)) =>
+      ours.name == theirs.name and stat.size == their_stat.size
+    else => false
+  }
 }
 
 // Moves a kept section out.
@@ -257,13 +461,65 @@ pub fn Storage.take_directory(edit self, rows: Section) -> Directory {
   Directory { rows, entries: @take_numbers(Section.all[Int(rows) + 1]) }
 }
 
-// Returns the rows first..end, and then eight more bytes, so that a number can be loaded from
-// anywhere in them. They're checked, since the file may have changed since it was opened.
+// A row as it was when the source was opened.
+pub spec fn Storage.row(self, directory: Directory, number: Int) -> [u8] {
+  section_start = @starts.get(Int(directory.rows)) else 0
+  part(
+    @contents,
+    section_start + directory.start(number),
+    section_start + directory.start(number + 1),
+  )
+}
+
+// A row of those that were read from row `first` on.
+pub spec fn Directory.row_in(self, bytes: [u8], first: Int, number: Int) -> [u8] {
+  part(bytes, @start(number) - @start(first), @start(number + 1) - @start(first))
+}
+
+spec fn part(bytes: [u8], start: Int, end: Int) -> [u8] {
+  if 0 <= start <= end <= bytes.size { bytes[start..end] } else { [] }
+}
+
+// Returns the rows first..end, and then eight zeros, so that a number can be loaded from anywhere
+// in them. They're checked, since the file may have changed since it was opened.
 pub fn Storage.read_rows(self, directory: Directory, first: Int, end: Int) -> List<u8> {
-  (section_start, section_end) = (@starts[Int(directory.rows)], @starts[Int(directory.rows) + 1])
+  // Nothing is returned but those zeros, and rows that have the right checksums.
+  claim if succeeds {
+    result.size >= 8
+      and result.size == directory.start(end) - directory.start(first) + 8
+      and every at in result.size - 8..result.size { result[at] == 0 }
+  }
+
+  claim if succeeds {
+    every number in first..end {
+      directory.start(first)
+          <= directory.start(number)
+          <= directory.start(number + 1)
+          <= directory.start(end)
+        and crc.crc32c_of(0, directory.row_in(result, first, number)) == directory.checksum(number)
+    }
+  }
+
+  claim if succeeds and @is_unchanged() {
+    every number in first..end {
+      directory.row_in(result, first, number) == @row(directory, number)
+    }
+  }
+
+  section_start: Size = @starts[Int(directory.rows)]
   (from, to) = (directory.start_of(first), directory.start_of(end))
-  if from > to or to > section_end - section_start { fail Unreadable.damaged }
-  bytes = @source.read(section_start + from, section_start + to + 8)
+  if from > to or to > @source.size() - footer_size - section_start { fail Unreadable.damaged }
+  var bytes = @source.read(section_start + from, section_start + to + 8)
+  bytes[to - from..].fill(0)
+  prove if @is_unchanged() {
+    section_start + to <= @contents.size
+      and agrees(@contents, section_start + from, bytes[..to - from])
+  }
+
+  prove if @is_unchanged() {
+    bytes[..to - from] == @contents[section_start + from..section_start + to]
+  }
+
   for number in first..end {
     (start, next) = (directory.start_of(number), directory.start_of(number + 1))
     row = bytes[..to - from].slice(start - from, next - from) else fail Unreadable.damaged

@@ -51,3 +51,15 @@ test "a file that has been replaced isn't opened again, and the old one still re
   io.save("all.idx", sample([2]))
   expect opened.reopened() is none and opened.read_rows(rows, 0, 1)[0] == 1
 }
+
+test "checksums combine, as the proof of `open` supposes" (first: List<u8>, start: List<u8>) {
+  second = start + List.filled(each(0, 1000, buffer_size), u8(7))
+  expect crc64.combine(crc.crc64(0, first), crc.crc64(0, second), second.size)
+    == crc.crc64(0, first + second)
+}
+
+test "the unchecked bytes after a row aren't passed on" {
+  var opened = open(on_disk(sample("first")))
+  rows = opened.take_directory(:text)
+  expect opened.read_rows(rows, 0, 1) == concat(["first", [0; 8]])
+}
