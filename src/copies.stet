@@ -11,6 +11,8 @@ pub data Copied { start: u32, end: u32, source: u32 }
 
 pub inline fn Copied.source_end(self) -> u32 { @source + (@end - @start) }
 
+pub inline fn Copied.back(self) -> u32 { @start - @source }
+
 const min_length = 5
 const default_block_size = 1 << 16
 

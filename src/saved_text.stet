@@ -1,14 +1,9 @@
 // The library's text as it's saved, with each copy replaced by a reference to its source.
-//
-// It's in rows of 256 words. A row has the number of its copies, then each one's first and last
-// offsets and how far back its source is, and then the row's other words, packed.
 import ./copies { Copied }
-import ./library { WordId }
+import ./library { WordId, unknown }
 import ./packed_text { PackedText, Width }
 import ./storage { Directory, Rows, Storage, Unreadable }
-
-const row_words = 256
-const copy_bytes = 6
+import ./text_row { Entry, Reference, row_words }
 
 // One core encodes this many rows at a time.
 pub const batch_words = 1024 * row_words
@@ -44,70 +39,139 @@ pub simd fn encode(text: PackedText, copied: [Copied], first: Int) -> Rows {
 
 pub data SavedText { rows: Directory, width: Width }
 
+spec fn SavedText.entry(self, saved: Storage, position: Int) -> Entry {
+  text_row.entry_at(saved.row(@rows, position / row_words), @width, position % row_words)
+}
+
+// The word that was saved at this position. A copy of a copy has none.
+pub spec fn SavedText.word(self, saved: Storage, position: Int) -> Int? {
+  match @entry(saved, position) {
+    :word(word) => some(word)
+    :repeat(back) => if @entry(saved, position - back) is :word(word) { some(word) } else { none }
+  }
+}
+
 // Reads the words start..end. To save a read, it may stop anywhere from position `needed` on.
-pub fn SavedText.words(self, saved: Storage, start: Int, needed: Int, end: Int) -> List<WordId> {
-  var words = List.filled(end - start, WordId(0))
-  if start == end { return words }
-  copied = @read_originals(saved, start, edit words)
-
-  // The parts of a clause on each side of a changed word are read together.
-  for parts in copied.chunks_by(part => part.start - part.source) {
-    first = parts[0]
-    if first.start >= needed {
-      words.truncate(first.start - start)
-      break
-    }
-
-    var source = List.filled(parts[parts.size - 1].end - first.start, WordId(0))
-    _ = @read_originals(saved, first.source, edit source)
-    for part in parts {
-      words[part.start - start..part.end - start].copy_from(
-        source[part.start - first.start..part.end - first.start]
-      )
-    }
+pub fn SavedText.words(self, saved: Storage, start: Size, needed: Int, end: Int) -> List<WordId> {
+  claim if succeeds {
+    min(needed, end) <= start + result.size <= end and not result.has(unknown)
   }
 
+  claim if succeeds and saved.is_unchanged() {
+    every i, word in result { @word(saved, start + i) == Int(word) }
+  }
+
+  if start == end { return [] }
+  var (words, copied) = @read_originals(saved, start, end)
+
+  // The parts of a clause on each side of a changed word are read together.
+  var next = 0
+  while copied.get(next) is some(first) and first.start < needed {
+    invariant words.size == end - start
+    invariant if saved.is_unchanged() { @has_no_wrong_word(saved, start, words) }
+
+    var last = next
+    while copied.get(last + 1) is some(part) and part.back() == first.back() { last += 1 }
+    (source, _) = @read_originals(saved, first.source, copied[last].source_end())
+    for k in next..last + 1 {
+      invariant words.size == end - start
+      invariant if saved.is_unchanged() { @has_no_wrong_word(saved, start, words) }
+
+      part = copied[k]
+      prove if saved.is_unchanged() {
+        every at in Int(part.start)..part.end {
+          if source.get(at - part.start + part.source - first.source) is some(word)
+              and word != unknown {
+            @word(saved, at) == Int(word)
+          }
+        }
+      }
+
+      words[part.start - start..part.end - start].copy_from(
+        source[part.source - first.source..part.source_end() - first.source]
+      )
+    }
+
+    next = last + 1
+  }
+
+  if copied.get(next) is some(unread) { words.truncate(unread.start - start) }
+  if words.has(unknown) { fail Unreadable.damaged }
   words
 }
 
-// Fills in those of the words from `start` on that aren't in copies, and returns the rest's copies.
+spec fn SavedText.has_no_wrong_word(self, saved: Storage, start: Int, words: [WordId]) -> Bool {
+  every i, word in words { word == unknown or @word(saved, start + i) == Int(word) }
+}
+
+spec fn SavedText.has_copy(self, saved: Storage, one: Copied) -> Bool {
+  every at in Int(one.start)..one.end { @entry(saved, at) == :repeat(one.start - one.source) }
+}
+
+// Returns the words start..end, with `unknown` for those in copies, and the copies.
 simd fn SavedText.read_originals(
   self,
   saved: Storage,
-  start: Int,
-  edit words: [WordId],
-) -> List<Copied> {
-  end = start + words.size
+  start: Size,
+  end: Int,
+) -> (List<WordId>, List<Copied>) {
+  claim if succeeds { result.0.size == end - start }
+  claim if succeeds and saved.is_unchanged() {
+    (every i, word in result.0 { word == unknown or @entry(saved, start + i) == :word(word) })
+      and every one in result.1 { @has_copy(saved, one) }
+  }
+
   (first_row, end_row) = (start / row_words, end.ceil_div(row_words))
   base = @rows.start_of(first_row)
   bytes = saved.read_rows(@rows, first_row, end_row)
+  var words = List.filled(end - start, unknown)
   var copied = List<Copied>()
+  var references = List<Reference>()
   for number in first_row..end_row {
-    row = bytes[@rows.start_of(number) - base..]
-    (row_start, count) = (number * row_words, Int(row[0]))
-    var at = row_start, bit = 8 * (1 + count * copy_bytes)
-    for reference in row[1..1 + count * copy_bytes].chunks(copy_bytes) {
-      (copy_start, copy_end) = (row_start + reference[0], row_start + reference[1] + 1)
-      unpack(row, bit, @width, at - start, copy_start - start, edit words)
-      bit += (copy_start - at) * @width
-      at = copy_end
-      (from, to) = (u32(max(copy_start, start)), u32(min(copy_end, end)))
-      if from < to {
-        copied.push(Copied { start: from, end: to, source: from - reference.load_le32(2) })
+    invariant words.size == end - start
+    invariant every i, word in words {
+      if start + i >= number * row_words { word == unknown }
+    }
+
+    invariant if saved.is_unchanged() {
+      every i, word in words { word == unknown or @entry(saved, start + i) == :word(word) }
+    }
+
+    invariant if saved.is_unchanged() {
+      every one in copied { @has_copy(saved, one) }
+    }
+
+    (row_at, row_start) = (@rows.start_of(number), number * row_words)
+    (row, size) = (bytes[row_at - base..], @rows.start_of(number + 1) - row_at)
+    (low, high) = (max(row_start, start), min(row_start + row_words, end))
+    prove row[..size] == @rows.row_in(bytes, first_row, number)
+    prove if saved.is_unchanged() {
+      every at in row_start..row_start + row_words {
+        @entry(saved, at) == text_row.entry_at(row[..size], @width, at - row_start)
       }
     }
 
-    unpack(row, bit, @width, at - start, row_start + row_words - start, edit words)
+    text_row.read_into(
+      row,
+      size,
+      @width,
+      low - row_start,
+      edit words[low - start..high - start],
+      edit references,
+    )
+    for reference in references {
+      invariant if saved.is_unchanged() {
+        every one in copied { @has_copy(saved, one) }
+      }
+
+      (from, to) =
+        (max(row_start + reference.first, start), min(row_start + reference.last + 1, end))
+      if from < to {
+        source = u32.of(from - reference.back) else fail Unreadable.damaged
+        copied.push(Copied { start: u32(from), end: u32(to), source })
+      }
+    }
   }
 
-  copied
-}
-
-// The words from..to are packed from `bit` on. This unpacks those that `words` has a place for.
-inline fn unpack(row: [u8], bit: Int, width: Width, from: Int, to: Int, edit words: [WordId]) {
-  (first, end) = (max(from, 0), min(to, words.size))
-  if first < end and bit + (end - from) * width > 8 * (row.size - 8) { fail Unreadable.damaged }
-  for i in first..end {
-    words[i] = u32(packed_text.bits_from(row, bit + (i - from) * width) & packed_text.mask(width))
-  }
+  (words, copied)
 }
