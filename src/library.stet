@@ -6,6 +6,7 @@ import ./saved_text { SavedText }
 import ./sorted_rows { SortedRows }
 import ./storage { Storage, Unreadable }
 import ./vocabulary { Vocabulary }
+import ./words { Word }
 
 pub type WordId = u32
 
@@ -62,36 +63,93 @@ pub fn Library.of(take saved: Storage, take document_starts: Numbers) -> Library
   }
 }
 
-const max_parts = 16
+// The word that the index had at this position of its text when it was opened.
+pub spec fn Library.word(self, position: Int) -> Int? {
+  opaque
 
-// Divides 0..count into parts of at least `part_size`, and calls `work` with each one's bounds, on
-// several cores. Returns all their results, in order.
+  if 0 <= position < @text_size { @text.word(@saved, position) } else { none }
+}
+
+// Whether all that has been read from the index since then was still the same.
+pub spec fn Library.is_unchanged(self) -> Bool { @saved.is_unchanged() }
+
+pub spec fn Library.has(self, excerpt: Excerpt) -> Bool {
+  opaque
+
+  every i, word in excerpt.words { @word(excerpt.start + i) == Int(word) and word != unknown }
+}
+
+const max_parts = 16
+pub const reads_per_part = 16
+
+// Calls `work` with each part's bounds, on several cores, and returns the results in order.
 pub inline fn Library.map_parts<T: Copy + Owned, E: Copy>(
   self,
-  count: Int,
-  part_size: Int,
+  bounds: [Int],
   work: concurrent fn(Library, Int, Int) -> List<T> fails E,
-) -> List<T> {
-  parts = min(count / part_size, max_parts)
-  if parts <= 1 { return work(self, 0, count) }
-  cores
-    .map(List.filled_by(parts, i => i), i => {
-      (start, end) = (count * i / parts, count * (i + 1) / parts)
-      if @reopened() is some(own) { work(own, start, end) } else { work(self, start, end) }
-    })
-    .flatten()
+) -> List<List<T>> {
+  if bounds.size == 2 { return [work(self, bounds[0], bounds[1])] }
+  cores.map(List.filled_by(bounds.size - 1, i => i), i => {
+    (start, end) = (bounds[i], bounds[i + 1])
+    if @reopened() is some(own) { work(own, start, end) } else { work(self, start, end) }
+  })
 }
 
 // Like `map_parts`, for items that take a read or two each.
 pub inline fn Library.map_each<T: Copy + Owned, E: Copy>(
   self,
-  count: Int,
+  count: Size,
   work: concurrent fn(Library, Int) -> T fails E,
 ) -> List<T> {
-  @map_parts(count, 16, (own, start, end) => List.filled_by(end - start, i => work(own, start + i)))
+  bounds = divide(count, reads_per_part)
+  join_parts(
+    @map_parts(bounds, (own, start, end) => List.filled_by(end - start, i => work(own, start + i))),
+    bounds,
+  )
+}
+
+// Divides 0..count into parts of at least `part_size`. Returns where each starts, and then `count`.
+pub fn divide(count: Size, part_size: Int) -> List<Int> {
+  claim result.size >= 2 and result[0] == 0 and result[result.size - 1] == count
+
+  parts = (count / part_size).clamp(1, max_parts)
+  List.filled_by(parts + 1, i => count * i / parts)
+}
+
+// Joins parts that have a result for each of their items.
+pub fn join_parts<T: Copy + Owned>(take parts: List<List<T>>, bounds: [Int]) -> List<T> {
+  require bounds.size == parts.size + 1, bounds[0] == 0
+  require every i, part in parts { part.size == bounds[i + 1] - bounds[i] }
+  claim result.size == bounds[parts.size]
+  claim every at, item in result {
+    any i, part in parts {
+      bounds[i] <= at < bounds[i + 1] and identical(item, part[at - bounds[i]])
+    }
+  }
+
+  spec all = parts
+  var joined = List<T>()
+  for done, next in take parts {
+    invariant joined.size == bounds[done]
+    invariant every at, item in joined {
+      any i, part in all {
+        bounds[i] <= at < bounds[i + 1] and identical(item, part[at - bounds[i]])
+      }
+    }
+
+    joined.append(next)
+  }
+
+  joined
 }
 
 fn Library.reopened(self) -> Library? {
+  claim if succeeds and result is some(own) {
+    own.saved.is_same_as(@saved)
+      and identical(own.vocabulary, @vocabulary)
+      and every excerpt: Excerpt { own.has(excerpt) == @has(excerpt) }
+  }
+
   Library {
     saved: try @saved.reopened(),
     vocabulary: @vocabulary,
@@ -118,7 +176,12 @@ pub inline fn Excerpt.slice(self, start: Int, end: Int) -> [WordId]? {
 }
 
 // Reads as many of the words from..to as the text has, and up to `spare` more if they're at hand.
-pub fn Library.excerpt(self, from: Int, to: Int, spare: Int = 0) -> Excerpt {
+pub fn Library.excerpt(self, from: Int, to: Int, spare: Size = 0) -> Excerpt {
+  claim if succeeds and @is_unchanged() { @has(result) }
+  claim if succeeds {
+    result.start == max(from, 0) and result.end() >= min(to, @text_size)
+  }
+
   start = max(from, 0)
   if start > @text_size { fail Unreadable.damaged }
   Excerpt { start, words: @text.words(@saved, start, to, min(to + spare, @text_size)) }
@@ -133,6 +196,13 @@ pub fn Library.has_at(self, start: Int, wording: [WordId]) -> Bool {
   }
 
   true
+}
+
+pub fn Library.ids_of(self, draft: [u8], draft_words: [Word]) -> List<WordId> {
+  bounds = divide(draft_words.size, 1000)
+  parts =
+    @map_parts(bounds, (own, start, end) => own.vocabulary.ids_of(draft, draft_words[start..end]))
+  join_parts(parts, bounds)
 }
 
 pub fn Library.spelling_of(self, word: WordId) -> Str {

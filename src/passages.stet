@@ -1,6 +1,6 @@
 // Chooses a draft's familiar passages from among its runs, which may overlap.
 import ./automaton { Automaton }
-import ./library { Excerpt, Library, WordId, boundary }
+import ./library { Excerpt, Library, WordId, boundary, unknown }
 import ./runs { Run }
 import ./storage { Unreadable }
 
@@ -17,6 +17,21 @@ pub fn Passage.length(self) -> Int { @end - @start }
 
 pub fn Passage.source_end(self) -> Int { @source + @length() }
 
+// The passage is long enough, and stands word for word in one document, at its source.
+pub spec fn is_familiar(
+  passage: Passage,
+  approved: Library,
+  draft: [WordId],
+  min_words: Int,
+) -> Bool {
+  passage.start + min_words <= passage.end <= draft.size
+    and every at in passage.start..passage.end {
+      approved.word(passage.source + at - passage.start) == Int(draft[at])
+        and draft[at] != boundary
+        and draft[at] != unknown
+    }
+}
+
 // Returns the passages that leave the fewest words new, and as few of them as will do that.
 pub fn find(
   approved: Library,
@@ -26,7 +41,13 @@ pub fn find(
 ) -> List<Passage> {
   require not draft.has(boundary)
   claim if succeeds {
-    every passage in result { is_familiar(passage, draft, min_words) }
+    every passage in result { matches_excerpt(passage, draft, min_words) }
+  }
+
+  claim if succeeds and approved.is_unchanged() {
+    every passage in result {
+      is_familiar(passage, approved, draft, min_words) and approved.has(passage.excerpt)
+    }
   }
 
   claim if succeeds {
@@ -39,14 +60,19 @@ pub fn find(
   var chosen = choose(found[1..draft.size + 1], min_words)
   prefer_same_ending(edit chosen, draft.size, found[draft.size + 1])
   prefer_shared_sources(edit chosen, approved, draft)
-  excerpts = approved.map_each(chosen.size, (own, i) => {
-    own.excerpt(chosen[i].source - context_words, chosen[i].source_end() + context_words)
-  })
+  excerpts = read_excerpts(approved, chosen)
+  for i, excerpt in take excerpts {
+    invariant if approved.is_unchanged() {
+      every k in 0..i { approved.has(chosen[k].excerpt) }
+    }
 
-  for i, excerpt in take excerpts { chosen[i].excerpt = excerpt }
+    chosen[i].excerpt = excerpt
+  }
 
   // Nothing is called familiar on the automaton's word alone.
-  if not chosen.all(passage => is_familiar(passage, draft, min_words)) { fail Unreadable.damaged }
+  if not chosen.all(passage => matches_excerpt(passage, draft, min_words)) {
+    fail Unreadable.damaged
+  }
 
   for i in 1..chosen.size {
     if chosen[i - 1].end > chosen[i].start { panic("two passages overlap") }
@@ -55,7 +81,37 @@ pub fn find(
   chosen
 }
 
-pub fn is_familiar(passage: Passage, draft: [WordId], min_words: MinWords) -> Bool {
+fn read_excerpts(approved: Library, chosen: [Passage]) -> List<Excerpt> {
+  claim if succeeds { result.size == chosen.size }
+  claim if succeeds and approved.is_unchanged() {
+    every excerpt in result { approved.has(excerpt) }
+  }
+
+  bounds = library.divide(chosen.size, library.reads_per_part)
+  parts = approved.map_parts(bounds, (own, start, end) => excerpts_of(own, chosen[start..end]))
+  prove if approved.is_unchanged() {
+    every part in parts {
+      every excerpt in part { approved.has(excerpt) }
+    }
+  }
+
+  library.join_parts(parts, bounds)
+}
+
+fn excerpts_of(approved: Library, chosen: [Passage]) -> List<Excerpt> {
+  claim if succeeds and approved.is_unchanged() {
+    every excerpt in result { approved.has(excerpt) }
+  }
+
+  chosen.map(
+    passage => approved.excerpt(
+      passage.source - context_words,
+      passage.source_end() + context_words,
+    )
+  )
+}
+
+pub fn matches_excerpt(passage: Passage, draft: [WordId], min_words: MinWords) -> Bool {
   claim if result { passage.end - passage.start >= min_words }
   claim if result {
     passage.end <= draft.size

@@ -50,11 +50,11 @@ test passages_of {
 
 test "the last check refuses a wrong passage" {
   excerpt = Excerpt { start: 0, words: ids("|abc|def|") }
-  expect is_familiar(Passage { start: 0, end: 3, source: 1, excerpt }, ids("abc"), 3)
-  expect not is_familiar(Passage { start: 0, end: 2, source: 1, excerpt }, ids("abc"), 3)
-  expect not is_familiar(Passage { start: 0, end: 3, source: 1, excerpt }, ids("abX"), 3)
-  expect not is_familiar(Passage { start: 0, end: 3, source: 3, excerpt }, ids("c|d"), 3)
-  expect not is_familiar(Passage { start: 0, end: 3, source: 8, excerpt }, ids("abc"), 3)
+  expect matches_excerpt(Passage { start: 0, end: 3, source: 1, excerpt }, ids("abc"), 3)
+  expect not matches_excerpt(Passage { start: 0, end: 2, source: 1, excerpt }, ids("abc"), 3)
+  expect not matches_excerpt(Passage { start: 0, end: 3, source: 1, excerpt }, ids("abX"), 3)
+  expect not matches_excerpt(Passage { start: 0, end: 3, source: 3, excerpt }, ids("c|d"), 3)
+  expect not matches_excerpt(Passage { start: 0, end: 3, source: 8, excerpt }, ids("abc"), 3)
 }
 
 // Returns the fewest new words, and then the fewest passages, by trying every stretch of the draft.

@@ -40,10 +40,7 @@ pub fn of(known: Index, draft: Str, min_words: MinWords, has_color: Bool = false
 
   draft_words = words.split(draft)
   if draft_words.is_empty() { return none }
-  ids = known.approved.map_parts(draft_words.size, 1000, (own, start, end) => {
-    own.vocabulary.ids_of(draft, draft_words[start..end])
-  })
-
+  ids = known.approved.ids_of(draft, draft_words)
   reviewed = review.of(known.approved, known.graph, ids, min_words)
 
   var printer = Printer { approved: known.approved, reviewed, draft, draft_words, has_color }

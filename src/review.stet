@@ -1,6 +1,6 @@
 // Decides what a reviewer has to look at: everything but the insides of familiar passages.
 import ./automaton { Automaton }
-import ./library { Excerpt, Library, WordId, boundary }
+import ./library { Library, WordId, boundary }
 import ./passages { MinWords, Passage }
 
 // The words start..end of a draft, or of the library's text.
@@ -19,13 +19,11 @@ pub data Review { familiar: List<Passage>, gaps: List<Gap> }
 
 pub fn Review.is_unmarked(self) -> Bool { @gaps.all(gap => gap is :unmarked) }
 
-spec fn is_document_at(text: Excerpt, source: Int, draft: [WordId]) -> Bool {
-  text.start < source
-    and source + draft.size < text.end()
-    and text.word_at(source - 1) == boundary
-    and text.word_at(source + draft.size) == boundary
+spec fn is_document_at(approved: Library, source: Int, draft: [WordId]) -> Bool {
+  approved.word(source - 1) == Int(boundary)
+    and approved.word(source + draft.size) == Int(boundary)
     and every at in 0..draft.size {
-      text.word_at(source + at) == draft[at] and draft[at] != boundary
+      approved.word(source + at) == Int(draft[at]) and draft[at] != boundary
     }
 }
 
@@ -34,8 +32,13 @@ pub fn of(approved: Library, graph: Automaton, draft: [WordId], min_words: MinWo
   claim if succeeds { result.gaps.size == result.familiar.size + 1 }
 
   // Each passage is long enough, and stands word for word in one document.
+  claim if succeeds and approved.is_unchanged() {
+    every passage in result.familiar { passages.is_familiar(passage, approved, draft, min_words) }
+  }
+
+  // The passages are in order, and none overlaps another.
   claim if succeeds {
-    every passage in result.familiar { passages.is_familiar(passage, draft, min_words) }
+    every i in 1..result.familiar.size { result.familiar[i - 1].end <= result.familiar[i].start }
   }
 
   // Wherever two passages meet, the join is marked.
@@ -57,10 +60,9 @@ pub fn of(approved: Library, graph: Automaton, draft: [WordId], min_words: MinWo
   }
 
   // No change is ignored: a draft without a mark is a whole approved document.
-  claim if succeeds {
+  claim if succeeds and approved.is_unchanged() {
     if result.is_unmarked() {
-      result.familiar.size == 1
-        and is_document_at(result.familiar[0].excerpt, result.familiar[0].source, draft)
+      result.familiar.size == 1 and is_document_at(approved, result.familiar[0].source, draft)
     }
   }
 

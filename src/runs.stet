@@ -30,14 +30,14 @@ pub fn longest(
   min_words: Int,
   part_words: Int = min_part_words,
 ) -> List<Run> {
-  matches = approved.map_parts(draft.size, part_words, (own, from, to) => {
+  matches = approved.map_parts(library.divide(draft.size, part_words), (own, from, to) => {
     var cursor = Cursor { approved: own, graph, draft, min_words }
     cursor.find_matches(from, to)
     take cursor.matches
   })
 
   var found = List.filled(draft.size, Run { length: 0, source_end: 0 }), done = 0
-  for Match { start, end, source } in matches {
+  for Match { start, end, source } in matches.flatten() {
     for last in max(done, start + min_words - 1)..end {
       found[last] = Run {
         length: u32(last + 1 - start),
