@@ -117,8 +117,25 @@ pub fn Index.new(numbered: Numbered) -> Index {
   Index.of(storage.open(:memory(Frozen.of(encode(numbered, build_graph(numbered))))))
 }
 
+spec fn has_size(size: Int) -> Bool {
+  every io.File.stat(_) returned stat { stat.kind is not :file or stat.size == size }
+}
+
 // A file of up to `max_loaded` bytes is kept in memory, and so is one that comes through a pipe.
 pub fn open(path: Path, max_loaded: Int) -> Index {
+  // The library is the one that the file has, and its checksum is right. The first format has to be
+  // converted, and that's only tested.
+  claim every contents: List<u8> {
+    if succeeds
+        and io.holds(path.display(), contents)
+        and contents.starts_with(storage.header)
+        and has_size(contents.size) {
+      result.approved.saved.contents == contents
+        and result.approved.is_unchanged()
+        and if storage.checksums_combine() { storage.is_sealed(contents) }
+    }
+  }
+
   file = io.open(path)
   stat = file.stat()
   if stat.kind is :file and stat.size > max_loaded {

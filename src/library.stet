@@ -198,10 +198,33 @@ pub fn Library.has_at(self, start: Int, wording: [WordId]) -> Bool {
   true
 }
 
+// One document has these words of the draft, spelled the same, from position `source` on.
+pub spec fn Library.has_wording(self, source: Int, draft: [u8], wording: [Word]) -> Bool {
+  every i, word in wording {
+    @word(source + i) is some(id) and @vocabulary.spells(id, word.spelling(draft))
+  }
+}
+
+// And that's all that it has.
+pub spec fn Library.has_document(self, draft: [u8], wording: [Word]) -> Bool {
+  any source: Size {
+    @word(source - 1) == Int(boundary)
+      and @has_wording(source, draft, wording)
+      and @word(source + wording.size) == Int(boundary)
+  }
+}
+
 pub fn Library.ids_of(self, draft: [u8], draft_words: [Word]) -> List<WordId> {
+  claim if succeeds { @vocabulary.numbers(draft, draft_words, result) }
+
   bounds = divide(draft_words.size, 1000)
   parts =
     @map_parts(bounds, (own, start, end) => own.vocabulary.ids_of(draft, draft_words[start..end]))
+  prove every i, part in parts {
+    0 <= bounds[i] <= bounds[i + 1] <= draft_words.size
+      and @vocabulary.numbers(draft, draft_words[bounds[i]..bounds[i + 1]], part)
+  }
+
   join_parts(parts, bounds)
 }
 

@@ -9,6 +9,7 @@ import ./library
 import ./passages { MinWords }
 import ./report { Report }
 import ./storage
+import ./words
 
 // Marks the wording in a draft contract that no approved agreement has.
 type Command =
@@ -113,6 +114,32 @@ fn check_destination(sources: [cli.File], out: cli.File) {
 
 fn check(index_file: cli.File, draft_file: cli.FileOrDash, options: CheckOptions) -> u8 {
   claim never uses files except [files.read]
+  claim report.of.calls.size <= 1
+
+  // What's reviewed is the draft that was read, against the index that was named.
+  claim before report.of(known, draft, min_words, _) {
+    min_words == options.min_words
+      and (any index.open(path, _) returned opened {
+        path == index_file.path() and identical(opened, known)
+      })
+      and any io.Reader.read_all(_, _) returned contents {
+        contents == draft.bytes or contents == "\u{feff}".bytes + draft.bytes
+      }
+  }
+
+  // It prints the report and nothing else, and exits with 1 if there's a mark, or else with 0.
+  claim if succeeds {
+    any report.of(_, _, _, _) returned some(made) {
+      io.printed() == made.text.bytes and result == if made.reviewed.is_unmarked() { 0 } else { 1 }
+    }
+  }
+
+  // Nothing passes but a whole document of the index.
+  claim if succeeds and result == 0 {
+    any report.of(known, draft, _, _) returned _ {
+      if known.approved.is_unchanged() { known.approved.has_document(draft, words.split(draft)) }
+    }
+  }
 
   contents = io.reader_or_stdin(draft_file.path()).read_all()
   draft = documents.text_of(contents, draft_file.text())
@@ -122,7 +149,7 @@ fn check(index_file: cli.File, draft_file: cli.FileOrDash, options: CheckOptions
 
   marked = reported else fail Refused { name: draft_file.text(), reason: "the draft has no words" }
   io.write_stdout(marked.text)
-  if marked.is_unmarked { 0 } else { exit_marked }
+  if marked.reviewed.is_unmarked() { 0 } else { exit_marked }
 }
 
 // Loading this many bytes of an index takes as long as the small reads for a byte of a draft.
@@ -149,6 +176,10 @@ fn run(command: Command) -> u8 {
 }
 
 fn main() -> u8 {
+  // A check's exit code is the program's, and one that fails gives neither 0 nor 1.
+  claim every check(_, _, _) returned code { result == code }
+  claim if check failed _ { result == 2 or result == 141 }
+
   command = cli.read<Command>("unfamiliar") catch e { return cli.report(e) }
   run(command) catch failure {
     message: Text = match failure {

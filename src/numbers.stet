@@ -65,9 +65,19 @@ pub inline fn Numbers.look_up(self, i: Int) -> Int {
   if 0 <= i < @size { @at(i) } else { fail Unreadable.damaged }
 }
 
-// Returns part `i` of some bytes, given where each part starts and where the last one ends.
+// Part `i` of some bytes, given where each part starts and where the last one ends.
+pub spec fn part_at(bytes: [u8], starts: Numbers, i: Int) -> [u8]? {
+  (start, end) = (starts.value(i), starts.value(i + 1))
+  if 0 <= i < starts.size - 1 and start <= end <= bytes.size {
+    some(bytes[start..end])
+  } else {
+    none
+  }
+}
+
 pub inline fn part_of(bytes: [u8], starts: Numbers, i: Int) -> [u8] {
   from bytes
+  claim if succeeds { part_at(bytes, starts, i) == result }
 
   bytes.slice(starts.look_up(i), starts.look_up(i + 1)) else fail Unreadable.damaged
 }

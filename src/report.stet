@@ -10,7 +10,7 @@ import ./review { Review, Span }
 import ./storage
 import ./words { Word }
 
-pub data Report { text: Text, is_unmarked: Bool }
+pub data Report { text: Text, reviewed: Review }
 
 // Dropped words are quoted in full up to the length of a long clause. Of any more than that, only
 // some at each end are quoted, and the rest are counted.
@@ -37,6 +37,22 @@ type Printer {
 // Returns none if the draft has no words.
 pub fn of(known: Index, draft: Str, min_words: MinWords, has_color: Bool = false) -> Report? {
   claim never uses files except [storage.Storage.read_rows, storage.Storage.reopened]
+  spec approved = known.approved
+  spec all = words.split(draft)
+  claim if succeeds { (result is none) == all.is_empty() }
+
+  // Each familiar passage is long enough, and one document has its very words at its source.
+  claim if succeeds and result is some(report) and approved.is_unchanged() {
+    every passage in report.reviewed.familiar {
+      passage.start + min_words <= passage.end <= all.size
+        and approved.has_wording(passage.source, draft, all[passage.start..passage.end])
+    }
+  }
+
+  // No change is ignored: a draft without a mark is a whole approved document.
+  claim if succeeds and result is some(report) and approved.is_unchanged() {
+    if report.reviewed.is_unmarked() { approved.has_document(draft, all) }
+  }
 
   draft_words = words.split(draft)
   if draft_words.is_empty() { return none }
@@ -48,7 +64,7 @@ pub fn of(known: Index, draft: Str, min_words: MinWords, has_color: Bool = false
   printer.print_draft()
   printer.print_sources()
   printer.print_summary()
-  Report { text: take printer.out, is_unmarked: reviewed.is_unmarked() }
+  Report { text: take printer.out, reviewed }
 }
 
 fn Printer.print_draft(edit self) {

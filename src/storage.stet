@@ -197,7 +197,7 @@ const buffer_size = 256 << 10
 const crc64 = crc.Crc64.of(0xc96c_5795_d787_0f42)
 
 // std says this of `combine`, but doesn't prove it. So it's a condition here, and is tested.
-spec fn checksums_combine() -> Bool {
+pub spec fn checksums_combine() -> Bool {
   opaque
 
   every parts: TwoParts {

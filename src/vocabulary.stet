@@ -1,6 +1,6 @@
 // Gives each spelling a number, in the order that they first appear.
 import xxh
-import ./library { WordId, unknown }
+import ./library { WordId, boundary, unknown }
 import ./numbers { Numbers }
 import ./storage { Unreadable }
 import ./words { Word }
@@ -166,18 +166,40 @@ pub fn Spellings.to_vocabulary(self) -> Vocabulary {
   }
 }
 
+pub spec fn Vocabulary.spells(self, word: Int, spelling: [u8]) -> Bool {
+  opaque
+
+  word != boundary and numbers.part_at(@spellings, @starts, word) == spelling
+}
+
+// No word of the text is taken for one that's spelled differently.
+pub spec fn Vocabulary.numbers(self, text: [u8], all: [Word], ids: [WordId]) -> Bool {
+  ids.size == all.size
+    and every i, id in ids { id == unknown or @spells(id, all[i].spelling(text)) }
+}
+
 pub inline fn Vocabulary.spelling_of(self, word: WordId) -> [u8] {
   numbers.part_of(@spellings, @starts, word)
 }
 
 // Looks up the words of a text. What each lookup will read is loaded first, a batch at a time.
 pub simd fn Vocabulary.ids_of(self, text: [u8], all: [Word]) -> List<WordId> {
+  claim if succeeds { @numbers(text, all, result) }
+
   var ids = List<WordId>()
-  for batch in all.chunks(64) {
+  while ids.size < all.size {
+    invariant ids.size <= all.size and @numbers(text, all[..ids.size], ids)
+
+    first = ids.size
+    batch = all[first..].first_items(64)
     homes = batch.map(word => key_of(text, word.start, word.end).home(@slots.size))
     guesses = homes.map(home => @slots.look_up(home))
     for guess in guesses { @spellings.prefetch(@starts.look_up(guess)) }
-    for word in batch { ids.push(@id_of(text[word.start..word.end])) }
+    for i, word in batch {
+      invariant ids.size == first + i and @numbers(text, all[..ids.size], ids)
+
+      ids.push(@id_of(text[word.start..word.end]))
+    }
   }
 
   ids
@@ -185,7 +207,7 @@ pub simd fn Vocabulary.ids_of(self, text: [u8], all: [Word]) -> List<WordId> {
 
 pub fn Vocabulary.id_of(self, spelling: [u8]) -> WordId {
   // A word is never taken for one that's spelled differently.
-  claim if succeeds { result == unknown or @spelling_of(result) == spelling }
+  claim if succeeds { result == unknown or @spells(result, spelling) }
 
   var at = slow_key_of(spelling).home(@slots.size)
   for _ in 0..@slots.size {

@@ -5,6 +5,10 @@ import masks
 // The bytes start..end of a text.
 pub data Word { start: Size, end: Size }
 
+pub spec fn Word.spelling(self, text: [u8]) -> [u8] {
+  if @start <= @end <= text.size { text[@start..@end] } else { [] }
+}
+
 const batch_bounds = 512
 
 // Passes the words to `visit` a batch at a time, as each one's start and then its end. For each
