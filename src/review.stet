@@ -14,10 +14,25 @@ pub type Gap =
   | join(dropped: Span?)
   | new(wording: Span, dropped: Span?)
 
+pub fn Gap.dropped(self) -> Span? {
+  match self {
+    :unmarked | :cut => none
+    :join(dropped) | :new(_, dropped) => dropped
+  }
+}
+
 // There's a gap before each passage, and one more at the end.
 pub data Review { familiar: List<Passage>, gaps: List<Gap> }
 
 pub fn Review.is_unmarked(self) -> Bool { @gaps.all(gap => gap is :unmarked) }
+
+// Its last passage, or the new wording after that, ends with this many words.
+pub spec fn Review.ends_at(self, size: Int) -> Bool {
+  @gaps.size == @familiar.size + 1 and match @gaps[@familiar.size] {
+    :new(wording, _) => wording.start < wording.end and wording.end == size
+    else => @familiar.last() is some(last) and last.end == size
+  }
+}
 
 spec fn is_document_at(approved: Library, source: Int, draft: [WordId]) -> Bool {
   approved.word(source - 1) == Int(boundary)
@@ -30,6 +45,7 @@ spec fn is_document_at(approved: Library, source: Int, draft: [WordId]) -> Bool 
 pub fn of(approved: Library, graph: Automaton, draft: [WordId], min_words: MinWords) -> Review {
   require not draft.is_empty(), not draft.has(boundary)
   claim if succeeds { result.gaps.size == result.familiar.size + 1 }
+  claim if succeeds { result.ends_at(draft.size) }
 
   // Each passage is long enough, and stands word for word in one document.
   claim if succeeds and approved.is_unchanged() {

@@ -1,0 +1,273 @@
+// Puts a review's marks into its draft.
+//
+// All that's added to the draft is in ⟦ ⟧. A text's own brackets of that kind are escaped, so it
+// can't fake a mark or end one early.
+import unicode
+import ./review { Review, Span }
+import ./words { Word }
+
+// A mark around the draft's words start..end. Only a new one has any, and the rest stand between
+// two.
+pub data Mark { start: Int, end: Int, kind: Kind }
+
+pub type Kind = new | citation(Int) | cut | join(dropped: Text?) | was(Text)
+
+spec fn words_before(reviewed: Review, gap: Int) -> Int {
+  reviewed.familiar.get(gap - 1)?.end else 0
+}
+
+// The gap has its mark, in its place, and so has the passage before it.
+pub spec fn shows(marks: [Mark], reviewed: Review, gap: Int) -> Bool {
+  require 0 <= gap < reviewed.gaps.size
+
+  at = words_before(reviewed, gap)
+  (gap == 0 or any mark in marks { mark.start == at and mark.kind is :citation(n) and n == gap })
+    and match reviewed.gaps[gap] {
+      :unmarked => true
+      :cut => any mark in marks { mark.start == at and mark.kind is :cut }
+      :join(_) => any mark in marks { mark.start == at and mark.kind is :join(_) }
+      :new(wording, _) => are_new(marks, wording.start, wording.end)
+    }
+}
+
+spec fn are_new(marks: [Mark], start: Int, end: Int) -> Bool {
+  every word in start..end { is_new(marks, word) }
+}
+
+spec fn is_new(marks: [Mark], word: Int) -> Bool {
+  any mark in marks { mark.kind is :new and mark.start <= word < mark.end }
+}
+
+pub spec fn belongs_to(mark: Mark, reviewed: Review, gap: Int) -> Bool {
+  require 0 <= gap < reviewed.gaps.size
+
+  is_in_place = mark.start == mark.end and mark.end == words_before(reviewed, gap)
+  match mark.kind {
+    :new => reviewed.gaps[gap] is :new(wording, _)
+      and wording.start <= mark.start < mark.end <= wording.end
+    :citation(number) => is_in_place and number == gap and gap > 0
+    :cut => is_in_place and reviewed.gaps[gap] is :cut
+    :join(_) => is_in_place and reviewed.gaps[gap] is :join(_)
+    :was(_) =>
+      reviewed.gaps[gap] is :new(wording, _) and mark.start == mark.end and mark.end == wording.end
+  }
+}
+
+// `quotes` has the words that were dropped at each gap.
+pub fn of(reviewed: Review, quotes: [Text?], draft: Str, draft_words: [Word]) -> List<Mark> {
+  // No mark is left out, and none is made up.
+  claim every gap in 0..reviewed.gaps.size { shows(result, reviewed, gap) }
+  claim every mark in result {
+    any gap in 0..reviewed.gaps.size { belongs_to(mark, reviewed, gap) }
+  }
+
+  // The last mark is at the draft's end, so that all of the draft gets printed.
+  claim if reviewed.ends_at(draft_words.size) {
+    result.last() is some(last) and last.end == draft_words.size
+  }
+
+  var marks = List<Mark>()
+  for next in 0..reviewed.gaps.size {
+    invariant every gap in 0..next { shows(marks, reviewed, gap) }
+    invariant every mark in marks {
+      any gap in 0..next { belongs_to(mark, reviewed, gap) }
+    }
+
+    invariant if next == reviewed.gaps.size and reviewed.ends_at(draft_words.size) {
+      marks.last() is some(last) and last.end == draft_words.size
+    }
+
+    more = at_gap(reviewed, next, quotes[next], draft, draft_words)
+    prove every gap in 0..next + 1 { shows(marks + more, reviewed, gap) } by {
+      more_marks_hide_none(marks, more, reviewed, gap)
+    }
+
+    marks.append(more)
+  }
+
+  marks
+}
+
+proof fn more_marks_hide_none(first: [Mark], second: [Mark], reviewed: Review, gap: Int) {
+  require 0 <= gap < reviewed.gaps.size, shows(first, reviewed, gap) or shows(second, reviewed, gap)
+  claim shows(first + second, reviewed, gap)
+
+  prove every i, mark in first { (first + second)[i] == mark }
+  prove every i, mark in second { (first + second)[first.size + i] == mark }
+}
+
+fn at_gap(
+  reviewed: Review,
+  gap: Size,
+  quote: Text?,
+  draft: Str,
+  draft_words: [Word],
+) -> List<Mark> {
+  require gap < reviewed.gaps.size
+  claim shows(result, reviewed, gap)
+  claim every mark in result { belongs_to(mark, reviewed, gap) }
+  claim if gap + 1 == reviewed.gaps.size and reviewed.ends_at(draft_words.size) {
+    result.last() is some(last) and last.end == draft_words.size
+  }
+
+  at = reviewed.familiar.get(gap - 1)?.end else 0
+  var marks = List<Mark>()
+  if gap > 0 {
+    marks.push(Mark { start: at, end: at, kind: :citation(gap) })
+  }
+
+  match reviewed.gaps[gap] {
+    :unmarked => {}
+    :cut => marks.push(Mark { start: at, end: at, kind: :cut })
+    :join(_) => marks.push(Mark { start: at, end: at, kind: :join(quote) })
+    :new(wording, _) => {
+      lines = new_lines(wording, draft, draft_words)
+      spec (added, place) = (lines, marks.size)
+      marks.append(lines)
+      if quote is some(dropped) {
+        marks.push(Mark { start: wording.end, end: wording.end, kind: :was(dropped) })
+      }
+
+      prove every i, mark in added { marks[place + i] == mark }
+    }
+  }
+
+  marks
+}
+
+// Each line gets a mark of its own, so that no line of a long new clause can pass for familiar.
+fn new_lines(wording: Span, draft: Str, draft_words: [Word]) -> List<Mark> {
+  claim are_new(result, wording.start, wording.end)
+  claim every mark in result {
+    mark.kind is :new and wording.start <= mark.start < mark.end <= wording.end
+  }
+
+  claim if wording.start < wording.end { result.last() is some(last) and last.end == wording.end }
+
+  var marks = List<Mark>(), start = wording.start
+  while start < wording.end {
+    invariant wording.start <= start and are_new(marks, wording.start, start)
+    invariant every mark in marks {
+      mark.kind is :new and wording.start <= mark.start < mark.end <= wording.end
+    }
+
+    invariant start == wording.start or (marks.last() is some(last) and last.end == start)
+
+    var end = start + 1
+    while end < wording.end
+        and not draft[draft_words[end - 1].end..draft_words[end].start].has('\n') {
+      end += 1
+    }
+
+    marks.push(Mark { start, end, kind: :new })
+    start = end
+  }
+
+  marks
+}
+
+// Returns the text for each mark, after the part of the draft that leads up to it.
+pub fn print(marks: [Mark], draft: Str, draft_words: [Word], has_color: Bool) -> List<Text> {
+  // Each goes on from the byte of the draft where the one before it stopped.
+  claim result.size == marks.size
+  claim every i, mark in marks {
+    from = if i == 0 { 0 } else { marks[i - 1].bytes(draft_words).end }
+    inside = mark.bytes(draft_words)
+    from <= inside.start <= inside.end
+      and result[i]
+        == shown(draft, from, inside.start)
+          + mark.written(shown(draft, inside.start, inside.end), has_color)
+  }
+
+  List.filled_by(marks.size, i => {
+    from = if i == 0 { 0 } else { marks[i - 1].bytes(draft_words).end }
+    inside = marks[i].bytes(draft_words)
+    shown(draft, from, inside.start)
+      + marks[i].written(shown(draft, inside.start, inside.end), has_color)
+  })
+}
+
+// The bytes of the draft that are in the mark. One with no words follows the word before it.
+fn Mark.bytes(self, draft_words: [Word]) -> Span {
+  end = if @end == 0 { draft_words[0].start } else { draft_words[@end - 1].end }
+  Span { start: if @start < @end { draft_words[@start].start } else { end }, end }
+}
+
+// Each kind of mark has a terminal's code for its color.
+table color_of(kind: Kind) -> Str {
+  :new                        => "1;33"
+  :citation(_)                => "36"
+  :cut or :join(_) or :was(_) => "1;31"
+}
+
+fn Mark.written(self, wording: Str, has_color: Bool) -> Text {
+  // It has these words in its brackets, as README.md lists them.
+  claim match @kind {
+    :new => is_bracketed(result, "NEW: {wording}")
+    :citation(number) => is_bracketed(result, "{number}")
+    :cut => is_bracketed(result, "CUT")
+    :join(none) => is_bracketed(result, "JOIN")
+    :join(some(dropped)) => is_bracketed(result, "JOIN, dropped: {dropped}")
+    :was(dropped) => is_bracketed(result, "WAS: {dropped}")
+  }
+
+  label: Text = match @kind {
+    :new => "NEW: {wording}"
+    :citation(number) => "{number}"
+    :cut => "CUT"
+    :join(none) => "JOIN"
+    :join(some(dropped)) => "JOIN, dropped: {dropped}"
+    :was(dropped) => "WAS: {dropped}"
+  }
+
+  var before = "", after = ""
+  if has_color { (before, after) = ("\u{1b}[{color_of(@kind)}m", "\u{1b}[0m") }
+  if @kind is :cut | :join(_) | :was(_) {
+    if @end == 0 { after.push(' ') } else { before.insert(0, " ") }
+  }
+
+  bracket(before, label, after)
+}
+
+spec fn is_bracketed(text: [u8], label: [u8]) -> Bool {
+  opaque
+
+  any at: Size { appears_at(text, "⟦".bytes + label + "⟧".bytes, at) }
+}
+
+fn bracket(before: Str, label: Str, after: Str) -> Text {
+  claim is_bracketed(result, label)
+
+  text = "{before}⟦{label}⟧{after}"
+  prove appears_at(text, "⟦".bytes + label.bytes + "⟧".bytes, before.size)
+  text
+}
+
+fn shown(draft: Str, start: Int, end: Int) -> Text {
+  escape(draft[start..end].replace("\r\n", "\n"))
+}
+
+const plain_ascii = ascii_set_where(c => c is ' '..='~' | '\n' | '\t')
+
+// Spells out the characters that are invisible, that a terminal would obey, or that look like a
+// mark's brackets. White space that would move the cursor oddly becomes a plain space.
+pub fn escape(text: Str) -> Text {
+  var escaped = "", at = 0
+  loop {
+    end = text.bytes.skip(at, plain_ascii)
+    escaped.add(text[at..end])
+    (char, size) = text.bytes.decode_char(end) else return escaped
+    at = end + size
+    if char.is_space() and char.is_unsafe_to_print() {
+      escaped.push(' ')
+    } else if char is '⟦' | '⟧' | '〚' | '〛'
+        or char.is_unsafe_to_print()
+        or unicode.is_default_ignorable(char) {
+      escaped.add(code_point(char))
+    } else {
+      escaped.push_char(char)
+    }
+  }
+}
+
+pub fn code_point(char: Char) -> Text { "⟦U+{Int(char).hex(4).upper_ascii()}⟧" }
