@@ -4,7 +4,7 @@ import ./numbers { Numbers }
 import ./packed_text
 import ./saved_text { SavedText }
 import ./sorted_rows { SortedRows }
-import ./storage { Storage, Unreadable }
+import ./storage { Snapshot, Storage, Unreadable }
 import ./vocabulary { Vocabulary }
 import ./words { Word }
 
@@ -33,7 +33,8 @@ pub type Library {
 // The last of `starts` is the end of the text.
 data Documents { names: List<u8>, name_starts: Numbers, starts: Numbers, lines: SortedRows<2> }
 
-pub data Citation { document: Str, first_line: Size, last_line: Size }
+// Where the words start..end of the text came from.
+pub data Citation { start: Int, end: Int, document: Text, first_line: Size, last_line: Size }
 
 pub fn Library.of(take saved: Storage, take document_starts: Numbers) -> Library {
   vocabulary = Vocabulary {
@@ -67,7 +68,7 @@ pub fn Library.of(take saved: Storage, take document_starts: Numbers) -> Library
 pub spec fn Library.word(self, position: Int) -> Int? {
   opaque
 
-  if 0 <= position < @text_size { @text.word(@saved, position) } else { none }
+  if 0 <= position < @text_size { @text.word(@saved.snapshot(), position) } else { none }
 }
 
 // Whether all that has been read from the index since then was still the same.
@@ -147,6 +148,7 @@ fn Library.reopened(self) -> Library? {
   claim if succeeds and result is some(own) {
     own.saved.is_same_as(@saved)
       and identical(own.vocabulary, @vocabulary)
+      and identical(own.documents, @documents)
       and every excerpt: Excerpt { own.has(excerpt) == @has(excerpt) }
   }
 
@@ -232,14 +234,55 @@ pub fn Library.spelling_of(self, word: WordId) -> Str {
   @vocabulary.spelling_of(word).utf8() else fail Unreadable.damaged
 }
 
+// The cited words lie in a document of that name, and start and end on those lines.
+pub spec fn Library.bears_out(self, cited: Citation) -> Bool {
+  @documents.bear_out(@saved.snapshot(), cited)
+}
+
+spec fn Documents.bear_out(self, saved: Snapshot, cited: Citation) -> Bool {
+  opaque
+
+  @is_on_line(saved, cited.start, cited.first_line)
+    and @is_on_line(saved, cited.end - 1, cited.last_line)
+    and any document in 0..@starts.size - 1 {
+      @starts.value(document) <= cited.start
+        and cited.end < @starts.value(document + 1)
+        and numbers.part_at(@names, @name_starts, document) == cited.document.bytes
+    }
+}
+
+// A row of the table has a line's first position and its number.
+data Line { row: [Int; 2], next: [Int; 2]? }
+
+spec fn Documents.is_on_line(self, saved: Snapshot, position: Int, number: Int) -> Bool {
+  any line: Line {
+    @lines.has_pair(saved, line.row, line.next)
+      and line.row[1] == number
+      and line.row[0] <= position
+      and if line.next is some(next) { position < next[0] }
+  }
+}
+
 // Says where to find the words start..end of the text, which have to be in one document.
 pub fn Library.cite(self, start: Int, end: Int) -> Citation {
-  name = numbers.part_of(@documents.names, @documents.name_starts, @document_at(start))
-  (first_line, line_end) = @line_at(start)
+  claim if succeeds { result.start == start and result.end == end }
+  claim if succeeds and @is_unchanged() { @bears_out(result) }
+
+  document = @document_at(start)
+  starts = @documents.starts
+  if start < starts.look_up(document) or end >= starts.look_up(document + 1) {
+    fail Unreadable.damaged
+  }
+
+  name = numbers.part_of(@documents.names, @documents.name_starts, document)
+  first = @line_at(start)
+  last = if first.has(end - 1) { first } else { @line_at(end - 1) }
   Citation {
+    start,
+    end,
     document: name.utf8() else fail Unreadable.damaged,
-    first_line,
-    last_line: if end <= line_end { first_line } else { @line_at(end - 1).0 },
+    first_line: Size.of(first.row[1]) else fail Unreadable.damaged,
+    last_line: Size.of(last.row[1]) else fail Unreadable.damaged,
   }
 }
 
@@ -248,9 +291,18 @@ pub fn Library.document_at(self, position: Int) -> Int {
   numbers.partition_point(@documents.starts.size, i => @documents.starts.at(i) <= position) - 1
 }
 
-// Returns the number of the line that has this position, and where the next line's words start.
-fn Library.line_at(self, position: Int) -> (Size, Int) {
-  (some(line), next) =
+fn Library.line_at(self, position: Int) -> Line {
+  claim if succeeds { result.has(position) }
+  claim if succeeds and @is_unchanged() {
+    @documents.lines.has_pair(@saved.snapshot(), result.row, result.next)
+  }
+
+  (some(row), next) =
     @documents.lines.around(@saved, row => row[0] <= position) else fail Unreadable.damaged
-  (Size.of(line[1]) else fail Unreadable.damaged, next.map(row => row[0]) else @text_size)
+  line = Line { row, next }
+  if line.has(position) { line } else { fail Unreadable.damaged }
+}
+
+fn Line.has(self, position: Int) -> Bool {
+  @row[0] <= position and not (@next is some(next) and next[0] <= position)
 }

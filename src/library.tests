@@ -22,7 +22,10 @@ test "equal words share a number, and boundaries part the documents" {
 test "a citation has the document and its lines" {
   known = Index.new(sample())
   library = known.approved
-  expect library.cite(1, 3) == Citation { document: "a.txt", first_line: 1, last_line: 1 }
-  expect library.cite(2, 5) == Citation { document: "a.txt", first_line: 1, last_line: 3 }
-  expect library.cite(7, 10) == Citation { document: "b.txt", first_line: 2, last_line: 2 }
+  expect library.cite(1, 3)
+    == Citation { start: 1, end: 3, document: "a.txt", first_line: 1, last_line: 1 }
+  expect library.cite(2, 5)
+    == Citation { start: 2, end: 5, document: "a.txt", first_line: 1, last_line: 3 }
+  expect library.cite(7, 10)
+    == Citation { start: 7, end: 10, document: "b.txt", first_line: 2, last_line: 2 }
 }

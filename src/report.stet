@@ -1,6 +1,6 @@
 // Prints a draft with its marks, line for line, and then the sources of its familiar passages.
 import ./index { Index }
-import ./library { Library, WordId, boundary }
+import ./library { Citation, Library, WordId, boundary }
 import ./marks { code_point, escape }
 import ./passages { MinWords, Passage }
 import ./review { Review, Span }
@@ -8,7 +8,10 @@ import ./storage
 import ./words
 
 // `quotes` has the words that were dropped at each gap.
-pub data Report { text: Text, reviewed: Review, quotes: List<Text?> }
+pub data Report { text: Text, reviewed: Review, quotes: List<Text?>, sources: List<Source> }
+
+// `context` quotes the words on each side of a passage.
+pub data Source { cited: Citation, context: Text }
 
 // Dropped words are quoted in full up to the length of a long clause. Of any more than that, only
 // some at each end are quoted, and the rest are counted.
@@ -35,12 +38,22 @@ pub fn of(known: Index, draft: Str, min_words: MinWords, has_color: Bool = false
     if report.reviewed.is_unmarked() { approved.has_document(draft, all) }
   }
 
-  // The report begins with all of the draft, and that review's marks.
+  // Each passage is cited by the name and the lines that the index has for its source.
+  claim if succeeds and result is some(report) and approved.is_unchanged() {
+    are_cited(approved, report.reviewed.familiar, report.sources)
+  }
+
+  // The text is all of the draft with that review's marks, then those sources, and a summary.
   claim if succeeds and result is some(report) {
     placed = marks.of(report.reviewed, report.quotes, draft, all)
+    marked = marks.print(placed, draft, all, has_color).join("")
     placed.last() is some(last)
       and last.end == all.size
-      and report.text.starts_with(marks.print(placed, draft, all, has_color).join(""))
+      and report.text
+        == marked
+          + "\n\n"
+          + list_sources(report.reviewed.familiar, report.sources)
+          + summary(report.reviewed, all.size)
   }
 
   draft_words = words.split(draft)
@@ -50,28 +63,80 @@ pub fn of(known: Index, draft: Str, min_words: MinWords, has_color: Bool = false
   quotes = reviewed.gaps.map(gap => gap.dropped().map(span => abridge(known.approved, span)))
   placed = marks.of(reviewed, quotes, draft, draft_words)
   var text = marks.print(placed, draft, draft_words, has_color).join("")
-  text.add(
-    "\n\n{list_sources(known.approved, reviewed.familiar)}{summary(reviewed, draft_words.size)}"
-  )
-  Report { text, reviewed, quotes }
+  sources = sources_of(known.approved, reviewed.familiar)
+  text.add("\n\n")
+  text.add(list_sources(reviewed.familiar, sources))
+  text.add(summary(reviewed, draft_words.size))
+  Report { text, reviewed, quotes, sources }
 }
 
-fn list_sources(approved: Library, familiar: [Passage]) -> Text {
-  sources = approved.map_each(familiar.size, (own, i) => describe_source(own, familiar[i]))
-  var out = ""
-  for i, source in sources { out.add("⟦{i + 1}⟧ {source}") }
-  if not sources.is_empty() { out.add("\n") }
-  out
+spec fn are_cited(approved: Library, familiar: [Passage], sources: [Source]) -> Bool {
+  sources.size == familiar.size and every i, passage in familiar {
+    cited = sources[i].cited
+    cited.start == passage.source
+      and cited.end - cited.start == passage.end - passage.start
+      and approved.bears_out(cited)
+  }
 }
+
+fn sources_of(approved: Library, familiar: [Passage]) -> List<Source> {
+  claim if succeeds and approved.is_unchanged() { are_cited(approved, familiar, result) }
+
+  bounds = library.divide(familiar.size, library.reads_per_part)
+  parts = approved.map_parts(bounds, (own, start, end) => read_sources(own, familiar[start..end]))
+  prove if approved.is_unchanged() {
+    every i, part in parts {
+      0 <= bounds[i] <= bounds[i + 1] <= familiar.size
+        and are_cited(approved, familiar[bounds[i]..bounds[i + 1]], part)
+    }
+  }
+
+  library.join_parts(parts, bounds)
+}
+
+fn read_sources(approved: Library, familiar: [Passage]) -> List<Source> {
+  claim if succeeds and approved.is_unchanged() { are_cited(approved, familiar, result) }
+
+  familiar.map(passage => Source {
+    cited: approved.cite(passage.source, passage.source_end()),
+    context: context_of(approved, passage),
+  })
+}
+
+fn list_sources(familiar: [Passage], sources: [Source]) -> Text {
+  var text = source_entries(familiar, sources).join("")
+  if not sources.is_empty() { text.add("\n") }
+  text
+}
+
+fn source_entries(familiar: [Passage], sources: [Source]) -> List<Text> {
+  // Each has the number of its passage's mark, and then its name and lines.
+  claim result.size == sources.size
+  claim every i, source in sources {
+    cited = source.cited
+    if cited.first_line == cited.last_line {
+      result[i].starts_with("⟦{i + 1}⟧ {on_one_line(cited.document)}:{cited.first_line}, ")
+    } else {
+      result[i].starts_with(
+        "⟦{i + 1}⟧ {on_one_line(cited.document)}:{cited.first_line}-{cited.last_line}, "
+      )
+    }
+  }
+
+  List.filled_by(sources.size, i => {
+    cited = sources[i].cited
+    var entry = "⟦{i + 1}⟧ {on_one_line(cited.document)}:{cited.first_line}"
+    if cited.last_line != cited.first_line { entry.add("-{cited.last_line}") }
+    entry.add(", {familiar[i].length().with_noun("word", "words")}\n{sources[i].context}")
+    entry
+  })
+}
+
+fn on_one_line(name: Str) -> Text { escape(name).replace("\n", code_point('\n')) }
 
 // Quoting the words on each side shows one that was dropped next to any kind of mark.
-fn describe_source(approved: Library, passage: Passage) -> Text {
-  cited = approved.cite(passage.source, passage.source_end())
-  var out = escape(cited.document).replace("\n", code_point('\n'))
-  out.add(":{cited.first_line}")
-  if cited.last_line != cited.first_line { out.add("-{cited.last_line}") }
-  out.add(", {passage.length().with_noun("word", "words")}\n")
-
+fn context_of(approved: Library, passage: Passage) -> Text {
+  var out = ""
   earlier = passage.excerpt.words[..passage.source - passage.excerpt.start]
   later = passage.excerpt.words[earlier.size + passage.length()..]
   before = earlier[(earlier.find_last(boundary) else -1) + 1..]

@@ -2,7 +2,7 @@
 import ./copies { Copied }
 import ./library { WordId, unknown }
 import ./packed_text { PackedText, Width }
-import ./storage { Directory, Rows, Storage, Unreadable }
+import ./storage { Directory, Rows, Snapshot, Storage, Unreadable }
 import ./text_row { Entry, Reference, row_words }
 
 // One core encodes this many rows at a time.
@@ -39,12 +39,12 @@ pub simd fn encode(text: PackedText, copied: [Copied], first: Int) -> Rows {
 
 pub data SavedText { rows: Directory, width: Width }
 
-spec fn SavedText.entry(self, saved: Storage, position: Int) -> Entry {
+spec fn SavedText.entry(self, saved: Snapshot, position: Int) -> Entry {
   text_row.entry_at(saved.row(@rows, position / row_words), @width, position % row_words)
 }
 
 // The word that was saved at this position. A copy of a copy has none.
-pub spec fn SavedText.word(self, saved: Storage, position: Int) -> Int? {
+pub spec fn SavedText.word(self, saved: Snapshot, position: Int) -> Int? {
   match @entry(saved, position) {
     :word(word) => some(word)
     :repeat(back) => if @entry(saved, position - back) is :word(word) { some(word) } else { none }
@@ -58,7 +58,7 @@ pub fn SavedText.words(self, saved: Storage, start: Size, needed: Int, end: Int)
   }
 
   claim if succeeds and saved.is_unchanged() {
-    every i, word in result { @word(saved, start + i) == Int(word) }
+    every i, word in result { @word(saved.snapshot(), start + i) == Int(word) }
   }
 
   if start == end { return [] }
@@ -68,21 +68,21 @@ pub fn SavedText.words(self, saved: Storage, start: Size, needed: Int, end: Int)
   var next = 0
   while copied.get(next) is some(first) and first.start < needed {
     invariant words.size == end - start
-    invariant if saved.is_unchanged() { @has_no_wrong_word(saved, start, words) }
+    invariant if saved.is_unchanged() { @has_no_wrong_word(saved.snapshot(), start, words) }
 
     var last = next
     while copied.get(last + 1) is some(part) and part.back() == first.back() { last += 1 }
     (source, _) = @read_originals(saved, first.source, copied[last].source_end())
     for k in next..last + 1 {
       invariant words.size == end - start
-      invariant if saved.is_unchanged() { @has_no_wrong_word(saved, start, words) }
+      invariant if saved.is_unchanged() { @has_no_wrong_word(saved.snapshot(), start, words) }
 
       part = copied[k]
       prove if saved.is_unchanged() {
         every at in Int(part.start)..part.end {
           if source.get(at - part.start + part.source - first.source) is some(word)
               and word != unknown {
-            @word(saved, at) == Int(word)
+            @word(saved.snapshot(), at) == Int(word)
           }
         }
       }
@@ -100,11 +100,11 @@ pub fn SavedText.words(self, saved: Storage, start: Size, needed: Int, end: Int)
   words
 }
 
-spec fn SavedText.has_no_wrong_word(self, saved: Storage, start: Int, words: [WordId]) -> Bool {
+spec fn SavedText.has_no_wrong_word(self, saved: Snapshot, start: Int, words: [WordId]) -> Bool {
   every i, word in words { word == unknown or @word(saved, start + i) == Int(word) }
 }
 
-spec fn SavedText.has_copy(self, saved: Storage, one: Copied) -> Bool {
+spec fn SavedText.has_copy(self, saved: Snapshot, one: Copied) -> Bool {
   every at in Int(one.start)..one.end { @entry(saved, at) == :repeat(one.start - one.source) }
 }
 
@@ -117,8 +117,9 @@ simd fn SavedText.read_originals(
 ) -> (List<WordId>, List<Copied>) {
   claim if succeeds { result.0.size == end - start }
   claim if succeeds and saved.is_unchanged() {
-    (every i, word in result.0 { word == unknown or @entry(saved, start + i) == :word(word) })
-      and every one in result.1 { @has_copy(saved, one) }
+    (every i, word in result.0 {
+      word == unknown or @entry(saved.snapshot(), start + i) == :word(word)
+    }) and every one in result.1 { @has_copy(saved.snapshot(), one) }
   }
 
   (first_row, end_row) = (start / row_words, end.ceil_div(row_words))
@@ -134,11 +135,13 @@ simd fn SavedText.read_originals(
     }
 
     invariant if saved.is_unchanged() {
-      every i, word in words { word == unknown or @entry(saved, start + i) == :word(word) }
+      every i, word in words {
+        word == unknown or @entry(saved.snapshot(), start + i) == :word(word)
+      }
     }
 
     invariant if saved.is_unchanged() {
-      every one in copied { @has_copy(saved, one) }
+      every one in copied { @has_copy(saved.snapshot(), one) }
     }
 
     (row_at, row_start) = (@rows.start_of(number), number * row_words)
@@ -147,7 +150,7 @@ simd fn SavedText.read_originals(
     prove row[..size] == @rows.row_in(bytes, first_row, number)
     prove if saved.is_unchanged() {
       every at in row_start..row_start + row_words {
-        @entry(saved, at) == text_row.entry_at(row[..size], @width, at - row_start)
+        @entry(saved.snapshot(), at) == text_row.entry_at(row[..size], @width, at - row_start)
       }
     }
 
@@ -161,7 +164,7 @@ simd fn SavedText.read_originals(
     )
     for reference in references {
       invariant if saved.is_unchanged() {
-        every one in copied { @has_copy(saved, one) }
+        every one in copied { @has_copy(saved.snapshot(), one) }
       }
 
       (from, to) =

@@ -4,7 +4,7 @@
 // rows are saved as differences, each from the row before.
 import leb128
 import ./numbers { Numbers }
-import ./storage { Directory, Rows, Storage, Unreadable }
+import ./storage { Directory, Rows, Snapshot, Storage, Unreadable }
 
 const group_rows = 64
 
@@ -53,32 +53,76 @@ pub fn RowWriter.packed_fences<n>(self) -> Numbers {
 
 pub data SortedRows<n> { fences: Numbers, groups: Directory }
 
+// The table has this row, and `next` is the one after it.
+pub spec fn SortedRows.has_pair<n>(self, saved: Snapshot, row: [Int; n], next: [Int; n]?) -> Bool {
+  opaque
+
+  any group in 0..@fences.size / n {
+    bytes = saved.row(@groups, group)
+    bytes.size <= storage.max_list_size and any first: [Int; n] {
+      @is_fence(group, first) and decode(first, bytes) is some(rows) and any i, found in rows {
+        found == row
+          and if i + 1 < rows.size { next == rows[i + 1] } else { @is_fence(group + 1, next) }
+      }
+    }
+  }
+}
+
+spec fn SortedRows.is_fence<n>(self, group: Int, row: [Int; n]?) -> Bool {
+  fence = row else return group >= @fences.size / n
+  group < @fences.size / n and every k in 0..n { fence[k] == @fences.value(group * n + k) }
+}
+
 // Returns the last row that `is_before` is true of, and the first that it isn't.
 pub inline fn SortedRows.around<n>(
   self,
   saved: Storage,
   is_before: fn([Int; n]) -> Bool,
 ) -> ([Int; n]?, [Int; n]?) {
-  groups = @fences.size / n
-  low = numbers.partition_point(groups, group => is_before(@fence(group)))
-  next_fence: [Int; n]? = if low < groups { @fence(low) } else { none }
-  if low == 0 { return (none, next_fence) }
-
-  bytes = saved.read_rows(@groups, low - 1, low)
-  var row = @fence(low - 1), at = 0
-  while at < bytes.size - 8 {
-    last = row
-    for k in 0..n {
-      row[k] += leb128.from_zigzag(leb128.read(bytes, edit at) else fail Unreadable.damaged)
-    }
-
-    if not is_before(row) { return (last, row) }
+  claim if succeeds and saved.is_unchanged() and result.0 is some(row) {
+    @has_pair(saved.snapshot(), row, result.1)
   }
 
-  (row, next_fence)
+  low = numbers.partition_point(@group_count(), group => is_before(@fence(group)))
+  if low == 0 { return (none, @fence_of(0)) }
+
+  bytes = saved.read_rows(@groups, low - 1, low)
+  prove bytes[..bytes.size - 8] == @groups.row_in(bytes, low - 1, low - 1)
+  rows = decode(@fence(low - 1), bytes[..bytes.size - 8]) else fail Unreadable.damaged
+  at = rows.partition_point(is_before)
+  (rows[at - 1], if at < rows.size { rows[at] } else { @fence_of(low) })
+}
+
+fn decode<n>(fence: [Int; n], differences: [u8]) -> List<[Int; n]>? {
+  claim never panics
+  claim terminates
+
+  var row = fence, rows = List<[Int; n]>(), at = 0
+  rows.reserve(group_rows)
+  rows.push(row)
+  while at < differences.size {
+    decreases group_rows - rows.size
+
+    if rows.size >= group_rows { return none }
+    for k in 0..n {
+      row[k] = try row[k].checked_add(leb128.from_zigzag(try leb128.read(differences, edit at)))
+    }
+
+    rows.push(row)
+  }
+
+  rows
+}
+
+fn SortedRows.group_count<n>(self) -> Int { @fences.size / n }
+
+fn SortedRows.fence_of<n>(self, group: Int) -> [Int; n]? {
+  if group < @group_count() { @fence(group) } else { none }
 }
 
 inline fn SortedRows.fence<n>(self, group: Int) -> [Int; n] {
+  claim group >= 0 and @is_fence(group, result)
+
   var row = [0; n]
   for k in 0..n { row[k] = @fences.at(group * n + k) }
   row

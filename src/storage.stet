@@ -161,7 +161,7 @@ pub type Storage {
   kept: List<List<u8>>,
 }
 
-const max_list_size = 1 << 48
+pub const max_list_size = 1 << 48
 
 // Whether all that's been read again is as it was then.
 pub spec fn Storage.is_unchanged(self) -> Bool {
@@ -438,7 +438,7 @@ pub fn Storage.reopened(self) -> Storage? {
 }
 
 pub spec fn Storage.is_same_as(self, other: Storage) -> Bool {
-  @contents == other.contents and @starts == other.starts and match (@source, other.source) {
+  @snapshot() == other.snapshot() and match (@source, other.source) {
     (:memory(ours), :memory(theirs)) => ours == theirs
     (:disk(ours, stat, _), :disk(theirs, their_stat, _)) =>
       ours.name == theirs.name and stat.size == their_stat.size
@@ -461,8 +461,12 @@ pub fn Storage.take_directory(edit self, rows: Section) -> Directory {
   Directory { rows, entries: @take_numbers(Section.all[Int(rows) + 1]) }
 }
 
-// A row as it was when the source was opened.
-pub spec fn Storage.row(self, directory: Directory, number: Int) -> [u8] {
+// What the source had when it was opened, which is the same through any handle.
+pub spec data Snapshot { contents: List<u8>, starts: List<Int> }
+
+pub spec fn Storage.snapshot(self) -> Snapshot { Snapshot { contents: @contents, starts: @starts } }
+
+pub spec fn Snapshot.row(self, directory: Directory, number: Int) -> [u8] {
   section_start = @starts.get(Int(directory.rows)) else 0
   part(
     @contents,
@@ -502,7 +506,7 @@ pub fn Storage.read_rows(self, directory: Directory, first: Int, end: Int) -> Li
 
   claim if succeeds and @is_unchanged() {
     every number in first..end {
-      directory.row_in(result, first, number) == @row(directory, number)
+      directory.row_in(result, first, number) == @snapshot().row(directory, number)
     }
   }
 
