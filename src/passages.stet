@@ -1,5 +1,6 @@
 // Chooses a draft's familiar passages from among its runs, which may overlap.
 import ./automaton { Automaton }
+import ./covers { Stretch }
 import ./library { Excerpt, Library, WordId, boundary, unknown }
 import ./runs { Run }
 import ./storage { Unreadable }
@@ -32,6 +33,82 @@ pub spec fn is_familiar(
     }
 }
 
+pub spec fn stretches(passages: [Passage]) -> [Stretch] {
+  passages.map(passage => Stretch { start: passage.start, end: passage.end })
+}
+
+spec fn are_allowed(
+  passages: [Passage],
+  approved: Library,
+  draft: [WordId],
+  min_words: Int,
+) -> Bool {
+  (every passage in passages { is_familiar(passage, approved, draft, min_words) })
+    and every i in 1..passages.size { passages[i - 1].end <= passages[i].start }
+}
+
+// No other familiar passages leave fewer words new, or as few in fewer passages.
+pub spec fn are_best(
+  chosen: [Passage],
+  approved: Library,
+  draft: [WordId],
+  min_words: Int,
+) -> Bool {
+  opaque
+
+  every other: List<Passage> {
+    if are_allowed(other, approved, draft, min_words) {
+      not covers.is_better(stretches(other), stretches(chosen))
+    }
+  }
+}
+
+// The automaton's runs have all the wording that's familiar. That's only tested.
+pub spec fn no_run_was_missed(approved: Library, draft: [WordId], min_words: Int) -> Bool {
+  every runs.longest(_, _, _, _, _) returned found {
+    has_every_run(found, approved, draft, min_words)
+  }
+}
+
+// The first of `found` is for the boundary before the draft.
+spec fn has_every_run(found: [Run], approved: Library, draft: [WordId], min_words: Int) -> Bool {
+  opaque
+
+  every passage: Passage {
+    if is_familiar(passage, approved, draft, min_words) {
+      found.get(passage.end) is some(run) and run.length >= passage.end - passage.start
+    }
+  }
+}
+
+proof fn allowed_passages_are_a_choice(
+  other: [Passage],
+  found: [Run],
+  approved: Library,
+  draft: [WordId],
+  min_words: Int,
+) {
+  require are_allowed(other, approved, draft, min_words),
+    has_every_run(found, approved, draft, min_words)
+  require min_words >= 1, draft.size < found.size
+  claim covers.is_choice(found[1..draft.size + 1], min_words, stretches(other))
+
+  prove every passage in other {
+    covers.is_found(found[1..draft.size + 1], min_words, passage.start, passage.end)
+  } by {
+    prove every last in passage.start + min_words - 1..passage.end {
+      found[1..draft.size + 1][last].length >= last + 1 - passage.start
+    } by {
+      prove is_familiar(
+        Passage { ..passage, end: last + 1, excerpt: Excerpt {} },
+        approved,
+        draft,
+        min_words,
+      )
+    }
+  }
+}
+
 // Returns the passages that leave the fewest words new, and as few of them as will do that.
 pub fn find(
   approved: Library,
@@ -54,19 +131,40 @@ pub fn find(
     every i in 1..result.size { result[i - 1].end <= result[i].start }
   }
 
+  claim if succeeds and no_run_was_missed(approved, draft, min_words) {
+    are_best(result, approved, draft, min_words)
+  }
+
   // With boundaries around it, a draft prefers a source that starts or ends where it does.
   framed: List<WordId> = [boundary] + draft + [boundary]
   found = runs.longest(approved, graph, framed, min_words)
-  var chosen = choose(found[1..draft.size + 1], min_words)
+  best = covers.choose(found[1..draft.size + 1], min_words)
+  var chosen = best.map(stretch => {
+    (start, end) = (stretch.start, stretch.end)
+    Passage { start, end, source: found[end].source_end - (end - start) }
+  })
+
   prefer_same_ending(edit chosen, draft.size, found[draft.size + 1])
   prefer_shared_sources(edit chosen, approved, draft)
   excerpts = read_excerpts(approved, chosen)
-  for i, excerpt in take excerpts {
-    invariant if approved.is_unchanged() {
-      every k in 0..i { approved.has(chosen[k].excerpt) }
-    }
+  chosen = List.filled_by(best.size, i => Passage {
+    start: best[i].start,
+    end: best[i].end,
+    source: chosen[i].source,
+    excerpt: excerpts[i],
+  })
 
-    chosen[i].excerpt = excerpt
+  prove stretches(chosen) == best
+  prove if has_every_run(found, approved, draft, min_words) {
+    are_best(chosen, approved, draft, min_words)
+  } by {
+    prove every other: List<Passage> {
+      if are_allowed(other, approved, draft, min_words) {
+        not covers.is_better(stretches(other), best)
+      }
+    } by {
+      allowed_passages_are_a_choice(other, found, approved, draft, min_words)
+    }
   }
 
   // Nothing is called familiar on the automaton's word alone.
@@ -129,66 +227,6 @@ pub fn matches_excerpt(passage: Passage, draft: [WordId], min_words: MinWords) -
   ours = draft.slice(passage.start, passage.end) else return false
   theirs = passage.excerpt.slice(passage.source, passage.source_end()) else return false
   ours.size >= min_words and ours == theirs and not theirs.has(boundary)
-}
-
-// The best way to cover the draft up to some position. `last_length` is the length of the passage
-// that ends there, or 0 if the last word is new.
-data Cover { new_words: Size, passages: Size, last_length: u32 }
-
-fn Cover.beats(self, other: Cover) -> Bool {
-  (@new_words, @passages) < (other.new_words, other.passages)
-}
-
-// Among equally good choices, this starts each passage as late as it can. So a join falls where the
-// draft parts from the source that it was following.
-fn choose(found: [Run], min_words: MinWords) -> List<Passage> {
-  covers = best_covers(found, min_words)
-  var chosen = List<Passage>(), end: Int = found.size
-  while end > 0 {
-    length = covers[end].last_length
-    if length == 0 {
-      end -= 1
-    } else {
-      chosen.push(Passage { start: end - length, end, source: found[end - 1].source_end - length })
-      end -= length
-    }
-  }
-
-  chosen.reverse()
-  chosen
-}
-
-fn best_covers(found: [Run], min_words: MinWords) -> List<Cover> {
-  var covers: List<Cover> = [Cover { new_words: 0, passages: 0, last_length: 0 }]
-  covers.reserve(found.size)
-
-  // These are the places where a passage that ends here could start, best first. A run never starts
-  // before the previous one did, so each place comes and goes once.
-  var starts = Deque<Int>()
-  for at, run in found {
-    end = at + 1
-    if end >= min_words {
-      latest = end - min_words
-      while starts.last() is some(last) and not covers[last].beats(covers[latest]) {
-        starts.pop_back()
-      }
-
-      starts.push_back(latest)
-    }
-
-    while starts.first() is some(first) and first < end - run.length { starts.pop_front() }
-
-    var best = Cover { ..covers[at], new_words: covers[at].new_words + 1, last_length: 0 }
-    if starts.first() is some(start) {
-      before = covers[start]
-      familiar = Cover { ..before, passages: before.passages + 1, last_length: u32(end - start) }
-      if familiar.beats(best) { best = familiar }
-    }
-
-    covers.push(best)
-  }
-
-  covers
 }
 
 // If the draft ends with a passage that a document ends with too, this cites that document.

@@ -57,6 +57,11 @@ pub fn of(approved: Library, graph: Automaton, draft: [WordId], min_words: MinWo
     every i in 1..result.familiar.size { result.familiar[i - 1].end <= result.familiar[i].start }
   }
 
+  // As few words as can be are called new, in the fewest passages.
+  claim if succeeds and passages.no_run_was_missed(approved, draft, min_words) {
+    passages.are_best(result.familiar, approved, draft, min_words)
+  }
+
   // Wherever two passages meet, the join is marked.
   claim if succeeds {
     every i in 1..result.familiar.size {
