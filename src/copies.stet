@@ -13,6 +13,16 @@ pub inline fn Copied.source_end(self) -> u32 { @source + (@end - @start) }
 
 pub inline fn Copied.back(self) -> u32 { @start - @source }
 
+pub spec fn are_true(copied: [Copied], text: PackedText) -> Bool {
+  every one in copied { is_true(one, text) }
+}
+
+pub spec fn is_true(one: Copied, text: PackedText) -> Bool {
+  opaque
+
+  every at in Int(one.start)..one.end { text.word(at) == text.word(one.source + (at - one.start)) }
+}
+
 const min_length = 5
 const default_block_size = 1 << 16
 
@@ -30,9 +40,14 @@ pub fn find(
   block_size: Int = default_block_size,
   spacing: u64 = anchor_spacing,
 ) -> List<Copied> {
+  // So a changed word is never inside a copy.
+  claim are_true(result, text)
+
   var anchors = List.filled(text.size / Int(2 * spacing) + 1, Anchor {})
   var found = List<Copied>(), done = 0
   while done * block_size < text.size {
+    invariant are_true(found, text)
+
     count = min(max(min(done + 1, 4), done / 16 * 4), text.size.ceil_div(block_size) - done)
     results = parallel.filled_by(count, i => {
       start = (done + i) * block_size
@@ -40,6 +55,8 @@ pub fn find(
     })
 
     for (copies, originals) in results {
+      invariant are_true(found, text)
+
       found.extend(copies)
       for i, probe in originals {
         if originals.get(i + 16) is some(later) { anchors.prefetch(later.slot) }
@@ -61,10 +78,14 @@ simd fn search_block(
   end: Int,
   spacing: u64,
 ) -> (List<Copied>, List<Probe>) {
+  claim are_true(result.0, text)
+
   var probes = probes_in(text, start, end, anchors.size, spacing)
   var found = List<Copied>()
   var done = start
   for i, probe in probes {
+    invariant are_true(found, text)
+
     if probes.get(i + 24) is some(later) { anchors.prefetch(later.slot) }
     if probes.get(i + 12) is some(soon) { text.prefetch(anchors[soon.slot].place) }
     place = Int(probe.anchor.place)
@@ -130,6 +151,8 @@ inline fn align(
   high: Int,
   edit found: List<Copied>,
 ) {
+  claim if are_true(old found, text) { are_true(found, text) }
+
   var start = place, at = place
   while at > max(low, start - 2) {
     at -= 1
@@ -138,6 +161,8 @@ inline fn align(
 
   var reached = place
   while start < min(high, reached + 4) {
+    invariant if are_true(old found, text) { are_true(found, text) }
+
     same = min(text.common_length(u32(start - shift), u32(start), u32(high - start)), high - start)
     if same >= min_length {
       found.push(Copied { start: u32(start), end: u32(start + same), source: u32(start - shift) })

@@ -54,6 +54,8 @@ pub fn read_all(
   batch_bytes: Int = default_batch_bytes,
   on_skip: fn(Str),
 ) -> Numbered {
+  claim if succeeds { result.has_true_copies() }
+
   batches = divide(entries, batch_bytes)
   workers = List.filled(min(batches.size, min(cores.count(), max_shards)), 0)
   var shards = List<Shard>(), remarks = List<(Int, Remark)>()

@@ -32,6 +32,8 @@ type Library {
 Library is Bytes
 
 pub fn decode(saved: [u8]) -> Numbered {
+  claim if succeeds { result.has_true_copies() }
+
   if not saved.starts_with(signature) { fail Unreadable.not_an_index }
   end = saved.size - checksum_size
   if end < signature.size or saved.le64(end) != xxh.xxh64(saved[..end]) { fail Unreadable.damaged }

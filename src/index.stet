@@ -20,6 +20,8 @@ pub fn build_graph(numbered: Numbered) -> Graph {
 }
 
 pub fn save(numbered: Numbered, graph: Graph, path: Path) {
+  proved require numbered.has_true_copies()
+
   if io.stat(path) is some(stat) and stat.kind is not :file {
     // A device such as /dev/null can only be given the whole index at once.
     io.save(path, encode(numbered, graph))
@@ -32,6 +34,8 @@ pub fn save(numbered: Numbered, graph: Graph, path: Path) {
 }
 
 fn encode(numbered: Numbered, graph: Graph) -> List<u8> {
+  proved require numbered.has_true_copies()
+
   write(numbered, graph, InMemory {}).saved
 }
 
@@ -41,6 +45,8 @@ type Job = text(Int) | vocabulary | documents | root_and_links | branches(Int)
 const parts_per_job = 4
 
 fn write<S: Sink + Owned>(numbered: Numbered, graph: Graph, take sink: S) -> S {
+  proved require numbered.has_true_copies()
+
   text = numbered.text
   shape = Shape.new(u32(text.size))
   links = automaton.links_of(graph, text.size)
@@ -114,6 +120,8 @@ fn encode_root_and_links(numbered: Numbered, links: RowWriter<3>) -> List<Chunk>
 
 // Makes an index in memory.
 pub fn Index.new(numbered: Numbered) -> Index {
+  proved require numbered.has_true_copies()
+
   Index.of(storage.open(:memory(Frozen.of(encode(numbered, build_graph(numbered))))))
 }
 

@@ -20,6 +20,8 @@ pub data Numbered {
 // `start` is a position in the text.
 pub data Document { name: Text, start: u32 }
 
+pub spec fn Numbered.has_true_copies(self) -> Bool { copies.are_true(@copied, @text) }
+
 pub fn Numbered.word_count(self) -> Int { @text.size - @documents.size - 1 }
 
 const piece_words = 1 << 14
@@ -97,6 +99,8 @@ fn Shard.pack_recent(edit self) {
 data Piece { start: Size, shard: Size, text: PackedText }
 
 pub fn join(take shards: List<Shard>, max_size: Int = max_text_size) -> Numbered {
+  claim if succeeds { result.has_true_copies() }
+
   if shards.sum(shard => Int(shard.size)) >= max_size { fail TooLarge {} }
   var batches = List<(Size, Batch)>(), own_spellings = List<Spellings>()
   for number, shard in take shards {

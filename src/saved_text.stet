@@ -3,38 +3,116 @@ import ./copies { Copied }
 import ./library { WordId, unknown }
 import ./packed_text { PackedText, Width }
 import ./storage { Directory, Rows, Snapshot, Storage, Unreadable }
-import ./text_row { Entry, Reference, row_words }
+import ./text_row { Entry, Reference, RowBuilder, row_words }
 
 // One core encodes this many rows at a time.
 pub const batch_words = 1024 * row_words
 
+spec fn is_true_entry(entry: Entry, text: PackedText, position: Int) -> Bool {
+  text.word(position) == match entry {
+    :word(word) => word
+    :repeat(back) => text.word(position - back)
+  }
+}
+
+// All that the row says is true of the text's words from `start` on.
+pub spec fn is_row_of(row: [u8], text: PackedText, start: Int) -> Bool {
+  opaque
+
+  every at in start..min(start + row_words, text.size) {
+    is_true_entry(text_row.entry_at(row, text.width, at - start), text, at)
+  }
+}
+
 // Encodes the batch that starts at position `first`.
 pub simd fn encode(text: PackedText, copied: [Copied], first: Int) -> Rows {
-  var bytes = List<u8>(), starts = List<Int>(), originals = List<WordId>()
+  require first <= text.size
+  proved require copies.are_true(copied, text)
+  claim result.starts.size == min(batch_words, text.size - first).ceil_div(row_words)
+  claim every i in 0..result.starts.size {
+    is_row_of(storage.row_of(result.bytes, result.starts, i), text, first + i * row_words)
+  }
+
+  var bytes = List<u8>(), starts = List<Int>(), builder = RowBuilder.new()
   var next = copied.partition_point(one => one.end <= first)
-  for start in first..min(first + batch_words, text.size) by row_words {
-    end = min(start + row_words, text.size)
-    count_at = bytes.size
-    starts.push(count_at)
-    bytes.push(0)
-    originals.clear()
-    var at = start
-    while at < end and copied.get(next) is some(one) and one.start < end {
-      for place in at..one.start { originals.push(text.word_at(place)) }
-      at = min(Int(one.end), end)
-      bytes[count_at] += 1
-      bytes.extend([u8(max(one.start - start, 0)), u8(at - 1 - start)])
-      bytes.put_le32(one.start - one.source)
-      if at == one.end { next += 1 }
+  for number in 0..min(batch_words, text.size - first).ceil_div(row_words) {
+    invariant starts.size == number and builder.entries.is_empty()
+    invariant every start in starts { start <= bytes.size }
+    invariant every i in 0..number {
+      is_row_of(storage.row_of(bytes, starts, i), text, first + i * row_words)
     }
 
-    for place in at..end { originals.push(text.word_at(place)) }
-    packed_at = bytes.size
-    bytes.grow_by((originals.size * text.width).ceil_div(8), 0)
-    packed_text.pack_words(edit bytes[packed_at..], originals, text.width)
+    row = encode_row(text, first + number * row_words, copied, edit next, edit builder)
+    prove every i in 0..number + 1 {
+      storage.row_of(bytes + row, starts + [bytes.size], i)
+        == if i < number { storage.row_of(bytes, starts, i) } else { row }
+    }
+
+    starts.push(bytes.size)
+    bytes.extend(row)
   }
 
   Rows.new(bytes, starts)
+}
+
+// `next` is the first copy that doesn't end before the row.
+inline fn encode_row(
+  text: PackedText,
+  start: Int,
+  copied: [Copied],
+  edit next: Int,
+  edit builder: RowBuilder,
+) -> List<u8> {
+  proved require copies.are_true(copied, text), builder.entries.is_empty()
+  claim is_row_of(result, text, start) and builder.entries.is_empty()
+
+  end = min(start + row_words, text.size)
+  var at = start
+  while at < end {
+    invariant builder.entries.size == at - start
+    invariant every offset, entry in builder.entries { is_true_entry(entry, text, start + offset) }
+
+    if copied.get(next) is some(one) and one.start <= at {
+      prove copies.is_true(one, text)
+      stop = min(Int(one.end), end)
+      builder.push_repeats(stop - at, one.back())
+      at = stop
+      if at == one.end { next += 1 }
+    } else {
+      stop = min(copied.get(next).map(one => Int(one.start)) else end, end)
+      for place in at..stop {
+        invariant builder.entries.size == place - start
+        invariant every offset, entry in builder.entries {
+          is_true_entry(entry, text, start + offset)
+        }
+
+        builder.push_word(text.word_at(place))
+      }
+
+      at = stop
+    }
+  }
+
+  builder.finish(text.width)
+}
+
+// If an index has the rows that `encode` made of a text, no other word is ever read from it.
+pub proof fn saved_words_are_the_texts(
+  saved_text: SavedText,
+  saved: Snapshot,
+  text: PackedText,
+  position: Int,
+) {
+  require saved_text.width == text.width, 0 <= position < text.size
+  require every number in 0..text.size.ceil_div(row_words) {
+    is_row_of(saved.row(saved_text.rows, number), text, number * row_words)
+  }
+
+  claim if saved_text.word(saved, position) is some(word) { word == text.word(position) }
+
+  prove every at in 0..text.size { is_true_entry(saved_text.entry(saved, at), text, at) } by {
+    prove is_row_of(saved.row(saved_text.rows, at / row_words), text, at / row_words * row_words)
+  }
 }
 
 pub data SavedText { rows: Directory, width: Width }
@@ -47,7 +125,11 @@ spec fn SavedText.entry(self, saved: Snapshot, position: Int) -> Entry {
 pub spec fn SavedText.word(self, saved: Snapshot, position: Int) -> Int? {
   match @entry(saved, position) {
     :word(word) => some(word)
-    :repeat(back) => if @entry(saved, position - back) is :word(word) { some(word) } else { none }
+    :repeat(back) => if 0 <= back <= position and @entry(saved, position - back) is :word(word) {
+      some(word)
+    } else {
+      none
+    }
   }
 }
 
@@ -105,7 +187,8 @@ spec fn SavedText.has_no_wrong_word(self, saved: Snapshot, start: Int, words: [W
 }
 
 spec fn SavedText.has_copy(self, saved: Snapshot, one: Copied) -> Bool {
-  every at in Int(one.start)..one.end { @entry(saved, at) == :repeat(one.start - one.source) }
+  one.source <= one.start
+    and every at in Int(one.start)..one.end { @entry(saved, at) == :repeat(one.start - one.source) }
 }
 
 // Returns the words start..end, with `unknown` for those in copies, and the copies.

@@ -46,6 +46,10 @@ pub table Unreadable | message: Str {
 // Some rows of a section, with where each starts in `bytes` and its CRC-32C.
 pub type Rows { pub readonly bytes: List<u8>, pub readonly starts: List<Int>, checksums: List<u32> }
 
+pub spec fn row_of(bytes: [u8], starts: [Int], i: Int) -> [u8] {
+  part(bytes, starts.get(i) else bytes.size, starts.get(i + 1) else bytes.size)
+}
+
 pub fn Rows.new(take bytes: List<u8>, take starts: List<Int>) -> Rows {
   checksums = List.filled_by(starts.size, i => {
     crc.crc32c(0, bytes[starts[i]..starts.get(i + 1) else bytes.size])

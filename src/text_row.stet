@@ -1,5 +1,7 @@
 // One row of the library's saved text. It has the number of its copies, then each one's first and
 // last offsets and how far back its source is, and then the row's other words, packed.
+part proofs/text_row
+
 import ./library { WordId, unknown }
 import ./packed_text { Width, unpacked }
 import ./storage { Unreadable }
@@ -160,25 +162,84 @@ inline fn unpack(
   }
 }
 
-spec fn ends_before(row: [u8], k: Int, offset: Int) -> Bool {
-  0 <= k <= references_in(row).size and every j in 0..k { references_in(row)[j].last < offset }
+// A row that's being put together. `entries` is what it has to say of each place so far.
+pub type RowBuilder {
+  references: List<Reference> = [],
+  originals: List<WordId> = [],
+  repeats: Size = 0,
+  pub readonly entries: ProofOnly<List<Entry>> = proof_only([]),
+}
+  claim @entries.size == @originals.size + @repeats
+    and @repeats == repeats_before(@references, @references.size)
+  claim every reference in @references { reference.last < @entries.size }
+  claim every offset, entry in @entries { will_say(@references, @originals, offset, entry) }
+
+pub fn RowBuilder.new() -> RowBuilder { RowBuilder {} }
+
+pub inline fn RowBuilder.push_word(edit self, word: WordId) {
+  claim @entries == old @entries + [Entry.word(word)]
+
+  proof more_words_change_nothing(@references, @originals, @entries, word)
+  @originals.push(word)
+  @entries = proof_only(@entries + [Entry.word(word)])
 }
 
-// What a row has between the end of one reference and the end of the next.
-proof fn entries_up_to_reference(row: [u8], width: Int, k: Int, at: Int) {
-  spec references = references_in(row)
+pub inline fn RowBuilder.push_repeats(edit self, count: Size, back: u32) {
+  require count > 0
+  claim @entries == old @entries + range_list(0, count).map(_ => Entry.repeat(back))
 
-  require ends_before(row, k, at)
-  require k == references.size or references[k].first <= references[k].last
-
-  claim every offset in at..if k < references.size { Int(references[k].first) } else { 1 << 60 } {
-    entry_at(row, width, offset)
-      == :word(unpacked(packed_in(row), width, offset - repeats_before(references, k)))
+  first = @originals.size + @repeats
+  reference = Reference { first: u8(first), last: u8(first + count - 1), back }
+  prove every offset in 0..first + count {
+    will_say(
+      @references + [reference],
+      @originals,
+      offset,
+      @entries.get(offset) else Entry.repeat(back),
+    )
+  } by {
+    one_more_reference(
+      @references,
+      @originals,
+      reference,
+      offset,
+      @entries.get(offset) else Entry.repeat(back),
+    )
   }
 
-  claim if k < references.size and at <= references[k].first {
-    every offset in Int(references[k].first)..references[k].last + 1 {
-      entry_at(row, width, offset) == :repeat(references[k].back)
-    }
+  proof earlier_repeats_stay(@references, reference, @references.size)
+  @references.push(reference)
+  @repeats += count
+  @entries = proof_only(@entries + range_list(0, count).map(_ => Entry.repeat(back)))
+}
+
+// Returns the row, and starts another.
+pub simd fn RowBuilder.finish(edit self, width: Width) -> List<u8> {
+  claim every offset, entry in old @entries { entry_at(result, width, offset) == entry }
+  claim @entries.is_empty()
+
+  packed_size = (@originals.size * width).ceil_div(8)
+  var row = List<u8>()
+  row.reserve(1 + @references.size * reference_bytes + packed_size)
+  row.push(u8(@references.size))
+  for done, reference in @references {
+    invariant row.size == 1 + done * reference_bytes and row[0] == @references.size
+    invariant every k in 0..done { reference_in(row, k) == @references[k] }
+
+    row.push(reference.first)
+    row.push(reference.last)
+    row.put_le32(reference.back)
+    prove reference_in(row, done) == reference
   }
+
+  packed_at = row.size
+  spec head = row
+  row.grow_by(packed_size, 0)
+  packed_text.pack_words(edit row[packed_at..], @originals, width)
+  prove every k in 0..@references.size { reference_in(row, k) == reference_in(head, k) }
+  prove references_in(row) == @references and packed_in(row) == row[packed_at..]
+  @references.clear()
+  @originals.clear()
+  (@repeats, @entries) = (0, proof_only([]))
+  row
 }
