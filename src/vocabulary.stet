@@ -1,4 +1,6 @@
 // Gives each spelling a number, in the order that they first appear.
+part proofs/vocabulary
+
 import xxh
 import ./library { WordId, boundary, unknown }
 import ./numbers { Numbers }
@@ -18,18 +20,30 @@ const key_masks = List.filled_by(max_short + 1, size => {
 })
 
 inline fn key_of(bytes: [u8], start: Size, end: Size) -> Key {
+  claim result.stands_for(Word { start, end }.spelling(bytes))
+
   size = end - start
   if size > max_short or start + 12 > bytes.size { return slow_key_of(bytes[start..end]) }
-  Key {
+  key = Key {
     low: bytes.load_le64(start) & key_masks[size].low,
     high: (bytes.load_le32(start + 8) & key_masks[size].high) | (u32(size) << 24),
   }
+
+  prove is_mask_for(key_masks[size], size) by { cases size }
+  proof masked_key_stands_for(key, bytes, start, size, key_masks[size])
+  key
 }
 
 fn slow_key_of(spelling: [u8]) -> Key {
+  claim result.stands_for(spelling)
+
   if spelling.size > max_short { return Key { low: xxh.xxh64(spelling), high: long_mark } }
   rest = u32(spelling[min(spelling.size, 8)..].load_le64_padded())
-  Key { low: spelling.load_le64_padded(), high: rest | (u32(spelling.size) << 24) }
+  key = Key { low: spelling.load_le64_padded(), high: rest | (u32(spelling.size) << 24) }
+  prove u8.wrap(spelling[min(spelling.size, 8)..].load_le64_padded() >> (8 * 3)) == 0
+  prove key.high >> 24 == spelling.size
+  prove every k in 0..spelling.size { key.byte(k) == spelling[k] } by { cases k }
+  key
 }
 
 // Returns the slot where the search for this key begins.
@@ -42,13 +56,42 @@ data Slot { low: u64 = 0, high: u32 = 0, word: WordId = unknown }
 data Sought { key: Key, home: Int }
 
 // `starts` says where each word starts in `bytes`, and where the last one ends.
-pub type Spellings { bytes: List<u8> = [], starts: List<Size> = [0] }
+// No word is empty, so the empty spelling has the boundary's number.
+pub type Spellings { bytes: List<u8> = [], starts: List<Size> = [0, 0] }
+  claim @starts.size >= 2 and @starts[0] == 0 and @starts[1] == 0
+  claim @starts.last() == @bytes.size
+
+pub spec fn Spellings.spelling(self, word: Int) -> [u8]? {
+  opaque
+
+  if 0 <= word < @starts.size - 1 and @starts[word] <= @starts[word + 1] <= @bytes.size {
+    some(@bytes[@starts[word]..@starts[word + 1]])
+  } else {
+    none
+  }
+}
+
+// Words have only been added.
+pub spec fn Spellings.extends(self, earlier: Spellings) -> Bool {
+  earlier.bytes.is_prefix_of(@bytes) and earlier.starts.is_prefix_of(@starts)
+}
+
+fn Spellings.push(edit self, spelling: [u8]) -> WordId {
+  claim @extends(old self) and @spelling(result) == spelling
+
+  word = @count()
+  @bytes.extend(spelling)
+  @starts.push(@bytes.size)
+  word
+}
 
 pub fn Spellings.count(self) -> u32 { u32(@starts.size - 1) }
 
 pub fn Spellings.of(self, word: WordId) -> [u8] { @bytes[@starts[word]..@starts[word + 1]] }
 
 inline fn Spellings.key(self, word: WordId) -> Key {
+  claim @spelling(word) is some(spelling) and result.stands_for(spelling)
+
   key_of(@bytes, @starts[word], @starts[word + 1])
 }
 
@@ -58,12 +101,10 @@ pub type Interner {
   slots: List<Slot>,
   sought: List<Sought> = [],
 }
+  claim every slot in @slots { slot.is_right(@spellings) }
 
-// No word is empty, so the empty spelling has the boundary's number.
 pub fn Interner.new(expected_words: u32 = 16) -> Interner {
-  var interner = Interner { slots: List.filled(2 << expected_words.bit_width(), Slot {}) }
-  _ = interner.intern([])
-  interner
+  Interner { slots: slots_for(Spellings {}, 2 << expected_words.bit_width()) }
 }
 
 pub fn Interner.count(self) -> u32 { @spellings.count() }
@@ -74,50 +115,105 @@ pub fn Interner.intern(edit self, spelling: [u8]) -> WordId {
   @find_or_add(slow_key_of(spelling), spelling)
 }
 
-// Numbers the words whose starts and ends are in `bounds`.
+// The spelling of word `i` of those whose starts and ends are in `bounds`.
+pub spec fn bounded(bytes: [u8], bounds: [Size], i: Int) -> [u8] {
+  opaque
+
+  Word { start: bounds.get(2 * i) else 0, end: bounds.get(2 * i + 1) else 0 }.spelling(bytes)
+}
+
+// Numbers those words.
 pub simd fn Interner.intern_all(edit self, bytes: [u8], bounds: [Size], edit words: [WordId]) {
   require bounds.size == 2 * words.size
+
+  // Each word gets a number that has its very spelling, and no number's spelling changes.
+  claim every i, word in words { @spellings.spelling(word) == bounded(bytes, bounds, i) }
+  claim @spellings.extends(old @spellings)
 
   // Each slot is loaded well before it's needed, and then tested without a branch.
   slots = @slots[..]
   @sought.grow_to(words.size, Sought { key: Key { low: 0, high: 0 }, home: 0 })
   edit sought = @sought[..words.size]
   for i, edit one in sought {
+    invariant every k in 0..i { sought[k].key.stands_for(bounded(bytes, bounds, k)) }
+
     key = key_of(bytes, bounds[2 * i], bounds[2 * i + 1])
     one = Sought { key, home: key.home(slots.size) }
     slots.prefetch(one.home)
   }
 
   for i, edit word in words {
+    invariant every k in 0..i {
+      words[k] == unknown or @spellings.spelling(words[k]) == bounded(bytes, bounds, k)
+    }
+
     (key, slot) = (sought[i].key, slots[sought[i].home])
     is_found = (slot.low == key.low) & (slot.high == key.high) & (key.high != long_mark)
     word = slot.word | (0 -% u32(not is_found))
+    prove word == if is_found { slot.word } else { unknown }
+    proof if is_found and slot.word != unknown and @spellings.spelling(slot.word) is some(known) {
+      a_short_key_has_one_spelling(key, known, bounded(bytes, bounds, i))
+    }
   }
 
   for i, edit word in words {
+    invariant @spellings.extends(old @spellings)
+    invariant words.size <= @sought.size
+      and every k in 0..words.size { @sought[k].key.stands_for(bounded(bytes, bounds, k)) }
+    invariant every k in 0..words.size {
+      (k >= i and words[k] == unknown) or @spellings.spelling(words[k]) == bounded(bytes, bounds, k)
+    }
+
     if word != unknown { continue }
     word = @find_or_add(@sought[i].key, bytes[bounds[2 * i]..bounds[2 * i + 1]])
+  }
+}
+
+// `words` has the number here of each of another vocabulary's first words.
+pub spec fn Spellings.renumbers(self, other: Spellings, words: [WordId]) -> Bool {
+  every theirs, ours in words {
+    if other.spelling(theirs) is not none { @spelling(ours) == other.spelling(theirs) }
   }
 }
 
 // Adds another vocabulary's next `count` words, and adds the numbers that they have here to
 // `words`.
 pub fn Interner.merge(edit self, other: Spellings, count: Size, edit words: List<WordId>) {
-  start = words.size
-  words.grow_by(count, unknown)
-  for first in start..words.size by 256 {
-    edit batch = words[first..].first_items(256)
+  claim if (old @spellings).renumbers(other, old words) { @spellings.renumbers(other, words) }
+  claim @spellings.extends(old @spellings)
+
+  end = words.size + count
+  while words.size < end {
+    invariant if (old @spellings).renumbers(other, old words) { @spellings.renumbers(other, words) }
+    invariant @spellings.extends(old @spellings)
+
+    first = words.size
+    var batch = List.filled(min(end - first, 256), unknown)
     bounds = List.filled_by(2 * batch.size, i => other.starts[first + (i + 1) / 2])
+    prove every word in first..first + batch.size {
+      if other.spelling(word) is some(spelling) {
+        bounded(other.bytes, bounds, word - first) == spelling
+      }
+    }
+
     @intern_all(other.bytes, bounds, edit batch)
+    words.append(batch)
   }
 }
 
 inline fn Interner.find_or_add(edit self, key: Key, spelling: [u8]) -> WordId {
+  proved require key.stands_for(spelling)
+  claim @spellings.spelling(result) == spelling and @spellings.extends(old @spellings)
+
   var at = key.home(@slots.size)
   loop {
     slot = @slots[at]
     if slot.word == unknown { return @add(at, key, spelling) }
     if slot.low == key.low and slot.high == key.high {
+      proof if key.high != long_mark and @spellings.spelling(slot.word) is some(known) {
+        a_short_key_has_one_spelling(key, known, spelling)
+      }
+
       if key.high != long_mark or @spellings.of(slot.word) == spelling { return slot.word }
     }
 
@@ -126,23 +222,28 @@ inline fn Interner.find_or_add(edit self, key: Key, spelling: [u8]) -> WordId {
 }
 
 fn Interner.add(edit self, at: Int, key: Key, spelling: [u8]) -> WordId {
-  word = @count()
+  proved require key.stands_for(spelling)
+  claim @spellings.spelling(result) == spelling and @spellings.extends(old @spellings)
+
+  word = @spellings.push(spelling)
   @slots[at] = Slot { low: key.low, high: key.high, word }
-  @spellings.bytes.extend(spelling)
-  @spellings.starts.push(@spellings.bytes.size)
-  if 2 * Int(@count()) > @slots.size { @grow() }
+  if 2 * Int(@count()) > @slots.size { @slots = slots_for(@spellings, 2 * @slots.size) }
   word
 }
 
-// The words go back in order, so that the common ones, which appear early, are in their home slots.
-fn Interner.grow(edit self) {
-  @slots = List.filled(2 * @slots.size, Slot {})
-  for word in 0..@count() {
-    key = @spellings.key(word)
-    var at = key.home(@slots.size)
-    while @slots[at].word != unknown { at = (at + 1) & (@slots.size - 1) }
-    @slots[at] = Slot { low: key.low, high: key.high, word }
+// The words go in in order, so that the common ones, which appear early, are in their home slots.
+fn slots_for(spellings: Spellings, slot_count: Size) -> List<Slot> {
+  claim every slot in result { slot.is_right(spellings) }
+
+  var slots = List.filled(slot_count, Slot {})
+  for word in 0..spellings.count() {
+    key = spellings.key(word)
+    var at = key.home(slots.size)
+    while slots[at].word != unknown { at = (at + 1) & (slots.size - 1) }
+    slots[at] = Slot { low: key.low, high: key.high, word }
   }
+
+  slots
 }
 
 // A vocabulary as it's saved, which is a few times smaller. A slot has a word's number, or 0.
