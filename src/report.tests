@@ -1,4 +1,7 @@
+import random
+import ./copies
 import ./helpers
+import ./numbering { Numbered, Shard }
 
 fn text_for(document: Str, draft: Str, name: Str = "a.txt") -> Text {
   approved = helpers.numbered([(name, document)])
@@ -86,5 +89,88 @@ test "taking the marks out leaves the draft, line for line" (first: Piece, rest:
   printed = text_for(clause, draft)
   for number, line in printed.lines()[..expected.size] {
     expect without_marks(line) == expected[number]
+  }
+}
+
+// These differ in one byte, or only in size, around the limits of a short key.
+const look_alikes: List<Text> = [
+  "30", "300", "not", "$1,000,000", "$1,000,001", "$10,000,000", "$10,000,001", "$100,000,000",
+  "$100,000,001",
+]
+
+data Contract { wording: List<Text> = [], lines: List<Int> = [], text: Text = "" }
+
+// Pastes stock clauses together, and now and then changes or drops a word.
+fn any_contract(edit rng: random.Rng, stock: [List<Text>]) -> Contract {
+  var contract = Contract {}, line = 1
+  for _ in 0..=rng.below(4) {
+    for usual in stock[rng.below(stock.size)] {
+      if rng.below(50) == 0 { continue }
+      word = if rng.below(25) == 0 { look_alikes[rng.below(look_alikes.size)] } else { usual }
+      space = [" ", " ", "\n", "\r\n\n"][rng.below(4)]
+      contract.wording.push(word)
+      contract.lines.push(line)
+      contract.text.add("{word}{space}")
+      line += space.count("\n")
+    }
+  }
+
+  contract
+}
+
+fn sharded_index(edit rng: random.Rng, contracts: [Contract]) -> Index {
+  var shards = List.filled(3, Shard.new())
+  for number, contract in contracts {
+    edit shard = shards[rng.below(3)]
+    shard.add("{number}", contract.text)
+    shard.end_batch(number)
+  }
+
+  joined = numbering.join(shards)
+  Index.new(Numbered { ..joined, copied: copies.find(joined.text, block_size: 40, spacing: 1) })
+}
+
+// Returns the fewest new words, and then the fewest passages, by trying every place in the library.
+fn plain_best(contracts: [Contract], draft: [Text], min_words: Int) -> (Int, Int) {
+  var best = List.filled(draft.size + 1, (0, 0))
+  for start in reverse 0..draft.size {
+    var longest = 0
+    for contract in contracts {
+      for at in 0..contract.wording.size {
+        longest = max(longest, contract.wording[at..].common_prefix(draft[start..]).size)
+      }
+    }
+
+    best[start] = (best[start + 1].0 + 1, best[start + 1].1)
+    for end in start + min_words..=start + longest {
+      best[start] = min(best[start], (best[end].0, best[end].1 + 1))
+    }
+  }
+
+  best[0]
+}
+
+// This reads nothing from the index, so it's independent of how the words were numbered and saved.
+test "a report is true of the documents themselves" (seed: u64) {
+  var rng = random.new(seed)
+  stock = List.filled_by(3, _ => List.filled_by(35, _ => look_alikes[rng.below(look_alikes.size)]))
+  contracts = List.filled_by(6, _ => any_contract(edit rng, stock))
+  known = sharded_index(edit rng, contracts)
+  for draft in [contracts[rng.below(6)], any_contract(edit rng, stock)] {
+    min_words = 1 + rng.below(9)
+    report = of(known, draft.text, min_words) else panic("the draft has no words")
+    familiar = report.reviewed.familiar
+    expect report.reviewed.is_unmarked() == contracts.any(one => one.wording == draft.wording)
+    new_words = draft.wording.size - familiar.sum(passage => passage.length())
+    expect (new_words, Int(familiar.size)) == plain_best(contracts, draft.wording, min_words)
+    for i, passage in familiar {
+      cited = report.sources[i].cited
+      source = contracts[cited.document.to_int() else panic("no document has that name")]
+      expect any at in 0..source.wording.size {
+        source.wording[at..].starts_with(draft.wording[passage.start..passage.end])
+          and source.lines[at] == cited.first_line
+          and source.lines[at + passage.length() - 1] == cited.last_line
+      }
+    }
   }
 }

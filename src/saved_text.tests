@@ -1,5 +1,7 @@
 import random
 import ./helpers
+import ./index { Index }
+import ./numbering { Numbered }
 
 test "any stretch of a text with copies reads back" (seed: u64) {
   var rng = random.new(seed)
@@ -14,4 +16,15 @@ test "any stretch of a text with copies reads back" (seed: u64) {
     longer = known.approved.excerpt(start, end, spare: 99).words
     expect longer.size >= end - start and words[start..].starts_with(longer)
   }
+}
+
+test "a copy of a copy is refused, and isn't read as boundaries" {
+  copied: List<Copied> = [
+    Copied { start: 6, end: 11, source: 1 },
+    Copied { start: 11, end: 16, source: 6 },
+  ]
+  known =
+    Index.new(Numbered { ..helpers.numbered([("a.txt", "a b c d e a b c d e a b c d e")]), copied })
+  expect known.approved.excerpt(6, 11).words == [1, 2, 3, 4, 5]
+  expect known.approved.excerpt(11, 16) fails Unreadable.damaged
 }

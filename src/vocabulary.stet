@@ -250,6 +250,10 @@ fn slots_for(spellings: Spellings, slot_count: Size) -> List<Slot> {
 pub data Vocabulary { spellings: List<u8>, starts: Numbers, slots: Numbers }
 
 pub fn Spellings.to_vocabulary(self) -> Vocabulary {
+  claim every word in 0..@starts.size - 1 {
+    numbers.part_at(result.spellings, result.starts, word) == @spelling(word)
+  }
+
   var slots = List.filled(@starts.size * 3 / 2, u32(0))
   for word in 1..@count() {
     var at = @key(word).home(slots.size)

@@ -44,8 +44,10 @@ def test_contracts():
         Path(f"approved/{number}.txt").write_text("\n".join(map(" ".join, contract)))
 
     run("index", "approved", "-o", "all.idx", exit_code=0)
-    check = run("check", "all.idx", "approved/777.txt", exit_code=0)
-    assert "⟦1⟧ approved/777.txt:1-100, 10,000 words" in check
+    # Each core saves about 26 contracts at a time, so this reads some back from every such batch.
+    for number in [777, 999, *range(0, 1_000, 10)]:
+        check = run("check", "all.idx", f"approved/{number}.txt", exit_code=0)
+        assert f"⟦1⟧ approved/{number}.txt:1-100, 10,000 words" in check
 
     draft = Path("approved/777.txt").read_text().split()
     changed, draft[7_050] = draft[7_050], "$1,000,000"
