@@ -44,9 +44,11 @@ pub fn decode(saved: [u8]) -> Numbered {
   for spelling in approved.vocabulary { _ = interner.intern(spelling) }
   for line in approved.lines { lines.push([line.start, line.number]) }
   for place, word in approved.text {
+    if word > first_places.size { fail Unreadable.damaged }
     if word == first_places.size { first_places.push(u32(place)) }
   }
 
+  if first_places.size != interner.count() { fail Unreadable.damaged }
   text = PackedText.of(approved.text, interner.count())
   Numbered {
     copied: copies.find(text),

@@ -63,3 +63,18 @@ test "an index with any bit flipped and its last checksum mended never panics a 
     }
   }
 }
+
+const first_format_index: [u8] = embed "../test/first_format.idx"
+
+test "nor does one in the first format" {
+  set_time_limit(120s)
+  end = first_format_index.size - 8
+  for at in signature.size..end {
+    var forged = copy first_format_index
+    forged[at] ^= u8(1) << (at % 8)
+    forged.store_le64(end, xxh.xxh64(forged[..end]))
+    _ = report.of(decode(forged), demo_draft.utf8_lossy(), 8) catch storage.Unreadable(reason) {
+      expect reason is :damaged | :other_version
+    }
+  }
+}
