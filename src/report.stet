@@ -25,6 +25,15 @@ pub fn of(known: Index, draft: Str, min_words: MinWords, has_color: Bool = false
   spec all = words.split(draft)
   claim if succeeds { (result is none) == all.is_empty() }
 
+  // It has the review of this very draft, so all that's claimed of that holds of it.
+  claim if succeeds and result is some(report) {
+    any review.of(reviewed_against, _, ids, shortest) returned reviewed {
+      identical((reviewed, reviewed_against), (report.reviewed, approved))
+        and shortest == min_words
+        and approved.vocabulary.numbers(draft, all, ids)
+    }
+  }
+
   // Each familiar passage is long enough, and one document has its very words at its source.
   claim if succeeds and result is some(report) and approved.is_unchanged() {
     every passage in report.reviewed.familiar {
