@@ -44,7 +44,8 @@ guard it as you do the contracts. An index from the first version still opens, b
 convert it, which takes about a second for 30 million words. Making it again avoids that.
 
 `unfamiliar check INDEX DRAFT` reads the draft, or standard input for `-`. It exits with 0 if
-nothing is marked, 1 if something is, and 2 if it couldn't do the job.
+nothing is marked, 1 if something is, and 2 if it couldn't do the job. If its reader goes away, as
+`head` does, it exits with 141. A panic gives 101, which means a bug or an index that was forged.
 - `--min-words N` sets the fewest words in a familiar passage, which is 8 by default.
 - `--color auto|on|off` colors the marks. The default does so on a terminal, unless NO_COLOR is set.
 
@@ -59,11 +60,12 @@ A word is whatever stands between white space. Case and punctuation count, and l
 | builder, edge_pool | Build the same automaton a word at a time, in linear time, for a text that's too repetitive for that. |
 | automaton, branches | Hold it. A chain without branches refers to the text, and nodes that first end at one place share their edges. |
 | runs | Find the longest familiar run that ends at each word of a draft, in one pass. |
-| passages | Choose passages that don't overlap, with the fewest new words and then the fewest passages. |
-| review, report | Decide on the marks, and print them. |
-| index, storage, library, saved_text, sorted_rows, numbers | Save the index, and read it. A check verifies every byte, but keeps only a few small tables in memory. The rest is read a row at a time, and verified again. |
+| covers, passages | Choose passages that don't overlap, with the fewest new words and then the fewest passages. |
+| review, marks, report | Decide on the marks, and print them. |
+| index, storage, library, saved_text, text_row, sorted_rows, numbers | Save the index, and read it. A check verifies every byte, but keeps only a few small tables in memory. The rest is read a row at a time, and verified again. |
 | first_format | Read the first version's indexes. |
 | documents, main | Handle the files and the command line. |
+| proofs/ | Lemmas, which aren't compiled. |
 
 These times are from four cores of a shared machine, on generated text, with the files in the
 system's cache. `STET_CORES` limits the cores that are used.
@@ -76,26 +78,43 @@ system's cache. `STET_CORES` limits the cores that are used.
 To time the first, run `bench/make_load.py tmp/load` and `bench/time_load.py tmp/load tmp/unfamiliar`.
 
 ## What's proved, checked and tested
-**Checked on every run:** each familiar passage is long enough, overlaps no other, and matches word
-for word the stretch of one document that's read from the index for it. It's proved that no passage
-escapes this check.
+The rules are numbered as in NOTES.md. `stet prove --list-claims` prints the claims themselves.
 
-**Proved** of the marks in any check that finishes, given the draft's numbered words and the
-stretches that were read:
-- A draft with no mark is one whole approved document. So changing or dropping a word leaves a mark,
-  unless the result was approved too.
-- Wherever two familiar passages meet, there's a join.
-- Every word outside the familiar passages is marked as new.
+### Proved of a check
+These hold for any check that finishes. "The index" is the file as it was when the check opened it,
+and the proofs suppose that nothing overwrites it meanwhile.
 
-It's also proved that a draft's word never gets the number of a word that's spelled differently, and
-the compiler checks that `check` changes no file.
+| Rule | What's proved | Where the proof stops |
+|-|-|-|
+| 1 | Each familiar passage is long enough, and one document of the index has its very words, spelled the same, at the cited place. The name and lines that are printed are those that the index has for that place. | The automaton isn't trusted: each passage and citation is **checked on every run**, and it's proved that none escapes. Decoding the table of lines is only tested. |
+| 2 | `check` exits with 0 just if there's no mark, and then the draft is one whole document of the index. Every word outside the passages is marked as new. | That an approved document does pass is only tested. |
+| 3 | Wherever two passages meet, there's a join. | That passages don't overlap is checked on every run. |
+| 4 | No other passages would leave fewer words new, or as few in fewer passages. | It supposes that the automaton missed no familiar run, and that a word which the library has got the library's number. Both are only tested. |
+| 5 | What's printed is the draft up to its last word, in order, with every mark of the review in its place and no other, and then the sources and a summary. | Escaping is only tested, on every Unicode character, so it isn't proved that a draft can't fake a mark. Nor are the quoted words, the summary's counts, or the step from a mark's words to their bytes. |
+| 6 | Opening reads every byte, and refuses an index whose checksum is wrong, as it is if any one byte has changed. Nothing else is read from it but rows, and even if the file is overwritten, none is used unless its own checksum is right. | It supposes that std combines two checksums rightly, which is tested. Checksums catch accidents, and not forgery. |
 
-**Only tested:**
-- The automaton, the longest runs and the choice of passages agree with slow, plain versions. So it
-  isn't proved that all familiar wording is found.
-- The words that are read from the index are the ones that were indexed there.
-- Splitting text into words, numbering the library's, the names and lines in citations, and the
-  quoted words.
-- The printed report has all of the draft and its marks, and a draft can't fake one.
-- Indexing doesn't replace a contract, a crash leaves the old index or the new one, and a damaged
-  index is refused. Its checksums catch accidents, and not forgery.
+### Proved of indexing
+- **No contract is harmed (rule 6).** Nothing is saved anywhere but at `--out`, and only after that
+  was found to be outside the library, and not a file with anything but an index in it. Another
+  program could still put one there in between. The compiler checks that there's no other way to
+  change a file, and that `check` changes none.
+- **No word is lost or swapped (rules 1 and 2),** in any of these steps:
+  - A word's number has its very spelling, whether its key is short or a hash, and so does the
+    vocabulary that's saved.
+  - Joining the shards gives all of their batches' words, in the order of the batches' numbers.
+  - Packed numbers read back. That each fits its width is checked on every run.
+  - A copy has exactly its source's words, so a changed number is never inside one.
+  - The rows that are encoded say only what the text does, and an index that has those rows never
+    yields another word.
+
+Each step is proved by itself. The code between them is only tested: listing and reading the files,
+handing their words to the shards, and putting the encoded sections into the file.
+
+### Only tested
+Besides what's named above:
+- Splitting text into words and lines, on which all of the rules rest, and saving the documents'
+  names and lines. One test compares whole reports with the documents themselves, and not the index.
+- The automaton and the longest runs agree with slow, plain versions.
+- A crash leaves the old index or the new one.
+- An index in the first format is converted rightly, and is refused if it's damaged.
+- A check doesn't panic on the demo's index with any one bit flipped and its last checksum mended.
