@@ -55,8 +55,6 @@ pub fn find(
     })
 
     for (copies, originals) in results {
-      invariant are_true(found, text)
-
       found.extend(copies)
       for i, probe in originals {
         if originals.get(i + 16) is some(later) { anchors.prefetch(later.slot) }
@@ -84,8 +82,6 @@ simd fn search_block(
   var found = List<Copied>()
   var done = start
   for i, probe in probes {
-    invariant are_true(found, text)
-
     if probes.get(i + 24) is some(later) { anchors.prefetch(later.slot) }
     if probes.get(i + 12) is some(soon) { text.prefetch(anchors[soon.slot].place) }
     place = Int(probe.anchor.place)
@@ -161,8 +157,6 @@ inline fn align(
 
   var reached = place
   while start < min(high, reached + 4) {
-    invariant if are_true(old found, text) { are_true(found, text) }
-
     same = min(text.common_length(u32(start - shift), u32(start), u32(high - start)), high - start)
     if same >= min_length {
       found.push(Copied { start: u32(start), end: u32(start + same), source: u32(start - shift) })

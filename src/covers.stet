@@ -37,12 +37,10 @@ pub fn choose(found: [Run], min_words: MinWords) -> List<Stretch> {
   covers = best_covers(found, min_words)
   var chosen = List<Stretch>(), end: Int = found.size
   while end > 0 {
-    invariant 0 <= end <= found.size
     invariant covers[found.size].new_words
       == covers[end].new_words + found.size - end - words_in(chosen)
     invariant covers[found.size].passages == covers[end].passages + chosen.size
 
-    prove is_reached(covers, end)
     length = covers[end].last_length
     if length == 0 {
       end -= 1
@@ -83,6 +81,8 @@ fn best_covers(found: [Run], min_words: MinWords) -> List<Cover> {
   var starts = Deque<Int>()
   for at, run in found {
     invariant covers.size == at + 1 and are_best(found, min_words, covers)
+
+    // The first start is the best, and each one that's been dropped has a later one that's as good.
     invariant is_ranked(starts.items(), covers, at + 1 - min_words)
     invariant every start in 0..at {
       if is_found(found, min_words, start, at) { stands_for(starts.items(), covers, start) }
@@ -91,12 +91,8 @@ fn best_covers(found: [Run], min_words: MinWords) -> List<Cover> {
     end = at + 1
     if end >= min_words { add_start(edit starts, covers, end - min_words) }
     drop_starts_before(edit starts, end - run.length)
-    prove is_ranked(starts.items(), covers, end + 1 - min_words)
     prove every start in 0..end {
       if is_found(found, min_words, start, end) { stands_for(starts.items(), covers, start) }
-    } by {
-      prove start == end - min_words or is_found(found, min_words, start, at)
-      prove start >= end - run.length
     }
 
     var best = Cover { ..covers[at], new_words: covers[at].new_words + 1, last_length: 0 }
@@ -106,7 +102,6 @@ fn best_covers(found: [Run], min_words: MinWords) -> List<Cover> {
       if familiar.beats(best) { best = familiar }
     }
 
-    proof next_cover_is_best(found, min_words, covers, starts.items(), best)
     covers.push(best)
   }
 
@@ -122,16 +117,9 @@ inline fn add_start(edit starts: Deque<Int>, covers: [Cover], latest: Size) {
     }
   }
 
-  spec was = starts.items()
-  while starts.last() is some(last) and not covers[last].beats(covers[latest]) {
-    invariant starts.items().is_prefix_of(was)
-    invariant every i in starts.items().size..was.size { not covers[was[i]].beats(covers[latest]) }
-
-    starts.pop_back()
-  }
+  while starts.last() is some(last) and not covers[last].beats(covers[latest]) { starts.pop_back() }
 
   starts.push_back(latest)
-  prove starts.items()[starts.items().size - 1] == latest
 }
 
 inline fn drop_starts_before(edit starts: Deque<Int>, earliest: Int) {
@@ -139,11 +127,5 @@ inline fn drop_starts_before(edit starts: Deque<Int>, earliest: Int) {
   claim starts.items().size <= was.size and starts.items() == was[was.size - starts.items().size..]
   claim every start in was { start < earliest or starts.items().has(start) }
 
-  while starts.first() is some(first) and first < earliest {
-    invariant starts.items().size <= was.size
-      and starts.items() == was[was.size - starts.items().size..]
-    invariant every i in 0..was.size - starts.items().size { was[i] < earliest }
-
-    starts.pop_front()
-  }
+  while starts.first() is some(first) and first < earliest { starts.pop_front() }
 }

@@ -128,15 +128,9 @@ pub fn join_parts<T: Copy + Owned>(take parts: List<List<T>>, bounds: [Int]) -> 
     }
   }
 
-  spec all = parts
   var joined = List<T>()
   for done, next in take parts {
     invariant joined.size == bounds[done]
-    invariant every at, item in joined {
-      any i, part in all {
-        bounds[i] <= at < bounds[i + 1] and identical(item, part[at - bounds[i]])
-      }
-    }
 
     joined.append(next)
   }

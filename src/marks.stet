@@ -68,32 +68,12 @@ pub fn of(reviewed: Review, quotes: [Text?], draft: Str, draft_words: [Word]) ->
 
   var marks = List<Mark>()
   for next in 0..reviewed.gaps.size {
-    invariant every gap in 0..next { shows(marks, reviewed, gap) }
-    invariant every mark in marks {
-      any gap in 0..next { belongs_to(mark, reviewed, gap) }
-    }
-
-    invariant if next == reviewed.gaps.size and reviewed.ends_at(draft_words.size) {
-      marks.last() is some(last) and last.end == draft_words.size
-    }
-
     more = at_gap(reviewed, next, quotes[next], draft, draft_words)
-    prove every gap in 0..next + 1 { shows(marks + more, reviewed, gap) } by {
-      more_marks_hide_none(marks, more, reviewed, gap)
-    }
 
     marks.append(more)
   }
 
   marks
-}
-
-proof fn more_marks_hide_none(first: [Mark], second: [Mark], reviewed: Review, gap: Int) {
-  require 0 <= gap < reviewed.gaps.size, shows(first, reviewed, gap) or shows(second, reviewed, gap)
-  claim shows(first + second, reviewed, gap)
-
-  prove every i, mark in first { (first + second)[i] == mark }
-  prove every i, mark in second { (first + second)[first.size + i] == mark }
 }
 
 fn at_gap(
@@ -122,13 +102,10 @@ fn at_gap(
     :join(_) => marks.push(Mark { start: at, end: at, kind: :join(quote) })
     :new(wording, _) => {
       lines = new_lines(wording, draft, draft_words)
-      spec (added, place) = (lines, marks.size)
       marks.append(lines)
       if quote is some(dropped) {
         marks.push(Mark { start: wording.end, end: wording.end, kind: :was(dropped) })
       }
-
-      prove every i, mark in added { marks[place + i] == mark }
     }
   }
 
@@ -146,13 +123,6 @@ fn new_lines(wording: Span, draft: Str, draft_words: [Word]) -> List<Mark> {
 
   var marks = List<Mark>(), start = wording.start
   while start < wording.end {
-    invariant wording.start <= start and are_new(marks, wording.start, start)
-    invariant every mark in marks {
-      mark.kind is :new and wording.start <= mark.start < mark.end <= wording.end
-    }
-
-    invariant start == wording.start or (marks.last() is some(last) and last.end == start)
-
     var end = start + 1
     while end < wording.end
         and not draft[draft_words[end - 1].end..draft_words[end].start].has('\n') {

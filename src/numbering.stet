@@ -110,7 +110,6 @@ fn Shard.add_words(edit self, bytes: [u8], bounds: [Size], max_size: Int) {
   @recent.grow_by(bounds.size / 2, boundary)
   @interner.intern_all(bytes, bounds, edit @recent[first..])
   @recent_wording = proof_only(@recent_wording + added_wording)
-  prove every at, word in @recent { @interner.spellings.spelling(word) == @recent_wording[at] }
   added = @recent[first..]
   var at = 0
   for word in known..@interner.count() {
@@ -166,16 +165,11 @@ pub fn join(take shards: List<Shard>, max_size: Int = max_text_size) -> Numbered
   if shards.sum(shard => Int(shard.size)) >= max_size { fail TooLarge {} }
   var batches = List<(Size, Batch)>(), own_spellings = List<Spellings>()
   for number, shard in take shards {
-    invariant own_spellings.size == number
-      and identical(batches, batches_of((old shards)[..number]))
-    invariant every batch in batches { is_spelled(batch, own_spellings) }
-
     own_spellings.push(shard.interner.spellings)
     batches.append(with_shard(number, take shard.batches))
   }
 
   batches.sort_by(((_, batch)) => batch.number)
-  prove is_permutation(batches, batches_of(old shards)) and are_in_order(batches)
   join_batches(batches, own_spellings)
 }
 
@@ -303,15 +297,11 @@ simd fn renumber(
   var next = pieces.partition_point(each => each.start + each.text.size <= start)
   while done < end {
     invariant part.size == end - start and done >= max(start, 1)
-    invariant every i, word in part {
-      if start + i < done { is_renumbered(pieces, renumberings, start + i, word) }
-    }
 
     piece = pieces[next]
     if piece.start > done { panic("a piece is missing") }
     (renumbering, stop) = (renumberings[piece.shard][..], min(end, piece.start + piece.text.size))
     for at in done..stop {
-      invariant part.size == end - start
       invariant every i, word in part {
         if start + i < at { is_renumbered(pieces, renumberings, start + i, word) }
       }

@@ -109,7 +109,6 @@ pub simd fn pack_words(edit bytes: [u8], words: [WordId], width: Width) {
   for word in words { largest = max(largest, word) }
   _ = fitting(largest, width)
   prove every word in words { word <= largest }
-  prove every word in words { u64(word) >> width == 0 }
 
   // Narrow words go in twos, as far as a multiple of eight, which ends on a whole byte.
   paired = if 2 * width <= 56 { words.size / 8 * 8 } else { 0 }
@@ -149,7 +148,6 @@ pub inline fn pack(edit bytes: [u8], count: Int, width: Int, value: fn(Int) -> u
     pending |= next << pending_bits
     store_what_fits(edit bytes, at, pending)
     proof {
-      prove (i + 1) * width <= count * width
       value_is_appended(before, bytes, at, waiting, pending_bits, next, width)
       earlier_values_stay(before, bytes, width, i)
       prove unpacked(bytes, width, i) == next
@@ -219,8 +217,6 @@ pub inline fn PackedText.common_length(self, one: u32, other: u32, enough: u32) 
   (one_bit, other_bit) = (first_bit(one, @width), first_bit(other, @width))
   var same = 0
   loop {
-    invariant 0 <= same and has_same_bits(@bytes, one_bit, other_bit, same)
-
     difference = bits_from(@bytes, one_bit + same) ^ bits_from(@bytes, other_bit + same)
     proof more_bits_are_same(@bytes, one_bit, other_bit, same, difference)
     if difference & mask(56) != 0 {

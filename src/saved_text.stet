@@ -36,11 +36,7 @@ pub simd fn encode(text: PackedText, copied: [Copied], first: Int) -> Rows {
   var bytes = List<u8>(), starts = List<Int>(), builder = RowBuilder.new()
   var next = copied.partition_point(one => one.end <= first)
   for number in 0..min(batch_words, text.size - first).ceil_div(row_words) {
-    invariant starts.size == number and builder.entries.is_empty()
     invariant every start in starts { start <= bytes.size }
-    invariant every i in 0..number {
-      is_row_of(storage.row_of(bytes, starts, i), text, first + i * row_words)
-    }
 
     row = encode_row(text, first + number * row_words, copied, edit next, edit builder)
     prove every i in 0..number + 1 {
@@ -82,9 +78,6 @@ inline fn encode_row(
       stop = min(copied.get(next).map(one => Int(one.start)) else end, end)
       for place in at..stop {
         invariant builder.entries.size == place - start
-        invariant every offset, entry in builder.entries {
-          is_true_entry(entry, text, start + offset)
-        }
 
         builder.push_word(text.word_at(place))
       }
@@ -110,9 +103,7 @@ pub proof fn saved_words_are_the_texts(
 
   claim if saved_text.word(saved, position) is some(word) { word == text.word(position) }
 
-  prove every at in 0..text.size { is_true_entry(saved_text.entry(saved, at), text, at) } by {
-    prove is_row_of(saved.row(saved_text.rows, at / row_words), text, at / row_words * row_words)
-  }
+  prove every at in 0..text.size { is_true_entry(saved_text.entry(saved, at), text, at) }
 }
 
 pub data SavedText { rows: Directory, width: Width }
@@ -149,25 +140,16 @@ pub fn SavedText.words(self, saved: Storage, start: Size, needed: Int, end: Int)
   // The parts of a clause on each side of a changed word are read together.
   var next = 0
   while copied.get(next) is some(first) and first.start < needed {
-    invariant words.size == end - start
+    // A word is `unknown` until it's right.
     invariant if saved.is_unchanged() { @has_no_wrong_word(saved.snapshot(), start, words) }
 
     var last = next
     while copied.get(last + 1) is some(part) and part.back() == first.back() { last += 1 }
     (source, _) = @read_originals(saved, first.source, copied[last].source_end())
     for k in next..last + 1 {
-      invariant words.size == end - start
       invariant if saved.is_unchanged() { @has_no_wrong_word(saved.snapshot(), start, words) }
 
       part = copied[k]
-      prove if saved.is_unchanged() {
-        every at in Int(part.start)..part.end {
-          if source.get(at - part.start + part.source - first.source) is some(word)
-              and word != unknown {
-            @word(saved.snapshot(), at) == Int(word)
-          }
-        }
-      }
 
       words[part.start - start..part.end - start].copy_from(
         source[part.source - first.source..part.source_end() - first.source]
@@ -212,17 +194,6 @@ simd fn SavedText.read_originals(
   var copied = List<Copied>()
   var references = List<Reference>()
   for number in first_row..end_row {
-    invariant words.size == end - start
-    invariant every i, word in words {
-      if start + i >= number * row_words { word == unknown }
-    }
-
-    invariant if saved.is_unchanged() {
-      every i, word in words {
-        word == unknown or @entry(saved.snapshot(), start + i) == :word(word)
-      }
-    }
-
     invariant if saved.is_unchanged() {
       every one in copied { @has_copy(saved.snapshot(), one) }
     }
@@ -230,12 +201,6 @@ simd fn SavedText.read_originals(
     (row_at, row_start) = (@rows.start_of(number), number * row_words)
     (row, size) = (bytes[row_at - base..], @rows.start_of(number + 1) - row_at)
     (low, high) = (max(row_start, start), min(row_start + row_words, end))
-    prove row[..size] == @rows.row_in(bytes, first_row, number)
-    prove if saved.is_unchanged() {
-      every at in row_start..row_start + row_words {
-        @entry(saved.snapshot(), at) == text_row.entry_at(row[..size], @width, at - row_start)
-      }
-    }
 
     text_row.read_into(
       row,
@@ -246,10 +211,6 @@ simd fn SavedText.read_originals(
       edit references,
     )
     for reference in references {
-      invariant if saved.is_unchanged() {
-        every one in copied { @has_copy(saved.snapshot(), one) }
-      }
-
       (from, to) =
         (max(row_start + reference.first, start), min(row_start + reference.last + 1, end))
       if from < to {

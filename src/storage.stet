@@ -184,15 +184,7 @@ pub proof fn a_changed_byte_breaks_the_seal(contents: [u8], at: Int, byte: u8) {
   claim not is_sealed(contents.with_item_at(at, byte))
 
   (end, changed) = (contents.size - 8, contents.with_item_at(at, byte))
-  if at < end {
-    prove changed[..end] == contents[..end].with_item_at(at, byte)
-      and changed[end..] == contents[end..]
-    crc.crc64_shows_change(0, contents[..end], at, byte)
-  } else {
-    prove changed[..end] == contents[..end]
-      and changed[end..][at - end] != contents[end..][at - end]
-    little_endian_same(changed[end..], contents[end..])
-  }
+  if at < end { crc.crc64_shows_change(0, contents[..end], at, byte) }
 }
 
 // A core checks this much at a time, through a buffer that stays in its cache.
@@ -304,8 +296,6 @@ fn pieces_of(starts: [Int]) -> List<Piece> {
     } else {
       var start = starts[i]
       while start < starts[i + 1] {
-        invariant start <= starts[i + 1] and covers(pieces, start)
-
         end = min(start + piece_size, starts[i + 1])
         pieces.push(Piece { start, end })
         start = end
@@ -360,19 +350,14 @@ fn Source.check(self, piece: Piece) -> Checked {
   var checksum: u64 = 0, buffer = List.filled(min(buffer_size, piece.end - piece.start), u8(0))
   var at = piece.start
   spec var seen: [u8] = []
-  proof nothing_has_no_checksum()
   while at < piece.end {
     invariant at <= piece.end
       and seen.size == at - piece.start
       and checksum == crc.crc64_of(0, seen)
-    invariant every contents: List<u8> {
-      if @holds(contents) { agrees(contents, piece.start, seen) }
-    }
 
     edit chunk = buffer.first_items(piece.end - at)
     @read_into(at, edit chunk)
     checksum = crc.crc64(checksum, chunk)
-    proof checksum_goes_on(seen, chunk)
     spec seen = seen + chunk
     at += chunk.size
   }
@@ -402,7 +387,6 @@ fn Source.read(self, start: Int, end: Int) -> List<u8> {
 
   var bytes = List.filled(end - start, u8(0))
   for at in 0..bytes.size by buffer_size {
-    invariant bytes.size == end - start
     invariant every contents: List<u8> {
       if @holds(contents) { agrees(contents, start, bytes[..at]) }
     }

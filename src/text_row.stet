@@ -1,7 +1,5 @@
 // One row of the library's saved text. It has the number of its copies, then each one's first and
 // last offsets and how far back its source is, and then the row's other words, packed.
-part proofs/text_row
-
 import ./library { WordId, unknown }
 import ./packed_text { Width, unpacked }
 import ./storage { Unreadable }
@@ -62,6 +60,10 @@ pub spec fn has_no_wrong_word(words: [WordId], start: Int, row: [u8], width: Int
   }
 }
 
+spec fn ends_before(row: [u8], k: Int, offset: Int) -> Bool {
+  0 <= k <= references_in(row).size and every j in 0..k { references_in(row)[j].last < offset }
+}
+
 // Reads the row that's in the first `size` bytes. This fills in the words from offset `start` on,
 // apart from those in copies, and lists the row's references.
 pub inline fn read_into(
@@ -88,17 +90,11 @@ pub inline fn read_into(
   packed_at = 1 + count * reference_bytes
   if packed_at > size { fail Unreadable.damaged }
   (packed, packed_size) = (bytes[packed_at..], size - packed_at)
-  prove packed[..packed_size] == packed_in(row)
   references.clear()
   var at = 0, repeats = 0
   for k in 0..count {
     invariant repeats == repeats_before(references_in(row), k) and ends_before(row, k, at)
     invariant has_no_wrong_word(words, start, row, width)
-    invariant every reference in references {
-      every offset in Int(reference.first)..reference.last + 1 {
-        entry_at(row, width, offset) == :repeat(reference.back)
-      }
-    }
 
     place = 1 + k * reference_bytes
     reference = Reference {
@@ -108,8 +104,6 @@ pub inline fn read_into(
     }
 
     if reference.first < at or reference.last < reference.first { fail Unreadable.damaged }
-    prove reference == reference_in(row, k)
-    proof entries_up_to_reference(row, width, k, at)
     unpack(
       packed,
       packed_size,
@@ -124,7 +118,6 @@ pub inline fn read_into(
     repeats += at - reference.first
   }
 
-  proof entries_up_to_reference(row, width, count, at)
   unpack(packed, packed_size, width, start - repeats, at - start, words.size, edit words)
 }
 
@@ -151,15 +144,19 @@ inline fn unpack(
   if first >= end { return }
   if first + shift < 0 or (end + shift) * width > 8 * size { fail Unreadable.damaged }
   for at in first..end {
-    invariant every i, word in words {
-      word
-        == if first <= i < at { unpacked(packed[..size], width, i + shift) } else { (old words)[i] }
-    }
-
     words[at] = u32(packed_text.field_at(packed, (at + shift) * width, width))
-    prove words[at] == unpacked(packed, width, at + shift)
     proof packed_text.slice_has_value(packed, 0, size, width, 0, at + shift)
   }
+}
+
+// A row of these references and other words has this entry.
+spec fn will_say(references: [Reference], originals: [WordId], offset: Int, entry: Entry) -> Bool {
+  k = references.find_where(reference => offset <= reference.last) else references.size
+  if k < references.size and references[k].first <= offset {
+    return entry == :repeat(references[k].back)
+  }
+
+  originals.get(offset - repeats_before(references, k)) is some(word) and entry == :word(word)
 }
 
 // A row that's being put together. `entries` is what it has to say of each place so far.
@@ -179,7 +176,6 @@ pub fn RowBuilder.new() -> RowBuilder { RowBuilder {} }
 pub inline fn RowBuilder.push_word(edit self, word: WordId) {
   claim @entries == old @entries + [Entry.word(word)]
 
-  proof more_words_change_nothing(@references, @originals, @entries, word)
   @originals.push(word)
   @entries = proof_only(@entries + [Entry.word(word)])
 }
@@ -190,24 +186,7 @@ pub inline fn RowBuilder.push_repeats(edit self, count: Size, back: u32) {
 
   first = @originals.size + @repeats
   reference = Reference { first: u8(first), last: u8(first + count - 1), back }
-  prove every offset in 0..first + count {
-    will_say(
-      @references + [reference],
-      @originals,
-      offset,
-      @entries.get(offset) else Entry.repeat(back),
-    )
-  } by {
-    one_more_reference(
-      @references,
-      @originals,
-      reference,
-      offset,
-      @entries.get(offset) else Entry.repeat(back),
-    )
-  }
 
-  proof earlier_repeats_stay(@references, reference, @references.size)
   @references.push(reference)
   @repeats += count
   @entries = proof_only(@entries + range_list(0, count).map(_ => Entry.repeat(back)))
@@ -229,14 +208,11 @@ pub simd fn RowBuilder.finish(edit self, width: Width) -> List<u8> {
     row.push(reference.first)
     row.push(reference.last)
     row.put_le32(reference.back)
-    prove reference_in(row, done) == reference
   }
 
   packed_at = row.size
-  spec head = row
   row.grow_by(packed_size, 0)
   packed_text.pack_words(edit row[packed_at..], @originals, width)
-  prove every k in 0..@references.size { reference_in(row, k) == reference_in(head, k) }
   prove references_in(row) == @references and packed_in(row) == row[packed_at..]
   @references.clear()
   @originals.clear()

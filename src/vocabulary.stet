@@ -29,7 +29,6 @@ inline fn key_of(bytes: [u8], start: Size, end: Size) -> Key {
     high: (bytes.load_le32(start + 8) & key_masks[size].high) | (u32(size) << 24),
   }
 
-  prove is_mask_for(key_masks[size], size) by { cases size }
   proof masked_key_stands_for(key, bytes, start, size, key_masks[size])
   key
 }
@@ -40,9 +39,6 @@ fn slow_key_of(spelling: [u8]) -> Key {
   if spelling.size > max_short { return Key { low: xxh.xxh64(spelling), high: long_mark } }
   rest = u32(spelling[min(spelling.size, 8)..].load_le64_padded())
   key = Key { low: spelling.load_le64_padded(), high: rest | (u32(spelling.size) << 24) }
-  prove u8.wrap(spelling[min(spelling.size, 8)..].load_le64_padded() >> (8 * 3)) == 0
-  prove key.high >> 24 == spelling.size
-  prove every k in 0..spelling.size { key.byte(k) == spelling[k] } by { cases k }
   key
 }
 
@@ -150,16 +146,12 @@ pub simd fn Interner.intern_all(edit self, bytes: [u8], bounds: [Size], edit wor
     (key, slot) = (sought[i].key, slots[sought[i].home])
     is_found = (slot.low == key.low) & (slot.high == key.high) & (key.high != long_mark)
     word = slot.word | (0 -% u32(not is_found))
-    prove word == if is_found { slot.word } else { unknown }
     proof if is_found and slot.word != unknown and @spellings.spelling(slot.word) is some(known) {
       a_short_key_has_one_spelling(key, known, bounded(bytes, bounds, i))
     }
   }
 
   for i, edit word in words {
-    invariant @spellings.extends(old @spellings)
-    invariant words.size <= @sought.size
-      and every k in 0..words.size { @sought[k].key.stands_for(bounded(bytes, bounds, k)) }
     invariant every k in 0..words.size {
       (k >= i and words[k] == unknown) or @spellings.spelling(words[k]) == bounded(bytes, bounds, k)
     }
@@ -184,17 +176,9 @@ pub fn Interner.merge(edit self, other: Spellings, count: Size, edit words: List
 
   end = words.size + count
   while words.size < end {
-    invariant if (old @spellings).renumbers(other, old words) { @spellings.renumbers(other, words) }
-    invariant @spellings.extends(old @spellings)
-
     first = words.size
     var batch = List.filled(min(end - first, 256), unknown)
     bounds = List.filled_by(2 * batch.size, i => other.starts[first + (i + 1) / 2])
-    prove every word in first..first + batch.size {
-      if other.spelling(word) is some(spelling) {
-        bounded(other.bytes, bounds, word - first) == spelling
-      }
-    }
 
     @intern_all(other.bytes, bounds, edit batch)
     words.append(batch)
@@ -210,10 +194,6 @@ inline fn Interner.find_or_add(edit self, key: Key, spelling: [u8]) -> WordId {
     slot = @slots[at]
     if slot.word == unknown { return @add(at, key, spelling) }
     if slot.low == key.low and slot.high == key.high {
-      proof if key.high != long_mark and @spellings.spelling(slot.word) is some(known) {
-        a_short_key_has_one_spelling(key, known, spelling)
-      }
-
       if key.high != long_mark or @spellings.of(slot.word) == spelling { return slot.word }
     }
 

@@ -52,41 +52,6 @@ spec fn stands_for(starts: [Int], covers: [Cover], start: Int) -> Bool {
   }
 }
 
-proof fn next_cover_is_best(
-  found: [Run],
-  min_words: Int,
-  covers: [Cover],
-  starts: [Int],
-  best: Cover,
-) {
-  spec end = covers.size
-  spec more = covers + [best]
-
-  require min_words >= 1,
-    are_best(found, min_words, covers),
-    is_ranked(starts, covers, end + 1 - min_words)
-  require every start in 0..end {
-    if is_found(found, min_words, start, end) { stands_for(starts, covers, start) }
-  }
-
-  require is_reached(more, end),
-    best.is_within(covers[end - 1].new_words + 1, covers[end - 1].passages)
-  require starts.size == 0
-    or best.is_within(covers[starts[0]].new_words, covers[starts[0]].passages + 1)
-
-  claim are_best(found, min_words, more) and is_ranked(starts, more, end + 1 - min_words)
-  claim every start in 0..end {
-    if is_found(found, min_words, start, end) { stands_for(starts, more, start) }
-  }
-
-  prove is_unbeaten(found, min_words, more, end)
-  prove every earlier in 1..end {
-    is_reached(more, earlier) and is_unbeaten(found, min_words, more, earlier)
-  } by {
-    prove is_reached(covers, earlier) and is_unbeaten(found, min_words, covers, earlier)
-  }
-}
-
 proof fn no_choice_beats_cover(
   found: [Run],
   min_words: Int,
@@ -102,9 +67,7 @@ proof fn no_choice_beats_cover(
   claim covers[end].is_within(end - words_in(choice), choice.size)
 
   if end == 0 { return }
-  prove is_unbeaten(found, min_words, covers, end)
   if choice.last() is some(last) and last.end == end {
-    prove is_found(found, min_words, last.start, end)
     no_choice_beats_cover(found, min_words, covers, choice[..choice.size - 1], last.start)
   } else {
     no_choice_beats_cover(found, min_words, covers, choice, end - 1)

@@ -10,7 +10,6 @@ proof fn load_is_number(bytes: [u8], bit: Int, width: Int) {
 
   low_bits.shifted_load_matches(bytes, bit)
   low_bits.field_is_number(bytes.load_le64(bit / 8) >> (bit % 8), bytes, bit, 0, width)
-  prove low_bits.low_mask(width) == (u64(1) << width) - 1
 }
 
 // `after` is `before` with as much of the word stored at `at` as fits.
@@ -26,9 +25,7 @@ proof fn stored_bit(before: [u8], after: [u8], at: Int, word: u64, j: Int) {
   require 0 <= at, has_stored(before, after, at, word), 0 <= j < 64, 8 * at + j < 8 * after.size
   claim bit_at(after, 8 * at + j) == Int(has_bit(word, j))
 
-  prove (8 * at + j) / 8 == at + j / 8 and (8 * at + j) % 8 == j % 8
-  prove after[at + j / 8] == u8.wrap(word >> (8 * (j / 8)))
-  prove Int(u8.wrap(word >> (8 * (j / 8))) >> (j % 8)) % 2 == Int(has_bit(word, j)) by { cases j }
+  prove Int(u8.wrap(word >> (8 * (j / 8))) >> (j % 8)) % 2 == Int(has_bit(word, j))
 }
 
 proof fn joined_fields(low: u64, count: Int, high: u64, width: Int) {
@@ -36,8 +33,8 @@ proof fn joined_fields(low: u64, count: Int, high: u64, width: Int) {
 
   spec word = low | (high <<% count)
   claim word & low_bits.low_mask(count) == low
-  claim (word >> count) & low_bits.low_mask(width) == high by { cases count }
-  claim word >> (count + width) == 0 by { cases count }
+  claim (word >> count) & low_bits.low_mask(width) == high
+  claim word >> (count + width) == 0
   claim every j in 0..count { has_bit(word, j) == has_bit(low, j) }
 }
 
@@ -72,20 +69,11 @@ proof fn value_is_appended(
   }
 
   low_bits.field_is_number(word, after, 8 * at, count, width)
-  low_bits.right_shift_matches(word, after, 8 * at, count + width, moved)
-  prove every bit in 0..8 * at + count { bit_at(after, bit) == bit_at(before, bit) } by {
-    if bit >= 8 * at {
-      prove has_bit(word, bit - 8 * at) == has_bit(pending, bit - 8 * at)
-    }
-  }
 }
 
 proof fn earlier_values_stay(before: [u8], after: [u8], width: Int, count: Int) {
   require 0 <= width, every bit in 0..count * width { bit_at(after, bit) == bit_at(before, bit) }
-  claim every i in 0..count { unpacked(after, width, i) == unpacked(before, width, i) } by {
-    prove 0 <= i * width and i * width + width <= count * width
-    low_bits.same_bits_give_same_number(after, i * width, before, i * width, width)
-  }
+  claim every i in 0..count { unpacked(after, width, i) == unpacked(before, width, i) }
 }
 
 // A slice that starts at a value has the values that the whole has there.
@@ -112,9 +100,7 @@ proof fn halves_of(word: u64, width: Int, low: u64, high: u64) {
   require 0 <= width <= 28, low >> width == 0, high >> width == 0
   require word & low_bits.low_mask(2 * width) == low | (high <<% width)
   claim word & low_bits.low_mask(width) == low
-      and (word >> width) & low_bits.low_mask(width) == high by {
-    cases width
-  }
+    and (word >> width) & low_bits.low_mask(width) == high
 }
 
 spec fn has_same_bits(bytes: [u8], one: Int, other: Int, count: Int) -> Bool {
@@ -138,8 +124,6 @@ proof fn more_bits_are_same(bytes: [u8], one: Int, other: Int, same: Int, differ
   low_bits.shifted_load_matches(bytes, b)
   prove every bit in a..a + min(difference.trailing_zeros(), 56) {
     bit_at(bytes, bit) == bit_at(bytes, b + (bit - a))
-  } by {
-    prove has_bit(x, bit - a) == has_bit(y, bit - a)
   }
 }
 
@@ -149,7 +133,6 @@ proof fn same_bits_are_same_words(text: PackedText, one: Int, other: Int, count:
   require has_same_bits(text.bytes, (one + 1) * width, (other + 1) * width, count * width)
 
   claim every k in 0..count { text.word(one + k) == text.word(other + k) } by {
-    prove 0 <= k * width and k * width + width <= count * width
     low_bits.same_bits_give_same_number(
       text.bytes,
       (one + k + 1) * width,

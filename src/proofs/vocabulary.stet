@@ -32,11 +32,7 @@ proof fn masked_key_stands_for(key: Key, bytes: [u8], start: Int, size: Int, mas
   require key.high == (bytes.load_le32(start + 8) & mask.high) | (u32(size) <<% 24)
   claim key.stands_for(bytes[start..start + size])
 
-  prove key.high >> 24 == size
-  prove every k in 0..size { key.byte(k) == bytes[start + k] } by {
-    prove mask.byte(k) == 0xff
-    prove key.byte(k) == bytes[start + k] by { cases k }
-  }
+  prove every k in 0..size { key.byte(k) == bytes[start + k] } by { prove mask.byte(k) == 0xff }
 }
 
 spec fn Slot.is_right(self, spellings: Spellings) -> Bool {
