@@ -14,6 +14,23 @@ cat approved/supply.txt | "$PROGRAM" check all.idx - > out
 cat all.idx | "$PROGRAM" check /dev/stdin approved/supply.txt > out
 "$PROGRAM" index approved -o /dev/null 2> err
 
+# A link can't lead the index into the library, even if its file isn't there yet.
+ln -s approved/new.idx inward.idx
+ln -s inward.idx chained.idx
+ln -s approved folder
+ln -s "$PWD/folder/new.idx" roundabout.idx
+for link in inward.idx chained.idx folder/new.idx roundabout.idx; do
+  code=0
+  "$PROGRAM" index approved -o "$link" 2> err || code=$?
+  test "$code" = 2
+  grep -qF 'the index has to be outside the library' err
+  test ! -e approved/new.idx
+done
+
+ln -s elsewhere.idx outward.idx
+"$PROGRAM" index approved -o outward.idx 2> err
+cmp all.idx elsewhere.idx
+
 code=0
 "$PROGRAM" check all.idx draft.txt --min-words 3 > out || code=$?
 test "$code" = 1
