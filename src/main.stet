@@ -1,6 +1,7 @@
 // The command line of `unfamiliar`.
 import cli
 import file_changes
+import file_details
 import io
 import system
 import ./documents
@@ -83,9 +84,12 @@ fn make_index(sources: [cli.File], out: cli.File) -> u8 {
 }
 
 fn check_destination(sources: [cli.File], out: cli.File) {
-  // A place passes only if it's outside all of the library.
+  // A place passes only if the file that a save would write is outside all of the library.
   claim if succeeds {
-    every source in sources { io.is_within(out.path(), source.path()) returned false }
+    any file_details.resolve_link(link) returned target {
+      link == out.path()
+        and every source in sources { io.is_within(target, source.path()) returned false }
+    }
   }
 
   // A file that has anything in it passes only if it begins as an index does.
@@ -100,7 +104,9 @@ fn check_destination(sources: [cli.File], out: cli.File) {
     }
   }
 
-  if sources.any(source => io.is_within(out.path(), source.path())) {
+  // A save follows a link to a file that isn't there yet, and `is_within` doesn't.
+  target = file_details.resolve_link(out.path())
+  if sources.any(source => io.is_within(target, source.path())) {
     fail Refused { name: out.text(), reason: "the index has to be outside the library" }
   }
 
