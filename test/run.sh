@@ -31,6 +31,16 @@ ln -s elsewhere.idx outward.idx
 "$PROGRAM" index approved -o outward.idx 2> err
 cmp all.idx elsewhere.idx
 
+# A contract is saved at the index's place while the library is being read.
+mkfifo slow.txt
+timeout 60 sh -c 'exec > slow.txt; cp draft.txt late.txt; cat approved/supply.txt' &
+code=0
+"$PROGRAM" index slow.txt -o late.txt 2> err || code=$?
+wait
+cmp draft.txt late.txt
+test "$code" = 2
+grep -qF "late.txt: not an index, so it won't be replaced" err
+
 code=0
 "$PROGRAM" check all.idx draft.txt --min-words 3 > out || code=$?
 test "$code" = 1
