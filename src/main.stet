@@ -64,6 +64,11 @@ fn make_index(sources: [cli.File], out: cli.File) -> u8 {
     path == out.path() and check_destination(sources, out) returned _
   }
 
+  // The place is checked again once all of the slow work is done.
+  claim if succeeds {
+    after index.write(_, _, _) returned _ { check_destination(sources, out) returned _ }
+  }
+
   check_destination(sources, out)
   entries = sources.flat_map(source => documents.list(source.path(), source.text()))
   approved = documents.read_all(entries, on_skip: name => {
