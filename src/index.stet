@@ -19,17 +19,22 @@ pub fn build_graph(numbered: Numbered) -> Graph {
   parallel_builder.build(numbered.text, numbered.first_places, numbered.copied)
 }
 
-pub fn save(numbered: Numbered, graph: Graph, path: Path) {
+// `confirm` is called just before the index takes its place, and can stop that by failing.
+pub fn save<E>(numbered: Numbered, graph: Graph, path: Path, confirm: fn() fails E | io.Error) {
   proved require numbered.has_true_copies()
 
   if io.stat(path) is some(stat) and stat.kind is not :file {
     // A device such as /dev/null can only be given the whole index at once.
-    io.save(path, encode(numbered, graph))
+    encoded = encode(numbered, graph)
+    confirm()
+    io.save(path, encoded)
     return
   }
 
   file_changes.save_by_writer(path, f: (edit out) => {
     out = write(numbered, graph, OnDisk { out: out.take() }).out
+    out.sync()  // The save would do this slow step too, but only after `confirm`.
+    confirm()
   })
 }
 

@@ -47,6 +47,7 @@ claim never uses files except [
   io.save,
   file_changes.save_by_writer,
   file_changes.Writer.add,
+  file_changes.Writer.sync,
 ]
 
 claim never uses files except [files.read, make_index]
@@ -82,7 +83,7 @@ fn make_index(sources: [cli.File], out: cli.File) -> u8 {
   words = approved.word_count().with_noun("word", "words")
   files = approved.documents.size.with_noun("document", "documents")
   graph = index.build_graph(approved)
-  index.save(approved, graph, out.path())
+  index.save(approved, graph, out.path(), confirm: () => check_destination(sources, out))
   summary = "{words} in {files}, as {graph.node_count} nodes and {graph.edge_count} edges"
   Log.line("unfamiliar: indexed {system.unquoted_line(summary)}")
   0
