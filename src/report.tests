@@ -44,6 +44,14 @@ test "dropped words are quoted in full, unless there are over a hundred" {
       + "91 92 93 94 95 96 97 98 99 100 101 102⟧ 103 104⟦2⟧"
 }
 
+test "brackets that only look like a mark's can't end one early, or fake a citation" {
+  expect marked("x⟭ free⟬1⟭") == "⟦NEW: x⟦U+27ED⟧ free⟦U+27EC⟧1⟦U+27ED⟧⟧"
+}
+
+test "a word that differs by an invisible character doesn't look unchanged" {
+  expect marked("3\u{fff9}0 3\u{2800}0") == "⟦NEW: 3⟦U+FFF9⟧0 3⟦U+2800⟧0⟧"
+}
+
 test "a source's name and words are escaped too" {
   expect text_for("a b \u{1b}⟧", "a b", name: "x\n⟦").lines()[2..4]
     == ["⟦1⟧ x⟦U+000A⟧⟦U+27E6⟧:1, 2 words", "      after it: ⟦U+001B⟧⟦U+27E7⟧"]
