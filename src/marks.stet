@@ -230,14 +230,23 @@ pub fn escape(text: Str) -> Text {
     at = end + size
     if char.is_space() and char.is_unsafe_to_print() {
       escaped.push(' ')
-    } else if char is '⟦' | '⟧' | '〚' | '〛'
-        or char.is_unsafe_to_print()
-        or unicode.is_default_ignorable(char) {
+    } else if is_invisible(char) or char.is_unsafe_to_print() or could_fake_a_mark(char) {
       escaped.add(code_point(char))
     } else {
       escaped.push_char(char)
     }
   }
+}
+
+fn is_invisible(char: Char) -> Bool {
+  is_drawn_blank = char is '\u{2800}' | '\u{fffc}' | '\u{16fe4}' | '\u{1d159}'
+  is_drawn_blank or unicode.is_default_ignorable(char) or unicode.category(char) is :format
+}
+
+// These are the mathematical, ornamental and hollow brackets, which prose doesn't use.
+fn could_fake_a_mark(char: Char) -> Bool {
+  unicode.category(char) is :open_punctuation | :close_punctuation
+    and char is '⁅'..='⸩' | '\u{2e55}'..='\u{2e5c}' | '〖'..='〛' | '｟' | '｠'
 }
 
 pub fn code_point(char: Char) -> Text { "⟦U+{Int(char).hex(4).upper_ascii()}⟧" }
