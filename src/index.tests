@@ -2,7 +2,7 @@ import crc
 import xxh
 import ./helpers
 import ./report
-import ./storage { signature }
+import ./storage { Section, signature }
 
 fn saved_form(numbered: Numbered) -> List<u8> { encode(numbered, build_graph(numbered)) }
 
@@ -77,4 +77,58 @@ test "nor does one in the first format" {
       expect reason is :damaged | :other_version
     }
   }
+}
+
+// An index's sections, which can be changed and then given the right checksums.
+type Forgery { sections: List<List<u8>> }
+
+fn Forgery.of(numbered: Numbered) -> Forgery {
+  saved = saved_form(numbered)
+  opened = storage.open(:memory(Frozen.of(saved)))
+  starts = opened.starts
+  Forgery { sections: List.filled_by(Section.all.size, i => copy saved[starts[i]..starts[i + 1]]) }
+}
+
+fn Forgery.numbers(self, section: Section) -> List<Int> {
+  saved = Numbers.from_bytes(@sections[Int(section)])
+  List.filled_by(saved.size, i => saved.at(i))
+}
+
+fn Forgery.set_numbers(edit self, section: Section, values: [Int]) {
+  @sections[Int(section)] = Numbers.of(values).bytes
+}
+
+fn Forgery.sealed(take self) -> List<u8> {
+  var writer = Writer.new(InMemory {})
+  for i, section in Section.all {
+    writer.put(:bytes(section, @sections[i]))
+    if section.is_kept { continue }
+    var directory = @numbers(Section.all[i + 1])
+    for at in 2..directory.size by 2 {
+      row = @sections[i].slice(directory[at - 2], directory[at]) else continue
+      directory[at - 1] = crc.crc32c(0, row)
+    }
+
+    @set_numbers(Section.all[i + 1], directory)
+  }
+
+  writer.finish().saved
+}
+
+test "an index with a link that leads nowhere, or back to itself, is refused" {
+  var forgery = Forgery.of(helpers.numbered([("a.txt", "1 2 3 4 5 6 7 8 x 1 2 3 4 5 6 7 8 y")]))
+  draft = "x 1 2 3 4 5 6 7 x"
+  expect forgery.numbers(:link_fences) == [10, 18, 1]
+  expect report.of(decode(forgery.sealed()), draft, 8) succeeds
+
+  forgery.set_numbers(:link_fences, each([10, 18, 99], [10, 18, 10], [9, 17, 9], [9, 18, 8]))
+  expect report.of(decode(forgery.sealed()), draft, 8) fails Unreadable.damaged
+}
+
+test "so is one with a branch that starts too early for its run" {
+  numbered = helpers.numbered([("a.txt", "a b c d x b c d a")])
+  branch = branches.Branch { end: 5, length: 3, word: 1, start: 1 }
+  graph = Graph { batches: [branches.Batch.of([branch], Shape.new(u32(numbered.text.size)))] }
+  saved = write(numbered, graph, InMemory {}).saved
+  expect report.of(decode(saved), "b c d a", 3) fails Unreadable.damaged
 }
