@@ -95,6 +95,9 @@ fn links_in(graph: Graph, from: Int, to: Int) -> RowWriter<3> {
 
 // Returns the longest run that ends at `end` and also ends earlier, unless it's a short one.
 pub fn Automaton.long_link(self, saved: Storage, end: Int) -> State? {
+  // Whatever the index holds, a link leads back to a run that's in the text.
+  claim if succeeds and result is some(run) { 0 < run.length <= run.end < end }
+
   repeat = Repeat.of(try @links.around(saved, row => Repeat.of(row).end < end).1)
   length = end - repeat.start
   if length < long_length { return none }
@@ -105,6 +108,8 @@ pub fn Automaton.long_link(self, saved: Storage, end: Int) -> State? {
       and @links.around(saved, row => Repeat.of(row).start <= source).0.map(Repeat.of)
         is some(outer)
       and outer.end >= source + length {
+    decreases source
+
     source -= outer.start - outer.source
   }
 

@@ -1,5 +1,7 @@
 import crc
+import random
 import xxh
+import ./copies
 import ./helpers
 import ./report
 import ./storage { Section, signature }
@@ -23,13 +25,13 @@ test "an index reads back the same" (documents: List<(Text, Text)>) {
 test "an index with any bit flipped, or cut short anywhere, is refused" {
   saved = saved_form(helpers.numbered([("0.txt", "pay in 30 days"), ("1.txt", "pay in 60 days")]))
   for at in 0..saved.size {
-    var copies: List<List<u8>> = [copy saved[..at]]
+    var versions: List<List<u8>> = [copy saved[..at]]
     for bit in 0..8 {
-      copies.push(saved)
-      copies[bit + 1][at] ^= u8(1) << bit
+      versions.push(saved)
+      versions[bit + 1][at] ^= u8(1) << bit
     }
 
-    for damaged in copies {
+    for damaged in versions {
       if at < signature.size {
         expect decode(damaged) fails storage.Unreadable.not_an_index
       } else {
@@ -131,4 +133,47 @@ test "so is one with a branch that starts too early for its run" {
   graph = Graph { batches: [branches.Batch.of([branch], Shape.new(u32(numbered.text.size)))] }
   saved = write(numbered, graph, InMemory {}).saved
   expect report.of(decode(saved), "b c d a", 3) fails Unreadable.damaged
+}
+
+fn Forgery.scramble(edit self, section: Section, edit rng: random.Rng) {
+  if section.is_kept and section is not :spellings | :names {
+    var values = @numbers(section)
+    if values.is_empty() { return }
+    at = rng.below(values.size)
+    values[at] = match rng.below(3) {
+      0 => max(values[at] - 9 + rng.below(19), 0)
+      1 => values[rng.below(values.size)]
+      else => (1 << rng.below(57)) - 1
+    }
+
+    if rng.below(10) == 0 { values.truncate(at) }
+    @set_numbers(section, values)
+  } else {
+    odds = [3, 30, 300][rng.below(3)]
+    for edit byte in @sections[Int(section)] {
+      if rng.below(odds) == 0 { byte = u8(rng.below(1 << rng.below(9))) }
+    }
+  }
+}
+
+test "whatever a section holds, a check ends with a report or calls it damaged" (seed: u64) {
+  set_time_limit(120s)
+  var rng = random.new(seed)
+  wording = helpers.pasted_text(edit rng, 500).map(word => "{word}{[" ", "\n"][rng.below(2)]}")
+  (first, second) = (wording[..200].join(""), wording[200..400].join(""))
+  draft = List.filled_by(9, _ => wording[rng.below(wording.size)..].first_items(20).join(""))
+  numbered = helpers.numbered([("a.txt", first), ("b.txt", second)])
+  copied = copies.find(numbered.text, block_size: 50, spacing: 2)
+  genuine = Forgery.of(Numbered { ..numbered, copied })
+  for section in Section.all {
+    var forgery = copy genuine
+    forgery.scramble(section, edit rng)
+    _ = report.of(
+      decode(forgery.sealed()),
+      draft.join(""),
+      1 + rng.below(12),
+    ) catch Unreadable(reason) {
+      expect reason == :damaged
+    }
+  }
 }
