@@ -48,8 +48,10 @@ pub inline fn Automaton.from_root(self, word: WordId) -> (State, WordId) {
 pub fn Automaton.branches_for(self, saved: Storage, state: State, word: WordId) -> List<Branch> {
   row = @shape.row_of(u32(state.end), word)
   bytes = saved.read_rows(@rows, row, row + 1)
+  if (bytes.size - 8) % @shape.entry_size != 0 { fail Unreadable.damaged }
   var found = List<Branch>()
   @shape.search(bytes, u32(state.end), word, branch => found.push(branch))
+  if found.any(branch => branch.length > branch.start) { fail Unreadable.damaged }
   found.sort_by(branch => (-min(Int(branch.length), state.length), branch.start))
   found
 }
@@ -59,6 +61,12 @@ data Repeat { start: Int, end: Int, source: Int }
 
 inline fn Repeat.of(row: [Int; 3]) -> Repeat {
   Repeat { start: row[0], end: row[1], source: row[2] }
+}
+
+// Returns where the repeat's word at this position is in its source.
+inline fn Repeat.source_of(self, position: Int) -> Int {
+  if not (0 <= @source < @start <= position) { fail Unreadable.damaged }
+  position - (@start - @source)
 }
 
 // Suffix links are saved as a Repeat for each long branch. In order of their starts, their ends are
@@ -99,18 +107,18 @@ pub fn Automaton.long_link(self, saved: Storage, end: Int) -> State? {
   claim if succeeds and result is some(run) { 0 < run.length <= run.end < end }
 
   repeat = Repeat.of(try @links.around(saved, row => Repeat.of(row).end < end).1)
+  if repeat.start > end - long_length { return none }
+  var source = repeat.source_of(repeat.start)
   length = end - repeat.start
-  if length < long_length { return none }
 
   // The run is only the front of that repeat, so it may have appeared earlier still.
-  var source = repeat.source
   while end < repeat.end
       and @links.around(saved, row => Repeat.of(row).start <= source).0.map(Repeat.of)
         is some(outer)
       and outer.end >= source + length {
     decreases source
 
-    source -= outer.start - outer.source
+    source = outer.source_of(source)
   }
 
   State { end: source + length, length }

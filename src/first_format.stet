@@ -5,6 +5,7 @@ import xxh
 import ./copies
 import ./library { WordId }
 import ./numbering { Document, Numbered }
+import ./numbers
 import ./packed_text { PackedText }
 import ./sorted_rows { RowWriter }
 import ./storage { Unreadable, signature }
@@ -42,6 +43,7 @@ pub fn decode(saved: [u8]) -> Numbered {
 
   var interner = Interner.new(), first_places = List<u32>(), lines = RowWriter.new<2>()
   for spelling in approved.vocabulary { _ = interner.intern(spelling) }
+  if approved.lines.any(line => line.number > numbers.max_value) { fail Unreadable.damaged }
   for line in approved.lines { lines.push([line.start, line.number]) }
   for place, word in approved.text {
     if word > first_places.size { fail Unreadable.damaged }

@@ -10,6 +10,8 @@ pub type Numbers { pub readonly bytes: List<u8>, pub readonly size: Size, width:
 
 type Width = Int where 0 <= it <= 56
 
+pub const max_value = (1 << 56) - 1
+
 inline fn saved_size(size: Size, width: Width) -> Int { (header_bits + size * width) / 8 + 8 }
 
 pub spec fn Numbers.value(self, i: Int) -> Int {

@@ -153,7 +153,9 @@ fn Cursor.take_branch(edit self) -> Bool {
 // Moves to the run's longest suffix that first ends somewhere else, if that's a long one.
 fn Cursor.take_link(edit self) -> Bool {
   if @run.length <= long_length { return false }
-  @run = @graph.long_link(@approved.saved, @run.end) else return false
+  suffix = @graph.long_link(@approved.saved, @run.end) else return false
+  if suffix.length >= @run.length { fail Unreadable.damaged }
+  @run = suffix
   @ahead = @approved.excerpt(@run.end, @run.end + min_read, branch_read)
   true
 }
