@@ -192,6 +192,13 @@ fn main() -> u8 {
   claim every check(_, _, _) returned code { result == code }
   claim if check failed _ { result == 2 or result == 141 }
 
+  // If a check is asked for, only that very check can give 0.
+  claim after cli.read<Command> returned asked {
+    if result == 0 and asked is :check(index_file, draft_file, options) {
+      check(index_file, draft_file, options) returned 0
+    }
+  }
+
   command = cli.read<Command>("unfamiliar") catch e { return cli.report(e) }
   run(command) catch failure {
     message: Text = match failure {
