@@ -42,6 +42,11 @@ spec fn is_document_at(approved: Library, source: Int, draft: [WordId]) -> Bool 
     }
 }
 
+// `beyond` is the source's next word past an edge of the draft.
+spec fn is_edge(gap: Gap, beyond: Int?) -> Bool {
+  if beyond == Int(boundary) { gap is :unmarked } else { gap is :cut }
+}
+
 pub fn of(approved: Library, graph: Automaton, draft: [WordId], min_words: MinWords) -> Review {
   require not draft.is_empty(), not draft.has(boundary)
   claim if succeeds { result.gaps.size == result.familiar.size + 1 }
@@ -77,6 +82,17 @@ pub fn of(approved: Library, graph: Automaton, draft: [WordId], min_words: MinWo
       if start != end {
         result.gaps[i] is :new(wording, _) and wording.start == start < end == wording.end
       }
+    }
+  }
+
+  // A passage at an edge of the draft is marked as cut just if its source goes on.
+  claim if succeeds and approved.is_unchanged() and result.familiar.first() is some(first) {
+    if first.start == 0 { is_edge(result.gaps[0], approved.word(first.source - 1)) }
+  }
+
+  claim if succeeds and approved.is_unchanged() and result.familiar.last() is some(last) {
+    if last.end == draft.size {
+      is_edge(result.gaps[result.familiar.size], approved.word(last.source_end()))
     }
   }
 
