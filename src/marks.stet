@@ -17,7 +17,7 @@ spec fn words_before(reviewed: Review, gap: Int) -> Int {
 }
 
 // The gap has its mark, in its place, and so has the passage before it.
-pub spec fn shows(marks: [Mark], reviewed: Review, gap: Int) -> Bool {
+pub spec fn shows(marks: [Mark], reviewed: Review, gap: Int, quote: Text?) -> Bool {
   require 0 <= gap < reviewed.gaps.size
 
   at = words_before(reviewed, gap)
@@ -27,6 +27,8 @@ pub spec fn shows(marks: [Mark], reviewed: Review, gap: Int) -> Bool {
       :cut => any mark in marks { mark.start == at and mark.kind is :cut }
       :join(_) => any mark in marks { mark.start == at and mark.kind is :join(_) }
       :new(wording, _) => are_new(marks, wording.start, wording.end)
+        and (quote is none
+          or any mark in marks { mark.start == wording.end and mark.kind is :was(_) })
     }
 }
 
@@ -38,7 +40,7 @@ spec fn is_new(marks: [Mark], word: Int) -> Bool {
   any mark in marks { mark.kind is :new and mark.start <= word < mark.end }
 }
 
-pub spec fn belongs_to(mark: Mark, reviewed: Review, gap: Int) -> Bool {
+pub spec fn belongs_to(mark: Mark, reviewed: Review, gap: Int, quote: Text?) -> Bool {
   require 0 <= gap < reviewed.gaps.size
 
   is_in_place = mark.start == mark.end and mark.end == words_before(reviewed, gap)
@@ -47,18 +49,22 @@ pub spec fn belongs_to(mark: Mark, reviewed: Review, gap: Int) -> Bool {
       and wording.start <= mark.start < mark.end <= wording.end
     :citation(number) => is_in_place and number == gap and gap > 0
     :cut => is_in_place and reviewed.gaps[gap] is :cut
-    :join(_) => is_in_place and reviewed.gaps[gap] is :join(_)
-    :was(_) =>
-      reviewed.gaps[gap] is :new(wording, _) and mark.start == mark.end and mark.end == wording.end
+    :join(dropped) => is_in_place and reviewed.gaps[gap] is :join(_) and quote == dropped
+    :was(dropped) => reviewed.gaps[gap] is :new(wording, _)
+      and mark.start == mark.end
+      and mark.end == wording.end
+      and quote == dropped
   }
 }
 
 // `quotes` has the words that were dropped at each gap.
 pub fn of(reviewed: Review, quotes: [Text?], draft: Str, draft_words: [Word]) -> List<Mark> {
+  require quotes.size == reviewed.gaps.size
+
   // No mark is left out, and none is made up.
-  claim every gap in 0..reviewed.gaps.size { shows(result, reviewed, gap) }
+  claim every gap in 0..reviewed.gaps.size { shows(result, reviewed, gap, quotes[gap]) }
   claim every mark in result {
-    any gap in 0..reviewed.gaps.size { belongs_to(mark, reviewed, gap) }
+    any gap in 0..reviewed.gaps.size { belongs_to(mark, reviewed, gap, quotes[gap]) }
   }
 
   // The last mark is at the draft's end, so that all of the draft gets printed.
@@ -84,8 +90,8 @@ fn at_gap(
   draft_words: [Word],
 ) -> List<Mark> {
   require gap < reviewed.gaps.size
-  claim shows(result, reviewed, gap)
-  claim every mark in result { belongs_to(mark, reviewed, gap) }
+  claim shows(result, reviewed, gap, quote)
+  claim every mark in result { belongs_to(mark, reviewed, gap, quote) }
   claim if gap + 1 == reviewed.gaps.size and reviewed.ends_at(draft_words.size) {
     result.last() is some(last) and last.end == draft_words.size
   }
@@ -199,13 +205,18 @@ fn Mark.written(self, wording: Str, has_color: Bool) -> Text {
   bracket(before, label, after)
 }
 
+// All that's around the brackets is ASCII, so it has no other mark.
 spec fn is_bracketed(text: [u8], label: [u8]) -> Bool {
   opaque
 
-  any at: Size { appears_at(text, "⟦".bytes + label + "⟧".bytes, at) }
+  mark = "⟦".bytes + label + "⟧".bytes
+  any at: Size {
+    appears_at(text, mark, at) and every i, byte in text { at <= i < at + mark.size or byte < 0x80 }
+  }
 }
 
 fn bracket(before: Str, label: Str, after: Str) -> Text {
+  proved require every byte in before.bytes + after.bytes { byte < 0x80 }
   claim is_bracketed(result, label)
 
   text = "{before}⟦{label}⟧{after}"
