@@ -113,6 +113,9 @@ fn read_sources(approved: Library, familiar: [Passage]) -> List<Source> {
 }
 
 fn list_sources(familiar: [Passage], sources: [Source]) -> Text {
+  // Every source has its entry, in order.
+  claim result.starts_with(source_entries(familiar, sources).join(""))
+
   var text = source_entries(familiar, sources).join("")
   if not sources.is_empty() { text.add("\n") }
   text

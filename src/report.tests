@@ -158,6 +158,30 @@ fn plain_best(contracts: [Contract], draft: [Text], min_words: Int) -> (Int, Int
   best[0]
 }
 
+fn plain_context(wording: [Text], start: Int, end: Int) -> Text {
+  sides = [("before", wording[..start].last_items(6)), ("after", wording[end..].first_items(6))]
+  sides
+    .filter(side => not side.1.is_empty())
+    .map(side => "      {side.0} it: {side.1.join(" ")}\n")
+    .join("")
+}
+
+// A count such as "⟦77 more⟧" stands for any words, if there are that many.
+fn has_quote(wording: [Text], quoted: Str) -> Bool {
+  var wanted = List<Str?>()
+  for word in quoted.words() {
+    if word.strip_prefix("⟦") is some(count) {
+      wanted.grow_by(count.to_int() else panic("that's not a count"), none)
+    } else if word != "more⟧" {
+      wanted.push(word)
+    }
+  }
+
+  any at in 0..=wording.size - wanted.size {
+    every i, word in wanted { word is none or word == wording[at + i][..] }
+  }
+}
+
 // This reads nothing from the index, so it's independent of how the words were numbered and saved.
 test "a report is true of the documents themselves" (seed: u64) {
   var rng = random.new(seed)
@@ -178,7 +202,15 @@ test "a report is true of the documents themselves" (seed: u64) {
         source.wording[at..].starts_with(draft.wording[passage.start..passage.end])
           and source.lines[at] == cited.first_line
           and source.lines[at + passage.length() - 1] == cited.last_line
+          and report.sources[i].context == plain_context(source.wording, at, at + passage.length())
       }
+
+      // With the quoted words put back between them, the two passages are one again.
+      quoted = report.quotes[i] else continue
+      earlier = draft.wording[familiar[i - 1].start..familiar[i - 1].end].join(" ")
+      later = draft.wording[passage.start..passage.end].join(" ")
+      expect report.sources[i - 1].cited.document == cited.document
+      expect has_quote(source.wording, "{earlier} {quoted} {later}")
     }
   }
 }
