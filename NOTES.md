@@ -10,6 +10,15 @@
 - **What is a word?** Whatever stands between white space. Case and punctuation count, since
   "Goods" isn't "goods" and "1,000" isn't "1.000". So a curly quote isn't a straight one, and text
   that's written without spaces matches only in whole stretches.
+- **Should a very long word be quoted in full?** It is. So a picture that a converter left in a
+  contract as 200 KB of base64 is printed for each passage beside it. It could be cut short instead.
+- **Who may read a new index?** Whoever the umask allows, even if the contracts are more private.
+  One that's replaced keeps its permissions. It could be its owner's alone, but then a team couldn't
+  share it without a chmod.
+- **Can an index come from someone who isn't trusted?** It's assumed not. Whoever can write one can
+  make any wording familiar, and only a signature would stop that.
+- **Are there drafts in Hebrew or Arabic?** Characters that set the direction of text are spelled
+  out, but a viewer may still reorder the marks among right-to-left letters. Nothing prevents that.
 
 ## Rules that must always hold
 1. Nothing is called familiar unless it's long enough, and stands word for word in one approved
@@ -23,14 +32,16 @@
 ## Other rules that a user would notice
 - Passages don't overlap. If two overlapping runs can't both be long enough, the rest of one is new.
 - Where runs overlap, the join falls as late as it can, which is where the draft leaves its source.
-- Of several sources, the citation prefers one within 64 words of a neighboring passage's, then one
-  that starts or ends where the draft does, and then the first indexed of those that match longest.
+- Of several sources, the citation prefers the nearest within 64 words of a neighboring passage's,
+  then one that starts or ends where the draft does, and then the first indexed of those that match
+  longest.
 - Of more than 100 dropped words, the first and last 12 are quoted, and the rest are counted.
 - A draft or a library with no words is refused, so that a failed conversion can't pass as approved.
 - A file that isn't UTF-8 stops the command. A byte-order mark at the start of a file is ignored.
 - Lines end at LF or CR LF. A form feed, a lone CR or the like is printed as a space.
 - In a folder, hidden files are left out silently, and links and special files with a message.
 - The index can't be saved inside the library, or over a file that has anything but an index in it.
+  A link counts as the place that it leads to. That's checked before indexing and again after it.
 - Damage anywhere in an index stops a check, even where the draft wouldn't have led.
 - An index whose checksums are right is still refused as damaged where a check finds that its parts
   disagree. A check doesn't look for that.

@@ -35,7 +35,7 @@ since a word such as "not" may have been dropped beside any mark.
 | `⟦JOIN⟧` | Two familiar passages meet, and no document has them side by side. |
 | `⟦JOIN, dropped: …⟧` | The same, and their document has these words between them. |
 | `⟦CUT⟧` | The draft starts or ends partway through its source. |
-| `⟦U+200B⟧` | A character that's invisible, that a terminal would obey, or that looks like a mark's bracket. |
+| `⟦U+200B⟧` | A character that's invisible, that a terminal would obey, or that could pass for a mark's bracket, as any bracket could that prose doesn't use. |
 
 ## Commands
 `unfamiliar index APPROVED... -o INDEX` reads UTF-8 text files, and folders of them. The index is a
@@ -45,7 +45,7 @@ convert it, which takes about a second for 30 million words. Making it again avo
 
 `unfamiliar check INDEX DRAFT` reads the draft, or standard input for `-`. It exits with 0 if
 nothing is marked, 1 if something is, and 2 if it couldn't do the job. If its reader goes away, as
-`head` does, it exits with 141. A panic gives 101, which means a bug or an index that was forged.
+`head` does, it exits with 141. A panic gives 101, which means a bug.
 - `--min-words N` sets the fewest words in a familiar passage, which is 8 by default.
 - `--color auto|on|off` colors the marks. The default does so on a terminal, unless NO_COLOR is set.
 
@@ -87,17 +87,19 @@ and the proofs suppose that nothing overwrites it meanwhile.
 | Rule | What's proved | Where the proof stops |
 |-|-|-|
 | 1 | Each familiar passage is long enough, and one document of the index has its very words, spelled the same, at the cited place. The name and lines that are printed are those that the index has for that place. | The automaton isn't trusted: each passage and citation is **checked on every run**, and it's proved that none escapes. Decoding the table of lines is only tested. |
-| 2 | `check` exits with 0 just if there's no mark, and then the draft is one whole document of the index. Every word outside the passages is marked as new. | That an approved document does pass is only tested. |
+| 2 | `check` exits with 0 just if there's no mark, and then the draft is one whole document of the index. Every word outside the passages is marked as new, and a passage at an edge of the draft is marked as cut just if its source goes on. | That an approved document does pass, if it's as long as a passage has to be, is only tested. |
 | 3 | Wherever two passages meet, there's a join. | That passages don't overlap is checked on every run. |
 | 4 | No other passages would leave fewer words new, or as few in fewer passages. | It supposes that the automaton missed no familiar run, and that a word which the library has got the library's number. Both are only tested. |
-| 5 | What's printed is the draft up to its last word, in order, with every mark of the review in its place and no other, and then the sources and a summary. | Escaping is only tested, on every Unicode character, so it isn't proved that a draft can't fake a mark. Nor are the quoted words, the summary's counts, or the step from a mark's words to their bytes. |
+| 5 | What's printed is the draft up to its last word, in order, with every mark of the review in its place and no other, and then the sources and a summary. | Escaping is only tested, on every Unicode character, so it isn't proved that a draft can't fake a mark. Nor is finding the words to quote, the summary's counts, or the step from a mark's words to their bytes. |
 | 6 | Opening reads every byte, and refuses an index whose checksum is wrong, as it is if any one byte has changed. Nothing else is read from it but rows, and even if the file is overwritten, none is used unless its own checksum is right. | It supposes that std combines two checksums rightly, which is tested. Checksums catch accidents, and not forgery. |
 
 ### Proved of indexing
 - **No contract is harmed (rule 6).** Nothing is saved anywhere but at `--out`, and only after that
-  was found to be outside the library, and not a file with anything but an index in it. Another
-  program could still put one there in between. The compiler checks that there's no other way to
-  change a file, and that `check` changes none.
+  was found to be outside the library, and not a file with anything but an index in it. Links are
+  followed. Indexing only succeeds if the place passed again after the index was written. That this
+  comes before the old file is replaced is only tested, and another program could still put a file
+  there in the instant between the two. The compiler checks that there's no other way to change a
+  file, and that `check` changes none.
 - **No word is lost or swapped (rules 1 and 2),** in any of these steps:
   - A word's number has its very spelling, whether its key is short or a hash, and so does the
     vocabulary that's saved.
@@ -117,4 +119,4 @@ Besides what's named above:
 - The automaton and the longest runs agree with slow, plain versions.
 - A crash leaves the old index or the new one.
 - An index in the first format is converted rightly, and is refused if it's damaged.
-- A check doesn't panic on the demo's index with any one bit flipped and its last checksum mended.
+- A check neither panics nor hangs on an index with a section scrambled and its checksums mended.
