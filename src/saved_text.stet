@@ -147,6 +147,7 @@ pub fn SavedText.words(self, saved: Storage, start: Size, needed: Int, end: Int)
     while copied.get(last + 1) is some(part) and part.back() == first.back() { last += 1 }
     (source, _) = @read_originals(saved, first.source, copied[last].source_end())
     for k in next..last + 1 {
+      // Filling in a copy only writes words that are right.
       invariant if saved.is_unchanged() { @has_no_wrong_word(saved.snapshot(), start, words) }
 
       part = copied[k]

@@ -146,6 +146,8 @@ pub simd fn Interner.intern_all(edit self, bytes: [u8], bounds: [Size], edit wor
     (key, slot) = (sought[i].key, slots[sought[i].home])
     is_found = (slot.low == key.low) & (slot.high == key.high) & (key.high != long_mark)
     word = slot.word | (0 -% u32(not is_found))
+
+    // This is why the spellings needn't be compared.
     proof if is_found and slot.word != unknown and @spellings.spelling(slot.word) is some(known) {
       a_short_key_has_one_spelling(key, known, bounded(bytes, bounds, i))
     }

@@ -120,6 +120,7 @@ proof fn more_bits_are_same(bytes: [u8], one: Int, other: Int, same: Int, differ
   claim has_same_bits(bytes, one, other, same + min(difference.trailing_zeros(), 56))
   claim (difference & 0xff_ffff_ffff_ffff == 0) == (difference.trailing_zeros() >= 56)
 
+  // Each of the two loads has the bits at its own place.
   low_bits.shifted_load_matches(bytes, a)
   low_bits.shifted_load_matches(bytes, b)
   prove every bit in a..a + min(difference.trailing_zeros(), 56) {
