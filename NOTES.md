@@ -1,41 +1,45 @@
 # Notes
 
 ## Open questions about the spec
-- **What is a "shared source"?** If "not" is dropped from a clause, both halves still come from one
-  document. So two passages share a source only if one document has them side by side, which makes
-  them one passage. Every other meeting is marked, even within a document.
-- **Is a word dropped from the very start or end of a draft ignored?** No. It leaves no join, so
-  the edge is marked as a cut. The price is that an excerpt of an approved document is marked too.
-- **How long is "long enough"?** Eight words, unless the reviewer chooses another number.
-- **What is a word?** Whatever stands between white space. Case and punctuation count, since
-  "Goods" isn't "goods" and "1,000" isn't "1.000". So a curly quote isn't a straight one, and text
-  that's written without spaces matches only in whole stretches.
-- **Should a very long word be quoted in full?** It is. So a picture that a converter left in a
-  contract as 200 KB of base64 is printed for each passage beside it. It could be cut short instead.
-- **Who may read a new index?** Whoever the umask allows, even if the contracts are more private.
-  One that's replaced keeps its permissions. It could be its owner's alone, but then a team couldn't
-  share it without a chmod.
-- **Can an index come from someone who isn't trusted?** It's assumed not. Whoever can write one can
-  make any wording familiar, and only a signature would stop that.
-- **Are there drafts in Hebrew or Arabic?** Characters that set the direction of text are spelled
-  out, but a viewer may still reorder the marks among right-to-left letters. Nothing prevents that.
+- **Is a short run at an edge kept when a longer one in the middle is too short?** It is. Two shared
+  words in the middle don't count as a run, so they don't stop one word that begins both texts, or
+  ends both, from being kept.
 
 ## Rules that must always hold
 1. Nothing is called familiar unless it's long enough, and stands word for word in one approved
    document, at the place that's cited.
 2. No change is ignored: a draft comes out unmarked only if it's a whole approved document.
-3. Wherever two familiar passages meet, the join is marked.
+3. Wherever two familiar passages meet, the join is marked. A redline marks it just if one of them
+   has a borrowed word.
 4. My time isn't wasted: as few words as rule 1 allows are called new, in the fewest passages.
-5. I'm shown every word of the draft, in order, and nothing in a draft can fake or hide a mark.
+5. I'm shown every word of the draft, in order, and nothing in a draft, an approved document or its
+   name can fake or hide a mark.
 6. Indexing never harms a contract, and a damaged index is never believed.
+7. A redline hides no change: take out the inserted words and put back the dropped ones, and I have
+   the base, word for word.
+8. A borrowed word belongs to a long enough passage that stands word for word at the place cited.
 
 ## Other rules that a user would notice
+- Two passages share a source only if one document has them side by side, which makes them one
+  passage. Every other meeting is a join, even within a document.
+- A word dropped from the very start or end of a draft leaves a cut, so a check marks an excerpt of
+  an approved document too.
+- A passage is long enough at eight words, unless the reviewer chooses another number.
+- A word is whatever stands between white space, with its case and punctuation. So a curly quote
+  isn't a straight one, and text that's written without spaces matches only in whole stretches.
+- A word is quoted in full, however long it is.
+- A new index may be read by whoever the umask allows, even if the contracts are more private. One
+  that's replaced keeps its permissions.
+- An index has to come from someone trusted, since its writer can make any wording familiar.
+- Characters that set the direction of text are spelled out, but nothing stops a viewer from
+  reordering the marks among right-to-left letters.
 - Passages don't overlap. If two overlapping runs can't both be long enough, the rest of one is new.
 - Where runs overlap, the join falls as late as it can, which is where the draft leaves its source.
 - Of several sources, the citation prefers the nearest within 64 words of a neighboring passage's,
   then one that starts or ends where the draft does, and then the first indexed of those that match
   longest.
-- Of more than 100 dropped words, the first and last 12 are quoted, and the rest are counted.
+- Of more than 100 words in a JOIN or a WAS, the first and last 12 are quoted, and the rest are
+  counted. A DROPPED quotes them all.
 - A draft or a library with no words is refused, so that a failed conversion can't pass as approved.
 - A file that isn't UTF-8 stops the command. A byte-order mark at the start of a file is ignored.
 - Lines end at LF or CR LF. A form feed, a lone CR or the like is printed as a space.
@@ -48,3 +52,17 @@
 - A check goes on with the index that it opened if `index` replaces that. If something else
   overwrites a part that the check has yet to read, that counts as damage.
 - An index holds at most 2,147,483,647 words, less one for each document and one more.
+
+### Of a redline
+- It reads its index and its draft as a check does, and refuses the same ones.
+- `--against` takes a name as a citation prints it, or failing that as the file had it, with nothing
+  spelled out. Of documents with the same name, it means the first. It may name one with no words.
+- Without it, the base is the first document with exactly the draft's words, however few. Otherwise
+  it's the one that has the most draft words in runs of at least `--min-words`, which may overlap.
+  Ties go to the word count nearest the draft's, and then to the first indexed.
+- The longest shared run is kept, the earliest in the draft and then in the base, and so on for what
+  both have before it and after it. A run needs three words, whatever `--min-words` is, unless it
+  begins both whole texts or ends both.
+- A numbered passage is listed whole, as a check lists it, though some of its words may be kept.
+- A WAS beside a numbered passage stays even if the wording that it follows is kept.
+- At one place, the inserted words come first, then any JOIN, WAS or CUT, and then the DROPPED.

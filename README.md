@@ -37,11 +37,17 @@ since a word such as "not" may have been dropped beside any mark.
 | `⟦CUT⟧` | The draft starts or ends partway through its source. |
 | `⟦U+200B⟧` | A character that's invisible, that a terminal would obey, or that could pass for a mark's bracket, as any bracket could that prose doesn't use. |
 
+**A viewer may reorder the marks in right-to-left text,** such as Hebrew or Arabic, so that a mark
+seems to stand around or beside other words than it does.
+
 ## Commands
 `unfamiliar index APPROVED... -o INDEX` reads UTF-8 text files, and folders of them. The index is a
 snapshot that holds their wording, so make it again when a document is approved or withdrawn, and
 guard it as you do the contracts. An index from the first version still opens, but each check has to
 convert it, which takes about a second for 30 million words. Making it again avoids that.
+
+**An index must come from someone you trust.** Whoever writes one can make any wording look
+approved. Its checksums only catch accidents.
 
 `unfamiliar check INDEX DRAFT` reads the draft, or standard input for `-`. It exits with 0 if
 nothing is marked, 1 if something is, and 2 if it couldn't do the job. If its reader goes away, as
