@@ -1,0 +1,100 @@
+// Compares a draft with its base. It keeps their longest shared run, and repeats that on what both
+// have before the run, and on what both have after it.
+import ./library { WordId }
+import ./matcher { Match, Matcher, NodeId }
+import ./review { Span }
+
+// The draft has the words `inserted` where the base has `dropped`. Either may be empty.
+pub data Change { inserted: Span, dropped: Span }
+
+// Some words of the draft, and some of the base.
+data Pair { draft: Span, base: Span }
+
+const min_run = 3
+
+// Returns the change before each kept run, and one more at the end.
+pub fn changes(draft: [WordId], base: [WordId]) -> List<Change> {
+  whole = Pair {
+    draft: Span { start: 0, end: draft.size },
+    base: Span { start: 0, end: base.size },
+  }
+
+  var kept = List<Pair>(), pending: List<Pair> = [whole]
+  while pending.pop() is some(area) {
+    var runs = longest_runs(draft, base, area)
+    if runs.is_empty() { runs.push(edge_run(draft, base, area) else continue) }
+    pending.append(area.around(runs))
+    kept.append(runs)
+  }
+
+  kept.sort_by_int(run => run.draft.start)
+  whole.around(kept).map(rest => Change { inserted: rest.draft, dropped: rest.base })
+}
+
+fn run_ending_at(draft_end: Int, base_end: Int, length: Int) -> Pair {
+  Pair {
+    draft: Span { start: draft_end - length, end: draft_end },
+    base: Span { start: base_end - length, end: base_end },
+  }
+}
+
+// Returns what's before each of these runs, and what's after the last.
+fn Pair.around(self, runs: [Pair]) -> List<Pair> {
+  List.filled_by(runs.size + 1, i => {
+    (before, after) = (runs.get(i - 1), runs.get(i))
+    Pair {
+      draft: Span {
+        start: before?.draft.end else @draft.start,
+        end: after?.draft.start else @draft.end,
+      },
+      base: Span {
+        start: before?.base.end else @base.start,
+        end: after?.base.start else @base.end,
+      },
+    }
+  })
+}
+
+// Returns the area's longest run, and those as long that would be kept after it, in order. Taking
+// them all at once leaves only shorter runs, so a word is searched at most once for each length.
+fn longest_runs(draft: [WordId], base: [WordId], area: Pair) -> List<Pair> {
+  if min(area.draft.length(), area.base.length()) < min_run { return [] }
+  wording = Matcher.of(draft[area.draft.start..area.draft.end])
+  var length = min_run, base_ends = List<(NodeId, u32)>(), found = Match {}
+  for at in area.base.start..area.base.end {
+    found = wording.step(found, base[at])
+    if found.length > length {
+      length = found.length
+      base_ends.clear()
+    }
+
+    if found.length == length { base_ends.push((found.node, u32(at + 1))) }
+  }
+
+  base_ends.sort_by_int(((node, _)) => node)
+  tails = wording.tails(length)
+  var runs = List<Pair>(), end = area.draft.start + length, earliest = area.base.start + length
+  while end <= area.draft.end {
+    wanted = tails[wording.prefixes[end - area.draft.start]]
+    next = base_ends.partition_point(place => place < (wanted, u32(earliest)))
+    if base_ends.get(next) is some((node, base_end)) and node == wanted {
+      runs.push(run_ending_at(end, base_end, length))
+      (end, earliest) = (end + length, base_end + length)
+    } else {
+      end += 1
+    }
+  }
+
+  runs
+}
+
+// A run of any length counts if it begins both whole texts, or ends both.
+fn edge_run(draft: [WordId], base: [WordId], area: Pair) -> Pair? {
+  (ours, theirs) = (draft[area.draft.start..area.draft.end], base[area.base.start..area.base.end])
+  begins_both = area.draft.start == 0 and area.base.start == 0
+  ends_both = area.draft.end == draft.size and area.base.end == base.size
+  opening = if begins_both { ours.common_prefix(theirs).size } else { 0 }
+  closing = if ends_both { ours.common_suffix(theirs).size } else { 0 }
+  if closing > opening { return run_ending_at(draft.size, base.size, closing) }
+  if opening > 0 { run_ending_at(opening, opening, opening) } else { none }
+}
