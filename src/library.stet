@@ -2,6 +2,7 @@
 import cores
 import ./numbers { Numbers }
 import ./packed_text
+import ./review { Span }
 import ./saved_text { SavedText }
 import ./sorted_rows { SortedRows }
 import ./storage { Snapshot, Storage, Unreadable }
@@ -278,6 +279,14 @@ pub fn Library.cite(self, start: Int, end: Int) -> Citation {
     first_line: Size.of(first.row[1]) else fail Unreadable.damaged,
     last_line: Size.of(last.row[1]) else fail Unreadable.damaged,
   }
+}
+
+pub fn Library.document_count(self) -> Int { @documents.starts.size - 1 }
+
+// Returns where a document's words are in the text.
+pub fn Library.span_of(self, document: Int) -> Span {
+  (start, end) = (@documents.starts.look_up(document), @documents.starts.look_up(document + 1) - 1)
+  if 0 < start <= end < @text_size { Span { start, end } } else { fail Unreadable.damaged }
 }
 
 // Returns the number of the document that has the word at this position.
