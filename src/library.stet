@@ -195,6 +195,10 @@ pub fn Library.has_at(self, start: Int, wording: [WordId]) -> Bool {
   true
 }
 
+pub fn Library.has_boundary_at(self, position: Int) -> Bool {
+  @excerpt(position, position + 1).has_boundary_at(position)
+}
+
 // One document has these words of the draft, spelled the same, from position `source` on.
 pub spec fn Library.has_wording(self, source: Int, draft: [u8], wording: [Word]) -> Bool {
   every i, word in wording {
@@ -281,12 +285,21 @@ pub fn Library.cite(self, start: Int, end: Int) -> Citation {
   }
 }
 
-pub fn Library.document_count(self) -> Int { @documents.starts.size - 1 }
+pub fn Library.document_count(self) -> Int {
+  // Each start follows a boundary of its own.
+  if @documents.starts.size > @text_size { fail Unreadable.damaged }
+  @documents.starts.size - 1
+}
 
 // Returns where a document's words are in the text.
 pub fn Library.span_of(self, document: Int) -> Span {
   (start, end) = (@documents.starts.look_up(document), @documents.starts.look_up(document + 1) - 1)
   if 0 < start <= end < @text_size { Span { start, end } } else { fail Unreadable.damaged }
+}
+
+pub fn Library.name_of(self, document: Int) -> Str {
+  name = numbers.part_of(@documents.names, @documents.name_starts, document)
+  name.utf8() else fail Unreadable.damaged
 }
 
 // Returns the number of the document that has the word at this position.

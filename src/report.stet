@@ -144,7 +144,7 @@ fn source_entries(familiar: [Passage], sources: [Source]) -> List<Text> {
   })
 }
 
-fn on_one_line(name: Str) -> Text { escape(name).replace("\n", code_point('\n')) }
+pub fn on_one_line(name: Str) -> Text { escape(name).replace("\n", code_point('\n')) }
 
 // Quoting the words on each side shows one that was dropped next to any kind of mark.
 fn context_of(approved: Library, passage: Passage) -> Text {
