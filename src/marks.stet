@@ -6,11 +6,19 @@ import unicode
 import ./review { Review, Span }
 import ./words { Word }
 
-// A mark around the draft's words start..end. Only a new one has any, and the rest stand between
-// two.
+// A mark around the draft's words start..end. Only a new or a borrowed one has any, and the rest
+// stand between two.
 pub data Mark { start: Int, end: Int, kind: Kind }
 
-pub type Kind = new | citation(Int) | cut | join(dropped: Text?) | was(Text)
+// Only a redline has the last two.
+pub type Kind =
+  | new
+  | citation(Int)
+  | cut
+  | join(dropped: Text?)
+  | was(Text)
+  | borrowed(Int)
+  | dropped(lines: Text, quote: Text)
 
 spec fn words_before(reviewed: Review, gap: Int) -> Int {
   reviewed.familiar.get(gap - 1)?.end else 0
@@ -54,6 +62,7 @@ pub spec fn belongs_to(mark: Mark, reviewed: Review, gap: Int, quote: Text?) -> 
       and mark.start == mark.end
       and mark.end == wording.end
       and quote == dropped
+    :borrowed(_) | :dropped(_, _) => false
   }
 }
 
@@ -82,7 +91,7 @@ pub fn of(reviewed: Review, quotes: [Text?], draft: Str, draft_words: [Word]) ->
   marks
 }
 
-fn at_gap(
+pub fn at_gap(
   reviewed: Review,
   gap: Size,
   quote: Text?,
@@ -130,16 +139,16 @@ fn new_lines(wording: Span, draft: Str, draft_words: [Word]) -> List<Mark> {
   var marks = List<Mark>(), start = wording.start
   while start < wording.end {
     var end = start + 1
-    while end < wording.end
-        and not draft[draft_words[end - 1].end..draft_words[end].start].has('\n') {
-      end += 1
-    }
-
+    while end < wording.end and not starts_a_line(draft, draft_words, end) { end += 1 }
     marks.push(Mark { start, end, kind: :new })
     start = end
   }
 
   marks
+}
+
+pub fn starts_a_line(draft: Str, draft_words: [Word], word: Int) -> Bool {
+  draft[draft_words[word - 1].end..draft_words[word].start].has('\n')
 }
 
 // Returns the text for each mark, after the part of the draft that leads up to it.
@@ -163,6 +172,12 @@ pub fn print(marks: [Mark], draft: Str, draft_words: [Word], has_color: Bool) ->
   })
 }
 
+// Returns the draft from its last mark to its last word.
+pub fn print_rest(marks: [Mark], draft: Str, draft_words: [Word]) -> Text {
+  from = if marks.last() is some(last) { last.bytes(draft_words).end } else { 0 }
+  shown(draft, from, draft_words[draft_words.size - 1].end)
+}
+
 // The bytes of the draft that are in the mark. One with no words follows the word before it.
 fn Mark.bytes(self, draft_words: [Word]) -> Span {
   end = if @end == 0 { draft_words[0].start } else { draft_words[@end - 1].end }
@@ -171,9 +186,9 @@ fn Mark.bytes(self, draft_words: [Word]) -> Span {
 
 // Each kind of mark has a terminal's code for its color.
 table color_of(kind: Kind) -> Str {
-  :new                        => "1;33"
-  :citation(_)                => "36"
-  :cut or :join(_) or :was(_) => "1;31"
+  :new                         => "1;33"
+  :citation(_) or :borrowed(_) => "36"
+  :cut or :join(_) or :was(_) or :dropped(_, _) => "1;31"
 }
 
 fn Mark.written(self, wording: Str, has_color: Bool) -> Text {
@@ -185,6 +200,8 @@ fn Mark.written(self, wording: Str, has_color: Bool) -> Text {
     :join(none) => is_bracketed(result, "JOIN")
     :join(some(dropped)) => is_bracketed(result, "JOIN, dropped: {dropped}")
     :was(dropped) => is_bracketed(result, "WAS: {dropped}")
+    :borrowed(number) => is_bracketed(result, "FROM {number}: {wording}")
+    :dropped(lines, quote) => is_bracketed(result, "DROPPED, {lines}: {quote}")
   }
 
   label: Text = match @kind {
@@ -194,11 +211,13 @@ fn Mark.written(self, wording: Str, has_color: Bool) -> Text {
     :join(none) => "JOIN"
     :join(some(dropped)) => "JOIN, dropped: {dropped}"
     :was(dropped) => "WAS: {dropped}"
+    :borrowed(number) => "FROM {number}: {wording}"
+    :dropped(lines, quote) => "DROPPED, {lines}: {quote}"
   }
 
   var before = "", after = ""
   if has_color { (before, after) = ("\u{1b}[{color_of(@kind)}m", "\u{1b}[0m") }
-  if @kind is :cut | :join(_) | :was(_) {
+  if @kind is :cut | :join(_) | :was(_) | :dropped(_, _) {
     if @end == 0 { after.push(' ') } else { before.insert(0, " ") }
   }
 

@@ -88,7 +88,7 @@ spec fn are_cited(approved: Library, familiar: [Passage], sources: [Source]) -> 
   }
 }
 
-fn sources_of(approved: Library, familiar: [Passage]) -> List<Source> {
+pub fn sources_of(approved: Library, familiar: [Passage]) -> List<Source> {
   claim if succeeds and approved.is_unchanged() { are_cited(approved, familiar, result) }
 
   bounds = library.divide(familiar.size, library.reads_per_part)
@@ -112,7 +112,7 @@ fn read_sources(approved: Library, familiar: [Passage]) -> List<Source> {
   })
 }
 
-fn list_sources(familiar: [Passage], sources: [Source]) -> Text {
+pub fn list_sources(familiar: [Passage], sources: [Source]) -> Text {
   // Every source has its entry, in order.
   claim result.starts_with(source_entries(familiar, sources).join(""))
 
@@ -165,7 +165,7 @@ fn summary(reviewed: Review, word_count: Size) -> Text {
   "⟦{word_count.with_noun("word", "words")}: {new_words} new, {joins}, {cuts}⟧\n"
 }
 
-fn abridge(approved: Library, span: Span) -> Text {
+pub fn abridge(approved: Library, span: Span) -> Text {
   if span.end - span.start <= max_quoted_words { return quote(approved, span.start, span.end) }
   (start, end) = (span.start + abridged_words, span.end - abridged_words)
   "{quote(approved, span.start, start)} ⟦{end - start} more⟧ {quote(approved, end, span.end)}"
@@ -175,6 +175,6 @@ fn quote(approved: Library, start: Int, end: Int) -> Text {
   spell(approved, approved.excerpt(start, end).words)
 }
 
-fn spell(approved: Library, wording: [WordId]) -> Text {
+pub fn spell(approved: Library, wording: [WordId]) -> Text {
   escape(wording.map(word => approved.spelling_of(word)).join(" "))
 }
