@@ -4,10 +4,12 @@ import file_changes
 import file_details
 import io
 import system
+import ./bases
 import ./documents
 import ./index
 import ./library
 import ./passages { MinWords }
+import ./redline { Redline }
 import ./report { Report }
 import ./storage
 import ./words
@@ -16,6 +18,7 @@ import ./words
 type Command =
   | index(approved: Sources, IndexOptions)  // index approved text files, or folders of them
   | check(index: cli.File, draft: cli.FileOrDash, CheckOptions)  // mark up a draft
+  | redline(index: cli.File, draft: cli.FileOrDash, RedlineOptions)  // compare with one agreement
 
 type Sources = List<cli.File> where it.size > 0
 
@@ -23,9 +26,17 @@ data IndexOptions {
   out: cli.File,  // where to save the index
 }
 
+const default_min_words = 8
+
 data CheckOptions {
-  min_words: MinWords = 8,  // the fewest words that count as a familiar passage
-  color: Color = :auto,     // whether to color the marks
+  min_words: MinWords = default_min_words,  // the fewest words that count as a familiar passage
+  color: Color = :auto,                     // whether to color the marks
+}
+
+data RedlineOptions {
+  against: Text?,                           // the approved document, as citations name it
+  min_words: MinWords = default_min_words,  // the fewest words that count as a familiar passage
+  color: Color = :auto,                     // whether to color the marks
 }
 
 type Color = auto | on | off
@@ -33,6 +44,10 @@ type Color = auto | on | off
 Command is cli.Cli
 IndexOptions is cli.Cli { out as "-o --out INDEX" }
 CheckOptions is cli.Cli { min_words as "-m --min-words N", color as "--color" }
+
+RedlineOptions is cli.Cli {
+  against as "--against NAME", min_words as "-m --min-words N", color as "--color"
+}
 
 // The command can't do what it was asked to with this file.
 data Refused { name: Text, reason: Text }
@@ -172,6 +187,36 @@ fn mark_up(index_path: Path, draft: Str, options: CheckOptions) -> Report? {
   report.of(known, draft, options.min_words, wants_color(options.color))
 }
 
+fn make_redline(index_file: cli.File, draft_file: cli.FileOrDash, options: RedlineOptions) -> u8 {
+  claim never uses files except [files.read]
+
+  contents = io.reader_or_stdin(draft_file.path()).read_all()
+  draft = documents.text_of(contents, draft_file.text())
+  compared = compare(index_file.path(), draft, options) catch failure {
+    match failure {
+      storage.Unreadable(e) => fail Refused { name: index_file.text(), reason: e.message }
+      bases.NoBase(:unknown_name(name)) => fail Refused {
+        name,
+        reason: "the index has no document of that name",
+      }
+      bases.NoBase(:nothing_covered) => fail Refused {
+        name: draft_file.text(),
+        reason: "no approved document shares a passage with it, so name one with --against",
+      }
+      io.Error(e) => fail e
+    }
+  }
+
+  marked = compared else fail Refused { name: draft_file.text(), reason: "the draft has no words" }
+  io.write_stdout(marked.text)
+  if marked.is_unchanged() { 0 } else { exit_marked }
+}
+
+fn compare(index_path: Path, draft: Str, options: RedlineOptions) -> Redline? {
+  known = index.open(index_path, max_loaded: draft.size * loaded_per_draft_byte)
+  redline.of(known, draft, options.min_words, options.against, wants_color(options.color))
+}
+
 fn wants_color(choice: Color) -> Bool {
   match choice {
     :on => true
@@ -184,6 +229,7 @@ fn run(command: Command) -> u8 {
   match command {
     :index(sources, options) => make_index(sources, options.out)
     :check(index_file, draft_file, options) => check(index_file, draft_file, options)
+    :redline(index_file, draft_file, options) => make_redline(index_file, draft_file, options)
   }
 }
 
