@@ -19,11 +19,18 @@ pub fn changes(draft: [WordId], base: [WordId]) -> List<Change> {
     base: Span { start: 0, end: base.size },
   }
 
-  var kept = List<Pair>(), pending: List<Pair> = [whole]
-  while pending.pop() is some(area) {
-    var runs = longest_runs(draft, base, area)
+  // No run that's left in an area is longer than its limit, or than the bound for the place in the
+  // draft where it ends.
+  var pending: List<(Pair, Int)> = [(whole, draft.size)]
+  var bounds = List.filled_by(draft.size + 1, end => u32(end)), kept = List<Pair>()
+  while pending.pop() is some((area, limit)) {
+    var runs: List<Pair> = match run_at_bound(draft, base, area, limit, bounds) {
+      some(run) => [run]
+      none => longest_runs(draft, base, area, edit bounds)
+    }
+
     if runs.is_empty() { runs.push(edge_run(draft, base, area) else continue) }
-    pending.append(area.around(runs))
+    for rest in area.around(runs) { pending.push((rest, runs[0].draft.length())) }
     kept.append(runs)
   }
 
@@ -55,14 +62,58 @@ fn Pair.around(self, runs: [Pair]) -> List<Pair> {
   })
 }
 
+// Returns the first run that could be the area's longest, if the base has it there. That's usual,
+// and is far quicker than another search for every run.
+fn run_at_bound(draft: [WordId], base: [WordId], area: Pair, limit: Int, bounds: [u32]) -> Pair? {
+  var length = 0, draft_end = 0
+  for end in area.draft.start..=area.draft.end {
+    bound = min(min(Int(bounds[end]), end - area.draft.start), limit)
+    if bound > length { (length, draft_end) = (bound, end) }
+    if length == limit { break }
+  }
+
+  if length < min_run or length > area.base.length() { return none }
+  end = try first_end(draft[draft_end - length..draft_end], base[area.base.start..area.base.end])
+  run_ending_at(draft_end, area.base.start + end, length)
+}
+
+// Returns where a run first ends in a text, by Knuth, Morris and Pratt's method.
+fn first_end(run: [WordId], text: [WordId]) -> Int? {
+  var borders = List.filled(run.size + 1, 0), matched = 0
+  for at in 1..run.size {
+    borders[at + 1] = extended(run, borders, borders[at], run[at])
+  }
+
+  for at, word in text {
+    matched = extended(run, borders, matched, word)
+    if matched == run.size { return at + 1 }
+  }
+
+  none
+}
+
+// Returns how much of the run is matched after one more word.
+inline fn extended(run: [WordId], borders: [Int], matched: Int, word: WordId) -> Int {
+  var length = matched
+  while run[length] != word {
+    if length == 0 { return 0 }
+    length = borders[length]
+  }
+
+  length + 1
+}
+
 // Returns the area's longest run, and those as long that would be kept after it, in order. Taking
 // them all at once leaves only shorter runs, so a word is searched at most once for each length.
-fn longest_runs(draft: [WordId], base: [WordId], area: Pair) -> List<Pair> {
+// It also makes the area's bounds exact.
+fn longest_runs(draft: [WordId], base: [WordId], area: Pair, edit bounds: [u32]) -> List<Pair> {
   if min(area.draft.length(), area.base.length()) < min_run { return [] }
   wording = Matcher.of(draft[area.draft.start..area.draft.end])
   var length = min_run, base_ends = List<(NodeId, u32)>(), found = Match {}
+  var matched = List.filled(wording.node_count(), u32(0))
   for at in area.base.start..area.base.end {
     found = wording.step(found, base[at])
+    matched[found.node] = max(matched[found.node], u32(found.length))
     if found.length > length {
       length = found.length
       base_ends.clear()
@@ -71,6 +122,7 @@ fn longest_runs(draft: [WordId], base: [WordId], area: Pair) -> List<Pair> {
     if found.length == length { base_ends.push((found.node, u32(at + 1))) }
   }
 
+  bounds[area.draft.start + 1..area.draft.end + 1].copy_from(wording.shared_lengths(matched)[1..])
   base_ends.sort_by_int(((node, _)) => node)
   tails = wording.tails(length)
   var runs = List<Pair>(), end = area.draft.start + length, earliest = area.base.start + length

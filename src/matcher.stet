@@ -74,6 +74,8 @@ fn Matcher.add_node(edit self, node: Node) -> NodeId {
   u32(@nodes.size - 1)
 }
 
+pub fn Matcher.node_count(self) -> Size { @nodes.size }
+
 // Returns the match after one more word of the text.
 pub inline fn Matcher.step(self, so_far: Match, word: WordId) -> Match {
   var node = so_far.node, length = so_far.length
@@ -92,8 +94,29 @@ pub inline fn Matcher.step(self, so_far: Match, word: WordId) -> Match {
 // two runs end with the same `length` words just if their nodes have the same tail.
 pub fn Matcher.tails(self, length: Int) -> List<NodeId> {
   var tails = List.filled_by(@nodes.size, node => u32(node))
-  var longer = tails.filter(node => @nodes[@nodes[node].link].length >= length)
-  longer.sort_by_int(node => @nodes[node].length)
-  for node in longer { tails[node] = tails[@nodes[node].link] }
+  @inherit(edit tails, node => @nodes[@nodes[node].link].length >= length)
   tails
+}
+
+// Given the longest match that a text had at each node, returns the longest run that it shares with
+// the end of each of the draft's prefixes.
+pub fn Matcher.shared_lengths(self, take matched: List<u32>) -> List<u32> {
+  for node in 0..@nodes.size {
+    var suffix = @nodes[node].link
+    while matched[node] > 0 and matched[suffix] < @nodes[suffix].length {
+      matched[suffix] = @nodes[suffix].length
+      suffix = @nodes[suffix].link
+    }
+  }
+
+  var lengths = copy matched
+  @inherit(edit lengths, node => matched[node] == 0)
+  @prefixes.map(node => lengths[node])
+}
+
+// Gives each heir the value of its link, from the root down.
+fn Matcher.inherit(self, edit values: [u32], is_heir: fn(NodeId) -> Bool) {
+  var heirs = List.filled_by(@nodes.size, node => u32(node)).filter(is_heir)
+  heirs.sort_by_int(node => @nodes[node].length)
+  for node in heirs { values[node] = values[@nodes[node].link] }
 }

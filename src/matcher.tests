@@ -30,3 +30,20 @@ test "runs have the same tail just if they end with the same words" (seed: u64) 
     }
   }
 }
+
+test "each prefix of the draft gets the longest ending that the text has" (seed: u64) {
+  var rng = random.new(seed)
+  pasted = helpers.pasted_text(edit rng, 120)
+  (draft, text) = (pasted[..60], pasted[60..120])
+  matcher = Matcher.of(draft)
+  var found = Match {}, matched = List.filled(matcher.node_count(), u32(0))
+  for word in text {
+    found = matcher.step(found, word)
+    matched[found.node] = max(matched[found.node], u32(found.length))
+  }
+
+  for end, length in matcher.shared_lengths(matched) {
+    expect has_run(text, draft[end - length..end])
+    expect length == end or not has_run(text, draft[end - length - 1..end])
+  }
+}
