@@ -1,8 +1,10 @@
 import crc
 import random
 import xxh
+import ./bases
 import ./copies
 import ./helpers
+import ./redline
 import ./report
 import ./storage { Section, signature }
 
@@ -174,6 +176,30 @@ test "whatever a section holds, a check ends with a report or calls it damaged" 
       1 + rng.below(12),
     ) catch Unreadable(reason) {
       expect reason == :damaged
+    }
+  }
+}
+
+test "and a redline ends too, unless it finds no base" (seed: u64) {
+  set_time_limit(120s)
+  var rng = random.new(seed)
+  wording = helpers.pasted_text(edit rng, 300).map(word => "{word}{[" ", "\n"][rng.below(2)]}")
+  (first, second) = (wording[..150].join(""), wording[150..300].join(""))
+  draft = List.filled_by(4, _ => wording[rng.below(wording.size)..].first_items(20).join(""))
+  numbered = helpers.numbered([("a.txt", first), ("b.txt", second)])
+  copied = copies.find(numbered.text, block_size: 50, spacing: 2)
+  genuine = Forgery.of(Numbered { ..numbered, copied })
+  for section in Section.all {
+    var forgery = copy genuine
+    forgery.scramble(section, edit rng)
+    against: Str? = if rng.below(2) == 0 { "b.txt" } else { none }
+    _ = redline.of(
+      decode(forgery.sealed()),
+      draft.join(""),
+      1 + rng.below(12),
+      against,
+    ) catch failure {
+      expect failure is Unreadable(:damaged) | bases.NoBase(_)
     }
   }
 }

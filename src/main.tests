@@ -424,3 +424,16 @@ test "a redline during indexing sees the old index or the new one" with scenario
     check_concurrent("index lib/supply.txt -o i", "redline i lib/slow.txt")
   })
 }
+
+test "an index from the first version gives the same redline as a new one" with scenarios {
+  with_tool(() => {
+    write_file("first.idx", first_format_index)
+    without_files = run_command("redline first.idx -", input: demo_draft)
+    expect without_files.stdout.contains("shall ⟦DROPPED, line 4: not⟧\nbe liable")
+
+    write_file("demo/approved/supply.txt", demo_supply)
+    write_file("demo/approved/trial.txt", demo_trial)
+    expect run_command("index demo/approved -o demo.idx").exit_code == 0
+    expect run_command("redline demo.idx -", input: demo_draft) == without_files
+  })
+}

@@ -31,6 +31,22 @@ def check_citations(report):
         assert f" {passage.strip()} " in f" {' '.join(lines)} ", (name, first)
 
 
+def check_redline(index, draft, base):
+    """Reads both the draft and the base back from a redline."""
+    Path("edited.txt").write_text(" ".join(draft))
+    report = run("redline", index, "edited.txt", exit_code=1)
+    assert report.splitlines()[-2] == f"⟦BASE: {base}⟧"
+    body = re.sub(r"⟦\d+ more⟧", "", report.splitlines()[0])
+    for shown, expected in [("NEW|FROM", draft), ("DROPPED", Path(base).read_text().split())]:
+        opened = re.sub(f"⟦(?:{shown}).*?: (.*?)⟧", r"\1", body)
+        assert re.sub("⟦.*?⟧", "", opened).split() == expected
+
+
+def with_changes(words, places):
+    places = set(places)
+    return ["changed" if at in places else word for at, word in enumerate(words)]
+
+
 def test_contracts():
     """Indexes 1,000 contracts of 10,000 words, which are made of shared clauses with small edits."""
     vocabulary = [f"w{rank}" for rank in range(100_000)]
@@ -61,6 +77,9 @@ def test_contracts():
     Path("pasted.txt").write_text(" ".join(" ".join(c[20:60]) for c in rng.sample(clauses, 2_000)))
     check_citations(re.sub(r"⟦\d+ more⟧", "", run("check", "all.idx", "pasted.txt", exit_code=1)))
 
+    longer = Path("approved/777.txt").read_text().split() + sum(rng.sample(clauses, 150), [])
+    check_redline("all.idx", with_changes(longer, rng.sample(range(25_000), 300)), "approved/777.txt")
+
     # Damage is found even where this draft wouldn't have led.
     saved = Path("all.idx").read_bytes()
     Path("short.txt").write_text("nothing familiar")
@@ -83,5 +102,19 @@ def test_repetition():
         assert "⟦NEW: y⟧ ⟦WAS: x⟧" in report and report.endswith(" 1 new, 0 joins, 0 cuts⟧\n")
 
 
+def test_repetitive_redlines():
+    """So would a redline that searched again for each run, or for each place of a repeated one."""
+    shorter, fibonacci = ["a"], ["a", "b"]
+    while len(fibonacci) < 500_000:
+        shorter, fibonacci = fibonacci, fibonacci + shorter
+
+    for words in [["a"] * 500_000, fibonacci]:
+        Path("repeats.txt").write_text(" ".join(words))
+        run("index", "repeats.txt", "-o", "repeats.idx", exit_code=0)
+        for gaps in [[9] * 50_000, range(1_000), reversed(range(1_000))]:
+            check_redline("repeats.idx", with_changes(words, itertools.accumulate(gaps)), "repeats.txt")
+
+
 test_contracts()
 test_repetition()
+test_repetitive_redlines()
