@@ -12,8 +12,85 @@ data Pair { draft: Span, base: Span }
 
 const min_run = 3
 
+// The changes are in order, and all that's between them is the same in both texts.
+pub spec fn are_complete(all: [Change], draft: [WordId], base: [WordId]) -> Bool {
+  all.size > 0
+    and all[0].inserted.start == 0
+    and all[0].dropped.start == 0
+    and all[all.size - 1].inserted.end == draft.size
+    and all[all.size - 1].dropped.end == base.size
+    and (every change in all {
+      0 <= change.inserted.start <= change.inserted.end <= draft.size
+        and 0 <= change.dropped.start <= change.dropped.end <= base.size
+    })
+    and every i in 1..all.size {
+      all[i - 1].inserted.end <= all[i].inserted.start
+        and all[i - 1].dropped.end <= all[i].dropped.start
+        and draft[all[i - 1].inserted.end..all[i].inserted.start]
+          == base[all[i - 1].dropped.end..all[i].dropped.start]
+    }
+}
+
+// The draft as far as its first `count` changes, less the inserted words and with the dropped ones.
+pub spec fn undone(all: [Change], count: Int, draft: [WordId], base: [WordId]) -> [WordId] {
+  change = all.get(count - 1) else return []
+  undone(all, count - 1, draft, base)
+    + part(draft, all.get(count - 2)?.inserted.end else 0, change.inserted.start)
+    + part(base, change.dropped.start, change.dropped.end)
+}
+
+spec fn part(text: [WordId], start: Int, end: Int) -> [WordId] {
+  if 0 <= start <= end <= text.size { text[start..end] } else { [] }
+}
+
+pub spec fn are_empty(all: [Change]) -> Bool {
+  every change in all {
+    change.inserted.start == change.inserted.end and change.dropped.start == change.dropped.end
+  }
+}
+
+proof fn undoing_gives_the_base(all: [Change], count: Int, draft: [WordId], base: [WordId]) {
+  require are_complete(all, draft, base), 1 <= count <= all.size
+  claim undone(all, count, draft, base) == base[..all[count - 1].dropped.end]
+  claim if are_empty(all) {
+    draft[..all[count - 1].inserted.end] == base[..all[count - 1].dropped.end]
+  }
+
+  if count > 1 { undoing_gives_the_base(all, count - 1, draft, base) }
+}
+
 // Returns the change before each kept run, and one more at the end.
 pub fn changes(draft: [WordId], base: [WordId]) -> List<Change> {
+  // No change is hidden.
+  claim are_complete(result, draft, base) and undone(result, result.size, draft, base) == base
+  claim if are_empty(result) { draft == base }
+
+  all = find_changes(draft, base)
+  if not check_complete(all, draft, base) { panic("the changes don't lead back to the base") }
+  proof undoing_gives_the_base(all, all.size, draft, base)
+  all
+}
+
+fn check_complete(all: [Change], draft: [WordId], base: [WordId]) -> Bool {
+  claim if result { are_complete(all, draft, base) }
+
+  first = all.first() else return false
+  last = all[all.size - 1]
+  first.inserted.start == 0
+    and first.dropped.start == 0
+    and last.inserted.end == draft.size
+    and last.dropped.end == base.size
+    and all.all(change => {
+      draft.slice(change.inserted.start, change.inserted.end) is not none
+        and base.slice(change.dropped.start, change.dropped.end) is not none
+    })
+    and every i in 1..all.size {
+      draft.slice(all[i - 1].inserted.end, all[i].inserted.start) is some(kept)
+        and base.slice(all[i - 1].dropped.end, all[i].dropped.start) == kept
+    }
+}
+
+fn find_changes(draft: [WordId], base: [WordId]) -> List<Change> {
   whole = Pair {
     draft: Span { start: 0, end: draft.size },
     base: Span { start: 0, end: base.size },

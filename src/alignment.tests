@@ -78,3 +78,12 @@ test "and on longer ones that repeat themselves" (seed: u64) {
   draft = text[middle..].map(word => if rng.below(15) == 0 { library.unknown } else { word })
   expect_plain_answer(draft, text[..middle])
 }
+
+test "the check refuses changes that leave out a word, or keep one that differs" {
+  draft: List<WordId> = [1, 2, 3, 4, 5, 6, 7, 8, 9]
+  base: List<WordId> = [11, 2, 3, 4, 15, 6, 7, 8, 19]
+  all = changes(draft, base)
+  expect all.size == 3 and not check_complete([], draft, base)
+  left_out = each(0..3)
+  expect not check_complete(all[..left_out] + all[left_out + 1..], draft, base)
+}

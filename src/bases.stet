@@ -1,16 +1,26 @@
 // Chooses the approved document that a draft is redlined against.
 import ./coverage
-import ./library { Library, WordId, boundary }
+import ./library { Library, WordId, boundary, unknown }
 import ./passages { MinWords }
 import ./report { on_one_line }
 import ./storage { Unreadable }
 
 // A whole document, whose words the library's text has from position `start` on.
-pub data Base { name: Text, start: Int, words: List<WordId> }
+pub data Base { name: Text, start: Size, words: List<WordId> }
+
+pub spec fn Base.is_document_of(self, approved: Library) -> Bool {
+  approved.word(@start - 1) == Int(boundary)
+    and approved.word(@start + @words.size) == Int(boundary)
+    and every i, word in @words {
+      approved.word(@start + i) == Int(word) and word != boundary and word != unknown
+    }
+}
 
 pub type NoBase = unknown_name(Text) | nothing_covered
 
 pub fn choose(approved: Library, draft: [WordId], min_words: MinWords, against: Str?) -> Base {
+  claim if succeeds and approved.is_unchanged() { result.is_document_of(approved) }
+
   document = match against {
     some(name) => named(approved, name)
     none => same_as(approved, draft) else most_covering(approved, draft, min_words)
@@ -51,6 +61,8 @@ fn most_covering(approved: Library, draft: [WordId], min_words: MinWords) -> Int
 }
 
 fn read_document(approved: Library, document: Int) -> Base {
+  claim if succeeds and approved.is_unchanged() { result.is_document_of(approved) }
+
   span = approved.span_of(document)
   words = approved.excerpt(span.start, span.end).words
   is_whole =

@@ -196,6 +196,8 @@ pub fn Library.has_at(self, start: Int, wording: [WordId]) -> Bool {
 }
 
 pub fn Library.has_boundary_at(self, position: Int) -> Bool {
+  claim if succeeds and @is_unchanged() { result == (@word(position) == Int(boundary)) }
+
   @excerpt(position, position + 1).has_boundary_at(position)
 }
 
