@@ -189,6 +189,26 @@ fn mark_up(index_path: Path, draft: Str, options: CheckOptions) -> Report? {
 
 fn make_redline(index_file: cli.File, draft_file: cli.FileOrDash, options: RedlineOptions) -> u8 {
   claim never uses files except [files.read]
+  claim redline.of.calls.size <= 1
+
+  // What's compared is the draft that was read, with the index and the options that were given.
+  claim before redline.of(known, draft, min_words, against, _) {
+    min_words == options.min_words
+      and against == options.against
+      and (any index.open(path, _) returned opened {
+        path == index_file.path() and identical(opened, known)
+      })
+      and any io.Reader.read_all(_, _) returned contents {
+        contents == draft.bytes or contents == "\u{feff}".bytes + draft.bytes
+      }
+  }
+
+  // It prints the redline and nothing else, and exits with 1 if there's a change, or else with 0.
+  claim if succeeds {
+    any redline.of(_, _, _, _, _) returned some(made) {
+      io.printed() == made.text.bytes and result == if made.is_unchanged() { 0 } else { 1 }
+    }
+  }
 
   contents = io.reader_or_stdin(draft_file.path()).read_all()
   draft = documents.text_of(contents, draft_file.text())
@@ -242,6 +262,15 @@ fn main() -> u8 {
   claim after cli.read<Command> returned asked {
     if result == 0 and asked is :check(index_file, draft_file, options) {
       check(index_file, draft_file, options) returned 0
+    }
+  }
+
+  // The same goes for a redline.
+  claim every make_redline(_, _, _) returned code { result == code }
+  claim if make_redline failed _ { result == 2 or result == 141 }
+  claim after cli.read<Command> returned asked {
+    if result == 0 and asked is :redline(index_file, draft_file, options) {
+      make_redline(index_file, draft_file, options) returned 0
     }
   }
 

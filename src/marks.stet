@@ -174,6 +174,12 @@ pub fn print(marks: [Mark], draft: Str, draft_words: [Word], has_color: Bool) ->
 
 // Returns the draft from its last mark to its last word.
 pub fn print_rest(marks: [Mark], draft: Str, draft_words: [Word]) -> Text {
+  claim result == shown(
+    draft,
+    if marks.is_empty() { 0 } else { marks[marks.size - 1].bytes(draft_words).end },
+    draft_words[draft_words.size - 1].end,
+  )
+
   from = if marks.last() is some(last) { last.bytes(draft_words).end } else { 0 }
   shown(draft, from, draft_words[draft_words.size - 1].end)
 }

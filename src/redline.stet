@@ -2,16 +2,18 @@
 import ./alignment { Change }
 import ./bases { Base }
 import ./index { Index }
-import ./library { Library }
+import ./library { Library, WordId }
 import ./marks { Kind, Mark }
 import ./passages { MinWords, Passage }
 import ./report { Source }
-import ./review { Review }
+import ./review { Review, Span }
+import ./storage
 import ./words { Word }
 
-// `numbered` has the passages with a borrowed word.
+// `ids` numbers the draft's words, and `numbered` has the passages with a borrowed word.
 pub data Redline {
   text: Text,
+  ids: List<WordId>,
   base: Base,
   changes: List<Change>,
   placed: List<Mark>,
@@ -20,11 +22,60 @@ pub data Redline {
 }
 
 pub fn Redline.is_unchanged(self) -> Bool {
+  claim result == alignment.are_empty(@changes)
+
   @changes.all(change => change.inserted.length() == 0 and change.dropped.length() == 0)
 }
 
 // Where a word of the draft came from. A borrowed one has its passage's number.
 type Origin = kept | new | borrowed(Int)
+
+spec fn is_in_a_change(changes: [Change], word: Int) -> Bool {
+  any change in changes { change.inserted.start <= word < change.inserted.end }
+}
+
+spec fn is_in_a_mark(placed: [Mark], word: Int) -> Bool {
+  any mark in placed { mark.start <= word < mark.end }
+}
+
+// A mark with words in it prints them, and borrowed ones are in the passage that it cites.
+spec fn is_sound(mark: Mark, numbered: [Passage]) -> Bool {
+  match mark.kind {
+    :new => true
+    :borrowed(number) => numbered.get(number - 1) is some(passage)
+      and passage.start <= mark.start
+      and mark.end <= passage.end
+    else => mark.start == mark.end
+  }
+}
+
+// The mark follows the change's inserted words, and quotes all of its dropped ones.
+spec fn quotes(mark: Mark, change: Change, approved: Library, base: Base) -> Bool {
+  mark.start == mark.end == change.inserted.end
+    and mark.kind is :dropped(_, quote)
+    and spells(quote, change.dropped, approved, base)
+}
+
+spec fn spells(quote: [u8], span: Span, approved: Library, base: Base) -> Bool {
+  opaque
+
+  wording = base.words.slice(span.start, span.end) else return false
+  spelled = report.spell(approved, wording) catch _ { return false }
+  quote == spelled.bytes
+}
+
+spec fn show_all_dropped(placed: [Mark], changes: [Change], approved: Library, base: Base) -> Bool {
+  (every change in changes {
+    if change.dropped.start < change.dropped.end {
+      any mark in placed { quotes(mark, change, approved, base) }
+    }
+  })
+    and every mark in placed {
+      if mark.kind is :dropped(_, _) {
+        any change in changes { quotes(mark, change, approved, base) }
+      }
+    }
+}
 
 // Returns none if the draft has no words.
 pub fn of(
@@ -34,6 +85,54 @@ pub fn of(
   against: Str? = none,
   has_color: Bool = false,
 ) -> Redline? {
+  claim never uses files except [storage.Storage.read_rows, storage.Storage.reopened]
+  spec approved = known.approved
+  spec all = words.split(draft)
+  claim if succeeds { (result is none) == all.is_empty() }
+
+  // No change is hidden: undoing them turns the draft into a whole approved document.
+  claim if succeeds and result is some(made) and approved.is_unchanged() {
+    approved.vocabulary.numbers(draft, all, made.ids)
+      and alignment.undone(made.changes, made.changes.size, made.ids, made.base.words)
+        == made.base.words
+      and made.base.is_document_of(approved)
+  }
+
+  claim if succeeds and result is some(made) and approved.is_unchanged() {
+    if made.is_unchanged() { approved.has_document(draft, all) }
+  }
+
+  // Just the inserted words are inside marks, and just the dropped ones are quoted as dropped.
+  claim if succeeds and result is some(made) {
+    every word in 0..all.size {
+      is_in_a_mark(made.placed, word) == is_in_a_change(made.changes, word)
+    }
+  }
+
+  claim if succeeds and result is some(made) {
+    show_all_dropped(made.placed, made.changes, approved, made.base)
+  }
+
+  // A borrowed word's passage is long enough, and one document has its very words where it's cited.
+  claim if succeeds and result is some(made) and approved.is_unchanged() {
+    (every mark in made.placed { is_sound(mark, made.numbered) })
+      and report.are_cited(approved, made.numbered, made.sources)
+      and every passage in made.numbered {
+        passage.start + min_words <= passage.end <= all.size
+          and approved.has_wording(passage.source, draft, all[passage.start..passage.end])
+      }
+  }
+
+  // The text begins with all of the draft and those marks, and then those sources.
+  claim if succeeds and result is some(made) {
+    made.text.starts_with(
+      marks.print(made.placed, draft, all, has_color).join("")
+        + marks.print_rest(made.placed, draft, all)
+        + "\n\n"
+        + report.list_sources(made.numbered, made.sources)
+    )
+  }
+
   draft_words = words.split(draft)
   if draft_words.is_empty() { return none }
   ids = known.approved.ids_of(draft, draft_words)
@@ -43,12 +142,16 @@ pub fn of(
   is_inserted = inserted_words(changes, ids.size)
   numbered = reviewed.familiar.filter(passage => lends_a_word(passage, is_inserted))
   origins = origins_of(is_inserted, numbered)
+  inserted = insertion_marks(origins, draft, draft_words)
+  prove every mark in inserted { is_sound(mark, numbered) } by {
+    prove origins[mark.start] == origins[mark.end - 1]
+  }
 
-  // The sort is stable, so marks that end at one place stay in this order.
-  var placed = insertion_marks(origins, draft, draft_words)
-  placed.append(gap_marks(known.approved, reviewed, is_inserted, draft, draft_words))
-  placed.append(dropped_marks(known.approved, base, changes))
-  placed.sort_by_int(mark => mark.end)
+  placed = in_order(
+    inserted,
+    gap_marks(known.approved, reviewed, is_inserted, draft, draft_words),
+    dropped_marks(known.approved, base, changes),
+  )
 
   sources = report.sources_of(known.approved, numbered)
   var text = marks.print(placed, draft, draft_words, has_color).join("")
@@ -56,10 +159,13 @@ pub fn of(
   text.add("\n\n")
   text.add(report.list_sources(numbered, sources))
   text.add(summary(base, changes, origins))
-  Redline { text, base, changes, placed, numbered, sources }
+  Redline { text, ids, base, changes, placed, numbered, sources }
 }
 
 fn inserted_words(changes: [Change], word_count: Size) -> List<Bool> {
+  claim result.size == word_count
+  claim every word, inserted in result { inserted == is_in_a_change(changes, word) }
+
   var is_inserted = List.filled(word_count, false)
   for change in changes {
     is_inserted[change.inserted.start..change.inserted.end].fill(true)
@@ -73,6 +179,14 @@ fn lends_a_word(passage: Passage, is_inserted: [Bool]) -> Bool {
 }
 
 fn origins_of(is_inserted: [Bool], numbered: [Passage]) -> List<Origin> {
+  claim result.size == is_inserted.size
+  claim every word, origin in result {
+    (origin is not :kept) == is_inserted[word]
+      and if origin is :borrowed(number) {
+        numbered.get(number - 1) is some(passage) and passage.start <= word < passage.end
+      }
+  }
+
   var origins = is_inserted.map(inserted => if inserted { Origin.new } else { Origin.kept })
   for i, passage in numbered {
     for word in passage.start..passage.end {
@@ -85,6 +199,17 @@ fn origins_of(is_inserted: [Bool], numbered: [Passage]) -> List<Origin> {
 
 // As in a check, each line gets marks of its own.
 fn insertion_marks(origins: [Origin], draft: Str, draft_words: [Word]) -> List<Mark> {
+  claim every word, origin in origins { is_in_a_mark(result, word) == (origin is not :kept) }
+  claim every mark in result {
+    0 <= mark.start < mark.end <= origins.size and every word in mark.start..mark.end {
+      match mark.kind {
+        :new => origins[word] is :new
+        :borrowed(number) => origins[word] == :borrowed(number)
+        else => false
+      }
+    }
+  }
+
   var placed = List<Mark>(), start = 0
   while start < origins.size {
     var end = start + 1
@@ -114,6 +239,12 @@ fn gap_marks(
   draft: Str,
   draft_words: [Word],
 ) -> List<Mark> {
+  claim if succeeds {
+    every mark in result {
+      mark.start == mark.end and mark.kind is :join(_) | :was(_) | :cut
+    }
+  }
+
   is_numbered = reviewed.familiar.map(passage => lends_a_word(passage, is_inserted))
   var placed = List<Mark>()
   for i, gap in reviewed.gaps {
@@ -128,18 +259,42 @@ fn gap_marks(
 }
 
 fn dropped_marks(approved: Library, base: Base, changes: [Change]) -> List<Mark> {
-  changes
-    .filter(change => change.dropped.length() > 0)
-    .map(change => dropped_mark(approved, base, change))
+  claim if succeeds { show_all_dropped(result, changes, approved, base) }
+  claim if succeeds {
+    every mark in result { mark.start == mark.end and mark.kind is :dropped(_, _) }
+  }
+
+  var placed = List<Mark>()
+  for done, change in changes {
+    invariant show_all_dropped(placed, changes[..done], approved, base)
+
+    if change.dropped.length() > 0 { placed.push(dropped_mark(approved, base, change)) }
+  }
+
+  placed
 }
 
 fn dropped_mark(approved: Library, base: Base, change: Change) -> Mark {
+  claim if succeeds { quotes(result, change, approved, base) }
+
   Change { inserted, dropped } = change
   cited = approved.cite(base.start + dropped.start, base.start + dropped.end)
   (first, last) = (cited.first_line, cited.last_line)
   lines: Text = if first == last { "line {first}" } else { "lines {first}-{last}" }
   quote = report.spell(approved, base.words[dropped.start..dropped.end])
   Mark { start: inserted.end, end: inserted.end, kind: :dropped(lines, quote) }
+}
+
+// The sort is stable, so marks that end at one place stay in the order of the arguments.
+fn in_order(inserted: [Mark], at_gaps: [Mark], dropped: [Mark]) -> List<Mark> {
+  claim every mark in result { inserted.has(mark) or at_gaps.has(mark) or dropped.has(mark) }
+  claim every mark in inserted { result.has(mark) }
+  claim every mark in at_gaps { result.has(mark) }
+  claim every mark in dropped { result.has(mark) }
+
+  var all = inserted + at_gaps + dropped
+  all.sort_by_int(mark => mark.end)
+  all
 }
 
 fn summary(base: Base, changes: [Change], origins: [Origin]) -> Text {

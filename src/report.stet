@@ -79,7 +79,7 @@ pub fn of(known: Index, draft: Str, min_words: MinWords, has_color: Bool = false
   Report { text, reviewed, quotes, sources }
 }
 
-spec fn are_cited(approved: Library, familiar: [Passage], sources: [Source]) -> Bool {
+pub spec fn are_cited(approved: Library, familiar: [Passage], sources: [Source]) -> Bool {
   sources.size == familiar.size and every i, passage in familiar {
     cited = sources[i].cited
     cited.start == passage.source
