@@ -1,7 +1,8 @@
 # Unfamiliar Wording Finder
 
 `unfamiliar` indexes a library of approved contracts. It then prints a draft with its new wording
-and suspicious joins marked, and cites a source for each familiar passage.
+and suspicious joins marked, and cites a source for each familiar passage. It can also redline a
+draft against the agreement that it came from.
 
     stet build -o tmp/unfamiliar
     tmp/unfamiliar index demo/approved -o tmp/demo.idx
@@ -37,6 +38,29 @@ since a word such as "not" may have been dropped beside any mark.
 | `⟦CUT⟧` | The draft starts or ends partway through its source. |
 | `⟦U+200B⟧` | A character that's invisible, that a terminal would obey, or that could pass for a mark's bracket, as any bracket could that prose doesn't use. |
 
+### A redline
+`tmp/unfamiliar redline tmp/demo.idx demo/draft.txt` compares the draft with one approved document,
+its base. The words that it kept are unmarked. This one ends:
+
+    Except as this Agreement expressly provides, the Supplier shall ⟦DROPPED, line 4: not⟧
+    be liable for any indirect or consequential loss.
+
+    Either party may end this Agreement at any time ⟦JOIN⟧
+    ⟦FROM 1: without notice and without payment of any further fee.⟧ ⟦DROPPED, line 8: if the other party commits a material breach of it.⟧
+
+    ⟦1⟧ demo/approved/trial.txt:2, 9 words
+          before it: the Customer may return the Goods
+
+    ⟦BASE: demo/approved/supply.txt⟧
+    ⟦63 words: 46 kept, 9 borrowed, 8 new, 13 dropped⟧
+
+| Mark | What it means |
+|-|-|
+| `⟦NEW: …⟧` | These words were inserted, and a check calls them new. |
+| `⟦FROM 1: …⟧` | These words were inserted, and are borrowed: they're in a familiar passage, which source 1 cites. |
+| `⟦DROPPED, lines 3-5: …⟧` | The base has these words here, on those lines of its own. They're always quoted in full. |
+| `⟦JOIN⟧`, `⟦WAS: …⟧`, `⟦CUT⟧` | As in a check, but only beside a passage with a borrowed word. They're about that passage's source, which needn't be the base. |
+
 **A viewer may reorder the marks in right-to-left text,** such as Hebrew or Arabic, so that a mark
 seems to stand around or beside other words than it does.
 
@@ -55,6 +79,16 @@ nothing is marked, 1 if something is, and 2 if it couldn't do the job. If its re
 - `--min-words N` sets the fewest words in a familiar passage, which is 8 by default.
 - `--color auto|on|off` colors the marks. The default does so on a terminal, unless NO_COLOR is set.
 
+`unfamiliar redline INDEX DRAFT` has the options, input and failures of `check`, and needs only the
+index. It exits with 0 if nothing is inserted or dropped, and otherwise with 1.
+- `--against NAME` names the base, as citations do. An unknown name exits with 2.
+- Without it, the base is the first document with exactly the draft's words, or else the one that has
+  the most of them in runs of at least `--min-words`. If none has any, it exits with 2.
+
+It keeps the longest run that the draft and the base share, and then does the same before that run
+and after it. A run needs three words, unless it begins both texts or ends both. So a clause that
+was moved is dropped in one place and inserted in another.
+
 A word is whatever stands between white space. Case and punctuation count, and layout doesn't.
 
 ## How it works
@@ -68,6 +102,8 @@ A word is whatever stands between white space. Case and punctuation count, and l
 | runs | Find the longest familiar run that ends at each word of a draft, in one pass. |
 | covers, passages | Choose passages that don't overlap, with the fewest new words and then the fewest passages. |
 | review, marks, report | Decide on the marks, and print them. |
+| matcher, coverage, bases | Choose a redline's base, by reading every document through a small automaton of the draft. |
+| alignment, redline | Find the runs that a draft keeps of its base, and print the changes between them. |
 | index, storage, library, saved_text, text_row, sorted_rows, numbers | Save the index, and read it. A check verifies every byte, but keeps only a few small tables in memory. The rest is read a row at a time, and verified again. |
 | first_format | Read the first version's indexes. |
 | documents, main | Handle the files and the command line. |
@@ -82,6 +118,10 @@ system's cache. `STET_CORES` limits the cores that are used.
 | 10 million words, with no shared clauses | 0.5 s | 120 MB | 74 MB | 16 ms | 11 MB |
 
 To time the first, run `bench/make_load.py tmp/load` and `bench/time_load.py tmp/load tmp/unfamiliar`.
+
+Against the first library, redlining 25,000 words with 300 edits takes 0.5 s and 17 MB. Most of that
+goes to choosing the base, which grows with the library, and which `--against` skips. If all 30
+million words are one document, it takes 3 to 4 s and 730 MB, since nearly all of them are quoted.
 
 ## What's proved, checked and tested
 The rules are numbered as in NOTES.md. `stet prove --list-claims` prints the claims themselves.
@@ -98,6 +138,16 @@ and the proofs suppose that nothing overwrites it meanwhile.
 | 4 | No other passages would leave fewer words new, or as few in fewer passages. | It supposes that the automaton missed no familiar run, and that a word which the library has got the library's number. Both are only tested. |
 | 5 | What's printed is the draft up to its last word, in order, with every mark of the review in its place and no other, and then the sources and a summary. | Escaping is only tested, on every Unicode character, so it isn't proved that a draft can't fake a mark. Nor is finding the words to quote, the summary's counts, or the step from a mark's words to their bytes. |
 | 6 | Opening reads every byte, and refuses an index whose checksum is wrong, as it is if any one byte has changed. Nothing else is read from it but rows, and even if the file is overwritten, none is used unless its own checksum is right. | It supposes that std combines two checksums rightly, which is tested. Checksums catch accidents, and not forgery. |
+
+### Proved of a redline
+These hold for any redline that finishes, and suppose the same of the index.
+
+| Rule | What's proved | Where the proof stops |
+|-|-|-|
+| 7 | Taking out the inserted words and putting back the dropped ones gives a whole document of the index. Just the inserted words are in a NEW or a FROM, and each dropped stretch is quoted in full at its place. | The comparison isn't trusted: that its changes lead back to the base is **checked on every run**. Choosing the base, keeping the longest runs, the name after BASE, the lines in a DROPPED and spelling its words are only tested. |
+| 8 | The words in a FROM are in the passage of that number. It's long enough, and one document has its very words at the place that's listed. | Passages and citations are **checked on every run**, as in a check. That no borrowed word is called new, and which passages are numbered, are only tested. |
+| 2 | `redline` exits with 0 just if nothing is inserted or dropped, and then the draft is a whole document of the index. | That an approved document does pass is only tested. |
+| 5 | What's printed begins with the draft up to its last word, in order, with those marks, and then the sources. | Escaping is only tested, so it isn't proved that a draft, a document or a name can't fake a mark. Nor are the summary, which JOIN, WAS and CUT marks stay, or the order of the marks at one place. |
 
 ### Proved of indexing
 - **No contract is harmed (rule 6).** Nothing is saved anywhere but at `--out`, and only after that
@@ -123,6 +173,9 @@ Besides what's named above:
 - Splitting text into words and lines, on which all of the rules rest, and saving the documents'
   names and lines. One test compares whole reports with the documents themselves, and not the index.
 - The automaton and the longest runs agree with slow, plain versions.
+- Whole redlines agree with a slow model, which has only the documents and a check's report.
+  Repetitive texts of half a million words don't make one hang.
 - A crash leaves the old index or the new one.
 - An index in the first format is converted rightly, and is refused if it's damaged.
-- A check neither panics nor hangs on an index with a section scrambled and its checksums mended.
+- Neither a check nor a redline panics or hangs on an index with a section scrambled and its
+  checksums mended.
