@@ -1,9 +1,11 @@
 # Notes
 
 ## Open questions about the spec
-- **Is a short run at an edge kept when a longer one in the middle is too short?** It is. Two shared
-  words in the middle don't count as a run, so they don't stop one word that begins both texts, or
-  ends both, from being kept.
+- **With `--plain-brackets`, what becomes of a text's own `[[` or `]]`?** The ticket leaves the rest
+  of a report as it is, but then a draft that says `[[1]]` would fake a citation, which rule 5
+  forbids. So those brackets are spelled out. So is a single one that would run into a mark's, and
+  new wording that ends with `[Name]` is printed as `[[NEW: [Name[[U+005D]]]]`. `[[NEW: [Name]]]`
+  would be easier to read, but its first `]]` would end the mark early.
 
 ## Rules that must always hold
 1. Nothing is called familiar unless it's long enough, and stands word for word in one approved
@@ -18,6 +20,8 @@
 7. A redline hides no change: take out the inserted words and put back the dropped ones, and I have
    the base, word for word.
 8. A borrowed word belongs to a long enough passage that stands word for word at the place cited.
+9. `--plain-brackets` never changes what's found: the same words are familiar, new, borrowed and
+   dropped, with the same sources and counts.
 
 ## Other rules that a user would notice
 - Two passages share a source only if one document has them side by side, which makes them one
@@ -56,13 +60,22 @@
 ### Of a redline
 - It reads its index and its draft as a check does, and refuses the same ones.
 - `--against` takes a name as a citation prints it, or failing that as the file had it, with nothing
-  spelled out. Of documents with the same name, it means the first. It may name one with no words.
+  spelled out, or failing that as a citation prints it with plain brackets, whether or not this run
+  has them. Of documents with the same name, it means the first. It may name one with no words.
 - Without it, the base is the first document with exactly the draft's words, however few. Otherwise
   it's the one that has the most draft words in runs of at least `--min-words`, which may overlap.
   Ties go to the word count nearest the draft's, and then to the first indexed.
 - The longest shared run is kept, the earliest in the draft and then in the base, and so on for what
   both have before it and after it. A run needs three words, whatever `--min-words` is, unless it
   begins both whole texts or ends both.
+- A short run that begins both texts, or ends both, is kept even if a longer one in the middle is
+  too short.
 - A numbered passage is listed whole, as a check lists it, though some of its words may be kept.
 - A WAS beside a numbered passage stays even if the wording that it follows is kept.
 - At one place, the inserted words come first, then any JOIN, WAS or CUT, and then the DROPPED.
+
+### With plain brackets
+- A square bracket in a draft, a document or a name is spelled out just if it would touch another
+  that faces the same way, be that the text's, a mark's or a spelled-out character's.
+- The full-width `［` and `］` count as square brackets. Two brackets touch if there's nothing between
+  them but colors, combining marks, and spaces that are thinner than an ordinary one.
