@@ -285,4 +285,6 @@ fn could_fake_a_mark(char: Char) -> Bool {
     and char is '⁅'..='⸩' | '\u{2e55}'..='\u{2e5c}' | '〖'..='〛' | '｟' | '｠'
 }
 
-pub fn code_point(char: Char) -> Text { "⟦U+{Int(char).hex(4).upper_ascii()}⟧" }
+pub fn code_point(char: Char) -> Text { "⟦{code_name(char)}⟧" }
+
+pub fn code_name(char: Char) -> Text { "U+{Int(char).hex(4).upper_ascii()}" }
