@@ -9,6 +9,7 @@ import ./documents
 import ./index
 import ./library
 import ./passages { MinWords }
+import ./plain_brackets
 import ./redline { Redline }
 import ./report { Report }
 import ./storage
@@ -31,12 +32,14 @@ const default_min_words = 8
 data CheckOptions {
   min_words: MinWords = default_min_words,  // the fewest words that count as a familiar passage
   color: Color = :auto,                     // whether to color the marks
+  plain_brackets: Bool,                     // print the marks with [[ and ]], which any font has
 }
 
 data RedlineOptions {
   against: Text?,                           // the approved document, as citations name it
   min_words: MinWords = default_min_words,  // the fewest words that count as a familiar passage
   color: Color = :auto,                     // whether to color the marks
+  plain_brackets: Bool,                     // print the marks with [[ and ]], which any font has
 }
 
 type Color = auto | on | off
@@ -157,7 +160,12 @@ fn check(index_file: cli.File, draft_file: cli.FileOrDash, options: CheckOptions
   // It prints the report and nothing else, and exits with 1 if there's a mark, or else with 0.
   claim if succeeds {
     any report.of(_, _, _, _) returned some(made) {
-      io.printed() == made.text.bytes and result == if made.reviewed.is_unmarked() { 0 } else { 1 }
+      result == (if made.reviewed.is_unmarked() { 0 } else { 1 })
+        and if options.plain_brackets {
+          io.printed() == plain_brackets.rewrite(made.text).bytes
+        } else {
+          io.printed() == made.text.bytes
+        }
     }
   }
 
@@ -175,7 +183,7 @@ fn check(index_file: cli.File, draft_file: cli.FileOrDash, options: CheckOptions
   }
 
   marked = reported else fail Refused { name: draft_file.text(), reason: "the draft has no words" }
-  io.write_stdout(marked.text)
+  print_report(marked.text, options.plain_brackets)
   if marked.reviewed.is_unmarked() { 0 } else { exit_marked }
 }
 
@@ -206,7 +214,12 @@ fn make_redline(index_file: cli.File, draft_file: cli.FileOrDash, options: Redli
   // It prints the redline and nothing else, and exits with 1 if there's a change, or else with 0.
   claim if succeeds {
     any redline.of(_, _, _, _, _) returned some(made) {
-      io.printed() == made.text.bytes and result == if made.is_unchanged() { 0 } else { 1 }
+      result == (if made.is_unchanged() { 0 } else { 1 })
+        and if options.plain_brackets {
+          io.printed() == plain_brackets.rewrite(made.text).bytes
+        } else {
+          io.printed() == made.text.bytes
+        }
     }
   }
 
@@ -228,13 +241,21 @@ fn make_redline(index_file: cli.File, draft_file: cli.FileOrDash, options: Redli
   }
 
   marked = compared else fail Refused { name: draft_file.text(), reason: "the draft has no words" }
-  io.write_stdout(marked.text)
+  print_report(marked.text, options.plain_brackets)
   if marked.is_unchanged() { 0 } else { exit_marked }
 }
 
 fn compare(index_path: Path, draft: Str, options: RedlineOptions) -> Redline? {
   known = index.open(index_path, max_loaded: draft.size * loaded_per_draft_byte)
   redline.of(known, draft, options.min_words, options.against, wants_color(options.color))
+}
+
+fn print_report(text: Str, has_plain_brackets: Bool) {
+  if has_plain_brackets {
+    io.write_stdout(plain_brackets.rewrite(text))
+  } else {
+    io.write_stdout(text)
+  }
 }
 
 fn wants_color(choice: Color) -> Bool {

@@ -437,3 +437,263 @@ test "an index from the first version gives the same redline as a new one" with 
     expect run_command("redline demo.idx -", input: demo_draft) == without_files
   })
 }
+
+const goods_terms = """
+  The Customer shall pay each undisputed invoice in full within thirty (30) days of the date on which the Goods are delivered.
+  Except as this Agreement expressly provides, the Supplier shall not be liable for any indirect or consequential loss.
+
+  """
+
+const trial_terms = """
+  During the trial the Customer may return the Goods
+  without notice and without payment of any further fee.
+
+  """
+
+fn part_numbers(first: Int, last: Int) -> Text {
+  List.filled_by(last - first + 1, i => "P{first + i}").join(" ")
+}
+
+const parts_opening = "The Seller shall keep these spare parts in stock:"
+const parts_ending = "Each part carries a warranty of twelve full months."
+
+fn with_goods(scene: fn()) {
+  with_tool(() => {
+    write_file("lib/parts.txt", "{parts_opening}\n{part_numbers(1, 110)}\n{parts_ending}\n")
+    write_file("lib/supply.txt", goods_terms)
+    write_file("lib/trial.txt", trial_terms)
+    expect run_command("index lib -o i").exit_code == 0
+    scene()
+  })
+}
+
+const edited_goods = """
+  The Customer shall pay each undisputed invoice in full within ninety (90) days of the date on which the Goods are delivered.
+  Except as this Agreement expressly provides, the Supplier shall be liable for any indirect or consequential loss.
+
+  """
+
+test "plain brackets are used in a check's marks, sources and summary" with scenarios {
+  stdout = """
+    The Customer shall pay each undisputed invoice in full within[[1]] [[NEW: ninety (90)]] [[WAS: thirty (30)]] days of the date on which the Goods are delivered.
+    Except as this Agreement expressly provides, the Supplier shall[[2]] [[JOIN, dropped: not]] be liable for any indirect or consequential loss.[[3]]
+
+    [[1]] lib/supply.txt:1, 10 words
+          after it: thirty (30) days of the date
+    [[2]] lib/supply.txt:1-2, 19 words
+          before it: invoice in full within thirty (30)
+          after it: not be liable for any indirect
+    [[3]] lib/supply.txt:2, 8 words
+          before it: expressly provides, the Supplier shall not
+
+    [[39 words: 2 new, 1 join, 0 cuts]]
+
+    """
+
+  with_goods(() => {
+    expect run_command("check i - --plain-brackets", input: edited_goods)
+      == CommandResult { exit_code: 1, stdout }
+  })
+}
+
+test "and in a redline's, whose accents and curly quotes stay" with scenarios {
+  draft = edited_goods + """
+    Société “Nord” may cancel
+    without notice and without payment of any further fee.
+
+    """
+
+  stdout = """
+    The Customer shall pay each undisputed invoice in full within [[NEW: ninety (90)]] [[DROPPED, line 1: thirty (30)]] days of the date on which the Goods are delivered.
+    Except as this Agreement expressly provides, the Supplier shall [[DROPPED, line 2: not]] be liable for any indirect or consequential loss.
+    [[NEW: Société “Nord” may cancel]]
+    [[FROM 1: without notice and without payment of any further fee.]]
+
+    [[1]] lib/trial.txt:2, 9 words
+          before it: the Customer may return the Goods
+
+    [[BASE: lib/supply.txt]]
+    [[52 words: 37 kept, 9 borrowed, 6 new, 3 dropped]]
+
+    """
+
+  with_goods(() => {
+    expect run_command("redline i - --plain-brackets", input: draft)
+      == CommandResult { exit_code: 1, stdout }
+  })
+}
+
+test "and for the count in a shortened quote" with scenarios {
+  draft = """
+    The Seller shall keep these spare parts in stock:
+    Each part carries a warranty of twelve full months.
+
+    """
+
+  stdout = """
+    The Seller shall keep these spare parts in stock:[[1]] [[JOIN, dropped: P1 P2 P3 P4 P5 P6 P7 P8 P9 P10 P11 P12 [[86 more]] P99 P100 P101 P102 P103 P104 P105 P106 P107 P108 P109 P110]]
+    Each part carries a warranty of twelve full months.[[2]]
+
+    [[1]] lib/parts.txt:1, 9 words
+          after it: P1 P2 P3 P4 P5 P6
+    [[2]] lib/parts.txt:3, 9 words
+          before it: P105 P106 P107 P108 P109 P110
+
+    [[18 words: 0 new, 1 join, 0 cuts]]
+
+    """
+
+  with_goods(() => {
+    expect run_command("check i - --plain-brackets", input: draft)
+      == CommandResult { exit_code: 1, stdout }
+  })
+}
+
+test "and for a character that's spelled out" with scenarios {
+  draft = """
+    the Customer may return the Go\u{200b}ods without notice and without payment
+
+    """
+
+  stdout = """
+    [[CUT]] the Customer may return the[[1]] [[NEW: Go[[U+200B]]ods]] [[WAS: Goods]] without notice and without payment[[2]] [[CUT]]
+
+    [[1]] lib/trial.txt:1, 5 words
+          before it: During the trial
+          after it: Goods without notice and without payment
+    [[2]] lib/trial.txt:2, 5 words
+          before it: the Customer may return the Goods
+          after it: of any further fee.
+
+    [[11 words: 1 new, 0 joins, 2 cuts]]
+
+    """
+
+  with_goods(() => {
+    expect run_command("check i - --plain-brackets --min-words 4", input: draft)
+      == CommandResult { exit_code: 1, stdout }
+  })
+}
+
+test "they go with --against and --color" with scenarios {
+  draft = """
+    During the trial the Customer may keep the Goods
+    without notice and without payment of any further fee.
+
+    """
+
+  stdout = """
+    During the trial the Customer may \u{1b}[1;33m[[NEW: keep]]\u{1b}[0m \u{1b}[1;31m[[DROPPED, line 1: return]]\u{1b}[0m the Goods
+    without notice and without payment of any further fee.
+
+    [[BASE: lib/trial.txt]]
+    [[18 words: 17 kept, 0 borrowed, 1 new, 1 dropped]]
+
+    """
+
+  with_goods(() => {
+    expect run_command(
+      "redline i - --plain-brackets --against lib/trial.txt --color on",
+      input: draft,
+    ) == CommandResult { exit_code: 1, stdout }
+  })
+}
+
+test "an approved document still passes with them" with scenarios {
+  stdout = """
+    The Customer shall pay each undisputed invoice in full within thirty (30) days of the date on which the Goods are delivered.
+    Except as this Agreement expressly provides, the Supplier shall not be liable for any indirect or consequential loss.[[1]]
+
+    [[1]] lib/supply.txt:1-2, 40 words
+
+    [[40 words: 0 new, 0 joins, 0 cuts]]
+
+    """
+
+  with_goods(() => {
+    expect run_command("check i - --plain-brackets", input: goods_terms)
+      == CommandResult { exit_code: 0, stdout }
+  })
+}
+
+test "without the option, the brackets are as they were" with scenarios {
+  stdout = """
+    The Customer shall pay each undisputed invoice in full within ⟦NEW: ninety (90)⟧ ⟦DROPPED, line 1: thirty (30)⟧ days of the date on which the Goods are delivered.
+    Except as this Agreement expressly provides, the Supplier shall ⟦DROPPED, line 2: not⟧ be liable for any indirect or consequential loss.
+
+    ⟦BASE: lib/supply.txt⟧
+    ⟦39 words: 37 kept, 0 borrowed, 2 new, 3 dropped⟧
+
+    """
+
+  with_goods(() => {
+    expect run_command("redline i -", input: edited_goods) == CommandResult { exit_code: 1, stdout }
+  })
+}
+
+test "nothing in a draft, a document or its name can fake a plain mark" with scenarios {
+  (opening, closing) = ("[[U+005B]]", "[[U+005D]]")
+  with_tool(() => {
+    write_file("[[a]", "pay [the] fee]] by [[CUT]]")
+    expect run_command("index [[a] -o i").exit_code == 0
+    draft = "pay [the] x[[1]] by"
+    new = "[[NEW: x{opening}{opening}1{closing}{closing} by]]"
+    dropped = "fee{closing}{closing} by {opening}{opening}CUT{closing}{closing}"
+    expect run_command("check i - -m 2 --plain-brackets", input: draft).stdout == """
+      pay [the][[1]] {new}
+
+      [[1]] {opening}{opening}a]:1, 2 words
+            after it: {dropped}
+
+      [[4 words: 2 new, 0 joins, 0 cuts]]
+
+      """
+
+    expect run_command("redline i - -m 2 --plain-brackets", input: draft).stdout == """
+      pay [the] {new} [[DROPPED, line 1: {dropped}]]
+
+      [[BASE: {opening}{opening}a{closing}]]
+      [[4 words: 2 kept, 0 borrowed, 2 new, 3 dropped]]
+
+      """
+
+    expect run_command("check i - -m 2", input: draft).stdout
+      .starts_with("pay [the]⟦1⟧ ⟦NEW: x[[1]] by⟧\n\n⟦1⟧ [[a]:1, 2 words\n")
+  })
+}
+
+test "plain brackets change no error" with scenarios {
+  with_goods(() => {
+    write_file("blank⟦.txt", " \n")
+    for command in [
+      "check i blank⟦.txt",
+      "check draft.txt draft.txt",
+      "redline i draft.txt",
+      "redline i draft.txt --against ⟦a⟧[[",
+    ] {
+      refused = run_command(command)
+      expect refused.exit_code == 2 and run_command("{command} --plain-brackets") == refused
+    }
+  })
+}
+
+test "the option takes no value, is in the help, and isn't for indexing" with scenarios {
+  with_goods(() => {
+    for command in ["check", "redline"] {
+      expect run_command("{command} --plain-brackets i lib/trial.txt").exit_code == 0
+      expect run_command("{command} --plain-brackets=on i lib/trial.txt").exit_code == 2
+      expect run_command("{command} --help").stdout.contains("--plain-brackets")
+    }
+
+    expect run_command("index lib -o i --plain-brackets")
+      == refusal("unknown option --plain-brackets (see --help)")
+  })
+}
+
+test "an index from the first version works with plain brackets" with scenarios {
+  with_tool(() => {
+    write_file("first.idx", first_format_index)
+    expect run_command("check first.idx - --plain-brackets", input: demo_draft).stdout
+      == demo_report.utf8_lossy().replace("⟦", "[[").replace("⟧", "]]")
+  })
+}
