@@ -2,6 +2,7 @@
 import ./coverage
 import ./library { Library, WordId, boundary, unknown }
 import ./passages { MinWords }
+import ./plain_brackets
 import ./report { on_one_line }
 import ./storage { Unreadable }
 
@@ -30,12 +31,14 @@ pub fn choose(approved: Library, draft: [WordId], min_words: MinWords, against: 
 }
 
 // A name as it's cited comes before one as the file had it, since citations spell some characters
-// out. They also print others as spaces, so a name that matches both ways comes first of all.
+// out. They also print others as spaces, so a name that matches both ways comes first of all. One
+// that was copied from a report with plain brackets comes last.
 fn named(approved: Library, wanted: Str) -> Int {
-  var best = (false, false), chosen: Int? = none
+  var best = (false, false, false), chosen: Int? = none
   for document in 0..approved.document_count() {
     name = approved.name_of(document)
-    fit = (on_one_line(name) == wanted, name == wanted)
+    cited = on_one_line(name)
+    fit = (cited == wanted, name == wanted, plain_brackets.rewrite(cited) == wanted)
     if fit > best { (best, chosen) = (fit, document) }
   }
 

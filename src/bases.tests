@@ -56,3 +56,15 @@ test "a name means the first document that's cited by it" {
 
   expect base_for(documents, "2", against: "x") fails NoBase.unknown_name("x")
 }
+
+test "a name can be given as plain brackets cite it, unless a document has that very name" {
+  documents: List<(Str, Str)> = [("x\n", "0"), ("y\n", "1"), ("y[[U+000A]]", "2")]
+  for (name, number) in [
+    ("x[[U+000A]]", 0),
+    ("y⟦U+000A⟧", 1),
+    ("y[[U+000A]]", 2),
+    ("y[[U+005B]][[U+005B]]U+000A[[U+005D]][[U+005D]]", 2),
+  ] {
+    expect base_for(documents, "2", against: name).start == 1 + 2 * number
+  }
+}
