@@ -115,6 +115,21 @@ def test_repetitive_redlines():
             check_redline("repeats.idx", with_changes(words, itertools.accumulate(gaps)), "repeats.txt")
 
 
+def test_plain_brackets():
+    """So would a rewrite that went over a run of brackets again for each of them."""
+    word = "[]" * 1_000_000
+    Path("brackets.txt").write_text(word)
+    run("index", "brackets.txt", "-o", "brackets.idx", exit_code=0)
+    Path("draft.txt").write_text("[" * 2_000_000)
+    new = f"[[NEW: {'[[U+005B]]' * 2_000_000}]]"
+    report = run("check", "brackets.idx", "draft.txt", "--plain-brackets", exit_code=1)
+    assert report.splitlines()[0] == new
+    options = ["--against", "brackets.txt", "--plain-brackets"]
+    report = run("redline", "brackets.idx", "draft.txt", *options, exit_code=1)
+    assert report.splitlines()[0] == f"{new} [[DROPPED, line 1: {word[:-2]}[[U+005B]][[U+005D]]]]"
+
+
 test_contracts()
 test_repetition()
 test_repetitive_redlines()
+test_plain_brackets()
