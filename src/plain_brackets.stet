@@ -12,10 +12,28 @@ fn Bracket.opens(self) -> Bool { @char is '⟦' | '[' | '［' }
 
 fn Bracket.is_of_a_mark(self) -> Bool { @char is '⟦' | '⟧' }
 
+spec fn end_of_first(brackets: [Bracket], count: Int) -> Int { brackets.get(count - 1)?.end else 0 }
+
+// The first `count` brackets as they're printed, each after the report's text that leads up to it.
+spec fn rewritten(report: [u8], brackets: [Bracket], count: Int) -> [u8] {
+  last = brackets.get(count - 1) else return []
+  before = report.slice(end_of_first(brackets, count - 1), last.start) else return []
+  rewritten(report, brackets, count - 1)
+    + before
+    + printed(last.char, is_spelled_out(brackets, count - 1)).bytes
+}
+
 pub fn rewrite(report: Str) -> Text {
+  // It's all of the report, in order, with only its brackets printed differently.
+  spec found = find(report)
+  claim result.bytes
+    == rewritten(report, found, found.size) + report.bytes[end_of_first(found, found.size)..]
+
   brackets = find(report)
   var text = "", from = 0
   for i, bracket in brackets {
+    invariant from == end_of_first(brackets, i) and text.bytes == rewritten(report, brackets, i)
+
     text.add(report[from..bracket.start])
     text.add(printed(bracket.char, is_spelled_out(brackets, i)))
     from = bracket.end
@@ -26,6 +44,10 @@ pub fn rewrite(report: Str) -> Text {
 }
 
 fn printed(char: Char, is_spelled: Bool) -> Text {
+  claim if char == '⟦' { result == "[[" }
+  claim if char == '⟧' { result == "]]" }
+  claim if char is not '⟦' | '⟧' and not is_spelled { result == "{char}" }
+
   match char {
     '⟦' => "[["
     '⟧' => "]]"
@@ -33,7 +55,38 @@ fn printed(char: Char, is_spelled: Bool) -> Text {
   }
 }
 
+// What's spelled out begins with [[ and ends with ]], so it can run into a bracket on either side.
+spec fn run_together(first: Bracket, second: Bracket, are_spelled: (Bool, Bool)) -> Bool {
+  ends_by_opening = first.char is '⟦' | '[' | '［' and not are_spelled.0
+  begins_by_opening = second.char is '⟦' | '[' | '［' or are_spelled.1
+  second.touches_previous and ends_by_opening == begins_by_opening
+}
+
+// No text's bracket that's left as it is runs into another, so none is part of a [[ or a ]].
+pub proof fn none_is_faked(brackets: [Bracket], i: Int) {
+  require 0 <= i < brackets.size - 1
+
+  spec are_spelled = (is_spelled_out(brackets, i), is_spelled_out(brackets, i + 1))
+  claim if run_together(brackets[i], brackets[i + 1], are_spelled) {
+    (are_spelled.0 or brackets[i].char is '⟦' | '⟧')
+      and (are_spelled.1 or brackets[i + 1].char is '⟦' | '⟧')
+  }
+}
+
+// A bracket is spelled out only if it would otherwise run into one of its neighbors.
+pub proof fn none_is_spelled_needlessly(brackets: [Bracket], i: Int) {
+  require 0 <= i < brackets.size
+  claim if is_spelled_out(brackets, i) {
+    (i > 0 and run_together(brackets[i - 1], brackets[i], (is_spelled_out(brackets, i - 1), false)))
+      or (i + 1 < brackets.size
+        and run_together(brackets[i], brackets[i + 1], (false, is_spelled_out(brackets, i + 1))))
+      or (i > 0 and run_together(brackets[i - 1], brackets[i], (false, false)))
+      or (i + 1 < brackets.size and run_together(brackets[i], brackets[i + 1], (false, false)))
+  }
+}
+
 fn is_spelled_out(brackets: [Bracket], i: Int) -> Bool {
+  if brackets[i].is_of_a_mark() { return false }
   if is_doubled(brackets, i) { return true }
 
   // If one half of a [] is spelled out, the other would run into the brackets around that.
@@ -57,6 +110,14 @@ fn touch(brackets: [Bracket], first: Int) -> Bool {
 const other_ascii = ascii_set_where(c => c is not '[' | ']' | '\u{1b}')
 
 fn find(report: Str) -> List<Bracket> {
+  // Each is a bracket that the report has at that very place.
+  claim every bracket in result {
+    bracket.char is '⟦' | '⟧' | '[' | ']' | '［' | '］'
+      and report.bytes.decode_char(bracket.start) is some((char, size))
+      and char == bracket.char
+      and bracket.end == bracket.start + size
+  }
+
   var brackets = List<Bracket>(), at = 0, touches_previous = false
   loop {
     start = report.bytes.skip(at, other_ascii)
