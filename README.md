@@ -64,6 +64,15 @@ its base. The words that it kept are unmarked. This one ends:
 **A viewer may reorder the marks in right-to-left text,** such as Hebrew or Arabic, so that a mark
 seems to stand around or beside other words than it does.
 
+### Plain brackets
+Many fonts have no ⟦ or ⟧. With `--plain-brackets`, a whole report has `[[` and `]]` in their place:
+
+    in full within[[1]] [[NEW: ninety (90)]] [[WAS: thirty (30)]]
+
+So that a text can't fake one of these marks, its own square brackets are spelled out where they're
+doubled, or would run into a mark's: `[` as `[[U+005B]]`, and `]` as `[[U+005D]]`. So `[Name]` stays
+as it is, except at the very end of a mark, as in `[[NEW: to [Name[[U+005D]]]]`.
+
 ## Commands
 `unfamiliar index APPROVED... -o INDEX` reads UTF-8 text files, and folders of them. The index is a
 snapshot that holds their wording, so make it again when a document is approved or withdrawn, and
@@ -78,10 +87,13 @@ nothing is marked, 1 if something is, and 2 if it couldn't do the job. If its re
 `head` does, it exits with 141. A panic gives 101, which means a bug.
 - `--min-words N` sets the fewest words in a familiar passage, which is 8 by default.
 - `--color auto|on|off` colors the marks. The default does so on a terminal, unless NO_COLOR is set.
+- `--plain-brackets` prints `[[` and `]]` in place of ⟦ and ⟧. It changes nothing that's found, no
+  exit code and no error message.
 
 `unfamiliar redline INDEX DRAFT` has the options, input and failures of `check`, and needs only the
 index. It exits with 0 if nothing is inserted or dropped, and otherwise with 1.
-- `--against NAME` names the base, as citations do. An unknown name exits with 2.
+- `--against NAME` names the base, as citations do with either kind of brackets. An unknown name
+  exits with 2.
 - Without it, the base is the first document with exactly the draft's words, or else the one that has
   the most of them in runs of at least `--min-words`. If none has any, it exits with 2.
 
@@ -104,6 +116,7 @@ A word is whatever stands between white space. Case and punctuation count, and l
 | review, marks, report | Decide on the marks, and print them. |
 | matcher, coverage, bases | Choose a redline's base, by reading every document through a small automaton of the draft. |
 | alignment, redline | Find the runs that a draft keeps of its base, and print the changes between them. |
+| plain_brackets | Rewrite a finished report for `--plain-brackets`. |
 | index, storage, library, saved_text, text_row, sorted_rows, numbers | Save the index, and read it. A check verifies every byte, but keeps only a few small tables in memory. The rest is read a row at a time, and verified again. |
 | first_format | Read the first version's indexes. |
 | documents, main | Handle the files and the command line. |
@@ -128,7 +141,8 @@ The rules are numbered as in NOTES.md. `stet prove --list-claims` prints the cla
 
 ### Proved of a check
 These hold for any check that finishes. "The index" is the file as it was when the check opened it,
-and the proofs suppose that nothing overwrites it meanwhile.
+and the proofs suppose that nothing overwrites it meanwhile. "What's printed" is the report before
+any `--plain-brackets` rewrites it.
 
 | Rule | What's proved | Where the proof stops |
 |-|-|-|
@@ -140,7 +154,7 @@ and the proofs suppose that nothing overwrites it meanwhile.
 | 6 | Opening reads every byte, and refuses an index whose checksum is wrong, as it is if any one byte has changed. Nothing else is read from it but rows, and even if the file is overwritten, none is used unless its own checksum is right. | It supposes that std combines two checksums rightly, which is tested. Checksums catch accidents, and not forgery. |
 
 ### Proved of a redline
-These hold for any redline that finishes, and suppose the same of the index.
+These hold for any redline that finishes, and suppose the same of the index and of what's printed.
 
 | Rule | What's proved | Where the proof stops |
 |-|-|-|
@@ -148,6 +162,12 @@ These hold for any redline that finishes, and suppose the same of the index.
 | 8 | The words in a FROM are in the passage of that number. It's long enough, and one document has its very words at the place that's listed. | Passages and citations are **checked on every run**, as in a check. That no borrowed word is called new, and which passages are numbered, are only tested. |
 | 2 | `redline` exits with 0 just if nothing is inserted or dropped, and then the draft is a whole document of the index. | That an approved document does pass is only tested. |
 | 5 | What's printed begins with the draft up to its last word, in order, with those marks, and then the sources. | Escaping is only tested, so it isn't proved that a draft, a document or a name can't fake a mark. Nor are the summary, which JOIN, WAS and CUT marks stay, or the order of the marks at one place. |
+
+### Proved of plain brackets
+| Rule | What's proved | Where the proof stops |
+|-|-|-|
+| 9 | With the option, what's printed is the same finished report, whole and in order, with only brackets rewritten. The exit code follows from the report as it was before that. | That every bracket is found is only tested, and so is the text of one that's spelled out. |
+| 5 | Of the brackets that are found, ⟦ and ⟧ become `[[` and `]]`. A text's own is left as it is only if it runs into no other, and is spelled out only if it would. | Finding which brackets touch is only tested, so it isn't proved that a text can't fake a mark. |
 
 ### Proved of indexing
 - **No contract is harmed (rule 6).** Nothing is saved anywhere but at `--out`, and only after that
@@ -175,6 +195,8 @@ Besides what's named above:
 - The automaton and the longest runs agree with slow, plain versions.
 - Whole redlines agree with a slow model, which has only the documents and a check's report.
   Repetitive texts of half a million words don't make one hang.
+- Reports with plain brackets agree with a slow model, on drafts, documents and names that are full
+  of brackets. Reading their marks from left to right gives the usual report back.
 - A crash leaves the old index or the new one.
 - An index in the first format is converted rightly, and is refused if it's damaged.
 - Neither a check nor a redline panics or hangs on an index with a section scrambled and its
