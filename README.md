@@ -139,54 +139,57 @@ million words are one document, it takes 3 to 4 s and 730 MB, since nearly all o
 ## What's proved, checked and tested
 The rules are numbered as in NOTES.md. `stet prove --list-claims` prints the claims themselves.
 
-### Proved of a check
-These hold for any check that finishes. "The index" is the file as it was when the check opened it,
-and the proofs suppose that nothing overwrites it meanwhile. "What's printed" is the report before
-any `--plain-brackets` rewrites it.
+These limits apply to all that's proved of a check or a redline:
+- It has to finish, and nothing may overwrite its index meanwhile.
+- "The index" means the tables that were loaded when it was opened. Picking the right table out of
+  the file, and converting an index from the first version, are only tested.
+- "What's printed" is the report before `--plain-brackets` rewrites it.
+- Every printed word and name goes through a step that spells out odd characters. That step is only
+  tested, on every Unicode character. So it isn't proved that it leaves other characters alone, or
+  that a draft, a document or a name can't fake a mark.
 
+### Proved of a check
 | Rule | What's proved | Where the proof stops |
 |-|-|-|
-| 1 | Each familiar passage is long enough, and one document of the index has its very words, spelled the same, at the cited place. The name and lines that are printed are those that the index has for that place. | The automaton isn't trusted: each passage and citation is **checked on every run**, and it's proved that none escapes. Decoding the table of lines is only tested. |
-| 2 | `check` exits with 0 just if there's no mark, and then the draft is one whole document of the index. Every word outside the passages is marked as new, and a passage at an edge of the draft is marked as cut just if its source goes on. | That an approved document does pass, if it's as long as a passage has to be, is only tested. |
-| 3 | Wherever two passages meet, there's a join. | That passages don't overlap is checked on every run. |
-| 4 | No other passages would leave fewer words new, or as few in fewer passages. | It supposes that the automaton missed no familiar run, and that a word which the library has got the library's number. Both are only tested. |
-| 5 | What's printed is the draft up to its last word, in order, with every mark of the review in its place and no other, and then the sources and a summary. | Escaping is only tested, on every Unicode character, so it isn't proved that a draft can't fake a mark. Nor is finding the words to quote, the summary's counts, or the step from a mark's words to their bytes. |
-| 6 | Opening reads every byte, and refuses an index whose checksum is wrong, as it is if any one byte has changed. Nothing else is read from it but rows, and even if the file is overwritten, none is used unless its own checksum is right. | It supposes that std combines two checksums rightly, which is tested. Checksums catch accidents, and not forgery. |
+| 1 | Each familiar passage is long enough, and one document of the index has its very words, spelled the same, at the cited place. The name and lines that are printed are those that the index has for that place. | The search isn't trusted: each passage and citation is **checked on every run**, and it's proved that none escapes. Decoding the table of lines is only tested. |
+| 2 | `check` exits with 0 just if there's no NEW, JOIN or CUT, and then the draft is one whole document of the index. Every word outside the passages is marked as new, and a passage at an edge of the draft is marked as cut just if its source goes on. | That an approved document does pass, if it's as long as a passage has to be, is only tested. |
+| 3 | Wherever two passages meet, a JOIN is marked. | That passages don't overlap is **checked on every run**. A JOIN needn't quote a word that was dropped there, since its passages may be cited from different documents. |
+| 4 | If the search misses no familiar wording, no other choice of passages leaves fewer words new, or as few in fewer passages. | That the search misses nothing is only tested. |
+| 5 | What's printed is the draft up to its last word, in order, with every mark in its place and no other, and then the sources and a summary. | These are only tested: the words that a WAS, a JOIN or a source quotes, the summary's counts, and finding where a mark's words start and end in the draft. |
+| 6 | Opening an index reads all of it, and refuses it if its checksum is wrong, as it is if any one byte has changed. A part that's read again later is used only if its own checksum is right, even if the file has been overwritten. | Damage to the file's first two lines, which name its format, is only tested. So is the standard library's way of combining checksums. Checksums catch accidents, and not forgery. |
 
 ### Proved of a redline
-These hold for any redline that finishes, and suppose the same of the index and of what's printed.
-
 | Rule | What's proved | Where the proof stops |
 |-|-|-|
-| 7 | Taking out the inserted words and putting back the dropped ones gives a whole document of the index. Just the inserted words are in a NEW or a FROM, and each dropped stretch is quoted in full at its place. | The comparison isn't trusted: that its changes lead back to the base is **checked on every run**. Choosing the base, keeping the longest runs, the name after BASE, the lines in a DROPPED and spelling its words are only tested. |
+| 7 | Taking out the inserted words and putting back the dropped ones gives a whole document of the index. Just the inserted words are in a NEW or a FROM, and each dropped stretch is quoted in full at its place. | The comparison isn't trusted: that its changes lead back to the base is **checked on every run**. These are only tested: choosing the base, even by `--against`, keeping the longest runs, the name after BASE, and the line numbers and spellings in a DROPPED. |
 | 8 | The words in a FROM are in the passage of that number. It's long enough, and one document has its very words at the place that's listed. | Passages and citations are **checked on every run**, as in a check. That no borrowed word is called new, and which passages are numbered, are only tested. |
 | 2 | `redline` exits with 0 just if nothing is inserted or dropped, and then the draft is a whole document of the index. | That an approved document does pass is only tested. |
-| 5 | What's printed begins with the draft up to its last word, in order, with those marks, and then the sources. | Escaping is only tested, so it isn't proved that a draft, a document or a name can't fake a mark. Nor are the summary, which JOIN, WAS and CUT marks stay, or the order of the marks at one place. |
+| 5 | What's printed begins with the draft up to its last word, in order, with its NEW, FROM and DROPPED marks, and then the sources. | What's only tested of a check's printing is only tested here too. So are which JOIN, WAS and CUT marks appear, and the order of the marks at one place. |
 
 ### Proved of plain brackets
 | Rule | What's proved | Where the proof stops |
 |-|-|-|
-| 9 | With the option, what's printed is the same finished report, whole and in order, with only brackets rewritten. The exit code follows from the report as it was before that. | That every bracket is found is only tested, and so is the text of one that's spelled out. |
-| 5 | Of the brackets that are found, ⟦ and ⟧ become `[[` and `]]`. A text's own is left as it is only if it runs into no other, and is spelled out only if it would. | Finding which brackets touch is only tested, so it isn't proved that a text can't fake a mark. |
+| 9 | The option prints the finished report, whole and in order, with only brackets rewritten. Rewriting them doesn't affect the exit code. | What a spelled-out bracket is printed as is only tested. |
+| 5 | Each ⟦ or ⟧ that's found becomes `[[` or `]]`. A text's own square bracket is spelled out if it would touch another that faces the same way, and otherwise it stays. | Finding all of the brackets, and which of them touch, is only tested. So it isn't proved that a text can't fake a mark. |
 
 ### Proved of indexing
-- **No contract is harmed (rule 6).** Nothing is saved anywhere but at `--out`, and only after that
-  was found to be outside the library, and not a file with anything but an index in it. Links are
-  followed. Indexing only succeeds if the place passed again after the index was written. That this
-  comes before the old file is replaced is only tested, and another program could still put a file
-  there in the instant between the two. The compiler checks that there's no other way to change a
-  file, and that `check` changes none.
-- **No word is lost or swapped (rules 1 and 2),** in any of these steps:
-  - A word's number has its very spelling, whether its key is short or a hash, and so does the
-    vocabulary that's saved.
-  - Joining the shards gives all of their batches' words, in the order of the batches' numbers.
-  - Packed numbers read back. That each fits its width is checked on every run.
-  - A copy has exactly its source's words, so a changed number is never inside one.
-  - The rows that are encoded say only what the text does, and an index that has those rows never
-    yields another word.
+- **No contract is harmed (rule 6).** Nothing is saved anywhere but at `--out`, and no other command
+  changes a file. That place has to be outside the library, with links followed, and a file that's
+  there has to be empty or begin with the line `unfamiliar index`, as an index does.
 
-Each step is proved by itself. The code between them is only tested: listing and reading the files,
-handing their words to the shards, and putting the encoded sections into the file.
+  The place is checked before anything is saved, and again after the index is written. That the
+  second check comes before the old file is replaced is only tested, and another program could still
+  put a file there in the instant between the two.
+- **No word is lost or swapped (rules 1 and 2),** in any of these steps:
+  - Giving each word a number: two spellings never share one.
+  - Joining the work of the cores: it keeps all of their words, in order.
+  - Packing the numbers: they read back the same. That each fits is **checked on every run**.
+  - Finding repeated wording: a repeat has exactly its source's words, so no changed number hides
+    in one.
+  - Encoding the text: no other word is ever read back from it.
+
+  Each step is proved by itself. The code between them is only tested: listing and reading the
+  files, handing their words to the cores, and putting the encoded text into the index file.
 
 ### Only tested
 Besides what's named above:
