@@ -46,3 +46,53 @@ These follow from the rules as they're written, or need an unlikely input. The m
    A redline's has one.
 
 README.md's warning about right-to-left text wasn't tried in a viewer.
+
+## 2027-01-08, of d4e004a
+**No bug was found.** This review looked where the one above didn't.
+
+### What was tried
+- About 15,000 drafts against 1,500 libraries of 65,000 to 1.1 million words, whose sizes and
+  vocabularies were mostly at or beside the index's own boundaries. A separate slow model agreed on
+  the exit codes, the fewest new words and passages, and the cited lines.
+- About 19,000 redlines of drafts with moved and repeated stretches, with `--min-words` up to 130. A
+  model built on Python's difflib agreed on the base, the kept words, and each DROPPED with its lines.
+- The largest library that's allowed: 2,147,270,308 words in 213,338 documents, mostly copies.
+  Indexing took 6.5 minutes and 14 GB. Its last document passed a check, and a word dropped from that
+  was caught by a check and a redline. A library with one more word was refused.
+- 40,000 files as arguments, folders 300 deep, hard links, `..` through links, `-o` aimed at a
+  contract through /dev, a closed input or error stream, and colors on a terminal.
+- A Hebrew clause's reports, laid out by FriBidi. Each mark kept its own words. On a left-to-right
+  line, though, the stretches between marks run left to right, so the sentence reads out of order.
+
+### For the owner to decide
+The most serious is first.
+
+1. **A check may not show a changed number if another document has that number.** Let … be `Except
+   as this Agreement expressly provides, the Supplier's total liability is limited to`. Index
+   `Supply Terms. … $5,000,000.` and `Trial Terms. … $5,000.`, and check `Supply Terms. … $5,000.`
+
+   It exits with 1, but the only warning is a bare `⟦JOIN⟧` after "provides,", seven words before the
+   number. Both sources' quotes agree with the draft, so the join looks harmless, and $5,000,000 is
+   nowhere in the report. It's the same if new wording follows the number. A redline shows the change.
+
+   The join is early so that the second passage has eight words, as rules 1 and 4 ask. So NOTES.md is
+   wrong to say that a join falls "where the draft leaves its source". Should a source be quoted as
+   far as its first word that differs from the draft?
+2. **A check can mark a needless CUT, and quote another document's number as the old one.** Index
+   these two, in this order:
+   - `The Customer shall pay each undisputed invoice in full within sixty (60) days of the date on
+     which the Goods are delivered.`, followed by another clause.
+   - That sentence alone, with `thirty (30)`.
+
+   Check the second with `ninety (90)`. It cites the first, with `⟦WAS: sixty (60)⟧` and `⟦CUT⟧`,
+   though the second has both passages just as close, and starts and ends where the draft does. A
+   redline chooses the second. NOTES.md's order of sources allows this only if it's applied to one
+   passage at a time. Should it apply to neighboring passages together?
+3. **One small file can make a very large library nine times slower to index.** The 302 million words
+   of `bench/make_load.py FOLDER 30000` take 13 s and 1.9 GB. Add a file of 50,000 lines that each say
+   `0.00`, and they take 117 s and 10.8 GB. Copies can do it too: the default library of 30 million
+   words takes 4 s if it's given 8 times, and 80 s if it's given 16 times. README.md names a second
+   builder for repetitive text, but not what it costs. Dotted leaders in 10,000 documents, and a table
+   of 1,000 rows of zeros, didn't do this.
+4. **`index <(cat contract.txt) -o INDEX` exits with 2 and "access is denied",** so a converter's
+   output can't be indexed that way. A named pipe and /dev/stdin work, and `check` takes `<(…)`.
