@@ -697,3 +697,74 @@ test "an index from the first version works with plain brackets" with scenarios 
       == demo_report.utf8_lossy().replace("⟦", "[[").replace("⟧", "]]")
   })
 }
+
+const similar_terms: List<(Text, Text)> = [
+  (
+    "lib/a-deliver.txt",
+    "Except as this Agreement expressly provides, the Supplier shall deliver the Goods on time.\n",
+  ),
+  ("lib/b-customer.txt", "The Customer shall be liable for any indirect or consequential loss.\n"),
+  (
+    "lib/c-supplier.txt",
+    "Except as this Agreement expressly provides, the Supplier shall not be liable for any indirect or consequential loss.\n",
+  ),
+  (
+    "lib/d-supply.txt",
+    "Supply Terms. Except as this Agreement expressly provides, the Supplier's total liability is limited to $5,000,000. This limit covers all claims made in any one year.\n",
+  ),
+  (
+    "lib/e-trial.txt",
+    "Trial Terms. Except as this Agreement expressly provides, the Supplier's total liability is limited to $5,000.\n",
+  ),
+  (
+    "lib/f-sixty.txt",
+    "The Customer shall pay each undisputed invoice in full within sixty (60) days of the date on which the Goods are delivered.\nEnglish law governs this Agreement.\n",
+  ),
+  (
+    "lib/g-thirty.txt",
+    "The Customer shall pay each undisputed invoice in full within thirty (30) days of the date on which the Goods are delivered.\n",
+  ),
+  (
+    "lib/h-late.txt",
+    "Late sums owed by either party carry interest at the rate set by law.\nIf the Buyer fails to pay, costs are added at the rate set by law.\nThis Agreement ends on the last day of May.\n",
+  ),
+  (
+    "lib/i-fee [v2]",
+    "The fee for the Goods is set out in Schedules 1 2 and 3 and is to be paid at [Address]\n",
+  ),
+  (
+    "lib/j-nda.txt",
+    "Each party agrees that confidential information it receives will not be disclosed to any third party without consent.\n",
+  ),
+]
+
+fn with_similar_terms(scene: fn()) {
+  with_tool(() => {
+    for (name, terms) in similar_terms { write_file(name, terms) }
+    expect run_command("index lib -o i").exit_code == 0
+    scene()
+  })
+}
+
+test "a number that was changed to another agreement's is quoted from its source" with scenarios {
+  draft = """
+    Supply Terms. Except as this Agreement expressly provides, the Supplier's total liability is limited to $5,000.
+
+    """
+
+  stdout = """
+    Supply Terms. Except as this Agreement expressly provides,⟦1⟧ ⟦JOIN⟧ the Supplier's total liability is limited to $5,000.⟦2⟧
+
+    ⟦1⟧ lib/d-supply.txt:1, 8 words
+          after it: the Supplier's total liability is limited to $5,000,000. This limit covers all claims
+    ⟦2⟧ lib/e-trial.txt:1, 8 words
+          before it: Trial Terms. Except as this Agreement expressly provides,
+
+    ⟦16 words: 0 new, 1 join, 0 cuts⟧
+
+    """
+
+  with_similar_terms(() => {
+    expect run_command("check i -", input: draft) == CommandResult { exit_code: 1, stdout }
+  })
+}
