@@ -166,17 +166,22 @@ fn plain_context(wording: [Text], start: Int, end: Int) -> Text {
     .join("")
 }
 
-// A count such as "⟦77 more⟧" stands for any words, if there are that many.
-fn has_quote(wording: [Text], quoted: Str) -> Bool {
-  var wanted = List<Str?>()
+// A count such as "⟦77 more⟧" stands for that many words that aren't shown.
+fn words_of(quoted: Str) -> List<Str?> {
+  var found = List<Str?>()
   for word in quoted.words() {
     if word.strip_prefix("⟦") is some(count) {
-      wanted.grow_by(count.to_int() else panic("that's not a count"), none)
+      found.grow_by(count.to_int() else panic("that's not a count"), none)
     } else if word != "more⟧" {
-      wanted.push(word)
+      found.push(word)
     }
   }
 
+  found
+}
+
+fn has_quote(wording: [Text], quoted: Str) -> Bool {
+  wanted = words_of(quoted)
   any at in 0..=wording.size - wanted.size {
     every i, word in wanted { word is none or word == wording[at + i][..] }
   }
@@ -211,6 +216,46 @@ test "a report is true of the documents themselves" (seed: u64) {
       later = draft.wording[passage.start..passage.end].join(" ")
       expect report.sources[i - 1].cited.document == cited.document
       expect has_quote(source.wording, "{earlier} {quoted} {later}")
+    }
+  }
+}
+
+fn quote_of(source: Source, side: Str) -> List<Str?> {
+  words_of((source.context.cut_text("{side} it: ").1 else "").cut('\n').0)
+}
+
+// All three lists go outward from a passage.
+fn shows_the_difference(quote: [Str?], source: [Text], draft: [Text]) -> Bool {
+  at = source.common_prefix(draft).size
+  at == source.size or (quote.get(at) is some(some(word)) and word == source[at])
+}
+
+test "at a join, each source is quoted as far as its first word that differs" (seed: u64) {
+  var rng = random.new(seed)
+
+  // The draft starts as one document does and ends as the other, and all three share a middle.
+  [opening, other_opening, middle, ending, other_ending] = List.filled_by(5, part => {
+    List.filled_by(rng.below([4, 15, 150][rng.below(3)]), i => "{part}.{i}")
+  }) else panic("there are five parts")
+
+  documents = [opening + middle + other_ending, other_opening + middle + ending]
+  draft = opening + middle + ending
+  known = helpers.index_of(documents.map(document => document.join("\n")))
+  report = of(known, draft.join(" "), [1, 8, 12, 120][rng.below(4)]) else return
+  for i, passage in report.reviewed.familiar {
+    source = report.sources[i]
+    wording = documents[known.approved.document_at(passage.source)]
+    if report.reviewed.gaps[i] is :join(_) {
+      expect shows_the_difference(
+        quote_of(source, "before").reversed(),
+        wording[..source.cited.first_line - 1].reversed(),
+        draft[..passage.start].reversed(),
+      )
+    }
+
+    if report.reviewed.gaps[i + 1] is :join(_) {
+      later = wording[source.cited.last_line..]
+      expect shows_the_difference(quote_of(source, "after"), later, draft[passage.end..])
     }
   }
 }
