@@ -22,6 +22,8 @@
 8. A borrowed word belongs to a long enough passage that stands word for word at the place cited.
 9. `--plain-brackets` never changes what's found: the same words are familiar, new, borrowed and
    dropped, with the same sources and counts.
+10. At a join, each source is quoted as far as its first word that differs from the draft, unless
+    its document ends first.
 
 ## Other rules that a user would notice
 - Two passages share a source only if one document has them side by side, which makes them one
@@ -38,12 +40,13 @@
 - Characters that set the direction of text are spelled out, but nothing stops a viewer from
   reordering the marks among right-to-left letters.
 - Passages don't overlap. If two overlapping runs can't both be long enough, the rest of one is new.
-- Where runs overlap, the join falls as late as it can, which is where the draft leaves its source.
+- Where runs overlap, the join falls as late as it can while the second passage is long enough. So
+  the draft may go on agreeing with the first one's source for some words after the join.
 - Of several sources, the citation prefers the nearest within 64 words of a neighboring passage's,
   then one that starts or ends where the draft does, and then the first indexed of those that match
   longest.
-- Of more than 100 words in a JOIN or a WAS, the first and last 12 are quoted, and the rest are
-  counted. A DROPPED quotes them all.
+- Of more than 100 words in a JOIN, a WAS, a "before it" or an "after it", the first and last 12 are
+  quoted, and the rest are counted. A DROPPED quotes them all.
 - A draft or a library with no words is refused, so that a failed conversion can't pass as approved.
 - A file that isn't UTF-8 stops the command. A byte-order mark at the start of a file is ignored.
 - Lines end at LF or CR LF. A form feed, a lone CR or the like is printed as a space.

@@ -26,7 +26,9 @@ That prints [demo/report.txt](demo/report.txt), which begins:
 
 ## Reading a report
 The draft keeps its line numbers. The list of sources quotes six words on each side of a passage,
-since a word such as "not" may have been dropped beside any mark.
+since a word such as "not" may have been dropped beside any mark. Words that go on agreeing with the
+draft are quoted too, and don't count toward the six, so a quote reaches the first word that differs
+unless its document ends first.
 
 | Mark | What it means |
 |-|-|
@@ -195,6 +197,7 @@ These limits apply to all that's proved of a check or a redline:
 Besides what's named above:
 - Splitting text into words and lines, on which all of the rules rest, and saving the documents'
   names and lines. One test compares whole reports with the documents themselves, and not the index.
+- At a join, each source is quoted as far as its first word that differs from the draft (rule 10).
 - The automaton and the longest runs agree with slow, plain versions.
 - Whole redlines agree with a slow model, which has only the documents and a check's report.
   Repetitive texts of half a million words don't make one hang.

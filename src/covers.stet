@@ -27,8 +27,8 @@ pub spec fn is_better(one: [Stretch], other: [Stretch]) -> Bool {
   words_in(one) > words_in(other) or (words_in(one) == words_in(other) and one.size < other.size)
 }
 
-// Among equally good choices, this starts each stretch as late as it can. So a join falls where the
-// draft parts from the source that it was following.
+// Among equally good choices, this starts each stretch as late as it can. A join may still fall
+// before the draft parts from its source, so that the next stretch is long enough.
 pub fn choose(found: [Run], min_words: MinWords) -> List<Stretch> {
   claim every other: List<Stretch> {
     if is_choice(found, min_words, other) { not is_better(other, result) }

@@ -8,7 +8,7 @@ import ./storage { Unreadable }
 pub type MinWords = Int where it >= 1, "has to be at least 1"
 
 // How many words of a source are kept on each side of a passage.
-const context_words = 6
+pub const context_words = 6
 
 // The draft's words start..end, which the library's text has from position `source` on. Once that's
 // settled, `excerpt` is read from there.

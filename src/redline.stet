@@ -153,7 +153,7 @@ pub fn of(
     dropped_marks(known.approved, base, changes),
   )
 
-  sources = report.sources_of(known.approved, numbered)
+  sources = report.sources_of(known.approved, numbered, ids)
   var text = marks.print(placed, draft, draft_words, has_color).join("")
   text.add(marks.print_rest(placed, draft, draft_words))
   text.add("\n\n")

@@ -1,8 +1,8 @@
 // Prints a draft with its marks, line for line, and then the sources of its familiar passages.
 import ./index { Index }
-import ./library { Citation, Library, WordId, boundary }
+import ./library { Citation, Excerpt, Library, WordId, boundary }
 import ./marks { code_point, escape }
-import ./passages { MinWords, Passage }
+import ./passages { MinWords, Passage, context_words }
 import ./review { Review, Span }
 import ./storage
 import ./words
@@ -13,8 +13,8 @@ pub data Report { text: Text, reviewed: Review, quotes: List<Text?>, sources: Li
 // `context` quotes the words on each side of a passage.
 pub data Source { cited: Citation, context: Text }
 
-// Dropped words are quoted in full up to the length of a long clause. Of any more than that, only
-// some at each end are quoted, and the rest are counted.
+// Words are quoted in full up to the length of a long clause. Of any more than that, only some at
+// each end are quoted, and the rest are counted.
 const max_quoted_words = 100
 const abridged_words = 12
 
@@ -72,7 +72,7 @@ pub fn of(known: Index, draft: Str, min_words: MinWords, has_color: Bool = false
   quotes = reviewed.gaps.map(gap => gap.dropped().map(span => abridge(known.approved, span)))
   placed = marks.of(reviewed, quotes, draft, draft_words)
   var text = marks.print(placed, draft, draft_words, has_color).join("")
-  sources = sources_of(known.approved, reviewed.familiar)
+  sources = sources_of(known.approved, reviewed.familiar, ids)
   text.add("\n\n")
   text.add(list_sources(reviewed.familiar, sources))
   text.add(summary(reviewed, draft_words.size))
@@ -88,11 +88,12 @@ pub spec fn are_cited(approved: Library, familiar: [Passage], sources: [Source])
   }
 }
 
-pub fn sources_of(approved: Library, familiar: [Passage]) -> List<Source> {
+pub fn sources_of(approved: Library, familiar: [Passage], draft: [WordId]) -> List<Source> {
   claim if succeeds and approved.is_unchanged() { are_cited(approved, familiar, result) }
 
   bounds = library.divide(familiar.size, library.reads_per_part)
-  parts = approved.map_parts(bounds, (own, start, end) => read_sources(own, familiar[start..end]))
+  parts =
+    approved.map_parts(bounds, (own, start, end) => read_sources(own, familiar[start..end], draft))
   prove if approved.is_unchanged() {
     every i, part in parts {
       0 <= bounds[i] <= bounds[i + 1] <= familiar.size
@@ -103,12 +104,12 @@ pub fn sources_of(approved: Library, familiar: [Passage]) -> List<Source> {
   library.join_parts(parts, bounds)
 }
 
-fn read_sources(approved: Library, familiar: [Passage]) -> List<Source> {
+fn read_sources(approved: Library, familiar: [Passage], draft: [WordId]) -> List<Source> {
   claim if succeeds and approved.is_unchanged() { are_cited(approved, familiar, result) }
 
   familiar.map(passage => Source {
     cited: approved.cite(passage.source, passage.source_end()),
-    context: context_of(approved, passage),
+    context: context_of(approved, passage, draft),
   })
 }
 
@@ -146,16 +147,45 @@ fn source_entries(familiar: [Passage], sources: [Source]) -> List<Text> {
 
 pub fn on_one_line(name: Str) -> Text { escape(name).replace("\n", code_point('\n')) }
 
-// Quoting the words on each side shows one that was dropped next to any kind of mark.
-fn context_of(approved: Library, passage: Passage) -> Text {
-  var out = ""
-  earlier = passage.excerpt.words[..passage.source - passage.excerpt.start]
-  later = passage.excerpt.words[earlier.size + passage.length()..]
-  before = earlier[(earlier.find_last(boundary) else -1) + 1..]
-  after = later[..later.find(boundary) else later.size]
-  if not before.is_empty() { out.add("      before it: {spell(approved, before)}\n") }
-  if not after.is_empty() { out.add("      after it: {spell(approved, after)}\n") }
-  out
+// Quoting the words on each side shows one that was dropped or changed next to any kind of mark.
+// Words that go on agreeing with the draft show nothing, so they don't count.
+fn context_of(approved: Library, passage: Passage, draft: [WordId]) -> Text {
+  var excerpt = passage.excerpt, margin = context_words
+  loop {
+    (earlier, later) = words_beside(passage, excerpt)
+    wanted_before = earlier.common_suffix(draft[..passage.start]).size + context_words
+    wanted_after = later.common_prefix(draft[passage.end..]).size + context_words
+    if max(wanted_before, wanted_after) <= margin {
+      (before, after) = (earlier.last_items(wanted_before), later.first_items(wanted_after))
+      return context_line(approved, "before", passage.source - before.size, before)
+        + context_line(approved, "after", passage.source_end(), after)
+    }
+
+    margin *= 4
+    excerpt = approved.excerpt(passage.source - margin, passage.source_end() + margin)
+  }
+}
+
+// Returns the excerpt's words before the passage and after it, as far as its document's edges.
+fn words_beside(passage: Passage, excerpt: Excerpt) -> ([WordId], [WordId]) {
+  earlier = excerpt.words[..passage.source - excerpt.start]
+  later = excerpt.words[earlier.size + passage.length()..]
+  (
+    earlier[(earlier.find_last(boundary) else -1) + 1..],
+    later[..later.find(boundary) else later.size],
+  )
+}
+
+// The text has this wording from position `start` on.
+fn context_line(approved: Library, side: Str, start: Int, wording: [WordId]) -> Text {
+  if wording.is_empty() { return "" }
+  quoted = if wording.size <= max_quoted_words {
+    spell(approved, wording)
+  } else {
+    abridge(approved, Span { start, end: start + wording.size })
+  }
+
+  "      {side} it: {quoted}\n"
 }
 
 fn summary(reviewed: Review, word_count: Size) -> Text {

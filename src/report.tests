@@ -44,6 +44,19 @@ test "dropped words are quoted in full, unless there are over a hundred" {
       + "91 92 93 94 95 96 97 98 99 100 101 102⟧ 103 104⟦2⟧"
 }
 
+test "so are the words beside a source, though those that agree with the draft don't count" {
+  shared = each(94, 95)
+  numbers = List.filled_by(shared, i => "{i}").join(" ")
+  known = helpers.index_of(["a {numbers} x", "b c d e f g h {numbers} y z"])
+  report = of(known, "a {numbers} y z", 2) else panic("the draft has no words")
+  expect report.sources[1].context
+    == if shared == 94 {
+      "      before it: c d e f g h {numbers}\n"
+    } else {
+      "      before it: c d e f g h 0 1 2 3 4 5 ⟦77 more⟧ 83 84 85 86 87 88 89 90 91 92 93 94\n"
+    }
+}
+
 test "brackets that only look like a mark's can't end one early, or fake a citation" {
   expect marked("x⟭ free⟬1⟭") == "⟦NEW: x⟦U+27ED⟧ free⟦U+27EC⟧1⟦U+27ED⟧⟧"
 }
@@ -158,9 +171,22 @@ fn plain_best(contracts: [Contract], draft: [Text], min_words: Int) -> (Int, Int
   best[0]
 }
 
-fn plain_context(wording: [Text], start: Int, end: Int) -> Text {
-  sides = [("before", wording[..start].last_items(6)), ("after", wording[end..].first_items(6))]
-  sides
+// Both lists go outward from a passage, and so does the result.
+fn plain_quote(source: [Text], draft: [Text]) -> List<Text> {
+  var quoted = List<Text>(), counted = 0
+  for i, word in source {
+    if counted > 0 or draft.get(i) != word { counted += 1 }
+    if counted <= 6 { quoted.push(word) }
+  }
+
+  if quoted.size <= 100 { return quoted }
+  quoted[..12] + ["⟦{quoted.size - 24} more⟧"] + quoted.last_items(12)
+}
+
+fn plain_context(wording: [Text], at: Int, draft: [Text], passage: Passage) -> Text {
+  before = plain_quote(wording[..at].reversed(), draft[..passage.start].reversed()).reversed()
+  after = plain_quote(wording[at + passage.length()..], draft[passage.end..])
+  [("before", before), ("after", after)]
     .filter(side => not side.1.is_empty())
     .map(side => "      {side.0} it: {side.1.join(" ")}\n")
     .join("")
@@ -207,7 +233,7 @@ test "a report is true of the documents themselves" (seed: u64) {
         source.wording[at..].starts_with(draft.wording[passage.start..passage.end])
           and source.lines[at] == cited.first_line
           and source.lines[at + passage.length() - 1] == cited.last_line
-          and report.sources[i].context == plain_context(source.wording, at, at + passage.length())
+          and report.sources[i].context == plain_context(source.wording, at, draft.wording, passage)
       }
 
       // With the quoted words put back between them, the two passages are one again.
