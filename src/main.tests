@@ -768,3 +768,50 @@ test "a number that was changed to another agreement's is quoted from its source
     expect run_command("check i -", input: draft) == CommandResult { exit_code: 1, stdout }
   })
 }
+
+test "a dropped not is shown, though earlier agreements have each half of its clause"
+    with scenarios {
+  draft = """
+    Except as this Agreement expressly provides, the Supplier shall be liable for any indirect or consequential loss.
+
+    """
+
+  stdout = """
+    Except as this Agreement expressly provides, the Supplier shall⟦1⟧ ⟦JOIN, dropped: not⟧ be liable for any indirect or consequential loss.⟦2⟧
+
+    ⟦1⟧ lib/c-supplier.txt:1, 9 words
+          after it: not be liable for any indirect
+    ⟦2⟧ lib/c-supplier.txt:1, 8 words
+          before it: expressly provides, the Supplier shall not
+
+    ⟦17 words: 0 new, 1 join, 0 cuts⟧
+
+    """
+
+  with_similar_terms(() => {
+    expect run_command("check i -", input: draft) == CommandResult { exit_code: 1, stdout }
+  })
+}
+
+test "the agreement that fits the whole draft is cited, and not a longer one" with scenarios {
+  draft = """
+    The Customer shall pay each undisputed invoice in full within ninety (90) days of the date on which the Goods are delivered.
+
+    """
+
+  stdout = """
+    The Customer shall pay each undisputed invoice in full within⟦1⟧ ⟦NEW: ninety (90)⟧ ⟦WAS: thirty (30)⟧ days of the date on which the Goods are delivered.⟦2⟧
+
+    ⟦1⟧ lib/g-thirty.txt:1, 10 words
+          after it: thirty (30) days of the date
+    ⟦2⟧ lib/g-thirty.txt:1, 10 words
+          before it: invoice in full within thirty (30)
+
+    ⟦22 words: 2 new, 0 joins, 0 cuts⟧
+
+    """
+
+  with_similar_terms(() => {
+    expect run_command("check i -", input: draft) == CommandResult { exit_code: 1, stdout }
+  })
+}
