@@ -139,3 +139,52 @@ test "shared sources are those that a plain search finds" (seed: u64) {
   prefer_shared_sources(edit chosen, helpers.index_of_numbers(text).approved, draft)
   expect chosen == expected
 }
+
+// Returns the fewest CUTs of any way that the document has these passages in order from `at` on.
+fn plain_cuts(document: Str, at: Int, draft: Str, chosen: [Passage]) -> Int? {
+  passage = chosen.first() else return 0
+  var fewest: Int? = none
+  for start in at..document.size {
+    if not document[start..].starts_with(draft[passage.start..passage.end]) { continue }
+    end = start + passage.length()
+    later = plain_cuts(document, end, draft, chosen[1..]) else break
+    cuts = later
+      + Int(passage.start == 0 and start > 0)
+      + Int(passage.end == draft.size and end < document.size)
+    fewest = min(fewest else cuts, cuts)
+  }
+
+  fewest
+}
+
+// Returns a few stock clauses, each of which is now and then followed by some other words.
+fn any_clauses(edit rng: random.Rng, stock: [Text], most: Int, others: Str) -> Text {
+  var letters = ""
+  for _ in 0..=rng.below(most) {
+    letters.add(stock[rng.below(stock.size)])
+    letters.add(random_letters(edit rng, others, [0, 0, 1, 2, 70][rng.below(5)]))
+  }
+
+  letters
+}
+
+test "if a document has all the passages, one is cited for all, with the fewest CUTs" (seed: u64) {
+  var rng = random.new(seed)
+  (min_words, alphabet) = (1 + rng.below(9), ["ab", "abcdefgh"][rng.below(2)])
+  stock = List.filled_by(3, _ => random_letters(edit rng, alphabet, min_words + rng.below(6)))
+  documents = List.filled_by(8, _ => any_clauses(edit rng, stock, 5, "xyz"))
+  text = "|{documents.join("|")}|"
+  for _ in 0..5 {
+    draft = any_clauses(edit rng, stock, 3, "N")
+    chosen = find_in(text, draft, min_words)
+    fewest = documents.filter_map(document => plain_cuts(document, 0, draft, chosen)).min()
+    if fewest is none or chosen.is_empty() { continue }
+
+    (first, last) = (chosen[0], chosen[chosen.size - 1])
+    expect every i in 1..chosen.size { chosen[i - 1].source_end() <= chosen[i].source }
+    expect not text[first.source..last.source_end()].has('|')
+    expect fewest
+      == Int(first.start == 0 and text[first.source - 1] != '|')
+        + Int(last.end == draft.size and text[last.source_end()] != '|')
+  }
+}
