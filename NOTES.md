@@ -42,9 +42,12 @@
 - Passages don't overlap. If two overlapping runs can't both be long enough, the rest of one is new.
 - Where runs overlap, the join falls as late as it can while the second passage is long enough. So
   the draft may go on agreeing with the first one's source for some words after the join.
-- Of several sources, the citation prefers the nearest within 64 words of a neighboring passage's,
-  then one that starts or ends where the draft does, and then the first indexed of those that match
-  longest.
+- If any document has all of a draft's passages, in order and without overlap, they're all cited that
+  way from one such document, with as few CUTs as any of them allows. A tie goes to a document that
+  the next rule cites for one of the passages, and then to the first indexed.
+- Otherwise, of several sources for a passage, the citation prefers the nearest within 64 words of a
+  neighboring passage's, then one that starts or ends where the draft does, and then the first
+  indexed of those that match longest.
 - Of more than 100 words in a JOIN, a WAS, a "before it" or an "after it", the first and last 12 are
   quoted, and the rest are counted. A DROPPED quotes them all.
 - A draft or a library with no words is refused, so that a failed conversion can't pass as approved.

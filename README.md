@@ -40,6 +40,13 @@ unless its document ends first.
 | `⟦CUT⟧` | The draft starts or ends partway through its source. |
 | `⟦U+200B⟧` | A character that's invisible, that a terminal would obey, or that could pass for a mark's bracket, as any bracket could that prose doesn't use. |
 
+If any document has all of the draft's passages, in order and without overlap, they're all cited from
+one such document, with as few CUTs as there can be.
+
+**A check can't know which agreement a draft came from.** So a number that was changed to another
+approved one may lie inside a familiar passage, with no mark. A redline shows it. Name the agreement
+with `--against`, since the draft may now be closer to the other one.
+
 ### A redline
 `tmp/unfamiliar redline tmp/demo.idx demo/draft.txt` compares the draft with one approved document,
 its base. The words that it kept are unmarked. This one ends:
@@ -115,6 +122,7 @@ A word is whatever stands between white space. Case and punctuation count, and l
 | automaton, branches | Hold it. A chain without branches refers to the text, and nodes that first end at one place share their edges. |
 | runs | Find the longest familiar run that ends at each word of a draft, in one pass. |
 | covers, passages | Choose passages that don't overlap, with the fewest new words and then the fewest passages. |
+| fits | Find a document that has all of those passages, in order. |
 | review, marks, report | Decide on the marks, and print them. |
 | matcher, coverage, bases | Choose a redline's base, by reading every document through a small automaton of the draft. |
 | alignment, redline | Find the runs that a draft keeps of its base, and print the changes between them. |
@@ -155,7 +163,7 @@ These limits apply to all that's proved of a check or a redline:
 |-|-|-|
 | 1 | Each familiar passage is long enough, and one document of the index has its very words, spelled the same, at the cited place. The name and lines that are printed are those that the index has for that place. | The search isn't trusted: each passage and citation is **checked on every run**, and it's proved that none escapes. Decoding the table of lines is only tested. |
 | 2 | `check` exits with 0 just if there's no NEW, JOIN or CUT, and then the draft is one whole document of the index. Every word outside the passages is marked as new, and a passage at an edge of the draft is marked as cut just if its source goes on. | That an approved document does pass, if it's as long as a passage has to be, is only tested. |
-| 3 | Wherever two passages meet, a JOIN is marked. | That passages don't overlap is **checked on every run**. A JOIN needn't quote a word that was dropped there, since its passages may be cited from different documents. |
+| 3 | Wherever two passages meet, a JOIN is marked. | That passages don't overlap is **checked on every run**. A JOIN needn't quote a word that was dropped there, since its passages may be cited from different documents if none has all of the draft's. |
 | 4 | If the search misses no familiar wording, no other choice of passages leaves fewer words new, or as few in fewer passages. | That the search misses nothing is only tested. |
 | 5 | What's printed is the draft up to its last word, in order, with every mark in its place and no other, and then the sources and a summary. | These are only tested: the words that a WAS, a JOIN or a source quotes, the summary's counts, and finding where a mark's words start and end in the draft. |
 | 6 | Opening an index reads all of it, and refuses it if its checksum is wrong, as it is if any one byte has changed. A part that's read again later is used only if its own checksum is right, even if the file has been overwritten. | Damage to the file's first two lines, which name its format, is only tested. So is the standard library's way of combining checksums. Checksums catch accidents, and not forgery. |
@@ -198,6 +206,7 @@ Besides what's named above:
 - Splitting text into words and lines, on which all of the rules rest, and saving the documents'
   names and lines. One test compares whole reports with the documents themselves, and not the index.
 - At a join, each source is quoted as far as its first word that differs from the draft (rule 10).
+- If a document has all of a draft's passages in order, one is cited for them all, with the fewest CUTs.
 - The automaton and the longest runs agree with slow, plain versions.
 - Whole redlines agree with a slow model, which has only the documents and a check's report.
   Repetitive texts of half a million words don't make one hang.

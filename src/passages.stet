@@ -1,7 +1,9 @@
 // Chooses a draft's familiar passages from among its runs, which may overlap.
 import ./automaton { Automaton }
 import ./covers { Stretch }
+import ./fits
 import ./library { Excerpt, Library, WordId, boundary, unknown }
+import ./review { Span }
 import ./runs { Run }
 import ./storage { Unreadable }
 
@@ -145,7 +147,8 @@ pub fn find(
   })
 
   prefer_same_ending(edit chosen, draft.size, found[draft.size + 1])
-  prefer_shared_sources(edit chosen, approved, draft)
+  prefer_shared_sources(edit chosen, approved, draft, Span { start: 0, end: chosen.size })
+  prefer_one_document(edit chosen, approved, draft)
   excerpts = read_excerpts(approved, chosen)
   chosen = List.filled_by(best.size, i => Passage {
     start: best[i].start,
@@ -239,13 +242,28 @@ fn prefer_same_ending(edit chosen: List<Passage>, draft_size: Size, closing: Run
   }
 }
 
+// A document that has all of the passages in order is likely the one that the draft came from.
+fn prefer_one_document(edit chosen: List<Passage>, approved: Library, draft: [WordId]) {
+  fit = fits.improve(approved, draft, chosen) else return
+  for i, source in fit.sources { chosen[i].source = source }
+
+  // Passages that are in order only move toward each other, so they stay in order.
+  prefer_shared_sources(edit chosen, approved, draft, fit.movable)
+}
+
 // How many words of a source are searched for a neighboring passage. This only affects which source
 // is cited, and never whether a join is marked.
 const max_skipped = 64
 
 // Boilerplate is in many documents. Where a passage is also found close to its neighbor's source,
-// this cites that place, so that the reviewer can be shown the words that were between them.
-fn prefer_shared_sources(edit chosen: List<Passage>, approved: Library, draft: [WordId]) {
+// this cites that place, so that the reviewer can be shown the words that were between them. Only
+// the passages in `movable` are moved.
+fn prefer_shared_sources(
+  edit chosen: List<Passage>,
+  approved: Library,
+  draft: [WordId],
+  movable: Span,
+) {
   if chosen.size < 2 { return }
 
   // Each pair is searched ahead of its turn, on any core, and again if its neighbor has moved.
@@ -259,7 +277,7 @@ fn prefer_shared_sources(edit chosen: List<Passage>, approved: Library, draft: [
       after[i] = source_after(chosen[i], chosen[i + 1], approved, draft)
     }
 
-    has_moved = chosen[i + 1].move_to(after[i])
+    has_moved = i + 1 < movable.end and chosen[i + 1].move_to(after[i])
   }
 
   var before = approved.map_each(after.size, (own, i) => {
@@ -276,7 +294,7 @@ fn prefer_shared_sources(edit chosen: List<Passage>, approved: Library, draft: [
       before[i] = source_before(chosen[i + 1], chosen[i], approved, draft)
     }
 
-    has_moved = chosen[i].move_to(before[i])
+    has_moved = i >= movable.start and chosen[i].move_to(before[i])
   }
 }
 

@@ -21,31 +21,60 @@ fn passages_of(text: Str, draft: Str, min_words: MinWords) -> Text {
 }
 
 test passages_of {
-  "|abcdef|", "abc", 3                    => "abc@1"
-  "|abcdef|", "abc", 4                    => ""
-  "|abcdef|", "abc", Int.max_value()      => ""
-  "|abcdef|", "", 1                       => ""
-  "|", "abc", 1                           => ""
+  "|abcdef|", "abc", 3                      => "abc@1"
+  "|abcdef|", "abc", 4                      => ""
+  "|abcdef|", "abc", Int.max_value()        => ""
+  "|abcdef|", "", 1                         => ""
+  "|", "abc", 1                             => ""
 
   // A word was changed or dropped.
-  "|abcdefg|", "abcXefg", 3               => "abc@1 efg@5"
-  "|abcdefg|", "abcefg", 3                => "abc@1 efg@5"
+  "|abcdefg|", "abcXefg", 3                 => "abc@1 efg@5"
+  "|abcdefg|", "abcefg", 3                  => "abc@1 efg@5"
 
   // A passage doesn't run on from one document into the next.
-  "|abc|def|", "abcdef", 3                => "abc@1 def@5"
-  "|abc|def|", "abcdef", 4                => ""
+  "|abc|def|", "abcdef", 3                  => "abc@1 def@5"
+  "|abc|def|", "abcdef", 4                  => ""
 
   // Overlapping runs meet as late as they can while both are long enough.
-  "|abcdef|cdefghi|", "abcdefghi", 3      => "abcdef@1 ghi@12"
-  "|abcdef|cdefg|", "abcdefg", 3          => "abcd@1 efg@10"
+  "|abcdef|cdefghi|", "abcdefghi", 3        => "abcdef@1 ghi@12"
+  "|abcdef|cdefg|", "abcdefg", 3            => "abcd@1 efg@10"
 
   // A whole document is cited in preference to an earlier one that contains it.
-  "|xabcx|abcx|xabc|abc|", "abc", 3       => "abc@17"
+  "|xabcx|abcx|xabc|abc|", "abc", 3         => "abc@17"
 
   // A document that has both neighbors is cited in preference to an earlier one that has either.
-  "|efg|abcdefg|", "abcefg", 3            => "abc@5 efg@9"
-  "|abc|abcdefg|", "abcXefg", 3           => "abc@5 efg@9"
-  "|abcdefg|abcdefghijk|", "abcefgijk", 3 => "abc@9 efg@13 ijk@17"
+  "|efg|abcdefg|", "abcefg", 3              => "abc@5 efg@9"
+  "|abc|abcdefg|", "abcXefg", 3             => "abc@5 efg@9"
+  "|abcdefg|abcdefghijk|", "abcefgijk", 3   => "abc@9 efg@13 ijk@17"
+
+  // So is one that has them all, even if each is in an earlier one too.
+  "|abcx|xefg|abcdefg|", "abcefg", 3        => "abc@11 efg@15"
+  "|abcx|xefg|efgabc|abcdefg|", "abcefg", 3 => "abc@18 efg@22"
+
+  // Of those, the fewest CUTs come first, then one that's cited anyway, and then the first indexed.
+  "|abcdefgh|abcdefg|", "abcXefg", 3        => "abc@10 efg@14"
+  "|abcdefgh|abcdefg|", "abcXefgX", 3       => "abc@1 efg@5"
+  "|abc|efg|abcyyefg|abcyefg|", "abcefg", 3 => "abc@9 efg@14"
+  "|abcd|hij|abcdyefgyhij|abcdydefgyhij|", "abcdefghij", 3 => "abcd@23 efg@29 hij@33"
+
+  // An edge of the document comes before a place that's nearer to the neighbor.
+  "|abcdefgxefg|", "abcefg", 3              => "abc@1 efg@9"
+
+  // If none has them all without overlap, each keeps its own source.
+  "|abc|cde|abcde|", "abcXcde", 3           => "abc@1 cde@5"
+}
+
+test "within the one document, passages are still cited near their neighbors" {
+  far = "x".repeat(70)
+  expect passages_of("|abc|efg|xabc{far}abcdefg|", "abcefg", 3) == "abc@83 efg@87"
+
+  // That doesn't go so far as to add a CUT.
+  expect passages_of("|abc|efg|abc{far}abcdefg|", "abcefg", 3) == "abc@9 efg@86"
+}
+
+test "and one that matched longest there stays where it was" {
+  far = "x".repeat(70)
+  expect passages_of("|abcd|abcd{far}efg{far}defg|", "abcdefgX", 3) == "abcd@6 efg@154"
 }
 
 test "the last check refuses a wrong passage" {
@@ -136,7 +165,8 @@ test "shared sources are those that a plain search finds" (seed: u64) {
 
   var expected = copy chosen
   plain_shared_sources(edit expected, text)
-  prefer_shared_sources(edit chosen, helpers.index_of_numbers(text).approved, draft)
+  all = Span { start: 0, end: chosen.size }
+  prefer_shared_sources(edit chosen, helpers.index_of_numbers(text).approved, draft, all)
   expect chosen == expected
 }
 

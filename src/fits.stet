@@ -1,0 +1,126 @@
+// Looks for one document that has all of a draft's passages, in order and without overlap.
+import ./library { Excerpt, Library, WordId }
+import ./passages { Passage }
+import ./review { Span }
+
+// `sources` says where a document has each passage. Only the passages in `movable` could be cited
+// from elsewhere in it without adding a CUT.
+pub data Fit { sources: List<Size>, movable: Span }
+
+// Returns a fit with as few CUTs as there can be, unless the passages' own sources are one already.
+// Ties go to a document that one of them is cited from, and then to the first indexed.
+pub fn improve(approved: Library, draft: [WordId], chosen: [Passage]) -> Fit? {
+  // A lone passage's run has the boundaries around the draft, if any document's does.
+  if chosen.size < 2 { return none }
+  present = present_cuts(approved, draft, chosen)
+  if present == 0 { return none }
+
+  total = chosen.sum(passage => passage.length())
+  candidates = List
+    .filled_by(approved.document_count(), document => document)
+    .filter(document => approved.span_of(document).length() >= total)
+  cuts = approved.map_each(candidates.size, (own, i) => {
+    var search = Search { approved: own, draft, chosen, document: own.span_of(candidates[i]) }
+    search.fit().map(fit => count_cuts(draft, chosen, fit.sources, search.document))
+  })
+
+  cited = Set.of(chosen.map(passage => approved.document_at(passage.source)))
+  ranks = List.filled_by(cuts.size, i => {
+    cuts[i].map(count => (count, not cited.has(candidates[i]), candidates[i]))
+  })
+
+  (fewest, _, best) = try ranks.filter_map(rank => rank).min()
+  if present == fewest { return none }
+  var search = Search { approved, draft, chosen, document: approved.span_of(best) }
+  search.fit(keeps_sources: true) else search.fit()
+}
+
+// Returns none unless the passages are cited from one document, in order and without overlap.
+fn present_cuts(approved: Library, draft: [WordId], chosen: [Passage]) -> Int? {
+  document = approved.span_of(approved.document_at(chosen[0].source))
+  is_in_order = every i in 1..chosen.size { chosen[i - 1].source_end() <= chosen[i].source }
+  if not is_in_order or chosen[chosen.size - 1].source_end() > document.end { return none }
+  count_cuts(draft, chosen, chosen.map(passage => passage.source), document)
+}
+
+fn count_cuts(draft: [WordId], chosen: [Passage], sources: [Size], document: Span) -> Int {
+  last = chosen.size - 1
+  Int(chosen[0].start == 0 and sources[0] > document.start)
+    + Int(chosen[last].end == draft.size and sources[last] + chosen[last].length() < document.end)
+}
+
+// A document is read this many words at a time.
+const chunk_words = 2048
+
+// `ahead` has the part of the document that was read last.
+type Search {
+  approved: read Library,
+  draft: [WordId],
+  chosen: [Passage],
+  document: Span,
+  ahead: Excerpt = Excerpt {},
+}
+
+// Puts each passage as early as it can go, which leaves the most room for the rest. With
+// `keeps_sources`, one that's already cited from further on in the document stays there.
+fn Search.fit(edit self, keeps_sources: Bool = false) -> Fit? {
+  var sources = List<Size>(), at = @document.start
+  for i, passage in @chosen {
+    if keeps_sources and at <= passage.source < @document.end { at = passage.source }
+    sources.push(try @find(i, at, @document.end))
+    at = sources[i] + passage.length()
+  }
+
+  // A passage at an edge of the draft goes to that edge of the document if it can.
+  var movable = Span { start: 0, end: @chosen.size }
+  (start, end, last) = (@document.start, @document.end, @chosen.size - 1)
+  if @chosen[0].start == 0 and @find(0, start, start + @chosen[0].length()) is some(source) {
+    (sources[0], movable.start) = (source, 1)
+  }
+
+  if @chosen[last].end == @draft.size
+      and @find(last, end - @chosen[last].length(), end) is some(source) {
+    (sources[last], movable.end) = (source, last)
+  }
+
+  Fit { sources, movable }
+}
+
+// Returns the first place where the text's words from..to have passage `i`. This is the search of
+// Knuth, Morris and Pratt, which never goes back in the text, however repetitive that is.
+fn Search.find(edit self, i: Int, from: Int, to: Int) -> Size? {
+  wording = @draft[@chosen[i].start..@chosen[i].end]
+  borders = borders_of(wording)
+  var at = from, matched = 0
+  while at < to {
+    if not (@ahead.start <= at < @ahead.end()) {
+      @ahead = @approved.excerpt(at, min(at + chunk_words, to))
+    }
+
+    for word in @ahead.words[at - @ahead.start..].first_items(to - at) {
+      matched = extended(wording, borders, matched, word)
+      at += 1
+      if matched == wording.size { return at - matched }
+    }
+  }
+
+  none
+}
+
+// For each number of the wording's first words, returns the most that both start and end those,
+// short of them all.
+fn borders_of(wording: [WordId]) -> List<Int> {
+  var borders = List.filled(wording.size + 1, 0)
+  for at in 1..wording.size {
+    borders[at + 1] = extended(wording, borders, borders[at], wording[at])
+  }
+
+  borders
+}
+
+// A text ended with `matched` of the wording's first words. Returns how many it does after `word`.
+inline fn extended(wording: [WordId], borders: [Int], matched: Int, word: WordId) -> Int {
+  var length = matched
+  while length > 0 and wording[length] != word { length = borders[length] }
+  length + Int(wording[length] == word)
+}
