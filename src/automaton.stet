@@ -57,7 +57,7 @@ pub fn Automaton.branches_for(self, saved: Storage, state: State, word: WordId) 
 }
 
 // The text's words start..end first appear at `source`, and with one more word they'd be new.
-data Repeat { start: Int, end: Int, source: Int }
+pub data Repeat { start: Int, end: Int, source: Int }
 
 inline fn Repeat.of(row: [Int; 3]) -> Repeat {
   Repeat { start: row[0], end: row[1], source: row[2] }
@@ -99,6 +99,10 @@ fn links_in(graph: Graph, from: Int, to: Int) -> RowWriter<3> {
   }
 
   links
+}
+
+pub inline fn Automaton.each_repeat(self, saved: Storage, visit: fn(Repeat) fails Unreadable) {
+  @links.each(saved, row => visit(Repeat.of(row)))
 }
 
 // Returns the longest run that ends at `end` and also ends earlier, unless it's a short one.

@@ -93,6 +93,22 @@ pub inline fn SortedRows.around<n>(
   (rows[at - 1], if at < rows.size { rows[at] } else { @fence_of(low) })
 }
 
+const groups_per_read = 256
+
+// Passes every row to `visit`, in order.
+pub inline fn SortedRows.each<n>(self, saved: Storage, visit: fn([Int; n]) fails Unreadable) {
+  for first in 0..@group_count() by groups_per_read {
+    end = min(first + groups_per_read, @group_count())
+    bytes = saved.read_rows(@groups, first, end)
+    base = @groups.start_of(first)
+    for group in first..end {
+      differences = bytes[@groups.start_of(group) - base..@groups.start_of(group + 1) - base]
+      rows = decode(@fence(group), differences) else fail Unreadable.damaged
+      for row in rows { visit(row) }
+    }
+  }
+}
+
 fn decode<n>(fence: [Int; n], differences: [u8]) -> List<[Int; n]>? {
   claim never panics
   claim terminates

@@ -25,4 +25,8 @@ test "a search agrees with one of a plain list" (seed: u64) {
     at = plain.partition_point(row => row[0] < wanted)
     expect rows.around(saved, row => row[0] < wanted) == (plain.get(at - 1), plain.get(at))
   }
+
+  var visited = List<[Int; 2]>()
+  rows.each(saved, row => visited.push(row))
+  expect visited == plain
 }
