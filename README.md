@@ -122,7 +122,7 @@ A word is whatever stands between white space. Case and punctuation count, and l
 | automaton, branches | Hold it. A chain without branches refers to the text, and nodes that first end at one place share their edges. |
 | runs | Find the longest familiar run that ends at each word of a draft, in one pass. |
 | covers, passages | Choose passages that don't overlap, with the fewest new words and then the fewest passages. |
-| fits | Find a document that has all of those passages, in order. |
+| fits, occurrences | Find a document that has all of those passages, in order. The suffix links give every place of a passage of seven words or more, so documents are seldom read for this. |
 | review, marks, report | Decide on the marks, and print them. |
 | matcher, coverage, bases | Choose a redline's base, by reading every document through a small automaton of the draft. |
 | alignment, redline | Find the runs that a draft keeps of its base, and print the changes between them. |

@@ -101,7 +101,7 @@ fn links_in(graph: Graph, from: Int, to: Int) -> RowWriter<3> {
   links
 }
 
-pub inline fn Automaton.each_repeat(self, saved: Storage, visit: fn(Repeat) fails Unreadable) {
+pub inline fn Automaton.each_repeat<E>(self, saved: Storage, visit: fn(Repeat) fails E) {
   @links.each(saved, row => visit(Repeat.of(row)))
 }
 

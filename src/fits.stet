@@ -1,7 +1,11 @@
 // Looks for one document that has all of a draft's passages, in order and without overlap.
-import ./library { Excerpt, Library, WordId }
+import ./automaton { Automaton }
+import ./branches { long_length }
+import ./library { Excerpt, Library, WordId, boundary }
+import ./occurrences { Occurrences }
 import ./passages { Passage }
 import ./review { Span }
+import ./runs
 
 // `sources` says where a document has each passage. Only the passages in `movable` could be cited
 // from elsewhere in it without adding a CUT.
@@ -9,19 +13,23 @@ pub data Fit { sources: List<Size>, movable: Span }
 
 // Returns a fit with as few CUTs as there can be, unless the passages' own sources are one already.
 // Ties go to a document that one of them is cited from, and then to the first indexed.
-pub fn improve(approved: Library, draft: [WordId], chosen: [Passage]) -> Fit? {
+pub fn improve(approved: Library, graph: Automaton, draft: [WordId], chosen: [Passage]) -> Fit? {
   // A lone passage's run has the boundaries around the draft, if any document's does.
   if chosen.size < 2 { return none }
   present = present_cuts(approved, draft, chosen)
-  if present == 0 { return none }
+  if present == 0 or present == unavoidable_cuts(approved, graph, draft, chosen) { return none }
 
   total = chosen.sum(passage => passage.length())
   candidates = List
     .filled_by(approved.document_count(), document => document)
     .filter(document => approved.span_of(document).length() >= total)
+  if candidates.is_empty() { return none }
+  listed = Listed.of(approved, graph, draft, chosen)
   cuts = approved.map_each(candidates.size, (own, i) => {
-    var search = Search { approved: own, draft, chosen, document: own.span_of(candidates[i]) }
-    search.fit().map(fit => count_cuts(draft, chosen, fit.sources, search.document))
+    document = own.span_of(candidates[i])
+    if not listed.leaves_room(chosen, document) { return none }
+    var search = Search { approved: own, draft, chosen, listed, document }
+    search.fit().map(fit => count_cuts(draft, chosen, fit.sources, document))
   })
 
   cited = Set.of(chosen.map(passage => approved.document_at(passage.source)))
@@ -31,7 +39,7 @@ pub fn improve(approved: Library, draft: [WordId], chosen: [Passage]) -> Fit? {
 
   (fewest, _, best) = try ranks.filter_map(rank => rank).min()
   if present == fewest { return none }
-  var search = Search { approved, draft, chosen, document: approved.span_of(best) }
+  var search = Search { approved, draft, chosen, listed, document: approved.span_of(best) }
   search.fit(keeps_sources: true) else search.fit()
 }
 
@@ -49,6 +57,51 @@ fn count_cuts(draft: [WordId], chosen: [Passage], sources: [Size], document: Spa
     + Int(chosen[last].end == draft.size and sources[last] + chosen[last].length() < document.end)
 }
 
+// Counts the passages at an edge of the draft that no document has at that edge.
+fn unavoidable_cuts(
+  approved: Library,
+  graph: Automaton,
+  draft: [WordId],
+  chosen: [Passage],
+) -> Int {
+  (first, last) = (chosen[0], chosen[chosen.size - 1])
+  opening: List<WordId> = [boundary] + draft[..first.end]
+  closing: List<WordId> = draft[last.start..] + [boundary]
+  Int(first.start == 0 and runs.first_place(approved, graph, opening) is none)
+    + Int(last.end == draft.size and runs.first_place(approved, graph, closing) is none)
+}
+
+// Has every place of the passages that can be found without reading the documents. `run_of` gives
+// those passages' numbers in `places`, where any with the same words share one.
+data Listed { run_of: List<Int?>, places: Occurrences }
+
+// If listing takes a step for this many of the library's words, it's as quick to read them all.
+const words_per_step = 4
+
+fn Listed.of(approved: Library, graph: Automaton, draft: [WordId], chosen: [Passage]) -> Listed {
+  firsts = approved.map_each(chosen.size, (own, i) => {
+    wording = draft[chosen[i].start..chosen[i].end]
+    if wording.size < long_length { none } else { runs.first_place(own, graph, wording) }
+  })
+
+  distinct = Set.of(firsts.filter_map(first => first))
+  places = occurrences.of(approved, graph, distinct.keys(), approved.text_size / words_per_step)
+    else return Listed { run_of: chosen.map(_ => none), places: Occurrences.empty() }
+  Listed { run_of: firsts.map(first => distinct.position(try first)), places }
+}
+
+// Says whether the document has the listed passages in order, with room for the others. That saves
+// reading most documents for those others.
+fn Listed.leaves_room(self, chosen: [Passage], document: Span) -> Bool {
+  var at = document.start
+  for i, passage in chosen {
+    if @run_of[i] is some(run) { at = @places.find(run, at, document.end) else return false }
+    at += passage.length()
+  }
+
+  at <= document.end
+}
+
 // A document is read this many words at a time.
 const chunk_words = 2048
 
@@ -57,6 +110,7 @@ type Search {
   approved: read Library,
   draft: [WordId],
   chosen: [Passage],
+  listed: read Listed,
   document: Span,
   ahead: Excerpt = Excerpt {},
 }
@@ -86,10 +140,16 @@ fn Search.fit(edit self, keeps_sources: Bool = false) -> Fit? {
   Fit { sources, movable }
 }
 
-// Returns the first place where the text's words from..to have passage `i`. This is the search of
-// Knuth, Morris and Pratt, which never goes back in the text, however repetitive that is.
+// Returns the first place where the text's words from..to have passage `i`.
 fn Search.find(edit self, i: Int, from: Int, to: Int) -> Size? {
-  wording = @draft[@chosen[i].start..@chosen[i].end]
+  match @listed.run_of[i] {
+    some(run) => @listed.places.find(run, from, to)
+    none => @read_for(@draft[@chosen[i].start..@chosen[i].end], from, to)
+  }
+}
+
+// This is the search of Knuth, Morris and Pratt, which never goes back in a repetitive text.
+fn Search.read_for(edit self, wording: [WordId], from: Int, to: Int) -> Size? {
   borders = borders_of(wording)
   var at = from, matched = 0
   while at < to {

@@ -148,7 +148,7 @@ pub fn find(
 
   prefer_same_ending(edit chosen, draft.size, found[draft.size + 1])
   prefer_shared_sources(edit chosen, approved, draft, Span { start: 0, end: chosen.size })
-  prefer_one_document(edit chosen, approved, draft)
+  prefer_one_document(edit chosen, approved, graph, draft)
   excerpts = read_excerpts(approved, chosen)
   chosen = List.filled_by(best.size, i => Passage {
     start: best[i].start,
@@ -243,8 +243,13 @@ fn prefer_same_ending(edit chosen: List<Passage>, draft_size: Size, closing: Run
 }
 
 // A document that has all of the passages in order is likely the one that the draft came from.
-fn prefer_one_document(edit chosen: List<Passage>, approved: Library, draft: [WordId]) {
-  fit = fits.improve(approved, draft, chosen) else return
+fn prefer_one_document(
+  edit chosen: List<Passage>,
+  approved: Library,
+  graph: Automaton,
+  draft: [WordId],
+) {
+  fit = fits.improve(approved, graph, draft, chosen) else return
   for i, source in fit.sources { chosen[i].source = source }
 
   // Passages that are in order only move toward each other, so they stay in order.

@@ -2,6 +2,7 @@
 import ./automaton { Automaton, State }
 import ./branches { long_length }
 import ./library { Excerpt, Library, WordId, unknown }
+import ./review { Span }
 import ./storage { Unreadable }
 
 // `source_end` is where the run first ends in the library's text. If no run that ends at a word is
@@ -49,6 +50,13 @@ pub fn longest(
   }
 
   found
+}
+
+// Returns where the library first has this wording, if it does.
+pub fn first_place(approved: Library, graph: Automaton, wording: [WordId]) -> Span? {
+  var cursor = Cursor { approved, graph, draft: wording, min_words: wording.size }
+  if not cursor.has_run(0, wording.size) { return none }
+  Span { start: cursor.run.end - wording.size, end: cursor.run.end }
 }
 
 // The run so far ends before the draft's word `at`. `ahead` has the text that follows it.

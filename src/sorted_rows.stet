@@ -96,7 +96,7 @@ pub inline fn SortedRows.around<n>(
 const groups_per_read = 256
 
 // Passes every row to `visit`, in order.
-pub inline fn SortedRows.each<n>(self, saved: Storage, visit: fn([Int; n]) fails Unreadable) {
+pub inline fn SortedRows.each<n, E>(self, saved: Storage, visit: fn([Int; n]) fails E) {
   for first in 0..@group_count() by groups_per_read {
     end = min(first + groups_per_read, @group_count())
     bytes = saved.read_rows(@groups, first, end)

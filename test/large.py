@@ -77,6 +77,12 @@ def test_contracts():
     Path("pasted.txt").write_text(" ".join(" ".join(c[20:60]) for c in rng.sample(clauses, 2_000)))
     check_citations(re.sub(r"⟦\d+ more⟧", "", run("check", "all.idx", "pasted.txt", exit_code=1)))
 
+    # Each of these clauses is in many contracts, and few of those have them all.
+    picked = [line.split()[20:60] for line in Path("approved/999.txt").read_text().splitlines()[::20]]
+    Path("picked.txt").write_text(" new ".join(map(" ".join, picked)))
+    report = run("check", "all.idx", "picked.txt", exit_code=1)
+    assert re.findall(r"^⟦\d+⟧ (.*):", report, re.MULTILINE) == ["approved/999.txt"] * 5
+
     longer = Path("approved/777.txt").read_text().split() + sum(rng.sample(clauses, 150), [])
     check_redline("all.idx", with_changes(longer, rng.sample(range(25_000), 300)), "approved/777.txt")
 
@@ -100,6 +106,20 @@ def test_repetition():
         run("index", "repeats.txt", "-o", "repeats.idx", exit_code=0)
         report = run("check", "repeats.idx", "draft.txt", exit_code=1)
         assert "⟦NEW: y⟧ ⟦WAS: x⟧" in report and report.endswith(" 1 new, 0 joins, 0 cuts⟧\n")
+
+
+def test_repetitive_sources():
+    """So would one that listed every place of each passage, to find a document with them all."""
+    os.mkdir("forms")
+    for number in range(20):
+        Path(f"forms/{number:02}.txt").write_text("a " * 200_000 + "b " * number)
+
+    run("index", "forms", "-o", "forms.idx", exit_code=0)
+    for lengths in [[8] * 20_000, range(8, 600)]:
+        Path("draft.txt").write_text("".join("a " * length + "new " for length in lengths) + "b " * 9)
+        report = run("check", "forms.idx", "draft.txt", exit_code=1)
+        assert re.findall(r"^⟦\d+⟧ (.*):", report, re.MULTILINE) == ["forms/09.txt"] * (len(lengths) + 1)
+        assert report.endswith(f" {len(lengths)} new, 0 joins, 0 cuts⟧\n")
 
 
 def test_repetitive_redlines():
@@ -131,5 +151,6 @@ def test_plain_brackets():
 
 test_contracts()
 test_repetition()
+test_repetitive_sources()
 test_repetitive_redlines()
 test_plain_brackets()
