@@ -815,3 +815,58 @@ test "the agreement that fits the whole draft is cited, and not a longer one" wi
     expect run_command("check i -", input: draft) == CommandResult { exit_code: 1, stdout }
   })
 }
+
+test "a redline doesn't call wording replaced when it's still there" with scenarios {
+  draft = """
+    Late sums owed by either party carry interest at the rate set by law.
+    If the Buyer fails to pay, costs are added at the rate set by law.
+    If the Buyer objects, it may sue.
+    This Agreement ends on the last day of May.
+
+    """
+
+  stdout = """
+    Late sums owed by either party carry interest at the rate set by law.
+    If the Buyer fails to pay, costs are added at ⟦JOIN⟧ the rate set by law.
+    ⟦FROM 1: If the Buyer⟧ ⟦NEW: objects, it may sue.⟧
+    This Agreement ends on the last day of May.
+
+    ⟦1⟧ lib/h-late.txt:1-2, 8 words
+          before it: owed by either party carry interest at
+          after it: fails to pay, costs are added
+
+    ⟦BASE: lib/h-late.txt⟧
+    ⟦45 words: 38 kept, 3 borrowed, 4 new, 0 dropped⟧
+
+    """
+
+  with_similar_terms(() => {
+    expect run_command("redline i -", input: draft) == CommandResult { exit_code: 1, stdout }
+  })
+}
+
+test "but a clause that was copied without its not keeps its warning" with scenarios {
+  draft = """
+    Each party agrees that confidential information it receives will not be disclosed to any third party without consent.
+    Each party agrees that confidential information it receives will be disclosed to any third party without consent.
+
+    """
+
+  stdout = """
+    Each party agrees that confidential information it receives will not be disclosed to any third party without consent. ⟦JOIN⟧
+    ⟦FROM 1: Each party agrees that confidential information it receives will⟧ ⟦JOIN, dropped: not⟧ ⟦FROM 2: be disclosed to any third party without consent.⟧
+
+    ⟦1⟧ lib/j-nda.txt:1, 9 words
+          after it: not be disclosed to any third
+    ⟦2⟧ lib/j-nda.txt:1, 8 words
+          before it: confidential information it receives will not
+
+    ⟦BASE: lib/j-nda.txt⟧
+    ⟦35 words: 18 kept, 17 borrowed, 0 new, 0 dropped⟧
+
+    """
+
+  with_similar_terms(() => {
+    expect run_command("redline i -", input: draft) == CommandResult { exit_code: 1, stdout }
+  })
+}
