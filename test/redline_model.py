@@ -1,5 +1,5 @@
 #!/usr/bin/env python3
-"""Compares whole redlines with a slow model, which has only the documents and a check's report."""
+"""Compares whole redlines with a slow model, which has only the documents and checks' reports."""
 import itertools
 import os
 import random
@@ -64,6 +64,19 @@ def read_check(report):
     return passages, gap_marks, re.findall(r"⟦\d+⟧ (.*\n(?: .*\n)*)", rest)
 
 
+def cited_places(draft, min_words):
+    """Returns each passage's document and its words there, from copies with a word on each line."""
+    _, report = run("check", "lines.idx", "-", "-m", str(min_words), draft=draft)
+    cited = re.findall(r"^⟦\d+⟧ lines/(.*):(\d+)-?(\d*),", report, re.MULTILINE)
+    return [(name, range(int(first) - 1, int(last or first))) for name, first, last in cited]
+
+
+def is_still_there(before, after, base_name, kept):
+    """Says whether the words between two passages' sources are the base's, and all kept."""
+    between = range(before[1].stop, after[1].start)
+    return before[0] == after[0] == base_name and set(between) <= set(kept.values())
+
+
 def dropped_marks(document, kept, word_count):
     """Yields each dropped stretch's place in the draft, and its mark."""
     base = document.split()
@@ -103,7 +116,13 @@ def model(documents, draft, min_words, against):
     numbers = {passage: number for number, passage in enumerate(sorted(set(borrowed)), 1)}
     labels = [None if i in kept else "NEW" if passage is None else f"FROM {numbers[passage]}"
               for i, passage in enumerate(passages)]
-    between = [(place, mark) for place, gap, mark in gap_marks if {gap - 1, gap} & set(numbers)]
+    cited, between = cited_places(draft, min_words), []
+    for place, gap, mark in gap_marks:
+        beside = len({gap - 1, gap} & set(numbers))
+        if beside == 1 and ":" in mark and is_still_there(cited[gap - 1], cited[gap], name, kept):
+            between += [(place, "⟦JOIN⟧")] if mark.startswith("⟦JOIN") else []
+        elif beside:
+            between.append((place, mark))
     between += dropped_marks(documents[name], kept.items(), len(words))
 
     text = lay_out(draft, labels, between) + "\n\n"
@@ -122,11 +141,13 @@ def edited(words, stock):
     words = list(words)
     for _ in range(rng.randrange(5)):
         at = rng.randint(0, len(words))
-        replacement = rng.choice([[], ["new"], any_words(3), rng.choice(stock)])
+        echo = words[rng.randint(0, at) :][: rng.randint(1, 9)]
+        replacement = rng.choice([[], ["new"], any_words(3), rng.choice(stock), echo + ["new"], echo])
         words[at : at + rng.choice([0, 1, 1, 9])] = replacement
     return "".join(rng.choice([" ", " ", " ", "\t ", "\n", "\r\n\n"]) + word for word in words)
 
 
+os.makedirs("lines", exist_ok=True)
 for _ in range(int(sys.argv[1]) if sys.argv[1:] else 40):
     stock = [any_words(20) for _ in range(5)]
     documents = {
@@ -135,7 +156,9 @@ for _ in range(int(sys.argv[1]) if sys.argv[1:] else 40):
     }
     for name, text in documents.items():
         Path(name).write_bytes(text.encode())
+        Path("lines", name).write_text("\n".join(text.split()))
     assert run("index", *documents, "-o", "all.idx") == (0, "")
+    assert run("index", "lines", "-o", "lines.idx") == (0, "")
 
     for original in list(documents.values()) * 2:
         draft = edited(original.split(), stock) or "a"
