@@ -77,7 +77,9 @@
 - A short run that begins both texts, or ends both, is kept even if a longer one in the middle is
   too short.
 - A numbered passage is listed whole, as a check lists it, though some of its words may be kept.
-- A WAS beside a numbered passage stays even if the wording that it follows is kept.
+- A WAS is left out, and a JOIN quotes nothing, where its words are cited from the base, all are kept
+  there, and only one of the two passages beside it is numbered. Any other WAS beside a numbered
+  passage stays, even if the wording that it follows is kept.
 - At one place, the inserted words come first, then any JOIN, WAS or CUT, and then the DROPPED.
 
 ### With plain brackets

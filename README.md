@@ -68,7 +68,7 @@ its base. The words that it kept are unmarked. This one ends:
 | `⟦NEW: …⟧` | These words were inserted, and a check calls them new. |
 | `⟦FROM 1: …⟧` | These words were inserted, and are borrowed: they're in a familiar passage, which source 1 cites. |
 | `⟦DROPPED, lines 3-5: …⟧` | The base has these words here, on those lines of its own. They're always quoted in full. |
-| `⟦JOIN⟧`, `⟦WAS: …⟧`, `⟦CUT⟧` | As in a check, but only beside a passage with a borrowed word. They're about that passage's source, which needn't be the base. |
+| `⟦JOIN⟧`, `⟦WAS: …⟧`, `⟦CUT⟧` | As in a check, but only beside a passage with a borrowed word. They're about that passage's source, which needn't be the base. If a WAS or a JOIN would quote only kept words of the base, it does so just between two such passages, as in a clause that was copied without its "not". |
 
 **A viewer may reorder the marks in right-to-left text,** such as Hebrew or Arabic, so that a mark
 seems to stand around or beside other words than it does.
@@ -208,7 +208,7 @@ Besides what's named above:
 - At a join, each source is quoted as far as its first word that differs from the draft (rule 10).
 - If a document has all of a draft's passages in order, one is cited for them all, with the fewest CUTs.
 - The automaton and the longest runs agree with slow, plain versions.
-- Whole redlines agree with a slow model, which has only the documents and a check's report.
+- Whole redlines agree with a slow model, which has only the documents and checks' reports.
   Repetitive texts of half a million words don't make one hang.
 - Reports with plain brackets agree with a slow model, on drafts, documents and names that are full
   of brackets. Reading their marks from left to right gives the usual report back.

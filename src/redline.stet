@@ -149,7 +149,7 @@ pub fn of(
 
   placed = in_order(
     inserted,
-    gap_marks(known.approved, reviewed, is_inserted, draft, draft_words),
+    gap_marks(known.approved, reviewed, base, changes, is_inserted, draft, draft_words),
     dropped_marks(known.approved, base, changes),
   )
 
@@ -235,6 +235,8 @@ fn insertion_marks(origins: [Origin], draft: Str, draft_words: [Word]) -> List<M
 fn gap_marks(
   approved: Library,
   reviewed: Review,
+  base: Base,
+  changes: [Change],
   is_inserted: [Bool],
   draft: Str,
   draft_words: [Word],
@@ -246,16 +248,33 @@ fn gap_marks(
   }
 
   is_numbered = reviewed.familiar.map(passage => lends_a_word(passage, is_inserted))
+  dropped = changes.map(change => change.dropped).filter(stretch => stretch.length() > 0)
   var placed = List<Mark>()
   for i, gap in reviewed.gaps {
-    if is_numbered.get(i - 1) == true or is_numbered.get(i) == true {
-      quote = gap.dropped().map(span => report.abridge(approved, span))
+    (before, after) = (is_numbered.get(i - 1) == true, is_numbered.get(i) == true)
+    if before or after {
+      // Between two numbered passages, a copy lacks these words even if the original has them.
+      quote = if gap.dropped() is some(span)
+          and ((before and after) or not is_kept(span, base, dropped)) {
+        some(report.abridge(approved, span))
+      } else {
+        none
+      }
+
       all = marks.at_gap(reviewed, i, quote, draft, draft_words)
       placed.append(all.filter(mark => mark.kind is :join(_) | :was(_) | :cut))
     }
   }
 
   placed
+}
+
+// Says whether these words of the library's text are the base's, and none of them is dropped.
+fn is_kept(span: Span, base: Base, dropped: [Span]) -> Bool {
+  (start, end) = (span.start - base.start, span.end - base.start)
+  if start < 0 or end > base.words.size { return false }
+  next = dropped.partition_point(stretch => stretch.end <= start)
+  next == dropped.size or dropped[next].start >= end
 }
 
 fn dropped_marks(approved: Library, base: Base, changes: [Change]) -> List<Mark> {

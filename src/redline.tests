@@ -54,6 +54,17 @@ test "a WAS stays in its place, even after a word that's kept" {
     == "⟦FROM 1: they may ask⟧ for 6 ⟦WAS: 5⟧ copies ⟦FROM 2: of any book at no cost⟧"
 }
 
+test "it's left out only if all of its words are kept, and are cited from the base" {
+  draft = "a b c d e f g h a b c x i j k"
+  expect text_for("a b c d e f g h i j k", draft).lines()[0]
+    == "a b c d e f g h ⟦JOIN⟧ ⟦FROM 1: a b c⟧ ⟦NEW: x⟧ i j k"
+  expect text_for("a b c d e f g h not i j k", draft).contains("⟦WAS: d e f g h not⟧")
+
+  twins = helpers.numbered([("first", "a b c d e f g h i j k"), ("base", "a b c d e f g h i j k")])
+  made = of(Index.new(twins), draft, 3, "base") else panic("the draft has no words")
+  expect made.text.contains("⟦WAS: d e f g h⟧")
+}
+
 test "a dropped stretch is quoted in full, however long" {
   numbers = List.filled_by(1200, i => "{i}")
   expect text_for(numbers.join("\n"), "0") == """
