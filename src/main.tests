@@ -870,3 +870,26 @@ test "but a clause that was copied without its not keeps its warning" with scena
     expect run_command("redline i -", input: draft) == CommandResult { exit_code: 1, stdout }
   })
 }
+
+test "digits with only a hair space between them don't pass as two numbers" with scenarios {
+  draft = """
+    The fee for the Goods is set out in Schedules 1\u{200a}2 and 3 and is to be paid at [Address]
+
+    """
+
+  stdout = """
+    The fee for the Goods is set out in Schedules⟦1⟧ ⟦NEW: 1⟦U+200A⟧2⟧ ⟦WAS: 1 2⟧ and 3 and is to be paid at [Address]⟦2⟧
+
+    ⟦1⟧ lib/i-fee [v2]:1, 10 words
+          after it: 1 2 and 3 and is
+    ⟦2⟧ lib/i-fee [v2]:1, 9 words
+          before it: set out in Schedules 1 2
+
+    ⟦20 words: 1 new, 0 joins, 0 cuts⟧
+
+    """
+
+  with_similar_terms(() => {
+    expect run_command("check i -", input: draft) == CommandResult { exit_code: 1, stdout }
+  })
+}
