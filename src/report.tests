@@ -285,3 +285,25 @@ test "at a join, each source is quoted as far as its first word that differs" (s
     }
   }
 }
+
+// A reader takes each of these for a space or a new line.
+fn is_seen_as_a_gap(char: Char) -> Bool {
+  char is '\t'..='\r' | ' ' | '\u{85}' | '\u{a0}' | '\u{2000}'..='\u{2009}' | '\u{2028}'
+    | '\u{2029}' | '\u{202f}' | '\u{205f}' | '\u{3000}'
+}
+
+test "only a gap that's seen can pass for a space, and any other white space is spelled out" {
+  spaced = helpers.index_of(["1 2"])
+  for code in 0..0x3100 {
+    char = try Char.of(u32(code))
+    checked = of(spaced, "1{char}2", 1) else panic("the draft has no words")
+    expect checked.reviewed.is_unmarked() == is_seen_as_a_gap(char)
+    if not char.is_space() { continue }
+
+    // The same goes for an approved document.
+    reverse_check =
+      of(helpers.index_of(["1{char}2"]), "1 2", 1) else panic("the draft has no words")
+    expect reverse_check.reviewed.is_unmarked() == is_seen_as_a_gap(char)
+    expect checked.text.contains("1{code_point(char)}2") != is_seen_as_a_gap(char)
+  }
+}
