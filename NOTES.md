@@ -33,6 +33,8 @@
 - A passage is long enough at eight words, unless the reviewer chooses another number.
 - A word is whatever stands between white space, with its case and punctuation. So a curly quote
   isn't a straight one, and text that's written without spaces matches only in whole stretches.
+- A hair space (U+200A) or an Ogham space (U+1680) isn't white space. It's part of a word, and is
+  spelled out. A document with either, in an index from before this rule, has to be indexed again.
 - A word is quoted in full, however long it is.
 - A new index may be read by whoever the umask allows, even if the contracts are more private. One
   that's replaced keeps its permissions.
@@ -86,4 +88,4 @@
 - A square bracket in a draft, a document or a name is spelled out just if it would touch another
   that faces the same way, be that the text's, a mark's or a spelled-out character's.
 - The full-width `［` and `］` count as square brackets. Two brackets touch if there's nothing between
-  them but colors, combining marks, and spaces that are thinner than an ordinary one.
+  them but colors, combining marks, and thin spaces that aren't spelled out.

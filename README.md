@@ -110,7 +110,10 @@ It keeps the longest run that the draft and the base share, and then does the sa
 and after it. A run needs three words, unless it begins both texts or ends both. So a clause that
 was moved is dropped in one place and inserted in another.
 
-A word is whatever stands between white space. Case and punctuation count, and layout doesn't.
+A word is whatever stands between white space. Case and punctuation count, and layout doesn't. A hair
+space (U+200A) can't be seen, and the Ogham space (U+1680) is often drawn as a dash, so those two are
+part of a word, and are spelled out. An older index may have split a word at one, so if an approved
+document has either and doesn't match itself, index it again.
 
 ## How it works
 | In src/ | Its job |

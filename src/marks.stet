@@ -255,8 +255,8 @@ fn shown(draft: Str, start: Int, end: Int) -> Text {
 
 const plain_ascii = ascii_set_where(c => c is ' '..='~' | '\n' | '\t')
 
-// Spells out the characters that are invisible, that a terminal would obey, or that look like a
-// mark's brackets. White space that would move the cursor oddly becomes a plain space.
+// Spells out the characters that are invisible or false spaces, that a terminal would obey, or that
+// look like a mark's brackets. White space that would move the cursor oddly becomes a plain space.
 pub fn escape(text: Str) -> Text {
   var escaped = "", at = 0
   loop {
@@ -266,7 +266,10 @@ pub fn escape(text: Str) -> Text {
     at = end + size
     if char.is_space() and char.is_unsafe_to_print() {
       escaped.push(' ')
-    } else if is_invisible(char) or char.is_unsafe_to_print() or could_fake_a_mark(char) {
+    } else if is_invisible(char)
+        or words.is_false_space(char)
+        or char.is_unsafe_to_print()
+        or could_fake_a_mark(char) {
       escaped.add(code_point(char))
     } else {
       escaped.push_char(char)

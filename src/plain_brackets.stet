@@ -137,6 +137,6 @@ fn find(report: Str) -> List<Bracket> {
 }
 
 fn leaves_no_gap(char: Char) -> Bool {
-  is_thin_space = char is '\u{2006}' | '\u{2009}' | '\u{200a}' | '\u{202f}' | '\u{205f}'
+  is_thin_space = char is '\u{2006}' | '\u{2009}' | '\u{202f}' | '\u{205f}'
   is_thin_space or unicode.category(char) is :nonspacing_mark | :enclosing_mark
 }

@@ -27,8 +27,8 @@ test "nor one that would run into a bracket that's spelled out" {
 
 test "nor brackets that only look doubled" {
   expect rewrite("［[1］］") == "[[U+FF3B]][[U+005B]]1[[U+FF3D]][[U+FF3D]]"
-  expect rewrite("[\u{200a}[1]\u{307}]")
-    == "[[U+005B]]\u{200a}[[U+005B]]1[[U+005D]]\u{307}[[U+005D]]"
+  expect rewrite("[\u{2009}[1]\u{307}]")
+    == "[[U+005B]]\u{2009}[[U+005B]]1[[U+005D]]\u{307}[[U+005D]]"
 }
 
 // Takes each [[ and ]] for a mark's from left to right, as a reader would.

@@ -79,9 +79,13 @@ pub simd fn split(text: Str) -> List<Word> {
   found
 }
 
+// Unicode calls these white space, but they're part of a word. A hair space is too thin to see, and
+// many fonts draw the Ogham space as a dash.
+pub fn is_false_space(char: Char) -> Bool { char is '\u{200a}' | '\u{1680}' }
+
 // Returns a bit for each byte of the white space character that starts here, if one does.
 fn wide_space_bits(bytes: [u8], at: Size) -> u64 {
-  if bytes.decode_char(at) is some((char, size)) and char.is_space() {
+  if bytes.decode_char(at) is some((char, size)) and char.is_space() and not is_false_space(char) {
     (u64(1) << size) - 1
   } else {
     0

@@ -9,7 +9,7 @@ from pathlib import Path
 
 rng = random.Random(1)
 COLOR = "\x1b\\[[0-9;]*m"
-NO_GAP = f"(?:{COLOR}|[\u200a\u0307])*"
+NO_GAP = f"(?:{COLOR}|[\u2009\u0307])*"
 RUN = f"[⟦\\[［](?:{NO_GAP}[⟦\\[［])+|[⟧\\]］](?:{NO_GAP}[⟧\\]］])+"
 
 
@@ -37,7 +37,7 @@ def read_back(plain):
 
 
 def any_word():
-    pieces = [*"[[[]]]am1é［］⟦⟧\u200b\u0307\x1b", "]\u200a]", "[\u200a[", "[[CUT]]", "U+005B"]
+    pieces = [*"[[[]]]am1é［］⟦⟧\u200a\u200b\u0307\x1b", "]\u2009]", "[\u2009[", "[[CUT]]", "U+005B"]
     return "".join(rng.choices(pieces, k=rng.randint(1, 4)))
 
 
@@ -46,7 +46,7 @@ def edited(words):
     for _ in range(rng.randrange(4)):
         at = rng.randint(0, len(words))
         words[at : at + rng.randrange(3)] = [any_word() for _ in range(rng.randrange(3))]
-    return "".join(word + rng.choice("    \n\u200a") for word in words)
+    return "".join(word + rng.choice("    \n\u2009") for word in words)
 
 
 for _ in range(int(sys.argv[1]) if sys.argv[1:] else 30):
