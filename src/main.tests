@@ -893,3 +893,23 @@ test "digits with only a hair space between them don't pass as two numbers" with
     expect run_command("check i -", input: draft) == CommandResult { exit_code: 1, stdout }
   })
 }
+
+test "with plain brackets, a placeholder or a name can end with its own bracket" with scenarios {
+  draft = """
+    The fee for the Goods is set out in Schedules 1 2 and 3 and is to be paid at [Site]
+
+    """
+
+  stdout = """
+    The fee for the Goods is set out in Schedules 1 2 and 3 and is to be paid at [[NEW: [Site] ]] [[DROPPED, line 1: [Address] ]]
+
+    [[BASE: lib/i-fee [v2] ]]
+    [[21 words: 20 kept, 0 borrowed, 1 new, 1 dropped]]
+
+    """
+
+  with_similar_terms(() => {
+    expect run_command("redline i - --plain-brackets --against 'lib/i-fee [v2]'", input: draft)
+      == CommandResult { exit_code: 1, stdout }
+  })
+}
