@@ -85,6 +85,13 @@ pub proof fn none_is_spelled_needlessly(brackets: [Bracket], i: Int) {
   }
 }
 
+// The end of a mark doesn't change how any bracket before it is printed. So a placeholder or a name
+// that ends a mark reads as it does by itself.
+pub proof fn none_is_spelled_for_a_marks_end(brackets: [Bracket], i: Int, end: Int) {
+  require 0 <= i < end < brackets.size, brackets[end].char == '⟧'
+  claim is_spelled_out(brackets, i) == is_spelled_out(brackets[..end], i)
+}
+
 fn is_spelled_out(brackets: [Bracket], i: Int) -> Bool {
   if brackets[i].is_of_a_mark() { return false }
   if is_doubled(brackets, i) { return true }
