@@ -1,11 +1,7 @@
 # Notes
 
 ## Open questions about the spec
-- **With `--plain-brackets`, what becomes of a text's own `[[` or `]]`?** The ticket leaves the rest
-  of a report as it is, but then a draft that says `[[1]]` would fake a citation, which rule 5
-  forbids. So those brackets are spelled out. So is a single one that would run into a mark's, and
-  new wording that ends with `[Name]` is printed as `[[NEW: [Name[[U+005D]]]]`. `[[NEW: [Name]]]`
-  would be easier to read, but its first `]]` would end the mark early.
+None.
 
 ## Rules that must always hold
 1. Nothing is called familiar unless it's long enough, and stands word for word in one approved
@@ -87,5 +83,7 @@
 ### With plain brackets
 - A square bracket in a draft, a document or a name is spelled out just if it would touch another
   that faces the same way, be that the text's, a mark's or a spelled-out character's.
+- The `]]` that ends a mark or the BASE line doesn't count. If a `]` or `］` that isn't spelled out
+  would touch it, one space goes before that `]]`. So `[]` there is printed as `[] ]]`.
 - The full-width `［` and `］` count as square brackets. Two brackets touch if there's nothing between
   them but colors, combining marks, and thin spaces that aren't spelled out.

@@ -80,7 +80,8 @@ Many fonts have no ⟦ or ⟧. With `--plain-brackets`, a whole report has `[[` 
 
 So that a text can't fake one of these marks, its own square brackets are spelled out where they're
 doubled, or would run into a mark's: `[` as `[[U+005B]]`, and `]` as `[[U+005D]]`. So `[Name]` stays
-as it is, except at the very end of a mark, as in `[[NEW: to [Name[[U+005D]]]]`.
+as it is. At the very end of a mark, a space keeps it apart, as in `[[NEW: to [Name] ]]`. That space
+isn't part of the wording, or of a name after BASE.
 
 ## Commands
 `unfamiliar index APPROVED... -o INDEX` reads UTF-8 text files, and folders of them. The index is a
@@ -182,8 +183,8 @@ These limits apply to all that's proved of a check or a redline:
 ### Proved of plain brackets
 | Rule | What's proved | Where the proof stops |
 |-|-|-|
-| 9 | The option prints the finished report, whole and in order, with only brackets rewritten. Rewriting them doesn't affect the exit code. | What a spelled-out bracket is printed as is only tested. |
-| 5 | Each ⟦ or ⟧ that's found becomes `[[` or `]]`. A text's own square bracket is spelled out if it would touch another that faces the same way, and otherwise it stays. | Finding all of the brackets, and which of them touch, is only tested. So it isn't proved that a text can't fake a mark. |
+| 9 | The option prints the finished report, whole and in order, with only brackets rewritten, and a space added only between a text's bracket and the end of its mark. Rewriting them doesn't affect the exit code. | What a spelled-out bracket is printed as is only tested. |
+| 5 | Each ⟦ or ⟧ that's found becomes `[[` or `]]`. No square bracket of a text is left touching another that faces the same way. One is spelled out only if it would, and never on account of the end of its mark. | Finding all of the brackets, and which of them touch, is only tested. So it isn't proved that a text can't fake a mark. |
 
 ### Proved of indexing
 - **No contract is harmed (rule 6).** Nothing is saved anywhere but at `--out`, and no other command

@@ -652,7 +652,7 @@ test "nothing in a draft, a document or its name can fake a plain mark" with sce
     expect run_command("redline i - -m 2 --plain-brackets", input: draft).stdout == """
       pay [the] {new} [[DROPPED, line 1: {dropped}]]
 
-      [[BASE: {opening}{opening}a{closing}]]
+      [[BASE: {opening}{opening}a] ]]
       [[4 words: 2 kept, 0 borrowed, 2 new, 3 dropped]]
 
       """

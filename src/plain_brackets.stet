@@ -1,7 +1,8 @@
 // Rewrites a finished report with [[ and ]] in place of ⟦ and ⟧.
 //
 // Every ⟦ and ⟧ in a report is its own, since a text's are spelled out. A text's square brackets
-// aren't, so those that could now fake a mark or end one early are spelled out here.
+// aren't, so those that could now fake a mark or end one early are spelled out here. One that only
+// touches the end of its mark is kept apart from that by a space.
 import unicode
 import ./marks
 
@@ -20,11 +21,13 @@ spec fn rewritten(report: [u8], brackets: [Bracket], count: Int) -> [u8] {
   before = report.slice(end_of_first(brackets, count - 1), last.start) else return []
   rewritten(report, brackets, count - 1)
     + before
+    + space_before(brackets, count - 1).bytes
     + printed(last.char, is_spelled_out(brackets, count - 1)).bytes
 }
 
 pub fn rewrite(report: Str) -> Text {
-  // It's all of the report, in order, with only its brackets printed differently.
+  // It's all of the report, in order, with only its brackets printed differently, and
+  // perhaps after a space.
   spec found = find(report)
   claim result.bytes
     == rewritten(report, found, found.size) + report.bytes[end_of_first(found, found.size)..]
@@ -35,6 +38,7 @@ pub fn rewrite(report: Str) -> Text {
     invariant from == end_of_first(brackets, i) and text.bytes == rewritten(report, brackets, i)
 
     text.add(report[from..bracket.start])
+    text.add(space_before(brackets, i))
     text.add(printed(bracket.char, is_spelled_out(brackets, i)))
     from = bracket.end
   }
@@ -67,7 +71,8 @@ pub proof fn none_is_faked(brackets: [Bracket], i: Int) {
   require 0 <= i < brackets.size - 1
 
   spec are_spelled = (is_spelled_out(brackets, i), is_spelled_out(brackets, i + 1))
-  claim if run_together(brackets[i], brackets[i + 1], are_spelled) {
+  claim if run_together(brackets[i], brackets[i + 1], are_spelled)
+      and space_before(brackets, i + 1) != " " {
     (are_spelled.0 or brackets[i].char is '⟦' | '⟧')
       and (are_spelled.1 or brackets[i + 1].char is '⟦' | '⟧')
   }
@@ -92,6 +97,25 @@ pub proof fn none_is_spelled_for_a_marks_end(brackets: [Bracket], i: Int, end: I
   claim is_spelled_out(brackets, i) == is_spelled_out(brackets[..end], i)
 }
 
+// Nothing is added but a space, and only where a text's bracket would run into the end of its mark.
+pub proof fn none_is_spaced_needlessly(brackets: [Bracket], i: Int) {
+  require 0 <= i < brackets.size
+  claim if space_before(brackets, i) != "" {
+    space_before(brackets, i) == " "
+      and i > 0
+      and brackets[i].char == '⟧'
+      and brackets[i - 1].char is not '⟦' | '⟧'
+      and not is_spelled_out(brackets, i - 1)
+      and run_together(brackets[i - 1], brackets[i], (false, false))
+  }
+}
+
+fn space_before(brackets: [Bracket], i: Int) -> Str {
+  is_touched = brackets[i].char == '⟧' and touch(brackets, i - 1)
+  if not is_touched or brackets[i - 1].opens() or brackets[i - 1].is_of_a_mark() { return "" }
+  if is_spelled_out(brackets, i - 1) { "" } else { " " }
+}
+
 fn is_spelled_out(brackets: [Bracket], i: Int) -> Bool {
   if brackets[i].is_of_a_mark() { return false }
   if is_doubled(brackets, i) { return true }
@@ -101,13 +125,16 @@ fn is_spelled_out(brackets: [Bracket], i: Int) -> Bool {
   touch(brackets, min(i, faced)) and is_doubled(brackets, faced)
 }
 
-// Says whether it's a text's bracket, and touches another that faces the same way.
+// Says whether it's a text's bracket, and touches another that faces the same way, apart from a ⟧
+// after it.
 fn is_doubled(brackets: [Bracket], i: Int) -> Bool {
   not brackets[i].is_of_a_mark() and (are_a_double(brackets, i - 1) or are_a_double(brackets, i))
 }
 
 fn are_a_double(brackets: [Bracket], first: Int) -> Bool {
-  touch(brackets, first) and brackets[first].opens() == brackets[first + 1].opens()
+  touch(brackets, first)
+    and brackets[first].opens() == brackets[first + 1].opens()
+    and brackets[first + 1].char != '⟧'
 }
 
 fn touch(brackets: [Bracket], first: Int) -> Bool {

@@ -15,7 +15,6 @@ test "a text's double brackets can't fake a mark or end one" {
 }
 
 test "nor can a single one that runs into a mark's" {
-  expect rewrite("⟦NEW: [a]⟧") == "[[NEW: [a[[U+005D]]]]"
   expect rewrite("[⟦U+200B⟧]") == "[[U+005B]][[U+200B]][[U+005D]]"
   expect rewrite("a[\u{1b}[36m⟦1⟧\u{1b}[0m") == "a[[U+005B]]\u{1b}[36m[[1]]\u{1b}[0m"
 }
@@ -31,9 +30,26 @@ test "nor brackets that only look doubled" {
     == "[[U+005B]]\u{2009}[[U+005B]]1[[U+005D]]\u{307}[[U+005D]]"
 }
 
+test "one that only touches the end of its mark stays, and a space follows it" {
+  expect rewrite("⟦NEW: [a]⟧ ⟦WAS: ［b］⟧ ⟦BASE: []⟧")
+    == "[[NEW: [a] ]] [[WAS: ［b］ ]] [[BASE: [] ]]"
+  expect rewrite("⟦NEW: a]\u{307}⟧") == "[[NEW: a]\u{307} ]]"
+}
+
+test "one that's spelled out for another reason too gets no space" {
+  expect rewrite("⟦NEW: a]]⟧") == "[[NEW: a[[U+005D]][[U+005D]]]]"
+  expect rewrite("⟦NEW: ⟦U+200B⟧]⟧") == "[[NEW: [[U+200B]][[U+005D]]]]"
+  expect rewrite("⟦NEW: [[]⟧") == "[[NEW: [[U+005B]][[U+005B]][[U+005D]]]]"
+}
+
 // Takes each [[ and ]] for a mark's from left to right, as a reader would.
 fn read_back(plain: Str) -> Text {
-  plain.replace("[[", "⟦").replace("]]", "⟧").replace("⟦U+005B⟧", "[").replace("⟦U+005D⟧", "]")
+  plain
+    .replace("[[", "⟦")
+    .replace("]]", "⟧")
+    .replace("] ⟧", "]⟧")
+    .replace("⟦U+005B⟧", "[")
+    .replace("⟦U+005D⟧", "]")
 }
 
 test "a reader finds just the report's own marks, whatever stands in and around them" {

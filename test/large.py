@@ -146,7 +146,7 @@ def test_plain_brackets():
     assert report.splitlines()[0] == new
     options = ["--against", "brackets.txt", "--plain-brackets"]
     report = run("redline", "brackets.idx", "draft.txt", *options, exit_code=1)
-    assert report.splitlines()[0] == f"{new} [[DROPPED, line 1: {word[:-2]}[[U+005B]][[U+005D]]]]"
+    assert report.splitlines()[0] == f"{new} [[DROPPED, line 1: {word} ]]"
 
 
 test_contracts()

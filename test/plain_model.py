@@ -24,15 +24,19 @@ def spelled_out(brackets):
 
 
 def model(report):
-    """Spells out each square bracket that touches its like, until none does."""
+    """Spells out each square bracket that touches its like, until none does. The end of a mark
+    doesn't count, and is kept apart by a space from any bracket that's left there."""
+    report = re.sub(f"([\\]］]{NO_GAP})⟧", r"\1<end>⟧", report)
     while (safer := re.sub(RUN, lambda found: spelled_out(found[0]), report)) != report:
         report = safer
+    report = re.sub(f"(⟧{NO_GAP})<end>", r"\1", report).replace("<end>", " ")
     return report.replace("⟦", "[[").replace("⟧", "]]")
 
 
 def read_back(plain):
     """Takes each [[ and ]] for a mark's from left to right, as a reader would."""
     marked = re.sub(COLOR, "", plain).replace("[[", "⟦").replace("]]", "⟧")
+    marked = re.sub(f"([\\]］]{NO_GAP}) ⟧", r"\1⟧", marked)
     return re.sub(r"⟦U\+(005B|005D|FF3B|FF3D)⟧", lambda code: chr(int(code[1], 16)), marked)
 
 
@@ -63,3 +67,8 @@ for _ in range(int(sys.argv[1]) if sys.argv[1:] else 30):
             printed = run(*command, "--plain-brackets", draft=draft)
             assert printed == (code, model(usual), errors), (command, usual, printed)
             assert read_back(printed[1]) == re.sub(COLOR, "", usual), (command, usual, printed)
+
+        # The last command named its base, and the name that it printed means the same one.
+        base = printed[1].split("\n")[-3].removeprefix("[[BASE: ").removesuffix("]]").removesuffix(" ")
+        command[2] = base
+        assert run(*command, "--plain-brackets", draft=draft) == printed, (name, base)
