@@ -141,19 +141,12 @@ pub fn find(
   framed: List<WordId> = [boundary] + draft + [boundary]
   found = runs.longest(approved, graph, framed, min_words)
   best = covers.choose(found[1..draft.size + 1], min_words)
-  var chosen = best.map(stretch => {
-    (start, end) = (stretch.start, stretch.end)
-    Passage { start, end, source: found[end].source_end - (end - start) }
-  })
-
-  prefer_same_ending(edit chosen, draft.size, found[draft.size + 1])
-  prefer_shared_sources(edit chosen, approved, draft, Span { start: 0, end: chosen.size })
-  prefer_one_document(edit chosen, approved, graph, draft)
-  excerpts = read_excerpts(approved, chosen)
+  cited = choose_sources(approved, graph, draft, found, best)
+  excerpts = read_excerpts(approved, cited)
   chosen = List.filled_by(best.size, i => Passage {
     start: best[i].start,
     end: best[i].end,
-    source: chosen[i].source,
+    source: cited[i].source,
     excerpt: excerpts[i],
   })
 
@@ -230,6 +223,25 @@ pub fn matches_excerpt(passage: Passage, draft: [WordId], min_words: MinWords) -
   ours = draft.slice(passage.start, passage.end) else return false
   theirs = passage.excerpt.slice(passage.source, passage.source_end()) else return false
   ours.size >= min_words and ours == theirs and not theirs.has(boundary)
+}
+
+// `found` has the runs of the draft with a boundary on each side.
+fn choose_sources(
+  approved: Library,
+  graph: Automaton,
+  draft: [WordId],
+  found: [Run],
+  best: [Stretch],
+) -> List<Passage> {
+  var chosen = best.map(stretch => {
+    (start, end) = (stretch.start, stretch.end)
+    Passage { start, end, source: found[end].source_end - (end - start) }
+  })
+
+  prefer_same_ending(edit chosen, draft.size, found[draft.size + 1])
+  prefer_shared_sources(edit chosen, approved, draft, Span { start: 0, end: chosen.size })
+  prefer_one_document(edit chosen, approved, graph, draft)
+  chosen
 }
 
 // If the draft ends with a passage that a document ends with too, this cites that document.
