@@ -19,7 +19,7 @@ None.
 9. `--plain-brackets` never changes what's found: the same words are familiar, new, borrowed and
    dropped, with the same sources and counts.
 10. At a join, each source is quoted as far as its first word that differs from the draft, unless
-    its document ends first.
+    its document ends first. A redline lists only the sources of its numbered passages.
 
 ## Other rules that a user would notice
 - Two passages share a source only if one document has them side by side, which makes them one
@@ -40,9 +40,9 @@ None.
 - Passages don't overlap. If two overlapping runs can't both be long enough, the rest of one is new.
 - Where runs overlap, the join falls as late as it can while the second passage is long enough. So
   the draft may go on agreeing with the first one's source for some words after the join.
-- If any document has all of a draft's passages, in order and without overlap, they're all cited that
-  way from one such document, with as few CUTs as any of them allows. A tie goes to a document that
-  the next rule cites for one of the passages, and then to the first indexed.
+- If any document has all of a draft's passages, in order and without overlap, they're all cited
+  that way from one such document, with as few CUTs as any of them allows. A tie goes to a document
+  that the next rule cites for one of the passages, and then to the first indexed.
 - Otherwise, of several sources for a passage, the citation prefers the nearest within 64 words of a
   neighboring passage's, then one that starts or ends where the draft does, and then the first
   indexed of those that match longest.
@@ -75,9 +75,9 @@ None.
 - A short run that begins both texts, or ends both, is kept even if a longer one in the middle is
   too short.
 - A numbered passage is listed whole, as a check lists it, though some of its words may be kept.
-- A WAS is left out, and a JOIN quotes nothing, where its words are cited from the base, all are kept
-  there, and only one of the two passages beside it is numbered. Any other WAS beside a numbered
-  passage stays, even if the wording that it follows is kept.
+- A WAS is left out, and a JOIN quotes nothing, where its words are cited from the base, all are
+  kept there, and only one of the two passages beside it is numbered. Any other WAS beside a
+  numbered passage stays, even if the wording that it follows is kept.
 - At one place, the inserted words come first, then any JOIN, WAS or CUT, and then the DROPPED.
 
 ### With plain brackets

@@ -40,8 +40,8 @@ unless its document ends first.
 | `⟦CUT⟧` | The draft starts or ends partway through its source. |
 | `⟦U+200B⟧` | A character that's invisible, that a terminal would obey, or that could pass for a mark's bracket, as any bracket could that prose doesn't use. |
 
-If any document has all of the draft's passages, in order and without overlap, they're all cited from
-one such document, with as few CUTs as there can be.
+If any document has all of the draft's passages, in order and without overlap, they're all cited
+from one such document, with as few CUTs as there can be.
 
 **A check can't know which agreement a draft came from.** So a number that was changed to another
 approved one may lie inside a familiar passage, with no mark. A redline shows it. Name the agreement
@@ -111,10 +111,10 @@ It keeps the longest run that the draft and the base share, and then does the sa
 and after it. A run needs three words, unless it begins both texts or ends both. So a clause that
 was moved is dropped in one place and inserted in another.
 
-A word is whatever stands between white space. Case and punctuation count, and layout doesn't. A hair
-space (U+200A) can't be seen, and the Ogham space (U+1680) is often drawn as a dash, so those two are
-part of a word, and are spelled out. An older index may have split a word at one, so if an approved
-document has either and doesn't match itself, index it again.
+A word is whatever stands between white space. Case and punctuation count, and layout doesn't. A
+hair space (U+200A) can't be seen, and the Ogham space (U+1680) is often drawn as a dash, so those
+two are part of a word, and are spelled out. An older index may have split a word at one, so make it
+again if an approved document has either.
 
 ## How it works
 | In src/ | Its job |
@@ -146,6 +146,10 @@ system's cache. `STET_CORES` limits the cores that are used.
 
 To time the first, run `bench/make_load.py tmp/load` and `bench/time_load.py tmp/load tmp/unfamiliar`.
 
+If a draft's passages aren't first found in one document, looking for one that has them all adds
+about 25 ms on the first library. If they all have under seven words, which takes a low
+`--min-words`, the documents have to be read, and that adds about 0.2 s.
+
 Against the first library, redlining 25,000 words with 300 edits takes 0.5 s and 17 MB. Most of that
 goes to choosing the base, which grows with the library, and which `--against` skips. If all 30
 million words are one document, it takes 3 to 4 s and 730 MB, since nearly all of them are quoted.
@@ -167,7 +171,7 @@ These limits apply to all that's proved of a check or a redline:
 |-|-|-|
 | 1 | Each familiar passage is long enough, and one document of the index has its very words, spelled the same, at the cited place. The name and lines that are printed are those that the index has for that place. | The search isn't trusted: each passage and citation is **checked on every run**, and it's proved that none escapes. Decoding the table of lines is only tested. |
 | 2 | `check` exits with 0 just if there's no NEW, JOIN or CUT, and then the draft is one whole document of the index. Every word outside the passages is marked as new, and a passage at an edge of the draft is marked as cut just if its source goes on. | That an approved document does pass, if it's as long as a passage has to be, is only tested. |
-| 3 | Wherever two passages meet, a JOIN is marked. | That passages don't overlap is **checked on every run**. A JOIN needn't quote a word that was dropped there, since its passages may be cited from different documents if none has all of the draft's. |
+| 3 | Wherever two passages meet, a JOIN is marked. | That passages don't overlap is **checked on every run**. A JOIN needn't quote a word that was dropped there, since its passages may be cited from different documents. |
 | 4 | If the search misses no familiar wording, no other choice of passages leaves fewer words new, or as few in fewer passages. | That the search misses nothing is only tested. |
 | 5 | What's printed is the draft up to its last word, in order, with every mark in its place and no other, and then the sources and a summary. | These are only tested: the words that a WAS, a JOIN or a source quotes, the summary's counts, and finding where a mark's words start and end in the draft. |
 | 6 | Opening an index reads all of it, and refuses it if its checksum is wrong, as it is if any one byte has changed. A part that's read again later is used only if its own checksum is right, even if the file has been overwritten. | Damage to the file's first two lines, which name its format, is only tested. So is the standard library's way of combining checksums. Checksums catch accidents, and not forgery. |
@@ -210,7 +214,8 @@ Besides what's named above:
 - Splitting text into words and lines, on which all of the rules rest, and saving the documents'
   names and lines. One test compares whole reports with the documents themselves, and not the index.
 - At a join, each source is quoted as far as its first word that differs from the draft (rule 10).
-- If a document has all of a draft's passages in order, one is cited for them all, with the fewest CUTs.
+- If a document has all of a draft's passages in order, one is cited for them all, with the fewest
+  CUTs. Repetitive text doesn't make that search hang.
 - The automaton and the longest runs agree with slow, plain versions.
 - Whole redlines agree with a slow model, which has only the documents and checks' reports.
   Repetitive texts of half a million words don't make one hang.
