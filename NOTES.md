@@ -52,8 +52,9 @@ None.
 - A file that isn't UTF-8 stops the command. A byte-order mark at the start of a file is ignored.
 - Lines end at LF or CR LF. A form feed, a lone CR or the like is printed as a space.
 - In a folder, hidden files are left out silently, and links and special files with a message.
-- The index can't be saved inside the library, or over a file that has anything but an index in it.
-  A link counts as the place that it leads to. That's checked before indexing and again after it.
+- The index can't be saved inside the library, or over a file unless that's empty or its first line
+  is `unfamiliar index`. A link counts as the place that it leads to. That's checked before indexing
+  and again after it.
 - Damage anywhere in an index stops a check, even where the draft wouldn't have led.
 - An index whose checksums are right is still refused as damaged where a check finds that its parts
   disagree. A check doesn't look for that.
