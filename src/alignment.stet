@@ -2,7 +2,7 @@
 // have before the run, and on what both have after it.
 import ./library { WordId }
 import ./matcher { Match, Matcher, NodeId }
-import ./review { Span }
+import ./spans { Span }
 
 // The draft has the words `inserted` where the base has `dropped`. Either may be empty.
 pub data Change { inserted: Span, dropped: Span }

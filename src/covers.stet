@@ -1,11 +1,9 @@
-// Covers a draft with stretches of its runs, leaving as few words new as it can.
+// Covers a draft with spans of its runs, leaving as few words new as it can.
 part proofs/covers
 
 import ./passages { MinWords }
 import ./runs { Run }
-
-// The draft's words start..end.
-pub data Stretch { start: Size, end: Size }
+import ./spans { Span }
 
 // These words are long enough, and the runs have them, as they do each long enough front part.
 pub spec fn is_found(found: [Run], min_words: Int, start: Int, end: Int) -> Bool {
@@ -13,29 +11,27 @@ pub spec fn is_found(found: [Run], min_words: Int, start: Int, end: Int) -> Bool
     and every last in start + min_words - 1..end { found[last].length >= last + 1 - start }
 }
 
-pub spec fn is_choice(found: [Run], min_words: Int, choice: [Stretch]) -> Bool {
-  (every stretch in choice { is_found(found, min_words, stretch.start, stretch.end) })
+pub spec fn is_choice(found: [Run], min_words: Int, choice: [Span]) -> Bool {
+  (every span in choice { is_found(found, min_words, span.start, span.end) })
     and every i in 1..choice.size { choice[i - 1].end <= choice[i].start }
 }
 
-pub spec fn words_in(choice: [Stretch]) -> Int {
-  choice.sum(stretch => stretch.end - stretch.start)
-}
+pub spec fn words_in(choice: [Span]) -> Int { choice.sum(span => span.end - span.start) }
 
-// It covers more words, or as many in fewer stretches.
-pub spec fn is_better(one: [Stretch], other: [Stretch]) -> Bool {
+// It covers more words, or as many in fewer spans.
+pub spec fn is_better(one: [Span], other: [Span]) -> Bool {
   words_in(one) > words_in(other) or (words_in(one) == words_in(other) and one.size < other.size)
 }
 
-// Among equally good choices, this starts each stretch as late as it can. A join may still fall
-// before the draft parts from its source, so that the next stretch is long enough.
-pub fn choose(found: [Run], min_words: MinWords) -> List<Stretch> {
-  claim every other: List<Stretch> {
+// Among equally good choices, this starts each span as late as it can. A join may still fall
+// before the draft parts from its source, so that the next span is long enough.
+pub fn choose(found: [Run], min_words: MinWords) -> List<Span> {
+  claim every other: List<Span> {
     if is_choice(found, min_words, other) { not is_better(other, result) }
   }
 
   covers = best_covers(found, min_words)
-  var chosen = List<Stretch>(), end: Int = found.size
+  var chosen = List<Span>(), end: Int = found.size
   while end > 0 {
     invariant covers[found.size].new_words
       == covers[end].new_words + found.size - end - words_in(chosen)
@@ -45,12 +41,12 @@ pub fn choose(found: [Run], min_words: MinWords) -> List<Stretch> {
     if length == 0 {
       end -= 1
     } else {
-      chosen.push(Stretch { start: end - length, end })
+      chosen.push(Span { start: end - length, end })
       end -= length
     }
   }
 
-  prove every other: List<Stretch> {
+  prove every other: List<Span> {
     if is_choice(found, min_words, other) {
       covers[found.size].is_within(found.size - words_in(other), other.size)
     }

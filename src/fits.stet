@@ -4,8 +4,8 @@ import ./branches { long_length }
 import ./library { Excerpt, Library, WordId, boundary }
 import ./occurrences { Occurrences }
 import ./passages { Passage }
-import ./review { Span }
 import ./runs
+import ./spans { Span }
 
 // `sources` says where a document has each passage. Only the passages in `movable` could be cited
 // from elsewhere in it without adding a CUT.

@@ -2,9 +2,9 @@
 import cores
 import ./numbers { Numbers }
 import ./packed_text
-import ./review { Span }
 import ./saved_text { SavedText }
 import ./sorted_rows { SortedRows }
+import ./spans { Span }
 import ./storage { Snapshot, Storage, Unreadable }
 import ./vocabulary { Vocabulary }
 import ./words { Word }

@@ -3,7 +3,8 @@
 // All that's added to the draft is in ⟦ ⟧. A text's own brackets of that kind are escaped, so it
 // can't fake a mark or end one early.
 import unicode
-import ./review { Review, Span }
+import ./review { Review }
+import ./spans { Span }
 import ./words { Word }
 
 // A mark around the draft's words start..end. Only a new or a borrowed one has any, and the rest

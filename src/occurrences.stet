@@ -6,7 +6,7 @@
 import ./automaton { Automaton, Repeat }
 import ./branches { long_length }
 import ./library { Library }
-import ./review { Span }
+import ./spans { Span }
 import ./storage { Unreadable }
 
 // The run that's numbered `run` ends here.

@@ -1,10 +1,10 @@
 // Chooses a draft's familiar passages from among its runs, which may overlap.
 import ./automaton { Automaton }
-import ./covers { Stretch }
+import ./covers
 import ./fits
 import ./library { Excerpt, Library, WordId, boundary, unknown }
-import ./review { Span }
 import ./runs { Run }
+import ./spans { Span }
 import ./storage { Unreadable }
 
 pub type MinWords = Int where it >= 1, "has to be at least 1"
@@ -35,8 +35,8 @@ pub spec fn is_familiar(
     }
 }
 
-pub spec fn stretches(passages: [Passage]) -> [Stretch] {
-  passages.map(passage => Stretch { start: passage.start, end: passage.end })
+pub spec fn spans_of(passages: [Passage]) -> [Span] {
+  passages.map(passage => Span { start: passage.start, end: passage.end })
 }
 
 spec fn are_allowed(
@@ -60,7 +60,7 @@ pub spec fn are_best(
 
   every other: List<Passage> {
     if are_allowed(other, approved, draft, min_words) {
-      not covers.is_better(stretches(other), stretches(chosen))
+      not covers.is_better(spans_of(other), spans_of(chosen))
     }
   }
 }
@@ -93,7 +93,7 @@ proof fn allowed_passages_are_a_choice(
   require are_allowed(other, approved, draft, min_words),
     has_every_run(found, approved, draft, min_words)
   require min_words >= 1, draft.size < found.size
-  claim covers.is_choice(found[1..draft.size + 1], min_words, stretches(other))
+  claim covers.is_choice(found[1..draft.size + 1], min_words, spans_of(other))
 
   prove every passage in other {
     covers.is_found(found[1..draft.size + 1], min_words, passage.start, passage.end)
@@ -150,13 +150,13 @@ pub fn find(
     excerpt: excerpts[i],
   })
 
-  prove stretches(chosen) == best
+  prove spans_of(chosen) == best
   prove if has_every_run(found, approved, draft, min_words) {
     are_best(chosen, approved, draft, min_words)
   } by {
     prove every other: List<Passage> {
       if are_allowed(other, approved, draft, min_words) {
-        not covers.is_better(stretches(other), best)
+        not covers.is_better(spans_of(other), best)
       }
     } by {
       allowed_passages_are_a_choice(other, found, approved, draft, min_words)
@@ -231,10 +231,10 @@ fn choose_sources(
   graph: Automaton,
   draft: [WordId],
   found: [Run],
-  best: [Stretch],
+  best: [Span],
 ) -> List<Passage> {
-  var chosen = best.map(stretch => {
-    (start, end) = (stretch.start, stretch.end)
+  var chosen = best.map(span => {
+    (start, end) = (span.start, span.end)
     Passage { start, end, source: found[end].source_end - (end - start) }
   })
 

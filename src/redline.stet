@@ -6,7 +6,8 @@ import ./library { Library, WordId }
 import ./marks { Kind, Mark }
 import ./passages { MinWords, Passage }
 import ./report { Source }
-import ./review { Review, Span }
+import ./review { Review }
+import ./spans { Span }
 import ./storage
 import ./words { Word }
 

@@ -3,7 +3,8 @@ import ./index { Index }
 import ./library { Citation, Excerpt, Library, WordId, boundary }
 import ./marks { code_point, escape }
 import ./passages { MinWords, Passage, context_words }
-import ./review { Review, Span }
+import ./review { Review }
+import ./spans { Span }
 import ./storage
 import ./words
 

@@ -2,11 +2,7 @@
 import ./automaton { Automaton }
 import ./library { Library, WordId, boundary }
 import ./passages { MinWords, Passage }
-
-// The words start..end of a draft, or of the library's text.
-pub data Span { start: Int, end: Int }
-
-pub fn Span.length(self) -> Int { @end - @start }
+import ./spans { Span }
 
 // What stands between two passages, or between a passage and an edge of the draft. If both passages
 // are cited from one document, in order, `dropped` has any words that it has between them.

@@ -2,7 +2,7 @@
 import ./automaton { Automaton, State }
 import ./branches { long_length }
 import ./library { Excerpt, Library, WordId, unknown }
-import ./review { Span }
+import ./spans { Span }
 import ./storage { Unreadable }
 
 // `source_end` is where the run first ends in the library's text. If no run that ends at a word is

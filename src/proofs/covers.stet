@@ -56,7 +56,7 @@ proof fn no_choice_beats_cover(
   found: [Run],
   min_words: Int,
   covers: [Cover],
-  choice: [Stretch],
+  choice: [Span],
   end: Int,
 ) {
   require are_best(found, min_words, covers),
