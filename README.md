@@ -126,6 +126,7 @@ again if an approved document has either.
 | automaton, branches | Hold it. A chain without branches refers to the text, and nodes that first end at one place share their edges. |
 | runs | Find the longest familiar run that ends at each word of a draft, in one pass. |
 | covers, passages | Choose passages that don't overlap, with the fewest new words and then the fewest passages. |
+| source_choice, neighbors | Choose where each passage is cited from. The order of preference is at the top of source_choice.stet. |
 | fits, occurrences | Find a document that has all of those passages, in order. The suffix links give every place of a passage of seven words or more, so documents are seldom read for this. |
 | review, marks, report | Decide on the marks, and print them. |
 | matcher, coverage, bases | Choose a redline's base, by reading every document through a small automaton of the draft. |

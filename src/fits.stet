@@ -3,7 +3,6 @@ import ./automaton { Automaton }
 import ./branches { long_length }
 import ./library { Excerpt, Library, WordId, boundary }
 import ./occurrences { Occurrences }
-import ./passages { Passage }
 import ./runs
 import ./spans { Span }
 
@@ -11,60 +10,64 @@ import ./spans { Span }
 // from elsewhere in it without adding a CUT.
 pub data Fit { sources: List<Size>, movable: Span }
 
-// Returns a fit with as few CUTs as there can be, unless the passages' own sources are one already.
-// Ties go to a document that one of them is cited from, and then to the first indexed.
-pub fn improve(approved: Library, graph: Automaton, draft: [WordId], chosen: [Passage]) -> Fit? {
+// Returns a fit with as few CUTs as there can be, unless the passages' `sources` are one already.
+// Ties go to a document that has one of those sources, and then to the first indexed.
+pub fn improve(
+  approved: Library,
+  graph: Automaton,
+  draft: [WordId],
+  passages: [Span],
+  sources: [Size],
+) -> Fit? {
   // A lone passage's run has the boundaries around the draft, if any document's does.
-  if chosen.size < 2 { return none }
-  present = present_cuts(approved, draft, chosen)
-  if present == 0 or present == unavoidable_cuts(approved, graph, draft, chosen) { return none }
+  if passages.size < 2 { return none }
+  present = present_cuts(approved, draft, passages, sources)
+  if present == 0 or present == unavoidable_cuts(approved, graph, draft, passages) { return none }
 
-  total = chosen.sum(passage => passage.length())
+  total = passages.sum(passage => passage.length())
   candidates = List
     .filled_by(approved.document_count(), document => document)
     .filter(document => approved.span_of(document).length() >= total)
   if candidates.is_empty() { return none }
-  listed = Listed.of(approved, graph, draft, chosen)
+  listed = Listed.of(approved, graph, draft, passages)
   cuts = approved.map_each(candidates.size, (own, i) => {
     document = own.span_of(candidates[i])
-    if not listed.leaves_room(chosen, document) { return none }
-    var search = Search { approved: own, draft, chosen, listed, document }
-    search.fit().map(fit => count_cuts(draft, chosen, fit.sources, document))
+    if not listed.leaves_room(passages, document) { return none }
+    var search = Search { approved: own, draft, passages, listed, document }
+    search.fit().map(fit => count_cuts(draft, passages, fit.sources, document))
   })
 
-  cited = Set.of(chosen.map(passage => approved.document_at(passage.source)))
+  cited = Set.of(sources.map(source => approved.document_at(source)))
   ranks = List.filled_by(cuts.size, i => {
     cuts[i].map(count => (count, not cited.has(candidates[i]), candidates[i]))
   })
 
   (fewest, _, best) = try ranks.filter_map(rank => rank).min()
   if present == fewest { return none }
-  var search = Search { approved, draft, chosen, listed, document: approved.span_of(best) }
-  search.fit(keeps_sources: true) else search.fit()
+  var search = Search { approved, draft, passages, listed, document: approved.span_of(best) }
+  search.fit(kept: sources) else search.fit()
 }
 
 // Returns none unless the passages are cited from one document, in order and without overlap.
-fn present_cuts(approved: Library, draft: [WordId], chosen: [Passage]) -> Int? {
-  document = approved.span_of(approved.document_at(chosen[0].source))
-  is_in_order = every i in 1..chosen.size { chosen[i - 1].source_end() <= chosen[i].source }
-  if not is_in_order or chosen[chosen.size - 1].source_end() > document.end { return none }
-  count_cuts(draft, chosen, chosen.map(passage => passage.source), document)
+fn present_cuts(approved: Library, draft: [WordId], passages: [Span], sources: [Size]) -> Int? {
+  document = approved.span_of(approved.document_at(sources[0]))
+  is_in_order = every i, passage in passages {
+    sources[i] + passage.length() <= (sources.get(i + 1) else document.end)
+  }
+
+  if is_in_order { count_cuts(draft, passages, sources, document) } else { none }
 }
 
-fn count_cuts(draft: [WordId], chosen: [Passage], sources: [Size], document: Span) -> Int {
-  last = chosen.size - 1
-  Int(chosen[0].start == 0 and sources[0] > document.start)
-    + Int(chosen[last].end == draft.size and sources[last] + chosen[last].length() < document.end)
+fn count_cuts(draft: [WordId], passages: [Span], sources: [Size], document: Span) -> Int {
+  last = passages.size - 1
+  Int(passages[0].start == 0 and sources[0] > document.start) + Int(
+    passages[last].end == draft.size and sources[last] + passages[last].length() < document.end
+  )
 }
 
 // Counts the passages at an edge of the draft that no document has at that edge.
-fn unavoidable_cuts(
-  approved: Library,
-  graph: Automaton,
-  draft: [WordId],
-  chosen: [Passage],
-) -> Int {
-  (first, last) = (chosen[0], chosen[chosen.size - 1])
+fn unavoidable_cuts(approved: Library, graph: Automaton, draft: [WordId], passages: [Span]) -> Int {
+  (first, last) = (passages[0], passages[passages.size - 1])
   opening: List<WordId> = [boundary] + draft[..first.end]
   closing: List<WordId> = draft[last.start..] + [boundary]
   Int(first.start == 0 and runs.first_place(approved, graph, opening) is none)
@@ -78,23 +81,23 @@ data Listed { run_of: List<Int?>, places: Occurrences }
 // If listing takes a step for this many of the library's words, it's as quick to read them all.
 const words_per_step = 4
 
-fn Listed.of(approved: Library, graph: Automaton, draft: [WordId], chosen: [Passage]) -> Listed {
-  firsts = approved.map_each(chosen.size, (own, i) => {
-    wording = draft[chosen[i].start..chosen[i].end]
+fn Listed.of(approved: Library, graph: Automaton, draft: [WordId], passages: [Span]) -> Listed {
+  firsts = approved.map_each(passages.size, (own, i) => {
+    wording = draft[passages[i].start..passages[i].end]
     if wording.size < long_length { none } else { runs.first_place(own, graph, wording) }
   })
 
   distinct = Set.of(firsts.filter_map(first => first))
   places = occurrences.of(approved, graph, distinct.keys(), approved.text_size / words_per_step)
-    else return Listed { run_of: chosen.map(_ => none), places: Occurrences.empty() }
+    else return Listed { run_of: passages.map(_ => none), places: Occurrences.empty() }
   Listed { run_of: firsts.map(first => distinct.position(try first)), places }
 }
 
 // Says whether the document has the listed passages in order, with room for the others. That saves
 // reading most documents for those others.
-fn Listed.leaves_room(self, chosen: [Passage], document: Span) -> Bool {
+fn Listed.leaves_room(self, passages: [Span], document: Span) -> Bool {
   var at = document.start
-  for i, passage in chosen {
+  for i, passage in passages {
     if @run_of[i] is some(run) { at = @places.find(run, at, document.end) else return false }
     at += passage.length()
   }
@@ -109,31 +112,31 @@ const chunk_words = 2048
 type Search {
   approved: read Library,
   draft: [WordId],
-  chosen: [Passage],
+  passages: [Span],
   listed: read Listed,
   document: Span,
   ahead: Excerpt = Excerpt {},
 }
 
-// Puts each passage as early as it can go, which leaves the most room for the rest. With
-// `keeps_sources`, one that's already cited from further on in the document stays there.
-fn Search.fit(edit self, keeps_sources: Bool = false) -> Fit? {
+// Puts each passage as early as it can go, which leaves the most room for the rest. But one whose
+// source in `kept` is further on in the document stays there.
+fn Search.fit(edit self, kept: [Size] = []) -> Fit? {
   var sources = List<Size>(), at = @document.start
-  for i, passage in @chosen {
-    if keeps_sources and at <= passage.source < @document.end { at = passage.source }
+  for i, passage in @passages {
+    if kept.get(i) is some(source) and at <= source < @document.end { at = source }
     sources.push(try @find(i, at, @document.end))
     at = sources[i] + passage.length()
   }
 
   // A passage at an edge of the draft goes to that edge of the document if it can.
-  var movable = Span { start: 0, end: @chosen.size }
-  (start, end, last) = (@document.start, @document.end, @chosen.size - 1)
-  if @chosen[0].start == 0 and @find(0, start, start + @chosen[0].length()) is some(source) {
+  var movable = Span { start: 0, end: @passages.size }
+  (start, end, last) = (@document.start, @document.end, @passages.size - 1)
+  if @passages[0].start == 0 and @find(0, start, start + @passages[0].length()) is some(source) {
     (sources[0], movable.start) = (source, 1)
   }
 
-  if @chosen[last].end == @draft.size
-      and @find(last, end - @chosen[last].length(), end) is some(source) {
+  if @passages[last].end == @draft.size
+      and @find(last, end - @passages[last].length(), end) is some(source) {
     (sources[last], movable.end) = (source, last)
   }
 
@@ -144,7 +147,7 @@ fn Search.fit(edit self, keeps_sources: Bool = false) -> Fit? {
 fn Search.find(edit self, i: Int, from: Int, to: Int) -> Size? {
   match @listed.run_of[i] {
     some(run) => @listed.places.find(run, from, to)
-    none => @read_for(@draft[@chosen[i].start..@chosen[i].end], from, to)
+    none => @read_for(@draft[@passages[i].start..@passages[i].end], from, to)
   }
 }
 

@@ -1,7 +1,7 @@
 import random
 import ./copies
 import ./index { Index }
-import ./library { WordId }
+import ./library { WordId, boundary }
 import ./numbering { Numbered, Shard }
 import ./packed_text { PackedText }
 import ./vocabulary { Interner }
@@ -49,4 +49,15 @@ pub fn pasted_text(edit rng: random.Rng, size: Int) -> List<u32> {
   }
 
   text
+}
+
+// Each letter is a word, and a bar is a boundary.
+pub fn ids(letters: Str) -> List<WordId> {
+  letters.bytes.map(letter => if letter == '|' { boundary } else { u32(letter) })
+}
+
+pub fn random_letters(edit rng: random.Rng, alphabet: Str, size: Int) -> Text {
+  var letters = ""
+  for _ in 0..size { letters.push_char(Char(alphabet[rng.below(alphabet.size)])) }
+  letters
 }
