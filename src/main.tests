@@ -3,19 +3,72 @@ import server/scenarios { CommandResult, check_all_or_nothing, read_file, read_f
 import server/scenarios { check_concurrent, run_command, start_command, write_file }
 import ./words
 
-const supply = "Under this Agreement the Supplier of the Goods shall\nnot be liable for any delay of under 30 days.\n"
+const nda_terms = """
+  Mutual Confidentiality Terms
+  Each party agrees that confidential information it receives will not be disclosed to any third party without consent.
+  These duties last for five years.
+
+  """
+
+const slow_terms = """
+  The Customer shall pay each undisputed invoice in full within sixty (60) days of delivery.
+
+  """
+
+const supply_terms = """
+  Supply Terms
+  The Customer shall pay each undisputed invoice in full within thirty (30) days of delivery.
+  Except as this Agreement expressly provides, the Supplier shall not be liable for any indirect loss.
+  On reasonable notice, auditors may inspect all records
+  that relate to the Goods.
+  English law governs this Agreement.
+
+  """
+
+const trial_terms = """
+  During the trial the Customer may return the Goods
+  without notice and without payment of any further fee.
+
+  """
+
 const law = "This Agreement is governed by the laws of England.\n"
 
-fn with_tool(scene: fn()) {
+fn part_numbers(count: Size) -> Text { List.filled_by(count, i => "P{i + 1}").join(" ") }
+
+const parts_terms = """
+  The Seller shall keep these spare parts in stock:
+  {part_numbers(110)}
+  Each part carries a warranty of twelve full months.
+
+  """
+
+// The machine has the library in lib/, and a draft that shares nothing with it.
+fn with_files(scene: fn()) {
   files: List<(Str, [u8])> = [
-    ("approved/supply.txt", supply),
-    ("approved/general/law.txt", law),
-    ("approved/.old/law.txt", "withdrawn"),
-    ("approved/general/.law.txt.swp", "unfinished"),
+    ("lib/.old/law.txt", "withdrawn"),
+    ("lib/general/.law.txt.swp", "unfinished"),
+    ("lib/general/law.txt", law),
+    ("lib/nda.txt", nda_terms),
+    ("lib/parts.txt", parts_terms),
+    ("lib/slow.txt", slow_terms),
+    ("lib/supply.txt", supply_terms),
+    ("lib/trial.txt", trial_terms),
     ("draft.txt", "A draft that took a week to write."),
   ]
 
   scenarios.run(main, autostart: false, files: files, scene)
+}
+
+// The library has been indexed too, as all.idx.
+fn with_index(scene: fn()) { with_index_and([], scene) }
+
+// A test that turns on some particular documents adds them to the library first.
+fn with_index_and(added: [(Str, Str)], scene: fn()) {
+  with_files(() => {
+    for (name, contents) in added { write_file(name, contents) }
+    expect run_command("index lib -o all.idx").exit_code == 0
+    scene()
+  })
 }
 
 fn refusal(message: Str) -> CommandResult {
@@ -23,23 +76,23 @@ fn refusal(message: Str) -> CommandResult {
 }
 
 test "a folder is indexed with its subfolders, and without hidden files" with scenarios {
-  with_tool(() => {
-    expect run_command("index approved/ -o all.idx") == CommandResult {
-      stderr: "unfamiliar: indexed 28 words in 2 documents, as 6 nodes and 34 edges\n",
+  with_files(() => {
+    expect run_command("index lib/ -o all.idx") == CommandResult {
+      stderr: "unfamiliar: indexed 248 words in 6 documents, as 25 nodes and 265 edges\n",
     }
 
     saved = index.decode(read_file_bytes("all.idx") else panic("nothing was saved"))
-    expect saved.approved.cite(1, 2).document == "approved/general/law.txt"
-    expect run_command("index approved draft.txt -o all.idx").stderr.contains("in 3 documents")
+    expect saved.approved.cite(1, 2).document == "lib/general/law.txt"
+    expect run_command("index lib draft.txt -o all.idx").stderr.contains("in 7 documents")
   })
 }
 
 test "an index never replaces a contract" with scenarios {
-  with_tool(() => {
-    expect run_command("index approved -o draft.txt")
+  with_files(() => {
+    expect run_command("index lib -o draft.txt")
       == refusal("draft.txt: not an index, so it won't be replaced")
-    expect run_command("index approved -o approved/all.idx")
-      == refusal("approved/all.idx: the index has to be outside the library")
+    expect run_command("index lib -o lib/all.idx")
+      == refusal("lib/all.idx: the index has to be outside the library")
     expect run_command("index draft.txt -o ./draft.txt")
       == refusal("./draft.txt: the index has to be outside the library")
     expect read_file("draft.txt") == "A draft that took a week to write."
@@ -47,10 +100,10 @@ test "an index never replaces a contract" with scenarios {
 }
 
 test "a library that can't all be read, or has no words, makes no index" with scenarios {
-  with_tool(() => {
-    write_file("approved/latin1.txt", [0xa3, '5'])
+  with_files(() => {
+    write_file("lib/latin1.txt", [0xa3, '5'])
     write_file("blank.txt", " \n")
-    expect run_command("index approved -o x") == refusal("approved/latin1.txt: it isn't UTF-8 text")
+    expect run_command("index lib -o x") == refusal("lib/latin1.txt: it isn't UTF-8 text")
     expect run_command("index draft.txt typo -o x") == refusal("typo: no such file or folder")
     expect run_command("index blank.txt -o x")
       == refusal("x: not saved, since the library has no words")
@@ -59,16 +112,9 @@ test "a library that can't all be read, or has no words, makes no index" with sc
 }
 
 test "whatever fails, the index is the old one or the new one" with scenarios {
-  with_tool(() => {
+  with_files(() => {
     expect run_command("index draft.txt -o all.idx").exit_code == 0
-    check_all_or_nothing("index approved -o all.idx")
-  })
-}
-
-fn with_index(scene: fn()) {
-  with_tool(() => {
-    expect run_command("index approved -o all.idx").exit_code == 0
-    scene()
+    check_all_or_nothing("index lib -o all.idx")
   })
 }
 
@@ -80,7 +126,7 @@ test "an approved document passes, even with a byte-order mark and other line en
         This Agreement is governed
         by the laws of England.⟦1⟧
 
-        ⟦1⟧ approved/general/law.txt:1, 9 words
+        ⟦1⟧ lib/general/law.txt:1, 9 words
 
         ⟦9 words: 0 new, 0 joins, 0 cuts⟧
 
@@ -91,11 +137,11 @@ test "an approved document passes, even with a byte-order mark and other line en
 
 test "a dropped not is marked, and so is any other word that's dropped or changed" with scenarios {
   with_index(() => {
-    expect run_command("check all.idx -", input: supply.replace("not ", "")).stdout
-      .contains("shall⟦1⟧ ⟦JOIN, dropped: not⟧\nbe liable")
-    for word in words.split(supply) {
+    expect run_command("check all.idx -", input: supply_terms.replace("not ", "")).stdout
+      .contains("shall⟦1⟧ ⟦JOIN, dropped: not⟧ be liable")
+    for word in words.split(supply_terms) {
       for replacement in ["", "60"] {
-        draft = "{supply[..word.start]}{replacement}{supply[word.end..]}"
+        draft = "{supply_terms[..word.start]}{replacement}{supply_terms[word.end..]}"
         expect run_command("check all.idx -", input: draft).exit_code == 1
       }
     }
@@ -132,7 +178,7 @@ test "a check during indexing sees the old index or the new one" with scenarios 
 }
 
 test "so does a check that reads the index a part at a time, on several cores" with scenarios {
-  with_tool(() => {
+  with_files(() => {
     // A larger draft than this would have the index loaded whole.
     write_file("long.txt", "{"x".repeat(8000)} a b")
     write_file("short.txt", "a ".repeat(40))
@@ -167,7 +213,7 @@ const demo_draft: [u8] = embed "../demo/draft.txt"
 const demo_report: [u8] = embed "../demo/report.txt"
 
 test "the demo prints its report" with scenarios {
-  with_tool(() => {
+  with_files(() => {
     write_file("demo/approved/supply.txt", demo_supply)
     write_file("demo/approved/trial.txt", demo_trial)
     expect run_command("index demo/approved -o demo.idx").exit_code == 0
@@ -179,7 +225,7 @@ test "the demo prints its report" with scenarios {
 const first_format_index: [u8] = embed "../test/first_format.idx"
 
 test "so does the index that the first version made of it" with scenarios {
-  with_tool(() => {
+  with_files(() => {
     write_file("demo.idx", first_format_index)
     expect run_command("check demo.idx -", input: demo_draft)
       == CommandResult { exit_code: 1, stdout: demo_report.utf8_lossy() }
@@ -189,39 +235,7 @@ test "so does the index that the first version made of it" with scenarios {
     write_file("demo.idx", damaged)
     expect run_command("check demo.idx draft.txt")
       == refusal("demo.idx: the index is damaged, so make it again")
-    expect run_command("index approved -o demo.idx").exit_code == 0
-  })
-}
-
-const nda_terms = """
-  Mutual Confidentiality Terms
-  Each party agrees that confidential information it receives will not be disclosed to any third party without consent.
-  These duties last for five years.
-
-  """
-
-const slow_terms = """
-  The Customer shall pay each undisputed invoice in full within sixty (60) days of delivery.
-
-  """
-
-const supply_terms = """
-  Supply Terms
-  The Customer shall pay each undisputed invoice in full within thirty (30) days of delivery.
-  Except as this Agreement expressly provides, the Supplier shall not be liable for any indirect loss.
-  On reasonable notice, auditors may inspect all records
-  that relate to the Goods.
-  English law governs this Agreement.
-
-  """
-
-fn with_agreements(scene: fn()) {
-  with_tool(() => {
-    write_file("lib/nda.txt", nda_terms)
-    write_file("lib/slow.txt", slow_terms)
-    write_file("lib/supply.txt", supply_terms)
-    expect run_command("index lib -o i").exit_code == 0
-    scene()
+    expect run_command("index lib -o demo.idx").exit_code == 0
   })
 }
 
@@ -245,8 +259,8 @@ test "a redline shows a dropped word, a changed one and a deleted clause" with s
 
     """
 
-  with_agreements(() => {
-    expect run_command("redline i -", input: draft) == CommandResult { exit_code: 1, stdout }
+  with_index(() => {
+    expect run_command("redline all.idx -", input: draft) == CommandResult { exit_code: 1, stdout }
   })
 }
 
@@ -272,8 +286,8 @@ test "it cites a borrowed number, and quotes what's dropped at both edges" with 
 
     """
 
-  with_agreements(() => {
-    expect run_command("redline i -", input: draft) == CommandResult { exit_code: 1, stdout }
+  with_index(() => {
+    expect run_command("redline all.idx -", input: draft) == CommandResult { exit_code: 1, stdout }
   })
 }
 
@@ -314,8 +328,8 @@ test "it marks the joins of a borrowed clause" with scenarios {
 
     """
 
-  with_agreements(() => {
-    expect run_command("redline i -", input: draft) == CommandResult { exit_code: 1, stdout }
+  with_index(() => {
+    expect run_command("redline all.idx -", input: draft) == CommandResult { exit_code: 1, stdout }
   })
 }
 
@@ -343,8 +357,8 @@ test "it exits with 0 if only the layout has changed" with scenarios {
 
     """
 
-  with_agreements(() => {
-    expect run_command("redline i -", input: draft) == CommandResult { exit_code: 0, stdout }
+  with_index(() => {
+    expect run_command("redline all.idx -", input: draft) == CommandResult { exit_code: 0, stdout }
   })
 }
 
@@ -362,8 +376,8 @@ test "of two agreements that cover as much, it takes the nearer in length" with 
 
     """
 
-  with_agreements(() => {
-    expect run_command("redline i -", input: draft) == CommandResult { exit_code: 1, stdout }
+  with_index(() => {
+    expect run_command("redline all.idx -", input: draft) == CommandResult { exit_code: 1, stdout }
   })
 }
 
@@ -381,34 +395,34 @@ test "it takes the agreement that --against names" with scenarios {
 
     """
 
-  with_agreements(() => {
-    expect run_command("redline i - --against lib/nda.txt", input: draft)
+  with_index(() => {
+    expect run_command("redline all.idx - --against lib/nda.txt", input: draft)
       == CommandResult { exit_code: 1, stdout }
   })
 }
 
 test "it's refused if it has no base" with scenarios {
-  with_agreements(() => {
-    expect run_command("redline i -", input: "Our duties last for ten years.\n")
+  with_index(() => {
+    expect run_command("redline all.idx -", input: "Our duties last for ten years.\n")
       == refusal("-: no approved document shares a passage with it, so name one with --against")
-    expect run_command("redline i - --against nda.txt", input: nda_terms)
+    expect run_command("redline all.idx - --against nda.txt", input: nda_terms)
       == refusal("nda.txt: the index has no document of that name")
   })
 }
 
 test "it has a check's options, and refuses what a check does" with scenarios {
-  with_agreements(() => {
+  with_index(() => {
     write_file("short.txt", "\u{feff}Our duties last for ten years.")
-    expect run_command("redline i short.txt -m 3 --color on").stdout
+    expect run_command("redline all.idx short.txt -m 3 --color on").stdout
       .starts_with("\u{1b}[1;33m⟦NEW: Our⟧\u{1b}[0m")
 
     write_file("blank.txt", " \n")
     write_file("latin1.txt", [0xa3, '5'])
     write_file("damaged", storage.signature)
     for operands in [
-      "i blank.txt",
-      "i latin1.txt",
-      "i typo",
+      "all.idx blank.txt",
+      "all.idx latin1.txt",
+      "all.idx typo",
       "typo short.txt",
       "short.txt short.txt",
       "damaged short.txt",
@@ -420,13 +434,13 @@ test "it has a check's options, and refuses what a check does" with scenarios {
 }
 
 test "a redline during indexing sees the old index or the new one" with scenarios {
-  with_agreements(() => {
-    check_concurrent("index lib/supply.txt -o i", "redline i lib/slow.txt")
+  with_index(() => {
+    check_concurrent("index lib/supply.txt -o all.idx", "redline all.idx lib/slow.txt")
   })
 }
 
 test "an index from the first version gives the same redline as a new one" with scenarios {
-  with_tool(() => {
+  with_files(() => {
     write_file("first.idx", first_format_index)
     without_files = run_command("redline first.idx -", input: demo_draft)
     expect without_files.stdout.contains("shall ⟦DROPPED, line 4: not⟧\nbe liable")
@@ -438,74 +452,49 @@ test "an index from the first version gives the same redline as a new one" with 
   })
 }
 
-const goods_terms = """
-  The Customer shall pay each undisputed invoice in full within thirty (30) days of the date on which the Goods are delivered.
-  Except as this Agreement expressly provides, the Supplier shall not be liable for any indirect or consequential loss.
-
-  """
-
-const trial_terms = """
-  During the trial the Customer may return the Goods
-  without notice and without payment of any further fee.
-
-  """
-
-fn part_numbers(first: Int, last: Int) -> Text {
-  List.filled_by(last - first + 1, i => "P{first + i}").join(" ")
-}
-
-const parts_opening = "The Seller shall keep these spare parts in stock:"
-const parts_ending = "Each part carries a warranty of twelve full months."
-
-fn with_goods(scene: fn()) {
-  with_tool(() => {
-    write_file("lib/parts.txt", "{parts_opening}\n{part_numbers(1, 110)}\n{parts_ending}\n")
-    write_file("lib/supply.txt", goods_terms)
-    write_file("lib/trial.txt", trial_terms)
-    expect run_command("index lib -o i").exit_code == 0
-    scene()
-  })
-}
-
-const edited_goods = """
-  The Customer shall pay each undisputed invoice in full within ninety (90) days of the date on which the Goods are delivered.
-  Except as this Agreement expressly provides, the Supplier shall be liable for any indirect or consequential loss.
-
-  """
+const edited_supply = supply_terms.replace("thirty (30)", "ninety (90)").replace("not ", "")
 
 test "plain brackets are used in a check's marks, sources and summary" with scenarios {
   stdout = """
-    The Customer shall pay each undisputed invoice in full within[[1]] [[NEW: ninety (90)]] [[WAS: thirty (30)]] days of the date on which the Goods are delivered.
-    Except as this Agreement expressly provides, the Supplier shall[[2]] [[JOIN, dropped: not]] be liable for any indirect or consequential loss.[[3]]
+    Supply Terms
+    The Customer shall pay each undisputed invoice in full within[[1]] [[NEW: ninety (90)]] [[WAS: thirty (30)]] days of delivery.
+    Except as this Agreement expressly provides, the Supplier shall[[2]] [[JOIN, dropped: not]] be liable for any indirect loss.
+    On reasonable notice, auditors may inspect all records
+    that relate to the Goods.
+    English law governs this Agreement.[[3]]
 
-    [[1]] lib/supply.txt:1, 10 words
-          after it: thirty (30) days of the date
-    [[2]] lib/supply.txt:1-2, 19 words
+    [[1]] lib/supply.txt:1-2, 12 words
+          after it: thirty (30) days of delivery. Except
+    [[2]] lib/supply.txt:2-3, 12 words
           before it: invoice in full within thirty (30)
           after it: not be liable for any indirect
-    [[3]] lib/supply.txt:2, 8 words
+    [[3]] lib/supply.txt:3-6, 24 words
           before it: expressly provides, the Supplier shall not
 
-    [[39 words: 2 new, 1 join, 0 cuts]]
+    [[50 words: 2 new, 1 join, 0 cuts]]
 
     """
 
-  with_goods(() => {
-    expect run_command("check i - --plain-brackets", input: edited_goods)
+  with_index(() => {
+    expect run_command("check all.idx - --plain-brackets", input: edited_supply)
       == CommandResult { exit_code: 1, stdout }
   })
 }
 
 test "and in a redline's, whose accents and curly quotes stay" with scenarios {
-  draft = edited_goods + """
+  draft = edited_supply + """
     Société “Nord” may cancel
     without notice and without payment of any further fee.
 
     """
 
   stdout = """
-    The Customer shall pay each undisputed invoice in full within [[NEW: ninety (90)]] [[DROPPED, line 1: thirty (30)]] days of the date on which the Goods are delivered.
-    Except as this Agreement expressly provides, the Supplier shall [[DROPPED, line 2: not]] be liable for any indirect or consequential loss.
+    Supply Terms
+    The Customer shall pay each undisputed invoice in full within [[NEW: ninety (90)]] [[DROPPED, line 2: thirty (30)]] days of delivery.
+    Except as this Agreement expressly provides, the Supplier shall [[DROPPED, line 3: not]] be liable for any indirect loss.
+    On reasonable notice, auditors may inspect all records
+    that relate to the Goods.
+    English law governs this Agreement.
     [[NEW: Société “Nord” may cancel]]
     [[FROM 1: without notice and without payment of any further fee.]]
 
@@ -513,12 +502,12 @@ test "and in a redline's, whose accents and curly quotes stay" with scenarios {
           before it: the Customer may return the Goods
 
     [[BASE: lib/supply.txt]]
-    [[52 words: 37 kept, 9 borrowed, 6 new, 3 dropped]]
+    [[63 words: 48 kept, 9 borrowed, 6 new, 3 dropped]]
 
     """
 
-  with_goods(() => {
-    expect run_command("redline i - --plain-brackets", input: draft)
+  with_index(() => {
+    expect run_command("redline all.idx - --plain-brackets", input: draft)
       == CommandResult { exit_code: 1, stdout }
   })
 }
@@ -543,8 +532,8 @@ test "and for the count in a shortened quote" with scenarios {
 
     """
 
-  with_goods(() => {
-    expect run_command("check i - --plain-brackets", input: draft)
+  with_index(() => {
+    expect run_command("check all.idx - --plain-brackets", input: draft)
       == CommandResult { exit_code: 1, stdout }
   })
 }
@@ -569,8 +558,8 @@ test "and for a character that's spelled out" with scenarios {
 
     """
 
-  with_goods(() => {
-    expect run_command("check i - --plain-brackets --min-words 4", input: draft)
+  with_index(() => {
+    expect run_command("check all.idx - --plain-brackets --min-words 4", input: draft)
       == CommandResult { exit_code: 1, stdout }
   })
 }
@@ -591,9 +580,9 @@ test "they go with --against and --color" with scenarios {
 
     """
 
-  with_goods(() => {
+  with_index(() => {
     expect run_command(
-      "redline i - --plain-brackets --against lib/trial.txt --color on",
+      "redline all.idx - --plain-brackets --against lib/trial.txt --color on",
       input: draft,
     ) == CommandResult { exit_code: 1, stdout }
   })
@@ -601,45 +590,54 @@ test "they go with --against and --color" with scenarios {
 
 test "an approved document still passes with them" with scenarios {
   stdout = """
-    The Customer shall pay each undisputed invoice in full within thirty (30) days of the date on which the Goods are delivered.
-    Except as this Agreement expressly provides, the Supplier shall not be liable for any indirect or consequential loss.[[1]]
+    Supply Terms
+    The Customer shall pay each undisputed invoice in full within thirty (30) days of delivery.
+    Except as this Agreement expressly provides, the Supplier shall not be liable for any indirect loss.
+    On reasonable notice, auditors may inspect all records
+    that relate to the Goods.
+    English law governs this Agreement.[[1]]
 
-    [[1]] lib/supply.txt:1-2, 40 words
+    [[1]] lib/supply.txt:1-6, 51 words
 
-    [[40 words: 0 new, 0 joins, 0 cuts]]
+    [[51 words: 0 new, 0 joins, 0 cuts]]
 
     """
 
-  with_goods(() => {
-    expect run_command("check i - --plain-brackets", input: goods_terms)
+  with_index(() => {
+    expect run_command("check all.idx - --plain-brackets", input: supply_terms)
       == CommandResult { exit_code: 0, stdout }
   })
 }
 
 test "without the option, the brackets are as they were" with scenarios {
   stdout = """
-    The Customer shall pay each undisputed invoice in full within ⟦NEW: ninety (90)⟧ ⟦DROPPED, line 1: thirty (30)⟧ days of the date on which the Goods are delivered.
-    Except as this Agreement expressly provides, the Supplier shall ⟦DROPPED, line 2: not⟧ be liable for any indirect or consequential loss.
+    Supply Terms
+    The Customer shall pay each undisputed invoice in full within ⟦NEW: ninety (90)⟧ ⟦DROPPED, line 2: thirty (30)⟧ days of delivery.
+    Except as this Agreement expressly provides, the Supplier shall ⟦DROPPED, line 3: not⟧ be liable for any indirect loss.
+    On reasonable notice, auditors may inspect all records
+    that relate to the Goods.
+    English law governs this Agreement.
 
     ⟦BASE: lib/supply.txt⟧
-    ⟦39 words: 37 kept, 0 borrowed, 2 new, 3 dropped⟧
+    ⟦50 words: 48 kept, 0 borrowed, 2 new, 3 dropped⟧
 
     """
 
-  with_goods(() => {
-    expect run_command("redline i -", input: edited_goods) == CommandResult { exit_code: 1, stdout }
+  with_index(() => {
+    expect run_command("redline all.idx -", input: edited_supply)
+      == CommandResult { exit_code: 1, stdout }
   })
 }
 
 test "nothing in a draft, a document or its name can fake a plain mark" with scenarios {
   (opening, closing) = ("[[U+005B]]", "[[U+005D]]")
-  with_tool(() => {
+  with_files(() => {
     write_file("[[a]", "pay [the] fee]] by [[CUT]]")
-    expect run_command("index [[a] -o i").exit_code == 0
+    expect run_command("index [[a] -o all.idx").exit_code == 0
     draft = "pay [the] x[[1]] by"
     new = "[[NEW: x{opening}{opening}1{closing}{closing} by]]"
     dropped = "fee{closing}{closing} by {opening}{opening}CUT{closing}{closing}"
-    expect run_command("check i - -m 2 --plain-brackets", input: draft).stdout == """
+    expect run_command("check all.idx - -m 2 --plain-brackets", input: draft).stdout == """
       pay [the][[1]] {new}
 
       [[1]] {opening}{opening}a]:1, 2 words
@@ -649,7 +647,7 @@ test "nothing in a draft, a document or its name can fake a plain mark" with sce
 
       """
 
-    expect run_command("redline i - -m 2 --plain-brackets", input: draft).stdout == """
+    expect run_command("redline all.idx - -m 2 --plain-brackets", input: draft).stdout == """
       pay [the] {new} [[DROPPED, line 1: {dropped}]]
 
       [[BASE: {opening}{opening}a] ]]
@@ -657,19 +655,19 @@ test "nothing in a draft, a document or its name can fake a plain mark" with sce
 
       """
 
-    expect run_command("check i - -m 2", input: draft).stdout
+    expect run_command("check all.idx - -m 2", input: draft).stdout
       .starts_with("pay [the]⟦1⟧ ⟦NEW: x[[1]] by⟧\n\n⟦1⟧ [[a]:1, 2 words\n")
   })
 }
 
 test "plain brackets change no error" with scenarios {
-  with_goods(() => {
+  with_index(() => {
     write_file("blank⟦.txt", " \n")
     for command in [
-      "check i blank⟦.txt",
+      "check all.idx blank⟦.txt",
       "check draft.txt draft.txt",
-      "redline i draft.txt",
-      "redline i draft.txt --against ⟦a⟧[[",
+      "redline all.idx draft.txt",
+      "redline all.idx draft.txt --against ⟦a⟧[[",
     ] {
       refused = run_command(command)
       expect refused.exit_code == 2 and run_command("{command} --plain-brackets") == refused
@@ -678,71 +676,23 @@ test "plain brackets change no error" with scenarios {
 }
 
 test "the option takes no value, is in the help, and isn't for indexing" with scenarios {
-  with_goods(() => {
+  with_index(() => {
     for command in ["check", "redline"] {
-      expect run_command("{command} --plain-brackets i lib/trial.txt").exit_code == 0
-      expect run_command("{command} --plain-brackets=on i lib/trial.txt").exit_code == 2
+      expect run_command("{command} --plain-brackets all.idx lib/trial.txt").exit_code == 0
+      expect run_command("{command} --plain-brackets=on all.idx lib/trial.txt").exit_code == 2
       expect run_command("{command} --help").stdout.contains("--plain-brackets")
     }
 
-    expect run_command("index lib -o i --plain-brackets")
+    expect run_command("index lib -o all.idx --plain-brackets")
       == refusal("unknown option --plain-brackets (see --help)")
   })
 }
 
 test "an index from the first version works with plain brackets" with scenarios {
-  with_tool(() => {
+  with_files(() => {
     write_file("first.idx", first_format_index)
     expect run_command("check first.idx - --plain-brackets", input: demo_draft).stdout
       == demo_report.utf8_lossy().replace("⟦", "[[").replace("⟧", "]]")
-  })
-}
-
-const similar_terms: List<(Text, Text)> = [
-  (
-    "lib/a-deliver.txt",
-    "Except as this Agreement expressly provides, the Supplier shall deliver the Goods on time.\n",
-  ),
-  ("lib/b-customer.txt", "The Customer shall be liable for any indirect or consequential loss.\n"),
-  (
-    "lib/c-supplier.txt",
-    "Except as this Agreement expressly provides, the Supplier shall not be liable for any indirect or consequential loss.\n",
-  ),
-  (
-    "lib/d-supply.txt",
-    "Supply Terms. Except as this Agreement expressly provides, the Supplier's total liability is limited to $5,000,000. This limit covers all claims made in any one year.\n",
-  ),
-  (
-    "lib/e-trial.txt",
-    "Trial Terms. Except as this Agreement expressly provides, the Supplier's total liability is limited to $5,000.\n",
-  ),
-  (
-    "lib/f-sixty.txt",
-    "The Customer shall pay each undisputed invoice in full within sixty (60) days of the date on which the Goods are delivered.\nEnglish law governs this Agreement.\n",
-  ),
-  (
-    "lib/g-thirty.txt",
-    "The Customer shall pay each undisputed invoice in full within thirty (30) days of the date on which the Goods are delivered.\n",
-  ),
-  (
-    "lib/h-late.txt",
-    "Late sums owed by either party carry interest at the rate set by law.\nIf the Buyer fails to pay, costs are added at the rate set by law.\nThis Agreement ends on the last day of May.\n",
-  ),
-  (
-    "lib/i-fee [v2]",
-    "The fee for the Goods is set out in Schedules 1 2 and 3 and is to be paid at [Address]\n",
-  ),
-  (
-    "lib/j-nda.txt",
-    "Each party agrees that confidential information it receives will not be disclosed to any third party without consent.\n",
-  ),
-]
-
-fn with_similar_terms(scene: fn()) {
-  with_tool(() => {
-    for (name, terms) in similar_terms { write_file(name, terms) }
-    expect run_command("index lib -o i").exit_code == 0
-    scene()
   })
 }
 
@@ -764,8 +714,19 @@ test "a number that was changed to another agreement's is quoted from its source
 
     """
 
-  with_similar_terms(() => {
-    expect run_command("check i -", input: draft) == CommandResult { exit_code: 1, stdout }
+  added: List<(Str, Str)> = [
+    (
+      "lib/d-supply.txt",
+      "Supply Terms. Except as this Agreement expressly provides, the Supplier's total liability is limited to $5,000,000. This limit covers all claims made in any one year.\n",
+    ),
+    (
+      "lib/e-trial.txt",
+      "Trial Terms. Except as this Agreement expressly provides, the Supplier's total liability is limited to $5,000.\n",
+    ),
+  ]
+
+  with_index_and(added, () => {
+    expect run_command("check all.idx -", input: draft) == CommandResult { exit_code: 1, stdout }
   })
 }
 
@@ -788,8 +749,23 @@ test "a dropped not is shown, though earlier agreements have each half of its cl
 
     """
 
-  with_similar_terms(() => {
-    expect run_command("check i -", input: draft) == CommandResult { exit_code: 1, stdout }
+  added: List<(Str, Str)> = [
+    (
+      "lib/a-deliver.txt",
+      "Except as this Agreement expressly provides, the Supplier shall deliver the Goods on time.\n",
+    ),
+    (
+      "lib/b-customer.txt",
+      "The Customer shall be liable for any indirect or consequential loss.\n",
+    ),
+    (
+      "lib/c-supplier.txt",
+      "Except as this Agreement expressly provides, the Supplier shall not be liable for any indirect or consequential loss.\n",
+    ),
+  ]
+
+  with_index_and(added, () => {
+    expect run_command("check all.idx -", input: draft) == CommandResult { exit_code: 1, stdout }
   })
 }
 
@@ -811,8 +787,19 @@ test "the agreement that fits the whole draft is cited, and not a longer one" wi
 
     """
 
-  with_similar_terms(() => {
-    expect run_command("check i -", input: draft) == CommandResult { exit_code: 1, stdout }
+  added: List<(Str, Str)> = [
+    (
+      "lib/f-sixty.txt",
+      "The Customer shall pay each undisputed invoice in full within sixty (60) days of the date on which the Goods are delivered.\nEnglish law governs this Agreement.\n",
+    ),
+    (
+      "lib/g-thirty.txt",
+      "The Customer shall pay each undisputed invoice in full within thirty (30) days of the date on which the Goods are delivered.\n",
+    ),
+  ]
+
+  with_index_and(added, () => {
+    expect run_command("check all.idx -", input: draft) == CommandResult { exit_code: 1, stdout }
   })
 }
 
@@ -840,36 +827,51 @@ test "a redline doesn't call wording replaced when it's still there" with scenar
 
     """
 
-  with_similar_terms(() => {
-    expect run_command("redline i -", input: draft) == CommandResult { exit_code: 1, stdout }
+  added: List<(Str, Str)> = [
+    (
+      "lib/h-late.txt",
+      "Late sums owed by either party carry interest at the rate set by law.\nIf the Buyer fails to pay, costs are added at the rate set by law.\nThis Agreement ends on the last day of May.\n",
+    ),
+  ]
+
+  with_index_and(added, () => {
+    expect run_command("redline all.idx -", input: draft) == CommandResult { exit_code: 1, stdout }
   })
 }
 
 test "but a clause that was copied without its not keeps its warning" with scenarios {
-  draft = """
-    Each party agrees that confidential information it receives will not be disclosed to any third party without consent.
+  draft = nda_terms + """
     Each party agrees that confidential information it receives will be disclosed to any third party without consent.
 
     """
 
   stdout = """
-    Each party agrees that confidential information it receives will not be disclosed to any third party without consent. ⟦JOIN⟧
-    ⟦FROM 1: Each party agrees that confidential information it receives will⟧ ⟦JOIN, dropped: not⟧ ⟦FROM 2: be disclosed to any third party without consent.⟧
+    Mutual Confidentiality Terms
+    Each party agrees that confidential information it receives will not be disclosed to any third party without consent.
+    These duties last for five years. ⟦JOIN⟧
+    ⟦FROM 1: Each party agrees that confidential information it receives will⟧ ⟦JOIN, dropped: not⟧ ⟦FROM 2: be disclosed to any third party without consent.⟧ ⟦CUT⟧
 
-    ⟦1⟧ lib/j-nda.txt:1, 9 words
+    ⟦1⟧ lib/nda.txt:2, 9 words
+          before it: Mutual Confidentiality Terms
           after it: not be disclosed to any third
-    ⟦2⟧ lib/j-nda.txt:1, 8 words
+    ⟦2⟧ lib/nda.txt:2, 8 words
           before it: confidential information it receives will not
+          after it: These duties last for five years.
 
-    ⟦BASE: lib/j-nda.txt⟧
-    ⟦35 words: 18 kept, 17 borrowed, 0 new, 0 dropped⟧
+    ⟦BASE: lib/nda.txt⟧
+    ⟦44 words: 27 kept, 17 borrowed, 0 new, 0 dropped⟧
 
     """
 
-  with_similar_terms(() => {
-    expect run_command("redline i -", input: draft) == CommandResult { exit_code: 1, stdout }
+  with_index(() => {
+    expect run_command("redline all.idx -", input: draft) == CommandResult { exit_code: 1, stdout }
   })
 }
+
+const fee_schedule: (Str, Str) = (
+  "lib/i-fee [v2]",
+  "The fee for the Goods is set out in Schedules 1 2 and 3 and is to be paid at [Address]\n",
+)
 
 test "digits with only a hair space between them don't pass as two numbers" with scenarios {
   draft = """
@@ -889,8 +891,8 @@ test "digits with only a hair space between them don't pass as two numbers" with
 
     """
 
-  with_similar_terms(() => {
-    expect run_command("check i -", input: draft) == CommandResult { exit_code: 1, stdout }
+  with_index_and([fee_schedule], () => {
+    expect run_command("check all.idx -", input: draft) == CommandResult { exit_code: 1, stdout }
   })
 }
 
@@ -908,8 +910,10 @@ test "with plain brackets, a placeholder or a name can end with its own bracket"
 
     """
 
-  with_similar_terms(() => {
-    expect run_command("redline i - --plain-brackets --against 'lib/i-fee [v2]'", input: draft)
-      == CommandResult { exit_code: 1, stdout }
+  with_index_and([fee_schedule], () => {
+    expect run_command(
+      "redline all.idx - --plain-brackets --against 'lib/i-fee [v2]'",
+      input: draft,
+    ) == CommandResult { exit_code: 1, stdout }
   })
 }
