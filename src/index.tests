@@ -3,6 +3,7 @@ import random
 import xxh
 import ./bases
 import ./copies
+import ./demo
 import ./helpers
 import ./redline
 import ./report
@@ -49,35 +50,29 @@ test "an intact file with other contents is refused" {
   expect decode(saved) fails storage.Unreadable.other_version
 }
 
-const demo_supply: [u8] = embed "../demo/approved/supply.txt"
-const demo_trial: [u8] = embed "../demo/approved/trial.txt"
-const demo_draft: [u8] = embed "../demo/draft.txt"
-
 test "an index with any bit flipped and its last checksum mended never panics a check" {
   set_time_limit(120s)
-  (supply, trial) = (demo_supply.utf8_lossy(), demo_trial.utf8_lossy())
+  (supply, trial) = (demo.supply.utf8_lossy(), demo.trial.utf8_lossy())
   saved = saved_form(helpers.numbered([("supply.txt", supply), ("trial.txt", trial)]))
   (bit, end) = (each(0..8), saved.size - 8)
   for at in storage.header.size..end {
     var forged = copy saved
     forged[at] ^= u8(1) << bit
     forged.store_le64(end, crc.crc64(0, forged[..end]))
-    _ = report.of(decode(forged), demo_draft.utf8_lossy(), 8) catch storage.Unreadable(reason) {
+    _ = report.of(decode(forged), demo.draft.utf8_lossy(), 8) catch storage.Unreadable(reason) {
       expect reason == :damaged
     }
   }
 }
 
-const first_format_index: [u8] = embed "../test/first_format.idx"
-
 test "nor does one in the first format" {
   set_time_limit(120s)
-  end = first_format_index.size - 8
+  end = demo.first_format_index.size - 8
   for at in signature.size..end {
-    var forged = copy first_format_index
+    var forged = copy demo.first_format_index
     forged[at] ^= u8(1) << (at % 8)
     forged.store_le64(end, xxh.xxh64(forged[..end]))
-    _ = report.of(decode(forged), demo_draft.utf8_lossy(), 8) catch storage.Unreadable(reason) {
+    _ = report.of(decode(forged), demo.draft.utf8_lossy(), 8) catch storage.Unreadable(reason) {
       expect reason is :damaged | :other_version
     }
   }
@@ -158,47 +153,46 @@ fn Forgery.scramble(edit self, section: Section, edit rng: random.Rng) {
   }
 }
 
-test "whatever a section holds, a check ends with a report or calls it damaged" (seed: u64) {
-  set_time_limit(120s)
-  var rng = random.new(seed)
-  wording = helpers.pasted_text(edit rng, 500).map(word => "{word}{[" ", "\n"][rng.below(2)]}")
-  (first, second) = (wording[..200].join(""), wording[200..400].join(""))
-  draft = List.filled_by(9, _ => wording[rng.below(wording.size)..].first_items(20).join(""))
+// Each of `indexes` has a different section scrambled, and its checksums mended.
+data Scrambled { indexes: List<List<u8>>, draft: Text }
+
+// Draws `size` words. The index has two documents from their start, and the draft has pieces from
+// anywhere in them.
+fn any_scrambled(edit rng: random.Rng, size: Size, document_size: Size, pieces: Size) -> Scrambled {
+  wording = helpers.pasted_text(edit rng, size).map(word => "{word}{[" ", "\n"][rng.below(2)]}")
+  first = wording[..document_size].join("")
+  second = wording[document_size..2 * document_size].join("")
+  draft = List.filled_by(pieces, _ => wording[rng.below(wording.size)..].first_items(20).join(""))
   numbered = helpers.numbered([("a.txt", first), ("b.txt", second)])
   copied = copies.find(numbered.text, block_size: 50, spacing: 2)
   genuine = Forgery.of(Numbered { ..numbered, copied })
-  for section in Section.all {
+  indexes = Section.all.map(section => {
     var forgery = copy genuine
     forgery.scramble(section, edit rng)
-    _ = report.of(
-      decode(forgery.sealed()),
-      draft.join(""),
-      1 + rng.below(12),
-    ) catch Unreadable(reason) {
+    forgery.sealed()
+  })
+
+  Scrambled { indexes, draft: draft.join("") }
+}
+
+test "whatever a section holds, a check ends with a report or calls it damaged" (seed: u64) {
+  set_time_limit(120s)
+  var rng = random.new(seed)
+  Scrambled { indexes, draft } = any_scrambled(edit rng, size: 500, document_size: 200, pieces: 9)
+  for saved in indexes {
+    _ = report.of(decode(saved), draft, 1 + rng.below(12)) catch Unreadable(reason) {
       expect reason == :damaged
     }
   }
 }
 
-test "and a redline ends too, unless it finds no base" (seed: u64) {
+test "whatever a section holds, a redline ends, calls it damaged or finds no base" (seed: u64) {
   set_time_limit(120s)
   var rng = random.new(seed)
-  wording = helpers.pasted_text(edit rng, 300).map(word => "{word}{[" ", "\n"][rng.below(2)]}")
-  (first, second) = (wording[..150].join(""), wording[150..300].join(""))
-  draft = List.filled_by(4, _ => wording[rng.below(wording.size)..].first_items(20).join(""))
-  numbered = helpers.numbered([("a.txt", first), ("b.txt", second)])
-  copied = copies.find(numbered.text, block_size: 50, spacing: 2)
-  genuine = Forgery.of(Numbered { ..numbered, copied })
-  for section in Section.all {
-    var forgery = copy genuine
-    forgery.scramble(section, edit rng)
+  Scrambled { indexes, draft } = any_scrambled(edit rng, size: 300, document_size: 150, pieces: 4)
+  for saved in indexes {
     against: Str? = if rng.below(2) == 0 { "b.txt" } else { none }
-    _ = redline.of(
-      decode(forgery.sealed()),
-      draft.join(""),
-      1 + rng.below(12),
-      against,
-    ) catch failure {
+    _ = redline.of(decode(saved), draft, 1 + rng.below(12), against) catch failure {
       expect failure is Unreadable(:damaged) | bases.NoBase(_)
     }
   }

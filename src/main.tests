@@ -1,6 +1,7 @@
 // These tests run the real main on a simulated machine.
 import server/scenarios { CommandResult, check_all_or_nothing, read_file, read_file_bytes }
 import server/scenarios { check_concurrent, run_command, start_command, write_file }
+import ./demo
 import ./words
 
 const nda_terms = """
@@ -207,30 +208,23 @@ test "marks are colored on a terminal, or when that's asked for" with scenarios 
   })
 }
 
-const demo_supply: [u8] = embed "../demo/approved/supply.txt"
-const demo_trial: [u8] = embed "../demo/approved/trial.txt"
-const demo_draft: [u8] = embed "../demo/draft.txt"
-const demo_report: [u8] = embed "../demo/report.txt"
-
 test "the demo prints its report" with scenarios {
   with_files(() => {
-    write_file("demo/approved/supply.txt", demo_supply)
-    write_file("demo/approved/trial.txt", demo_trial)
+    write_file("demo/approved/supply.txt", demo.supply)
+    write_file("demo/approved/trial.txt", demo.trial)
     expect run_command("index demo/approved -o demo.idx").exit_code == 0
-    expect run_command("check demo.idx -", input: demo_draft)
-      == CommandResult { exit_code: 1, stdout: demo_report.utf8_lossy() }
+    expect run_command("check demo.idx -", input: demo.draft)
+      == CommandResult { exit_code: 1, stdout: demo.report.utf8_lossy() }
   })
 }
 
-const first_format_index: [u8] = embed "../test/first_format.idx"
-
 test "so does the index that the first version made of it" with scenarios {
   with_files(() => {
-    write_file("demo.idx", first_format_index)
-    expect run_command("check demo.idx -", input: demo_draft)
-      == CommandResult { exit_code: 1, stdout: demo_report.utf8_lossy() }
+    write_file("demo.idx", demo.first_format_index)
+    expect run_command("check demo.idx -", input: demo.draft)
+      == CommandResult { exit_code: 1, stdout: demo.report.utf8_lossy() }
 
-    var damaged = copy first_format_index
+    var damaged = copy demo.first_format_index
     damaged[damaged.size - 20] ^= 1
     write_file("demo.idx", damaged)
     expect run_command("check demo.idx draft.txt")
@@ -441,14 +435,14 @@ test "a redline during indexing sees the old index or the new one" with scenario
 
 test "an index from the first version gives the same redline as a new one" with scenarios {
   with_files(() => {
-    write_file("first.idx", first_format_index)
-    without_files = run_command("redline first.idx -", input: demo_draft)
+    write_file("first.idx", demo.first_format_index)
+    without_files = run_command("redline first.idx -", input: demo.draft)
     expect without_files.stdout.contains("shall ⟦DROPPED, line 4: not⟧\nbe liable")
 
-    write_file("demo/approved/supply.txt", demo_supply)
-    write_file("demo/approved/trial.txt", demo_trial)
+    write_file("demo/approved/supply.txt", demo.supply)
+    write_file("demo/approved/trial.txt", demo.trial)
     expect run_command("index demo/approved -o demo.idx").exit_code == 0
-    expect run_command("redline demo.idx -", input: demo_draft) == without_files
+    expect run_command("redline demo.idx -", input: demo.draft) == without_files
   })
 }
 
@@ -690,9 +684,9 @@ test "the option takes no value, is in the help, and isn't for indexing" with sc
 
 test "an index from the first version works with plain brackets" with scenarios {
   with_files(() => {
-    write_file("first.idx", first_format_index)
-    expect run_command("check first.idx - --plain-brackets", input: demo_draft).stdout
-      == demo_report.utf8_lossy().replace("⟦", "[[").replace("⟧", "]]")
+    write_file("first.idx", demo.first_format_index)
+    expect run_command("check first.idx - --plain-brackets", input: demo.draft).stdout
+      == demo.report.utf8_lossy().replace("⟦", "[[").replace("⟧", "]]")
   })
 }
 
