@@ -32,7 +32,7 @@ const trial_terms = """
 
 const law = "This Agreement is governed by the laws of England.\n"
 
-fn part_numbers(count: Size) -> Text { List.filled_by(count, i => "P{i + 1}").join(" ") }
+pub fn part_numbers(count: Size) -> Text { List.filled_by(count, i => "P{i + 1}").join(" ") }
 
 const parts_terms = """
   The Seller shall keep these spare parts in stock:
@@ -41,7 +41,12 @@ const parts_terms = """
 
   """
 
-// Only some tests add this one to the library.
+// These two are only in the library of a test that adds them.
+pub const lease: (Str, Str) = (
+  "lib/lease.txt",
+  "The Tenant shall keep the premises clean and in good repair at all times.\r\nThe Landlord may enter the premises on two days' written notice to inspect them.\r\n",
+)
+
 pub const fee_schedule: (Str, Str) = (
   "lib/i-fee [v2]",
   "The fee for the Goods is set out in Schedules 1 2 and 3 and is to be paid at [Address]\n",

@@ -1,6 +1,8 @@
 // Runs `unfamiliar check`.
 import server/scenarios { CommandResult, check_concurrent, run_command, start_command, write_file }
-import ../main { fee_schedule, refusal, supply_terms, with_files, with_index, with_index_and }
+import ../main {
+  fee_schedule, lease, part_numbers, refusal, supply_terms, with_files, with_index, with_index_and,
+}
 import ../storage
 import ../words
 
@@ -53,6 +55,28 @@ test "digits with only a hair space between them don't pass as two numbers" with
     """
 
   with_index_and([fee_schedule], () => {
+    expect run_command("check all.idx -", input: draft) == CommandResult { exit_code: 1, stdout }
+  })
+}
+
+test "wording from a hidden file is new, and an excerpt is marked as cut" with scenarios {
+  withdrawn = "The Tenant may sublet the premises to anyone without the Landlord's consent.\n"
+  draft = "\u{feff}keep the premises clean and in good repair at all times.\r\n"
+    + "The Tenant may sublet the premises\r\nto anyone without the Landlord's consent.\r\n"
+  stdout = """
+    ⟦CUT⟧ keep the premises clean and in good repair at all times.
+    The⟦1⟧ ⟦NEW: Tenant may sublet the premises⟧
+    ⟦NEW: to anyone without the Landlord's consent.⟧
+
+    ⟦1⟧ lib/lease.txt:1-2, 12 words
+          before it: The Tenant shall
+          after it: Landlord may enter the premises on
+
+    ⟦23 words: 11 new, 0 joins, 1 cut⟧
+
+    """
+
+  with_index_and([lease, ("lib/.withdrawn.txt", withdrawn)], () => {
     expect run_command("check all.idx -", input: draft) == CommandResult { exit_code: 1, stdout }
   })
 }
@@ -171,6 +195,57 @@ test "the agreement that fits the whole draft is cited, and not a longer one" wi
 
   with_index_and(added, () => {
     expect run_command("check all.idx -", input: draft) == CommandResult { exit_code: 1, stdout }
+  })
+}
+
+test "of two agreements that fit a draft equally, the first indexed is cited" with scenarios {
+  stdout = """
+    Pay the fee⟦1⟧ ⟦NEW: late⟧ ⟦WAS: in full⟧ by bank transfer⟦2⟧
+
+    ⟦1⟧ lib/pay/c.txt:1, 3 words
+          after it: in full by bank transfer
+    ⟦2⟧ lib/pay/c.txt:1, 3 words
+          before it: Pay the fee in full
+
+    ⟦7 words: 1 new, 0 joins, 0 cuts⟧
+
+    """
+
+  added: List<(Str, Str)> = [
+    ("lib/pay/a.txt", "Pay the fee\n"),
+    ("lib/pay/b.txt", "by bank transfer\n"),
+    ("lib/pay/c.txt", "Pay the fee in full by bank transfer\n"),
+    ("lib/pay/d.txt", "Pay the fee now by bank transfer\n"),
+  ]
+
+  with_index_and(added, () => {
+    expect run_command(
+      "check all.idx - --min-words 3",
+      input: "Pay the fee late by bank transfer\n",
+    ) == CommandResult { exit_code: 1, stdout }
+  })
+}
+
+test "a source's quote is shortened if it takes over a hundred words to differ" with scenarios {
+  parts = part_numbers(110)
+  warranty = "All parts are covered by our usual warranty terms."
+  stdout = """
+    Basic list. {parts}⟦1⟧ ⟦JOIN⟧
+    {warranty}⟦2⟧
+
+    ⟦1⟧ lib/parts-basic.txt:1, 112 words
+          after it: No returns.
+    ⟦2⟧ lib/parts-full.txt:2, 9 words
+          before it: Full list. P1 P2 P3 P4 P5 P6 P7 P8 P9 P10 ⟦88 more⟧ P99 P100 P101 P102 P103 P104 P105 P106 P107 P108 P109 P110
+
+    ⟦121 words: 0 new, 1 join, 0 cuts⟧
+
+    """
+
+  (basic, full) = ("Basic list. {parts}\nNo returns.\n", "Full list. {parts}\n{warranty}\n")
+  with_index_and([("lib/parts-basic.txt", basic), ("lib/parts-full.txt", full)], () => {
+    expect run_command("check all.idx -", input: "Basic list. {parts}\n{warranty}\n")
+      == CommandResult { exit_code: 1, stdout }
   })
 }
 

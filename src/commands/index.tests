@@ -3,7 +3,7 @@ import server/scenarios {
   CommandResult, check_all_or_nothing, read_file, read_file_bytes, run_command, write_file,
 }
 import ../index
-import ../main { refusal, with_files }
+import ../main { lease, refusal, with_files, with_index_and }
 
 test "a folder is indexed with its subfolders, and without hidden files" with scenarios {
   with_files(() => {
@@ -26,6 +26,14 @@ test "an index never replaces a contract" with scenarios {
     expect run_command("index draft.txt -o ./draft.txt")
       == refusal("./draft.txt: the index has to be outside the library")
     expect read_file("draft.txt") == "A draft that took a week to write."
+  })
+}
+
+test "an index doesn't replace a contract that's beside the folder being indexed" with scenarios {
+  with_index_and([lease, ("lib/pay/a.txt", "Pay the fee\n")], () => {
+    expect run_command("index lib/pay -o lib/lease.txt")
+      == refusal("lib/lease.txt: not an index, so it won't be replaced")
+    expect read_file("lib/lease.txt") == lease.1
   })
 }
 

@@ -210,6 +210,21 @@ test "nothing in a draft, a document or its name can fake a plain mark" with sce
   })
 }
 
+test "plain brackets spell out a draft's double brackets, and leave its single ones"
+    with scenarios {
+  stdout = """
+    [[NEW: Rent is [[U+005B]][[U+005B]]1[[U+005D]][[U+005D]] per [month] ]]
+
+    [[5 words: 5 new, 0 joins, 0 cuts]]
+
+    """
+
+  with_index(() => {
+    expect run_command("check all.idx - --plain-brackets", input: "Rent is [[1]] per [month]\n")
+      == CommandResult { exit_code: 1, stdout }
+  })
+}
+
 test "with plain brackets, a placeholder or a name can end with its own bracket" with scenarios {
   draft = """
     The fee for the Goods is set out in Schedules 1 2 and 3 and is to be paid at [Site]

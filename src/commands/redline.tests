@@ -1,6 +1,6 @@
 // Runs `unfamiliar redline`.
 import server/scenarios { CommandResult, check_concurrent, run_command, write_file }
-import ../main { nda_terms, refusal, with_index, with_index_and }
+import ../main { lease, nda_terms, refusal, with_index, with_index_and }
 import ../storage
 
 test "a redline shows a dropped word, a changed one and a deleted clause" with scenarios {
@@ -93,6 +93,30 @@ test "a redline marks the joins of a borrowed clause" with scenarios {
     """
 
   with_index(() => {
+    expect run_command("redline all.idx -", input: draft) == CommandResult { exit_code: 1, stdout }
+  })
+}
+
+test "a redline shows a moved clause as dropped, and as borrowed from its base" with scenarios {
+  draft = """
+    The Landlord may enter the premises on two days' written notice to inspect them.
+    The Tenant shall keep the premises clean and in good repair at all times.
+
+    """
+
+  stdout = """
+    ⟦DROPPED, line 1: The Tenant shall keep the premises clean and in good repair at all times.⟧ The Landlord may enter the premises on two days' written notice to inspect them. ⟦JOIN⟧
+    ⟦FROM 1: The Tenant shall keep the premises clean and in good repair at all times.⟧ ⟦CUT⟧
+
+    ⟦1⟧ lib/lease.txt:1, 14 words
+          after it: The Landlord may enter the premises
+
+    ⟦BASE: lib/lease.txt⟧
+    ⟦28 words: 14 kept, 14 borrowed, 0 new, 14 dropped⟧
+
+    """
+
+  with_index_and([lease], () => {
     expect run_command("redline all.idx -", input: draft) == CommandResult { exit_code: 1, stdout }
   })
 }
@@ -227,6 +251,14 @@ test "the agreement that --against names is the base" with scenarios {
   with_index(() => {
     expect run_command("redline all.idx - --against lib/nda.txt", input: draft)
       == CommandResult { exit_code: 1, stdout }
+  })
+}
+
+test "--against needs a document's whole name, with its folder" with scenarios {
+  draft = "The Tenant shall keep the premises clean and in good repair at all times.\n"
+  with_index_and([lease], () => {
+    expect run_command("redline all.idx - --against lease.txt", input: draft)
+      == refusal("lease.txt: the index has no document of that name")
   })
 }
 
