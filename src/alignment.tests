@@ -63,7 +63,7 @@ fn expect_plain_answer(draft: [WordId], base: [WordId]) {
   expect changes(draft, base) == plain_changes(draft, base, ours, theirs)
 }
 
-test "it agrees with a plain version on all short texts of two words" {
+test "the changes agree with a plain version on all short texts of two words" {
   set_time_limit(120s)
   texts = List.filled_by(255, i => (i + 1).to_radix(2, 1).bytes[1..].map(digit => u32(digit)))
   for draft in texts {
@@ -71,7 +71,7 @@ test "it agrees with a plain version on all short texts of two words" {
   }
 }
 
-test "and on longer ones that repeat themselves" (seed: u64) {
+test "the changes agree with a plain version on long texts that repeat themselves" (seed: u64) {
   var rng = random.new(seed)
   text = helpers.pasted_text(edit rng, 300).map(word => word + 1)
   middle = rng.below(text.size)
@@ -79,7 +79,7 @@ test "and on longer ones that repeat themselves" (seed: u64) {
   expect_plain_answer(draft, text[..middle])
 }
 
-test "the check refuses changes that leave out a word, or keep one that differs" {
+test "changes that leave out a word, or keep one that differs, aren't taken as complete" {
   draft: List<WordId> = [1, 2, 3, 4, 5, 6, 7, 8, 9]
   base: List<WordId> = [11, 2, 3, 4, 15, 6, 7, 8, 19]
   all = changes(draft, base)

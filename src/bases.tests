@@ -12,16 +12,16 @@ test "the first document with exactly the draft's words is the base, however sho
     == Base { name: "same", start: 8, words: [1, 2] }
 }
 
-test "it comes before one as long that covers every word too" {
+test "a document with exactly the draft's words beats one as long that covers them all" {
   expect base_for([("swapped", "d e f a b c"), ("same", "a b c d e f")], "a b c d e f").name
     == "same"
 }
 
-test "the most words covered beat the longest run" {
+test "the base is the document that covers the most words, and not the longest run" {
   expect base_for([("run", "a b c d e"), ("most", "a b c x e f g")], "a b c d e f g").name == "most"
 }
 
-test "ties go to the nearest word count, and then to the first indexed" {
+test "a tie for the base goes to the nearest word count, and then to the first indexed" {
   far = ("far", "a b c x x x")
   longer = ("longer", "a b c x x")
   shorter = ("shorter", "a b c")

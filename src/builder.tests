@@ -56,7 +56,7 @@ test "every short text gets the smallest graph that spells exactly its runs" {
   }
 }
 
-test "so do longer texts that repeat themselves" (seed: u64) {
+test "a long text that repeats itself gets the smallest graph that spells its runs" (seed: u64) {
   var rng = random.new(seed), text: List<WordId> = [0]
   kinds = [2, 3, 20][rng.below(3)]
   while text.size < 50 {

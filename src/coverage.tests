@@ -23,7 +23,7 @@ test "nothing is covered if the draft is shorter than a run has to be" {
   expect counts(["a b c"], "a b", each(3, Int.max_value())) == [0]
 }
 
-test "the counts agree with trying every run" (seed: u64) {
+test "the counts of covered words agree with trying every run" (seed: u64) {
   var rng = random.new(seed)
   text = helpers.pasted_text(edit rng, 400).map(word => "{word}")
   documents = List.filled_by(4, _ => copy text[rng.below(text.size)..].first_items(rng.below(250)))

@@ -65,7 +65,7 @@ test "an index with any bit flipped and its last checksum mended never panics a 
   }
 }
 
-test "nor does one in the first format" {
+test "a first-format index with a bit flipped and its checksum mended never panics a check" {
   set_time_limit(120s)
   end = demo.first_format_index.size - 8
   for at in signature.size..end {
@@ -124,7 +124,7 @@ test "an index with a link that leads nowhere, or back to itself, is refused" {
   expect report.of(decode(forgery.sealed()), draft, 8) fails Unreadable.damaged
 }
 
-test "so is one with a branch that starts too early for its run" {
+test "an index with a branch that starts too early for its run is refused" {
   numbered = helpers.numbered([("a.txt", "a b c d x b c d a")])
   branch = branches.Branch { end: 5, length: 3, word: 1, start: 1 }
   graph = Graph { batches: [branches.Batch.of([branch], Shape.new(u32(numbered.text.size)))] }

@@ -53,7 +53,7 @@ test "both builders find every short text's branches, nodes and edges" {
   }
 }
 
-test "and those of longer texts that repeat themselves, in any number of jobs" (seed: u64) {
+test "the builders agree on long texts that repeat themselves, in any number of jobs" (seed: u64) {
   var rng = random.new(seed), text: List<Int> = [0]
   kinds = [2, 3, 20][rng.below(3)]
   longest_paste = [2, 8, 120][rng.below(3)]
@@ -66,7 +66,7 @@ test "and those of longer texts that repeat themselves, in any number of jobs" (
   check_builders(text, rng.below(7))
 }
 
-test "and those of texts with edited copies" (seed: u64) {
+test "the builders agree on texts with edited copies" (seed: u64) {
   var rng = random.new(seed)
   text = helpers.pasted_text(edit rng, 200).map(word => Int(word))
   check_builders(text, rng.below(3), 10 + rng.below(50))

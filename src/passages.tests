@@ -36,7 +36,7 @@ test passages_of {
   "|abcdef|cdefg|", "abcdefg", 3     => "abcd@1 efg@10"
 }
 
-test "the last check refuses a wrong passage" {
+test "a passage that's too short, or differs from its source, doesn't match its excerpt" {
   excerpt = Excerpt { start: 0, words: ids("|abc|def|") }
   expect matches_excerpt(Passage { start: 0, end: 3, source: 1, excerpt }, ids("abc"), 3)
   expect not matches_excerpt(Passage { start: 0, end: 2, source: 1, excerpt }, ids("abc"), 3)
@@ -59,7 +59,7 @@ fn plain_best(text: Str, draft: Str, min_words: Int) -> (Int, Int) {
   best[0]
 }
 
-test "no other choice has fewer new words, or as few in fewer passages" (seed: u64) {
+test "no other passages leave fewer words new, or as few in fewer passages" (seed: u64) {
   var rng = random.new(seed)
   for min_words in 1..=7 {
     text = "|{random_letters(edit rng, "aaaabbbbc|", 60)}|"

@@ -14,29 +14,29 @@ test "a text's double brackets can't fake a mark or end one" {
   expect rewrite("⟦NEW: a]] b⟧") == "[[NEW: a[[U+005D]][[U+005D]] b]]"
 }
 
-test "nor can a single one that runs into a mark's" {
+test "a single bracket that would run into a mark's is spelled out" {
   expect rewrite("[⟦U+200B⟧]") == "[[U+005B]][[U+200B]][[U+005D]]"
   expect rewrite("a[\u{1b}[36m⟦1⟧\u{1b}[0m") == "a[[U+005B]]\u{1b}[36m[[1]]\u{1b}[0m"
 }
 
-test "nor one that would run into a bracket that's spelled out" {
+test "a bracket that would run into a spelled-out one is spelled out too" {
   expect rewrite("][[]") == "][[U+005B]][[U+005B]][[U+005D]]"
   expect rewrite("[]][") == "[[U+005B]][[U+005D]][[U+005D]]["
 }
 
-test "nor brackets that only look doubled" {
+test "brackets that only look doubled are spelled out" {
   expect rewrite("［[1］］") == "[[U+FF3B]][[U+005B]]1[[U+FF3D]][[U+FF3D]]"
   expect rewrite("[\u{2009}[1]\u{307}]")
     == "[[U+005B]]\u{2009}[[U+005B]]1[[U+005D]]\u{307}[[U+005D]]"
 }
 
-test "one that only touches the end of its mark stays, and a space follows it" {
+test "a bracket that only touches the end of its mark stays, and a space follows it" {
   expect rewrite("⟦NEW: [a]⟧ ⟦WAS: ［b］⟧ ⟦BASE: []⟧")
     == "[[NEW: [a] ]] [[WAS: ［b］ ]] [[BASE: [] ]]"
   expect rewrite("⟦NEW: a]\u{307}⟧") == "[[NEW: a]\u{307} ]]"
 }
 
-test "one that's spelled out for another reason too gets no space" {
+test "a spelled-out bracket at the end of a mark gets no space" {
   expect rewrite("⟦NEW: a]]⟧") == "[[NEW: a[[U+005D]][[U+005D]]]]"
   expect rewrite("⟦NEW: ⟦U+200B⟧]⟧") == "[[NEW: [[U+200B]][[U+005D]]]]"
   expect rewrite("⟦NEW: [[]⟧") == "[[NEW: [[U+005B]][[U+005B]][[U+005D]]]]"

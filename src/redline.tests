@@ -54,7 +54,7 @@ test "a WAS stays in its place, even after a word that's kept" {
     == "⟦FROM 1: they may ask⟧ for 6 ⟦WAS: 5⟧ copies ⟦FROM 2: of any book at no cost⟧"
 }
 
-test "it's left out only if all of its words are kept, and are cited from the base" {
+test "a WAS is left out only if all of its words are kept, and are cited from the base" {
   draft = "a b c d e f g h a b c x i j k"
   expect text_for("a b c d e f g h i j k", draft).lines()[0]
     == "a b c d e f g h ⟦JOIN⟧ ⟦FROM 1: a b c⟧ ⟦NEW: x⟧ i j k"

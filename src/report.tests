@@ -44,7 +44,7 @@ test "dropped words are quoted in full, unless there are over a hundred" {
       + "91 92 93 94 95 96 97 98 99 100 101 102⟧ 103 104⟦2⟧"
 }
 
-test "so are the words beside a source, though those that agree with the draft don't count" {
+test "the words beside a source are quoted in full, unless there are over a hundred" {
   shared = each(94, 95)
   numbers = List.filled_by(shared, i => "{i}").join(" ")
   known = helpers.index_of(["a {numbers} x", "b c d e f g h {numbers} y z"])
