@@ -1,4 +1,5 @@
 import random
+import ./helpers { Pasting }
 
 // Returns every run that a path from this node spells, each after `prefix`.
 fn runs_from(built: Builder, node: NodeId, prefix: [WordId]) -> List<List<WordId>> {
@@ -57,15 +58,9 @@ test "every short text gets the smallest graph that spells exactly its runs" {
 }
 
 test "a long text that repeats itself gets the smallest graph that spells its runs" (seed: u64) {
-  var rng = random.new(seed), text: List<WordId> = [0]
-  kinds = [2, 3, 20][rng.below(3)]
-  while text.size < 50 {
-    start = rng.below(text.size)
-    for i in 0..rng.below(8) { text.push(text[start + i]) }
-    text.push(u32(rng.below(kinds)))
-  }
-
-  check_automaton(text)
+  var rng = random.new(seed)
+  pasting = Pasting { kinds: [2, 3, 20], longest_paste: [8], most_fresh: 1, is_exact: true }
+  check_automaton(helpers.pasted_text(edit rng, 50, pasting))
 }
 
 test "a chain without branches is one edge, however often it's repeated" {

@@ -35,16 +35,31 @@ pub fn index_of_numbers(words: [WordId]) -> Index {
   Index.new(Numbered { ..numbered([]), text, copied, first_places, spellings: interner.spellings })
 }
 
-// Returns at least `size` words below 60, which repeat earlier stretches with a change or two.
-pub fn pasted_text(edit rng: random.Rng, size: Int) -> List<u32> {
-  kinds = [2, 3, 5, 60][rng.below(4)]
-  longest_paste = [8, 40, 120][rng.below(3)]
-  var text = List<u32>()
+// How a text is pasted together. One number is drawn from each list, for the whole text.
+pub data Pasting {
+  kinds: List<Int> = [2, 3, 5, 60],  // how many different words there are
+  longest_paste: List<Int> = [8, 40, 120],
+  fewest_fresh: Int = 1,  // how many words are drawn between two pastes
+  most_fresh: Int = 12,
+  is_exact: Bool = false,
+}
+
+// Returns at least `size` words, which repeat earlier stretches. An exact paste comes from
+// anywhere.
+// Any other is like a stock clause: it tends to come from early in the text, and has a change or
+// two.
+pub fn pasted_text(edit rng: random.Rng, size: Int, pasting: Pasting = Pasting {}) -> List<u32> {
+  kinds = pasting.kinds[rng.below(pasting.kinds.size)]
+  longest_paste = pasting.longest_paste[rng.below(pasting.longest_paste.size)]
+  var text: List<u32> = [0]
   while text.size < size {
-    for _ in 0..=rng.below(12) { text.push(u32(rng.below(kinds))) }
-    start = rng.below(min(text.size, 1 + rng.below(size)))
+    fresh = pasting.fewest_fresh + rng.below(pasting.most_fresh + 1 - pasting.fewest_fresh)
+    for _ in 0..fresh { text.push(u32(rng.below(kinds))) }
+    reach = if pasting.is_exact { text.size } else { min(text.size, 1 + rng.below(size)) }
+    start = rng.below(reach)
     for i in 0..rng.below(longest_paste) {
-      text.push(if rng.below(20) == 0 { u32(rng.below(kinds)) } else { text[start + i] })
+      is_changed = not pasting.is_exact and rng.below(20) == 0
+      text.push(if is_changed { u32(rng.below(kinds)) } else { text[start + i] })
     }
   }
 

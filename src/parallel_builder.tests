@@ -1,5 +1,5 @@
 import random
-import ./helpers
+import ./helpers { Pasting }
 
 // Compares each place with every earlier one.
 fn plain_branches(text: PackedText) -> List<Branch> {
@@ -54,15 +54,9 @@ test "both builders find every short text's branches, nodes and edges" {
 }
 
 test "the builders agree on long texts that repeat themselves, in any number of jobs" (seed: u64) {
-  var rng = random.new(seed), text: List<Int> = [0]
-  kinds = [2, 3, 20][rng.below(3)]
-  longest_paste = [2, 8, 120][rng.below(3)]
-  while text.size < 200 {
-    text.push(rng.below(kinds))
-    start = rng.below(text.size)
-    for i in 0..rng.below(longest_paste) { text.push(text[start + i]) }
-  }
-
+  var rng = random.new(seed)
+  pasting = Pasting { kinds: [2, 3, 20], longest_paste: [2, 8, 120], most_fresh: 1, is_exact: true }
+  text = helpers.pasted_text(edit rng, 200, pasting).map(word => Int(word))
   check_builders(text, rng.below(7))
 }
 

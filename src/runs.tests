@@ -1,5 +1,5 @@
 import random
-import ./helpers
+import ./helpers { Pasting }
 
 // Tries every place in the text, for every word of the draft.
 fn plain_longest(text: [WordId], draft: [WordId]) -> List<Run> {
@@ -45,15 +45,9 @@ test "every short text of two words agrees with a plain search" {
 }
 
 test "texts and drafts that were pasted together agree with a plain search" (seed: u64) {
-  var rng = random.new(seed), pasted: List<WordId> = [0]
-  kinds = [2, 3, 5, 60][rng.below(4)]
-  longest_paste = [2, 8, 40][rng.below(3)]
-  while pasted.size < 700 {
-    start = rng.below(pasted.size)
-    for i in 0..rng.below(longest_paste) { pasted.push(pasted[start + i]) }
-    if rng.below(2) == 0 { pasted.push(u32(rng.below(kinds))) }
-  }
-
+  var rng = random.new(seed)
+  pasting = Pasting { longest_paste: [2, 8, 40], fewest_fresh: 0, most_fresh: 1, is_exact: true }
+  pasted = helpers.pasted_text(edit rng, 700, pasting)
   expected = plain_longest(pasted[..400], pasted[380..])
   expect fast_longest(pasted[..400], pasted[380..]) == expected
 
