@@ -47,6 +47,14 @@ def with_changes(words, places):
     return ["changed" if at in places else word for at, word in enumerate(words)]
 
 
+def repetitive_texts(size):
+    """Returns two lists of at least `size` words: one word over and over, and the Fibonacci word."""
+    shorter, fibonacci = ["a"], ["a", "b"]
+    while len(fibonacci) < size:
+        shorter, fibonacci = fibonacci, fibonacci + shorter
+    return [["a"] * size, fibonacci]
+
+
 def test_contracts():
     """Indexes 1,000 contracts of 10,000 words, which are made of shared clauses with small edits."""
     vocabulary = [f"w{rank}" for rank in range(100_000)]
@@ -95,12 +103,9 @@ def test_contracts():
 
 
 def test_repetition():
-    """A step that took quadratic time on these would run into the time limit."""
-    shorter, fibonacci = "a ", "a b "
-    while len(fibonacci) < 2_000_000:
-        shorter, fibonacci = fibonacci, fibonacci + shorter
-
-    for half in ["a " * 1_000_000, fibonacci]:
+    """Indexing or checking would run into the time limit if a step took quadratic time on these."""
+    for words in repetitive_texts(1_000_000):
+        half = " ".join(words) + " "
         Path("repeats.txt").write_text(f"{half}x {half}")
         Path("draft.txt").write_text(f"{half}y {half}")
         run("index", "repeats.txt", "-o", "repeats.idx", exit_code=0)
@@ -109,7 +114,7 @@ def test_repetition():
 
 
 def test_repetitive_sources():
-    """So would one that listed every place of each passage, to find a document with them all."""
+    """A check would run out of time if it listed every place of each passage, to find one document."""
     os.mkdir("forms")
     for number in range(20):
         Path(f"forms/{number:02}.txt").write_text("a " * 200_000 + "b " * number)
@@ -123,12 +128,8 @@ def test_repetitive_sources():
 
 
 def test_repetitive_redlines():
-    """So would a redline that searched again for each run, or for each place of a repeated one."""
-    shorter, fibonacci = ["a"], ["a", "b"]
-    while len(fibonacci) < 500_000:
-        shorter, fibonacci = fibonacci, fibonacci + shorter
-
-    for words in [["a"] * 500_000, fibonacci]:
+    """A redline would run out of time if it searched again for each run, or each place of one."""
+    for words in repetitive_texts(500_000):
         Path("repeats.txt").write_text(" ".join(words))
         run("index", "repeats.txt", "-o", "repeats.idx", exit_code=0)
         for gaps in [[9] * 50_000, range(1_000), reversed(range(1_000))]:
@@ -136,7 +137,7 @@ def test_repetitive_redlines():
 
 
 def test_plain_brackets():
-    """So would a rewrite that went over a run of brackets again for each of them."""
+    """A rewrite would run out of time if it went over a run of brackets again for each of them."""
     word = "[]" * 1_000_000
     Path("brackets.txt").write_text(word)
     run("index", "brackets.txt", "-o", "brackets.idx", exit_code=0)
