@@ -1,5 +1,6 @@
 // Compares a draft with its base. It keeps their longest shared run, and repeats that on what both
 // have before the run, and on what both have after it.
+import ./finder { Finder }
 import ./library { WordId }
 import ./matcher { Match, Matcher, NodeId }
 import ./spans { Span }
@@ -150,34 +151,9 @@ fn run_at_bound(draft: [WordId], base: [WordId], area: Pair, limit: Int, bounds:
   }
 
   if length < min_run or length > area.base.length() { return none }
-  end = try first_end(draft[draft_end - length..draft_end], base[area.base.start..area.base.end])
+  var finder = Finder.new(draft[draft_end - length..draft_end])
+  end = try finder.first_end(base[area.base.start..area.base.end])
   run_ending_at(draft_end, area.base.start + end, length)
-}
-
-// Returns where a run first ends in a text, by Knuth, Morris and Pratt's method.
-fn first_end(run: [WordId], text: [WordId]) -> Int? {
-  var borders = List.filled(run.size + 1, 0), matched = 0
-  for at in 1..run.size {
-    borders[at + 1] = extended(run, borders, borders[at], run[at])
-  }
-
-  for at, word in text {
-    matched = extended(run, borders, matched, word)
-    if matched == run.size { return at + 1 }
-  }
-
-  none
-}
-
-// Returns how much of the run is matched after one more word.
-inline fn extended(run: [WordId], borders: [Int], matched: Int, word: WordId) -> Int {
-  var length = matched
-  while run[length] != word {
-    if length == 0 { return 0 }
-    length = borders[length]
-  }
-
-  length + 1
 }
 
 // Returns the area's longest run, and those as long that would be kept after it, in order. Taking

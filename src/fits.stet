@@ -1,6 +1,7 @@
 // Looks for one document that has all of a draft's passages, in order and without overlap.
 import ./automaton { Automaton }
 import ./branches { long_length }
+import ./finder { Finder }
 import ./library { Excerpt, Library, WordId, boundary }
 import ./occurrences { Occurrences }
 import ./runs
@@ -151,39 +152,17 @@ fn Search.find(edit self, i: Int, from: Int, to: Int) -> Size? {
   }
 }
 
-// This is the search of Knuth, Morris and Pratt, which never goes back in a repetitive text.
 fn Search.read_for(edit self, wording: [WordId], from: Int, to: Int) -> Size? {
-  borders = borders_of(wording)
-  var at = from, matched = 0
+  var finder = Finder.new(wording), at = from
   while at < to {
     if not (@ahead.start <= at < @ahead.end()) {
       @ahead = @approved.excerpt(at, min(at + chunk_words, to))
     }
 
-    for word in @ahead.words[at - @ahead.start..].first_items(to - at) {
-      matched = extended(wording, borders, matched, word)
-      at += 1
-      if matched == wording.size { return at - matched }
-    }
+    piece = @ahead.words[at - @ahead.start..].first_items(to - at)
+    if finder.first_end(piece) is some(end) { return at + end - wording.size }
+    at += piece.size
   }
 
   none
-}
-
-// For each number of the wording's first words, returns the most that both start and end those,
-// short of them all.
-fn borders_of(wording: [WordId]) -> List<Int> {
-  var borders = List.filled(wording.size + 1, 0)
-  for at in 1..wording.size {
-    borders[at + 1] = extended(wording, borders, borders[at], wording[at])
-  }
-
-  borders
-}
-
-// A text ended with `matched` of the wording's first words. Returns how many it does after `word`.
-inline fn extended(wording: [WordId], borders: [Int], matched: Int, word: WordId) -> Int {
-  var length = matched
-  while length > 0 and wording[length] != word { length = borders[length] }
-  length + Int(wording[length] == word)
 }
