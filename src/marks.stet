@@ -117,7 +117,7 @@ pub fn at_gap(
     :cut => marks.push(Mark { start: at, end: at, kind: :cut })
     :join(_) => marks.push(Mark { start: at, end: at, kind: :join(quote) })
     :new(wording, _) => {
-      lines = new_lines(wording, draft, draft_words)
+      lines = line_by_line(:new, wording, draft, draft_words)
       marks.append(lines)
       if quote is some(dropped) {
         marks.push(Mark { start: wording.end, end: wording.end, kind: :was(dropped) })
@@ -128,11 +128,14 @@ pub fn at_gap(
   marks
 }
 
-// Each line gets a mark of its own, so that no line of a long new clause can pass for familiar.
-fn new_lines(wording: Span, draft: Str, draft_words: [Word]) -> List<Mark> {
-  claim are_new(result, wording.start, wording.end)
+// Marks some wording a line at a time, so that no line of a long new clause can pass for familiar.
+pub fn line_by_line(kind: Kind, wording: Span, draft: Str, draft_words: [Word]) -> List<Mark> {
+  claim every word in wording.start..wording.end {
+    any mark in result { mark.start <= word < mark.end }
+  }
+
   claim every mark in result {
-    mark.kind is :new and wording.start <= mark.start < mark.end <= wording.end
+    mark.kind == kind and wording.start <= mark.start < mark.end <= wording.end
   }
 
   claim if wording.start < wording.end { result.last() is some(last) and last.end == wording.end }
@@ -141,14 +144,14 @@ fn new_lines(wording: Span, draft: Str, draft_words: [Word]) -> List<Mark> {
   while start < wording.end {
     var end = start + 1
     while end < wording.end and not starts_a_line(draft, draft_words, end) { end += 1 }
-    marks.push(Mark { start, end, kind: :new })
+    marks.push(Mark { start, end, kind })
     start = end
   }
 
   marks
 }
 
-pub fn starts_a_line(draft: Str, draft_words: [Word], word: Int) -> Bool {
+fn starts_a_line(draft: Str, draft_words: [Word], word: Int) -> Bool {
   draft[draft_words[word - 1].end..draft_words[word].start].has('\n')
 }
 

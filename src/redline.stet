@@ -198,7 +198,7 @@ fn origins_of(is_inserted: [Bool], numbered: [Passage]) -> List<Origin> {
   origins
 }
 
-// As in a check, each line gets marks of its own.
+// Marks each stretch of inserted words that have the same origin.
 fn insertion_marks(origins: [Origin], draft: Str, draft_words: [Word]) -> List<Mark> {
   claim every word, origin in origins { is_in_a_mark(result, word) == (origin is not :kept) }
   claim every mark in result {
@@ -214,22 +214,21 @@ fn insertion_marks(origins: [Origin], draft: Str, draft_words: [Word]) -> List<M
   var placed = List<Mark>(), start = 0
   while start < origins.size {
     var end = start + 1
-    while end < origins.size
-        and origins[end] == origins[start]
-        and not marks.starts_a_line(draft, draft_words, end) {
-      end += 1
-    }
-
-    match origins[start] {
-      :kept => {}
-      :new => placed.push(Mark { start, end, kind: :new })
-      :borrowed(number) => placed.push(Mark { start, end, kind: :borrowed(number) })
+    while end < origins.size and origins[end] == origins[start] { end += 1 }
+    if mark_for(origins[start]) is some(kind) {
+      placed.append(marks.line_by_line(kind, Span { start, end }, draft, draft_words))
     }
 
     start = end
   }
 
   placed
+}
+
+table mark_for(origin: Origin) -> Kind? {
+  :kept             => none
+  :new              => :new
+  :borrowed(number) => :borrowed(number)
 }
 
 // Returns the JOIN, WAS and CUT marks that a check has beside the numbered passages.
