@@ -129,6 +129,7 @@ again if an approved document has either.
 | source_choice, neighbors | Choose where each passage is cited from. The order of preference is at the top of source_choice.stet. |
 | fits, occurrences | Find a document that has all of those passages, in order. The suffix links give every place of a passage of seven words or more, so documents are seldom read for this. |
 | review, marks, report | Decide on the marks, and print them. |
+| source_list, quoting | List the sources, and quote the library, for both a check and a redline. |
 | matcher, coverage, bases | Choose a redline's base, by reading every document through a small automaton of the draft. |
 | alignment, redline | Find the runs that a draft keeps of its base, and print the changes between them. |
 | plain_brackets | Rewrite a finished report for `--plain-brackets`. |

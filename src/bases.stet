@@ -3,7 +3,7 @@ import ./coverage
 import ./library { Library, WordId, boundary, unknown }
 import ./passages { MinWords }
 import ./plain_brackets
-import ./report { on_one_line }
+import ./quoting { on_one_line }
 import ./storage { Unreadable }
 
 // A whole document, whose words the library's text has from position `start` on.

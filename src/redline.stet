@@ -5,8 +5,9 @@ import ./index { Index }
 import ./library { Library, WordId }
 import ./marks { Kind, Mark }
 import ./passages { MinWords, Passage }
-import ./report { Source }
+import ./quoting
 import ./review { Review }
+import ./source_list { Source }
 import ./spans { Span }
 import ./storage
 import ./words { Word }
@@ -61,7 +62,7 @@ spec fn spells(quote: [u8], span: Span, approved: Library, base: Base) -> Bool {
   opaque
 
   wording = base.words.slice(span.start, span.end) else return false
-  spelled = report.spell(approved, wording) catch _ { return false }
+  spelled = quoting.spell(approved, wording) catch _ { return false }
   quote == spelled.bytes
 }
 
@@ -117,7 +118,7 @@ pub fn of(
   // A borrowed word's passage is long enough, and one document has its very words where it's cited.
   claim if succeeds and result is some(made) and approved.is_unchanged() {
     (every mark in made.placed { is_sound(mark, made.numbered) })
-      and report.are_cited(approved, made.numbered, made.sources)
+      and source_list.are_cited(approved, made.numbered, made.sources)
       and every passage in made.numbered {
         passage.start + min_words <= passage.end <= all.size
           and approved.has_wording(passage.source, draft, all[passage.start..passage.end])
@@ -130,7 +131,7 @@ pub fn of(
       marks.print(made.placed, draft, all, has_color).join("")
         + marks.print_rest(made.placed, draft, all)
         + "\n\n"
-        + report.list_sources(made.numbered, made.sources)
+        + source_list.print(made.numbered, made.sources)
     )
   }
 
@@ -154,11 +155,11 @@ pub fn of(
     dropped_marks(known.approved, base, changes),
   )
 
-  sources = report.sources_of(known.approved, numbered, ids)
+  sources = source_list.of(known.approved, numbered, ids)
   var text = marks.print(placed, draft, draft_words, has_color).join("")
   text.add(marks.print_rest(placed, draft, draft_words))
   text.add("\n\n")
-  text.add(report.list_sources(numbered, sources))
+  text.add(source_list.print(numbered, sources))
   text.add(summary(base, changes, origins))
   Redline { text, ids, base, changes, placed, numbered, sources }
 }
@@ -256,7 +257,7 @@ fn gap_marks(
       // Between two numbered passages, a copy lacks these words even if the original has them.
       quote = if gap.dropped() is some(span)
           and ((before and after) or not is_kept(span, base, dropped)) {
-        some(report.abridge(approved, span))
+        some(quoting.abridge(approved, span))
       } else {
         none
       }
@@ -300,7 +301,7 @@ fn dropped_mark(approved: Library, base: Base, change: Change) -> Mark {
   cited = approved.cite(base.start + dropped.start, base.start + dropped.end)
   (first, last) = (cited.first_line, cited.last_line)
   lines: Text = if first == last { "line {first}" } else { "lines {first}-{last}" }
-  quote = report.spell(approved, base.words[dropped.start..dropped.end])
+  quote = quoting.spell(approved, base.words[dropped.start..dropped.end])
   Mark { start: inserted.end, end: inserted.end, kind: :dropped(lines, quote) }
 }
 
@@ -322,6 +323,6 @@ fn summary(base: Base, changes: [Change], origins: [Origin]) -> Text {
   borrowed = origins.count(origin => origin is :borrowed(_)).with_commas()
   new = origins.count(origin => origin is :new).with_commas()
   dropped = changes.sum(change => change.dropped.length()).with_commas()
-  "⟦BASE: {report.on_one_line(base.name)}⟧\n"
+  "⟦BASE: {quoting.on_one_line(base.name)}⟧\n"
     + "⟦{total}: {kept} kept, {borrowed} borrowed, {new} new, {dropped} dropped⟧\n"
 }

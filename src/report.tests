@@ -1,7 +1,9 @@
 import random
 import ./copies
 import ./helpers
+import ./marks { code_point, escape }
 import ./numbering { Numbered, Shard }
+import ./passages { Passage }
 
 fn text_for(document: Str, draft: Str, name: Str = "a.txt") -> Text {
   approved = helpers.numbered([(name, document)])
