@@ -92,7 +92,7 @@ pub fn of(reviewed: Review, quotes: [Text?], draft: Str, draft_words: [Word]) ->
   marks
 }
 
-pub fn at_gap(
+fn at_gap(
   reviewed: Review,
   gap: Size,
   quote: Text?,
@@ -112,20 +112,23 @@ pub fn at_gap(
     marks.push(Mark { start: at, end: at, kind: :citation(gap) })
   }
 
-  match reviewed.gaps[gap] {
-    :unmarked => {}
-    :cut => marks.push(Mark { start: at, end: at, kind: :cut })
-    :join(_) => marks.push(Mark { start: at, end: at, kind: :join(quote) })
-    :new(wording, _) => {
-      lines = line_by_line(:new, wording, draft, draft_words)
-      marks.append(lines)
-      if quote is some(dropped) {
-        marks.push(Mark { start: wording.end, end: wording.end, kind: :was(dropped) })
-      }
-    }
+  if reviewed.gaps[gap] is :new(wording, _) {
+    marks.append(line_by_line(:new, wording, draft, draft_words))
   }
 
+  if warning_at(reviewed, gap, quote) is some(warning) { marks.push(warning) }
   marks
+}
+
+// Returns the gap's CUT, JOIN or WAS, if it has one. `quote` has the words that were dropped there.
+pub fn warning_at(reviewed: Review, gap: Size, quote: Text?) -> Mark? {
+  at = reviewed.familiar.get(gap - 1)?.end else 0
+  match reviewed.gaps[gap] {
+    :unmarked => none
+    :cut => Mark { start: at, end: at, kind: :cut }
+    :join(_) => Mark { start: at, end: at, kind: :join(quote) }
+    :new(wording, _) => Mark { start: wording.end, end: wording.end, kind: :was(try quote) }
+  }
 }
 
 // Marks some wording a line at a time, so that no line of a long new clause can pass for familiar.

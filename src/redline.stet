@@ -151,7 +151,7 @@ pub fn of(
 
   placed = in_order(
     inserted,
-    gap_marks(known.approved, reviewed, base, changes, is_inserted, draft, draft_words),
+    gap_marks(known.approved, reviewed, is_inserted, kept_stretches(base, changes)),
     dropped_marks(known.approved, base, changes),
   )
 
@@ -233,15 +233,7 @@ table mark_for(origin: Origin) -> Kind? {
 }
 
 // Returns the JOIN, WAS and CUT marks that a check has beside the numbered passages.
-fn gap_marks(
-  approved: Library,
-  reviewed: Review,
-  base: Base,
-  changes: [Change],
-  is_inserted: [Bool],
-  draft: Str,
-  draft_words: [Word],
-) -> List<Mark> {
+fn gap_marks(approved: Library, reviewed: Review, is_inserted: [Bool], kept: [Span]) -> List<Mark> {
   claim if succeeds {
     every mark in result {
       mark.start == mark.end and mark.kind is :join(_) | :was(_) | :cut
@@ -249,33 +241,38 @@ fn gap_marks(
   }
 
   is_numbered = reviewed.familiar.map(passage => lends_a_word(passage, is_inserted))
-  dropped = changes.map(change => change.dropped).filter(stretch => stretch.length() > 0)
   var placed = List<Mark>()
   for i, gap in reviewed.gaps {
     (before, after) = (is_numbered.get(i - 1) == true, is_numbered.get(i) == true)
-    if before or after {
-      // Between two numbered passages, a copy lacks these words even if the original has them.
-      quote = if gap.dropped() is some(span)
-          and ((before and after) or not is_kept(span, base, dropped)) {
-        some(quoting.abridge(approved, span))
-      } else {
-        none
-      }
+    if not before and not after { continue }
 
-      all = marks.at_gap(reviewed, i, quote, draft, draft_words)
-      placed.append(all.filter(mark => mark.kind is :join(_) | :was(_) | :cut))
+    // Between two numbered passages, a copy lacks these words even if the original has them.
+    quote = if gap.dropped() is some(span) and ((before and after) or not is_within(span, kept)) {
+      some(quoting.abridge(approved, span))
+    } else {
+      none
     }
+
+    if marks.warning_at(reviewed, i, quote) is some(warning) { placed.push(warning) }
   }
 
   placed
 }
 
-// Says whether these words of the library's text are the base's, and none of them is dropped.
-fn is_kept(span: Span, base: Base, dropped: [Span]) -> Bool {
-  (start, end) = (span.start - base.start, span.end - base.start)
-  if start < 0 or end > base.words.size { return false }
-  next = dropped.partition_point(stretch => stretch.end <= start)
-  next == dropped.size or dropped[next].start >= end
+// Returns the parts of the base between its dropped words, in order, as words of the library's
+// text.
+fn kept_stretches(base: Base, changes: [Change]) -> List<Span> {
+  dropped = changes.map(change => change.dropped).filter(stretch => stretch.length() > 0)
+  List.filled_by(dropped.size + 1, i => Span {
+    start: base.start + (dropped.get(i - 1)?.end else 0),
+    end: base.start + (dropped.get(i)?.start else base.words.size),
+  })
+}
+
+// Says whether one of these stretches, which are in order, has all of the span.
+fn is_within(span: Span, stretches: [Span]) -> Bool {
+  next = stretches.partition_point(stretch => stretch.end < span.end)
+  stretches.get(next) is some(stretch) and stretch.start <= span.start
 }
 
 fn dropped_marks(approved: Library, base: Base, changes: [Change]) -> List<Mark> {
