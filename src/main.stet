@@ -6,20 +6,21 @@ import io
 import system
 import ./bases
 import ./documents
-import ./index
+import ./index { Index }
 import ./library
 import ./passages { MinWords }
 import ./plain_brackets
-import ./redline { Redline }
-import ./report { Report }
+import ./redline
+import ./report
 import ./storage
 import ./words
 
 // Marks the wording in a draft contract that no approved agreement has.
 type Command =
   | index(approved: Sources, IndexOptions)  // index approved text files, or folders of them
-  | check(index: cli.File, draft: cli.FileOrDash, CheckOptions)  // mark up a draft
-  | redline(index: cli.File, draft: cli.FileOrDash, RedlineOptions)  // compare with one agreement
+  | check(index: cli.File, draft: cli.FileOrDash, ReportOptions)  // mark up a draft
+  // compare with one agreement
+  | redline(index: cli.File, draft: cli.FileOrDash, BaseOptions, ReportOptions)
 
 type Sources = List<cli.File> where it.size > 0
 
@@ -29,28 +30,22 @@ data IndexOptions {
 
 const default_min_words = 8
 
-data CheckOptions {
+data ReportOptions {
   min_words: MinWords = default_min_words,  // the fewest words that count as a familiar passage
   color: Color = :auto,                     // whether to color the marks
   plain_brackets: Bool,                     // print the marks with [[ and ]], which any font has
 }
 
-data RedlineOptions {
-  against: Text?,                           // the approved document, as citations name it
-  min_words: MinWords = default_min_words,  // the fewest words that count as a familiar passage
-  color: Color = :auto,                     // whether to color the marks
-  plain_brackets: Bool,                     // print the marks with [[ and ]], which any font has
+data BaseOptions {
+  against: Text?,  // the approved document, as citations name it
 }
 
 type Color = auto | on | off
 
 Command is cli.Cli
 IndexOptions is cli.Cli { out as "-o --out INDEX" }
-CheckOptions is cli.Cli { min_words as "-m --min-words N", color as "--color" }
-
-RedlineOptions is cli.Cli {
-  against as "--against NAME", min_words as "-m --min-words N", color as "--color"
-}
+ReportOptions is cli.Cli { min_words as "-m --min-words N", color as "--color" }
+BaseOptions is cli.Cli { against as "--against NAME" }
 
 // The command can't do what it was asked to with this file.
 data Refused { name: Text, reason: Text }
@@ -59,7 +54,7 @@ const exit_marked: u8 = 1
 const exit_trouble: u8 = 2
 const exit_closed_pipe: u8 = 141  // A shell gives this code to a program that SIGPIPE ends.
 
-// The only files that change are those that these two calls save, and only `make_index` saves any.
+// The only files that change are those that these two calls save, and only `run_index` saves any.
 claim never uses files except [
   files.read,
   io.save,
@@ -68,12 +63,12 @@ claim never uses files except [
   file_changes.Writer.sync,
 ]
 
-claim never uses files except [files.read, make_index]
+claim never uses files except [files.read, run_index]
 
 // An index's bytes only come from these two calls, which check them.
 claim never uses storage.Source.read_into except [storage.open, storage.Storage.read_rows]
 
-fn make_index(sources: [cli.File], out: cli.File) -> u8 {
+fn run_index(sources: [cli.File], out: cli.File) -> u8 {
   // Nothing is saved anywhere but at `out`, and nothing until that place has been checked.
   claim before io.save(path, _, _) {
     path == out.path() and check_destination(sources, out) returned _
@@ -142,30 +137,20 @@ fn check_destination(sources: [cli.File], out: cli.File) {
   }
 }
 
-fn check(index_file: cli.File, draft_file: cli.FileOrDash, options: CheckOptions) -> u8 {
+fn run_check(index_file: cli.File, draft_file: cli.FileOrDash, options: ReportOptions) -> u8 {
   claim never uses files except [files.read]
   claim report.of.calls.size <= 1
 
   // What's reviewed is the draft that was read, against the index that was named.
   claim before report.of(known, draft, min_words, _) {
-    min_words == options.min_words
-      and (any index.open(path, _) returned opened {
-        path == index_file.path() and identical(opened, known)
-      })
-      and any io.Reader.read_all(_, _) returned contents {
-        contents == draft.bytes or contents == "\u{feff}".bytes + draft.bytes
-      }
+    min_words == options.min_words and was_opened(known, index_file) and was_read(draft)
   }
 
   // It prints the report and nothing else, and exits with 1 if there's a mark, or else with 0.
   claim if succeeds {
     any report.of(_, _, _, _) returned some(made) {
       result == (if made.reviewed.is_unmarked() { 0 } else { 1 })
-        and if options.plain_brackets {
-          io.printed() == plain_brackets.rewrite(made.text).bytes
-        } else {
-          io.printed() == made.text.bytes
-        }
+        and printed_just(made.text, options)
     }
   }
 
@@ -178,80 +163,112 @@ fn check(index_file: cli.File, draft_file: cli.FileOrDash, options: CheckOptions
 
   contents = io.reader_or_stdin(draft_file.path()).read_all()
   draft = documents.text_of(contents, draft_file.text())
-  reported = mark_up(index_file.path(), draft, options) catch storage.Unreadable(e) {
-    fail Refused { name: index_file.text(), reason: e.message }
+  has_color = wants_color(options.color)
+  reported = report.of(
+    open_index(index_file, draft),
+    draft,
+    options.min_words,
+    has_color,
+  ) catch storage.Unreadable(e) {
+    fail unreadable_index(index_file, e)
   }
 
-  marked = reported else fail Refused { name: draft_file.text(), reason: "the draft has no words" }
-  print_report(marked.text, options.plain_brackets)
-  if marked.reviewed.is_unmarked() { 0 } else { exit_marked }
+  made = reported else fail empty_draft(draft_file)
+  print_report(made.text, options)
+  if made.reviewed.is_unmarked() { 0 } else { exit_marked }
 }
 
-// Loading this many bytes of an index takes as long as the small reads for a byte of a draft.
-const loaded_per_draft_byte = 64
-
-fn mark_up(index_path: Path, draft: Str, options: CheckOptions) -> Report? {
-  known = index.open(index_path, max_loaded: draft.size * loaded_per_draft_byte)
-  report.of(known, draft, options.min_words, wants_color(options.color))
-}
-
-fn make_redline(index_file: cli.File, draft_file: cli.FileOrDash, options: RedlineOptions) -> u8 {
+fn run_redline(
+  index_file: cli.File,
+  draft_file: cli.FileOrDash,
+  against: Text?,
+  options: ReportOptions,
+) -> u8 {
   claim never uses files except [files.read]
   claim redline.of.calls.size <= 1
 
   // What's compared is the draft that was read, with the index and the options that were given.
-  claim before redline.of(known, draft, min_words, against, _) {
+  claim before redline.of(known, draft, min_words, base_name, _) {
     min_words == options.min_words
-      and against == options.against
-      and (any index.open(path, _) returned opened {
-        path == index_file.path() and identical(opened, known)
-      })
-      and any io.Reader.read_all(_, _) returned contents {
-        contents == draft.bytes or contents == "\u{feff}".bytes + draft.bytes
-      }
+      and base_name == against
+      and was_opened(known, index_file)
+      and was_read(draft)
   }
 
   // It prints the redline and nothing else, and exits with 1 if there's a change, or else with 0.
   claim if succeeds {
     any redline.of(_, _, _, _, _) returned some(made) {
-      result == (if made.is_unchanged() { 0 } else { 1 })
-        and if options.plain_brackets {
-          io.printed() == plain_brackets.rewrite(made.text).bytes
-        } else {
-          io.printed() == made.text.bytes
-        }
+      result == (if made.is_unchanged() { 0 } else { 1 }) and printed_just(made.text, options)
     }
   }
 
   contents = io.reader_or_stdin(draft_file.path()).read_all()
   draft = documents.text_of(contents, draft_file.text())
-  compared = compare(index_file.path(), draft, options) catch failure {
+  has_color = wants_color(options.color)
+  reported = redline.of(
+    open_index(index_file, draft),
+    draft,
+    options.min_words,
+    against,
+    has_color,
+  ) catch failure {
     match failure {
-      storage.Unreadable(e) => fail Refused { name: index_file.text(), reason: e.message }
-      bases.NoBase(:unknown_name(name)) => fail Refused {
-        name,
-        reason: "the index has no document of that name",
-      }
-      bases.NoBase(:nothing_covered) => fail Refused {
-        name: draft_file.text(),
-        reason: "no approved document shares a passage with it, so name one with --against",
-      }
+      storage.Unreadable(e) => fail unreadable_index(index_file, e)
+      bases.NoBase(e) => fail missing_base(draft_file, e)
       io.Error(e) => fail e
     }
   }
 
-  marked = compared else fail Refused { name: draft_file.text(), reason: "the draft has no words" }
-  print_report(marked.text, options.plain_brackets)
-  if marked.is_unchanged() { 0 } else { exit_marked }
+  made = reported else fail empty_draft(draft_file)
+  print_report(made.text, options)
+  if made.is_unchanged() { 0 } else { exit_marked }
 }
 
-fn compare(index_path: Path, draft: Str, options: RedlineOptions) -> Redline? {
-  known = index.open(index_path, max_loaded: draft.size * loaded_per_draft_byte)
-  redline.of(known, draft, options.min_words, options.against, wants_color(options.color))
+spec fn was_opened(known: Index, index_file: cli.File) -> Bool {
+  any index.open(path, _) returned opened { path == index_file.path() and identical(opened, known) }
 }
 
-fn print_report(text: Str, has_plain_brackets: Bool) {
-  if has_plain_brackets {
+spec fn was_read(draft: Str) -> Bool {
+  any io.Reader.read_all(_, _) returned contents {
+    contents == draft.bytes or contents == "\u{feff}".bytes + draft.bytes
+  }
+}
+
+spec fn printed_just(text: Str, options: ReportOptions) -> Bool {
+  if options.plain_brackets {
+    io.printed() == plain_brackets.rewrite(text).bytes
+  } else {
+    io.printed() == text.bytes
+  }
+}
+
+// Loading this many bytes of an index takes as long as the small reads for a byte of a draft.
+const loaded_per_draft_byte = 64
+
+fn open_index(index_file: cli.File, draft: Str) -> Index {
+  index.open(index_file.path(), max_loaded: draft.size * loaded_per_draft_byte)
+}
+
+fn unreadable_index(index_file: cli.File, cause: storage.Unreadable) -> Refused {
+  Refused { name: index_file.text(), reason: cause.message }
+}
+
+fn empty_draft(draft_file: cli.FileOrDash) -> Refused {
+  Refused { name: draft_file.text(), reason: "the draft has no words" }
+}
+
+fn missing_base(draft_file: cli.FileOrDash, cause: bases.NoBase) -> Refused {
+  match cause {
+    :unknown_name(name) => Refused { name, reason: "the index has no document of that name" }
+    :nothing_covered => Refused {
+      name: draft_file.text(),
+      reason: "no approved document shares a passage with it, so name one with --against",
+    }
+  }
+}
+
+fn print_report(text: Str, options: ReportOptions) {
+  if options.plain_brackets {
     io.write_stdout(plain_brackets.rewrite(text))
   } else {
     io.write_stdout(text)
@@ -268,30 +285,31 @@ fn wants_color(choice: Color) -> Bool {
 
 fn run(command: Command) -> u8 {
   match command {
-    :index(sources, options) => make_index(sources, options.out)
-    :check(index_file, draft_file, options) => check(index_file, draft_file, options)
-    :redline(index_file, draft_file, options) => make_redline(index_file, draft_file, options)
+    :index(sources, options) => run_index(sources, options.out)
+    :check(index_file, draft_file, options) => run_check(index_file, draft_file, options)
+    :redline(index_file, draft_file, base, options) =>
+      run_redline(index_file, draft_file, base.against, options)
   }
 }
 
 fn main() -> u8 {
   // A check's exit code is the program's, and one that fails gives neither 0 nor 1.
-  claim every check(_, _, _) returned code { result == code }
-  claim if check failed _ { result == 2 or result == 141 }
+  claim every run_check(_, _, _) returned code { result == code }
+  claim if run_check failed _ { result == 2 or result == 141 }
 
   // If a check is asked for, only that very check can give 0.
   claim after cli.read<Command> returned asked {
     if result == 0 and asked is :check(index_file, draft_file, options) {
-      check(index_file, draft_file, options) returned 0
+      run_check(index_file, draft_file, options) returned 0
     }
   }
 
   // The same goes for a redline.
-  claim every make_redline(_, _, _) returned code { result == code }
-  claim if make_redline failed _ { result == 2 or result == 141 }
+  claim every run_redline(_, _, _, _) returned code { result == code }
+  claim if run_redline failed _ { result == 2 or result == 141 }
   claim after cli.read<Command> returned asked {
-    if result == 0 and asked is :redline(index_file, draft_file, options) {
-      make_redline(index_file, draft_file, options) returned 0
+    if result == 0 and asked is :redline(index_file, draft_file, base, options) {
+      run_redline(index_file, draft_file, base.against, options) returned 0
     }
   }
 
