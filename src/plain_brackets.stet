@@ -9,8 +9,6 @@ import ./marks
 // `touches_previous` says that a reader would see no gap between it and the bracket before it.
 data Bracket { char: Char, start: Size, end: Size, touches_previous: Bool }
 
-fn Bracket.opens(self) -> Bool { @char is '⟦' | '[' | '［' }
-
 fn Bracket.is_of_a_mark(self) -> Bool { @char is '⟦' | '⟧' }
 
 spec fn end_of_first(brackets: [Bracket], count: Int) -> Int { brackets.get(count - 1)?.end else 0 }
@@ -110,35 +108,38 @@ pub proof fn none_is_spaced_needlessly(brackets: [Bracket], i: Int) {
   }
 }
 
-fn space_before(brackets: [Bracket], i: Int) -> Str {
-  is_touched = brackets[i].char == '⟧' and touch(brackets, i - 1)
-  if not is_touched or brackets[i - 1].opens() or brackets[i - 1].is_of_a_mark() { return "" }
-  if is_spelled_out(brackets, i - 1) { "" } else { " " }
+// How a bracket meets the one before it.
+type Contact =
+  | harmless
+  | double       // They face the same way, and so could pass for a mark's.
+  | end_of_mark  // They're a double too, but a space can part these without changing any word.
+  | empty_pair   // If one half of a [] were spelled out, the other would run into that.
+
+table contact_of(first: Char, second: Char) -> Contact {
+  ']' or '］'        | '⟧'                => :end_of_mark
+  ']' or '］' or '⟧' | ']' or '］' or '⟧' => :double
+  '[' or '［' or '⟦' | '[' or '［' or '⟦' => :double
+  '[' or '［'        | ']' or '］'        => :empty_pair
+  _                  | _                  => :harmless
 }
 
+fn contact_before(brackets: [Bracket], i: Int) -> Contact {
+  if not (0 < i < brackets.size and brackets[i].touches_previous) { return :harmless }
+  contact_of(brackets[i - 1].char, brackets[i].char)
+}
+
+// A text's bracket is spelled out if it's part of a double. An empty pair counts as one bracket.
 fn is_spelled_out(brackets: [Bracket], i: Int) -> Bool {
   if brackets[i].is_of_a_mark() { return false }
-  if is_doubled(brackets, i) { return true }
-
-  // If one half of a [] is spelled out, the other would run into the brackets around that.
-  faced = if brackets[i].opens() { i + 1 } else { i - 1 }
-  touch(brackets, min(i, faced)) and is_doubled(brackets, faced)
+  first = if contact_before(brackets, i) is :empty_pair { i - 1 } else { i }
+  last = if contact_before(brackets, i + 1) is :empty_pair { i + 1 } else { i }
+  contact_before(brackets, first) is :double or contact_before(brackets, last + 1) is :double
 }
 
-// Says whether it's a text's bracket, and touches another that faces the same way, apart from a ⟧
-// after it.
-fn is_doubled(brackets: [Bracket], i: Int) -> Bool {
-  not brackets[i].is_of_a_mark() and (are_a_double(brackets, i - 1) or are_a_double(brackets, i))
-}
-
-fn are_a_double(brackets: [Bracket], first: Int) -> Bool {
-  touch(brackets, first)
-    and brackets[first].opens() == brackets[first + 1].opens()
-    and brackets[first + 1].char != '⟧'
-}
-
-fn touch(brackets: [Bracket], first: Int) -> Bool {
-  0 <= first < brackets.size - 1 and brackets[first + 1].touches_previous
+// The end of a mark gets a space, unless the bracket that touches it is spelled out anyway.
+fn space_before(brackets: [Bracket], i: Int) -> Str {
+  is_touched = contact_before(brackets, i) is :end_of_mark
+  if is_touched and not is_spelled_out(brackets, i - 1) { " " } else { "" }
 }
 
 const other_ascii = ascii_set_where(c => c is not '[' | ']' | '\u{1b}')
