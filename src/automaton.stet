@@ -10,7 +10,7 @@ import ./branches { Branch, Graph, Shape, long_length }
 import ./library { WordId }
 import ./numbers { Numbers }
 import ./sorted_rows { RowWriter, SortedRows }
-import ./storage { Directory, Storage, Unreadable }
+import ./storage { Directory, Storage, Unreadable, row_padding }
 
 pub type Automaton {
   first_places: Numbers,
@@ -48,7 +48,7 @@ pub inline fn Automaton.from_root(self, word: WordId) -> (State, WordId) {
 pub fn Automaton.branches_for(self, saved: Storage, state: State, word: WordId) -> List<Branch> {
   row = @shape.row_of(u32(state.end), word)
   bytes = saved.read_rows(@rows, row, row + 1)
-  if (bytes.size - 8) % @shape.entry_size != 0 { fail Unreadable.damaged }
+  if (bytes.size - row_padding) % @shape.entry_size != 0 { fail Unreadable.damaged }
   var found = List<Branch>()
   @shape.search(bytes, u32(state.end), word, branch => found.push(branch))
   if found.any(branch => branch.length > branch.start) { fail Unreadable.damaged }

@@ -1,7 +1,8 @@
 // The edges that an automaton has to store, and the hash table that they're saved in.
+import ./hashing
 import ./library { WordId }
 import ./packed_text { mask }
-import ./storage { Rows }
+import ./storage { Rows, row_padding }
 
 // The `length` words before `end`, where they first appear, are first followed by `word` at
 // `start`. So are their suffixes that first appear there, unless a shorter branch has this end and
@@ -39,16 +40,16 @@ pub fn Shape.row_of(self, end: u32, word: WordId) -> Int { Int(@key(end, word) >
 // This has more bits than an end, and multiplies by an odd number. So for one word, no two ends
 // have the same key, and an entry needn't hold its end.
 inline fn Shape.key(self, end: u32, word: WordId) -> u64 {
-  scattered = (u64(word) *% 0xd6e8_feb8_6659_fd93) >> 20
-  golden_ratio = (u64(0x9e37_79b9_7f4a_7c15) >> (64 - @row_bits - @tag_bits)) | 1
-  ((scattered + u64(end)) *% golden_ratio) & mask(@row_bits + @tag_bits)
+  scattered = (u64(word) *% hashing.scrambler) >> 20
+  multiplier = (hashing.golden_ratio >> (64 - @row_bits - @tag_bits)) | 1
+  ((scattered + u64(end)) *% multiplier) & mask(@row_bits + @tag_bits)
 }
 
 // Visits every branch of the row that has this end and word. It may visit others too, but the text
-// doesn't have the word at their starts. The row has to have eight bytes of padding.
+// doesn't have the word at their starts. The row has to have its padding.
 pub inline fn Shape.search<E>(self, row: [u8], end: u32, word: WordId, visit: fn(Branch) fails E) {
   tag = @key(end, word) & mask(@tag_bits)
-  for at in 0..row.size - 8 by @entry_size {
+  for at in 0..row.size - row_padding by @entry_size {
     if row.load_le64(at) & mask(@tag_bits) != tag { continue }
     (length, start) = @fields_at(row, at)
     if length == long_length {

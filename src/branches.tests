@@ -3,7 +3,7 @@ import random
 fn row_in(batches: [Batch], shape: Shape, row: Int) -> List<u8> {
   part = encode_part(batches, row / part_rows, shape)
   starts = part.starts + [part.bytes.size]
-  part.bytes[starts[row % part_rows]..starts[row % part_rows + 1]] + [u8(0); 8]
+  part.bytes[starts[row % part_rows]..starts[row % part_rows + 1]] + [u8(0); row_padding]
 }
 
 test "a search finds just the branches with its end, among those with its word" (seed: u64) {

@@ -4,6 +4,7 @@
 //
 // The words outside every copy are originals, and a copy's source is always among those.
 import parallel
+import ./hashing
 import ./packed_text { PackedText }
 
 // The words start..end are the same as those from `source` on.
@@ -128,7 +129,7 @@ inline fn probes_in(
 
     for place in places[..count] {
       hash = (text.hash_at(place).rotate_left(29) ^ text.hash_at(min(place + 2, end)))
-        *% 0xd6e8_feb8_6659_fd93
+        *% hashing.scrambler
       anchor = Anchor { place: u32(place), tag: u8.wrap(hash >> 24) }
       probes.push(Probe { slot: u32(hash.mul_high(u64(slots))), anchor })
     }

@@ -2,6 +2,7 @@
 //
 // Each node has a block of that list. Most nodes have two or three edges, which are searched in
 // order. A few, such as the node for "the", have thousands, and their blocks are hash tables.
+import ./hashing
 import ./library { WordId }
 
 // An edge's words begin with `word`, at position `start` of the library's text.
@@ -78,7 +79,7 @@ inline fn capacity(count: u32) -> Size {
 
 // Returns the offset in a hash table where the search for a word begins, by Fibonacci hashing.
 inline fn home(room: Size, word: WordId) -> Int {
-  Int((u64(word) *% 0x9e37_79b9_7f4a_7c15) >> (64 - u64(room).trailing_zeros()))
+  Int((u64(word) *% hashing.golden_ratio) >> (64 - u64(room).trailing_zeros()))
 }
 
 // Returns the slot of a hash table that has this word, or else the vacant one where it belongs.

@@ -1,6 +1,7 @@
 // A text of numbered words, each in as few bits as its vocabulary needs.
 part proofs/packed_text
 
+import ./hashing
 import ./library { WordId }
 
 pub type Width = Int where 1 <= it <= 32
@@ -244,5 +245,5 @@ pub inline fn PackedText.pair_at(self, position: Int) -> u64 {
 
 // Hashes the few words from this position on.
 pub inline fn PackedText.hash_at(self, position: Int) -> u64 {
-  (bits_from(@bytes, first_bit(position, @width)) <<% 8) *% 0x9e37_79b9_7f4a_7c15
+  (bits_from(@bytes, first_bit(position, @width)) <<% 8) *% hashing.golden_ratio
 }

@@ -14,6 +14,7 @@ import ./branches { Batch, Branch, Graph, Shape }
 import ./builder
 import ./copies { Copied }
 import ./endings { Endings }
+import ./hashing
 import ./library { WordId }
 import ./packed_text { PackedText }
 import ./places { Member }
@@ -286,7 +287,7 @@ inline fn Splitter.group_by_key(edit self) {
   @slots.grow_to(1 << bits, 0)  // A slot has a group's number plus 1.
   @groups.clear()
   for edit keyed in @keyed {
-    var at = Int((keyed.key *% 0x9e37_79b9_7f4a_7c15) >> (64 - bits))
+    var at = Int((keyed.key *% hashing.golden_ratio) >> (64 - bits))
     while @slots[at] != 0 and @groups[@slots[at] - 1].key != keyed.key {
       at = (at + 1) & (@slots.size - 1)
     }

@@ -6,6 +6,7 @@ import parallel
 import ./branches { counts_to_starts }
 import ./copies { Copied }
 import ./endings { Endings }
+import ./hashing
 import ./library { WordId }
 import ./packed_text { PackedText }
 
@@ -58,7 +59,7 @@ simd fn deal_span(
     end = min(start + endings.block_size, text.size)
     var coming = ends.rest_of_block(start)
     each_start(copied, start, end, (place, starts_copy) => {
-      bucket = u16(((text.pair_at(place) *% 0xd6e8_feb8_6659_fd93) >> 48) >> (16 - bucket_bits))
+      bucket = u16(((text.pair_at(place) *% hashing.scrambler) >> 48) >> (16 - bucket_bits))
       next[bucket] += 1
       buckets.push(bucket)
 

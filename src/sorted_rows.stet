@@ -87,8 +87,9 @@ pub inline fn SortedRows.around<n>(
   if low == 0 { return (none, @fence_of(0)) }
 
   bytes = saved.read_rows(@groups, low - 1, low)
-  prove bytes[..bytes.size - 8] == @groups.row_in(bytes, low - 1, low - 1)
-  rows = decode(@fence(low - 1), bytes[..bytes.size - 8]) else fail Unreadable.damaged
+  differences = bytes[..bytes.size - storage.row_padding]
+  prove differences == @groups.row_in(bytes, low - 1, low - 1)
+  rows = decode(@fence(low - 1), differences) else fail Unreadable.damaged
   at = rows.partition_point(is_before)
   (rows[at - 1], if at < rows.size { rows[at] } else { @fence_of(low) })
 }

@@ -472,14 +472,17 @@ spec fn part(bytes: [u8], start: Int, end: Int) -> [u8] {
   if 0 <= start <= end <= bytes.size { bytes[start..end] } else { [] }
 }
 
-// Returns the rows first..end, and then eight zeros, so that a number can be loaded from anywhere
-// in them. They're checked, since the file may have changed since it was opened.
+// Rows are read with this many zeros after them, so that a u64 can be loaded from anywhere in them.
+pub const row_padding = 8
+
+// Returns the rows first..end, and then their padding. They're checked, since the file may have
+// changed since it was opened.
 pub fn Storage.read_rows(self, directory: Directory, first: Int, end: Int) -> List<u8> {
-  // Nothing is returned but those zeros, and rows that have the right checksums.
+  // Nothing is returned but zeros for padding, and rows that have the right checksums.
   claim if succeeds {
-    result.size >= 8
-      and result.size == directory.start(end) - directory.start(first) + 8
-      and every at in result.size - 8..result.size { result[at] == 0 }
+    result.size >= row_padding
+      and result.size == directory.start(end) - directory.start(first) + row_padding
+      and every at in result.size - row_padding..result.size { result[at] == 0 }
   }
 
   claim if succeeds {
@@ -501,7 +504,7 @@ pub fn Storage.read_rows(self, directory: Directory, first: Int, end: Int) -> Li
   section_start: Size = @starts[Int(directory.rows)]
   (from, to) = (directory.start_of(first), directory.start_of(end))
   if from > to or to > @source.size() - footer_size - section_start { fail Unreadable.damaged }
-  var bytes = @source.read(section_start + from, section_start + to + 8)
+  var bytes = @source.read(section_start + from, section_start + to + row_padding)
   bytes[to - from..].fill(0)
   prove if @is_unchanged() {
     section_start + to <= @contents.size

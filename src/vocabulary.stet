@@ -2,6 +2,7 @@
 part proofs/vocabulary
 
 import xxh
+import ./hashing
 import ./library { WordId, boundary, unknown }
 import ./numbers { Numbers }
 import ./storage { Unreadable }
@@ -44,8 +45,8 @@ fn slow_key_of(spelling: [u8]) -> Key {
 
 // Returns the slot where the search for this key begins.
 inline fn Key.home(self, slot_count: Size) -> Int {
-  mixed = (@low ^ u64(@high).rotate_left(37)) *% 0x9e37_79b9_7f4a_7c15
-  Int(((mixed ^ (mixed >> 32)) *% 0xd6e8_feb8_6659_fd93).mul_high(u64(slot_count)))
+  mixed = (@low ^ u64(@high).rotate_left(37)) *% hashing.golden_ratio
+  Int(((mixed ^ (mixed >> 32)) *% hashing.scrambler).mul_high(u64(slot_count)))
 }
 
 data Slot { low: u64 = 0, high: u32 = 0, word: WordId = unknown }
