@@ -14,6 +14,14 @@ pub const long_length = 7
 
 const length_bits = 3
 
+// A text has at most one branch for each word, and a row for each 256 words or so.
+const words_per_row_bits = 8
+
+// Each entry that has a search's tag by chance costs a read of the text. With two bits more than
+// it takes to count a row's entries, that's at most a quarter of a read on average. It also gives a
+// key more bits than an end, which `Shape.key` relies on.
+const min_tag_bits = words_per_row_bits + 2
+
 // The table is put together a part at a time, and a part's rows are numbered in one byte.
 pub const part_rows = 256
 
@@ -26,11 +34,9 @@ type Bits = Int where 0 <= it < 32
 
 pub fn Shape.new(text_size: u32) -> Shape {
   start_bits = text_size.bit_width()
-  entry_size = (start_bits + length_bits + 10).ceil_div(8)
+  entry_size = (start_bits + length_bits + min_tag_bits).ceil_div(8)
   tag_bits = 8 * entry_size - length_bits - start_bits
-
-  // A text has at most one branch for each word, so rows have at most 256 on average.
-  Shape { row_bits: max(start_bits - 8, 0), tag_bits, entry_size }
+  Shape { row_bits: max(start_bits - words_per_row_bits, 0), tag_bits, entry_size }
 }
 
 pub fn Shape.part_count(self) -> Int { (1 << @row_bits).ceil_div(part_rows) }

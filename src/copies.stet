@@ -49,7 +49,7 @@ pub fn find(
   while done * block_size < text.size {
     invariant are_true(found, text)
 
-    count = min(max(min(done + 1, 4), done / 16 * 4), text.size.ceil_div(block_size) - done)
+    count = min(round_size(done), text.size.ceil_div(block_size) - done)
     results = parallel.filled_by(count, i => {
       start = (done + i) * block_size
       search_block(text, anchors, start, min(start + block_size, text.size), spacing)
@@ -67,6 +67,18 @@ pub fn find(
   }
 
   found
+}
+
+// Rounds are sized to keep this many cores busy. It isn't the machine's own number, so that every
+// machine finds the same copies and saves the same index.
+const round_cores = 4
+
+// Returns how many blocks to search at once, after `done` of them. A block can't find copies from
+// its own round, so rounds start small. Later ones add about a quarter to what's done, which misses
+// little, and spares the cores from waiting for each other as often.
+fn round_size(done: Int) -> Int {
+  quarter = done / 4
+  max(min(done + 1, round_cores), quarter - quarter % round_cores)
 }
 
 // Returns a block's copies, and the anchors among its originals.
@@ -138,6 +150,14 @@ inline fn probes_in(
   probes
 }
 
+// Going back from an anchor, a comparison stops at this many words in a row that differ. So it
+// steps over a single changed word.
+const look_behind = 2
+
+// Going forward, it stops once this many words since the last copy, or the anchor, have begun no
+// other. So it steps over a changed name of up to three words.
+const look_ahead = 4
+
 // Compares the words around `place`, within low..high, with those `shift` before them. It goes on
 // past a changed name or number.
 inline fn align(
@@ -151,13 +171,13 @@ inline fn align(
   claim if are_true(old found, text) { are_true(found, text) }
 
   var start = place, at = place
-  while at > max(low, start - 2) {
+  while at > max(low, start - look_behind) {
     at -= 1
     if text.word_at(at) == text.word_at(at - shift) { start = at }
   }
 
   var reached = place
-  while start < min(high, reached + 4) {
+  while start < min(high, reached + look_ahead) {
     same = min(text.common_length(u32(start - shift), u32(start), u32(high - start)), high - start)
     if same >= min_length {
       found.push(Copied { start: u32(start), end: u32(start + same), source: u32(start - shift) })

@@ -198,12 +198,19 @@ inline fn Splitter.split(edit self, members: [Member], task: Task) {
   if @groups.size < @keyed.size { @queue_mixed_groups(key => u32(key >> 32) + 1) }
 }
 
-// Starts to load what a task will read.
+// A cache line has 512 bits, and a large library's words are packed in up to about 19 each.
+const words_per_cache_line = 26
+
+// Starts to load what a task will read. A repeated member is likely to be compared for the rest of
+// its clause, so it gets the next three cache lines too.
 inline fn Splitter.prefetch(self, members: [Member], depth: Int) {
   for member in members {
     @text.prefetch(member.place + depth + 2)
     if not member.is_repeated { continue }
-    for ahead in [26, 52, 78] { @text.prefetch(member.place + depth + ahead) }
+    for line in [1, 2, 3] {
+      @text.prefetch(member.place + depth + line * words_per_cache_line)
+    }
+
     if 0 < member.copies_from < places.far { @ends.prefetch(member.place + depth) }
   }
 }

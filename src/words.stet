@@ -20,9 +20,9 @@ pub inline fn scan<E>(text: Str, visit: fn([Size]) fails E, visit_line: fn(Size,
   for at in 0..text.size + 1 by 64 {
     if at + 64 > text.size { padded[..text.size - at].copy_from(text.bytes[at..]) }
     block = if at + 64 > text.size { padded[..] } else { text.bytes[at..at + 64] }
-    var spaces = masks.bitmask_x64(k => (block[k] == ' ') | (block[k] -% 9 < 5))
+    var spaces = masks.bitmask_x64(k => is_ascii_space(block[k]))
     spaces |= replace(edit spilled_spaces, 0)
-    var leads = masks.bitmask_x64(k => (block[k] == 0xc2) | (block[k] -% 0xe1 < 3))
+    var leads = masks.bitmask_x64(k => may_start_wide_space(block[k]))
     while leads != 0 {
       k = leads.trailing_zeros()
       wide = wide_space_bits(text.bytes, at + k)
@@ -82,6 +82,14 @@ pub simd fn split(text: Str) -> List<Word> {
 // Unicode calls these white space, but they're part of a word. A hair space is too thin to see, and
 // many fonts draw the Ogham space as a dash.
 pub fn is_false_space(char: Char) -> Bool { char is '\u{200a}' | '\u{1680}' }
+
+// The five bytes from a tab to a CR are white space too. Like the next test, this has no branch, so
+// that it can be made on 64 bytes at once.
+inline fn is_ascii_space(byte: u8) -> Bool { (byte == ' ') | (byte -% '\t' < 5) }
+
+// In UTF-8, all other white space begins with C2 (U+0085 and U+00A0), E1 (U+1680), E2 (U+2000 to
+// U+205F) or E3 (U+3000). So only the characters with those lead bytes have to be decoded.
+inline fn may_start_wide_space(byte: u8) -> Bool { (byte == 0xc2) | (byte -% 0xe1 < 3) }
 
 // Returns a bit for each byte of the white space character that starts here, if one does.
 fn wide_space_bits(bytes: [u8], at: Size) -> u64 {
