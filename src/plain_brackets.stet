@@ -9,6 +9,8 @@ import ./marks
 // `touches_previous` says that a reader would see no gap between it and the bracket before it.
 data Bracket { char: Char, start: Size, end: Size, touches_previous: Bool }
 
+fn Bracket.opens(self) -> Bool { @char is '⟦' | '[' | '［' }
+
 fn Bracket.is_of_a_mark(self) -> Bool { @char is '⟦' | '⟧' }
 
 spec fn end_of_first(brackets: [Bracket], count: Int) -> Int { brackets.get(count - 1)?.end else 0 }
@@ -115,30 +117,32 @@ type Contact =
   | end_of_mark  // They're a double too, but a space can part these without changing any word.
   | empty_pair   // If one half of a [] were spelled out, the other would run into that.
 
-table contact_of(first: Char, second: Char) -> Contact {
-  ']' or '］'        | '⟧'                => :end_of_mark
-  ']' or '］' or '⟧' | ']' or '］' or '⟧' => :double
-  '[' or '［' or '⟦' | '[' or '［' or '⟦' => :double
-  '[' or '［'        | ']' or '］'        => :empty_pair
-  _                  | _                  => :harmless
-}
-
-fn contact_before(brackets: [Bracket], i: Int) -> Contact {
+inline fn contact_before(brackets: [Bracket], i: Int) -> Contact {
   if not (0 < i < brackets.size and brackets[i].touches_previous) { return :harmless }
-  contact_of(brackets[i - 1].char, brackets[i].char)
+  (first, second) = (brackets[i - 1], brackets[i])
+  if first.opens() == second.opens() {
+    if second.char == '⟧' and first.char != '⟧' { :end_of_mark } else { :double }
+  } else if first.char is '[' | '［' and second.char != '⟧' {
+    :empty_pair
+  } else {
+    :harmless
+  }
 }
 
-// A text's bracket is spelled out if it's part of a double. An empty pair counts as one bracket.
-fn is_spelled_out(brackets: [Bracket], i: Int) -> Bool {
+// A text's bracket is spelled out if it's in a double, or in an empty pair whose other half is.
+inline fn is_spelled_out(brackets: [Bracket], i: Int) -> Bool {
   if brackets[i].is_of_a_mark() { return false }
-  first = if contact_before(brackets, i) is :empty_pair { i - 1 } else { i }
-  last = if contact_before(brackets, i + 1) is :empty_pair { i + 1 } else { i }
-  contact_before(brackets, first) is :double or contact_before(brackets, last + 1) is :double
+  before = contact_before(brackets, i)
+  if before is :double { return true }
+  after = contact_before(brackets, i + 1)
+  after is :double
+    or (before is :empty_pair and contact_before(brackets, i - 1) is :double)
+    or (after is :empty_pair and contact_before(brackets, i + 2) is :double)
 }
 
 // The end of a mark gets a space, unless the bracket that touches it is spelled out anyway.
-fn space_before(brackets: [Bracket], i: Int) -> Str {
-  is_touched = contact_before(brackets, i) is :end_of_mark
+inline fn space_before(brackets: [Bracket], i: Int) -> Str {
+  is_touched = brackets[i].char == '⟧' and contact_before(brackets, i) is :end_of_mark
   if is_touched and not is_spelled_out(brackets, i - 1) { " " } else { "" }
 }
 
