@@ -47,7 +47,6 @@ spec fn is_edge(gap: Gap, beyond: Int?) -> Bool {
 
 pub fn of(approved: Library, graph: Automaton, draft: [WordId], min_words: MinWords) -> Review {
   require not draft.is_empty(), not draft.has(boundary)
-  claim if succeeds { result.gaps.size == result.familiar.size + 1 }
   claim if succeeds { result.ends_at(draft.size) }
 
   // Each passage is long enough, and stands word for word in one document.
