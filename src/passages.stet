@@ -141,16 +141,7 @@ pub fn find(
   framed: List<WordId> = [boundary] + draft + [boundary]
   found = runs.longest(approved, graph, framed, min_words)
   best = covers.choose(found[1..draft.size + 1], min_words)
-  sources = source_choice.choose(approved, graph, draft, best, found)
-  excerpts = read_excerpts(approved, best, sources)
-  chosen = List.filled_by(best.size, i => Passage {
-    start: best[i].start,
-    end: best[i].end,
-    source: sources[i],
-    excerpt: excerpts[i],
-  })
-
-  prove spans_of(chosen) == best
+  chosen = read_passages(approved, best, source_choice.choose(approved, graph, draft, best, found))
   prove if has_every_run(found, approved, draft, min_words) {
     are_best(chosen, approved, draft, min_words)
   } by {
@@ -168,11 +159,44 @@ pub fn find(
     fail Unreadable.damaged
   }
 
+  prove if approved.is_unchanged() {
+    every passage in chosen { is_familiar(passage, approved, draft, min_words) }
+  } by {
+    prove every passage in chosen { is_familiar(passage, approved, draft, min_words) } by {
+      a_match_is_familiar(passage, approved, draft, min_words)
+    }
+  }
+
   for i in 1..chosen.size {
     if chosen[i - 1].end > chosen[i].start { panic("two passages overlap") }
   }
 
   chosen
+}
+
+proof fn a_match_is_familiar(
+  passage: Passage,
+  approved: Library,
+  draft: [WordId],
+  min_words: MinWords,
+) {
+  require matches_excerpt(passage, draft, min_words), approved.has(passage.excerpt)
+  claim is_familiar(passage, approved, draft, min_words)
+}
+
+fn read_passages(approved: Library, chosen: [Span], sources: [Size]) -> List<Passage> {
+  claim if succeeds { spans_of(result) == chosen }
+  claim if succeeds and approved.is_unchanged() {
+    every passage in result { approved.has(passage.excerpt) }
+  }
+
+  excerpts = read_excerpts(approved, chosen, sources)
+  List.filled_by(chosen.size, i => Passage {
+    start: chosen[i].start,
+    end: chosen[i].end,
+    source: sources[i],
+    excerpt: excerpts[i],
+  })
 }
 
 fn read_excerpts(approved: Library, chosen: [Span], sources: [Size]) -> List<Excerpt> {
