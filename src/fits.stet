@@ -61,9 +61,10 @@ fn present_cuts(approved: Library, draft: [WordId], passages: [Span], sources: [
 
 fn count_cuts(draft: [WordId], passages: [Span], sources: [Size], document: Span) -> Int {
   last = passages.size - 1
-  Int(passages[0].start == 0 and sources[0] > document.start) + Int(
-    passages[last].end == draft.size and sources[last] + passages[last].length() < document.end
-  )
+  starts_inside = sources[0] > document.start
+  ends_inside = sources[last] + passages[last].length() < document.end
+  Int(passages[0].start == 0 and starts_inside)
+    + Int(passages[last].end == draft.size and ends_inside)
 }
 
 // Counts the passages at an edge of the draft that no document has at that edge.
